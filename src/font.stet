@@ -1,0 +1,61 @@
+// A type designer's file of letter widths:
+//
+//     line-height 24
+//     space 6
+//     A 14
+//     0..9 11
+//     U+4E00..U+9FFF 22
+//     [end]
+import unicode
+import ./source { SourceLine, SyntaxError }
+
+pub type LineHeight = u32 where it > 0
+pub data Font { line_height: LineHeight, widths: Map<Char, u32> }
+
+// Where lines overlap, the later one wins, so that a range can have exceptions.
+pub fn parse(contents: [u8]) -> Font {
+  var line_height: LineHeight? = none, widths = Map<Char, u32>()
+  for line in source.lines(contents) {
+    [key, value] = line.text.words().list() else fail line.error("expected a letter and its width")
+    pixels = line.pixels(value)
+    if key == "line-height" {
+      if line_height is not none { fail line.error("the line-height is given twice") }
+      line_height = LineHeight.of(pixels) else fail line.error("the line-height can't be 0")
+      continue
+    }
+
+    (first, last) = parse_range(line, key)
+    for code in u32(Int(first))..=u32(Int(last)) {
+      if Char.of(code) is some(letter) { widths[letter] = pixels }  // Surrogates aren't letters.
+    }
+  }
+
+  Font {
+    line_height: line_height else fail SyntaxError { line_number: 1, reason: "no line-height" },
+    widths,
+  }
+}
+
+fn parse_range(line: SourceLine, text: Str) -> (Char, Char) {
+  (from, to) = text.cut_text("..")
+  first = parse_letter(from)
+  last = parse_letter(to else from)
+  if first is some(low) and last is some(high) and Int(low) <= Int(high) { return (low, high) }
+
+  fail line.error("`{text}` isn't a letter, `space`, a code like U+00E9 or a range like a..z")
+}
+
+fn parse_letter(text: Str) -> Char? {
+  if text == "space" { return ' ' }
+  if text.strip_prefix("U+") is some(hex) { return Char.of(try u32.of(try hex.parse_digits(16))) }
+
+  [letter] = text.char_list() else return none
+  letter
+}
+
+// Names a letter in a report, as in "ß (U+00DF)".
+pub fn letter_name(letter: Char) -> Text {
+  code = "U+{Int(letter).hex(4).upper_ascii()}"
+  if letter == ' ' { return "space ({code})" }
+  if letter.is_space() or not unicode.is_printable(letter) { code } else { "{letter} ({code})" }
+}

@@ -1,0 +1,21 @@
+test "letters, codes and ranges, where a later line wins" {
+  font = parse("line-height 24\nspace 6\na..c 10\nb 4\nU+0023 9\n. 3\nß 12\n[end]\n")
+  expect font.line_height == 24
+  expect font.widths
+    == Map.of_pairs([(' ', 6), ('a', 10), ('b', 4), ('c', 10), ('#', 9), ('.', 3), ('ß', 12)])
+}
+
+test "a line that's wrong is refused" {
+  line = each("a", "a 1.5", "a -1", "a 4294967296", "ab 1", "z..a 1", "U+D800 1", "line-height 9")
+  expect parse("line-height 24\n{line}\n[end]\n") fails SyntaxError { line_number: 2, .. }
+}
+
+test "a font needs a line height" {
+  expect parse(each("a 1\n[end]\n", "line-height 0\n[end]\n")) fails SyntaxError { .. }
+}
+
+test letter_name {
+  'ß'      => "ß (U+00DF)"
+  ' '      => "space (U+0020)"
+  '\u{a0}' => "U+00A0"
+}
