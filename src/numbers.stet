@@ -1,0 +1,97 @@
+// Finds the widest number in a range without trying each one. It's often not the largest: where
+// a 1 is narrow, 100 is wider than 111.
+
+// The width of each digit, in pixels.
+pub type DigitWidths = [u32; 10]
+
+// The width of a number that's padded with zeros to at least `min_digits`.
+pub spec fn written_width(number: Int, min_digits: Int, widths: DigitWidths) -> Int {
+  claim result >= 0
+  decreases number + max(min_digits, 0)
+
+  if number < 0 { return 0 }
+  if number < 10 and min_digits <= 1 { return Int(widths[number]) }
+  written_width(number / 10, min_digits - 1, widths) + widths[number % 10]
+}
+
+pub data Widest { number: Int, width: Int }
+
+pub fn widest(low: Int, high: Int, min_digits: Int, widths: DigitWidths) -> Widest {
+  require 0 <= low <= high
+  claim low <= result.number <= high
+  claim result.width == written_width(result.number, min_digits, widths)
+  claim every number in low..=high { written_width(number, min_digits, widths) <= result.width }
+
+  if high - low < 20 { return try_each(low, high, min_digits, widths) }
+
+  // Only the first and last ten can be incomplete. In those between, any last digit is allowed, so
+  // the widest number has the widest leading digits and the widest last one.
+  first_ten = low / 10
+  last_ten = high / 10
+  leading = widest(first_ten + 1, last_ten - 1, min_digits - 1, widths)
+  last = try_each(0, 9, 1, widths)
+  between = Widest { number: leading.number * 10 + last.number, width: leading.width + last.width }
+  prove every number in first_ten * 10 + 10..last_ten * 10 {
+    written_width(number, min_digits, widths) <= between.width
+  } by {
+    prove written_width(number / 10, min_digits - 1, widths) <= leading.width
+    prove written_width(number % 10, 1, widths) <= last.width
+  }
+
+  below = try_each(low, first_ten * 10 + 9, min_digits, widths)
+  above = try_each(last_ten * 10, high, min_digits, widths)
+  wider(wider(below, between), above)
+}
+
+// A tie goes to the second, which is the larger number.
+fn wider(first: Widest, second: Widest) -> Widest {
+  if first.width > second.width { first } else { second }
+}
+
+fn try_each(low: Int, high: Int, min_digits: Int, widths: DigitWidths) -> Widest {
+  require 0 <= low <= high
+  claim low <= result.number <= high
+  claim result.width == written_width(result.number, min_digits, widths)
+  claim every number in low..=high { written_width(number, min_digits, widths) <= result.width }
+
+  var best = Widest { number: high, width: measure(high, min_digits, widths) }
+  for number in reverse low..high {
+    invariant low <= best.number <= high
+    invariant best.width == written_width(best.number, min_digits, widths)
+    invariant every tried in number..=high {
+      written_width(tried, min_digits, widths) <= best.width
+    }
+
+    best = wider(Widest { number, width: measure(number, min_digits, widths) }, best)
+  }
+
+  best
+}
+
+fn measure(number: Int, min_digits: Int, widths: DigitWidths) -> Int {
+  require number >= 0
+  claim result == written_width(number, min_digits, widths)
+
+  var rest = number, digits_left = min_digits, width = 0
+  while rest >= 10 or digits_left > 1 {
+    invariant rest >= 0
+    invariant width + written_width(rest, digits_left, widths)
+      == written_width(number, min_digits, widths)
+
+    width += widths[rest % 10]
+    rest /= 10
+    digits_left -= 1
+  }
+
+  width + widths[rest]
+}
+
+// Says whether any number in the range is written with this digit. In a font where only this digit
+// has any width, such a number is the widest.
+pub fn uses_digit(low: Int, high: Int, min_digits: Int, digit: Size) -> Bool {
+  require 0 <= low <= high, digit < 10
+
+  var widths: DigitWidths = [0; 10]
+  widths[digit] = 1
+  widest(low, high, min_digits, widths).width > 0
+}
