@@ -59,3 +59,39 @@ pub fn letter_name(letter: Char) -> Text {
   if letter == ' ' { return "space ({code})" }
   if letter.is_space() or not unicode.is_printable(letter) { code } else { "{letter} ({code})" }
 }
+
+// All that a font says about one message. A save that leaves this alone can't affect the message.
+pub data Metrics { line_height: LineHeight, widths: List<(Char, u32?)> }
+
+pub fn Font.metrics(self, letters: [Char]) -> Metrics {
+  Metrics {
+    line_height: @line_height,
+    widths: letters.map(letter => (letter, @widths.get(letter))),
+  }
+}
+
+pub fn Metrics.missing(self) -> List<Char> {
+  @widths.filter_map(((letter, width)) => if width is none { letter } else { none })
+}
+
+// A missing letter takes no room, so an overflow is certain, whatever width that letter gets later.
+pub fn Metrics.letter_width(self, letter: Char) -> u32 {
+  entry = @widths.first_where(each => each.0 == letter) else panic("only listed letters are drawn")
+  entry.1 else 0
+}
+
+pub fn Metrics.width(self, text: Str) -> Size {
+  var width: Size = 0
+  for letter in text.chars { width += @letter_width(letter) }
+  width
+}
+
+// Leaves out what's never drawn, such as direction marks and zero-width spaces.
+pub fn visible(text: Str) -> Text {
+  var kept = ""
+  for letter in text.chars {
+    if not unicode.is_default_ignorable(letter) { kept.push_char(letter) }
+  }
+
+  kept
+}

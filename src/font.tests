@@ -19,3 +19,8 @@ test letter_name {
   ' '      => "space (U+0020)"
   '\u{a0}' => "U+00A0"
 }
+
+test "a missing letter is listed, and takes no room" {
+  metrics = parse("line-height 24\na 10\n[end]\n").metrics(['a', 'ß'])
+  expect metrics.missing() == ['ß'] and metrics.width("aßa") == 20
+}
