@@ -1,0 +1,47 @@
+// A translator's file of messages, and of the values that their blanks allow:
+//
+//     fallback en
+//     {range} = 0..999
+//     low_fuel = Noch {range} km
+//     [end]
+import ./blank { Blank }
+import ./message { Message }
+import ./source { SourceLine }
+
+pub data Language {
+  fallback: Text? = none,
+  messages: Map<Text, Frozen<Message>> = Map(),
+  blanks: Map<Text, Frozen<Blank>> = Map(),
+}
+
+pub fn parse(contents: [u8]) -> Language {
+  var language = Language {}
+  for line in source.lines(contents) {
+    (key, rest) = line.text.cut('=')
+    if rest is some(value) {
+      language.define(line, key.trim(), value.trim())
+    } else {
+      ["fallback", name] =
+        key.words().list() else fail line.error("expected `NAME = TEXT` or `fallback LANGUAGE`")
+      if language.fallback is not none { fail line.error("the fallback is given twice") }
+      language.fallback = line.name(name)
+    }
+  }
+
+  language
+}
+
+fn Language.define(edit self, line: SourceLine, key: Str, value: Str) {
+  // An empty warning would always fit.
+  if value.is_empty() {
+    fail line.error("{key} is empty; leave it out to use the fallback's")
+  }
+
+  is_repeat = if key.strip_prefix("\{") is some(opened) and opened.strip_suffix("}") is some(name) {
+    @blanks.put(line.name(name), Frozen.of(blank.parse(line, value))) is not none
+  } else {
+    @messages.put(line.name(key), Frozen.of(message.parse(line, value))) is not none
+  }
+
+  if is_repeat { fail line.error("{key} is given twice") }
+}

@@ -1,0 +1,108 @@
+// A message's text, split where a line may break. The splitting depends on no font and on no
+// blank's value, so it's done once, and a narrower value can never wrap worse than the widest.
+import extra/ucd/breaks
+import ./font
+import ./source { SourceLine }
+
+pub data Message {
+  words: List<Word>,
+  letters: List<Char>,  // every letter that may be drawn, once, apart from the blanks'
+  blanks: List<Text>,   // the name of each blank, once
+}
+
+// `gap` is the spaces that follow the word.
+pub data Word { parts: List<Part>, gap: Text, ending: Ending }
+pub type Part = letters(Text) | blank(Text)
+pub type Ending = may_break | soft_hyphen | must_break
+
+// The text with its escapes replaced, and with one digit standing for each blank, which is listed
+// under that digit's offset.
+data Unescaped { text: Text, blanks: Map<Int, Text> }
+
+pub fn parse(line: SourceLine, written: Str) -> Message {
+  plain = unescape(line, written)
+  words = split_words(plain)
+  var letters = Set<Char>()
+  for word in words {
+    for part in word.parts {
+      if part is :letters(text) { letters.extend(text.char_list()) }
+    }
+
+    letters.extend(word.gap.char_list())
+    if word.ending is :soft_hyphen { letters.add('-') }
+  }
+
+  Message { words, letters: letters.keys(), blanks: Set.of(plain.blanks.values()).keys() }
+}
+
+table escaped(letter: Char) -> Char? {
+  'n'                => '\n'
+  '-'                => '\u{ad}'
+  '_'                => '\u{a0}'
+  '/'                => '\u{200b}'
+  '{' or '}' or '\\' => letter
+  else               => none
+}
+
+fn unescape(line: SourceLine, written: Str) -> Unescaped {
+  var plain = Unescaped { text: "", blanks: Map() }, rest = written
+  while rest.chars.first() is some(letter) {
+    rest = rest[letter.utf8_size()..]
+    match letter {
+      '\\' => {
+        meant = escaped(rest.chars.first() else ' ')
+          else fail line.error(`a backslash has to be followed by one of n - _ / { } \`)
+        plain.text.push_char(meant)
+        rest = rest[1..]
+      }
+      '{' => {
+        (name, some(after)) = rest.cut('}') else fail line.error("a blank isn't closed")
+        plain.blanks[plain.text.size] = line.name(name)
+        plain.text.add("0")
+        rest = after
+      }
+      '}' => fail line.error("a closing brace has no blank to close")
+      '\u{0}'..='\u{1f}' | '\u{7f}'..='\u{9f}' => {
+        fail line.error("the text has the control character {font.letter_name(letter)}")
+      }
+      else => plain.text.push_char(letter)
+    }
+  }
+
+  plain
+}
+
+fn split_words(plain: Unescaped) -> List<Word> {
+  var words = List<Word>(), start = 0
+  for segment in breaks.wrap_segments(plain.text) {
+    // Unicode would let a line break inside km/h.
+    is_joined = segment.break_kind is :allowed and segment.trailing_space.is_empty()
+    if is_joined and segment.text.ends_with("/") { continue }
+
+    end = segment.offset + segment.text.size
+    ending: Ending = match segment.break_kind {
+      :allowed => :may_break
+      :hyphen => :soft_hyphen
+      :mandatory => :must_break
+    }
+
+    gap = if ending is :must_break { "" } else { font.visible(segment.trailing_space) }
+    words.push(Word { parts: plain.parts(start, end), gap, ending })
+    start = end + segment.trailing_space.size
+  }
+
+  words
+}
+
+fn Unescaped.parts(self, start: Int, end: Int) -> List<Part> {
+  var parts = List<Part>(), from = start
+  for at in start..end {
+    name = @blanks.get(at) else continue
+    if from < at { parts.push(:letters(font.visible(@text[from..at]))) }
+    parts.push(:blank(name))
+    from = at + 1
+  }
+
+  if from < end { parts.push(:letters(font.visible(@text[from..end]))) }
+  parts
+}

@@ -1,0 +1,46 @@
+import ./source { SyntaxError }
+
+fn parsed(text: Str) -> Message { parse(SourceLine { number: 1, text }, text) }
+
+// Shows a break as |, one that needs a hyphen as ~ and a forced one as $.
+fn shown(text: Str) -> Text {
+  var out = ""
+  for word in parsed(text).words {
+    for part in word.parts {
+      out.add(match part {
+        :letters(letters) => copy letters
+        :blank(name) => "<{name}>"
+      })
+    }
+
+    out.add(word.gap)
+    out.add(match word.ending {
+      :may_break => "|"
+      :soft_hyphen => "~"
+      :must_break => "$"
+    })
+  }
+
+  out
+}
+
+test shown {
+  `Fuel  low`              => "Fuel  |low$"
+  `Max {speed} km/h`       => "Max |<speed> |km/h$"
+  `{speed}\_km/h, {a}{b}%` => "<speed>\u{a0}km/h, |<a><b>%$"
+  `Reifen\-druck`          => "Reifen~druck$"
+  `Stop! \n\nNow`          => "Stop!$$Now$"
+  `self-test`              => "self-|test$"
+  `燃料が{n}。`            => "燃|料|が|<n>。$"
+  `น้ำมัน\/ต่ำ`               => "น้ำมัน|ต่ำ$"
+  `\{a\} \\`               => `{a} |\$`
+}
+
+test "a message lists what it needs of a font and of its language" {
+  message = parsed("a\\-b {`{x}`} \u{200f}a{`{x}`}\\nc")
+  expect message.letters == ['a', '-', 'b', ' ', 'c'] and message.blanks == ["x"]
+}
+
+test "text that's wrong is refused" {
+  expect parsed(each(`{a`, `a}`, `{}`, `{a b}`, `a\`, `\q`, `\é`, "a\tb")) fails SyntaxError { .. }
+}
