@@ -1,0 +1,93 @@
+// Judges one message, in one language, in one box.
+import ./blank { Blank }
+import ./font { Metrics }
+import ./layout { TextBox }
+import ./message { Message }
+import ./wrap { Line }
+
+// What a language shows for a message, once its fallbacks have been consulted.
+pub type Wording = no_text | undefined_blanks(List<Text>) | found(Template)
+
+// `blanks` has the definition of each of `message.blanks`, in the same order.
+pub data Template { message: Frozen<Message>, blanks: List<Frozen<Blank>> }
+
+// Every letter that may be drawn, with any values in the blanks.
+pub fn Wording.letters(self) -> List<Char> {
+  :found(template) = self else return []
+  var letters = copy template.message.letters
+  for blank in template.blanks {
+    for letter in blank.letters { letters.push_unique(letter) }
+  }
+
+  letters
+}
+
+// All that a verdict depends on. `metrics` is none if there's no such font.
+pub data Job { wording: Wording, box: TextBox, metrics: Metrics? }
+
+// A problem stays the same one while its fault does, even if its details change.
+pub type Fault = no_text | undefined_blank(Text) | no_font | missing_letter(Char) | overflow
+pub data Problem { fault: Fault, details: Text }
+
+pub fn judge(job: Job) -> List<Problem> {
+  template = match job.wording {
+    :no_text => return [Problem { fault: :no_text, details: "no text, here or in a fallback" }]
+    :undefined_blanks(names) => return names.map(name => Problem {
+      fault: :undefined_blank(name),
+      details: "no values for the blank \{{name}}",
+    })
+    :found(found) => found
+  }
+
+  metrics = job.metrics else return [Problem { fault: :no_font, details: "no font {job.box.font}" }]
+  var problems = metrics.missing().map(letter => Problem {
+    fault: :missing_letter(letter),
+    details: "missing letter {font.letter_name(letter)} in {job.box.font}",
+  })
+
+  values = template.blanks.map(blank => blank.widest(metrics))
+  words = template.message.words.map(word => wrap.Word {
+    width: metrics.width(template.spell(word, values)),
+    gap: metrics.width(word.gap),
+    hyphen: if word.ending is :soft_hyphen { metrics.width("-") } else { 0 },
+    ends_line: word.ending is :must_break,
+  })
+
+  if wrap.overflow(words, job.box.width, job.box.height / metrics.line_height) is some(lines) {
+    width = lines.map(line => line.width).max() else panic("no lines would have fitted")
+    height = lines.size * Int(metrics.line_height)
+    drawn = lines.map(line => "\"{template.draw(line, values)}\"").join(" / ")
+    details = "overflow, {width}x{height} px in {job.box.width}x{job.box.height}: {drawn}"
+    problems.push(Problem { fault: :overflow, details })
+  }
+
+  problems
+}
+
+// `values` has a value for each blank.
+fn Template.spell(self, word: message.Word, values: [Text]) -> Text {
+  var text = ""
+  for part in word.parts {
+    match part {
+      :letters(letters) => text.add(letters)
+      :blank(name) => text.add(values[@message.blanks.find(name) else panic("blanks are listed")])
+    }
+  }
+
+  text
+}
+
+fn Template.draw(self, line: Line, values: [Text]) -> Text {
+  var text = ""
+  for at in line.start..line.end {
+    word = @message.words[at]
+    text.add(@spell(word, values))
+    if at + 1 < line.end {
+      text.add(word.gap)
+    } else if word.ending is :soft_hyphen {
+      text.add("-")
+    }
+  }
+
+  text
+}
