@@ -52,20 +52,16 @@ pub data Project {
   layouts: Map<Text, Frozen<Layout>> = Map(),
 }
 
-pub fn Project.edited(self, change: Edit) -> Project {
+pub fn Project.apply(edit self, change: Edit) {
   match change {
-    :language(name, contents) => Project {
-      ..self,
-      languages: with_file(@languages, name, contents),
-    }
-    :font(name, contents) => Project { ..self, fonts: with_file(@fonts, name, contents) }
-    :layout(name, contents) => Project { ..self, layouts: with_file(@layouts, name, contents) }
+    :language(name, contents) => set_file(edit @languages, name, contents)
+    :font(name, contents) => set_file(edit @fonts, name, contents)
+    :layout(name, contents) => set_file(edit @layouts, name, contents)
   }
 }
 
-fn with_file<T: Owned + Copy>(take files: Map<Text, T>, name: Str, contents: T?) -> Map<Text, T> {
+fn set_file<T: Owned + Copy>(edit files: Map<Text, T>, name: Str, contents: T?) {
   if contents is some(parsed) { files[name] = parsed } else { files.swap_remove(name) }
-  files
 }
 
 pub fn Project.spots(self) -> Set<Spot> {

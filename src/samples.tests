@@ -10,7 +10,7 @@ pub fn saving(file_name: Str, lines: Str) -> Edit { Edit.parse(file_id(file_name
 
 pub fn project_of(files: [(Str, Str)]) -> Project {
   var made = Project {}
-  for (file_name, lines) in files { made = made.edited(saving(file_name, lines)) }
+  for (file_name, lines) in files { made.apply(saving(file_name, lines)) }
   made
 }
 

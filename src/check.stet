@@ -1,0 +1,46 @@
+// The complete recheck, for a build or a release.
+import io
+import ./folder
+import ./project { Edit, Project }
+import ./report
+
+// Returns the exit code. A file that can't be used gives no verdict at all, since its absence
+// could hide problems.
+pub fn run(top: Path) -> u8 {
+  var loaded = Project {}, errors = List<Text>()
+  for file in folder.list(top) {
+    match folder.read(top, file) {
+      :contents(bytes) => {
+        loaded.apply(Edit.parse(file, bytes) catch e {
+          errors.push("{file.file_name()}: line {e.line_number}: {e.reason}")
+          continue
+        })
+      }
+      :missing => errors.push("{file.file_name()}: it's missing")
+      :unreadable(reason) => errors.push("{file.file_name()}: {reason}")
+    }
+  }
+
+  if errors.is_empty() and loaded.combination_count() == 0 {
+    errors.push("nothing to check: it takes a .messages file, and a .layout that shows a message")
+  }
+
+  if not errors.is_empty() {
+    io.print_error(report.page(errors).trim_end())
+    return 2
+  }
+
+  var lines = List<Text>()
+  for combination, problems in loaded.check_all() {
+    for problem in problems {
+      lines.push(report.problem_line(combination, problem.details))
+    }
+  }
+
+  io.write_stdout(report.page(lines.sorted()))
+  io.print_error(
+    "{lines.size.with_noun("problem", "problems")} in "
+      + loaded.combination_count().with_noun("combination", "combinations")
+  )
+  if lines.is_empty() { 0 } else { 1 }
+}
