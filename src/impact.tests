@@ -1,0 +1,56 @@
+import ./samples { project_of, sans, saving }
+
+// Austrian German borrows from German, which borrows from English.
+fn car() -> Project {
+  project_of([
+    ("sans.font", sans),
+    ("bold.font", sans),
+    ("cluster.layout", "box top 50x10 sans; show oil speed"),
+    ("hud.layout", "box top 50x10 bold; show speed"),
+    ("en.messages", `oil = Oil; speed = {n}km; {n} = 0..2`),
+    ("de.messages", "fallback en; oil = Oel"),
+    ("at.messages", `fallback de; {n} = 7..9`),
+  ])
+}
+
+fn affected_by(change: Edit) -> Text {
+  var after = car()
+  after.apply(change)
+  names = affected(car(), after, change)
+    .map(each => "{each.language}/{each.spot.layout}/{each.spot.slot.message}")
+  names.sorted().join(" ")
+}
+
+fn saved(file_name: Str, lines: Str) -> Text { affected_by(saving(file_name, lines)) }
+
+test "an edited message affects the languages that borrow it, however distantly" {
+  expect saved("en.messages", `oil = Oil; speed = {n} km; {n} = 0..2`)
+    == "at/cluster/speed at/hud/speed de/cluster/speed de/hud/speed en/cluster/speed en/hud/speed"
+  expect saved("de.messages", "fallback en; oil = Oel!") == "at/cluster/oil de/cluster/oil"
+}
+
+test "a language with its own message or blank isn't affected" {
+  expect saved("en.messages", `oil = Oil!; speed = {n}km; {n} = 0..2`) == "en/cluster/oil"
+  expect saved("en.messages", `oil = Oil; speed = {n}km; {n} = 0..3`)
+    == "de/cluster/speed de/hud/speed en/cluster/speed en/hud/speed"
+}
+
+test "a changed or deleted fallback affects what was borrowed through it" {
+  expect saved("at.messages", `fallback en; {n} = 7..9`) == "at/cluster/oil"
+  expect affected_by(:language("de", none))
+    == "at/cluster/oil at/cluster/speed at/hud/speed de/cluster/oil de/cluster/speed de/hud/speed"
+}
+
+test "a letter's width affects the messages that use that letter in that font" {
+  expect saved("sans.font", "{sans}; e 11") == "at/cluster/oil de/cluster/oil"
+  expect saved("bold.font", "{sans}; 8 11") == "at/hud/speed"
+  expect saved("bold.font", "{sans}; e 11") == ""
+}
+
+test "a layout affects the boxes that changed" {
+  expect saved("hud.layout", "box top 50x10 bold; show speed oil")
+    == "at/hud/oil de/hud/oil en/hud/oil"
+  expect saved("hud.layout", "box top 49x10 bold; show speed")
+    == "at/hud/speed de/hud/speed en/hud/speed"
+  expect saved("hud.layout", "# a note; box top 50x10 bold; show speed") == ""
+}
