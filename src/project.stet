@@ -52,7 +52,27 @@ pub data Project {
   layouts: Map<Text, Frozen<Layout>> = Map(),
 }
 
+// The two projects differ in no file but the one that the change names.
+pub spec fn differ_only_by(before: Project, after: Project, change: Edit) -> Bool {
+  match change {
+    :language(name, _) => identical(before.fonts, after.fonts)
+      and identical(before.layouts, after.layouts)
+      and every other: Text {
+        other == name or identical(before.languages.get(other), after.languages.get(other))
+      }
+    :font(name, _) => identical(before.languages, after.languages)
+      and identical(before.layouts, after.layouts)
+      and every other: Text {
+        other == name or identical(before.fonts.get(other), after.fonts.get(other))
+      }
+    :layout(_, _) =>
+      identical(before.languages, after.languages) and identical(before.fonts, after.fonts)
+  }
+}
+
 pub fn Project.apply(edit self, change: Edit) {
+  claim differ_only_by(old self, self, change)
+
   match change {
     :language(name, contents) => set_file(edit @languages, name, contents)
     :font(name, contents) => set_file(edit @fonts, name, contents)
@@ -65,12 +85,37 @@ fn set_file<T: Owned + Copy>(edit files: Map<Text, T>, name: Str, contents: T?) 
 }
 
 pub fn Project.spots(self) -> Set<Spot> {
+  claim every spot: Spot { result.has(spot) or @box(spot) is none }
+
   var spots = Set<Spot>()
   for name, layout in @layouts {
-    for slot, _ in layout.slots { spots.add(Spot { layout: name, slot }) }
+    invariant every spot: Spot {
+      spots.has(spot) or _rest.has(spot.layout) or @box(spot) is none
+    }
+
+    add_spots(edit spots, name, layout.value)
   }
 
   spots
+}
+
+fn add_spots(edit spots: Set<Spot>, name: Text, layout: Layout) {
+  claim every spot: Spot {
+    if (old spots).has(spot) or (spot.layout == name and layout.slots.has(spot.slot)) {
+      spots.has(spot)
+    }
+  }
+
+  for slot, _ in layout.slots {
+    invariant every spot: Spot {
+      if (old spots).has(spot)
+          or (spot.layout == name and layout.slots.has(spot.slot) and not _rest.has(spot.slot)) {
+        spots.has(spot)
+      }
+    }
+
+    spots.add(Spot { layout: name, slot })
+  }
 }
 
 pub fn Project.combination_count(self) -> Int {
@@ -93,32 +138,25 @@ pub fn Project.chain(self, language: Str) -> List<Text> {
   chain
 }
 
-fn Project.find_message(self, chain: [Text], id: Str) -> Frozen<Message>? {
-  for name in chain {
-    if @languages.get(name) is some(language) and language.messages.get(id) is some(message) {
-      return message
-    }
-  }
-
-  none
+// The files of the languages in a chain.
+pub fn Project.lineage(self, chain: [Text]) -> List<Frozen<Language>> {
+  chain.filter_map(name => @languages.get(name))
 }
 
-fn Project.find_blank(self, chain: [Text], id: Str) -> Frozen<Blank>? {
-  for name in chain {
-    if @languages.get(name) is some(language) and language.blanks.get(id) is some(blank) {
-      return blank
-    }
-  }
+fn find_message(lineage: [Frozen<Language>], id: Str) -> Frozen<Message>? {
+  (try lineage.first_where(language => language.messages.has(id))).messages[id]
+}
 
-  none
+fn find_blank(lineage: [Frozen<Language>], id: Str) -> Frozen<Blank>? {
+  (try lineage.first_where(language => language.blanks.has(id))).blanks[id]
 }
 
 // A borrowed message still uses the borrower's own blanks, so en-US can have its speeds in mph.
-pub fn Project.wording(self, chain: [Text], id: Str) -> Wording {
-  message = @find_message(chain, id) else return :no_text
+pub fn wording_in(lineage: [Frozen<Language>], id: Str) -> Wording {
+  message = find_message(lineage, id) else return :no_text
   var blanks = List<Frozen<Blank>>(), undefined = List<Text>()
   for name in message.blanks {
-    if @find_blank(chain, name) is some(blank) { blanks.push(blank) } else { undefined.push(name) }
+    if find_blank(lineage, name) is some(blank) { blanks.push(blank) } else { undefined.push(name) }
   }
 
   if undefined.is_empty() {
@@ -136,7 +174,7 @@ pub fn Project.metrics(self, font: Str, wording: Wording) -> Metrics? {
 pub fn Project.job(self, combination: Combination) -> Job? {
   if not @languages.has(combination.language) { return none }
   box = try @box(combination.spot)
-  wording = @wording(@chain(combination.language), combination.spot.slot.message)
+  wording = wording_in(@lineage(@chain(combination.language)), combination.spot.slot.message)
   Job { box, metrics: @metrics(box.font, wording), wording }
 }
 
