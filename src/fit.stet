@@ -14,12 +14,34 @@ pub data Template { message: Frozen<Message>, blanks: List<Frozen<Blank>> }
 // Every letter that may be drawn, with any values in the blanks.
 pub fn Wording.letters(self) -> List<Char> {
   :found(template) = self else return []
-  var letters = copy template.message.letters
+  var letters = List<Char>()
+  add_letters(edit letters, template.message.letters)
   for blank in template.blanks {
-    for letter in blank.letters { letters.push_unique(letter) }
+    invariant has_no_repeats(letters)
+
+    add_letters(edit letters, blank.letters)
   }
 
   letters
+}
+
+spec fn has_no_repeats(letters: [Char]) -> Bool {
+  every i in 0..letters.size {
+    every j in 0..i { letters[i] != letters[j] }
+  }
+}
+
+fn add_letters(edit letters: List<Char>, more: [Char]) {
+  proved require has_no_repeats(letters)
+  claim has_no_repeats(letters)
+
+  for letter in more {
+    invariant has_no_repeats(letters)
+
+    // The list can't outgrow Unicode. The proof in findings.stet needs this call to always return.
+    proof pigeonhole_in_range(letters, each => Int(each), 0, 0x110000)
+    letters.push_unique(letter)
+  }
 }
 
 // All that a verdict depends on. `metrics` is none if there's no such font.

@@ -70,8 +70,16 @@ pub spec fn differ_only_by(before: Project, after: Project, change: Edit) -> Boo
   }
 }
 
+pub spec fn includes(project: Project, change: Edit) -> Bool {
+  match change {
+    :language(name, contents) => identical(project.languages.get(name), contents)
+    :font(name, contents) => identical(project.fonts.get(name), contents)
+    :layout(name, contents) => identical(project.layouts.get(name), contents)
+  }
+}
+
 pub fn Project.apply(edit self, change: Edit) {
-  claim differ_only_by(old self, self, change)
+  claim includes(self, change) and differ_only_by(old self, self, change)
 
   match change {
     :language(name, contents) => set_file(edit @languages, name, contents)
@@ -130,7 +138,9 @@ pub fn Project.box(self, spot: Spot) -> read TextBox? {
 // that has no file, or that leads round in a circle.
 pub fn Project.chain(self, language: Str) -> List<Text> {
   var chain = List<Text>(), name = Text(language)
-  while not chain.has(name) and @languages.get(name) is some(found) {
+  for _ in 0..@languages.size {
+    found = @languages.get(name) else break
+    if chain.has(name) { break }
     chain.push(name)
     name = found.fallback else break
   }
@@ -170,12 +180,25 @@ pub fn Project.metrics(self, font: Str, wording: Wording) -> Metrics? {
   (try @fonts.get(font)).metrics(wording.letters())
 }
 
+pub fn Project.has(self, combination: Combination) -> Bool {
+  @languages.has(combination.language) and @box(combination.spot) is not none
+}
+
 // Returns none if the project has no such combination.
 pub fn Project.job(self, combination: Combination) -> Job? {
+  claim never panics
+  claim terminates
+
   if not @languages.has(combination.language) { return none }
   box = try @box(combination.spot)
   wording = wording_in(@lineage(@chain(combination.language)), combination.spot.slot.message)
   Job { box, metrics: @metrics(box.font, wording), wording }
+}
+
+// What's listed for a combination is what judging its job gives, and nothing if it has no job.
+pub spec fn is_verdict(listed: List<Problem>?, job: Job?) -> Bool {
+  facts = job else return listed is none
+  if fit.judge(facts) returns problems { (listed else []) == problems }
 }
 
 pub fn Project.problems_of(self, combination: Combination) -> List<Problem> {
@@ -184,15 +207,44 @@ pub fn Project.problems_of(self, combination: Combination) -> List<Problem> {
 
 // The complete recheck. It leaves out the combinations that have no problems.
 pub fn Project.check_all(self) -> Map<Combination, List<Problem>> {
+  claim every each: Combination { is_verdict(result.get(each), @job(each)) }
+
   var found = Map<Combination, List<Problem>>()
-  spots = @spots()
-  for language, _ in @languages {
-    for spot in spots {
-      combination = Combination { language, spot }
-      problems = @problems_of(combination)
-      if not problems.is_empty() { found[combination] = problems }
+  combinations = @combinations()
+  for combination in combinations {
+    invariant every each: Combination {
+      if _rest.has(each) { not found.has(each) } else { is_verdict(found.get(each), @job(each)) }
     }
+
+    problems = @problems_of(combination)
+    if not problems.is_empty() { found[combination] = problems }
   }
 
   found
+}
+
+fn Project.combinations(self) -> Set<Combination> {
+  claim every each: Combination { result.has(each) or not @has(each) }
+
+  var all = Set<Combination>()
+  spots = @spots()
+  for language, _ in @languages {
+    invariant every each: Combination {
+      all.has(each) or _rest.has(each.language) or not @has(each)
+    }
+
+    spec earlier = all
+    for spot in spots {
+      invariant every each: Combination {
+        if earlier.has(each)
+            or (each.language == language and spots.has(each.spot) and not _rest.has(each.spot)) {
+          all.has(each)
+        }
+      }
+
+      all.add(Combination { language, spot })
+    }
+  }
+
+  all
 }

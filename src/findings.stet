@@ -1,0 +1,58 @@
+// Keeps a project's problems up to date, by judging only what each save affects.
+import ./fit { Job, Problem }
+import ./impact
+import ./project { Combination, Edit, Project, differ_only_by, includes, is_verdict }
+
+pub type Findings {
+  pub readonly project: Project,
+  pub readonly problems: Map<Combination, List<Problem>>,
+}
+  // The list is always what judging each combination from scratch would give.
+  claim every each: Combination { is_verdict(@problems.get(each), @project.job(each)) }
+
+pub fn Findings.new(take project: Project) -> Findings {
+  Findings { problems: project.check_all(), project }
+}
+
+pub fn Findings.of(self, combination: Combination) -> List<Problem> {
+  @problems.get(combination) else []
+}
+
+// Returns the combinations that were judged again, with the problems that they had before.
+pub fn Findings.apply(edit self, change: Edit) -> List<(Combination, List<Problem>)> {
+  claim includes(@project, change) and differ_only_by(old @project, @project, change)
+
+  before = copy @project
+  @project.apply(change)
+  affected = impact.affected(before, @project, change)
+  prove every each: Combination {
+    affected.has(each) or is_verdict(@problems.get(each), @project.job(each))
+  } by {
+    if not affected.has(each) {
+      same_verdict(@problems.get(each), before.job(each), @project.job(each))
+    }
+  }
+
+  var rechecked = List<(Combination, List<Problem>)>()
+  for combination in affected {
+    invariant every each: Combination {
+      _rest.has(each) or is_verdict(@problems.get(each), @project.job(each))
+    }
+
+    problems = @project.problems_of(combination)
+    earlier = if problems.is_empty() {
+      @problems.swap_remove(combination)
+    } else {
+      @problems.put(combination, problems)
+    }
+
+    rechecked.push((combination, earlier else []))
+  }
+
+  rechecked
+}
+
+proof fn same_verdict(listed: List<Problem>?, first: Job?, second: Job?) {
+  require first == second, is_verdict(listed, first)
+  claim is_verdict(listed, second)
+}
