@@ -1,0 +1,64 @@
+import ./samples { cluster, project_of, sans, saving }
+
+// The oil warning overflows from the start.
+fn opened() -> Ledger {
+  car = project_of([
+    ("sans.font", sans),
+    ("cluster.layout", cluster),
+    ("en.messages", "oil = Oil low; speed = Slow"),
+  ])
+  Ledger.open(car, Map(), 0, Moment.epoch()).0
+}
+
+// Saves these files as one batch, and returns the news.
+fn Ledger.batch(edit self, files: [(Str, Str)]) -> List<Text> {
+  updates = files.map(((name, lines)) => Update {
+    change: saving(name, lines),
+    action: :saved(name),
+    time: Moment.epoch(),
+  })
+
+  @record(updates).events.map(event => {
+    "{event.news} {event.combination.spot.slot.message} {event.problem.fault} #{event.save.number}"
+  })
+}
+
+fn Ledger.blame(self) -> List<Text> {
+  @origins.map((id, save) => "{id.combination.spot.slot.message} #{save.number}").sorted()
+}
+
+test "a problem is news when it comes and when it goes, and keeps its origin in between" {
+  var ledger = opened()
+  expect ledger.batch([("en.messages", "oil = Oil low; speed = Slower")])
+    == ["broken speed overflow #1"]
+  expect ledger.batch([("en.messages", "oil = Oil is low; speed = Slowest")]) == []
+  expect ledger.blame() == ["oil #0", "speed #1"]
+
+  expect ledger.batch([("en.messages", "oil = Oil; speed = Slowest")]) == ["fixed oil overflow #3"]
+  expect ledger.batch([("sans.font", "{sans}; O 31")]) == ["broken oil overflow #4"]
+  expect ledger.blame() == ["oil #4", "speed #1"]
+}
+
+test "only a batch's net effect is news, and it names the save that tipped each problem" {
+  var ledger = opened()
+  expect ledger.batch([
+    ("cluster.layout", "box top 90x10 sans; show oil speed door"),
+    ("sans.font", "{sans}; S 70"),
+    ("en.messages", "oil = Oil is very low; speed = Slow; door = Door"),
+  ]) == ["broken speed overflow #2"]
+  expect ledger.blame() == ["oil #0", "speed #2"]
+}
+
+test "an overflow isn't called fixed because a letter went missing, or its box did" {
+  var ledger = opened()
+  expect ledger.batch([("sans.font", "line-height 10; space..k 10; m..~ 10")]) == [
+    "dropped oil overflow #1",
+    "broken oil missing_letter('l') #1",
+    "broken speed missing_letter('l') #1",
+  ]
+
+  ledger = opened()
+  expect ledger.batch([("cluster.layout", "box top 50x10 sans; show speed")])
+    == ["dropped oil overflow #1"]
+  expect ledger.blame() == []
+}
