@@ -41,6 +41,14 @@ pub fn Edit.parse(file: FileId, contents: [u8]) -> Edit {
   }
 }
 
+pub fn Edit.deletion(file: FileId) -> Edit {
+  match file.kind {
+    :language => :language(file.name, none)
+    :font => :font(file.name, none)
+    :layout => :layout(file.name, none)
+  }
+}
+
 // One box of one layout, with one of its messages.
 pub data Spot { layout: Text, slot: Slot }
 pub data Combination { language: Text, spot: Spot }

@@ -1,0 +1,69 @@
+// Keeps the last good version of each file, and decides when what's on the disk may replace it.
+import ./folder { Reading }
+import ./ledger { Update }
+import ./project { Edit, FileId }
+
+// `time` is when the file last changed, or else when it was found to be missing.
+pub data Sighting { file: FileId, reading: Reading, time: Moment }
+
+// Why what's on the disk isn't in use. `since` is measured from the watcher's start.
+pub type Hold = missing(since: Duration) | unusable(Text)
+
+pub data Versions { accepted: Map<FileId, List<u8>> = Map(), holds: Map<FileId, Hold> = Map() }
+
+// Returns the update that a sighting calls for, if any.
+pub fn Versions.review(edit self, seen: Sighting, uptime: Duration, grace: Duration) -> Update? {
+  claim if result is none { identical(@accepted, old @accepted) }
+  claim if seen.reading is :unreadable(_) { result is none }
+  claim if seen.reading is :contents(bytes) {
+    (result is not none) == (parses(seen.file, bytes) and (old @accepted).get(seen.file) != bytes)
+  }
+
+  // A missing file is only given up on once it has been missing for the whole grace period.
+  claim if seen.reading is :missing and result is not none {
+    (old @holds).get(seen.file) is some(:missing(since)) and uptime - since >= grace
+  }
+
+  claim if @holds.get(seen.file) is some(:missing(since)) {
+    seen.reading is :missing
+      and (since == uptime or (old @holds).get(seen.file) == Hold.missing(since))
+  }
+
+  file = seen.file
+  match seen.reading {
+    :unreadable(reason) => @holds[file] = :unusable(reason)
+    :contents(bytes) => {
+      change = Edit.parse(file, bytes) catch e {
+        @holds[file] = :unusable("line {e.line_number}: {e.reason}")
+        return none
+      }
+
+      @holds.swap_remove(file)
+      if @accepted.get(file) == bytes { return none }
+      @accepted[file] = bytes
+      return Update { change, action: :saved(file.file_name()), time: seen.time }
+    }
+    :missing => {
+      if not @accepted.has(file) {
+        @holds.swap_remove(file)
+      } else if @holds.get(file) is not some(:missing(since)) {
+        @holds[file] = :missing(uptime)
+      } else if uptime - since >= grace {
+        @holds.swap_remove(file)
+        @accepted.swap_remove(file)
+        return Update {
+          change: Edit.deletion(file),
+          action: :deleted(file.file_name()),
+          time: seen.time,
+        }
+      }
+    }
+  }
+
+  none
+}
+
+fn parses(file: FileId, contents: [u8]) -> Bool {
+  _ = Edit.parse(file, contents) catch _ { return false }
+  true
+}
