@@ -1,0 +1,62 @@
+// All that the watcher knows, and what it keeps from one run to the next. It uses no ports.
+import bytes { Bytes }
+import ./ledger { Event, Ledger, Outcome, ProblemId, Save }
+import ./project { Edit, FileId, Project }
+import ./versions { Sighting, Versions }
+
+pub type Session { pub readonly versions: Versions, pub readonly ledger: Ledger, grace: Duration }
+
+// The files themselves are kept, so that one that's broken at a restart still has its problems.
+// The problems aren't, since they can be worked out.
+data Snapshot { files: Map<FileId, List<u8>>, origins: Map<ProblemId, Save>, save_count: Int }
+
+Snapshot is Bytes { is_saved = true }
+
+pub data DamagedSnapshot {}
+
+// Starts with no history. Nobody knows which saves caused the problems that are already there.
+pub fn Session.start(
+  sightings: [Sighting],
+  now: Moment,
+  grace: Duration,
+) -> (Session, List<Event>) {
+  var versions = Versions {}, project = Project {}
+  for seen in sightings {
+    if versions.review(seen, 0s, grace) is some(update) { project.apply(update.change) }
+  }
+
+  (ledger, events) = Ledger.open(project, Map(), 0, now)
+  (Session { versions, ledger, grace }, events)
+}
+
+// Carries on from `snapshot`. There are events only if this program judges differently from the
+// version that wrote it.
+pub fn Session.resume(snapshot: [u8], now: Moment, grace: Duration) -> (Session, List<Event>) {
+  Snapshot { files, origins, save_count } = bytes.try_decode<Snapshot>(snapshot)
+    else fail DamagedSnapshot {}
+  var project = Project {}
+  for file, contents in files {
+    project.apply(Edit.parse(file, contents) catch _ { fail DamagedSnapshot {} })
+  }
+
+  (ledger, events) = Ledger.open(project, origins, save_count, now)
+  (Session { versions: Versions { accepted: files }, ledger, grace }, events)
+}
+
+pub fn Session.snapshot(self) -> List<u8> {
+  bytes.encode(Snapshot {
+    files: @versions.accepted,
+    origins: @ledger.origins,
+    save_count: @ledger.save_count,
+  })
+}
+
+// Takes in files that were read together, in the order that they were saved.
+pub fn Session.observe(edit self, sightings: [Sighting], uptime: Duration) -> Outcome {
+  var updates = List<ledger.Update>()
+  for seen in sightings.sorted_by(each => each.time) {
+    if @versions.review(seen, uptime, @grace) is some(update) { updates.push(update) }
+  }
+
+  @ledger.record(updates)
+}
