@@ -38,9 +38,6 @@ pub fn run(top: Path) -> u8 {
   }
 
   io.write_stdout(report.page(lines.sorted()))
-  io.print_error(
-    "{lines.size.with_noun("problem", "problems")} in "
-      + loaded.combination_count().with_noun("combination", "combinations")
-  )
+  io.print_error(report.totals(lines.size, loaded.combination_count()))
   if lines.is_empty() { 0 } else { 1 }
 }

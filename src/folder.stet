@@ -7,14 +7,17 @@ pub type Reading = contents(List<u8>) | missing | unreadable(Text)
 
 pub fn list(folder: Path) -> List<FileId> { io.list_names(folder).filter_map(FileId.of) }
 
-fn path_of(folder: Path, file: FileId) -> Path { "{folder}/{file.file_name()}" }
+pub fn path_of(folder: Path, file: FileId) -> Path { "{folder}/{file.file_name()}" }
 
 pub fn read(folder: Path, file: FileId) -> Reading {
   path = path_of(folder, file)
   {
-    // A file that's being overwritten in place can be half old and half new, and still parse.
-    if io.is_open_for_writing(path) == true { return :unreadable("it's still being written") }
-    :contents(file_details.open_regular_file(path).read_all())
+    // A file that's being overwritten in place can be half old and half new, and still parse. The
+    // writer may have come before the read or during it.
+    was_open = io.is_open_for_writing(path) == true
+    contents = file_details.open_regular_file(path).read_all()
+    is_open = was_open or io.is_open_for_writing(path) == true
+    if is_open { :unreadable("it's still being written") } else { :contents(contents) }
   } catch e {
     if e.reason is :missing { :missing } else { :unreadable("{e.reason}") }
   }

@@ -1,5 +1,7 @@
 // These tests run the real main on a simulated machine.
-import server/scenarios { CommandResult, run_command, write_file }
+import server/scenarios {
+  CommandResult, HostProcess, read_file, remove_file, run_command, start_command, wait, write_file,
+}
 import ./samples { cluster, file, sans }
 
 // In this project, German's oil warning overflows, and French borrows everything.
@@ -42,5 +44,81 @@ test "check gives no verdict if a file can't be used, or there's nothing to chec
 
     expect run_command("check car/odd.font").stderr.starts_with("nothing to check")
     expect run_command("check nowhere").exit_code == 2
+  })
+}
+
+// A running watcher, and how much of its output the test has seen.
+type Running { process: HostProcess, seen: Size = 0 }
+
+fn start_watcher() -> Running { Running { process: start_command("watch car") } }
+
+// Waits for less time than a sweep takes, and returns the lines that were printed since last time.
+fn Running.news(edit self) -> List<Text> {
+  wait(300ms)
+  printed = @process.stdout()
+  lines = without_times(printed[@seen..])
+  @seen = printed.size
+  lines
+}
+
+fn without_times(text: Str) -> List<Text> {
+  text.lines()
+    .map(line => if line.ends_with("Z]") { "{line[..line.size - 27]}]" } else { Text(line) })
+}
+
+fn listed() -> List<Text> {
+  without_times(read_file("car/fit-report/problems.txt") else "")
+}
+
+test "the watcher reports what's newly broken or fixed, and keeps the list" with scenarios {
+  with_project(() => {
+    var watcher = start_watcher()
+    expect watcher.news() == ["broken  {german_oil} [first check]"]
+
+    save("en.messages", `oil = Öl; speed = {n}km; {n} = 0..250`)
+    (english, french) = ("en cluster/top oil", "fr cluster/top oil")
+    missing = "missing letter Ö (U+00D6) in sans [save 1, en.messages]"
+    expect watcher.news() == ["broken  {english}: {missing}", "broken  {french}: {missing}"]
+    expect watcher.process.stderr().ends_with(": rechecked 2 combinations\n")
+
+    save("cluster.layout", "box top 80x10 sans; show oil speed")
+    expect watcher.news() == ["fixed   {german_oil} [save 2, cluster.layout]"]
+    expect listed()
+      == ["# 2 problems in 6 combinations", "{english}: {missing}", "{french}: {missing}"]
+
+    watcher.process.signal(:term)
+    expect watcher.process.wait_for_exit(1s) == 143
+  })
+}
+
+test "a file that vanishes or is cut short keeps its problems" with scenarios {
+  with_project(() => {
+    var watcher = start_watcher()
+    _ = watcher.news()
+    problem = "{german_oil} [first check]"
+
+    remove_file("car/de.messages")
+    wait(50s)
+    expect listed()[1..] == ["# de.messages: it's missing; using its last good version", problem]
+
+    write_file("car/de.messages", "fallback en\n")
+    wait(2m)
+    expect listed()[1..]
+      == ["# de.messages: line 2: the last line isn't [end]; using its last good version", problem]
+
+    save("de.messages", "fallback en; oil = Oelstand")
+    expect watcher.news() == [] and listed()[1..] == [problem]
+    expect watcher.process.stderr().ends_with("de.messages: it can be used again\n")
+  })
+}
+
+test "a file that stays away is deleted, and its problems are dropped" with scenarios {
+  with_project(() => {
+    var watcher = start_watcher()
+    _ = watcher.news()
+    remove_file("car/de.messages")
+    wait(62s)
+    expect watcher.news() == ["dropped {german_oil} [save 1, de.messages deleted]"]
+    expect listed() == ["# 0 problems in 4 combinations"]
   })
 }

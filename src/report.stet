@@ -1,10 +1,63 @@
 // The text that people read.
 import printf
-import ./project { Combination }
+import time
+import ./ledger { Event, ProblemId, Save }
+import ./project { Combination, FileId }
+import ./session { Session }
+import ./versions { Hold }
 
 // As in "de cluster/warning low_fuel: no font sans".
 pub fn problem_line(at: Combination, details: Str) -> Text {
   "{at.language} {at.spot.layout}/{at.spot.slot.box} {at.spot.slot.message}: {details}"
+}
+
+// As in "save 3, de.messages, 2027-03-01T09:00:00.000Z".
+pub fn save_name(save: Save) -> Text {
+  when = time.format_ms(save.time)
+  match save.action {
+    :first_check => "first check, {when}"
+    :saved(file) => "save {save.number}, {file}, {when}"
+    :deleted(file) => "save {save.number}, {file} deleted, {when}"
+  }
+}
+
+pub fn news(events: [Event]) -> Text {
+  lines = events.map(event => {
+    problem = problem_line(event.combination, event.problem.details)
+    (event.save.number, "{event.news.name.pad_end(7)} {problem} [{save_name(event.save)}]")
+  })
+
+  page(lines.sorted().map(line => line.1))
+}
+
+pub fn hold_line(session: Session, file: FileId, hold: Hold) -> Text {
+  reason = match hold {
+    :missing(_) => "it's missing"
+    :unusable(why) => why
+  }
+
+  has_version = session.versions.accepted.has(file)
+  "{file.file_name()}: {reason}; {if has_version { "using its last good version" } else { "left out" }}"
+}
+
+pub fn totals(problems: Int, combinations: Int) -> Text {
+  "{problems.with_noun("problem", "problems")} in {combinations.with_noun("combination", "combinations")}"
+}
+
+// The whole list, below a warning for each file that it may be out of date with.
+pub fn problem_list(session: Session) -> Text {
+  ledger = session.ledger
+  var lines = List<Text>()
+  for combination, problems in ledger.findings.problems {
+    for problem in problems {
+      origin = ledger.origins[ProblemId { combination, fault: problem.fault }]
+      lines.push("{problem_line(combination, problem.details)} [{save_name(origin)}]")
+    }
+  }
+
+  heading = "# {totals(lines.size, ledger.findings.project.combination_count())}"
+  warnings = session.versions.holds.map((file, hold) => "# {hold_line(session, file, hold)}")
+  page([heading] + warnings.sorted() + lines.sorted())
 }
 
 // File names and messages come from other people, so they mustn't be able to steer a terminal.

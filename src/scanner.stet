@@ -1,0 +1,76 @@
+// Notices which files need reading. The kernel's events say so at once. A sweep of the files'
+// metadata catches what they miss, such as a save on another machine to a network disk.
+import file_details
+import file_watch { TreeWatch }
+import io
+import system { FileTime }
+import tasks
+import ./folder
+import ./project { FileId }
+import ./versions { Sighting }
+
+const sweep_interval = 1s
+
+// One save is often several steps, such as a rename, a write and another rename. So the files are
+// read once they've been left alone for this long, but no later than the limit.
+const quiet_time = 100ms
+const wait_limit = 2s
+
+// Programs can put back a file's modification time, but not the time of its last change.
+data Stamp { inode: Int, size: Int, changed: FileTime }
+
+// `stamps` has the files that have been read, as they were just before that.
+pub type Scanner { top: Path, watch: TreeWatch, stamps: Map<FileId, Stamp> = Map() }
+
+fn skips(_name: [u8], is_folder: Bool) -> Bool { is_folder }
+
+pub fn Scanner.new(take top: Path) -> Scanner {
+  Scanner { watch: file_watch.watch_tree_filtered(top, [], skips), top }
+}
+
+// Returns when it's time to scan, or when the task is canceled.
+pub fn Scanner.wait(edit self) {
+  started = Clock.monotonic()
+  var deadline = started + sweep_interval
+  while Clock.monotonic() < deadline {
+    changes = tasks.limit_waits(deadline - Clock.monotonic(), () => @watch.next_skipping(skips))
+    for change in changes else return {
+      if change.kind is :watch_ended { fail io.error(@top, :missing) }
+      if change.kind is :events_lost {
+        @stamps.clear()
+      } else {
+        @stamps.swap_remove(FileId.of(system.decode_file_name(change.name)) else continue)
+      }
+
+      deadline = min(Clock.monotonic() + quiet_time, started + wait_limit)
+    }
+  }
+}
+
+// Reads each file that may have changed, and looks for those that are `expected` to be there.
+pub fn Scanner.scan(edit self, expected: [FileId]) -> List<Sighting> {
+  var files = Set.of(folder.list(@top)), sightings = List<Sighting>()
+  files.extend(expected)
+  for file in files {
+    stamp = @stamp(file)
+    if stamp is not none and stamp == @stamps.get(file) { continue }
+
+    // A file that couldn't be read gets no stamp, so the next scan tries it again.
+    reading = folder.read(@top, file)
+    if reading is :contents(_) and stamp is some(found) {
+      @stamps[file] = found
+    } else {
+      @stamps.swap_remove(file)
+    }
+
+    sightings.push(Sighting { file, reading, time: stamp?.changed.moment() else Clock.now() })
+  }
+
+  sightings
+}
+
+// Returns none if the file can't be looked up. Reading it then gives the reason.
+fn Scanner.stamp(self, file: FileId) -> Stamp? {
+  found = try (file_details.metadata(folder.path_of(@top, file), true) catch _ { none })
+  Stamp { inode: found.inode, size: found.size, changed: found.changed }
+}
