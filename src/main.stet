@@ -6,6 +6,7 @@ import cli
 import io
 import sockets
 import ./check
+import ./session
 import ./watcher
 
 // Checks that dashboard messages fit their boxes in every language.
@@ -25,7 +26,16 @@ Watch is cli.Cli { grace as "--grace DURATION" }
 fn watch(top: Path, grace: Duration) -> u8 {
   (exit_code, received) = sockets.until_signal([:int, :term, :hup], 10s, () => {
     watcher.run(top, grace) catch e {
-      if e.reason is not :canceled { return io.report(2, "willfit: {e}") }
+      return match e {
+        io.Error(error) => if error.reason is :canceled {
+          0
+        } else {
+          io.report(2, "willfit: {error}")
+        }
+        watcher.AlreadyWatched(_) => io.report(2, "willfit: {top.display()} already has a watcher")
+        session.DamagedSnapshot(_) =>
+          io.report(2, "willfit: fit-report/history is damaged; remove it to start afresh")
+      }
     }
 
     u8(0)

@@ -1,6 +1,8 @@
 // These tests run the real main on a simulated machine.
+import tasks
 import server/scenarios {
-  CommandResult, HostProcess, read_file, remove_file, run_command, start_command, wait, write_file,
+  CommandResult, HostProcess, main_host, read_file, remove_file, run_command, start_command, wait,
+  write_file,
 }
 import ./samples { cluster, file, sans }
 
@@ -120,5 +122,96 @@ test "a file that stays away is deleted, and its problems are dropped" with scen
     wait(62s)
     expect watcher.news() == ["dropped {german_oil} [save 1, de.messages deleted]"]
     expect listed() == ["# 0 problems in 4 combinations"]
+  })
+}
+
+fn Running.stop(self) {
+  @process.signal(:kill)
+  _ = @process.wait_for_exit(1s)
+}
+
+test "a restart keeps the origins and the last good versions, and catches up on saves"
+    with scenarios {
+  with_project(() => {
+    var watcher = start_watcher()
+    _ = watcher.news()
+    save("fr.messages", "fallback en; oil = Niveau")
+    french_oil = `fr cluster/top oil: overflow, 60x10 px in 50x10: "Niveau" [save 1, fr.messages]`
+    expect watcher.news() == ["broken  {french_oil}"]
+    watcher.stop()
+
+    if each(true, false) {
+      remove_file("car/fr.messages")
+    } else {
+      write_file("car/fr.messages", "")
+    }
+
+    save("de.messages", "fallback en")
+    watcher = start_watcher()
+    expect watcher.news() == ["fixed   {german_oil} [save 2, de.messages]"]
+    expect listed()[2..] == [french_oil]
+  })
+}
+
+test "a second watcher is refused, and so is a damaged history" with scenarios {
+  with_project(() => {
+    var watcher = start_watcher()
+    _ = watcher.news()
+    expect run_command("watch car")
+      == CommandResult { exit_code: 2, stderr: "willfit: car already has a watcher\n" }
+    watcher.stop()
+
+    write_file("car/fit-report/history", "nonsense")
+    expect run_command("watch car") == CommandResult {
+      exit_code: 2,
+      stderr: "willfit: fit-report/history is damaged; remove it to start afresh\n",
+    }
+  })
+}
+
+test "people who save at the same time leave the list that a complete recheck gives"
+    with scenarios {
+  with_project(() => {
+    _ = start_watcher()
+    pause = each(30ms, 110ms, 700ms)
+    _ = tasks.map_index(3, person => {
+      for turn in 1..=6 {
+        match person {
+          0 => save("en.messages", "oil = {"O".repeat(turn)}; speed = Go")
+          1 => save("sans.font", "{sans}; G {turn * 9}")
+          else => save("cluster.layout", "box top {40 + turn}x10 sans; show oil speed")
+        }
+
+        wait(pause * (person + 1))
+      }
+    })
+
+    wait(300ms)
+    rechecked = run_command("check car").stdout.lines().map(line => Text(line))
+    expect rechecked.size == 6
+      and listed()[1..].map(line => Text(line.cut_text(" [").0)) == rechecked
+  })
+}
+
+test "whatever fails, the news is told and the problem names its save" with scenarios {
+  with_project(() => {
+    var first = start_watcher()
+    _ = first.news()
+    first.stop()
+    save("fr.messages", "fallback en; oil = Niveau")
+    main_host().run_function(() => io.sync_tree("car") catch e { panic("{e}") })
+
+    var printed = ""
+    simulate(() => {
+      watcher = start_watcher()
+      wait(2s)
+      watcher.stop()
+      printed = watcher.process.stdout()
+    })
+
+    var last = start_watcher()
+    french_oil = `fr cluster/top oil: overflow, 60x10 px in 50x10: "Niveau" [save 1, fr.messages]`
+    expect (without_times(printed) + last.news()).has("broken  {french_oil}")
+    expect listed()[1..] == ["{german_oil} [first check]", french_oil]
   })
 }

@@ -1,7 +1,7 @@
 // The text that people read.
 import printf
 import time
-import ./ledger { Event, ProblemId, Save }
+import ./ledger { Event, Outcome, ProblemId, Save }
 import ./project { Combination, FileId }
 import ./session { Session }
 import ./versions { Hold }
@@ -12,7 +12,7 @@ pub fn problem_line(at: Combination, details: Str) -> Text {
 }
 
 // As in "save 3, de.messages, 2027-03-01T09:00:00.000Z".
-pub fn save_name(save: Save) -> Text {
+fn save_name(save: Save) -> Text {
   when = time.format_ms(save.time)
   match save.action {
     :first_check => "first check, {when}"
@@ -30,7 +30,7 @@ pub fn news(events: [Event]) -> Text {
   page(lines.sorted().map(line => line.1))
 }
 
-pub fn hold_line(session: Session, file: FileId, hold: Hold) -> Text {
+fn hold_line(session: Session, file: FileId, hold: Hold) -> Text {
   reason = match hold {
     :missing(_) => "it's missing"
     :unusable(why) => why
@@ -38,6 +38,30 @@ pub fn hold_line(session: Session, file: FileId, hold: Hold) -> Text {
 
   has_version = session.versions.accepted.has(file)
   "{file.file_name()}: {reason}; {if has_version { "using its last good version" } else { "left out" }}"
+}
+
+// Says which files have been held or released since `earlier_holds`, and what each save took.
+pub fn activity(
+  session: Session,
+  outcome: Outcome,
+  earlier_holds: Map<FileId, Hold>,
+) -> List<Text> {
+  var lines = List<Text>()
+  for file, hold in session.versions.holds {
+    if earlier_holds.get(file) != hold { lines.push(hold_line(session, file, hold)) }
+  }
+
+  for file, _ in earlier_holds {
+    if session.versions.accepted.has(file) and not session.versions.holds.has(file) {
+      lines.push("{file.file_name()}: it can be used again")
+    }
+  }
+
+  for (save, count) in outcome.rechecks {
+    lines.push("{save_name(save)}: rechecked {count.with_noun("combination", "combinations")}")
+  }
+
+  lines
 }
 
 pub fn totals(problems: Int, combinations: Int) -> Text {

@@ -1,12 +1,14 @@
 // The loop that watches a folder, reports the news and keeps the list.
 import io
 import tasks
-import ./ledger { Outcome }
+import ./ledger { Event, Outcome }
 import ./project { FileId }
 import ./report
 import ./scanner { Scanner }
 import ./session { Session }
 import ./versions { Hold }
+
+pub data AlreadyWatched {}
 
 // Watches until the task is canceled.
 pub fn run(top: Path, grace: Duration) {
@@ -14,24 +16,18 @@ pub fn run(top: Path, grace: Duration) {
   var scanner = Scanner(top)
   output: Path = "{top}/fit-report"
   io.make_folders(output)
+  _lock = io.lock("{output}/", 0s) catch io.Error { reason: :busy, .. } { fail AlreadyWatched {} }
 
-  (started, events) = Session.start(scanner.scan([]), Clock.now(), grace)
-  var session = started
-  publish(output, session, Outcome { events }, Map())
-  totals =
-    report.totals(session.ledger.origins.size, session.ledger.findings.project.combination_count())
-  io.print_error("watching: {totals}")
-
+  // A signal lets each round finish, or a canceled read would look like a bad file.
   start_time = Clock.monotonic()
+  var session = tasks.uncanceled(forever, () => catch_up(output, edit scanner, grace))
   loop {
     scanner.wait()
     if tasks.is_canceled() { return }
 
-    // A signal lets the round finish, or a canceled read would look like a bad file.
     tasks.uncanceled(forever, () => {
       holds = copy session.versions.holds
-      sightings = scanner.scan(session.versions.accepted.keys() + holds.keys())
-      outcome = session.observe(sightings, Clock.monotonic() - start_time)
+      outcome = look(edit scanner, edit session, Clock.monotonic() - start_time)
       if not outcome.rechecks.is_empty() or holds != session.versions.holds {
         publish(output, session, outcome, holds)
       }
@@ -39,27 +35,41 @@ pub fn run(top: Path, grace: Duration) {
   }
 }
 
+// Carries on from the last run, if there was one, and takes in what has been saved since.
+fn catch_up(output: Path, edit scanner: Scanner, grace: Duration) -> Session {
+  (opened, events) = open_session(output, edit scanner, grace)
+  var session = opened
+  outcome = look(edit scanner, edit session, 0s)
+  publish(output, session, Outcome { ..outcome, events: events + outcome.events }, Map())
+
+  ledger = session.ledger
+  totals = report.totals(ledger.origins.size, ledger.findings.project.combination_count())
+  io.print_error("watching: {totals}")
+  session
+}
+
+fn open_session(output: Path, edit scanner: Scanner, grace: Duration) -> (Session, List<Event>) {
+  snapshot = io.read("{output}/history") catch io.Error { reason: :missing, .. } {
+    return Session.start(scanner.scan([]), Clock.now(), grace)
+  }
+
+  Session.resume(snapshot, Clock.now(), grace)
+}
+
+fn look(edit scanner: Scanner, edit session: Session, uptime: Duration) -> Outcome {
+  expected = session.versions.accepted.keys() + session.versions.holds.keys()
+  session.observe(scanner.scan(expected), uptime)
+}
+
 // Standard output gets the news alone. What the watcher is doing goes to standard error.
 fn publish(output: Path, session: Session, outcome: Outcome, earlier_holds: Map<FileId, Hold>) {
+  // The news is told before it's recorded as told, so a crash may repeat it but can't lose it.
+  claim before io.save(_, _, _) { io.write_stdout returned _ }
+
   io.write_stdout(report.news(outcome.events))
+  io.save("{output}/history", session.snapshot())
   io.save("{output}/problems.txt", report.problem_list(session))
 
-  var lines = List<Text>()
-  for file, hold in session.versions.holds {
-    if earlier_holds.get(file) != hold { lines.push(report.hold_line(session, file, hold)) }
-  }
-
-  for file, _ in earlier_holds {
-    if session.versions.accepted.has(file) and not session.versions.holds.has(file) {
-      lines.push("{file.file_name()}: it can be used again")
-    }
-  }
-
-  for (save, count) in outcome.rechecks {
-    lines.push(
-      "{report.save_name(save)}: rechecked {count.with_noun("combination", "combinations")}"
-    )
-  }
-
+  lines = report.activity(session, outcome, earlier_holds)
   if not lines.is_empty() { io.print_error(report.page(lines).trim_end()) }
 }
