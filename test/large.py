@@ -1,0 +1,78 @@
+#!/usr/bin/env python3
+"""Runs the built watcher on 30 languages, 2,000 messages and 3 layouts, and times each save.
+
+After each, the watcher's list has to match a complete recheck.
+"""
+import os
+import random
+import subprocess
+import time
+
+PROGRAM = os.environ["PROGRAM"]
+MESSAGES = 2000
+rng = random.Random(1)
+
+
+def save(name, lines):
+    with open("car/.new", "w", encoding="utf-8") as file:
+        file.write("\n".join(lines + ["[end]\n"]))
+    os.rename("car/.new", f"car/{name}")
+
+
+def text():
+    words = ["".join(rng.choices("abcdefghiklmnoprstuäö", k=rng.randint(2, 9))) for _ in range(6)]
+    return " ".join(words) + rng.choice(["", "", " {speed} km/h", " {distance} km"])
+
+
+def messages(numbers):
+    return [f"m{number} = {text()}" for number in numbers]
+
+
+def layout(width):
+    return [f"box main {width}x72 sans"] + [f"show m{number}" for number in range(MESSAGES)]
+
+
+def check_after(what, prefix):
+    started = time.monotonic()
+    line = watcher.stderr.readline()
+    assert line.startswith(prefix), line
+    seen = time.monotonic()
+    whole = subprocess.run([PROGRAM, "check", "car"], capture_output=True, encoding="utf-8")
+    print(f"{what}: {seen - started:.2f} s, recheck {time.monotonic() - seen:.2f} s: {line}", end="")
+    with open("car/fit-report/problems.txt", encoding="utf-8") as file:
+        listed = [each.rsplit(" [", 1)[0] for each in file.read().splitlines()[1:]]
+    assert listed and listed == whole.stdout.splitlines()
+    return line
+
+
+os.mkdir("car")
+font = ["line-height 24", "space..~ 11", "i 5", "l 5", "m 17", "1 7", "ä 11", "U+4E00..U+9FFF 22"]
+save("sans.font", font + ["ö 11"])
+english = ["{speed} = 0..250", "{distance} = 0.0..99999.9"] + messages(range(MESSAGES))
+save("en.messages", english)
+for number in range(29):
+    save(f"l{number}.messages", ["fallback en"] + messages(range(100, MESSAGES)))
+for number in range(3):
+    save(f"screen{number}.layout", layout(240 + 20 * number))
+
+watcher = subprocess.Popen(
+    [PROGRAM, "watch", "car"], stdout=subprocess.DEVNULL, stderr=subprocess.PIPE, encoding="utf-8"
+)
+try:
+    assert "in 180,000 combinations" in check_after("start", "watching")
+
+    english[2] += " and a great deal more than any of these boxes could ever hold"
+    save("en.messages", english)
+    assert "rechecked 90 " in check_after("one borrowed message", "save 1,")
+
+    save("l0.messages", ["fallback en"] + messages(range(100, MESSAGES)))
+    assert "rechecked 5,700 " in check_after("a whole translation", "save 2,")
+
+    save("screen0.layout", layout(230))
+    assert "rechecked 60,000 " in check_after("a box", "save 3,")
+
+    save("sans.font", font)
+    check_after("a common letter removed", "save 4,")
+finally:
+    watcher.kill()
+    watcher.wait()
