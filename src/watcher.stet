@@ -19,8 +19,8 @@ pub fn run(top: Path, grace: Duration) {
   _lock = io.lock("{output}/", 0s) catch io.Error { reason: :busy, .. } { fail AlreadyWatched {} }
 
   // A signal lets each round finish, or a canceled read would look like a bad file.
-  start_time = Clock.monotonic()
   var session = tasks.uncanceled(forever, () => catch_up(output, edit scanner, grace))
+  start_time = Clock.monotonic()
   loop {
     scanner.wait()
     if tasks.is_canceled() { return }
