@@ -13,3 +13,21 @@
 5. I'm told of a problem when it appears and when it goes, and not in between. It's only called fixed if it really is.
 6. Each problem names the save that introduced it, even after later saves and restarts.
 7. The watcher never changes my files.
+
+## Other rules that a user would notice
+- A message that a box shows but no language in the chain has, a blank with no values and a font with no file are listed as problems too. A message that no box shows isn't checked.
+- A chain of fallbacks ends quietly at a language with no file, or where it comes round to itself.
+- A borrowed message uses the borrower's own blanks, where it has them.
+- An empty or repeated message is a syntax error, and so is a tab or another control character in one.
+- A letter is missing if any allowed value needs it. It counts as 0 pixels wide, so an overflow that's listed beside it is certain.
+- Spaces at the end of a line take no room. Invisible characters, such as direction marks, take none and need no width. A message with a soft hyphen needs a width for `-`.
+- Thai and other scripts that need a dictionary to find their words break only where the translator allows it.
+- An overflow that gets better or worse, but is still one, isn't news. The list shows its new size and its original save.
+- Problems that are there when a folder is first watched are put down to the "first check". Saves that are made while no watcher runs are taken in at the next start.
+- Files are read after 100 ms of quiet, or 2 s at most. Those that are read together count in the order that they last changed, and only their net effect is news. A save that changes no byte doesn't count.
+- A file isn't read while a program has it open for writing, where the kernel can tell.
+- Saves that the kernel doesn't report, as on a network disk, are found by a sweep each second.
+- Hidden files, subfolders and other extensions are ignored. A link that leads out of the folder can't be read.
+- The grace period starts again when the watcher does.
+- After a crash, the last news may be printed again.
+- The watcher exits with 2 if its folder goes or can't be listed, if it can't write its list, if its history is damaged, or if the folder already has a watcher.

@@ -215,3 +215,28 @@ test "whatever fails, the news is told and the problem names its save" with scen
     expect listed()[1..] == ["{german_oil} [first check]", french_oil]
   })
 }
+
+const sample_font: [u8] = embed "../sample/sans.font"
+const sample_layout: [u8] = embed "../sample/cluster.layout"
+const sample_english: [u8] = embed "../sample/en.messages"
+const sample_german: [u8] = embed "../sample/de.messages"
+const sample_austrian: [u8] = embed "../sample/de-AT.messages"
+
+test "the sample has the problems that the README shows" with scenarios {
+  files: List<(Str, [u8])> = [
+    ("sample/sans.font", sample_font),
+    ("sample/cluster.layout", sample_layout),
+    ("sample/en.messages", sample_english),
+    ("sample/de.messages", sample_german),
+    ("sample/de-AT.messages", sample_austrian),
+  ]
+  lines = "\"Reifendruckkontrollsystem:\" / \"3,8\u{a0}bar\""  // The sample has a no-break space.
+  overflow = "tire_pressure: overflow, 259x48 px in 200x48: {lines}"
+  scenarios.run(main, autostart: false, files: files, () => {
+    expect run_command("check sample").stdout.lines() == [
+      "de cluster/warning door_open: missing letter ß (U+00DF) in sans",
+      "de cluster/warning {overflow}",
+      "de-AT cluster/warning {overflow}",
+    ]
+  })
+}

@@ -1,0 +1,4 @@
+fallback de
+
+door_open = {door} offen
+[end]
