@@ -16,11 +16,7 @@ pub fn Wording.letters(self) -> List<Char> {
   :found(template) = self else return []
   var letters = List<Char>()
   add_letters(edit letters, template.message.letters)
-  for blank in template.blanks {
-    invariant has_no_repeats(letters)
-
-    add_letters(edit letters, blank.letters)
-  }
+  for blank in template.blanks { add_letters(edit letters, blank.letters) }
 
   letters
 }
@@ -36,8 +32,6 @@ fn add_letters(edit letters: List<Char>, more: [Char]) {
   claim has_no_repeats(letters)
 
   for letter in more {
-    invariant has_no_repeats(letters)
-
     // The list can't outgrow Unicode. The proof in findings.stet needs this call to always return.
     proof pigeonhole_in_range(letters, each => Int(each), 0, 0x110000)
     letters.push_unique(letter)

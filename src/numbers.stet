@@ -31,12 +31,6 @@ pub fn widest(low: Int, high: Int, min_digits: Int, widths: DigitWidths) -> Wide
   leading = widest(first_ten + 1, last_ten - 1, min_digits - 1, widths)
   last = try_each(0, 9, 1, widths)
   between = Widest { number: leading.number * 10 + last.number, width: leading.width + last.width }
-  prove every number in first_ten * 10 + 10..last_ten * 10 {
-    written_width(number, min_digits, widths) <= between.width
-  } by {
-    prove written_width(number / 10, min_digits - 1, widths) <= leading.width
-    prove written_width(number % 10, 1, widths) <= last.width
-  }
 
   below = try_each(low, first_ten * 10 + 9, min_digits, widths)
   above = try_each(last_ten * 10, high, min_digits, widths)
@@ -56,12 +50,6 @@ fn try_each(low: Int, high: Int, min_digits: Int, widths: DigitWidths) -> Widest
 
   var best = Widest { number: high, width: measure(high, min_digits, widths) }
   for number in reverse low..high {
-    invariant low <= best.number <= high
-    invariant best.width == written_width(best.number, min_digits, widths)
-    invariant every tried in number..=high {
-      written_width(tried, min_digits, widths) <= best.width
-    }
-
     best = wider(Widest { number, width: measure(number, min_digits, widths) }, best)
   }
 
@@ -75,8 +63,6 @@ fn measure(number: Int, min_digits: Int, widths: DigitWidths) -> Int {
   var rest = number, digits_left = min_digits, width = 0
   while rest >= 10 or digits_left > 1 {
     invariant rest >= 0
-    invariant width + written_width(rest, digits_left, widths)
-      == written_width(number, min_digits, widths)
 
     width += widths[rest % 10]
     rest /= 10

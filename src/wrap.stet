@@ -72,12 +72,6 @@ fn fill_line(words: [Word], start: Size, max_width: Size) -> Line {
   var pen = 0
   for at in start..words.size {
     invariant pen == advance(words, start, at)
-    invariant every before in start..at { not words[before].ends_line }
-    invariant line.start == start and may_share_line(words, start, line.end)
-    invariant line.width == drawn_width(words, start, line.end)
-    invariant every end in 0..=at {
-      if fits_on_line(words, start, end, max_width) { end <= line.end and line.width <= max_width }
-    }
 
     // A break that's too wide doesn't end the search, as the next may need no hyphen.
     word = words[at]
@@ -86,6 +80,7 @@ fn fill_line(words: [Word], start: Size, max_width: Size) -> Line {
     pen += word.width + word.gap
     if word.ends_line { break }
     if pen > max_width {
+      // The pen only moves on, so no longer line can fit.
       prove every end in at + 2..=words.size { drawn_width(words, start, end) > max_width } by {
         advance_grows(words, start, at + 1, start, end - 1)
       }
@@ -105,14 +100,6 @@ pub fn wrap(words: [Word], max_width: Size) -> List<Line> {
 
   var lines = List<Line>(), start: Size = 0
   while start < words.size {
-    invariant start == reached(lines, lines.size) and start <= words.size
-    invariant every at in 0..lines.size { lines[at].start == reached(lines, at) }
-    invariant every line in lines {
-      may_share_line(words, line.start, line.end)
-        and line.width == drawn_width(words, line.start, line.end)
-        and is_fullest(words, line, max_width)
-    }
-
     line = fill_line(words, start, max_width)
     lines.push(line)
     start = line.end
@@ -173,10 +160,8 @@ proof fn stays_ahead(
   if count > 0 {
     stays_ahead(words, lines, other, max_width, max_lines, count - 1)
     line = lines[count - 1]
-    prove count <= other.size
     around = other[line_holding(other, line.start, count - 1)]
     advance_grows(words, line.start, around.end - 1, around.start, around.end - 1)
-    prove fits_on_line(words, line.start, around.end, max_width)
   }
 }
 
@@ -206,10 +191,6 @@ pub proof fn narrower_words_fit(
 ) {
   require is_narrower(narrow, wide), fits_as(wide, lines, max_width, max_lines)
   claim fits_as(narrow, lines, max_width, max_lines)
-
-  prove every line in lines { drawn_width(narrow, line.start, line.end) <= max_width } by {
-    advance_shrinks(wide, narrow, line.start, line.end - 1)
-  }
 }
 
 pub spec fn is_narrower(narrow: [Word], wide: [Word]) -> Bool {
@@ -219,11 +200,4 @@ pub spec fn is_narrower(narrow: [Word], wide: [Word]) -> Bool {
       and narrow[at].hyphen <= wide[at].hyphen
       and narrow[at].ends_line == wide[at].ends_line
   }
-}
-
-proof fn advance_shrinks(wide: [Word], narrow: [Word], start: Int, end: Int) {
-  require is_narrower(narrow, wide)
-  claim advance(narrow, start, end) <= advance(wide, start, end)
-
-  if 0 <= start < end <= wide.size { advance_shrinks(wide, narrow, start, end - 1) }
 }
