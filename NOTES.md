@@ -1,7 +1,7 @@
 # Notes
 
 ## Open questions about the spec
-- **Where does the car's own software break lines?** The spec doesn't say. We follow Unicode's rules (UAX #14), but never break after a slash or inside a blank's value. Both exceptions can only add overflows.
+- **Where does the car's own software break lines?** The spec doesn't say. We allow only the commonest of Unicode's breaks (UAX #14): at spaces, after a hyphen that a letter follows, between Chinese or Japanese characters, and where the translator marks one. We never break before closing punctuation, after opening punctuation or inside a blank's value. If the car breaks in more places, some of our overflows are false alarms.
 - **Does the car kern or shape letters?** We assume not: a line's width is the sum of its code points' widths. Text isn't normalized, so a combining accent needs a width of its own.
 - **How long is "briefly"?** A file that has been gone for a minute counts as deleted, and `--grace` changes that. A file that doesn't parse is waited for without limit.
 

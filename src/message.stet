@@ -1,6 +1,7 @@
 // A message's text, split where a line may break. The splitting depends on no font and on no
 // blank's value, so it's done once, and a narrower value can never wrap worse than the widest.
-import extra/ucd/breaks
+import unicode
+import ./breaks { Ending }
 import ./font
 import ./source { SourceLine }
 
@@ -13,7 +14,6 @@ pub data Message {
 // `gap` is the spaces that follow the word.
 pub data Word { parts: List<Part>, gap: Text, ending: Ending }
 pub type Part = letters(Text) | blank(Text)
-pub type Ending = may_break | soft_hyphen | must_break
 
 // The text with its escapes replaced, and with one digit standing for each blank, which is listed
 // under that digit's offset.
@@ -62,7 +62,7 @@ fn unescape(line: SourceLine, written: Str) -> Unescaped {
         rest = after
       }
       '}' => fail line.error("a closing brace has no blank to close")
-      '\u{0}'..='\u{1f}' | '\u{7f}'..='\u{9f}' => {
+      '\u{0}'..='\u{1f}' | '\u{7f}'..='\u{9f}' | '\u{2028}' | '\u{2029}' => {
         fail line.error("the text has the control character {font.letter_name(letter)}")
       }
       else => plain.text.push_char(letter)
@@ -73,22 +73,27 @@ fn unescape(line: SourceLine, written: Str) -> Unescaped {
 }
 
 fn split_words(plain: Unescaped) -> List<Word> {
-  var words = List<Word>(), start = 0
-  for segment in breaks.wrap_segments(plain.text) {
-    // Unicode would let a line break inside km/h.
-    is_joined = segment.break_kind is :allowed and segment.trailing_space.is_empty()
-    if is_joined and segment.text.ends_with("/") { continue }
-
-    end = segment.offset + segment.text.size
-    ending: Ending = match segment.break_kind {
-      :allowed => :may_break
-      :hyphen => :soft_hyphen
-      :mandatory => :must_break
+  // The current word runs from `start` to `end`, and only spaces have come since.
+  var words = List<Word>(), start = 0, end = 0, last: Char? = none
+  for (at, letter) in unicode.char_indices(plain.text) {
+    if letter == ' ' { continue }
+    if letter == '\n' {
+      words.push(Word { parts: plain.parts(start, end), gap: "", ending: :must_break })
+      (start, end, last) = (at + 1, at + 1, none)
+      continue
     }
 
-    gap = if ending is :must_break { "" } else { font.visible(segment.trailing_space) }
-    words.push(Word { parts: plain.parts(start, end), gap, ending })
-    start = end + segment.trailing_space.size
+    if last is some(before) and breaks.between(before, end < at, letter) is some(ending) {
+      words.push(Word { parts: plain.parts(start, end), gap: plain.text[end..at], ending })
+      start = at
+    }
+
+    end = at + letter.utf8_size()
+    last = letter
+  }
+
+  if start < end {
+    words.push(Word { parts: plain.parts(start, end), gap: "", ending: :must_break })
   }
 
   words

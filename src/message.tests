@@ -25,6 +25,11 @@ fn shown(text: Str) -> Text {
 }
 
 test shown {
+  `Stop ! ( now ) {n} %`   => "Stop ! |( now ) |<n> %$"
+  `A-4 -{n} „x“ y`         => "A-4 |-<n> |„x“ |y$"
+  `a\- b\n c\n`            => "a |b$ c$"
+  `「チェック」、油`       => "「チェッ|ク」、|油$"
+  `연료 부족`              => "연료 |부족$"
   `Fuel  low`              => "Fuel  |low$"
   `Max {speed} km/h`       => "Max |<speed> |km/h$"
   `{speed}\_km/h, {a}{b}%` => "<speed>\u{a0}km/h, |<a><b>%$"
