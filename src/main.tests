@@ -114,6 +114,19 @@ test "a file that vanishes or is cut short keeps its problems" with scenarios {
   })
 }
 
+test "a file that's broken from the start is left out until it's mended" with scenarios {
+  with_project(() => {
+    write_file("car/de.messages", "<<<<<<< HEAD\n[end]\n")
+    var watcher = start_watcher()
+    expect watcher.news() == []
+    expect listed()[1]
+      == "# de.messages: line 1: expected `NAME = TEXT` or `fallback LANGUAGE`; left out"
+
+    save("de.messages", "fallback en; oil = Oelstand")
+    expect watcher.news() == ["broken  {german_oil} [save 1, de.messages]"]
+  })
+}
+
 test "a file that stays away is deleted, and its problems are dropped" with scenarios {
   with_project(() => {
     var watcher = start_watcher()
