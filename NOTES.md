@@ -20,7 +20,7 @@
 - A borrowed message uses the borrower's own blanks, where it has them.
 - An empty or repeated message is a syntax error, and so is a tab or another control character in one.
 - A letter is missing if any allowed value needs it. It counts as 0 pixels wide, so an overflow that's listed beside it is certain.
-- Spaces at the end of a line take no room. Invisible characters, such as direction marks, take none and need no width. A message with a soft hyphen needs a width for `-`.
+- Spaces at the end of a line take no room. Invisible characters, such as direction marks, take none and need no width, and breaks are found as if they weren't there. The exceptions are a zero-width space (`\/`), which allows a break as a space does, a soft hyphen (`\-`), and a joiner, which forbids one unless there's a space too. A message that may break at a soft hyphen needs a width for `-`.
 - Thai and other scripts that need a dictionary to find their words break only where the translator allows it.
 - An overflow that gets better or worse, but is still one, isn't news. The list shows its new size and its original save.
 - Problems that are there when a folder is first watched are put down to the "first check". Saves that are made while no watcher runs are taken in at the next start.

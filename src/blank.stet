@@ -23,7 +23,7 @@ data Bound { sign: Text, value: Int, min_digits: Int, style: Style }
 pub fn parse(line: SourceLine, text: Str) -> Blank {
   var choices = List<Choice>()
   for part in text.split('|') {
-    value = font.visible(part.trim())
+    value = Text(font.visible(part).trim())
     if value.is_empty() { fail line.error("one of the blank's values is empty") }
     if value.contains("\{") or value.contains("\\") {
       fail line.error("a blank's value can't have another blank or an escape in it")

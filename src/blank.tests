@@ -23,6 +23,7 @@ test widest_of {
   "٠..٢٥٠"      => "٢٣٣"
   "iiiiii | ab" => "ab"
   "0..9 | off"  => "off"
+  "ab \u{200f}" => "ab"
 }
 
 test letters_of {

@@ -4,6 +4,24 @@ import unicode
 
 pub type Ending = may_break | soft_hyphen | must_break
 
+// What comes between two visible characters. Where there are several, the last case here counts.
+pub type Separator = nothing | soft_hyphen | joiner | space
+
+// Returns none for a visible character. An invisible one never stands in for its neighbor, or a
+// direction mark before a full stop would let a line begin with that stop.
+pub fn Separator.of(letter: Char) -> Separator? {
+  match letter {
+    ' ' | '\u{200b}' => :space
+    '\u{ad}' => :soft_hyphen
+    '\u{200d}' | '\u{2060}' | '\u{feff}' => :joiner
+    else => if unicode.is_default_ignorable(letter) { :nothing } else { none }
+  }
+}
+
+pub fn Separator.with_next(self, next: Separator) -> Separator {
+  if Int(next) > Int(self) { next } else { self }
+}
+
 type Class =
   | opening       // a line can't end with it
   | closing       // a line can't begin with it
@@ -11,8 +29,6 @@ type Class =
   | glue          // it holds on to both its neighbors
   | ideograph     // it needs no space to be parted from its neighbors
   | hyphen
-  | soft_hyphen
-  | zero_width_space
   | letter
   | other
 
@@ -21,10 +37,8 @@ const wide_closers =
 
 fn class_of(letter: Char) -> Class {
   match letter {
-    '\u{ad}' => return :soft_hyphen
-    '\u{200b}' => return :zero_width_space
     '-' | '\u{2010}' | '–' => return :hyphen
-    '\u{a0}' | '\u{2007}' | '\u{2011}' | '\u{202f}' | '\u{200d}' | '\u{2060}' => return :glue
+    '\u{a0}' | '\u{2007}' | '\u{2011}' | '\u{202f}' => return :glue
     '!' | '?' | ',' | '.' | ':' | ';' | '/' | '%' | '％' | '…' | '°' | '℃' | '؟' | '،' =>
       return :closing
     '¿' | '¡' => return :opening
@@ -42,21 +56,21 @@ fn class_of(letter: Char) -> Class {
   }
 }
 
-// Says whether a line may break between two characters, which may have spaces between them.
-pub fn between(before: Char, has_space: Bool, after: Char) -> Ending? {
-  rule(class_of(before), has_space, class_of(after))
+// Says whether a line may break between two visible characters.
+pub fn between(before: Char, separator: Separator, after: Char) -> Ending? {
+  rule(class_of(before), separator, class_of(after))
 }
 
-table rule(before: Class, has_space: Bool, after: Class) -> Ending? {
-  _                           | _    | :closing or :wide_closing or :soft_hyphen or :zero_width_space => none
-  :opening                    | _    | _                => none
-  _                           | true | _                => :may_break
-  :zero_width_space           | _    | _                => :may_break
-  :glue                       | _    | _                => none
-  _                           | _    | :glue or :hyphen => none
-  :soft_hyphen                | _    | _                => :soft_hyphen
-  :hyphen                     | _    | :letter          => :may_break
-  :ideograph or :wide_closing | _    | _                => :may_break
-  _                           | _    | :ideograph       => :may_break
-  _                           | _    | _                => none
+table rule(before: Class, separator: Separator, after: Class) -> Ending? {
+  _                           | _            | :closing or :wide_closing => none
+  :opening                    | _            | _                         => none
+  _                           | :space       | _                         => :may_break
+  _                           | :joiner      | _                         => none
+  _                           | _            | :glue or :hyphen          => none
+  _                           | :soft_hyphen | _                         => :soft_hyphen
+  :glue                       | _            | _                         => none
+  :hyphen                     | _            | :letter                   => :may_break
+  :ideograph or :wide_closing | _            | _                         => :may_break
+  _                           | _            | :ideograph                => :may_break
+  _                           | _            | _                         => none
 }

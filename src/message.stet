@@ -1,7 +1,7 @@
 // A message's text, split where a line may break. The splitting depends on no font and on no
 // blank's value, so it's done once, and a narrower value can never wrap worse than the widest.
 import unicode
-import ./breaks { Ending }
+import ./breaks { Ending, Separator }
 import ./font
 import ./source { SourceLine }
 
@@ -73,23 +73,29 @@ fn unescape(line: SourceLine, written: Str) -> Unescaped {
 }
 
 fn split_words(plain: Unescaped) -> List<Word> {
-  // The current word runs from `start` to `end`, and only spaces have come since.
-  var words = List<Word>(), start = 0, end = 0, last: Char? = none
+  // The current word runs from `start` to `end`, and nothing visible has come since.
+  var words = List<Word>(), start = 0, end = 0, last: Char? = none, separator = Separator.nothing
   for (at, letter) in unicode.char_indices(plain.text) {
-    if letter == ' ' { continue }
+    if Separator.of(letter) is some(next) {
+      separator = separator.with_next(next)
+      continue
+    }
+
     if letter == '\n' {
       words.push(Word { parts: plain.parts(start, end), gap: "", ending: :must_break })
       (start, end, last) = (at + 1, at + 1, none)
       continue
     }
 
-    if last is some(before) and breaks.between(before, end < at, letter) is some(ending) {
-      words.push(Word { parts: plain.parts(start, end), gap: plain.text[end..at], ending })
+    if last is some(before) and breaks.between(before, separator, letter) is some(ending) {
+      gap = font.visible(plain.text[end..at])
+      words.push(Word { parts: plain.parts(start, end), gap, ending })
       start = at
     }
 
     end = at + letter.utf8_size()
     last = letter
+    separator = :nothing
   }
 
   if start < end {

@@ -41,6 +41,18 @@ test shown {
   `\{a\} \\`               => `{a} |\$`
 }
 
+test "an invisible character doesn't let a line break at punctuation, or at a joiner" {
+  expect shown("燃\u{200e}。") == "燃。$" and shown("「\u{200e}燃") == "「燃$"
+  expect shown("a \u{200f}!") == "a !$" and shown(`(\/a`) == "(a$"
+  joiner = each('\u{200d}', '\u{2060}', '\u{feff}')
+  expect shown("燃{joiner}料") == "燃料$" and shown("a{joiner} b") == "a |b$"
+}
+
+test "a space that only invisible characters follow takes no room at the end of a line" {
+  expect shown("ab \u{200f}") == "ab$" and shown("a \u{200f} b") == "a  |b$"
+  expect shown(each(`ab \/cd`, `ab \-cd`)) == "ab |cd$"
+}
+
 test "a message lists what it needs of a font and of its language" {
   message = parsed("a\\-b {`{x}`} \u{200f}a{`{x}`}\\nc")
   expect message.letters == ['a', '-', 'b', ' ', 'c'] and message.blanks == ["x"]
