@@ -16,6 +16,7 @@ test widest_of {
   "0..111"      => "108"
   "-40..60"     => "-38"
   "−9..−2"      => "−8"
+  "-30..-8"     => "-28"
   "-1..90"      => "88"
   "0,0..0,9"    => "0,8"
   "1.00..1.17"  => "1.08"
@@ -29,6 +30,7 @@ test widest_of {
 test letters_of {
   "10..12"   => "012"
   "-2..-1"   => "-12"
+  "-9..-8"   => "-89"
   "0.7..0.8" => ".078"
   "on | no"  => "no"
 }
@@ -52,4 +54,45 @@ test "a list of values that's wrong is refused" {
     `a\-b`,
   )
   expect parsed(text) fails SyntaxError { .. }
+}
+
+type Small = Int where -130 <= it <= 130
+type Count = Int where 0 <= it <= 2
+
+// Writes a number that's counted in its last place, with zeros to make `digits` before the comma.
+fn written_out(number: Int, digits: Int, places: Int, zero: Char) -> Text {
+  padded = number.abs().zero_pad(digits + places)
+  (whole, fraction) = (padded[..padded.size - places], padded[padded.size - places..])
+  var text =
+    "{if number < 0 { "-" } else { "" }}{whole}{if places > 0 { "," } else { "" }}{fraction}"
+  for digit in 0..10 {
+    text = text.replace("{digit}", "{Char.of(u32(Int(zero) + digit)) else panic("a digit")}")
+  }
+
+  text
+}
+
+test "a range's letters and widest value agree with writing out every number" (
+  a: Small,
+  b: Small,
+  padding: Count,
+  places: Count,
+  is_arabic: Bool,
+  widths: DigitWidths,
+) {
+  (low, high, zero) = (min(a, b), max(a, b), if is_arabic { '٠' } else { '0' })
+  values = List.filled_by(high - low + 1, at => written_out(low + at, padding + 1, places, zero))
+
+  // Padding shows only on an end that's short enough to need it.
+  ends = [values[0], values[values.size - 1]]
+  if padding > 0 and not ends.any(end => end.trim_prefix("-").chars.first() == zero) { return }
+
+  blank = parsed(ends.join(".."))
+  expect Set.of(blank.letters) == Set.of(values.join("").char_list())
+
+  digits = List.filled_by(10, digit => "{written_out(digit, 1, 0, zero)} {widths[digit]}\n")
+  metrics = font.parse("line-height 9\n- 3\n, 2\n{digits.join("")}[end]\n").metrics(blank.letters)
+  widest = blank.widest(metrics)
+  expect values.has(widest)
+  expect metrics.width(widest) == values.map(value => metrics.width(value)).max()
 }

@@ -1,4 +1,8 @@
-import ./language
+import ./font { Font }
+import ./language { Language }
+import ./project
+import ./samples { file }
+import ./text_model { ModelFont, Piece, Values }
 
 const sans = font.parse("line-height 10\nspace 3\n- 4\nA..z 10\n0..8 10\n1 4\n8 11\n[end]\n")
 
@@ -38,4 +42,63 @@ test "with letters missing, an overflow is reported only if it's certain" {
   missing = "missing letter Ö (U+00D6) in sans"
   expect details("ÖlÖl", 20, 10) == [missing]
   expect details("ÖlÖl", 19, 10) == [missing, `overflow, 20x10 px in 19x10: "ÖlÖl"`]
+}
+
+test "each blank has its own value and its own letters" {
+  defined = language.parse(file(`m = {a}-{b}{a}; {a} = 0..1; {b} = 7..9`))
+  expect problems_in(defined, sans, 34, 10).map(each => each.details)
+    == ["missing letter 9 (U+0039) in sans", `overflow, 35x10 px in 34x10: "0-80"`]
+}
+
+test "every space between two words takes room" {
+  expect details("a  b", 26, 10) == [] and details("a  b", 25, 10).size == 1
+}
+
+// Judges the message `m`.
+fn problems_in(defined: Language, face: Font, width: Int, height: Int) -> List<Problem> {
+  wording = project.wording_in([Frozen.of(defined)], "m")
+  box = TextBox { width: u32(width), height: u32(height), font: "sans" }
+  judge(Job { wording, box, metrics: face.metrics(wording.letters()) })
+}
+
+// The message has to pass in the narrowest box that the model finds, and overflow in a narrower
+// one.
+fn compare(pieces: [Piece], n: Values, m: Values, model_font: ModelFont, face: Font, lines: Int) {
+  text = text_model.written(pieces)
+  if text.is_blank() { return }
+
+  defined = language.parse(file("m = {text}; \{n} = {n.written}; \{m} = {m.written}"))
+  needs = text_model.needs(pieces, n, m, model_font, lines)
+  height = (lines + 1) * model_font.height - 1
+  for width in if needs.width is some(least) { [least, max(least - 1, 0)] } else { [999, 0] } {
+    var expected = Set.of(needs.missing.map(letter => Fault.missing_letter(letter)))
+    if width < (needs.width else 1000) { expected.add(:overflow) }
+    faults = problems_in(defined, face, width, height).map(each => each.fault)
+    expect (text, width, Set.of(faults), faults.size) == (text, width, expected, expected.size)
+  }
+}
+
+type Pieces = List<Piece> where it.size <= 10
+type LineCount = Int where 0 <= it <= 4
+
+test "a verdict agrees to the pixel with trying every value and every wrapping" (
+  pieces: Pieces,
+  n: Values,
+  m: Values,
+  model_font: ModelFont,
+  lines: LineCount,
+) {
+  compare(pieces, n, m, model_font, font.parse(file(model_font.lines())), lines)
+}
+
+test "so does the verdict on each run of three pieces" {
+  set_time_limit(120s)
+  model_font = ModelFont { height: 2 }
+  face = font.parse(file(model_font.lines()))
+  (first, lines) = (each(Piece.all), each(1, 3))
+  for second in Piece.all {
+    for third in Piece.all {
+      compare([first, second, third], :words, :digit, model_font, face, lines)
+    }
+  }
 }

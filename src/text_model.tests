@@ -1,0 +1,161 @@
+// A slow, plain model of one message in one font, written from README.md and NOTES.md. It calls
+// none of the program's code. It tries every value of each blank, and every way to wrap the text.
+
+type Role =
+  | letter
+  | digit
+  | ideograph
+  | hyphen
+  | opening
+  | closing
+  | wide_closing
+  | glue
+  | space
+  | soft_hyphen
+  | joiner
+  | direction_mark
+  | new_line
+
+// A blank counts as a digit, whatever its value.
+pub table Piece  | written: Str | drawn: Str | role: Role {
+  a              | "a"          | "a"        | :letter
+  space          | " "          | " "        | :space
+  b              | "b"          | "b"        | :letter
+  n              | `{n}`        | "N"        | :digit
+  m              | `{m}`        | "M"        | :digit
+  soft_hyphen    | `\-`         | ""         | :soft_hyphen
+  new_line       | `\n`         | ""         | :new_line
+  two_spaces     | "  "         | "  "       | :space
+  break_mark     | `\/`         | ""         | :space
+  no_break_space | `\_`         | "\u{a0}"   | :glue
+  direction_mark | "\u{200f}"   | ""         | :direction_mark
+  word_joiner    | "\u{2060}"   | ""         | :joiner
+  umlaut         | "ü"          | "ü"        | :letter
+  eight          | "8"          | "8"        | :digit
+  hyphen         | "-"          | "-"        | :hyphen
+  bracket        | "("          | "("        | :opening
+  exclamation    | "!"          | "!"        | :closing
+  quote          | "«"          | "«"        | :glue
+  han            | "燃"         | "燃"       | :ideograph
+  kana           | "が"         | "が"       | :ideograph
+  corner_bracket | "「"         | "「"       | :opening
+  wide_stop      | "。"         | "。"       | :wide_closing
+}
+
+pub table Values | written: Str | all_values: Str {
+  digit          | "0..1"       | "0;1"
+  past_ten       | "7..12"      | "7;8;9;10;11;12"
+  words          | "aaa | bb"   | "aaa;bb"
+  below_zero     | "-11..-8"    | "-11;-10;-9;-8"
+  around_zero    | "-1..1 | --" | "-1;0;1;--"
+  tenths         | "0,8..1,1"   | "0,8;0,9;1,0;1,1"
+  padded         | "08..11"     | "08;09;10;11"
+  phrases        | "a b | 燃が" | "a b;燃が"
+}
+
+pub type Width = Int where 1 <= it <= 5
+
+// The letters that a font may change or lack.
+pub table Glyph | letter: Char {
+  a             | 'a'
+  b             | 'b'
+  one           | '1'
+  eight         | '8'
+  zero          | '0'
+  space         | ' '
+  hyphen        | '-'
+  han           | '燃'
+}
+
+pub data ModelFont { height: Width, widths: Map<Glyph, Width?> = Map() }
+
+const alphabet = "abü 0123456789-,(!«\u{a0}燃が「。"
+
+fn ModelFont.width(self, letter: Char) -> Int? {
+  for glyph, width in @widths {
+    if glyph.letter == letter { return Int(try width) }
+  }
+
+  1 + Int(letter) % 4
+}
+
+pub fn ModelFont.lines(self) -> Text {
+  var lines = "line-height {@height}"
+  for letter in alphabet.chars {
+    if @width(letter) is some(width) { lines.add("; U+{Int(letter).hex(4)} {width}") }
+  }
+
+  lines
+}
+
+pub fn written(pieces: [Piece]) -> Text { pieces.map(piece => piece.written).join("") }
+
+// What a message asks of a box and a font. `width` is none if it can't be put on so few lines.
+pub data Needs { width: Int?, missing: Set<Char> }
+
+pub fn needs(pieces: [Piece], n: Values, m: Values, font: ModelFont, max_lines: Int) -> Needs {
+  // The spaces after a file's `=` aren't part of the message.
+  start = pieces.find_where(piece => piece is not :space | :two_spaces) else pieces.size
+  var found = Needs { width: 0, missing: Set() }
+  for n_value in values_of(n, pieces.has(:n)) {
+    for m_value in values_of(m, pieces.has(:m)) {
+      drawn = pieces.map(piece => piece.drawn.replace("N", n_value).replace("M", m_value))
+      filled = Filled { roles: pieces.map(piece => piece.role), drawn, font }
+      width = filled.narrowest(start, max_lines, edit found.missing)
+      found.width = if found.width is some(a) and width is some(b) { max(a, b) } else { none }
+      _ = filled.narrowest(start, pieces.size, edit found.missing)
+    }
+  }
+
+  found
+}
+
+fn values_of(values: Values, is_used: Bool) -> List<Str> {
+  if is_used { values.all_values.split(';').list() } else { [""] }
+}
+
+// A message with a value in each blank.
+data Filled { roles: List<Role>, drawn: List<Text>, font: ModelFont }
+
+fn is_seen(role: Role) -> Bool {
+  role is not :space | :soft_hyphen | :joiner | :direction_mark
+}
+
+// Returns the narrowest box that holds the pieces from `start` on. Each letter that some wrapping
+// draws, and that the font lacks, is added to `missing`.
+fn Filled.narrowest(self, start: Int, max_lines: Int, edit missing: Set<Char>) -> Int? {
+  if not @roles[start..].any(is_seen) { return 0 }
+  if max_lines == 0 { return none }
+
+  var widths = List<Int>()
+  for end in start..=@roles.size {
+    is_forced = end == @roles.size or @roles[end] is :new_line
+    ending = if is_forced { "" } else { @break_before(start, end) else continue }
+    seen = @roles[start..end].find_last_where(is_seen) else -1
+    line = @drawn[start..start + seen + 1].join("") + ending
+    missing.extend(line.char_list().filter(letter => @font.width(letter) is none))
+
+    next = if is_forced { min(end + 1, @roles.size) } else { end }
+    if @narrowest(next, max_lines - 1, edit missing) is some(rest) {
+      widths.push(max(rest, line.char_list().sum(letter => @font.width(letter) else 0)))
+    }
+
+    if is_forced { break }
+  }
+
+  widths.min()
+}
+
+// If the line that began at `start` may end before this piece, returns what's added to its end.
+fn Filled.break_before(self, start: Int, at: Int) -> Str? {
+  previous = start + try @roles[start..at].find_last_where(is_seen)
+  (before, between, after) = (@roles[previous], @roles[previous + 1..at], @roles[at])
+  if not is_seen(after) or before is :opening or after is :closing | :wide_closing { return none }
+  if between.has(:space) { return "" }
+  if between.has(:joiner) or after is :glue | :hyphen { return none }
+  if between.has(:soft_hyphen) { return "-" }
+
+  is_after_hyphen = before is :hyphen and after is :letter
+  is_east_asian = before is :ideograph | :wide_closing or after is :ideograph
+  if before is not :glue and (is_after_hyphen or is_east_asian) { "" } else { none }
+}
