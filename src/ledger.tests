@@ -62,3 +62,11 @@ test "an overflow isn't called fixed because a letter went missing, or its box d
     == ["dropped oil overflow #1"]
   expect ledger.blame() == []
 }
+
+test "a missing letter isn't called fixed because its font was deleted" {
+  var ledger = opened()
+  _ = ledger.batch([("en.messages", "oil = Öl; speed = Slow")])
+  deletion = Update { change: :font("sans", none), action: :deleted("sans"), time: Moment.epoch() }
+  gone = ledger.record([deletion]).events.filter(event => event.news is not :broken)
+  expect gone.map(event => "{event.news} {event.problem.fault}") == ["dropped missing_letter('Ö')"]
+}

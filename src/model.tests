@@ -1,127 +1,129 @@
-// A slow, plain model of the spec, for a small world. It calls none of the program's code. It tries
-// every value of a blank, and every way to wrap a message.
+// A slow, plain model of the spec, for a small world. It calls none of the program's code, and
+// leaves each message's text to text_model.
+import ./text_model { ModelFont, Piece, Values }
+
 pub type LanguageName = en | de | at
 pub type FontName = sans | bold
+pub type LayoutName = cluster | hud
+pub type BoxName = top | side
 pub type MessageName = oil | speed
 
-// N stands for the blank, and ~ for a soft hyphen.
-pub table Phrase | text: Str {
-  short          | "ab"
-  two_words      | "ab ba"
-  compound       | "aa~bb~a"
-  with_blank     | "a Nb"
-  blank_twice    | "N N"
-  forced         | "a\nbb a"
-}
+// A file that has an empty message doesn't parse.
+pub type Phrase = List<Piece>
+  where it.size <= 7 and it.any(each => each is not :space | :two_spaces)
 
-pub table Values | written: Str | all_values: Str {
-  digit          | "0..1"       | "0,1"
-  past_ten       | "7..12"      | "7,8,9,10,11,12"
-  words          | "aaa | bb"   | "aaa,bb"
-}
-
-pub type Width = Int where 1 <= it <= 5
 pub type BoxSize = Int where 0 <= it <= 16
 
-pub data ModelLanguage { fallback: LanguageName?, oil: Phrase?, speed: Phrase?, values: Values? }
-pub data ModelFont { height: Width, a: Width, b: Width?, one: Width, eight: Width? }
+pub data ModelLanguage {
+  fallback: LanguageName? = none,
+  oil: Phrase? = none,
+  speed: Phrase? = none,
+  n: Values? = none,
+  m: Values? = none,
+}
+
 pub data ModelBox { width: BoxSize, height: BoxSize, font: FontName, shows_speed: Bool }
+pub data ModelLayout { boxes: Map<BoxName, ModelBox> }
 
 pub data Model {
   languages: Map<LanguageName, ModelLanguage> = Map(),
   fonts: Map<FontName, ModelFont> = Map(),
-  box: ModelBox? = none,
+  layouts: Map<LayoutName, ModelLayout> = Map(),
 }
 
 pub fn ModelLanguage.lines(self) -> Text {
   var lines: List<Text> = ["# a language"]
   if @fallback is some(name) { lines.push("fallback {name}") }
-  if @values is some(values) { lines.push("\{n} = {values.written}") }
-  if @oil is some(phrase) { lines.push("oil = {phrase.written()}") }
-  if @speed is some(phrase) { lines.push("speed = {phrase.written()}") }
+  if @n is some(values) { lines.push("\{n} = {values.written}") }
+  if @m is some(values) { lines.push("\{m} = {values.written}") }
+  if @oil is some(phrase) { lines.push("oil = {text_model.written(phrase)}") }
+  if @speed is some(phrase) { lines.push("speed = {text_model.written(phrase)}") }
   lines.join("; ")
 }
 
-fn Phrase.written(self) -> Text {
-  @text.replace("N", `{n}`).replace("~", `\-`).replace("\n", `\n`)
+pub fn ModelLayout.lines(self) -> Text {
+  @boxes
+    .map((name, box) => {
+      shown = if box.shows_speed { "oil speed" } else { "oil" }
+      "box {name} {box.width}x{box.height} {box.font}; show {shown}"
+    })
+    .join("; ")
 }
 
-pub fn ModelFont.lines(self) -> Text {
-  var lines = "line-height {@height}"
-  for letter in "ab -0123456789".chars {
-    if @width(letter) is some(width) { lines.add("; U+{Int(letter).hex(4)} {width}") }
+// `place` is like "de cluster/top oil", and `fault` is like "overflow".
+pub data ModelProblem { place: Text, fault: Text }
+
+// `checked` has the kinds of fault, such as "missing_letter", that could be fully looked for.
+data Verdict { faults: List<Text>, checked: List<Text> }
+
+pub data Survey { verdicts: Map<Text, Verdict> }
+
+pub fn Survey.problems(self) -> Set<ModelProblem> {
+  var found = Set<ModelProblem>()
+  for place, verdict in @verdicts {
+    for fault in verdict.faults { found.add(ModelProblem { place, fault }) }
   }
 
-  lines
+  found
 }
 
-fn ModelFont.width(self, letter: Char) -> Width? {
-  match letter {
-    'a' => @a
-    'b' => @b
-    '1' => @one
-    '8' => @eight
-    else => 2
-  }
+// A problem that's gone is only fixed if somebody looked for it.
+pub fn Survey.looked_for(self, problem: ModelProblem) -> Bool {
+  @verdicts.get(problem.place) is some(verdict) and verdict.checked.has(problem.fault.cut('(').0)
 }
 
-pub fn ModelBox.lines(self) -> Text {
-  "box top {@width}x{@height} {@font}; show oil {if @shows_speed { "speed" } else { "" }}"
-}
-
-// Each problem is a line such as "de oil overflow".
-pub fn Model.problems(self) -> Set<Text> {
-  var found = Set<Text>()
-  box = @box else return found
+pub fn Model.survey(self) -> Survey {
+  var verdicts = Map<Text, Verdict>()
   for language, _ in @languages {
-    for message in MessageName.all {
-      if message is :speed and not box.shows_speed { continue }
-      for fault in @faults(language, message, box) { found.add("{language} {message} {fault}") }
+    for layout_name, layout in @layouts {
+      for name, box in layout.boxes {
+        for message in MessageName.all {
+          if message is :speed and not box.shows_speed { continue }
+          verdicts["{language} {layout_name}/{name} {message}"] = @verdict(language, message, box)
+        }
+      }
+    }
+  }
+
+  Survey { verdicts }
+}
+
+// A language's own file, filled in from its fallbacks.
+fn Model.resolved(self, language: LanguageName) -> ModelLanguage {
+  var found = ModelLanguage { fallback: language }
+  for _ in LanguageName.all {
+    file = @languages.get(found.fallback else break) else break
+    found = ModelLanguage {
+      fallback: file.fallback,
+      oil: found.oil else file.oil,
+      speed: found.speed else file.speed,
+      n: found.n else file.n,
+      m: found.m else file.m,
     }
   }
 
   found
 }
 
-fn Model.faults(self, language: LanguageName, message: MessageName, box: ModelBox) -> List<Text> {
-  var phrase: Phrase? = none, values: Values? = none, next: LanguageName? = language
-  for _ in LanguageName.all {
-    file = @languages.get(next else break) else break
-    phrase = phrase else (if message is :oil { file.oil } else { file.speed })
-    values = values else file.values
-    next = file.fallback
-  }
+fn Model.verdict(self, language: LanguageName, message: MessageName, box: ModelBox) -> Verdict {
+  file = @resolved(language)
+  var checked: List<Text> = ["no_text"], faults = List<Text>()
+  phrase = (if message is :oil { file.oil } else { file.speed })
+    else return Verdict { faults: ["no_text"], checked }
 
-  text = (phrase else return ["no_text"]).text
-  if text.contains("N") and values is none { return [`undefined_blank("n")`] }
-  font = @fonts.get(box.font) else return ["no_font"]
+  checked.push("undefined_blank")
+  if phrase.has(:n) and file.n is none { faults.push(`undefined_blank("n")`) }
+  if phrase.has(:m) and file.m is none { faults.push(`undefined_blank("m")`) }
+  if not faults.is_empty() { return Verdict { faults, checked } }
 
-  var faults = List<Text>()
-  for value in (values else Values.digit).all_values.split(',') {
-    filled = text.replace("N", value)
-    for letter in filled.chars {
-      if font.width(letter) is none { faults.push("missing_letter('{letter}')") }
-    }
+  checked.push("no_font")
+  font = @fonts.get(box.font) else return Verdict { faults: ["no_font"], checked }
 
-    if not can_fit("", filled, font, box, 1) { faults.push("overflow") }
-  }
-
-  faults
-}
-
-// `line` is what's on line number `row` so far, and `rest` is still to be placed.
-fn can_fit(line: Str, rest: Str, font: ModelFont, box: ModelBox, row: Int) -> Bool {
-  if rest.is_empty() {
-    width = line.char_list().sum(letter => font.width(letter) else 0)
-    return width <= box.width and row * font.height <= box.height
-  }
-
-  (next, later) = (rest[..1], rest[1..])
-  if next is " " | "~" | "\n" {
-    ended = if next == "~" { "{line}-" } else { Text(line) }
-    if can_fit(ended, "", font, box, row) and can_fit("", later, font, box, row + 1) { return true }
-  }
-
-  next != "\n"
-    and can_fit(if next == "~" { Text(line) } else { line + next }, later, font, box, row)
+  checked.push("missing_letter")
+  (n, m) = (file.n else Values.digit, file.m else Values.digit)
+  needs = text_model.needs(phrase, n, m, font, box.height / font.height)
+  faults = needs.missing.map(letter => "missing_letter('{letter}')")
+  if faults.is_empty() { checked.push("overflow") }
+  if needs.width is not some(width) or width > box.width { faults.push("overflow") }
+  Verdict { faults, checked }
 }

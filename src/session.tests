@@ -1,8 +1,12 @@
 import ./fit { Fault }
 import ./folder { Reading }
-import ./model { FontName, LanguageName, Model, ModelBox, ModelFont, ModelLanguage }
+import ./ledger { Action, News }
+import ./model {
+  FontName, LanguageName, LayoutName, Model, ModelBox, ModelLanguage, ModelLayout, ModelProblem,
+}
 import ./project { Combination }
 import ./samples { cluster, file, file_id, sans }
+import ./text_model { ModelFont }
 
 fn sighting(file_name: Str, reading: Reading, second: Int = 0) -> Sighting {
   Sighting { file: file_id(file_name), reading, time: Moment.from_seconds(second) }
@@ -14,100 +18,149 @@ fn written(lines: Str) -> Reading { :contents(file(lines).into_bytes()) }
 type Change =
   | language(LanguageName, ModelLanguage?)
   | font(FontName, ModelFont?)
-  | layout(ModelBox?)
+  | layout(LayoutName, ModelLayout?)
 
 // What may happen to a file on its way to being saved.
-type Mishap = vanishes | is_cut_short(u8) | is_unreadable | watcher_restarts
+type Mishap = vanishes | is_cut_short(u16) | is_unreadable | watcher_restarts
 
 data Step { mishaps: List<Mishap> where it.size <= 2, change: Change }
-type Steps = List<Step> where it.size <= 12
 
-// Makes the change in the model, and returns the file's name and its lines.
-fn make(edit world: Model, change: Change) -> (Text, Text?) {
-  match change {
-    :language(name, contents) => {
-      if contents is some(it) {
-        world.languages[name] = it
-      } else {
-        world.languages.swap_remove(name)
-      }
+// Saves that are read together.
+type Batch = List<Step> where 1 <= it.size <= 3
+type Batches = List<Batch> where it.size <= 12
 
-      ("{name}.messages", contents?.lines())
-    }
-    :font(name, contents) => {
-      if contents is some(it) { world.fonts[name] = it } else { world.fonts.swap_remove(name) }
-      ("{name}.font", contents?.lines())
-    }
-    :layout(contents) => {
-      world.box = contents
-      ("cluster.layout", contents?.lines())
-    }
+fn set<K: Key + Copy, V: Owned + Copy>(edit files: Map<K, V>, name: K, contents: V?) {
+  from name
+
+  if contents is some(it) { files[name] = it } else { files.swap_remove(name) }
+}
+
+fn Change.make(self, edit world: Model) {
+  match self {
+    :language(name, contents) => set(edit world.languages, name, contents)
+    :font(name, contents) => set(edit world.fonts, name, contents)
+    :layout(name, contents) => set(edit world.layouts, name, contents)
   }
 }
 
-fn label(at: Combination, fault: Fault) -> Text { "{at.language} {at.spot.slot.message} {fault}" }
-
-// Every run starts with these, so that most steps have text to break or to fix.
-fn opening() -> List<Step> {
-  font = ModelFont { height: 4, a: 3, b: 3, one: 1, eight: 4 }
-  changes: List<Change> = [
-    :font(:sans, font),
-    :font(:bold, font),
-    :layout(ModelBox { width: 9, height: 8, font: :sans, shows_speed: true }),
-    :language(:en, ModelLanguage {
-      fallback: none,
-      oil: :compound,
-      speed: :with_blank,
-      values: :past_ten,
-    }),
-    :language(:de, ModelLanguage { fallback: :en, oil: :two_words, speed: none, values: none }),
-    :language(:at, ModelLanguage { fallback: :de, oil: none, speed: none, values: :words }),
-  ]
-  changes.map(change => Step { mishaps: [], change })
+// Returns the file's name and its lines.
+fn Change.file(self) -> (Text, Text?) {
+  match self {
+    :language(name, contents) => ("{name}.messages", contents?.lines())
+    :font(name, contents) => ("{name}.font", contents?.lines())
+    :layout(name, contents) => ("{name}.layout", contents?.lines())
+  }
 }
 
-test "the list, its origins and the news agree with a model, whatever befalls the saves" (
-  steps: Steps,
-) {
-  var session = Session.start([], Moment.epoch(), 1m).0
-  var world = Model {}, introduced_at = Map<Text, Int>()
-  for second, step in opening() + steps {
-    uptime = 1h * second
-    before = world.problems()
-    (name, lines) = make(edit world, step.change)
-    for mishap in step.mishaps {
-      whole = file(lines else "").trim_end().bytes
-      reading: Reading = match mishap {
-        :vanishes => :missing
-        :is_cut_short(size) => :contents(whole[..Int(size) % whole.size])
-        :is_unreadable => :unreadable("denied")
-        :watcher_restarts => {
-          (resumed, news) = Session.resume(session.snapshot(), Moment.epoch(), 1m)
-          expect news == []
-          session = resumed
-          continue
-        }
-      }
+fn label(at: Combination, fault: Fault) -> ModelProblem {
+  place = "{at.language} {at.spot.layout}/{at.spot.slot.box} {at.spot.slot.message}"
+  ModelProblem { place, fault: "{fault}" }
+}
 
-      expect session.observe([sighting(name, reading)], uptime) == Outcome {}
+// Every run starts with these, so that most steps have text to break or to fix.
+fn opening() -> List<Batch> {
+  top = ModelBox { width: 9, height: 8, font: :sans, shows_speed: true }
+  side = ModelBox { width: 6, height: 12, font: :bold, shows_speed: true }
+  changes: List<Change> = [
+    :font(:sans, ModelFont { height: 4, widths: Map.of_pairs([(:one, 1), (:eight, 4)]) }),
+    :font(:bold, ModelFont { height: 4, widths: Map.of_pairs([(:eight, none)]) }),
+    :layout(:cluster, ModelLayout { boxes: Map.of_pairs([(:top, top), (:side, side)]) }),
+    :layout(:hud, ModelLayout { boxes: Map.of_pairs([(:top, side)]) }),
+    :language(:en, ModelLanguage {
+      oil: [:a, :a, :soft_hyphen, :b, :b, :soft_hyphen, :a],
+      speed: [:m, :space, :n, :b],
+      n: :past_ten,
+      m: :digit,
+    }),
+    :language(:de, ModelLanguage { fallback: :en, oil: [:han, :kana, :wide_stop, :new_line, :a] }),
+    :language(:at, ModelLanguage { fallback: :de, n: :words }),
+  ]
+  changes.map(change => [Step { mishaps: [], change }])
+}
+
+// None of a step's mishaps may be news.
+fn suffer(edit session: Session, step: Step, uptime: Duration) {
+  (name, lines) = step.change.file()
+  for mishap in step.mishaps {
+    whole = file(lines else "").trim_end().bytes
+    reading: Reading = match mishap {
+      :vanishes => :missing
+      :is_cut_short(size) => :contents(whole[..Int(size) % whole.size])
+      :is_unreadable => :unreadable("denied")
+      :watcher_restarts => {
+        (resumed, news) = Session.resume(session.snapshot(), Moment.epoch(), 1m)
+        expect news == []
+        session = resumed
+        continue
+      }
     }
 
-    seen = sighting(name, if lines is some(text) { written(text) } else { :missing }, second)
-    events = session.observe([seen], uptime).events + session.observe([seen], uptime + 1m).events
+    expect session.observe([sighting(name, reading)], uptime) == Outcome {}
+  }
+}
 
-    after = world.problems()
-    told =
-      events.map(event => (label(event.combination, event.problem.fault), event.news is :broken))
-    expected = after.difference(before).map(each => (copy each, true))
-      + before.difference(after).map(each => (copy each, false))
-    expect told.sorted() == expected.sorted()
+// A save is known by its file, and by the second in which it was made.
+type Blame = (Action, Int)
 
-    introduced_at.retain((problem, _) => after.has(problem))
-    for problem in after.difference(before) { introduced_at[problem] = second }
-    origins = session.ledger.origins.map(
-      (id, save) => (label(id.combination, id.fault), save.time.seconds())
-    )
-    expect Map.of_pairs(origins) == introduced_at
+fn blame_of(save: Save) -> Blame { (save.action, save.time.seconds()) }
+
+test "the list, its origins and the news agree with a model, whatever befalls the saves" (
+  batches: Batches,
+) {
+  set_time_limit(120s)
+  var session = Session.start([], Moment.epoch(), 1m).0
+  var world = Model {}, origins = Map<ModelProblem, Blame>(), second = 0
+  for hour, batch in opening() + batches {
+    for step in batch { suffer(edit session, step, 1h * hour) }
+
+    // The model takes the saves one at a time, and blames the last that tipped each problem.
+    var survey = world.survey()
+    var sightings = List<Sighting>()
+    var tipped_by = Map<ModelProblem, Blame>()
+    before = survey.problems()
+    for step in batch {
+      (name, lines) = step.change.file()
+      if sightings.any(seen => seen.file == file_id(name)) { continue }  // A scan reads it once.
+
+      second += 1
+      seen = sighting(name, if lines is some(text) { written(text) } else { :missing }, second)
+      if lines is none { expect session.observe([seen], 1h * hour) == Outcome {} }
+      sightings.insert(0, seen)
+
+      earlier = survey.problems()
+      step.change.make(edit world)
+      survey = world.survey()
+      action: Action = if lines is none { :deleted(name) } else { :saved(name) }
+      later = survey.problems()
+      for problem in earlier.difference(later).union(later.difference(earlier)) {
+        tipped_by[problem] = (action, second)
+      }
+    }
+
+    after = survey.problems()
+    var expected = Map<ModelProblem, (News, Blame)>()
+    for problem in after.difference(before) {
+      expected[problem] = (:broken, tipped_by[problem])
+      origins[problem] = tipped_by[problem]
+    }
+
+    for problem in before.difference(after) {
+      news: News = if survey.looked_for(problem) { :fixed } else { :dropped }
+      expected[problem] = (news, tipped_by[problem])
+      origins.swap_remove(problem)
+    }
+
+    events = session.observe(sightings, 1h * hour + 1m).events
+    told = Map.of(events, event => {
+      (label(event.combination, event.problem.fault), (event.news, blame_of(event.save)))
+    })
+
+    expect told == expected and events.size == expected.size
+    expect session.observe(sightings, 1h * hour + 2m) == Outcome {}
+
+    named =
+      session.ledger.origins.map((id, save) => (label(id.combination, id.fault), blame_of(save)))
+    expect Map.of_pairs(named) == origins
     expect session.ledger.findings.problems == session.ledger.findings.project.check_all()
   }
 }
@@ -129,7 +182,7 @@ test "files that are read together are taken in the order that they were saved" 
     ],
     0s,
   )
-  expect outcome.events.map(event => event.save.action) == [ledger.Action.saved(blamed)]
+  expect outcome.events.map(event => event.save.action) == [Action.saved(blamed)]
 }
 
 test "a snapshot that's damaged is refused" {
