@@ -1,4 +1,6 @@
 // The languages, fonts and layouts of one folder, and the combinations that they make.
+part borrowing
+
 import ./blank { Blank }
 import ./fit { Job, Problem, Template, Wording }
 import ./font { Font, Metrics }
@@ -73,8 +75,11 @@ pub spec fn differ_only_by(before: Project, after: Project, change: Edit) -> Boo
       and every other: Text {
         other == name or identical(before.fonts.get(other), after.fonts.get(other))
       }
-    :layout(_, _) =>
-      identical(before.languages, after.languages) and identical(before.fonts, after.fonts)
+    :layout(name, _) => identical(before.languages, after.languages)
+      and identical(before.fonts, after.fonts)
+      and every other: Text {
+        other == name or identical(before.layouts.get(other), after.layouts.get(other))
+      }
   }
 }
 
@@ -145,14 +150,20 @@ pub fn Project.box(self, spot: Spot) -> read TextBox? {
 // Returns a language and those that it borrows from, nearest first. The chain ends at a fallback
 // that has no file, or that leads round in a circle.
 pub fn Project.chain(self, language: Str) -> List<Text> {
+  claim @is_chain(language, result)
+
   var chain = List<Text>(), name = Text(language)
   for _ in 0..@languages.size {
+    invariant @is_start_of_chain(language, chain) and @name_at(language, chain.size) == name
+    invariant chain.all_distinct(each => each)
+
     found = @languages.get(name) else break
     if chain.has(name) { break }
     chain.push(name)
     name = found.fallback else break
   }
 
+  proof chain_is_whole(self, language, chain)
   chain
 }
 
@@ -171,9 +182,19 @@ fn find_blank(lineage: [Frozen<Language>], id: Str) -> Frozen<Blank>? {
 
 // A borrowed message still uses the borrower's own blanks, so en-US can have its speeds in mph.
 pub fn wording_in(lineage: [Frozen<Language>], id: Str) -> Wording {
+  claim is_wording_in(lineage, id, result)
+
   message = find_message(lineage, id) else return :no_text
   var blanks = List<Frozen<Blank>>(), undefined = List<Text>()
-  for name in message.blanks {
+  for at, name in message.blanks {
+    invariant every each: Text {
+      undefined.has(each) == (message.blanks[..at].has(each) and find_blank(lineage, each) is none)
+    }
+
+    invariant if undefined.is_empty() {
+      blanks.size == at and every i in 0..at { find_blank(lineage, message.blanks[i]) == blanks[i] }
+    }
+
     if find_blank(lineage, name) is some(blank) { blanks.push(blank) } else { undefined.push(name) }
   }
 

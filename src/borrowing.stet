@@ -1,0 +1,170 @@
+// Which language a message or a blank has to come from. The watcher and the complete recheck share
+// the code that finds it, so comparing those two couldn't show a mistake there.
+part of project
+
+// The language that's reached by following this many fallbacks, round any circle if need be.
+spec fn Project.name_at(self, language: Str, hops: Int) -> Text? {
+  if hops < 0 { return none }
+  if hops == 0 { return Text(language) }
+  (try @languages.get(try @name_at(language, hops - 1))).fallback
+}
+
+spec fn Project.file_at(self, language: Str, hops: Int) -> Frozen<Language>? {
+  @languages.get(try @name_at(language, hops))
+}
+
+spec fn Project.is_start_of_chain(self, language: Str, chain: [Text]) -> Bool {
+  every hops, name in chain { @name_at(language, hops) == name and @languages.has(name) }
+}
+
+spec fn Project.is_chain(self, language: Str, chain: [Text]) -> Bool {
+  @is_start_of_chain(language, chain) and every hops: Int {
+    if @file_at(language, hops) is not none {
+      @name_at(language, hops) is some(name) and chain.has(name)
+    }
+  }
+}
+
+// A chain is whole if it leads nowhere new, as it must once it's as long as there are languages.
+proof fn chain_is_whole(project: Project, language: Str, chain: [Text]) {
+  require project.is_start_of_chain(language, chain), chain.all_distinct(each => each)
+  require chain.size == project.languages.size or leads_nowhere_new(project, language, chain)
+  claim project.is_chain(language, chain)
+
+  if chain.size == project.languages.size {
+    pigeonhole(chain, each => each, project.languages.keys())
+  }
+
+  prove every hops: Int {
+    if project.name_at(language, hops) is some(name) and project.languages.has(name) {
+      chain.has(name)
+    }
+  } by {
+    stays_in_chain(project, language, chain, hops)
+  }
+}
+
+spec fn leads_nowhere_new(project: Project, language: Str, chain: [Text]) -> Bool {
+  if project.name_at(language, chain.size) is some(next) and project.languages.has(next) {
+    chain.has(next)
+  }
+}
+
+proof fn stays_in_chain(project: Project, language: Str, chain: [Text], hops: Int) {
+  require project.is_start_of_chain(language, chain), leads_nowhere_new(project, language, chain)
+  claim if project.name_at(language, hops) is some(name) and project.languages.has(name) {
+    chain.has(name)
+  }
+
+  if hops > 0 {
+    stays_in_chain(project, language, chain, hops - 1)
+    if project.name_at(language, hops - 1) is some(before) and chain.find(before) is some(at) {
+      prove project.name_at(language, at + 1) == project.name_at(language, hops)
+    }
+  }
+}
+
+spec fn Project.message_at(self, language: Str, hops: Int, id: Str) -> Frozen<Message>? {
+  (try @file_at(language, hops)).messages.get(id)
+}
+
+spec fn Project.blank_at(self, language: Str, hops: Int, name: Str) -> Frozen<Blank>? {
+  (try @file_at(language, hops)).blanks.get(name)
+}
+
+spec fn Project.is_nearest_message(self, language: Str, id: Str, message: Frozen<Message>) -> Bool {
+  any hops: Int {
+    @message_at(language, hops, id) == message
+      and every nearer in 0..hops { @message_at(language, nearer, id) is none }
+  }
+}
+
+spec fn Project.is_nearest_blank(self, language: Str, name: Str, blank: Frozen<Blank>) -> Bool {
+  any hops: Int {
+    @blank_at(language, hops, name) == blank
+      and every nearer in 0..hops { @blank_at(language, nearer, name) is none }
+  }
+}
+
+spec fn Project.lacks_blank(self, language: Str, name: Str) -> Bool {
+  every hops: Int { @blank_at(language, hops, name) is none }
+}
+
+// The message comes from the nearest language that has it. So does each blank, counting from the
+// borrower again. Either is only said to be missing if no number of fallbacks leads to it.
+spec fn Project.is_wording(self, language: Str, id: Str, wording: Wording) -> Bool {
+  match wording {
+    :no_text => every hops: Int { @message_at(language, hops, id) is none }
+    :undefined_blanks(names) => names.size > 0 and any message: Frozen<Message> {
+      @is_nearest_message(language, id, message) and every name: Text {
+        names.has(name) == (message.blanks.has(name) and @lacks_blank(language, name))
+      }
+    }
+    :found(template) => @is_nearest_message(language, id, template.message)
+      and template.blanks.size == template.message.blanks.size
+      and every at, name in template.message.blanks {
+        @is_nearest_blank(language, name, template.blanks[at])
+      }
+  }
+}
+
+spec fn Project.is_lineage(self, language: Str, lineage: [Frozen<Language>]) -> Bool {
+  (every hops, file in lineage { identical(@file_at(language, hops), some(file)) })
+    and every hops: Int {
+      if @file_at(language, hops) is some(file) {
+        any at in 0..lineage.size { identical(lineage[at], file) }
+      }
+    }
+}
+
+spec fn is_wording_in(lineage: [Frozen<Language>], id: Str, wording: Wording) -> Bool {
+  message = find_message(lineage, id) else return wording is :no_text
+  match wording {
+    :no_text => false
+    :undefined_blanks(names) => names.size > 0 and every name: Text {
+      names.has(name) == (message.blanks.has(name) and find_blank(lineage, name) is none)
+    }
+    :found(template) => template.message == message
+      and template.blanks.size == message.blanks.size
+      and every at, name in message.blanks { find_blank(lineage, name) == template.blanks[at] }
+  }
+}
+
+proof fn finds_message(project: Project, language: Str, lineage: [Frozen<Language>], id: Str) {
+  require project.is_lineage(language, lineage)
+  claim match find_message(lineage, id) {
+    some(message) => project.is_nearest_message(language, id, message)
+    none => every hops: Int { project.message_at(language, hops, id) is none }
+  }
+}
+
+proof fn finds_blank(project: Project, language: Str, lineage: [Frozen<Language>], name: Str) {
+  require project.is_lineage(language, lineage)
+  claim match find_blank(lineage, name) {
+    some(blank) =>
+      project.is_nearest_blank(language, name, blank) and not project.lacks_blank(language, name)
+    none => project.lacks_blank(language, name)
+  }
+}
+
+// Every combination is judged on the wording that its language has or borrows.
+pub proof fn borrows_from_the_nearest(project: Project, each: Combination) {
+  claim (project.job(each) is not none) == project.has(each)
+  claim if project.job(each) is some(job) {
+    project.is_wording(each.language, each.spot.slot.message, job.wording)
+  }
+
+  (language, id) = (each.language, each.spot.slot.message)
+  lineage = project.lineage(project.chain(language))
+  prove project.is_lineage(language, lineage)
+  finds_message(project, language, lineage, id)
+  prove every name: Text {
+    match find_blank(lineage, name) {
+      some(blank) =>
+        project.is_nearest_blank(language, name, blank) and not project.lacks_blank(language, name)
+      none => project.lacks_blank(language, name)
+    }
+  } by {
+    finds_blank(project, language, lineage, name)
+  }
+}
