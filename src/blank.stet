@@ -1,24 +1,58 @@
 // The values that a blank allows, such as `0..250 | --` or `left | right`.
+part proofs/blank
+
 import unicode
-import ./font { Metrics }
-import ./numbers { DigitWidths }
+import ./font { Font, Metrics, chars_of }
+import ./numbers { DigitWidths, digits_of }
 import ./source { SourceLine }
 
-pub data Blank {
-  choices: List<Choice> where it.size > 0,
-  letters: List<Char>,  // every letter of every value, once
-}
+pub type Blank { choices: List<Choice> where it.size > 0, pub readonly letters: List<Char> }
+  claim every letter: Char {
+    @letters.has(letter) == any choice in @choices { choice.may_draw(letter) }
+  }
+
+pub Blank is Equal
 
 type Choice = word(Text) | range(Range)
 
 // Numbers of one sign, counted in their last place. So 0.5..2.0 runs from 5 to 20.
-data Range { sign: Text, low: Int, high: Int, min_digits: Int, style: Style } where 0 <= low <= high
+data Range { sign: Text, low: Int, high: Int, min_digits: Int, style: Style }
+  where 0 <= low <= high and style.places < min_digits
 
 // How a language writes numbers: the 0 of its script, and its decimal mark, if there are places.
-data Style { zero: Char, point: Text, places: Size }
+data Style { zero: Char, point: Text, places: Size } where point.is_empty() == (places == 0)
 
 // One end of a range.
 data Bound { sign: Text, value: Int, min_digits: Int, style: Style }
+
+pub spec fn Blank.allows(self, value: Str) -> Bool {
+  any choice in @choices { choice.allows(chars_of(value)) }
+}
+
+spec fn Choice.allows(self, value: [Char]) -> Bool {
+  match self {
+    :word(text) => value == chars_of(text)
+    :range(range) => any number in range.low..=range.high { value == range.written(number) }
+  }
+}
+
+// Some value that the choice allows has this letter.
+spec fn Choice.may_draw(self, letter: Char) -> Bool {
+  match self {
+    :word(text) => chars_of(text).has(letter)
+    :range(range) => any number in range.low..=range.high { range.written(number).has(letter) }
+  }
+}
+
+spec fn Range.written(self, number: Int) -> [Char] {
+  digits = digits_of(number, @min_digits).map(digit => @style.letter_for(digit))
+  point_at = max(digits.size - @style.places, 0)
+  chars_of(@sign) + digits[..point_at] + chars_of(@style.point) + digits[point_at..]
+}
+
+spec fn Style.letter_for(self, digit: Int) -> Char {
+  Char.of(u32.of(Int(@zero) + digit) else 0) else @zero
+}
 
 pub fn parse(line: SourceLine, text: Str) -> Blank {
   var choices = List<Choice>()
@@ -39,7 +73,20 @@ pub fn parse(line: SourceLine, text: Str) -> Blank {
     }
   }
 
-  Blank { letters: Set.of(choices.flat_map(choice => choice.letters())).keys(), choices }
+  Blank.of(choices)
+}
+
+fn Blank.of(take choices: List<Choice>) -> Blank {
+  var letters = Set<Char>()
+  for at, choice in choices {
+    invariant every letter: Char {
+      letters.has(letter) == any done in choices[..at] { done.may_draw(letter) }
+    }
+
+    letters.extend(choice.letters())
+  }
+
+  Blank { letters: letters.keys(), choices }
 }
 
 // Returns the negative numbers and the others as separate ranges.
@@ -91,29 +138,64 @@ fn parse_bound(text: Str) -> Bound? {
 }
 
 fn Style.digit(self, value: Int) -> Char {
+  claim result == @letter_for(value)
+
   Char.of(u32(Int(@zero) + value)) else panic("Unicode keeps each script's ten digits together")
 }
 
 fn Choice.letters(self) -> List<Char> {
+  claim every letter: Char { result.has(letter) == @may_draw(letter) }
+
   match self {
     :word(text) => text.char_list()
-    :range(range) => {
-      var letters = (range.sign + range.style.point).char_list()
-      for digit in 0..10 {
-        if numbers.uses_digit(range.low, range.high, range.min_digits, digit) {
-          letters.push(range.style.digit(digit))
-        }
-      }
-
-      letters
-    }
+    :range(range) => range.letters()
   }
 }
 
+fn Range.letters(self) -> List<Char> {
+  claim every letter: Char {
+    result.has(letter) == any number in @low..=@high { @written(number).has(letter) }
+  }
+
+  var letters = (@sign + @style.point).char_list()
+  for digit in 0..10 {
+    invariant every letter: Char {
+      letters.has(letter)
+        == (@has_mark(letter)
+          or any done in 0..digit { @style.letter_for(done) == letter and @uses(done) })
+    }
+
+    if numbers.uses_digit(@low, @high, @min_digits, digit) { letters.push(@style.digit(digit)) }
+  }
+
+  prove every letter: Char {
+    letters.has(letter) == any number in @low..=@high { @written(number).has(letter) }
+  } by {
+    letters_in_range(self, letter)
+  }
+
+  letters
+}
+
 fn Range.write(self, number: Int) -> Text {
+  require number >= 0
+  claim chars_of(result) == @written(number)
+
   digits = number.zero_pad(@min_digits)
+  proof numbers.zero_pad_writes_digits(number, @min_digits)
+  spec drawn = digits_of(number, @min_digits).map(digit => @style.letter_for(digit))
+  spec point_at = digits.size - @style.places
+
   var text = copy @sign
   for at, byte in digits.bytes {
+    invariant chars_of(text)
+      == chars_of(@sign)
+        + if at <= point_at {
+          drawn[..at]
+        } else {
+          drawn[..point_at] + chars_of(@style.point) + drawn[point_at..at]
+        }
+
     if digits.size - at == @style.places { text.add(@style.point) }
     text.push_char(@style.digit(byte - '0'))
   }
@@ -123,18 +205,56 @@ fn Range.write(self, number: Int) -> Text {
 
 // The metrics have to cover the blank's letters.
 pub fn Blank.widest(self, metrics: Metrics) -> Text {
+  claim @allows(result)
+  claim every font: Font {
+    if metrics.is_from(font) { @is_widest(result, font) }
+  }
+
   values = @choices.map(choice => match choice {
     :word(text) => copy text
-    :range(range) => {
-      var widths: DigitWidths = [0; 10]
-      for digit in 0..10 {
-        letter = range.style.digit(digit)
-        if @letters.has(letter) { widths[digit] = metrics.letter_width(letter) }
-      }
-
-      range.write(numbers.widest(range.low, range.high, range.min_digits, widths).number)
-    }
+    :range(range) => range.widest(@letters, metrics)
   })
 
   values.max_by(value => metrics.width(value)) else panic("a blank has a choice")
+}
+
+pub spec fn Blank.is_widest(self, value: Str, font: Font) -> Bool {
+  every other: Text {
+    if @allows(other) { font.width(chars_of(other)) <= font.width(chars_of(value)) }
+  }
+}
+
+// `letters` are those that the metrics cover.
+fn Range.widest(self, letters: [Char], metrics: Metrics) -> Text {
+  proved require every number in @low..=@high {
+    every letter in @written(number) { letters.has(letter) }
+  }
+
+  claim any number in @low..=@high { chars_of(result) == @written(number) }
+  claim every font: Font {
+    if metrics.is_from(font) {
+      every number in @low..=@high { font.width(@written(number)) <= font.width(chars_of(result)) }
+    }
+  }
+
+  var widths: DigitWidths = [0; 10]
+  for digit in 0..10 {
+    invariant every font: Font {
+      if metrics.is_from(font) { @style.has_widths(widths, digit, letters, font) }
+    }
+
+    letter = @style.digit(digit)
+    if letters.has(letter) { widths[digit] = metrics.letter_width(letter) }
+  }
+
+  widest = numbers.widest(@low, @high, @min_digits, widths).number
+  prove every font: Font {
+    if metrics.is_from(font) {
+      every number in @low..=@high { font.width(@written(number)) <= font.width(@written(widest)) }
+    }
+  } by {
+    widths_in_range(self, widths, letters, font)
+  }
+
+  @write(widest)
 }

@@ -60,10 +60,32 @@ pub fn letter_name(letter: Char) -> Text {
   if letter.is_space() or not unicode.is_printable(letter) { code } else { "{letter} ({code})" }
 }
 
+pub spec fn chars_of(text: Str) -> [Char] { text.chars.remaining() }
+
+pub spec fn Font.letter_width(self, letter: Char) -> Int { Int(@widths.get(letter) else 0) }
+
+pub spec fn Font.width(self, letters: [Char]) -> Int {
+  claim result >= 0
+
+  letters.sum(letter => @letter_width(letter))
+}
+
 // All that a font says about one message. A save that leaves this alone can't affect the message.
 pub data Metrics { line_height: LineHeight, widths: List<(Char, u32?)> }
 
+pub spec fn Metrics.is_from(self, font: Font) -> Bool {
+  @line_height == font.line_height
+    and every entry in @widths { entry.1 == font.widths.get(entry.0) }
+}
+
+pub spec fn Metrics.lists(self, letter: Char) -> Bool {
+  any entry in @widths { entry.0 == letter }
+}
+
 pub fn Font.metrics(self, letters: [Char]) -> Metrics {
+  claim result.is_from(self)
+  claim every letter: Char { result.lists(letter) == letters.has(letter) }
+
   Metrics {
     line_height: @line_height,
     widths: letters.map(letter => (letter, @widths.get(letter))),
@@ -71,18 +93,43 @@ pub fn Font.metrics(self, letters: [Char]) -> Metrics {
 }
 
 pub fn Metrics.missing(self) -> List<Char> {
+  claim every font: Font {
+    if @is_from(font) {
+      every letter: Char {
+        result.has(letter) == (@lists(letter) and not font.widths.has(letter))
+      }
+    }
+  }
+
   @widths.filter_map(((letter, width)) => if width is none { letter } else { none })
 }
 
 // A missing letter takes no room, so an overflow is certain, whatever width that letter gets later.
 pub fn Metrics.letter_width(self, letter: Char) -> u32 {
+  claim every font: Font {
+    if @is_from(font) { result == font.letter_width(letter) }
+  }
+
   entry = @widths.first_where(each => each.0 == letter) else panic("only listed letters are drawn")
   entry.1 else 0
 }
 
 pub fn Metrics.width(self, text: Str) -> Size {
+  claim every font: Font {
+    if @is_from(font) { result == font.width(chars_of(text)) }
+  }
+
   var width: Size = 0
-  for letter in text.chars { width += @letter_width(letter) }
+  for letter in text.chars {
+    invariant every font: Font {
+      if @is_from(font) {
+        width + font.width(chars_of(_rest)) == font.width(chars_of(text))
+      }
+    }
+
+    width += @letter_width(letter)
+  }
+
   width
 }
 

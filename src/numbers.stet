@@ -4,6 +4,35 @@
 // The width of each digit, in pixels.
 pub type DigitWidths = [u32; 10]
 
+// The digits of a number that's padded with zeros to at least `min_digits`.
+pub spec fn digits_of(number: Int, min_digits: Int) -> [Int] {
+  claim every digit in result { 0 <= digit < 10 }
+  claim if number >= 0 { result.size >= max(min_digits, 1) }
+  decreases number + max(min_digits, 0)
+
+  if number < 0 { return [] }
+  if number < 10 and min_digits <= 1 { return [number] }
+  digits_of(number / 10, min_digits - 1) + [number % 10]
+}
+
+pub proof fn zero_pad_writes_digits(number: Int, min_digits: Int) {
+  require number >= 0
+  claim zero_padded(number, min_digits).map(byte => Int(byte) - '0')
+    == digits_of(number, min_digits)
+  decreases number + max(min_digits, 0)
+
+  if number >= 10 or min_digits > 1 {
+    zero_pad_writes_digits(number / 10, min_digits - 1)
+    prove zero_padded(number, min_digits)
+      == zero_padded(number / 10, min_digits - 1) + [u8(48 + number % 10)]
+  }
+}
+
+pub proof fn width_is_of_digits(number: Int, min_digits: Int, widths: DigitWidths) {
+  claim written_width(number, min_digits, widths)
+    == digits_of(number, min_digits).sum(digit => Int(widths.get(digit) else 0))
+}
+
 // The width of a number that's padded with zeros to at least `min_digits`.
 pub spec fn written_width(number: Int, min_digits: Int, widths: DigitWidths) -> Int {
   claim result >= 0
@@ -76,8 +105,20 @@ fn measure(number: Int, min_digits: Int, widths: DigitWidths) -> Int {
 // has any width, such a number is the widest.
 pub fn uses_digit(low: Int, high: Int, min_digits: Int, digit: Size) -> Bool {
   require 0 <= low <= high, digit < 10
+  claim result == any number in low..=high { digits_of(number, min_digits).has(digit) }
 
   var widths: DigitWidths = [0; 10]
   widths[digit] = 1
+  prove every number in low..=high {
+    (written_width(number, min_digits, widths) > 0) == digits_of(number, min_digits).has(digit)
+  } by {
+    only_digit_has_width(number, min_digits, widths, digit)
+  }
+
   widest(low, high, min_digits, widths).width > 0
+}
+
+proof fn only_digit_has_width(number: Int, min_digits: Int, widths: DigitWidths, digit: Int) {
+  require every each in 0..10 { (widths[each] > 0) == (each == digit) }
+  claim (written_width(number, min_digits, widths) > 0) == digits_of(number, min_digits).has(digit)
 }
