@@ -24,6 +24,7 @@ data Style { zero: Char, point: Text, places: Size } where point.is_empty() == (
 
 // One end of a range.
 data Bound { sign: Text, value: Int, min_digits: Int, style: Style }
+  where sign.is_empty() == (value >= 0)
 
 pub spec fn Blank.allows(self, value: Str) -> Bool {
   any choice in @choices { choice.allows(chars_of(value)) }
@@ -89,10 +90,31 @@ fn Blank.of(take choices: List<Choice>) -> Blank {
   Blank { letters: letters.keys(), choices }
 }
 
-// Returns the negative numbers and the others as separate ranges.
 fn parse_ranges(from: Str, to: Str) -> List<Range>? {
-  low = try parse_bound(from)
-  high = try parse_bound(to)
+  ranges_between(try parse_bound(from), try parse_bound(to))
+}
+
+spec fn Range.holds(self, number: Int) -> Bool {
+  @low <= (if @sign.is_empty() { number } else { -number }) <= @high
+}
+
+// Returns the negative numbers and the others as separate ranges.
+fn ranges_between(low: Bound, high: Bound) -> List<Range>? {
+  claim (result is not none) == (low.style == high.style and low.value <= high.value)
+
+  // They hold each number from one end to the other, and nothing else, not even -0.
+  claim if result is some(ranges) {
+    every number: Int {
+      (any range in ranges { range.holds(number) }) == (low.value <= number <= high.value)
+    }
+  }
+
+  claim every range in result else [] {
+    (range.sign.is_empty() or (range.sign == low.sign and range.low > 0))
+      and range.style == low.style
+      and range.min_digits == max(low.min_digits, high.min_digits)
+  }
+
   if low.style != high.style or low.value > high.value { return none }
 
   min_digits = max(low.min_digits, high.min_digits)
