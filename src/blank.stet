@@ -30,6 +30,10 @@ pub spec fn Blank.allows(self, value: Str) -> Bool {
   any choice in @choices { choice.allows(chars_of(value)) }
 }
 
+pub spec fn Blank.may_draw(self, letter: Char) -> Bool {
+  any choice in @choices { choice.may_draw(letter) }
+}
+
 spec fn Choice.allows(self, value: [Char]) -> Bool {
   match self {
     :word(text) => value == chars_of(text)

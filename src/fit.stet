@@ -11,12 +11,29 @@ pub type Wording = no_text | undefined_blanks(List<Text>) | found(Template)
 // `blanks` has the definition of each of `message.blanks`, in the same order.
 pub data Template { message: Frozen<Message>, blanks: List<Frozen<Blank>> }
 
+pub spec fn Template.may_draw(self, letter: Char) -> Bool {
+  (any word in @message.words { word.may_draw(letter) })
+    or any blank in @blanks { blank.may_draw(letter) }
+}
+
 // Every letter that may be drawn, with any values in the blanks.
 pub fn Wording.letters(self) -> List<Char> {
+  claim every letter: Char {
+    result.has(letter) == (self is :found(template) and template.may_draw(letter))
+  }
+
   :found(template) = self else return []
   var letters = List<Char>()
   add_letters(edit letters, template.message.letters)
-  for blank in template.blanks { add_letters(edit letters, blank.letters) }
+  for at, blank in template.blanks {
+    invariant every letter: Char {
+      letters.has(letter)
+        == (template.message.letters.has(letter)
+          or any done in template.blanks[..at] { done.letters.has(letter) })
+    }
+
+    add_letters(edit letters, blank.letters)
+  }
 
   letters
 }
@@ -30,6 +47,9 @@ spec fn has_no_repeats(letters: [Char]) -> Bool {
 fn add_letters(edit letters: List<Char>, more: [Char]) {
   proved require has_no_repeats(letters)
   claim has_no_repeats(letters)
+  claim every each: Char {
+    letters.has(each) == ((old letters).has(each) or more.has(each))
+  }
 
   for letter in more {
     // The list can't outgrow Unicode. The proof in findings.stet needs this call to always return.

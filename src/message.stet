@@ -2,37 +2,97 @@
 // blank's value, so it's done once, and a narrower value can never wrap worse than the widest.
 import unicode
 import ./breaks { Ending, Separator }
-import ./font
+import ./font { chars_of }
 import ./source { SourceLine }
 
-pub data Message {
-  words: List<Word>,
-  letters: List<Char>,  // every letter that may be drawn, once, apart from the blanks'
-  blanks: List<Text>,   // the name of each blank, once
+pub type Message {
+  pub readonly words: List<Word>,
+  pub readonly letters: List<Char>,  // every letter that may be drawn, once, apart from the blanks'
+  pub readonly blanks: List<Text>,   // the name of each blank, once
 }
+  claim every letter: Char {
+    @letters.has(letter) == any word in @words { word.may_draw(letter) }
+  }
+  claim every name: Text {
+    @blanks.has(name) == any word in @words { word.has_blank(name) }
+  }
+
+pub Message is Equal
 
 // `gap` is the spaces that follow the word.
 pub data Word { parts: List<Part>, gap: Text, ending: Ending }
 pub type Part = letters(Text) | blank(Text)
+
+pub spec fn Word.may_draw(self, letter: Char) -> Bool {
+  (any part in @parts { part.has_letter(letter) })
+    or chars_of(@gap).has(letter)
+    or (@ending is :soft_hyphen and letter == '-')
+}
+
+spec fn Part.has_letter(self, letter: Char) -> Bool {
+  self is :letters(text) and chars_of(text).has(letter)
+}
+
+pub spec fn Word.has_blank(self, name: Str) -> Bool {
+  any part in @parts { part is :blank(each) and each == name }
+}
 
 // The text with its escapes replaced, and with one digit standing for each blank, which is listed
 // under that digit's offset.
 data Unescaped { text: Text, blanks: Map<Int, Text> }
 
 pub fn parse(line: SourceLine, written: Str) -> Message {
-  plain = unescape(line, written)
-  words = split_words(plain)
-  var letters = Set<Char>()
-  for word in words {
-    for part in word.parts {
-      if part is :letters(text) { letters.extend(text.char_list()) }
+  Message.of(split_words(unescape(line, written)))
+}
+
+fn Message.of(take words: List<Word>) -> Message {
+  claim result.words == old words
+
+  var letters = Set<Char>(), blanks = Set<Text>()
+  for at, word in words {
+    invariant every letter: Char {
+      letters.has(letter) == any done in words[..at] { done.may_draw(letter) }
     }
 
-    letters.extend(word.gap.char_list())
-    if word.ending is :soft_hyphen { letters.add('-') }
+    invariant every name: Text {
+      blanks.has(name) == any done in words[..at] { done.has_blank(name) }
+    }
+
+    word.add_needs(edit letters, edit blanks)
   }
 
-  Message { words, letters: letters.keys(), blanks: Set.of(plain.blanks.values()).keys() }
+  Message { words, letters: letters.keys(), blanks: blanks.keys() }
+}
+
+fn Word.add_needs(self, edit letters: Set<Char>, edit blanks: Set<Text>) {
+  claim every letter: Char {
+    letters.has(letter) == ((old letters).has(letter) or @may_draw(letter))
+  }
+
+  claim every name: Text {
+    blanks.has(name) == ((old blanks).has(name) or @has_blank(name))
+  }
+
+  for at, part in @parts {
+    invariant every letter: Char {
+      letters.has(letter)
+        == ((old letters).has(letter) or any done in @parts[..at] { done.has_letter(letter) })
+    }
+
+    invariant every name: Text {
+      blanks.has(name)
+        == ((old blanks).has(name)
+          or any done in @parts[..at] { done is :blank(each) and each == name })
+    }
+
+    match part {
+      :letters(text) => letters.extend(text.char_list())
+      :blank(name) => _ = blanks.add(name)
+    }
+  }
+
+  letters.extend(@gap.char_list())
+  if @ending is :soft_hyphen { letters.add('-') }
 }
 
 table escaped(letter: Char) -> Char? {
