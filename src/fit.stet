@@ -1,8 +1,10 @@
 // Judges one message, in one language, in one box.
+part verdict, proofs/fit
+
 import ./blank { Blank }
-import ./font { Metrics }
+import ./font { Font, Metrics, chars_of }
 import ./layout { TextBox }
-import ./message { Message }
+import ./message { Message, Part }
 import ./wrap { Line }
 
 // What a language shows for a message, once its fallbacks have been consulted.
@@ -66,6 +68,15 @@ pub type Fault = no_text | undefined_blank(Text) | no_font | missing_letter(Char
 pub data Problem { fault: Fault, details: Text }
 
 pub fn judge(job: Job) -> List<Problem> {
+  // Each fault is listed if it's really there, and only then.
+  claim every font: Font? {
+    if job.is_set_in(font) {
+      every fault: Fault {
+        lists(result, fault) == is_at_fault(job.wording, job.box, font, fault)
+      }
+    }
+  }
+
   template = match job.wording {
     :no_text => return [Problem { fault: :no_text, details: "no text, here or in a fallback" }]
     :undefined_blanks(names) => return names.map(name => Problem {
@@ -81,29 +92,72 @@ pub fn judge(job: Job) -> List<Problem> {
     details: "missing letter {font.letter_name(letter)} in {job.box.font}",
   })
 
-  values = template.blanks.map(blank => blank.widest(metrics))
-  words = template.message.words.map(word => wrap.Word {
-    width: metrics.width(template.spell(word, values)),
-    gap: metrics.width(word.gap),
-    hyphen: if word.ending is :soft_hyphen { metrics.width("-") } else { 0 },
-    ends_line: word.ending is :must_break,
-  })
-
-  if wrap.overflow(words, job.box.width, job.box.height / metrics.line_height) is some(lines) {
-    width = lines.map(line => line.width).max() else panic("no lines would have fitted")
-    height = lines.size * Int(metrics.line_height)
-    drawn = lines.map(line => "\"{template.draw(line, values)}\"").join(" / ")
-    details = "overflow, {width}x{height} px in {job.box.width}x{job.box.height}: {drawn}"
+  if template.overflow(metrics, job.box) is some(details) {
     problems.push(Problem { fault: :overflow, details })
   }
 
   problems
 }
 
+// Describes the overflow that the widest values give, if they give one.
+fn Template.overflow(self, metrics: Metrics, box: TextBox) -> Text? {
+  claim every font: Font {
+    if metrics.is_from(font) { (result is none) == @always_fits(font, box) }
+  }
+
+  values = @widest_values(metrics)
+  words = @measure(values, metrics)
+  lines = wrap.overflow(words, box.width, box.height / metrics.line_height) else {
+    prove every font: Font {
+      if metrics.is_from(font) { @always_fits(font, box) }
+    } by {
+      all_fit(self, values, words, wrap.wrap(words, box.width), font, box)
+    }
+
+    return none
+  }
+
+  prove every font: Font {
+    if metrics.is_from(font) { not @always_fits(font, box) }
+  } by {
+    one_overflows(self, values, words, font, box)
+  }
+
+  width = lines.map(line => line.width).max() else panic("no lines would have fitted")
+  height = lines.size * Int(metrics.line_height)
+  drawn = lines.map(line => "\"{@draw(line, values)}\"").join(" / ")
+  "overflow, {width}x{height} px in {box.width}x{box.height}: {drawn}"
+}
+
+fn Template.widest_values(self, metrics: Metrics) -> List<Text> {
+  claim every font: Font {
+    if metrics.is_from(font) { @are_widest(result, font) }
+  }
+
+  @blanks.map(blank => blank.widest(metrics))
+}
+
+fn Template.measure(self, values: [Text], metrics: Metrics) -> List<wrap.Word> {
+  claim every font: Font {
+    if metrics.is_from(font) { @measures(values, font, result) }
+  }
+
+  @message.words.map(word => wrap.Word {
+    width: metrics.width(@spell(word, values)),
+    gap: metrics.width(word.gap),
+    hyphen: if word.ending is :soft_hyphen { metrics.letter_width('-') } else { 0 },
+    ends_line: word.ending is :must_break,
+  })
+}
+
 // `values` has a value for each blank.
 fn Template.spell(self, word: message.Word, values: [Text]) -> Text {
+  claim chars_of(result) == @spelled(word.parts, values)
+
   var text = ""
-  for part in word.parts {
+  for at, part in word.parts {
+    invariant chars_of(text) == @spelled(word.parts[..at], values)
+
     match part {
       :letters(letters) => text.add(letters)
       :blank(name) => text.add(values[@message.blanks.find(name) else panic("blanks are listed")])

@@ -1,0 +1,86 @@
+// What each fault means, in terms of the text that's drawn and the font's own widths.
+part of fit
+
+pub spec fn lists(problems: [Problem], fault: Fault) -> Bool {
+  any problem in problems { problem.fault == fault }
+}
+
+// `font` is none if the box's font has no file.
+pub spec fn is_at_fault(wording: Wording, box: TextBox, font: Font?, fault: Fault) -> Bool {
+  opaque
+  match fault {
+    :no_text => wording is :no_text
+    :undefined_blank(name) => wording is :undefined_blanks(names) and names.has(name)
+    :no_font => wording is :found(_) and font is none
+    :missing_letter(letter) => wording is :found(template)
+      and font is some(face)
+      and template.may_draw(letter)
+      and not face.widths.has(letter)
+    :overflow =>
+      wording is :found(template) and font is some(face) and not template.always_fits(face, box)
+  }
+}
+
+pub spec fn Template.always_fits(self, font: Font, box: TextBox) -> Bool {
+  every values: List<Text> {
+    if @allows(values) { @fits(values, font, box) }
+  }
+}
+
+// `values` has an allowed value for each blank.
+pub spec fn Template.allows(self, values: [Text]) -> Bool {
+  values.size == @blanks.size and every at, blank in @blanks { blank.allows(values[at]) }
+}
+
+// With these values, there's a way to wrap the message inside the box.
+pub spec fn Template.fits(self, values: [Text], font: Font, box: TextBox) -> Bool {
+  every words: List<wrap.Word> {
+    if @measures(values, font, words) { can_wrap(words, font, box) }
+  }
+}
+
+spec fn can_wrap(words: [wrap.Word], font: Font, box: TextBox) -> Bool {
+  any lines: List<Line> {
+    wrap.fits_as(words, lines, box.width, lines.size)
+      and lines.size * font.line_height <= box.height
+  }
+}
+
+// `words` has the size of each of the message's words.
+spec fn Template.measures(self, values: [Text], font: Font, words: [wrap.Word]) -> Bool {
+  words.size == @message.words.size
+    and every at, word in @message.words { @is_size_of(word, values, font, words[at]) }
+}
+
+spec fn Template.is_size_of(
+  self,
+  word: message.Word,
+  values: [Text],
+  font: Font,
+  size: wrap.Word,
+) -> Bool {
+  size.width == font.width(@spelled(word.parts, values))
+    and size.gap == font.width(chars_of(word.gap))
+    and size.hyphen == (if word.ending is :soft_hyphen { font.letter_width('-') } else { 0 })
+    and size.ends_line == (word.ending is :must_break)
+}
+
+pub spec fn Template.spelled(self, parts: [Part], values: [Text]) -> [Char] {
+  last = parts.last() else return []
+  @spelled(parts[..parts.size - 1], values) + match last {
+    :letters(text) => chars_of(text)
+    :blank(name) => if @message.blanks.find(name) is some(at) and at < values.size {
+      chars_of(values[at])
+    } else {
+      []
+    }
+  }
+}
+
+// The job's metrics are what this font says about the letters that may be drawn.
+pub spec fn Job.is_set_in(self, font: Font?) -> Bool {
+  metrics = @metrics else return font is none
+  font is some(face) and metrics.is_from(face) and every letter: Char {
+    metrics.lists(letter) == (@wording is :found(template) and template.may_draw(letter))
+  }
+}
