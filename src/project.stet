@@ -2,7 +2,7 @@
 part borrowing
 
 import ./blank { Blank }
-import ./fit { Job, Problem, Template, Wording }
+import ./fit { Fault, Job, Problem, Template, Wording }
 import ./font { Font, Metrics }
 import ./language { Language }
 import ./layout { Layout, Slot, TextBox }
@@ -230,8 +230,41 @@ pub spec fn is_verdict(listed: List<Problem>?, job: Job?) -> Bool {
   if fit.judge(facts) returns problems { (listed else []) == problems }
 }
 
+pub spec fn Project.font_of(self, box: TextBox) -> Font? { (try @fonts.get(box.font)).value }
+
+// The fault is really there, given the layout's box and the font's file.
+pub spec fn Project.has_fault(self, combination: Combination, fault: Fault) -> Bool {
+  @job(combination) is some(job)
+    and @box(combination.spot) is some(box)
+    and fit.is_at_fault(job.wording, box, @font_of(box), fault)
+}
+
 pub fn Project.problems_of(self, combination: Combination) -> List<Problem> {
+  claim every fault: Fault { fit.lists(result, fault) == @has_fault(combination, fault) }
+
+  prove if @job(combination) is some(job) { job.is_set_in(@font_of(job.box)) }
   fit.judge(@job(combination) else return [])
+}
+
+// The harm to rule out: a driver sees nothing, or a warning that's clipped or has a hole in it.
+pub proof fn what_passes_can_be_read(project: Project, each: Combination, values: List<Text>) {
+  claim if project.job(each) is some(job) and project.problems_of(each) returns [] {
+    job.wording is :found(template)
+      and project.box(each.spot) is some(box)
+      and project.font_of(box) is some(font)
+      and if template.allows(values) {
+        template.is_legible(values, font) and template.fits(values, font, box)
+      }
+  }
+
+  if project.job(each) is some(job) and project.problems_of(each) returns [] {
+    prove every fault: Fault { not project.has_fault(each, fault) }
+    prove every fault: Fault {
+      not fit.is_at_fault(job.wording, job.box, project.font_of(job.box), fault)
+    }
+
+    fit.faultless(job.wording, job.box, project.font_of(job.box), values)
+  }
 }
 
 // The complete recheck. It leaves out the combinations that have no problems.

@@ -84,3 +84,11 @@ pub spec fn Job.is_set_in(self, font: Font?) -> Bool {
     metrics.lists(letter) == (@wording is :found(template) and template.may_draw(letter))
   }
 }
+
+// The font has every letter that's drawn with these values.
+pub spec fn Template.is_legible(self, values: [Text], font: Font) -> Bool {
+  every word in @message.words {
+    (every letter in @spelled(word.parts, values) + chars_of(word.gap) { font.widths.has(letter) })
+      and if word.ending is :soft_hyphen { font.widths.has('-') }
+  }
+}

@@ -92,3 +92,8 @@ proof fn widths_in_range(range: Range, widths: DigitWidths, letters: [Char], fon
     width_of_number(range, number, widths, letters, font)
   }
 }
+
+pub proof fn may_draw_its_values(blank: Blank, value: Str) {
+  require blank.allows(value)
+  claim every letter in chars_of(value) { blank.may_draw(letter) }
+}

@@ -92,3 +92,56 @@ proof fn one_overflows(
   prove not can_wrap(words, font, box)
   prove not template.fits(values, font, box)
 }
+
+pub proof fn may_draw_its_words(
+  template: Template,
+  word: message.Word,
+  count: Int,
+  values: [Text],
+) {
+  require template.allows(values), template.message.words.has(word), 0 <= count <= word.parts.size
+  claim every letter in template.spelled(word.parts[..count], values) { template.may_draw(letter) }
+
+  if count > 0 {
+    may_draw_its_words(template, word, count - 1, values)
+    prove word.parts[..count][..count - 1] == word.parts[..count - 1]
+    if word.parts[count - 1] is :blank(name)
+        and template.message.blanks.find(name) is some(at)
+        and at < values.size {
+      blank.may_draw_its_values(template.blanks[at].value, values[at])
+    }
+  }
+}
+
+pub proof fn faultless(wording: Wording, box: TextBox, font: Font?, values: List<Text>) {
+  require every fault: Fault { not is_at_fault(wording, box, font, fault) }
+  require if wording is :undefined_blanks(names) { names.size > 0 }
+  claim wording is :found(template)
+    and font is some(face)
+    and if template.allows(values) {
+      template.is_legible(values, face) and template.fits(values, face, box)
+    }
+
+  prove not is_at_fault(wording, box, font, :no_text)
+  prove not is_at_fault(wording, box, font, :no_font)
+  prove not is_at_fault(wording, box, font, :overflow)
+
+  if wording is :undefined_blanks(names) {
+    prove not is_at_fault(wording, box, font, :undefined_blank(names[0]))
+  }
+
+  if wording is :found(template) and font is some(face) and template.allows(values) {
+    prove every letter: Char {
+      if template.may_draw(letter) { face.widths.has(letter) }
+    } by {
+      prove not is_at_fault(wording, box, font, :missing_letter(letter))
+    }
+
+    prove every word in template.message.words {
+      every letter in template.spelled(word.parts, values) { template.may_draw(letter) }
+    } by {
+      may_draw_its_words(template, word, word.parts.size, values)
+      prove word.parts[..word.parts.size] == word.parts
+    }
+  }
+}
