@@ -1,5 +1,5 @@
 // Keeps a project's problems up to date, by judging only what each save affects.
-import ./fit { Job, Problem }
+import ./fit { Fault, Job, Problem }
 import ./impact
 import ./project { Combination, Edit, Project, differ_only_by, includes, is_verdict }
 
@@ -18,9 +18,21 @@ pub fn Findings.of(self, combination: Combination) -> List<Problem> {
   @problems.get(combination) else []
 }
 
+pub proof fn lists_what_is_there(findings: Findings, each: Combination) {
+  claim every fault: Fault {
+    fit.lists(findings.of(each), fault) == findings.project.has_fault(each, fault)
+  }
+
+  project.verdict_is_true(findings.project, each, findings.problems.get(each))
+}
+
 // Returns the combinations that were judged again, with the problems that they had before.
 pub fn Findings.apply(edit self, change: Edit) -> List<(Combination, List<Problem>)> {
   claim includes(@project, change) and differ_only_by(old @project, @project, change)
+  claim every entry in result { entry.1 == ((old @problems).get(entry.0) else []) }
+  claim every each: Combination {
+    @problems.get(each) == (old @problems).get(each) or any entry in result { entry.0 == each }
+  }
 
   before = copy @project
   @project.apply(change)
@@ -37,6 +49,12 @@ pub fn Findings.apply(edit self, change: Edit) -> List<(Combination, List<Proble
   for combination in affected {
     invariant every each: Combination {
       _rest.has(each) or is_verdict(@problems.get(each), @project.job(each))
+    }
+
+    invariant every entry in rechecked { entry.1 == ((old @problems).get(entry.0) else []) }
+    invariant every each: Combination {
+      @problems.get(each) == (old @problems).get(each)
+        or (not _rest.has(each) and any entry in rechecked { entry.0 == each })
     }
 
     problems = @project.problems_of(combination)

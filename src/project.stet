@@ -227,7 +227,7 @@ pub fn Project.job(self, combination: Combination) -> Job? {
 // What's listed for a combination is what judging its job gives, and nothing if it has no job.
 pub spec fn is_verdict(listed: List<Problem>?, job: Job?) -> Bool {
   facts = job else return listed is none
-  if fit.judge(facts) returns problems { (listed else []) == problems }
+  fit.judge(facts) returns _ and (listed else []) == fit.judge(facts)
 }
 
 pub spec fn Project.font_of(self, box: TextBox) -> Font? { (try @fonts.get(box.font)).value }
@@ -237,6 +237,15 @@ pub spec fn Project.has_fault(self, combination: Combination, fault: Fault) -> B
   @job(combination) is some(job)
     and @box(combination.spot) is some(box)
     and fit.is_at_fault(job.wording, box, @font_of(box), fault)
+}
+
+pub proof fn verdict_is_true(project: Project, each: Combination, listed: List<Problem>?) {
+  require is_verdict(listed, project.job(each))
+  claim every fault: Fault {
+    fit.lists(listed else [], fault) == project.has_fault(each, fault)
+  }
+
+  prove if project.job(each) is some(job) { job.is_set_in(project.font_of(job.box)) }
 }
 
 pub fn Project.problems_of(self, combination: Combination) -> List<Problem> {
