@@ -1,6 +1,8 @@
 // Remembers which save introduced each problem, and says what's new after each batch of saves.
-import ./findings { Findings }
-import ./fit { Fault, Problem }
+part news
+
+import ./findings { Findings, lists_what_is_there }
+import ./fit { Fault, Problem, lists }
 import ./project { Combination, Edit, Project }
 
 // Saves are numbered from 1. The first check stands in for all that came before, as number 0.
@@ -105,6 +107,7 @@ table stage(fault: Fault) -> Int {
 // Says why a problem is gone. `is_shown` is whether its combination still exists.
 fn fate(gone: Fault, remaining: [Problem], is_shown: Bool) -> News {
   claim if is_shown and remaining.is_empty() { result is :fixed }
+  claim result is not :broken
 
   // Text is never said to fit when it couldn't all be measured, or wasn't looked at.
   claim if gone is :overflow and result is :fixed {
