@@ -17,6 +17,10 @@ pub data ProblemId { combination: Combination, fault: Fault }
 pub type News = broken | fixed | dropped
 pub data Event { news: News, combination: Combination, problem: Problem, save: Save }
 
+fn Event.id(self) -> ProblemId {
+  ProblemId { combination: @combination, fault: @problem.fault }
+}
+
 // What a batch did: its events, and how many combinations each of its saves had judged again.
 pub data Outcome { events: List<Event> = [], rechecks: List<(Save, Int)> = [] }
 
@@ -54,44 +58,154 @@ pub fn Ledger.open(
 pub fn Ledger.record(edit self, updates: [Update]) -> Outcome {
   claim if updates.is_empty() { identical(self, old self) and result.events.is_empty() }
 
-  var outcome = Outcome {}
-  var at_start = Map<Combination, List<Problem>>(), last_flipped_by = Map<ProblemId, Save>()
-  for update in updates {
+  // Only what came or went is news, and all of that is.
+  claim every event in result.events { event.is_true(old @findings, @findings) }
+  claim every id: ProblemId {
+    if is_listed(old @findings, id) == is_listed(@findings, id) {
+      @origins.get(id) == (old @origins).get(id)
+    } else {
+      any event in result.events { event.id() == id and @origins.get(id) == event.origin() }
+    }
+  }
+
+  // The news names one of these saves.
+  claim @save_count == old @save_count + updates.size
+  claim every event in result.events { is_among(event.save, updates, old @save_count) }
+
+  var batch = Batch {}, rechecks = List<(Save, Int)>()
+  for at, update in updates {
+    invariant @save_count == old @save_count + at
+    invariant every each: Combination { batch.earlier(@findings, each) == (old @findings).of(each) }
+    invariant every _, save in batch.last_flipped_by { is_among(save, updates, old @save_count) }
+
     @save_count += 1
     save = Save { number: @save_count, action: update.action, time: update.time }
     rechecked = @findings.apply(update.change)
-    outcome.rechecks.push((save, rechecked.size))
-    for (combination, before) in rechecked {
-      after = @findings.of(combination)
-      flipped = only_in(before, after) + only_in(after, before)
-      for problem in flipped {
-        last_flipped_by[ProblemId { combination, fault: problem.fault }] = save
+    rechecks.push((save, rechecked.size))
+    batch.note(rechecked, @findings, save)
+  }
+
+  events = batch.events(@findings)
+  update_origins(edit @origins, events)
+  Outcome { events, rechecks }
+}
+
+// `at_start` has the problems that each rechecked combination had before the batch.
+data Batch {
+  at_start: Map<Combination, List<Problem>> = Map(),
+  last_flipped_by: Map<ProblemId, Save> = Map(),
+}
+
+fn Batch.note(
+  edit self,
+  rechecked: [(Combination, List<Problem>)],
+  findings: Findings,
+  save: Save,
+) {
+  claim @has_noted(old self, rechecked, save)
+
+  for at, (combination, before) in rechecked {
+    invariant @has_noted(old self, rechecked[..at], save)
+
+    after = findings.of(combination)
+    blame(edit @last_flipped_by, combination, only_in(before, after) + only_in(after, before), save)
+    if not @at_start.has(combination) { @at_start[combination] = before }
+  }
+}
+
+fn blame(
+  edit saves: Map<ProblemId, Save>,
+  combination: Combination,
+  problems: [Problem],
+  save: Save,
+) {
+  claim every id: ProblemId {
+    saves.get(id) == save or saves.get(id) == (old saves).get(id)
+  }
+
+  for problem in problems {
+    saves[ProblemId { combination, fault: problem.fault }] = save
+  }
+}
+
+fn Batch.events(self, findings: Findings) -> List<Event> {
+  claim every event in result { @gives(event, findings) }
+  claim every id: ProblemId {
+    if @flips(id, findings) {
+      any event in result { event.id() == id }
+    }
+  }
+
+  var events = List<Event>()
+  for combination, before in @at_start {
+    invariant every event in events { @gives(event, findings) }
+    invariant every id: ProblemId {
+      if @flips(id, findings) and not _rest.has(id.combination) {
+        any event in events { event.id() == id }
       }
+    }
 
-      if not at_start.has(combination) { at_start[combination] = before }
+    events.append(@events_of(combination, before, findings))
+  }
+
+  events
+}
+
+fn Batch.events_of(
+  self,
+  combination: Combination,
+  before: [Problem],
+  findings: Findings,
+) -> List<Event> {
+  proved require @at_start.get(combination) == before
+  claim every event in result { @gives(event, findings) }
+  claim every id: ProblemId {
+    if id.combination == combination and @flips(id, findings) {
+      any event in result { event.id() == id }
     }
   }
 
-  for combination, before in at_start {
-    after = @findings.of(combination)
-    for problem in only_in(before, after) {
-      id = ProblemId { combination, fault: problem.fault }
-      @origins.swap_remove(id)
-      news = fate(problem.fault, after, @findings.project.has(combination))
-      outcome.events.push(Event { news, combination, problem, save: last_flipped_by[id] })
+  after = findings.of(combination)
+  prove every fault: Fault {
+    if not lists(after, fault) {
+      (fate(fault, after, findings.project.has(combination)) is :fixed)
+        == is_cured(findings.project, ProblemId { combination, fault })
     }
-
-    for problem in only_in(after, before) {
-      id = ProblemId { combination, fault: problem.fault }
-      @origins[id] = last_flipped_by[id]
-      outcome.events.push(Event { news: :broken, combination, problem, save: last_flipped_by[id] })
-    }
+  } by {
+    fixed_means_cured(findings, ProblemId { combination, fault })
   }
 
-  outcome
+  gone = only_in(before, after).map(problem => {
+    @event(fate(problem.fault, after, findings.project.has(combination)), combination, problem)
+  })
+
+  gone + only_in(after, before).map(problem => @event(:broken, combination, problem))
+}
+
+fn Batch.event(self, news: News, combination: Combination, problem: Problem) -> Event {
+  save = @last_flipped_by[ProblemId { combination, fault: problem.fault }]
+  Event { news, combination, problem, save }
+}
+
+fn update_origins(edit origins: Map<ProblemId, Save>, events: [Event]) {
+  claim follows(origins, old origins, events)
+
+  for at, event in events {
+    invariant follows(origins, old origins, events[..at])
+
+    if event.news is :broken {
+      origins[event.id()] = event.save
+    } else {
+      origins.swap_remove(event.id())
+    }
+  }
 }
 
 fn only_in(problems: [Problem], others: [Problem]) -> List<Problem> {
+  claim every fault: Fault {
+    lists(result, fault) == (lists(problems, fault) and not lists(others, fault))
+  }
+
   problems.filter(problem => not others.any(other => other.fault == problem.fault))
 }
 

@@ -1,6 +1,77 @@
 // What the news and the origins have to say.
 part of ledger
 
+spec fn is_listed(findings: Findings, id: ProblemId) -> Bool {
+  lists(findings.of(id.combination), id.fault)
+}
+
+spec fn Event.is_true(self, before: Findings, after: Findings) -> Bool {
+  is_listed(after, @id()) == (@news is :broken)
+    and is_listed(before, @id()) == (@news is not :broken)
+    and if @news is not :broken { (@news is :fixed) == is_cured(after.project, @id()) }
+}
+
+// The origin that the event leaves its problem with.
+spec fn Event.origin(self) -> Save? {
+  if @news is :broken { @save } else { none }
+}
+
+// `count` is the number of saves that came before these.
+spec fn is_among(save: Save, updates: [Update], count: Int) -> Bool {
+  updates.get(save.number - count - 1) is some(update)
+    and save.action == update.action
+    and save.time == update.time
+}
+
+spec fn Batch.earlier(self, findings: Findings, each: Combination) -> List<Problem> {
+  @at_start.get(each) else findings.of(each)
+}
+
+spec fn Batch.has_noted(
+  self,
+  earlier: Batch,
+  rechecked: [(Combination, List<Problem>)],
+  save: Save,
+) -> Bool {
+  (every id: ProblemId {
+    @last_flipped_by.get(id) == save or @last_flipped_by.get(id) == earlier.last_flipped_by.get(id)
+  })
+    and every each: Combination {
+      if earlier.at_start.has(each) or not (any entry in rechecked { entry.0 == each }) {
+        @at_start.get(each) == earlier.at_start.get(each)
+      } else {
+        any entry in rechecked { entry.0 == each and @at_start.get(each) == entry.1 }
+      }
+    }
+}
+
+spec fn Batch.flips(self, id: ProblemId, findings: Findings) -> Bool {
+  lists(@earlier(findings, id.combination), id.fault) != is_listed(findings, id)
+}
+
+spec fn Batch.gives(self, event: Event, findings: Findings) -> Bool {
+  @flips(event.id(), findings)
+    and is_listed(findings, event.id()) == (event.news is :broken)
+    and @last_flipped_by.get(event.id()) == event.save
+    and if event.news is not :broken {
+      (event.news is :fixed) == is_cured(findings.project, event.id())
+    }
+}
+
+spec fn follows(
+  origins: Map<ProblemId, Save>,
+  earlier: Map<ProblemId, Save>,
+  events: [Event],
+) -> Bool {
+  every id: ProblemId {
+    if any event in events { event.id() == id } {
+      any event in events { event.id() == id and origins.get(id) == event.origin() }
+    } else {
+      origins.get(id) == earlier.get(id)
+    }
+  }
+}
+
 // The check that found the problem can be made in full, and it now passes.
 spec fn is_cured(project: Project, id: ProblemId) -> Bool {
   opaque
