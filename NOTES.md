@@ -24,6 +24,7 @@
 - Thai and other scripts that need a dictionary to find their words break only where the translator allows it.
 - An overflow that gets better or worse, but is still one, isn't news. The list shows its new size and its original save.
 - Problems that are there when a folder is first watched are put down to the "first check". Saves that are made while no watcher runs are taken in at the next start.
+- If a new version of the program judges the same files differently, it tells what came or went when it starts, as the "first check".
 - Files are read after 100 ms of quiet, or 2 s at most. Those that are read together count in the order that they last changed, and only their net effect is news. A save that changes no byte doesn't count.
 - A file isn't read while a program has it open for writing, where the kernel can tell.
 - Saves that the kernel doesn't report, as on a network disk, are found by a sweep each second.

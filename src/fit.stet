@@ -67,6 +67,17 @@ pub data Job { wording: Wording, box: TextBox, metrics: Metrics? }
 pub type Fault = no_text | undefined_blank(Text) | no_font | missing_letter(Char) | overflow
 pub data Problem { fault: Fault, details: Text }
 
+// Describes a fault whose details are no longer known.
+pub fn Fault.summary(self) -> Text {
+  match self {
+    :no_text => "no text"
+    :undefined_blank(name) => "no values for the blank \{{name}}"
+    :no_font => "no font"
+    :missing_letter(letter) => "missing letter {font.letter_name(letter)}"
+    :overflow => "overflow"
+  }
+}
+
 pub fn judge(job: Job) -> List<Problem> {
   // Each fault is listed if it's really there, and only then.
   claim every font: Font? {

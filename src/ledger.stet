@@ -29,25 +29,60 @@ pub type Ledger {
   pub readonly origins: Map<ProblemId, Save>,
   pub readonly save_count: Int,
 }
+  // Each problem names a save, and nothing else does.
+  claim every id: ProblemId { @origins.has(id) == is_listed(@findings, id) }
 
-// Checks everything. A problem that isn't among the `known` ones is news.
+// Checks everything. Any difference from the `known` problems is news.
 pub fn Ledger.open(
   take project: Project,
   known: Map<ProblemId, Save>,
   save_count: Int,
   now: Moment,
 ) -> (Ledger, List<Event>) {
+  // A restart keeps each problem's origin.
+  claim every id: ProblemId {
+    if known.has(id) and result.0.origins.has(id) { result.0.origins.get(id) == known.get(id) }
+  }
+
   findings = Findings.new(project)
   first_check = Save { number: 0, action: :first_check, time: now }
   var origins = Map<ProblemId, Save>(), events = List<Event>()
   for combination, problems in findings.problems {
-    for problem in problems {
+    invariant every id: ProblemId {
+      origins.has(id) == (is_listed(findings, id) and not _rest.has(id.combination))
+    }
+
+    invariant every id: ProblemId {
+      if known.has(id) and origins.has(id) { origins.get(id) == known.get(id) }
+    }
+
+    spec earlier = origins
+    for at, problem in problems {
+      invariant every id: ProblemId {
+        origins.has(id)
+          == (earlier.has(id)
+            or (id.combination == combination and lists(problems[..at], id.fault)))
+      }
+
+      invariant every id: ProblemId {
+        if known.has(id) and origins.has(id) { origins.get(id) == known.get(id) }
+      }
+
       id = ProblemId { combination, fault: problem.fault }
       origins[id] = known.get(id) else first_check
       if not known.has(id) {
         events.push(Event { news: :broken, combination, problem, save: first_check })
       }
     }
+  }
+
+  // A new version of this program may no longer find a problem that the old one did.
+  for id, _ in known {
+    if origins.has(id) { continue }
+    (combination, fault) = (id.combination, id.fault)
+    news = fate(fault, findings.of(combination), findings.project.has(combination))
+    problem = Problem { fault, details: fault.summary() }
+    events.push(Event { news, combination, problem, save: first_check })
   }
 
   (Ledger { findings, origins, save_count }, events)

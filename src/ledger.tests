@@ -70,3 +70,12 @@ test "a missing letter isn't called fixed because its font was deleted" {
   gone = ledger.record([deletion]).events.filter(event => event.news is not :broken)
   expect gone.map(event => "{event.news} {event.problem.fault}") == ["dropped missing_letter('Ö')"]
 }
+
+test "a problem that only an earlier version of the program found doesn't go unannounced" {
+  earlier = opened()
+  var mended = copy earlier.findings.project
+  mended.apply(saving("en.messages", "oil = Oil; speed = Slow"))
+  (ledger, events) = Ledger.open(mended, earlier.origins, 0, Moment.epoch())
+  expect events.map(event => "{event.news} {event.problem.details}") == ["fixed overflow"]
+  expect ledger.blame() == []
+}
