@@ -53,8 +53,17 @@ pub fn Session.snapshot(self) -> List<u8> {
 
 // Takes in files that were read together, in the order that they were saved.
 pub fn Session.observe(edit self, sightings: [Sighting], uptime: Duration) -> Outcome {
+  // However many files vanish or break at once, no problem is cleared, and there's no news.
+  spec are_all_bad = (old @versions).is_within_grace(uptime, old @grace)
+    and every seen in sightings { seen.is_bad() }
+  claim if are_all_bad { identical(@ledger, old @ledger) and result.events.is_empty() }
+
   var updates = List<ledger.Update>()
   for seen in sightings.sorted_by(each => each.time) {
+    invariant if are_all_bad {
+      updates.is_empty() and @versions.is_within_grace(uptime, @grace)
+    }
+
     if @versions.review(seen, uptime, @grace) is some(update) { updates.push(update) }
   }
 

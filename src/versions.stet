@@ -29,6 +29,12 @@ pub fn Versions.review(edit self, seen: Sighting, uptime: Duration, grace: Durat
       and (since == uptime or (old @holds).get(seen.file) == Hold.missing(since))
   }
 
+  claim every other: FileId {
+    other == seen.file
+      or (@accepted.get(other) == (old @accepted).get(other)
+        and @holds.get(other) == (old @holds).get(other))
+  }
+
   file = seen.file
   match seen.reading {
     :unreadable(reason) => @holds[file] = :unusable(reason)
@@ -61,6 +67,17 @@ pub fn Versions.review(edit self, seen: Sighting, uptime: Duration, grace: Durat
   }
 
   none
+}
+
+// No file has been missing for the whole grace period.
+pub spec fn Versions.is_within_grace(self, uptime: Duration, grace: Duration) -> Bool {
+  grace > 0s and every file: FileId {
+    if @holds.get(file) is some(:missing(since)) { uptime - since < grace }
+  }
+}
+
+pub spec fn Sighting.is_bad(self) -> Bool {
+  not (@reading is :contents(bytes) and parses(@file, bytes))
 }
 
 fn parses(file: FileId, contents: [u8]) -> Bool {
