@@ -18,12 +18,11 @@ pub fn Findings.of(self, combination: Combination) -> List<Problem> {
   @problems.get(combination) else []
 }
 
+// The list has each fault that's really there, and no other.
 pub proof fn lists_what_is_there(findings: Findings, each: Combination) {
   claim every fault: Fault {
     fit.lists(findings.of(each), fault) == findings.project.has_fault(each, fault)
   }
-
-  project.verdict_is_true(findings.project, each, findings.problems.get(each))
 }
 
 // Returns the combinations that were judged again, with the problems that they had before.

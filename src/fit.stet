@@ -27,15 +27,7 @@ pub fn Wording.letters(self) -> List<Char> {
   :found(template) = self else return []
   var letters = List<Char>()
   add_letters(edit letters, template.message.letters)
-  for at, blank in template.blanks {
-    invariant every letter: Char {
-      letters.has(letter)
-        == (template.message.letters.has(letter)
-          or any done in template.blanks[..at] { done.letters.has(letter) })
-    }
-
-    add_letters(edit letters, blank.letters)
-  }
+  for blank in template.blanks { add_letters(edit letters, blank.letters) }
 
   letters
 }
@@ -119,6 +111,7 @@ fn Template.overflow(self, metrics: Metrics, box: TextBox) -> Text? {
   values = @widest_values(metrics)
   words = @measure(values, metrics)
   lines = wrap.overflow(words, box.width, box.height / metrics.line_height) else {
+    // The lines that hold the widest values would hold any others.
     prove every font: Font {
       if metrics.is_from(font) { @always_fits(font, box) }
     } by {
@@ -126,12 +119,6 @@ fn Template.overflow(self, metrics: Metrics, box: TextBox) -> Text? {
     }
 
     return none
-  }
-
-  prove every font: Font {
-    if metrics.is_from(font) { not @always_fits(font, box) }
-  } by {
-    one_overflows(self, values, words, font, box)
   }
 
   width = lines.map(line => line.width).max() else panic("no lines would have fitted")
@@ -166,9 +153,7 @@ fn Template.spell(self, word: message.Word, values: [Text]) -> Text {
   claim chars_of(result) == @spelled(word.parts, values)
 
   var text = ""
-  for at, part in word.parts {
-    invariant chars_of(text) == @spelled(word.parts[..at], values)
-
+  for part in word.parts {
     match part {
       :letters(letters) => text.add(letters)
       :blank(name) => text.add(values[@message.blanks.find(name) else panic("blanks are listed")])

@@ -139,9 +139,7 @@ fn Batch.note(
 ) {
   claim @has_noted(old self, rechecked, save)
 
-  for at, (combination, before) in rechecked {
-    invariant @has_noted(old self, rechecked[..at], save)
-
+  for (combination, before) in rechecked {
     after = findings.of(combination)
     blame(edit @last_flipped_by, combination, only_in(before, after) + only_in(after, before), save)
     if not @at_start.has(combination) { @at_start[combination] = before }

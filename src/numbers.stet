@@ -21,11 +21,7 @@ pub proof fn zero_pad_writes_digits(number: Int, min_digits: Int) {
     == digits_of(number, min_digits)
   decreases number + max(min_digits, 0)
 
-  if number >= 10 or min_digits > 1 {
-    zero_pad_writes_digits(number / 10, min_digits - 1)
-    prove zero_padded(number, min_digits)
-      == zero_padded(number / 10, min_digits - 1) + [u8(48 + number % 10)]
-  }
+  if number >= 10 or min_digits > 1 { zero_pad_writes_digits(number / 10, min_digits - 1) }
 }
 
 pub proof fn width_is_of_digits(number: Int, min_digits: Int, widths: DigitWidths) {

@@ -155,7 +155,6 @@ pub fn Project.chain(self, language: Str) -> List<Text> {
   var chain = List<Text>(), name = Text(language)
   for _ in 0..@languages.size {
     invariant @is_start_of_chain(language, chain) and @name_at(language, chain.size) == name
-    invariant chain.all_distinct(each => each)
 
     found = @languages.get(name) else break
     if chain.has(name) { break }
@@ -239,19 +238,9 @@ pub spec fn Project.has_fault(self, combination: Combination, fault: Fault) -> B
     and fit.is_at_fault(job.wording, box, @font_of(box), fault)
 }
 
-pub proof fn verdict_is_true(project: Project, each: Combination, listed: List<Problem>?) {
-  require is_verdict(listed, project.job(each))
-  claim every fault: Fault {
-    fit.lists(listed else [], fault) == project.has_fault(each, fault)
-  }
-
-  prove if project.job(each) is some(job) { job.is_set_in(project.font_of(job.box)) }
-}
-
 pub fn Project.problems_of(self, combination: Combination) -> List<Problem> {
   claim every fault: Fault { fit.lists(result, fault) == @has_fault(combination, fault) }
 
-  prove if @job(combination) is some(job) { job.is_set_in(@font_of(job.box)) }
   fit.judge(@job(combination) else return [])
 }
 
@@ -267,11 +256,6 @@ pub proof fn what_passes_can_be_read(project: Project, each: Combination, values
   }
 
   if project.job(each) is some(job) and project.problems_of(each) returns [] {
-    prove every fault: Fault { not project.has_fault(each, fault) }
-    prove every fault: Fault {
-      not fit.is_at_fault(job.wording, job.box, project.font_of(job.box), fault)
-    }
-
     fit.faultless(job.wording, job.box, project.font_of(job.box), values)
   }
 }

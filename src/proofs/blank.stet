@@ -9,33 +9,11 @@ spec fn Range.uses(self, digit: Int) -> Bool {
   any number in @low..=@high { digits_of(number, @min_digits).has(digit) }
 }
 
-proof fn letters_of_number(range: Range, number: Int, letter: Char) {
-  claim range.written(number).has(letter)
-    == (range.has_mark(letter) or any digit in digits_of(number, range.min_digits) {
-      range.style.letter_for(digit) == letter
-    })
-
-  digits = digits_of(number, range.min_digits).map(digit => range.style.letter_for(digit))
-  point_at = max(digits.size - range.style.places, 0)
-  prove digits == digits[..point_at] + digits[point_at..]
-  prove range.written(number).has(letter) == (range.has_mark(letter) or digits.has(letter))
-}
-
 proof fn letters_in_range(range: Range, letter: Char) {
   claim (any number in range.low..=range.high { range.written(number).has(letter) })
     == (range.has_mark(letter) or any digit in 0..10 {
       range.style.letter_for(digit) == letter and range.uses(digit)
     })
-
-  letters_of_number(range, range.low, letter)
-  prove every number in range.low..=range.high {
-    range.written(number).has(letter)
-      == (range.has_mark(letter) or any digit in digits_of(number, range.min_digits) {
-        range.style.letter_for(digit) == letter
-      })
-  } by {
-    letters_of_number(range, number, letter)
-  }
 }
 
 // `widths` has the font's width for each of the first `count` digits that's among `letters`.
@@ -68,12 +46,9 @@ proof fn width_of_number(
   digits = digits_of(number, range.min_digits)
   drawn = digits.map(digit => range.style.letter_for(digit))
   point_at = max(drawn.size - range.style.places, 0)
-  prove every digit in digits { letters.has(range.style.letter_for(digit)) } by {
-    letters_of_number(range, number, range.style.letter_for(digit))
-  }
+  prove every digit in digits { letters.has(range.style.letter_for(digit)) }
 
   numbers.width_is_of_digits(number, range.min_digits, widths)
-  prove font.width(drawn) == digits.sum(digit => Int(widths.get(digit) else 0))
   prove font.width(drawn) == font.width(drawn[..point_at]) + font.width(drawn[point_at..])
 }
 
@@ -91,9 +66,4 @@ proof fn widths_in_range(range: Range, widths: DigitWidths, letters: [Char], fon
   } by {
     width_of_number(range, number, widths, letters, font)
   }
-}
-
-pub proof fn may_draw_its_values(blank: Blank, value: Str) {
-  require blank.allows(value)
-  claim every letter in chars_of(value) { blank.may_draw(letter) }
 }

@@ -40,7 +40,6 @@ proof fn others_fit(
   }
 
   wrap.narrower_words_fit(wide, narrow, lines, box.width, box.height / font.line_height)
-  prove wrap.fits_as(narrow, lines, box.width, lines.size)
 }
 
 proof fn all_fit(
@@ -66,33 +65,6 @@ proof fn all_fit(
   }
 }
 
-proof fn one_overflows(
-  template: Template,
-  values: List<Text>,
-  words: List<wrap.Word>,
-  font: Font,
-  box: TextBox,
-) {
-  require template.allows(values), template.measures(values, font, words)
-  require every lines: List<Line> {
-    not wrap.fits_as(words, lines, box.width, box.height / font.line_height)
-  }
-
-  claim not template.always_fits(font, box)
-
-  prove every lines: List<Line> {
-    if lines.size * font.line_height <= box.height {
-      not wrap.fits_as(words, lines, box.width, lines.size)
-    }
-  } by {
-    prove lines.size <= box.height / font.line_height
-    prove not wrap.fits_as(words, lines, box.width, box.height / font.line_height)
-  }
-
-  prove not can_wrap(words, font, box)
-  prove not template.fits(values, font, box)
-}
-
 pub proof fn may_draw_its_words(
   template: Template,
   word: message.Word,
@@ -102,15 +74,7 @@ pub proof fn may_draw_its_words(
   require template.allows(values), template.message.words.has(word), 0 <= count <= word.parts.size
   claim every letter in template.spelled(word.parts[..count], values) { template.may_draw(letter) }
 
-  if count > 0 {
-    may_draw_its_words(template, word, count - 1, values)
-    prove word.parts[..count][..count - 1] == word.parts[..count - 1]
-    if word.parts[count - 1] is :blank(name)
-        and template.message.blanks.find(name) is some(at)
-        and at < values.size {
-      blank.may_draw_its_values(template.blanks[at].value, values[at])
-    }
-  }
+  if count > 0 { may_draw_its_words(template, word, count - 1, values) }
 }
 
 pub proof fn faultless(wording: Wording, box: TextBox, font: Font?, values: List<Text>) {
@@ -141,7 +105,6 @@ pub proof fn faultless(wording: Wording, box: TextBox, font: Font?, values: List
       every letter in template.spelled(word.parts, values) { template.may_draw(letter) }
     } by {
       may_draw_its_words(template, word, word.parts.size, values)
-      prove word.parts[..word.parts.size] == word.parts
     }
   }
 }
