@@ -49,6 +49,16 @@ test "only a batch's net effect is news, and it names the save that tipped each 
   expect ledger.blame() == ["oil #0", "speed #2"]
 }
 
+test "a problem that comes, goes and comes again in one batch names the last of those saves" {
+  var ledger = opened()
+  expect ledger.batch([
+    ("en.messages", "oil = Oil low; speed = Slower"),
+    ("cluster.layout", "box top 60x10 sans; show oil speed"),
+    ("sans.font", "{sans}; S 11"),
+  ]) == ["broken speed overflow #3"]
+  expect ledger.blame() == ["oil #0", "speed #3"]
+}
+
 test "an overflow isn't called fixed because a letter went missing, or its box did" {
   var ledger = opened()
   expect ledger.batch([("sans.font", "line-height 10; space..k 10; m..~ 10")]) == [
