@@ -138,6 +138,26 @@ test "a file that stays away is deleted, and its problems are dropped" with scen
   })
 }
 
+// One save ends, and a later one begins. A watcher that's paused sees nothing in between.
+fn Running.between_saves(self, time: Duration, is_paused: Bool) {
+  if is_paused { @process.signal(:stop) }
+  save("de.messages", "fallback en; oil = Oelstand")
+  wait(time)
+  remove_file("car/de.messages")
+  if is_paused { @process.signal(:cont) }
+}
+
+test "a watcher that was held up doesn't take two brief absences for a deletion" with scenarios {
+  with_project(() => {
+    var watcher = start_watcher()
+    _ = watcher.news()
+    remove_file("car/de.messages")
+    expect watcher.news() == []
+    watcher.between_saves(2m, is_paused: true)
+    expect watcher.news() == []
+  })
+}
+
 fn Running.stop(self) {
   @process.signal(:kill)
   _ = @process.wait_for_exit(1s)
