@@ -158,6 +158,32 @@ test "a watcher that was held up doesn't take two brief absences for a deletion"
   })
 }
 
+type Brief = Int where 0 <= it <= 25
+type Long = Int where 1 <= it <= 100
+
+data Absence { seconds_away: Brief, seconds_back: Long, is_paused: Bool }
+
+test "however the watcher is paused, only a file that stays away loses its problems" (
+  first: Absence,
+  second: Absence,
+) with scenarios {
+  set_time_limit(120s)
+  with_project(() => {
+    var watcher = start_watcher()
+    _ = watcher.news()
+    remove_file("car/de.messages")
+    for absence in [first, second] {
+      wait(1s * absence.seconds_away)
+      expect watcher.news() == []
+      watcher.between_saves(1s * absence.seconds_back, absence.is_paused)
+    }
+
+    expect watcher.news() == []
+    wait(62s)
+    expect watcher.news() == ["dropped {german_oil} [save 1, de.messages deleted]"]
+  })
+}
+
 fn Running.stop(self) {
   @process.signal(:kill)
   _ = @process.wait_for_exit(1s)
