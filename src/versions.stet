@@ -6,7 +6,7 @@ import ./project { Edit, FileId }
 // `time` is when the file last changed, or else when it was found to be missing.
 pub data Sighting { file: FileId, reading: Reading, time: Moment }
 
-// Why what's on the disk isn't in use. `since` is measured from the watcher's start.
+// Why what's on the disk isn't in use. `since` is how long the watcher had been looking.
 pub type Hold = missing(since: Duration) | unusable(Text)
 
 pub data Versions { accepted: Map<FileId, List<u8>> = Map(), holds: Map<FileId, Hold> = Map() }

@@ -10,6 +10,10 @@ import ./versions { Hold }
 
 pub data AlreadyWatched {}
 
+// A round that takes longer was held up, as by Ctrl-Z or a full pipe. A missing file may have been
+// back meanwhile, so the rest of that time doesn't count toward its grace period.
+const longest_round = 2s
+
 // Watches until the task is canceled.
 pub fn run(top: Path, grace: Duration) {
   // The watch begins before the first scan, so that no save can come unseen between the two.
@@ -20,14 +24,17 @@ pub fn run(top: Path, grace: Duration) {
 
   // A signal lets each round finish, or a canceled read would look like a bad file.
   var session = tasks.uncanceled(forever, () => catch_up(output, edit scanner, grace))
-  start_time = Clock.monotonic()
+  var uptime = 0s, last_look = Clock.monotonic()
   loop {
     scanner.wait()
     if tasks.is_canceled() { return }
 
+    now = Clock.monotonic()
+    uptime += min(now - last_look, longest_round)
+    last_look = now
     tasks.uncanceled(forever, () => {
       holds = copy session.versions.holds
-      outcome = look(edit scanner, edit session, Clock.monotonic() - start_time)
+      outcome = look(edit scanner, edit session, uptime)
       if not outcome.rechecks.is_empty() or holds != session.versions.holds {
         publish(output, session, outcome, holds)
       }
