@@ -23,3 +23,14 @@ echo 'de cluster/top oil: missing letter Ö (U+00D6) in sans' | diff - out
 mkfifo car/fr.messages
 expect_exit 2
 grep -q '^fr.messages: ' err
+rm car/fr.messages
+
+# A file that's open for writing is refused, even if it's reached through a link.
+mkdir car/fonts
+mv car/sans.font car/fonts/v1
+ln -s fonts/v1 car/sans.font
+expect_exit 1
+exec 3<> car/fonts/v1
+expect_exit 2
+grep -qx "sans.font: it's still being written" err
+exec 3>&-
