@@ -10,8 +10,10 @@ pub fn list(folder: Path) -> List<FileId> { io.list_names(folder).filter_map(Fil
 pub fn path_of(folder: Path, file: FileId) -> Path { "{folder}/{file.file_name()}" }
 
 pub fn read(folder: Path, file: FileId) -> Reading {
-  path = path_of(folder, file)
   {
+    // The kernel can't say whether a link is open for writing, so ask about the file itself.
+    path = file_details.resolve_inside(folder, file.file_name(), :follow)
+
     // A file that's being overwritten in place can be half old and half new, and still parse. The
     // writer may have come before the read or during it.
     was_open = io.is_open_for_writing(path) == true
