@@ -1,4 +1,5 @@
 // These tests run the real main on a simulated machine.
+import file_details
 import tasks
 import server/scenarios {
   CommandResult, HostProcess, main_host, read_file, remove_file, run_command, start_command, wait,
@@ -124,6 +125,19 @@ test "a file that's broken from the start is left out until it's mended" with sc
 
     save("de.messages", "fallback en; oil = Oelstand")
     expect watcher.news() == ["broken  {german_oil} [save 1, de.messages]"]
+  })
+}
+
+fn link(name: Path, target: Path) {
+  main_host().run_function(() => file_details.make_symlink(target, name) catch e { panic("{e}") })
+}
+
+test "a link that leads nowhere isn't passed over in silence" with scenarios {
+  with_project(() => {
+    link("car/it.messages", "nowhere")
+    var watcher = start_watcher()
+    _ = watcher.news()
+    expect listed()[1] == "# it.messages: it's a link that leads nowhere; left out"
   })
 }
 
