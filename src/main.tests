@@ -141,6 +141,27 @@ test "a link that leads nowhere isn't passed over in silence" with scenarios {
   })
 }
 
+type Oddity = empty | folder | link_to_nothing | link_to_itself | link_to_outside
+
+test "the list warns of whatever file check can't use, in the same words" with scenarios {
+  with_project(() => {
+    write_file("outside", file("fallback en"))
+    match each(Oddity.all) {
+      :empty => write_file("car/it.messages", "")
+      :folder => write_file("car/it.messages/inside", "")
+      :link_to_nothing => link("car/it.messages", "nowhere/it")
+      :link_to_itself => link("car/it.messages", "it.messages")
+      :link_to_outside => link("car/it.messages", "../outside")
+    }
+
+    var watcher = start_watcher()
+    _ = watcher.news()
+    checked = run_command("check car")
+    expect checked.exit_code == 2
+    expect listed()[1] == "# {checked.stderr.trim_end()}; left out"
+  })
+}
+
 test "a file that stays away is deleted, and its problems are dropped" with scenarios {
   with_project(() => {
     var watcher = start_watcher()
