@@ -28,7 +28,7 @@
 - Files are read after 100 ms of quiet, or 2 s at most. Those that are read together count in the order that they last changed, and only their net effect is news. A save that changes no byte doesn't count.
 - A file isn't read while a program has it open for writing, where the kernel can tell.
 - Saves that the kernel doesn't report, as on a network disk, are found by a sweep each second.
-- Hidden files, subfolders and other extensions are ignored. A link that leads out of the folder can't be read.
+- Hidden files, subfolders and other extensions are ignored. A link that leads nowhere, or out of the folder, can't be read, and is waited for without limit.
 - The grace period starts again when the watcher does. If the watcher is held up, as by Ctrl-Z or a full pipe, only 2 s of that count.
 - After a crash, the last news may be printed again.
 - The watcher exits with 2 if its folder goes or can't be listed, if it can't write its list, if its history is damaged, or if the folder already has a watcher.

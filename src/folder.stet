@@ -21,6 +21,16 @@ pub fn read(folder: Path, file: FileId) -> Reading {
     is_open = was_open or io.is_open_for_writing(path) == true
     if is_open { :unreadable("it's still being written") } else { :contents(contents) }
   } catch e {
-    if e.reason is :missing { :missing } else { :unreadable("{e.reason}") }
+    if e.reason is not :missing { return :unreadable("{e.reason}") }
+    if is_link(path_of(folder, file)) {
+      :unreadable("it's a link that leads nowhere")
+    } else {
+      :missing
+    }
   }
+}
+
+fn is_link(path: Path) -> Bool {
+  _ = file_details.link_target(path) catch _ { return false }
+  true
 }
