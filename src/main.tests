@@ -263,6 +263,19 @@ test "a second watcher is refused, and so is a damaged history" with scenarios {
   })
 }
 
+test "removing fit-report doesn't let two watchers share a folder" with scenarios {
+  with_project(() => {
+    var first = start_watcher()
+    _ = first.news()
+    main_host().run_function(() => io.remove_tree("car/fit-report") catch e { panic("{e}") })
+    var second = start_watcher()
+    _ = second.news()
+    save("de.messages", "fallback en")
+    expect first.news() + second.news() == ["fixed   {german_oil} [save 1, de.messages]"]
+    expect first.process.wait_for_exit(1s) == 2
+  })
+}
+
 test "people who save at the same time leave the list that a complete recheck gives"
     with scenarios {
   with_project(() => {
