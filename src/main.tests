@@ -276,6 +276,38 @@ test "removing fit-report doesn't let two watchers share a folder" with scenario
   })
 }
 
+test "a watcher never writes in a fit-report but its own, however that was replaced"
+    with scenarios {
+  with_project(() => {
+    link("current", "car")
+    var watcher = Running { process: start_command("watch current") }
+    _ = watcher.news()
+    way = each("removed", "moved", "relinked")
+    main_host().run_function(() => {
+      {
+        match way {
+          "removed" => io.remove_tree("car/fit-report")
+          "moved" => io.rename("car/fit-report", "car/old-report")
+          else => {
+            io.make_folders("van")
+            io.remove("current")
+            file_details.make_symlink("van", "current")
+          }
+        }
+      } catch e {
+        panic("{e}")
+      }
+    })
+
+    history = "{if way == "relinked" { "van" } else { "car" }}/fit-report/history"
+    write_file(history, "another's")
+    save("de.messages", "fallback en")
+    expect watcher.news() == [] and read_file(history) == "another's"
+    expect watcher.process.wait_for_exit(1s) == 2
+    expect watcher.process.stderr().ends_with("willfit: fit-report was removed or replaced\n")
+  })
+}
+
 test "people who save at the same time leave the list that a complete recheck gives"
     with scenarios {
   with_project(() => {
