@@ -31,4 +31,4 @@
 - Hidden files, subfolders and other extensions are ignored. A link that leads nowhere, or out of the folder, can't be read, and is waited for without limit.
 - The grace period starts again when the watcher does. If the watcher is held up, as by Ctrl-Z or a full pipe, only 2 s of that count.
 - After a crash, the last news may be printed again.
-- The watcher exits with 2 if its folder goes or can't be listed, if it can't write its list, if its history is damaged, or if the folder already has a watcher.
+- The watcher exits with 2 if its folder goes or can't be listed, if it can't write its list, if fit-report is removed or replaced, if its history is damaged, or if the folder already has a watcher.

@@ -33,6 +33,7 @@ fn watch(top: Path, grace: Duration) -> u8 {
           io.report(2, "willfit: {error}")
         }
         watcher.AlreadyWatched(_) => io.report(2, "willfit: {top.display()} already has a watcher")
+        watcher.LostLock(_) => io.report(2, "willfit: fit-report was removed or replaced")
         session.DamagedSnapshot(_) =>
           io.report(2, "willfit: fit-report/history is damaged; remove it to start afresh")
       }

@@ -1,4 +1,5 @@
 // The loop that watches a folder, reports the news and keeps the list.
+import file_details
 import io
 import tasks
 import ./ledger { Event, Outcome }
@@ -9,6 +10,7 @@ import ./session { Session }
 import ./versions { Hold }
 
 pub data AlreadyWatched {}
+pub data LostLock {}
 
 // A round that takes longer was held up, as by Ctrl-Z or a full pipe. A missing file may have been
 // back meanwhile, so the rest of that time doesn't count toward its grace period.
@@ -20,7 +22,7 @@ pub fn run(top: Path, grace: Duration) {
   var scanner = Scanner(top)
   output: Path = "{top}/fit-report"
   io.make_folders(output)
-  _lock = io.lock("{output}/", 0s) catch io.Error { reason: :busy, .. } { fail AlreadyWatched {} }
+  lock = io.lock("{output}/", 0s) catch io.Error { reason: :busy, .. } { fail AlreadyWatched {} }
 
   // A signal lets each round finish, or a canceled read would look like a bad file.
   var session = tasks.uncanceled(forever, () => catch_up(output, edit scanner, grace))
@@ -33,6 +35,7 @@ pub fn run(top: Path, grace: Duration) {
     uptime += min(now - last_look, longest_round)
     last_look = now
     tasks.uncanceled(forever, () => {
+      check_lock(lock, output)
       holds = copy session.versions.holds
       outcome = look(edit scanner, edit session, uptime)
       if not outcome.rechecks.is_empty() or holds != session.versions.holds {
@@ -40,6 +43,12 @@ pub fn run(top: Path, grace: Duration) {
       }
     })
   }
+}
+
+// The lock goes with its folder. If another folder has that name now, it may have its own watcher.
+fn check_lock(lock: io.Lock, output: Path) {
+  found = file_details.metadata(output, true) else fail LostLock {}
+  if not found.is_same_file(file_details.metadata_of(lock.file)) { fail LostLock {} }
 }
 
 // Carries on from the last run, if there was one, and takes in what has been saved since.
