@@ -53,3 +53,9 @@ test "a stream of events that never lets up delays a scan by two seconds at most
   expect scanner.next_reads() == ["a new"]
   expect Clock.monotonic() - started == 2s
 }
+
+test "a save that sends no event and leaves the stamp alone is still found" {
+  var scanner = out_of_date(), reads = List<Text>()
+  for _ in 0..10 { reads.append(scanner.next_reads()) }
+  expect reads.sorted() == ["a new", "b new"]
+}
