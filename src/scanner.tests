@@ -59,3 +59,26 @@ test "a save that sends no event and leaves the stamp alone is still found" {
   for _ in 0..10 { reads.append(scanner.next_reads()) }
   expect reads.sorted() == ["a new", "b new"]
 }
+
+type Sweeps = Int where 0 <= it <= 3
+type Saves = List<(Sweeps, Bool)> where it.size <= 6
+
+test "whenever unreported saves come, the last one is read, and then the file is left alone" (
+  saves: Saves,
+) {
+  sim.set_max_delay(0ms)
+  Fs.files["car/a.font"] = ""
+  var scanner = Scanner("car"), reads = List<Text>(), contents = ""
+  started = Clock.monotonic()
+  for (sweeps, is_wide) in saves {
+    for _ in 0..sweeps { reads.append(scanner.next_reads()) }
+
+    // The size stands in for the clock of a disk that ticks every two seconds.
+    ticks = (Clock.monotonic() - started).seconds() / 2
+    contents = (if is_wide { "w" } else { "n" }).repeat(ticks + 1)
+    Fs.files["car/a.font"] = copy contents.bytes
+  }
+
+  for _ in 0..4 { reads.append(scanner.next_reads()) }
+  expect reads.last() == "a {contents}" and scanner.next_reads() == []
+}
