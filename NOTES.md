@@ -27,7 +27,7 @@
 - If a new version of the program judges the same files differently, it tells what came or went when it starts, as the "first check".
 - Files are read after 100 ms of quiet, or 2 s at most. Those that are read together count in the order that they last changed, and only their net effect is news. A save that changes no byte doesn't count.
 - A file isn't read while a program has it open for writing, where the kernel can tell.
-- Saves that the kernel doesn't report, as on a network disk, are found by a sweep each second.
+- Saves that the kernel doesn't report, as on a network disk, are found by a sweep each second. One that leaves the file's size and times as they were is found about 2 s later.
 - Hidden files, subfolders and other extensions are ignored. A link that leads nowhere, or out of the folder, can't be read, and is waited for without limit.
 - The grace period starts again when the watcher does. If the watcher is held up, as by Ctrl-Z or a full pipe, only 2 s of that count.
 - After a crash, the last news may be printed again.

@@ -19,8 +19,14 @@ const wait_limit = 2s
 // Programs can put back a file's modification time, but not the time of its last change.
 data Stamp { inode: Int, size: Int, changed: FileTime }
 
-// `stamps` has the files that have been read, as they were just before that.
-pub type Scanner { top: Path, watch: TreeWatch, stamps: Map<FileId, Stamp> = Map() }
+// Two saves within one tick of a disk's clock can leave the same stamp. So each file is read once
+// more, when even the slowest clock, which is FAT's, has moved on.
+const longest_tick = 2s
+
+// `stamp` is from just before the read. `confirm_at` is none once the second read is done.
+data LastRead { stamp: Stamp, confirm_at: MonotonicTime? }
+
+pub type Scanner { top: Path, watch: TreeWatch, reads: Map<FileId, LastRead> = Map() }
 
 fn skips(_name: [u8], is_folder: Bool) -> Bool { is_folder }
 
@@ -37,9 +43,9 @@ pub fn Scanner.wait(edit self) {
     for change in changes else return {
       if change.kind is :watch_ended { fail io.error(@top, :missing) }
       if change.kind is :events_lost {
-        @stamps.clear()
+        @reads.clear()
       } else {
-        @stamps.swap_remove(FileId.of(system.decode_file_name(change.name)) else continue)
+        @reads.swap_remove(FileId.of(system.decode_file_name(change.name)) else continue)
       }
 
       deadline = min(Clock.monotonic() + quiet_time, started + wait_limit)
@@ -53,14 +59,19 @@ pub fn Scanner.scan(edit self, expected: [FileId]) -> List<Sighting> {
   files.extend(expected)
   for file in files {
     stamp = @stamp(file)
-    if stamp is not none and stamp == @stamps.get(file) { continue }
+    now = Clock.monotonic()
+    var confirm_at: MonotonicTime? = now + longest_tick
+    if @reads.get(file) is some(last) and last.stamp == stamp {
+      if last.confirm_at is not some(due) or now < due { continue }
+      confirm_at = none
+    }
 
     // A file that couldn't be read gets no stamp, so the next scan tries it again.
     reading = folder.read(@top, file)
     if reading is :contents(_) and stamp is some(found) {
-      @stamps[file] = found
+      @reads[file] = LastRead { stamp: found, confirm_at }
     } else {
-      @stamps.swap_remove(file)
+      @reads.swap_remove(file)
     }
 
     sightings.push(Sighting { file, reading, time: stamp?.changed.moment() else Clock.now() })

@@ -50,7 +50,7 @@ test "a stream of events that never lets up delays a scan by two seconds at most
   var scanner = out_of_date()
   for at in 0..100 { Watch.after(50ms * at, :written, "car/a.font") }
   started = Clock.monotonic()
-  expect scanner.next_reads() == ["a new"]
+  expect scanner.next_reads() == ["a new", "b new"]
   expect Clock.monotonic() - started == 2s
 }
 
