@@ -188,3 +188,18 @@ test "files that are read together are taken in the order that they were saved" 
 test "a snapshot that's damaged is refused" {
   expect Session.resume("nonsense", Moment.epoch(), 1m) fails DamagedSnapshot {}
 }
+
+// The oil warning overflows.
+fn small_session() -> Session {
+  files = [
+    sighting("sans.font", written(sans)),
+    sighting("cluster.layout", written(cluster)),
+    sighting("en.messages", written("oil = Oil low; speed = Slow")),
+  ]
+  Session.start(files, Moment.epoch(), 1m).0
+}
+
+test "a snapshot in which a box's size has been changed is refused" {
+  damaged = small_session().snapshot().replace("50x10", "90x10")
+  expect Session.resume(damaged, Moment.epoch(), 1m) fails DamagedSnapshot {}
+}
