@@ -203,3 +203,14 @@ test "a snapshot in which a box's size has been changed is refused" {
   damaged = small_session().snapshot().replace("50x10", "90x10")
   expect Session.resume(damaged, Moment.epoch(), 1m) fails DamagedSnapshot {}
 }
+
+test "a snapshot is refused whichever byte is changed" (flipped_bits: u8) {
+  if flipped_bits == 0 { return }
+
+  whole = small_session().snapshot()
+  for at in 0..whole.size {
+    var damaged = copy whole
+    damaged[at] ^= flipped_bits
+    expect Session.resume(damaged, Moment.epoch(), 1m) fails DamagedSnapshot {}
+  }
+}
