@@ -1,5 +1,6 @@
 // All that the watcher knows, and what it keeps from one run to the next. It uses no ports.
 import bytes { Bytes }
+import crc
 import ./ledger { Event, Ledger, Outcome, ProblemId, Save }
 import ./project { Edit, FileId, Project }
 import ./versions { Sighting, Versions }
@@ -13,6 +14,20 @@ data Snapshot { files: Map<FileId, List<u8>>, origins: Map<ProblemId, Save>, sav
 Snapshot is Bytes { is_saved = true }
 
 pub data DamagedSnapshot {}
+
+// A checksum comes last, since most damage would still decode.
+fn Snapshot.encode(self) -> List<u8> {
+  var encoded = bytes.encode(self)
+  encoded.extend(crc.crc32(0, encoded).be_bytes())
+  encoded
+}
+
+// Earlier versions wrote no checksum. One that's wrong is left on, and so doesn't decode.
+fn Snapshot.decode(encoded: [u8]) -> Snapshot? {
+  end = max(encoded.size - 4, 0)
+  has_checksum = encoded.be32(end) == crc.crc32(0, encoded[..end])
+  bytes.try_decode<Snapshot>(if has_checksum { encoded[..end] } else { encoded })
+}
 
 // Starts with no history. Nobody knows which saves caused the problems that are already there.
 pub fn Session.start(
@@ -32,8 +47,7 @@ pub fn Session.start(
 // Carries on from `snapshot`. There are events only if this program judges differently from the
 // version that wrote it.
 pub fn Session.resume(snapshot: [u8], now: Moment, grace: Duration) -> (Session, List<Event>) {
-  Snapshot { files, origins, save_count } = bytes.try_decode<Snapshot>(snapshot)
-    else fail DamagedSnapshot {}
+  Snapshot { files, origins, save_count } = Snapshot.decode(snapshot) else fail DamagedSnapshot {}
   var project = Project {}
   for file, contents in files {
     project.apply(Edit.parse(file, contents) catch _ { fail DamagedSnapshot {} })
@@ -44,11 +58,11 @@ pub fn Session.resume(snapshot: [u8], now: Moment, grace: Duration) -> (Session,
 }
 
 pub fn Session.snapshot(self) -> List<u8> {
-  bytes.encode(Snapshot {
+  Snapshot {
     files: @versions.accepted,
     origins: @ledger.origins,
     save_count: @ledger.save_count,
-  })
+  }.encode()
 }
 
 // Takes in files that were read together, in the order that they were saved.

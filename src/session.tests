@@ -214,3 +214,15 @@ test "a snapshot is refused whichever byte is changed" (flipped_bits: u8) {
     expect Session.resume(damaged, Moment.epoch(), 1m) fails DamagedSnapshot {}
   }
 }
+
+test "a snapshot from before there were checksums is still read" {
+  session = small_session()
+  earlier = Snapshot {
+    files: session.versions.accepted,
+    origins: session.ledger.origins,
+    save_count: 7,
+  }
+
+  (resumed, news) = Session.resume(bytes.encode(earlier), Moment.epoch(), 1m)
+  expect news == [] and resumed.snapshot() == earlier.encode()
+}
