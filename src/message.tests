@@ -48,6 +48,12 @@ test "an invisible character doesn't let a line break at punctuation, or at a jo
   expect shown("燃{joiner}料") == "燃料$" and shown("a{joiner} b") == "a |b$"
 }
 
+test "a mark, a quote or a word's opening hyphen isn't left at the edge of a line" {
+  expect shown("ｶﾞ") == "ｶﾞ$" and shown("燃｡") == "燃｡$" and shown("कम ।") == "कम ।$"
+  expect shown(`"燃"`) == `"燃"$` and shown("Mode « Sport »") == "Mode |« Sport »$"
+  expect shown("Motoröl und -filter") == "Motoröl |und |-filter$"
+}
+
 test "a space that only invisible characters follow takes no room at the end of a line" {
   expect shown("ab \u{200f}") == "ab$" and shown("a \u{200f} b") == "a  |b$"
   expect shown(each(`ab \/cd`, `ab \-cd`)) == "ab |cd$"
