@@ -1,3 +1,4 @@
+import extra/ucd/breaks as standard
 import ./source { SyntaxError }
 
 fn parsed(text: Str) -> Message { parse(SourceLine { number: 1, text }, text) }
@@ -52,6 +53,39 @@ test "a mark, a quote or a word's opening hyphen isn't left at the edge of a lin
   expect shown("ｶﾞ") == "ｶﾞ$" and shown("燃｡") == "燃｡$" and shown("कम ।") == "कम ।$"
   expect shown(`"燃"`) == `"燃"$` and shown("Mode « Sport »") == "Mode |« Sport »$"
   expect shown("Motoröl und -filter") == "Motoröl |und |-filter$"
+}
+
+// The text has no escapes, blanks or invisible characters.
+fn expect_standard_breaks(text: Str) {
+  allowed = standard.line_segments(text).map(segment => Int(segment.offset))
+  var at = 0
+  for word in shown(text).split('|') {
+    expect (text, at, allowed.has(at)) == (text, at, true)
+    at += word.size
+  }
+}
+
+fn is_plain(letter: Char) -> Bool {
+  unicode.is_printable(letter)
+    and not unicode.is_default_ignorable(letter)
+    and letter is not '{' | '}' | '\\' | '|'
+}
+
+test "no character has a break beside it that Unicode forbids" {
+  set_time_limit(120s)
+  (before, after) = each(("燃", "燃"), ("a ", " a"), ("a-", "-a"))
+  for code in u32(0)..0x10000 {
+    if Char.of(code) is some(letter) and is_plain(letter) {
+      expect_standard_breaks("{before}{letter}{after}")
+    }
+  }
+}
+
+const assorted = "a א1燃ｶﾞ-–—«»„“\"(「)。｡!%$/\u{a0}\u{301}ก ".char_list()
+
+test "nor has any run of characters" (picks: List<u8>) {
+  text = picks.map(pick => "{assorted[Int(pick) % assorted.size]}").join("")
+  if not text.is_blank() { expect_standard_breaks(text.trim()) }
 }
 
 test "a space that only invisible characters follow takes no room at the end of a line" {
