@@ -1,11 +1,17 @@
 // Where a line may break. This is a cautious part of Unicode's rules (UAX #14), since a break that
 // the car wouldn't make could hide an overflow.
 import unicode
+import extra/ucd/breaks as standard
 
 pub type Ending = may_break | soft_hyphen | must_break
 
 // What comes between two visible characters. Where there are several, the last case here counts.
-pub type Separator = nothing | soft_hyphen | joiner | space
+pub table Separator | text: Str {
+  nothing           | ""
+  soft_hyphen       | "\u{ad}"
+  joiner            | "\u{2060}"
+  space             | " "
+}
 
 // Returns none for a visible character. An invisible one never stands in for its neighbor, or a
 // direction mark before a full stop would let a line begin with that stop.
@@ -18,7 +24,7 @@ pub fn Separator.of(letter: Char) -> Separator? {
   }
 }
 
-pub fn Separator.with_next(self, next: Separator) -> Separator {
+fn Separator.with_next(self, next: Separator) -> Separator {
   if Int(next) > Int(self) { next } else { self }
 }
 
@@ -39,8 +45,8 @@ fn class_of(letter: Char) -> Class {
   match letter {
     '-' | '\u{2010}' | '–' => return :hyphen
     '\u{a0}' | '\u{2007}' | '\u{2011}' | '\u{202f}' => return :glue
-    '!' | '?' | ',' | '.' | ':' | ';' | '/' | '%' | '％' | '…' | '°' | '℃' | '؟' | '،' =>
-      return :closing
+    '!' | '?' | ',' | '.' | ':' | ';' | '/' | '%' | '％' | '…' | '°' | '℃' | '؟' | '،' | '।'
+      | '॥' => return :closing
     '¿' | '¡' => return :opening
     'a'..='z' | 'A'..='Z' => return :letter
     else => {}
@@ -56,9 +62,41 @@ fn class_of(letter: Char) -> Class {
   }
 }
 
-// Says whether a line may break between two visible characters.
-pub fn between(before: Char, separator: Separator, after: Char) -> Ending? {
-  rule(class_of(before), separator, class_of(after))
+// A visible character, and what parts it from the one before.
+pub data Glyph { separator: Separator, letter: Char }
+
+pub fn glyphs_of(text: Str) -> List<Glyph> {
+  var glyphs = List<Glyph>(), separator = Separator.nothing
+  for letter in text.chars {
+    if Separator.of(letter) is some(next) {
+      separator = separator.with_next(next)
+    } else {
+      glyphs.push(Glyph { separator, letter })
+      separator = :nothing
+    }
+  }
+
+  glyphs
+}
+
+// Says how a line may end before each glyph. Both `rule` and Unicode have to allow it.
+pub fn endings(glyphs: [Glyph]) -> List<Ending?> {
+  var text = "", offsets = List<Int>()
+  for glyph in glyphs {
+    text.add(glyph.separator.text)
+    offsets.push(text.size)
+    text.push_char(glyph.letter)
+  }
+
+  var found: List<Ending?> = List.filled(glyphs.size, none)
+  for segment in standard.line_segments(text) {
+    at = offsets.partition_point(offset => offset < segment.offset)
+    if at == 0 or offsets.get(at) != segment.offset { continue }
+    found[at] =
+      rule(class_of(glyphs[at - 1].letter), glyphs[at].separator, class_of(glyphs[at].letter))
+  }
+
+  found
 }
 
 table rule(before: Class, separator: Separator, after: Class) -> Ending? {

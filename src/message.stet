@@ -134,28 +134,26 @@ fn unescape(line: SourceLine, written: Str) -> Unescaped {
 
 fn split_words(plain: Unescaped) -> List<Word> {
   // The current word runs from `start` to `end`, and nothing visible has come since.
-  var words = List<Word>(), start = 0, end = 0, last: Char? = none, separator = Separator.nothing
+  var words = List<Word>(), start = 0, end = 0, glyph_count = 0
+  endings = breaks.endings(breaks.glyphs_of(plain.text))
   for (at, letter) in unicode.char_indices(plain.text) {
-    if Separator.of(letter) is some(next) {
-      separator = separator.with_next(next)
-      continue
-    }
+    if Separator.of(letter) is not none { continue }
 
+    allowed = endings[glyph_count]
+    glyph_count += 1
     if letter == '\n' {
       words.push(Word { parts: plain.parts(start, end), gap: "", ending: :must_break })
-      (start, end, last) = (at + 1, at + 1, none)
+      (start, end) = (at + 1, at + 1)
       continue
     }
 
-    if last is some(before) and breaks.between(before, separator, letter) is some(ending) {
+    if start < end and allowed is some(ending) {
       gap = font.visible(plain.text[end..at])
       words.push(Word { parts: plain.parts(start, end), gap, ending })
       start = at
     }
 
     end = at + letter.utf8_size()
-    last = letter
-    separator = :nothing
   }
 
   if start < end {

@@ -10,6 +10,7 @@ type Role =
   | closing
   | wide_closing
   | glue
+  | quote
   | space
   | soft_hyphen
   | joiner
@@ -35,7 +36,7 @@ pub table Piece  | written: Str | drawn: Str | role: Role {
   hyphen         | "-"          | "-"        | :hyphen
   bracket        | "("          | "("        | :opening
   exclamation    | "!"          | "!"        | :closing
-  quote          | "«"          | "«"        | :glue
+  quote          | "«"          | "«"        | :quote
   han            | "燃"         | "燃"       | :ideograph
   kana           | "が"         | "が"       | :ideograph
   corner_bracket | "「"         | "「"       | :opening
@@ -151,11 +152,28 @@ fn Filled.break_before(self, start: Int, at: Int) -> Str? {
   previous = start + try @roles[start..at].find_last_where(is_seen)
   (before, between, after) = (@roles[previous], @roles[previous + 1..at], @roles[at])
   if not is_seen(after) or before is :opening or after is :closing | :wide_closing { return none }
-  if between.has(:space) { return "" }
-  if between.has(:joiner) or after is :glue | :hyphen { return none }
+
+  // A quote opens unless it clings to the end of a word.
+  behind = @behind(previous)
+  is_opened = before is :quote and behind is :space | :opening | :glue | :quote
+  if between.has(:space) {
+    return if is_opened { none } else { "" }
+  }
+
+  if between.has(:joiner) or after is :glue | :quote | :hyphen { return none }
   if between.has(:soft_hyphen) { return "-" }
 
-  is_after_hyphen = before is :hyphen and after is :letter
+  is_after_hyphen = before is :hyphen and after is :letter and behind is not :space | :glue
   is_east_asian = before is :ideograph | :wide_closing or after is :ideograph
-  if before is not :glue and (is_after_hyphen or is_east_asian) { "" } else { none }
+  if before is not :glue | :quote and (is_after_hyphen or is_east_asian) { "" } else { none }
+}
+
+// What comes just before this piece. The start of a line counts as a space.
+fn Filled.behind(self, at: Int) -> Role {
+  previous = @roles[..at].find_last_where(is_seen) else -1
+  for role in [Role.space, :joiner, :soft_hyphen] {
+    if @roles[previous + 1..at].has(role) { return role }
+  }
+
+  if previous < 0 or @roles[previous] is :new_line { :space } else { @roles[previous] }
 }
