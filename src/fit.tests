@@ -50,6 +50,15 @@ test "each blank has its own value and its own letters" {
     == ["missing letter 9 (U+0039) in sans", `overflow, 35x10 px in 34x10: "0-80"`]
 }
 
+test "a value gets the verdict that it would if it were typed into the message" {
+  face = font.parse(file("line-height 10; space..U+9FFF 10"))
+  (text, value) = each((`20 {n}`, "°C"), (`{n} 20`, "("), (`a-{n}`, "bc"), (`{n}{n}{n}`, "左"))
+  (with_blank, typed) =
+    (file("m = {text}; \{n} = {value}"), file("m = {text.replace(`{n}`, value)}"))
+  expect problems_in(language.parse(with_blank), face, 20, 20)
+    == problems_in(language.parse(typed), face, 20, 20)
+}
+
 test "every space between two words takes room" {
   expect details("a  b", 26, 10) == [] and details("a  b", 25, 10).size == 1
 }
