@@ -4,6 +4,7 @@
 type Role =
   | letter
   | digit
+  | blank
   | ideograph
   | hyphen
   | opening
@@ -17,13 +18,12 @@ type Role =
   | direction_mark
   | new_line
 
-// A blank counts as a digit, whatever its value.
 pub table Piece  | written: Str | drawn: Str | role: Role {
   a              | "a"          | "a"        | :letter
   space          | " "          | " "        | :space
   b              | "b"          | "b"        | :letter
-  n              | `{n}`        | "N"        | :digit
-  m              | `{m}`        | "M"        | :digit
+  n              | `{n}`        | "N"        | :blank
+  m              | `{m}`        | "M"        | :blank
   soft_hyphen    | `\-`         | ""         | :soft_hyphen
   new_line       | `\n`         | ""         | :new_line
   two_spaces     | "  "         | "  "       | :space
@@ -52,6 +52,25 @@ pub table Values | written: Str | all_values: Str {
   tenths         | "0,8..1,1"   | "0,8;0,9;1,0;1,1"
   padded         | "08..11"     | "08;09;10;11"
   phrases        | "a b | 燃が" | "a b;燃が"
+  ideographs     | "燃 | が"    | "燃;が"
+  punctuated     | "!a | a("    | "!a;a("
+}
+
+fn role_of(letter: Char?) -> Role {
+  Piece.all.first_where(piece => piece.drawn.chars.first() == letter)?.role else Role.digit
+}
+
+// The roles that a piece may begin and end with.
+data Edges { first: List<Role>, last: List<Role> }
+
+fn Piece.edges(self, n: Values, m: Values) -> Edges {
+  if @role is not :blank { return Edges { first: [@role], last: [@role] } }
+
+  values = values_of(if self is :n { n } else { m }, true)
+  Edges {
+    first: values.map(value => role_of(value.chars.first())),
+    last: values.map(value => role_of(value.chars.last())),
+  }
 }
 
 pub type Width = Int where 1 <= it <= 5
@@ -98,13 +117,17 @@ pub fn needs(pieces: [Piece], n: Values, m: Values, font: ModelFont, max_lines: 
   // The spaces after a file's `=` aren't part of the message.
   start = pieces.find_where(piece => piece is not :space | :two_spaces) else pieces.size
   var found = Needs { width: 0, missing: Set() }
+  edges = pieces.map(piece => piece.edges(n, m))
+
+  // A soft hyphen beside a blank needs its letter even if the values don't let it break.
+  loose_edges = pieces.map(piece => piece.edges(:ideographs, :ideographs))
   for n_value in values_of(n, pieces.has(:n)) {
     for m_value in values_of(m, pieces.has(:m)) {
       drawn = pieces.map(piece => piece.drawn.replace("N", n_value).replace("M", m_value))
-      filled = Filled { roles: pieces.map(piece => piece.role), drawn, font }
+      filled = Filled { roles: pieces.map(piece => piece.role), edges, drawn, font }
       width = filled.narrowest(start, max_lines, edit found.missing)
       found.width = if found.width is some(a) and width is some(b) { max(a, b) } else { none }
-      _ = filled.narrowest(start, pieces.size, edit found.missing)
+      _ = Filled { ..filled, edges: loose_edges }.narrowest(start, pieces.size, edit found.missing)
     }
   }
 
@@ -116,7 +139,7 @@ fn values_of(values: Values, is_used: Bool) -> List<Str> {
 }
 
 // A message with a value in each blank.
-data Filled { roles: List<Role>, drawn: List<Text>, font: ModelFont }
+data Filled { roles: List<Role>, edges: List<Edges>, drawn: List<Text>, font: ModelFont }
 
 fn is_seen(role: Role) -> Bool {
   role is not :space | :soft_hyphen | :joiner | :direction_mark
@@ -150,11 +173,22 @@ fn Filled.narrowest(self, start: Int, max_lines: Int, edit missing: Set<Char>) -
 // If the line that began at `start` may end before this piece, returns what's added to its end.
 fn Filled.break_before(self, start: Int, at: Int) -> Str? {
   previous = start + try @roles[start..at].find_last_where(is_seen)
-  (before, between, after) = (@roles[previous], @roles[previous + 1..at], @roles[at])
+  between = @roles[previous + 1..at]
+  behind = if @roles[previous] is :blank { Role.blank } else { @behind(previous) }
+
+  // Beside a blank, every value has to allow it.
+  var added: Str = ""
+  for before in @edges[previous].last {
+    for after in @edges[at].first { added = try break_between(behind, before, between, after) }
+  }
+
+  added
+}
+
+fn break_between(behind: Role, before: Role, between: [Role], after: Role) -> Str? {
   if not is_seen(after) or before is :opening or after is :closing | :wide_closing { return none }
 
   // A quote opens unless it clings to the end of a word.
-  behind = @behind(previous)
   is_opened = before is :quote and behind is :space | :opening | :glue | :quote
   if between.has(:space) {
     return if is_opened { none } else { "" }
