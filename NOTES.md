@@ -1,7 +1,7 @@
 # Notes
 
 ## Open questions about the spec
-- **Where does the car's own software break lines?** The spec doesn't say. We allow only the commonest of Unicode's breaks (UAX #14): at spaces, after a hyphen that a letter follows, between Chinese or Japanese characters, and where the translator marks one. We never break before closing punctuation, after opening punctuation or inside a blank's value. If the car breaks in more places, some of our overflows are false alarms.
+- **Where does the car's own software break lines?** The spec doesn't say. We allow only the commonest of Unicode's breaks (UAX #14): at spaces, after a hyphen that a letter follows, between Chinese or Japanese characters, and where the translator marks one. We never break where Unicode forbids it, before closing punctuation, after opening punctuation or inside a blank's value. Beside a blank, we break only if all its values allow it. Only U+0020 counts as a space. If the car breaks in more places, some of our overflows are false alarms.
 - **Does the car kern or shape letters?** We assume not: a line's width is the sum of its code points' widths. Text isn't normalized, so a combining accent needs a width of its own.
 - **How long is "briefly"?** A file that has been gone for a minute counts as deleted, and `--grace` changes that. A file that doesn't parse is waited for without limit.
 
@@ -20,7 +20,7 @@
 - A borrowed message uses the borrower's own blanks, where it has them.
 - An empty or repeated message is a syntax error, and so is a tab or another control character in one.
 - A letter is missing if any allowed value needs it. It counts as 0 pixels wide, so an overflow that's listed beside it is certain.
-- Spaces at the end of a line take no room. Invisible characters, such as direction marks, take none and need no width, and breaks are found as if they weren't there. The exceptions are a zero-width space (`\/`), which allows a break as a space does, a soft hyphen (`\-`), and a joiner, which forbids one unless there's a space too. A message that may break at a soft hyphen needs a width for `-`.
+- Spaces at the end of a line take no room. Invisible characters, such as direction marks, take none and need no width, and breaks are found as if they weren't there. The exceptions are a zero-width space (`\/`), which allows a break as a space does, a soft hyphen (`\-`), and a joiner, which forbids one unless there's a space too. A message that may break at a soft hyphen needs a width for `-`, even if a blank's values rule that break out.
 - Thai and other scripts that need a dictionary to find their words break only where the translator allows it.
 - An overflow that gets better or worse, but is still one, isn't news. The list shows its new size and its original save.
 - Problems that are there when a folder is first watched are put down to the "first check". Saves that are made while no watcher runs are taken in at the next start.

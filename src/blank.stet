@@ -6,7 +6,14 @@ import ./font { Font, Metrics, chars_of }
 import ./numbers { DigitWidths, digits_of }
 import ./source { SourceLine }
 
-pub type Blank { choices: List<Choice> where it.size > 0, pub readonly letters: List<Char> }
+// `starts` and `ends` have the first and last two characters of the values, which decide whether a
+// line may break beside them.
+pub type Blank {
+  choices: List<Choice> where it.size > 0,
+  pub readonly letters: List<Char>,
+  pub readonly starts: List<Text>,
+  pub readonly ends: List<Text>,
+}
   claim every letter: Char {
     @letters.has(letter) == any choice in @choices { choice.may_draw(letter) }
   }
@@ -91,7 +98,24 @@ fn Blank.of(take choices: List<Choice>) -> Blank {
     letters.extend(choice.letters())
   }
 
-  Blank { letters: letters.keys(), choices }
+  (starts, ends) = edges_of(choices)
+  Blank { letters: letters.keys(), starts, ends, choices }
+}
+
+// All of a range's numbers have the same sign and kind of digits, so one stands for them all.
+fn edges_of(choices: [Choice]) -> (List<Text>, List<Text>) {
+  var starts = Set<Text>(), ends = Set<Text>()
+  for choice in choices {
+    letters = match choice {
+      :word(text) => text.char_list()
+      :range(range) => range.write(range.low).char_list()
+    }
+
+    starts.add(letters.first_items(2).map(letter => "{letter}").join(""))
+    ends.add(letters.last_items(2).map(letter => "{letter}").join(""))
+  }
+
+  (starts.keys(), ends.keys())
 }
 
 fn parse_ranges(from: Str, to: Str) -> List<Range>? {

@@ -99,6 +99,11 @@ pub fn endings(glyphs: [Glyph]) -> List<Ending?> {
   found
 }
 
+// Says whether a line may break between two texts. The second has to have a visible character.
+pub fn may_part(before: Str, after: Str) -> Bool {
+  endings(glyphs_of(before + after))[glyphs_of(before).size] is not none
+}
+
 table rule(before: Class, separator: Separator, after: Class) -> Ending? {
   _                           | _            | :closing or :wide_closing => none
   :opening                    | _            | _                         => none

@@ -2,6 +2,7 @@
 part verdict, proofs/fit
 
 import ./blank { Blank }
+import ./breaks
 import ./font { Font, Metrics, chars_of }
 import ./layout { TextBox }
 import ./message { Message, Part }
@@ -109,7 +110,8 @@ fn Template.overflow(self, metrics: Metrics, box: TextBox) -> Text? {
   }
 
   values = @widest_values(metrics)
-  words = @measure(values, metrics)
+  settled = @settled()
+  words = @measure(settled.words, values, metrics)
   lines = wrap.overflow(words, box.width, box.height / metrics.line_height) else {
     // The lines that hold the widest values would hold any others.
     prove every font: Font {
@@ -123,8 +125,33 @@ fn Template.overflow(self, metrics: Metrics, box: TextBox) -> Text? {
 
   width = lines.map(line => line.width).max() else panic("no lines would have fitted")
   height = lines.size * Int(metrics.line_height)
-  drawn = lines.map(line => "\"{@draw(line, values)}\"").join(" / ")
+  drawn = lines.map(line => "\"{@draw(settled.words[line.start..line.end], values)}\"").join(" / ")
   "overflow, {width}x{height} px in {box.width}x{box.height}: {drawn}"
+}
+
+// The message, joined at each seam where some value wouldn't let a line break. Its words are the
+// same for all values, so a narrower one can never wrap worse than the widest.
+pub fn Template.settled(self) -> Frozen<Message> {
+  if @message.words.all(word => @may_break_after(word)) { return @message }
+  Frozen.of(@message.joined(word => @may_break_after(word)))
+}
+
+fn Template.may_break_after(self, word: message.Word) -> Bool {
+  seam = word.seam else return true
+  ends: List<Text> = if seam.left is some(name) { @blanks[@position_of(name)].ends } else { [""] }
+  starts: List<Text> = if seam.right is some(name) {
+    @blanks[@position_of(name)].starts
+  } else {
+    [""]
+  }
+
+  ends.all(end => {
+    starts.all(start => breaks.may_part(seam.before + end + seam.between, start + seam.after))
+  })
+}
+
+fn Template.position_of(self, blank: Text) -> Size {
+  @message.blanks.find(blank) else panic("blanks are listed")
 }
 
 fn Template.widest_values(self, metrics: Metrics) -> List<Text> {
@@ -135,12 +162,18 @@ fn Template.widest_values(self, metrics: Metrics) -> List<Text> {
   @blanks.map(blank => blank.widest(metrics))
 }
 
-fn Template.measure(self, values: [Text], metrics: Metrics) -> List<wrap.Word> {
+fn Template.measure(
+  self,
+  words: [message.Word],
+  values: [Text],
+  metrics: Metrics,
+) -> List<wrap.Word> {
+  proved require words == @settled().words
   claim every font: Font {
     if metrics.is_from(font) { @measures(values, font, result) }
   }
 
-  @message.words.map(word => wrap.Word {
+  words.map(word => wrap.Word {
     width: metrics.width(@spell(word, values)),
     gap: metrics.width(word.gap),
     hyphen: if word.ending is :soft_hyphen { metrics.letter_width('-') } else { 0 },
@@ -156,19 +189,18 @@ fn Template.spell(self, word: message.Word, values: [Text]) -> Text {
   for part in word.parts {
     match part {
       :letters(letters) => text.add(letters)
-      :blank(name) => text.add(values[@message.blanks.find(name) else panic("blanks are listed")])
+      :blank(name) => text.add(values[@position_of(name)])
     }
   }
 
   text
 }
 
-fn Template.draw(self, line: Line, values: [Text]) -> Text {
+fn Template.draw(self, line: [message.Word], values: [Text]) -> Text {
   var text = ""
-  for at in line.start..line.end {
-    word = @message.words[at]
+  for at, word in line {
     text.add(@spell(word, values))
-    if at + 1 < line.end {
+    if at + 1 < line.size {
       text.add(word.gap)
     } else if word.ending is :soft_hyphen {
       text.add("-")

@@ -1,5 +1,5 @@
-// A message's text, split where a line may break. The splitting depends on no font and on no
-// blank's value, so it's done once, and a narrower value can never wrap worse than the widest.
+// A message's text, split where a line may break. A language that borrows it may have other values
+// for its blanks, so a break beside a blank is left open, as a seam.
 import unicode
 import ./breaks { Ending, Separator }
 import ./font { chars_of }
@@ -19,9 +19,18 @@ pub type Message {
 
 pub Message is Equal
 
-// `gap` is the spaces that follow the word.
-pub data Word { parts: List<Part>, gap: Text, ending: Ending }
+// `gap` is the spaces that follow the word. It has a seam if the break after it is beside a blank.
+pub data Word { parts: List<Part>, gap: Text, ending: Ending, seam: Frozen<Seam>? = none }
 pub type Part = letters(Text) | blank(Text)
+
+// What's around a break, in order. `left` and `right` are the names of blanks.
+pub data Seam { before: Text, left: Text?, between: Text, right: Text?, after: Text }
+
+// An ideograph allows every break that any value could.
+const stand_in = "字"
+
+// A seam keeps this many bytes on each side, since a break depends on the nearest few characters.
+const seam_reach = 32
 
 pub spec fn Word.may_draw(self, letter: Char) -> Bool {
   (any part in @parts { part.has_letter(letter) })
@@ -37,8 +46,8 @@ pub spec fn Word.has_blank(self, name: Str) -> Bool {
   any part in @parts { part is :blank(each) and each == name }
 }
 
-// The text with its escapes replaced, and with one digit standing for each blank, which is listed
-// under that digit's offset.
+// The text with its escapes replaced, and with `stand_in` for each blank, which is listed under its
+// offset.
 data Unescaped { text: Text, blanks: Map<Int, Text> }
 
 pub fn parse(line: SourceLine, written: Str) -> Message {
@@ -62,6 +71,21 @@ fn Message.of(take words: List<Word>) -> Message {
   }
 
   Message { words, letters: letters.keys(), blanks: blanks.keys() }
+}
+
+// Joins each word to the next, unless a line may break after it.
+pub fn Message.joined(self, may_break_after: fn(Word) -> Bool) -> Message {
+  var words = List<Word>(), held = List<Part>()
+  for word in @words {
+    held.extend(word.parts)
+    if word.ending is :must_break or may_break_after(word) {
+      words.push(Word { parts: replace(edit held, []), gap: word.gap, ending: word.ending })
+    } else {
+      held.push(:letters(word.gap))
+    }
+  }
+
+  Message.of(words)
 }
 
 fn Word.add_needs(self, edit letters: Set<Char>, edit blanks: Set<Text>) {
@@ -118,7 +142,7 @@ fn unescape(line: SourceLine, written: Str) -> Unescaped {
       '{' => {
         (name, some(after)) = rest.cut('}') else fail line.error("a blank isn't closed")
         plain.blanks[plain.text.size] = line.name(name)
-        plain.text.add("0")
+        plain.text.add(stand_in)
         rest = after
       }
       '}' => fail line.error("a closing brace has no blank to close")
@@ -149,7 +173,7 @@ fn split_words(plain: Unescaped) -> List<Word> {
 
     if start < end and allowed is some(ending) {
       gap = font.visible(plain.text[end..at])
-      words.push(Word { parts: plain.parts(start, end), gap, ending })
+      words.push(Word { parts: plain.parts(start, end), gap, ending, seam: plain.seam(end, at) })
       start = at
     }
 
@@ -169,9 +193,25 @@ fn Unescaped.parts(self, start: Int, end: Int) -> List<Part> {
     name = @blanks.get(at) else continue
     if from < at { parts.push(:letters(font.visible(@text[from..at]))) }
     parts.push(:blank(name))
-    from = at + 1
+    from = at + stand_in.size
   }
 
   if from < end { parts.push(:letters(font.visible(@text[from..end]))) }
   parts
+}
+
+// One word stops at `end`, and the next begins at `start`.
+fn Unescaped.seam(self, end: Int, start: Int) -> Frozen<Seam>? {
+  (left, right) = (@blanks.get(end - stand_in.size), @blanks.get(start))
+  if left is none and right is none { return none }
+
+  before = @text[..if left is none { end } else { end - stand_in.size }]
+  after = @text[if right is none { start } else { start + stand_in.size }..]
+  Frozen.of(Seam {
+    before: before.last_bytes(seam_reach),
+    left,
+    between: @text[end..start],
+    right,
+    after: after.first_bytes(seam_reach),
+  })
 }

@@ -1,12 +1,17 @@
 import extra/ucd/breaks as standard
+import ./blank
+import ./fit { Template }
 import ./source { SyntaxError }
 
 fn parsed(text: Str) -> Message { parse(SourceLine { number: 1, text }, text) }
 
-// Shows a break as |, one that needs a hyphen as ~ and a forced one as $.
+// Shows a break as |, one that needs a hyphen as ~ and a forced one as $. Each blank is a digit.
 fn shown(text: Str) -> Text {
+  message = parsed(text)
+  digit = Frozen.of(blank.parse(SourceLine { number: 1, text }, "0..9"))
+  template = Template { message: Frozen.of(message), blanks: message.blanks.map(_ => digit) }
   var out = ""
-  for word in parsed(text).words {
+  for word in template.settled().words {
     for part in word.parts {
       out.add(match part {
         :letters(letters) => copy letters

@@ -48,8 +48,8 @@ spec fn can_wrap(words: [wrap.Word], font: Font, box: TextBox) -> Bool {
 
 // `words` has the size of each of the message's words.
 spec fn Template.measures(self, values: [Text], font: Font, words: [wrap.Word]) -> Bool {
-  words.size == @message.words.size
-    and every at, word in @message.words { @is_size_of(word, values, font, words[at]) }
+  words.size == @settled().words.size
+    and every at, word in @settled().words { @is_size_of(word, values, font, words[at]) }
 }
 
 spec fn Template.is_size_of(

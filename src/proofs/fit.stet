@@ -36,7 +36,7 @@ proof fn others_fit(
   claim can_wrap(narrow, font, box)
 
   prove every at in 0..wide.size { narrow[at].width <= wide[at].width } by {
-    spelled_no_wider(template, template.message.words[at].parts, widest, values, font)
+    spelled_no_wider(template, template.settled().words[at].parts, widest, values, font)
   }
 
   wrap.narrower_words_fit(wide, narrow, lines, box.width, box.height / font.line_height)
