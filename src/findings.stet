@@ -1,7 +1,7 @@
 // Keeps a project's problems up to date, by judging only what each save affects.
 import ./fit { Fault, Job, Problem }
 import ./impact
-import ./project { Combination, Edit, Project, differ_only_by, includes, is_verdict }
+import ./project { Combination, Edit, FileId, Project, differ_only_by, includes, is_verdict }
 
 pub type Findings {
   pub readonly project: Project,
@@ -28,6 +28,13 @@ pub proof fn lists_what_is_there(findings: Findings, each: Combination) {
 // Returns the combinations that were judged again, with the problems that they had before.
 pub fn Findings.apply(edit self, change: Edit) -> List<(Combination, List<Problem>)> {
   claim includes(@project, change) and differ_only_by(old @project, @project, change)
+  claim every file: FileId {
+    identical(
+      @project.version(file),
+      if file == change.file() { change } else { (old @project).version(file) },
+    )
+  }
+
   claim every entry in result { entry.1 == ((old @problems).get(entry.0) else []) }
   claim every each: Combination {
     @problems.get(each) == (old @problems).get(each) or any entry in result { entry.0 == each }

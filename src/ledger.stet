@@ -3,7 +3,7 @@ part news
 
 import ./findings { Findings, lists_what_is_there }
 import ./fit { Fault, Problem, lists }
-import ./project { Combination, Edit, Project }
+import ./project { Combination, Edit, FileId, Project }
 
 // Saves are numbered from 1. The first check stands in for all that came before, as number 0.
 pub data Save { number: Int, action: Action, time: Moment }
@@ -93,6 +93,11 @@ pub fn Ledger.open(
 pub fn Ledger.record(edit self, updates: [Update]) -> Outcome {
   claim if updates.is_empty() { identical(self, old self) and result.events.is_empty() }
 
+  // Every save is applied, and nothing else changes.
+  claim every file: FileId {
+    identical(@findings.project.version(file), version_after(old @findings.project, updates, file))
+  }
+
   // Only what came or went is news, and all of that is.
   claim every event in result.events { event.is_true(old @findings, @findings) }
   claim every id: ProblemId {
@@ -109,6 +114,13 @@ pub fn Ledger.record(edit self, updates: [Update]) -> Outcome {
 
   var batch = Batch {}, rechecks = List<(Save, Int)>()
   for at, update in updates {
+    invariant every file: FileId {
+      identical(
+        @findings.project.version(file),
+        version_after(old @findings.project, updates[..at], file),
+      )
+    }
+
     invariant @save_count == old @save_count + at
     invariant every each: Combination { batch.earlier(@findings, each) == (old @findings).of(each) }
     invariant every _, save in batch.last_flipped_by { is_among(save, updates, old @save_count) }

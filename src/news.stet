@@ -23,6 +23,13 @@ spec fn is_among(save: Save, updates: [Update], count: Int) -> Bool {
     and save.time == update.time
 }
 
+// The version of a file that these updates leave, if they begin with this project.
+pub spec fn version_after(project: Project, updates: [Update], file: FileId) -> Edit {
+  last = updates.last() else return project.version(file)
+  if last.change.file() == file { return last.change }
+  version_after(project, updates[..updates.size - 1], file)
+}
+
 spec fn Batch.earlier(self, findings: Findings, each: Combination) -> List<Problem> {
   @at_start.get(each) else findings.of(each)
 }

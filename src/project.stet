@@ -35,7 +35,17 @@ pub type Edit =
   | font(Text, Frozen<Font>?)
   | layout(Text, Frozen<Layout>?)
 
+pub spec fn Edit.file(self) -> FileId {
+  match self {
+    :language(name, _) => FileId { kind: :language, name }
+    :font(name, _) => FileId { kind: :font, name }
+    :layout(name, _) => FileId { kind: :layout, name }
+  }
+}
+
 pub fn Edit.parse(file: FileId, contents: [u8]) -> Edit {
+  claim if succeeds { result.file() == file }
+
   match file.kind {
     :language => :language(file.name, Frozen.of(language.parse(contents)))
     :font => :font(file.name, Frozen.of(font.parse(contents)))
@@ -91,8 +101,20 @@ pub spec fn includes(project: Project, change: Edit) -> Bool {
   }
 }
 
+// What the project has for a file, as the edit that would put it there.
+pub spec fn Project.version(self, file: FileId) -> Edit {
+  match file.kind {
+    :language => :language(file.name, @languages.get(file.name))
+    :font => :font(file.name, @fonts.get(file.name))
+    :layout => :layout(file.name, @layouts.get(file.name))
+  }
+}
+
 pub fn Project.apply(edit self, change: Edit) {
   claim includes(self, change) and differ_only_by(old self, self, change)
+  claim every file: FileId {
+    identical(@version(file), if file == change.file() { change } else { (old self).version(file) })
+  }
 
   match change {
     :language(name, contents) => set_file(edit @languages, name, contents)

@@ -1,6 +1,6 @@
 // Keeps the last good version of each file, and decides when what's on the disk may replace it.
 import ./folder { Reading }
-import ./ledger { Update }
+import ./ledger { Action, Update }
 import ./project { Edit, FileId }
 
 // `time` is when the file last changed, or else when it was found to be missing.
@@ -17,6 +17,27 @@ pub fn Versions.review(edit self, seen: Sighting, uptime: Duration, grace: Durat
   claim if seen.reading is :unreadable(_) { result is none }
   claim if seen.reading is :contents(bytes) {
     (result is not none) == (parses(seen.file, bytes) and (old @accepted).get(seen.file) != bytes)
+  }
+
+  // An update has what was seen, and names that file and that time.
+  claim if result is some(update) {
+    update.change.file() == seen.file
+      and identical(@version(seen.file), some(update.change))
+      and update.time == seen.time
+      and if seen.reading is :contents(bytes) {
+        @accepted.get(seen.file) == bytes and update.action == Action.saved(seen.file.file_name())
+      } else {
+        not @accepted.has(seen.file) and update.action == Action.deleted(seen.file.file_name())
+      }
+  }
+
+  // A missing file's grace period runs from when it was first missed, and does end.
+  claim if seen.reading is :missing and (old @accepted).has(seen.file) and result is none {
+    if (old @holds).get(seen.file) is some(:missing(since)) {
+      uptime - since < grace and @holds.get(seen.file) == Hold.missing(since)
+    } else {
+      @holds.get(seen.file) == Hold.missing(uptime)
+    }
   }
 
   // A missing file is only given up on once it has been missing for the whole grace period.
@@ -80,7 +101,13 @@ pub spec fn Sighting.is_bad(self) -> Bool {
   not (@reading is :contents(bytes) and parses(@file, bytes))
 }
 
-fn parses(file: FileId, contents: [u8]) -> Bool {
-  _ = Edit.parse(file, contents) catch _ { return false }
-  true
+// The last good version of a file, or its deletion if there's none.
+pub spec fn Versions.version(self, file: FileId) -> Edit? {
+  if @accepted.get(file) is some(bytes) { parsed(file, bytes) } else { Edit.deletion(file) }
+}
+
+spec fn parses(file: FileId, contents: [u8]) -> Bool { parsed(file, contents) is not none }
+
+fn parsed(file: FileId, contents: [u8]) -> Edit? {
+  Edit.parse(file, contents) catch _ { return none }
 }
