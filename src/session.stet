@@ -1,11 +1,15 @@
 // All that the watcher knows, and what it keeps from one run to the next. It uses no ports.
 import bytes { Bytes }
 import crc
-import ./ledger { Event, Ledger, Outcome, ProblemId, Save }
+import ./ledger { Event, Ledger, Outcome, ProblemId, Save, version_after }
 import ./project { Edit, FileId, Project }
 import ./versions { Sighting, Versions }
 
 pub type Session { pub readonly versions: Versions, pub readonly ledger: Ledger, grace: Duration }
+  // What's judged is always the last good version of each file.
+  claim every file: FileId {
+    identical(@versions.version(file), some(@ledger.findings.project.version(file)))
+  }
 
 // The files themselves are kept, so that one that's broken at a restart still has its problems.
 // The problems aren't, since they can be worked out.
@@ -37,6 +41,10 @@ pub fn Session.start(
 ) -> (Session, List<Event>) {
   var versions = Versions {}, project = Project {}
   for seen in sightings {
+    invariant every file: FileId {
+      identical(versions.version(file), some(project.version(file)))
+    }
+
     if versions.review(seen, 0s, grace) is some(update) { project.apply(update.change) }
   }
 
@@ -49,7 +57,15 @@ pub fn Session.start(
 pub fn Session.resume(snapshot: [u8], now: Moment, grace: Duration) -> (Session, List<Event>) {
   Snapshot { files, origins, save_count } = Snapshot.decode(snapshot) else fail DamagedSnapshot {}
   var project = Project {}
+  spec saved = Versions { accepted: files }
   for file, contents in files {
+    invariant every each: FileId {
+      identical(
+        some(project.version(each)),
+        if _rest.has(each) { some(Edit.deletion(each)) } else { saved.version(each) },
+      )
+    }
+
     project.apply(Edit.parse(file, contents) catch _ { fail DamagedSnapshot {} })
   }
 
@@ -72,8 +88,29 @@ pub fn Session.observe(edit self, sightings: [Sighting], uptime: Duration) -> Ou
     and every seen in sightings { seen.is_bad() }
   claim if are_all_bad { identical(@ledger, old @ledger) and result.events.is_empty() }
 
+  // Nor does a bad file lose its last good version when it's read along with good ones.
+  claim every file: FileId {
+    @versions.follows(old @versions, sightings, file, uptime, old @grace)
+  }
+
   var updates = List<ledger.Update>()
-  for seen in sightings.sorted_by(each => each.time) {
+  in_order = sightings.sorted_by(each => each.time)
+  for at, seen in in_order {
+    invariant every file: FileId {
+      identical(
+        @versions.version(file),
+        some(version_after(@ledger.findings.project, updates, file)),
+      )
+    }
+
+    invariant every file: FileId {
+      @versions.follows(old @versions, in_order[..at], file, uptime, @grace)
+    }
+
+    invariant if (old @versions).is_within_grace(uptime, @grace) {
+      @versions.is_within_grace(uptime, @grace)
+    }
+
     invariant if are_all_bad {
       updates.is_empty() and @versions.is_within_grace(uptime, @grace)
     }

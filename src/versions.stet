@@ -97,6 +97,27 @@ pub spec fn Versions.is_within_grace(self, uptime: Duration, grace: Duration) ->
   }
 }
 
+// Within the grace period, a file that's seen in good shape is taken in, and any other keeps its
+// last good version, whatever else is seen with it.
+pub spec fn Versions.follows(
+  self,
+  earlier: Versions,
+  sightings: [Sighting],
+  file: FileId,
+  uptime: Duration,
+  grace: Duration,
+) -> Bool {
+  if earlier.is_within_grace(uptime, grace) {
+    if any seen in sightings { seen.file == file and not seen.is_bad() } {
+      any seen in sightings {
+        seen.file == file and seen.reading is :contents(bytes) and @accepted.get(file) == bytes
+      }
+    } else {
+      @accepted.get(file) == earlier.accepted.get(file)
+    }
+  }
+}
+
 pub spec fn Sighting.is_bad(self) -> Bool {
   not (@reading is :contents(bytes) and parses(@file, bytes))
 }
