@@ -4,6 +4,10 @@
 - **Where does the car's own software break lines?** The spec doesn't say. We allow only the commonest of Unicode's breaks (UAX #14): at spaces, after a hyphen that a letter follows, between Chinese or Japanese characters, and where the translator marks one. We never break where Unicode forbids it, before closing punctuation, after opening punctuation or inside a blank's value. Beside a blank, we break only if all its values allow it. Only U+0020 counts as a space. If the car breaks in more places, some of our overflows are false alarms.
 - **Does the car kern or shape letters?** We assume not: a line's width is the sum of its code points' widths. Text isn't normalized, so a combining accent needs a width of its own.
 - **How long is "briefly"?** A file that has been gone for a minute counts as deleted, and `--grace` changes that. A file that doesn't parse is waited for without limit.
+- **Is a message that shows nothing a problem?** One that's only `\/`, `\n`, `\_` or invisible characters passes, since it fits. It could be refused, as an empty one is. So could a control character in a blank's value, which now just needs a width.
+- **Should `# 20` in a font be a width?** It's a comment, so `#` keeps any width that a range gave it. We could refuse such a line, and with it a comment like `# 2027`.
+- **Does anyone overwrite a file in place, without emptying it first?** The kernel only says that a file is still being written if it's on a local disk, and the watcher runs as its owner or as root. Otherwise a slow overwrite can be read half done, and may parse. We could wait longer before reading such files.
+- **Should a first check wait for every file to parse?** A file that has never parsed is left out, with a warning. If it's a fallback, its borrowers are listed with no text, and are called fixed when it's mended.
 
 ## Rules that must always hold
 1. Text that passes really fits its box, to the pixel, and text that could be wrapped to fit is never called an overflow.
@@ -25,7 +29,7 @@
 - An overflow that gets better or worse, but is still one, isn't news. The list shows its new size and its original save.
 - Problems that are there when a folder is first watched are put down to the "first check". Saves that are made while no watcher runs are taken in at the next start.
 - If a new version of the program judges the same files differently, it tells what came or went when it starts, as the "first check".
-- Files are read after 100 ms of quiet, or 2 s at most. Those that are read together count in the order that they last changed, and only their net effect is news. A save that changes no byte doesn't count.
+- Files are read after 100 ms of quiet, or 2 s at most. Those that are read together count in the order that they last changed, or by name if the disk gives them the same time, and only their net effect is news. A save that changes no byte doesn't count.
 - A file isn't read while a program has it open for writing, where the kernel can tell.
 - Saves that the kernel doesn't report, as on a network disk, are found by a sweep each second. One that leaves the file's size and times as they were is found about 2 s later.
 - Hidden files, subfolders and other extensions are ignored. A link that leads nowhere, or out of the folder, can't be read, and is waited for without limit.
