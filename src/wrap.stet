@@ -81,9 +81,7 @@ fn fill_line(words: [Word], start: Size, max_width: Size) -> Line {
     if word.ends_line { break }
     if pen > max_width {
       // The pen only moves on, so no longer line can fit.
-      prove every end in at + 2..=words.size { drawn_width(words, start, end) > max_width } by {
-        advance_grows(words, start, at + 1, start, end - 1)
-      }
+      prove every end in at + 2..=words.size { drawn_width(words, start, end) > max_width }
 
       break
     }
