@@ -111,3 +111,9 @@ test "so does the verdict on each run of three pieces" {
     }
   }
 }
+
+test "the spaces before a message don't decide whether its quote opens" {
+  model_font = ModelFont { height: 1 }
+  face = font.parse(file(model_font.lines()))
+  compare([:space, :soft_hyphen, :quote, :space, :kana], :digit, :digit, model_font, face, 2)
+}

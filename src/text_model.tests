@@ -113,9 +113,10 @@ pub fn written(pieces: [Piece]) -> Text { pieces.map(piece => piece.written).joi
 // What a message asks of a box and a font. `width` is none if it can't be put on so few lines.
 pub data Needs { width: Int?, missing: Set<Char> }
 
-pub fn needs(pieces: [Piece], n: Values, m: Values, font: ModelFont, max_lines: Int) -> Needs {
+pub fn needs(typed: [Piece], n: Values, m: Values, font: ModelFont, max_lines: Int) -> Needs {
   // The spaces after a file's `=` aren't part of the message.
-  start = pieces.find_where(piece => piece is not :space | :two_spaces) else pieces.size
+  start = typed.find_where(piece => piece is not :space | :two_spaces) else typed.size
+  pieces = typed[start..]
   var found = Needs { width: 0, missing: Set() }
   edges = pieces.map(piece => piece.edges(n, m))
 
@@ -125,9 +126,9 @@ pub fn needs(pieces: [Piece], n: Values, m: Values, font: ModelFont, max_lines: 
     for m_value in values_of(m, pieces.has(:m)) {
       drawn = pieces.map(piece => piece.drawn.replace("N", n_value).replace("M", m_value))
       filled = Filled { roles: pieces.map(piece => piece.role), edges, drawn, font }
-      width = filled.narrowest(start, max_lines, edit found.missing)
+      width = filled.narrowest(0, max_lines, edit found.missing)
       found.width = if found.width is some(a) and width is some(b) { max(a, b) } else { none }
-      _ = Filled { ..filled, edges: loose_edges }.narrowest(start, pieces.size, edit found.missing)
+      _ = Filled { ..filled, edges: loose_edges }.narrowest(0, pieces.size, edit found.missing)
     }
   }
 
