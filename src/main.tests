@@ -184,7 +184,7 @@ fn Running.between_saves(self, time: Duration, is_paused: Bool) {
 
 test "a watcher that was held up doesn't take two brief absences for a deletion" with scenarios {
   with_project(() => {
-    var watcher = start_watcher()
+    var watcher = Running { process: start_command("watch car --grace {each("1m", "2s", "1s")}") }
     _ = watcher.news()
     remove_file("car/de.messages")
     expect watcher.news() == []
