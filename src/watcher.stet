@@ -31,8 +31,9 @@ pub fn run(top: Path, grace: Duration) {
     scanner.wait()
     if tasks.is_canceled() { return }
 
+    // No round uses up a grace period by itself, however short that is.
     now = Clock.monotonic()
-    uptime += min(now - last_look, longest_round)
+    uptime += min(now - last_look, min(longest_round, grace / 2))
     last_look = now
     tasks.uncanceled(forever, () => {
       check_lock(lock, output)
