@@ -1,7 +1,7 @@
 # Notes
 
 ## Open questions about the spec
-- **Where does the car's own software break lines?** The spec doesn't say. We allow only the commonest of Unicode's breaks (UAX #14): at spaces, after a hyphen that a letter follows, between Chinese or Japanese characters, and where the translator marks one. We never break where Unicode forbids it, before closing punctuation, after opening punctuation or inside a blank's value. Beside a blank, we break only if all its values allow it. Only U+0020 counts as a space. If the car breaks in more places, some of our overflows are false alarms.
+- **Where does the car's own software break lines?** The spec doesn't say. We allow only the commonest of Unicode's breaks (UAX #14): at spaces, after a hyphen that a letter follows, between Chinese or Japanese characters, and where the translator marks one. We never break before closing punctuation, after opening punctuation, after a hyphen that begins a word or inside a blank's value. A few rare pairs that Unicode keeps together can still be parted, such as `— —`, or a Tibetan sign and an ideograph. Beside a blank, we break only if all its values allow it. A wide or thin space is treated as a hyphen is, and takes room at the end of a line. If the car breaks in more places, some of our overflows are false alarms.
 - **Does the car kern or shape letters?** We assume not: a line's width is the sum of its code points' widths. Text isn't normalized, so a combining accent needs a width of its own.
 - **How long is "briefly"?** A file that has been gone for a minute counts as deleted, and `--grace` changes that. A file that doesn't parse is waited for without limit.
 - **Is a message that shows nothing a problem?** One that's only `\/`, `\n`, `\_` or invisible characters passes, since it fits. It could be refused, as an empty one is. So could a control character in a blank's value, which now just needs a width.

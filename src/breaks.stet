@@ -1,17 +1,11 @@
 // Where a line may break. This is a cautious part of Unicode's rules (UAX #14), since a break that
 // the car wouldn't make could hide an overflow.
 import unicode
-import extra/ucd/breaks as standard
 
 pub type Ending = may_break | soft_hyphen | must_break
 
 // What comes between two visible characters. Where there are several, the last case here counts.
-pub table Separator | text: Str {
-  nothing           | ""
-  soft_hyphen       | "\u{ad}"
-  joiner            | "\u{2060}"
-  space             | " "
-}
+pub type Separator = nothing | soft_hyphen | joiner | space
 
 // Returns none for a visible character. An invisible one never stands in for its neighbor, or a
 // direction mark before a full stop would let a line begin with that stop.
@@ -38,25 +32,30 @@ type Class =
   | letter
   | other
 
-const wide_closers =
-  "、。，．：；！？・」』）】》〉ー々ゝゞヽヾぁぃぅぇぉっゃゅょゎゕゖァィゥェォッャュョヮヵヶ"
+const wide_closers = "、。，．：；！？・」』）】》〉ー々〻〼〜゛゜゠ゝゞヽヾぁぃぅぇぉっゃゅょゎゕゖァィゥェォッャュョヮヵヶ｡､･ﾞﾟ"
 
 fn class_of(letter: Char) -> Class {
   match letter {
+    'a'..='z' | 'A'..='Z' => return :letter
     '-' | '\u{2010}' | '–' => return :hyphen
     '\u{a0}' | '\u{2007}' | '\u{2011}' | '\u{202f}' => return :glue
-    '!' | '?' | ',' | '.' | ':' | ';' | '/' | '%' | '％' | '…' | '°' | '℃' | '؟' | '،' | '।'
-      | '॥' => return :closing
-    '¿' | '¡' => return :opening
-    'a'..='z' | 'A'..='Z' => return :letter
+    '"' | '\'' | '\\' | '+' | '−' | '±' | '∓' | '⋯' | '❛'..='❠' | '№' | '|' => return :glue
+    '°' | '℃' | '℉' | '\u{2044}' | '❢' | '❣' => return :closing
+    '¿' | '¡' | '⸘' => return :opening
+    '#' | '&' | '*' | '@' | '§' | '¶' | '·' | '•' | '†' | '‡' | '※' | '＃' | '＆' | '＊' | '＠' =>
+      return :other
+    'ㇰ'..='ㇿ' | 'ｧ'..='ｰ' => return :wide_closing
     else => {}
   }
 
   if wide_closers.chars.has(letter) { return :wide_closing }
   match unicode.category(letter) {
     :open_punctuation => :opening
-    :close_punctuation | :nonspacing_mark | :spacing_mark | :enclosing_mark => :closing
+    :close_punctuation | :other_punctuation => :closing
+    :nonspacing_mark | :spacing_mark | :enclosing_mark => :closing
     :initial_punctuation | :final_punctuation => :glue  // Languages differ on which quote opens.
+    :dash_punctuation | :currency_symbol | :modifier_letter | :modifier_symbol => :glue
+    :space_separator => :hyphen  // A wide or thin space is drawn, and stays on its line.
     _ if unicode.script(letter) is :han | :hiragana | :katakana => :ideograph
     else => if unicode.is_letter(letter) { :letter } else { :other }
   }
@@ -79,29 +78,49 @@ pub fn glyphs_of(text: Str) -> List<Glyph> {
   glyphs
 }
 
-// Says how a line may end before each glyph. Both `rule` and Unicode have to allow it.
+// Says how a line may end before each glyph.
 pub fn endings(glyphs: [Glyph]) -> List<Ending?> {
-  var text = "", offsets = List<Int>()
-  for glyph in glyphs {
-    text.add(glyph.separator.text)
-    offsets.push(text.size)
-    text.push_char(glyph.letter)
-  }
+  List.filled_by(glyphs.size, at => ending_before(glyphs, at))
+}
 
-  var found: List<Ending?> = List.filled(glyphs.size, none)
-  for segment in standard.line_segments(text) {
-    at = offsets.partition_point(offset => offset < segment.offset)
-    if at == 0 or offsets.get(at) != segment.offset { continue }
-    found[at] =
-      rule(class_of(glyphs[at - 1].letter), glyphs[at].separator, class_of(glyphs[at].letter))
-  }
+fn ending_before(glyphs: [Glyph], at: Int) -> Ending? {
+  (before, after) = (try glyphs.get(at - 1), glyphs[at])
+  ending = try rule(class_of(before.letter), after.separator, class_of(after.letter))
+  if opens(glyphs, at - 1) or closes(glyphs, at) { none } else { ending }
+}
 
-  found
+// A quote opens, as in "« Sport", unless it ends a word. So does the hyphen of "und -filter", and
+// one that ties a Hebrew prefix to a foreign word.
+fn opens(glyphs: [Glyph], at: Int) -> Bool {
+  (glyph, next) = (glyphs[at], glyphs[at + 1])
+  is_quote = unicode.category(glyph.letter) is :initial_punctuation and next.separator is :space
+  is_prefix = class_of(glyph.letter) is :hyphen
+    and next.separator is :nothing
+    and class_of(next.letter) is :letter
+  if not is_quote and not is_prefix { return false }
+  if glyph.separator is not :nothing { return glyph.separator is :space }
+
+  behind = glyphs.get(at - 1)?.letter else '\n'
+  if behind == '\n' or class_of(behind) is :glue { return true }
+  if is_quote {
+    class_of(behind) is :opening
+  } else {
+    unicode.script(behind) is :hebrew and unicode.script(next.letter) is not :hebrew
+  }
+}
+
+// A quote closes, as in "Sport »", unless it begins a word.
+fn closes(glyphs: [Glyph], at: Int) -> Bool {
+  if unicode.category(glyphs[at].letter) is not :final_punctuation { return false }
+  next = glyphs.get(at + 1) else return true
+  next.separator is not :nothing
+    or next.letter == '\n'
+    or class_of(next.letter) is :closing | :wide_closing | :glue
 }
 
 // Says whether a line may break between two texts. The second has to have a visible character.
 pub fn may_part(before: Str, after: Str) -> Bool {
-  endings(glyphs_of(before + after))[glyphs_of(before).size] is not none
+  ending_before(glyphs_of(before + after), glyphs_of(before).size) is not none
 }
 
 table rule(before: Class, separator: Separator, after: Class) -> Ending? {

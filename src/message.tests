@@ -1,4 +1,3 @@
-import extra/ucd/breaks as standard
 import ./blank
 import ./fit { Template }
 import ./source { SyntaxError }
@@ -57,40 +56,47 @@ test "an invisible character doesn't let a line break at punctuation, or at a jo
 test "a mark, a quote or a word's opening hyphen isn't left at the edge of a line" {
   expect shown("ｶﾞ") == "ｶﾞ$" and shown("燃｡") == "燃｡$" and shown("कम ।") == "कम ।$"
   expect shown(`"燃"`) == `"燃"$` and shown("Mode « Sport »") == "Mode |« Sport »$"
-  expect shown("Motoröl und -filter") == "Motoröl |und |-filter$"
+  expect shown("Motoröl und -filter") == "Motoröl |und |-filter$" and shown("ה-ABS") == "ה-ABS$"
+  expect shown("im »Sport« Modus") == "im |»Sport« |Modus$"
 }
 
-// The text has no escapes, blanks or invisible characters.
-fn expect_standard_breaks(text: Str) {
-  allowed = standard.line_segments(text).map(segment => Int(segment.offset))
-  var at = 0
-  for word in shown(text).split('|') {
-    expect (text, at, allowed.has(at)) == (text, at, true)
-    at += word.size
+// The visible characters that have this Unicode property, and need no escape.
+fn all_with(property: Str) -> List<Char> {
+  var letters = List<Char>()
+  for range in (unicode.property_ranges(property) else panic("a property's name")).chunks(2) {
+    for code in range[0]..=range[1] { letters.push(Char.of(u32(code)) else continue) }
+  }
+
+  letters.filter(letter => not unicode.is_default_ignorable(letter) and letter is not '{' | '}')
+}
+
+test "no line begins with a mark or closing punctuation, in any script" {
+  before = each("燃", "a ", "a-")
+  for letter in all_with(each("Terminal_Punctuation", "Close_Punctuation", "Mark")) {
+    expect shown("{before}{letter}") == "{before}{letter}$"
   }
 }
 
-fn is_plain(letter: Char) -> Bool {
-  unicode.is_printable(letter)
-    and not unicode.is_default_ignorable(letter)
-    and letter is not '{' | '}' | '\\' | '|'
-}
-
-test "no character has a break beside it that Unicode forbids" {
-  set_time_limit(120s)
-  (before, after) = each(("燃", "燃"), ("a ", " a"), ("a-", "-a"))
-  for code in u32(0)..0x10000 {
-    if Char.of(code) is some(letter) and is_plain(letter) {
-      expect_standard_breaks("{before}{letter}{after}")
-    }
+test "no line ends with opening punctuation, in any script" {
+  after = each("燃", " a")
+  for letter in all_with(each("Open_Punctuation", "Initial_Punctuation")) {
+    expect shown("{letter}{after}") == "{letter}{after}$"
   }
 }
 
-const assorted = "a א1燃ｶﾞ-–—«»„“\"(「)。｡!%$/\u{a0}\u{301}ก ".char_list()
+test "every quote stays with what it quotes, and every currency sign with its amount" {
+  for letter in all_with(each("Initial_Punctuation", "Final_Punctuation", "Currency_Symbol")) {
+    expect shown("{letter}千{letter}") == "{letter}千{letter}$"
+  }
 
-test "nor has any run of characters" (picks: List<u8>) {
-  text = picks.map(pick => "{assorted[Int(pick) % assorted.size]}").join("")
-  if not text.is_blank() { expect_standard_breaks(text.trim()) }
+  for letter in all_with("Final_Punctuation") { expect shown("a {letter} b") == "a {letter} |b$" }
+}
+
+test "a half-width character is kept from the start of a line if its usual form is" {
+  for code in u32(0xff61)..=0xff9f {
+    text = "燃{Char.of(code) else continue}"
+    expect shown(text).has('|') == shown(unicode.nfkc(text)).has('|')
+  }
 }
 
 test "a space that only invisible characters follow takes no room at the end of a line" {

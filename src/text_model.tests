@@ -198,7 +198,7 @@ fn break_between(behind: Role, before: Role, between: [Role], after: Role) -> St
   if between.has(:joiner) or after is :glue | :quote | :hyphen { return none }
   if between.has(:soft_hyphen) { return "-" }
 
-  is_after_hyphen = before is :hyphen and after is :letter and behind is not :space | :glue
+  is_after_hyphen = before is :hyphen and after is :letter and behind is not :space | :glue | :quote
   is_east_asian = before is :ideograph | :wide_closing or after is :ideograph
   if before is not :glue | :quote and (is_after_hyphen or is_east_asian) { "" } else { none }
 }
