@@ -50,6 +50,47 @@ test "check gives no verdict if a file can't be used, or there's nothing to chec
   })
 }
 
+const even_font = "line-height 10; U+0020..U+2FFF 10"
+
+// Checks a folder that has one language.
+fn checked_with(language: Str, messages: Str, layout: Str, font: Str = even_font) -> CommandResult {
+  var result = CommandResult {}
+  scenarios.run(main, autostart: false, () => {
+    save("{language}.messages", messages)
+    save("cluster.layout", layout)
+    save("sans.font", font)
+    result = run_command("check car")
+  })
+
+  result
+}
+
+fn expect_problems(checked: CommandResult, lines: [Str]) {
+  expect checked.stdout.lines() == lines and checked.exit_code == 1
+}
+
+test "a quote after a sign closes" with scenarios {
+  layout = "box exact 140x20 sans; show mode; box narrow 139x20 sans; show mode"
+  expect_problems(checked_with("de", "mode = Modus „Sport+“ aktiviert", layout), [
+    `de cluster/narrow mode: overflow, 90x30 px in 139x20: "Modus" / "„Sport+“" / "aktiviert"`,
+  ])
+}
+
+test "a quote before a sign opens" with scenarios {
+  layout = "box small 40x30 sans; show plus; box wide 80x30 sans; show spaced"
+  expect_problems(checked_with("sv", "plus = Läge ”+” på; spaced = Mode « Sport »", layout), [
+    `sv cluster/wide spaced: overflow, 90x20 px in 80x30: "Mode" / "« Sport »"`,
+  ])
+}
+
+test "a hyphen after a sign or a quote doesn't begin a word" with scenarios {
+  messages = "plus = Eco+-Modus; quoted = „Eco“-Modus; filter = und -filter"
+  layout = "box two 60x20 sans; show plus quoted; box three 60x30 sans; show filter"
+  expect_problems(checked_with("de", messages, layout), [
+    `de cluster/three filter: overflow, 70x20 px in 60x30: "und" / "-filter"`,
+  ])
+}
+
 // A running watcher, and how much of its output the test has seen.
 type Running { process: HostProcess, seen: Size = 0 }
 
