@@ -92,6 +92,25 @@ test "every quote stays with what it quotes, and every currency sign with its am
   for letter in all_with("Final_Punctuation") { expect shown("a {letter} b") == "a {letter} |b$" }
 }
 
+// Unicode calls a few ornamental quotes, an ellipsis and two exclamation marks symbols too.
+test "in deciding whether a quote opens or closes, every sign is part of the word" {
+  signs = all_with("Symbol").filter(letter => letter is not '❛'..='❠' | '⋯' | '❢' | '❣')
+  for sign in signs + "%‰#&*ʻ".char_list() {
+    expect shown("„a{sign}“ b").ends_with("“ |b$") and shown("a ”{sign}b”").starts_with("a |”")
+  }
+}
+
+test "a hyphen begins a word only at the start of a line, or after a space that isn't wide or thin" {
+  for start in ["", `a\n`, `a\/`, "a ", `a\_`, "a\u{2007}", "a\u{202f}"] {
+    expect shown("{start}-b").ends_with("-b$")
+  }
+
+  for letter in all_with(each("Symbol", "Punctuation", "Number", "Modifier_Letter", "Zs")) {
+    if letter is '\\' | ' ' | '\u{a0}' | '\u{2007}' | '\u{202f}' { continue }
+    expect shown("a{letter}-b").ends_with("-|b$") == (unicode.script(letter) is not :hebrew)
+  }
+}
+
 test "a half-width character is kept from the start of a line if its usual form is" {
   for code in u32(0xff61)..=0xff9f {
     text = "燃{Char.of(code) else continue}"

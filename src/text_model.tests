@@ -11,7 +11,9 @@ type Role =
   | closing
   | wide_closing
   | glue
+  | sign
   | quote
+  | end_quote
   | space
   | soft_hyphen
   | joiner
@@ -37,6 +39,8 @@ pub table Piece  | written: Str | drawn: Str | role: Role {
   bracket        | "("          | "("        | :opening
   exclamation    | "!"          | "!"        | :closing
   quote          | "«"          | "«"        | :quote
+  end_quote      | "»"          | "»"        | :end_quote
+  plus           | "+"          | "+"        | :sign
   han            | "燃"         | "燃"       | :ideograph
   kana           | "が"         | "が"       | :ideograph
   corner_bracket | "「"         | "「"       | :opening
@@ -89,7 +93,7 @@ pub table Glyph | letter: Char {
 
 pub data ModelFont { height: Width, widths: Map<Glyph, Width?> = Map() }
 
-const alphabet = "abü 0123456789-,(!«\u{a0}燃が「。"
+const alphabet = "abü 0123456789-,(!«»+\u{a0}燃が「。"
 
 fn ModelFont.width(self, letter: Char) -> Int? {
   for glyph, width in @widths {
@@ -176,32 +180,39 @@ fn Filled.break_before(self, start: Int, at: Int) -> Str? {
   previous = start + try @roles[start..at].find_last_where(is_seen)
   between = @roles[previous + 1..at]
   behind = if @roles[previous] is :blank { Role.blank } else { @behind(previous) }
+  ahead = @ahead(at)
 
   // Beside a blank, every value has to allow it.
   var added: Str = ""
   for before in @edges[previous].last {
-    for after in @edges[at].first { added = try break_between(behind, before, between, after) }
+    for after in @edges[at].first {
+      added = try break_between(behind, before, between, after, ahead)
+    }
   }
 
   added
 }
 
-fn break_between(behind: Role, before: Role, between: [Role], after: Role) -> Str? {
+fn break_between(behind: Role, before: Role, between: [Role], after: Role, ahead: Role) -> Str? {
   if not is_seen(after) or before is :opening or after is :closing | :wide_closing { return none }
 
-  // A quote opens unless it clings to the end of a word.
-  is_opened = before is :quote and behind is :space | :opening | :glue | :quote
+  // A quote opens unless it clings to the end of a word, and closes unless it clings to the start.
+  is_opened = before is :quote and behind is :space | :opening | :glue | :quote | :end_quote
+  is_closed = after is :end_quote
+    and (not is_seen(ahead) or ahead is :closing | :wide_closing | :glue | :quote | :end_quote)
   if between.has(:space) {
-    return if is_opened { none } else { "" }
+    return if is_opened or is_closed { none } else { "" }
   }
 
-  if between.has(:joiner) or after is :glue | :quote | :hyphen { return none }
+  if between.has(:joiner) or holds_on(after) or after is :hyphen { return none }
   if between.has(:soft_hyphen) { return "-" }
 
-  is_after_hyphen = before is :hyphen and after is :letter and behind is not :space | :glue | :quote
+  is_after_hyphen = before is :hyphen and after is :letter and behind is not :space | :glue
   is_east_asian = before is :ideograph | :wide_closing or after is :ideograph
-  if before is not :glue | :quote and (is_after_hyphen or is_east_asian) { "" } else { none }
+  if not holds_on(before) and (is_after_hyphen or is_east_asian) { "" } else { none }
 }
+
+fn holds_on(role: Role) -> Bool { role is :glue | :sign | :quote | :end_quote }
 
 // What comes just before this piece. The start of a line counts as a space.
 fn Filled.behind(self, at: Int) -> Role {
@@ -211,4 +222,10 @@ fn Filled.behind(self, at: Int) -> Role {
   }
 
   if previous < 0 or @roles[previous] is :new_line { :space } else { @roles[previous] }
+}
+
+// What comes just after this piece. The end of a line counts as a space.
+fn Filled.ahead(self, at: Int) -> Role {
+  next = @roles[at + 1..].first_where(role => role is not :direction_mark) else return :space
+  if next is :new_line { :space } else { next }
 }
