@@ -61,8 +61,35 @@ fn class_of(letter: Char) -> Class {
   }
 }
 
-// A visible character, and what parts it from the one before.
-pub data Glyph { separator: Separator, letter: Char }
+// What else matters about a character, for the rules that look past the two sides of a break.
+type Role =
+  | initial_quote
+  | final_quote
+  | word_gap  // a line break or a no-break space
+  | sign      // it's part of a word, whatever its class
+  | hebrew
+  | plain
+
+fn role_of(letter: Char) -> Role {
+  match letter {
+    'a'..='z' | 'A'..='Z' => return :plain
+    '\n' | '\u{a0}' | '\u{2007}' | '\u{202f}' => return :word_gap
+    '%' | '٪' | '％' | '‰' | '\\' => return :sign
+    '❛'..='❠' | '❢' | '❣' | '⋯' => return :plain  // These symbols are punctuation.
+    else => {}
+  }
+
+  if unicode.script(letter) is :hebrew { return :hebrew }
+  match unicode.category(letter) {
+    :initial_punctuation => :initial_quote
+    :final_punctuation => :final_quote
+    :math_symbol | :currency_symbol | :modifier_symbol | :other_symbol | :modifier_letter => :sign
+    else => :plain
+  }
+}
+
+// All that the rules know of a visible character, and what parts it from the one before.
+pub type Glyph { separator: Separator, class: Class, role: Role }
 
 pub fn glyphs_of(text: Str) -> List<Glyph> {
   var glyphs = List<Glyph>(), separator = Separator.nothing
@@ -70,7 +97,7 @@ pub fn glyphs_of(text: Str) -> List<Glyph> {
     if Separator.of(letter) is some(next) {
       separator = separator.with_next(next)
     } else {
-      glyphs.push(Glyph { separator, letter })
+      glyphs.push(Glyph { separator, class: class_of(letter), role: role_of(letter) })
       separator = :nothing
     }
   }
@@ -85,7 +112,7 @@ pub fn endings(glyphs: [Glyph]) -> List<Ending?> {
 
 fn ending_before(glyphs: [Glyph], at: Int) -> Ending? {
   (before, after) = (try glyphs.get(at - 1), glyphs[at])
-  ending = try rule(class_of(before.letter), after.separator, class_of(after.letter))
+  ending = try rule(before.class, after.separator, after.class)
   if opens(glyphs, at - 1) or closes(glyphs, at) { none } else { ending }
 }
 
@@ -93,29 +120,27 @@ fn ending_before(glyphs: [Glyph], at: Int) -> Ending? {
 // one that ties a Hebrew prefix to a foreign word.
 fn opens(glyphs: [Glyph], at: Int) -> Bool {
   (glyph, next) = (glyphs[at], glyphs[at + 1])
-  is_quote = unicode.category(glyph.letter) is :initial_punctuation and next.separator is :space
-  is_prefix = class_of(glyph.letter) is :hyphen
-    and next.separator is :nothing
-    and class_of(next.letter) is :letter
+  is_quote = glyph.role is :initial_quote and next.separator is :space
+  is_prefix = glyph.class is :hyphen and next.separator is :nothing and next.class is :letter
   if not is_quote and not is_prefix { return false }
   if glyph.separator is not :nothing { return glyph.separator is :space }
 
-  behind = glyphs.get(at - 1)?.letter else '\n'
-  if behind == '\n' or class_of(behind) is :glue { return true }
+  behind = glyphs.get(at - 1) else return true
+  if behind.role is :word_gap { return true }
   if is_quote {
-    class_of(behind) is :opening
+    behind.class is :opening | :glue and behind.role is not :sign
   } else {
-    unicode.script(behind) is :hebrew and unicode.script(next.letter) is not :hebrew
+    behind.role is :hebrew and next.role is not :hebrew
   }
 }
 
 // A quote closes, as in "Sport »", unless it begins a word.
 fn closes(glyphs: [Glyph], at: Int) -> Bool {
-  if unicode.category(glyphs[at].letter) is not :final_punctuation { return false }
+  if glyphs[at].role is not :final_quote { return false }
   next = glyphs.get(at + 1) else return true
   next.separator is not :nothing
-    or next.letter == '\n'
-    or class_of(next.letter) is :closing | :wide_closing | :glue
+    or next.role is :word_gap
+    or (next.class is :closing | :wide_closing | :glue and next.role is not :sign)
 }
 
 // Says whether a line may break between two texts. The second has to have a visible character.
