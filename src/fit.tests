@@ -52,11 +52,25 @@ test "each blank has its own value and its own letters" {
 
 test "a value gets the verdict that it would if it were typed into the message" {
   face = font.parse(file("line-height 10; space..U+9FFF 10"))
-  (text, value) = each((`20 {n}`, "°C"), (`{n} 20`, "("), (`a-{n}`, "bc"), (`{n}{n}{n}`, "左"))
+  (text, value) = each(
+    (`20 {n}`, "°C"),
+    (`{n} 20`, "("),
+    (`a-{n}`, "bc"),
+    (`{n}{n}{n}`, "左"),
+    (`{n}« a`, "("),
+    (`a »{n}`, "!"),
+    (`{n}左`, "a左\u{2060}"),
+  )
   (with_blank, typed) =
     (file("m = {text}; \{n} = {value}"), file("m = {text.replace(`{n}`, value)}"))
   expect problems_in(language.parse(with_blank), face, 20, 20)
     == problems_in(language.parse(typed), face, 20, 20)
+}
+
+test "a blank that's on both sides of a break has the same value on each" {
+  face = font.parse(file("line-height 10; space..U+9FFF 10"))
+  expect problems_in(language.parse(file(`m = {n}{n}; {n} = 左a | b左`)), face, 20, 20) == []
+  expect problems_in(language.parse(file(`m = {n}-{n}; {n} = ab | וב`)), face, 30, 20) == []
 }
 
 test "every space between two words takes room" {

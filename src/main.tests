@@ -91,6 +91,14 @@ test "a hyphen after a sign or a quote doesn't begin a word" with scenarios {
   ])
 }
 
+test "a Hebrew value holds on across a hyphen, as it does when it's typed" with scenarios {
+  layout = "box small 40x20 sans; show blank typed; box wide 60x10 sans; show blank typed"
+  expect_problems(checked_with("he", `{a} = וב; blank = {a}-USB; typed = וב-USB`, layout), [
+    `he cluster/small blank: overflow, 60x10 px in 40x20: "וב-USB"`,
+    `he cluster/small typed: overflow, 60x10 px in 40x20: "וב-USB"`,
+  ])
+}
+
 // A running watcher, and how much of its output the test has seen.
 type Running { process: HostProcess, seen: Size = 0 }
 
