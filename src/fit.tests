@@ -1,3 +1,4 @@
+import unicode
 import ./font { Font }
 import ./language { Language }
 import ./project
@@ -126,8 +127,85 @@ test "so does the verdict on each run of three pieces" {
   }
 }
 
+test "so does the verdict on each piece between two blanks, whatever their values" {
+  set_time_limit(120s)
+  model_font = ModelFont { height: 2 }
+  face = font.parse(file(model_font.lines()))
+  n = each(Values.all)
+  for piece in Piece.all {
+    compare([:n, piece, :n], n, n, model_font, face, 3)
+    for m in Values.all { compare([:n, piece, :m], n, m, model_font, face, 3) }
+  }
+}
+
 test "the spaces before a message don't decide whether its quote opens" {
   model_font = ModelFont { height: 1 }
   face = font.parse(file(model_font.lines()))
   compare([:space, :soft_hyphen, :quote, :space, :kana], :digit, :digit, model_font, face, 2)
+}
+
+const even_font = font.parse("line-height 1\nspace..U+5FF 1\nU+3000..U+30FF 1\n燃 1\n[end]\n")
+
+// The narrowest box that the message passes in has to hold it with each choice of values typed in.
+fn compare_with_typed(text: Str, n: [Text], m: [Text], lines: Int) {
+  with_blanks = language.parse(file("m = {text}; \{n} = {n.join("|")}; \{m} = {m.join("|")}"))
+  var width = 1
+  while not problems_in(with_blanks, even_font, width, lines).is_empty() {
+    if width > 2 * text.size { return }  // It has too many forced breaks.
+    width += 1
+  }
+
+  for n_value in n {
+    for m_value in m {
+      typed = text.replace(`{n}`, n_value).replace(`{m}`, m_value)
+      problems = problems_in(language.parse(file("m = {typed}")), even_font, width, lines)
+      expect (text, n_value, m_value, problems) == (text, n_value, m_value, [])
+    }
+  }
+}
+
+// One character of each kind that the breaks tell apart.
+const seen_kinds = "aב8燃-«»(!。+%\u{a0}\u{3000}".char_list()
+const all_kinds = seen_kinds + " \u{200b}\u{ad}\u{2060}\u{200f}".char_list()
+
+type Kind = Int where 0 <= it < all_kinds.size
+type Kinds = List<Kind> where it.size <= 2
+
+data Value { before: Kinds, seen: Int where 0 <= it < seen_kinds.size, after: Kinds }
+
+// The spaces around a value aren't part of it.
+fn Value.written(self) -> Text {
+  text = (@before + [@seen] + @after).map(kind => "{all_kinds[kind]}").join("")
+  (start, rest) = unicode.split_prefix_where(text, letter => not seen_kinds.has(letter))
+  (middle, end) = unicode.split_suffix_where(rest, letter => not seen_kinds.has(letter))
+  start.replace(" ", "") + middle + end.replace(" ", "")
+}
+
+type ValueList = List<Value> where 1 <= it.size <= 3
+
+test "what passes also fits with any values typed in" (
+  pieces: Pieces,
+  n: ValueList,
+  m: ValueList,
+  lines: LineCount,
+) {
+  text = "{text_model.written(pieces)}a"
+  compare_with_typed(
+    text,
+    n.map(value => value.written()),
+    m.map(value => value.written()),
+    lines + 1,
+  )
+}
+
+test "so it does with any character between two blanks, or beside them" {
+  set_time_limit(120s)
+  text = each(`{n}X{m}`, `{n}{m}X`, `X{n}{m}`, `{n}X {m}`, `{n} X{m}`, `{n}{m} X`, `X {n}{m}`)
+  for letter in all_kinds {
+    for n in seen_kinds {
+      for m in seen_kinds {
+        compare_with_typed(`a\n` + text.replace("X", "{letter}"), ["{n}"], ["{m}"], 9)
+      }
+    }
+  }
 }

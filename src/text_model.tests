@@ -3,6 +3,7 @@
 
 type Role =
   | letter
+  | hebrew
   | digit
   | blank
   | ideograph
@@ -34,6 +35,7 @@ pub table Piece  | written: Str | drawn: Str | role: Role {
   direction_mark | "\u{200f}"   | ""         | :direction_mark
   word_joiner    | "\u{2060}"   | ""         | :joiner
   umlaut         | "ü"          | "ü"        | :letter
+  bet            | "ב"          | "ב"        | :hebrew
   eight          | "8"          | "8"        | :digit
   hyphen         | "-"          | "-"        | :hyphen
   bracket        | "("          | "("        | :opening
@@ -58,23 +60,14 @@ pub table Values | written: Str | all_values: Str {
   phrases        | "a b | 燃が" | "a b;燃が"
   ideographs     | "燃 | が"    | "燃;が"
   punctuated     | "!a | a("    | "!a;a("
+  prefixes       | "ב | a"      | "ב;a"
+  lone_hyphen    | "-"          | "-"
+  joined         | "が\u{2060}" | "が\u{2060}"
 }
 
-fn role_of(letter: Char?) -> Role {
+fn role_of(letter: Char) -> Role {
+  if letter == '\u{2060}' { return :joiner }
   Piece.all.first_where(piece => piece.drawn.chars.first() == letter)?.role else Role.digit
-}
-
-// The roles that a piece may begin and end with.
-data Edges { first: List<Role>, last: List<Role> }
-
-fn Piece.edges(self, n: Values, m: Values) -> Edges {
-  if @role is not :blank { return Edges { first: [@role], last: [@role] } }
-
-  values = values_of(if self is :n { n } else { m }, true)
-  Edges {
-    first: values.map(value => role_of(value.chars.first())),
-    last: values.map(value => role_of(value.chars.last())),
-  }
 }
 
 pub type Width = Int where 1 <= it <= 5
@@ -93,7 +86,7 @@ pub table Glyph | letter: Char {
 
 pub data ModelFont { height: Width, widths: Map<Glyph, Width?> = Map() }
 
-const alphabet = "abü 0123456789-,(!«»+\u{a0}燃が「。"
+const alphabet = "abבü 0123456789-,(!«»+\u{a0}燃が「。"
 
 fn ModelFont.width(self, letter: Char) -> Int? {
   for glyph, width in @widths {
@@ -122,17 +115,21 @@ pub fn needs(typed: [Piece], n: Values, m: Values, font: ModelFont, max_lines: I
   start = typed.find_where(piece => piece is not :space | :two_spaces) else typed.size
   pieces = typed[start..]
   var found = Needs { width: 0, missing: Set() }
-  edges = pieces.map(piece => piece.edges(n, m))
+  roles = pieces.map(piece => piece.role)
+  breaks = breaks_in(pieces, n, m)
 
   // A soft hyphen beside a blank needs its letter even if the values don't let it break.
-  loose_edges = pieces.map(piece => piece.edges(:ideographs, :ideographs))
+  loose_breaks = breaks_in(pieces, :ideographs, :ideographs)
   for n_value in values_of(n, pieces.has(:n)) {
     for m_value in values_of(m, pieces.has(:m)) {
-      drawn = pieces.map(piece => piece.drawn.replace("N", n_value).replace("M", m_value))
-      filled = Filled { roles: pieces.map(piece => piece.role), edges, drawn, font }
+      drawn = pieces.map(piece => {
+        piece.drawn.replace("N", n_value).replace("M", m_value).replace("\u{2060}", "")
+      })
+
+      filled = Filled { roles, breaks, drawn, font }
       width = filled.narrowest(0, max_lines, edit found.missing)
       found.width = if found.width is some(a) and width is some(b) { max(a, b) } else { none }
-      _ = Filled { ..filled, edges: loose_edges }.narrowest(0, pieces.size, edit found.missing)
+      _ = Filled { ..filled, breaks: loose_breaks }.narrowest(0, pieces.size, edit found.missing)
     }
   }
 
@@ -143,8 +140,34 @@ fn values_of(values: Values, is_used: Bool) -> List<Str> {
   if is_used { values.all_values.split(';').list() } else { [""] }
 }
 
+// For each piece that a line may end before, gives what's added to that line. The whole text has
+// to allow the break, with every choice of values typed in.
+fn breaks_in(pieces: [Piece], n: Values, m: Values) -> List<Text?> {
+  var breaks: List<Text?> =
+    pieces.map(piece => if is_seen(piece.role) { some(Text("")) } else { none })
+  for n_value in values_of(n, pieces.has(:n)) {
+    for m_value in values_of(m, pieces.has(:m)) {
+      var roles = List<Role>(), starts = List<Int>()
+      for piece in pieces {
+        starts.push(roles.size)
+        match piece {
+          :n => roles.extend(n_value.chars.map(role_of))
+          :m => roles.extend(m_value.chars.map(role_of))
+          else => roles.push(piece.role)
+        }
+      }
+
+      for at, start in starts {
+        if breaks[at] is not none { breaks[at] = break_before(roles, start) }
+      }
+    }
+  }
+
+  breaks
+}
+
 // A message with a value in each blank.
-data Filled { roles: List<Role>, edges: List<Edges>, drawn: List<Text>, font: ModelFont }
+data Filled { roles: List<Role>, breaks: List<Text?>, drawn: List<Text>, font: ModelFont }
 
 fn is_seen(role: Role) -> Bool {
   role is not :space | :soft_hyphen | :joiner | :direction_mark
@@ -159,8 +182,10 @@ fn Filled.narrowest(self, start: Int, max_lines: Int, edit missing: Set<Char>) -
   var widths = List<Int>()
   for end in start..=@roles.size {
     is_forced = end == @roles.size or @roles[end] is :new_line
-    ending = if is_forced { "" } else { @break_before(start, end) else continue }
+    ending: Text = if is_forced { "" } else { @breaks[end] else continue }
     seen = @roles[start..end].find_last_where(is_seen) else -1
+    if seen < 0 and not is_forced { continue }
+
     line = @drawn[start..start + seen + 1].join("") + ending
     missing.extend(line.char_list().filter(letter => @font.width(letter) is none))
 
@@ -175,26 +200,12 @@ fn Filled.narrowest(self, start: Int, max_lines: Int, edit missing: Set<Char>) -
   widths.min()
 }
 
-// If the line that began at `start` may end before this piece, returns what's added to its end.
-fn Filled.break_before(self, start: Int, at: Int) -> Str? {
-  previous = start + try @roles[start..at].find_last_where(is_seen)
-  between = @roles[previous + 1..at]
-  behind = if @roles[previous] is :blank { Role.blank } else { @behind(previous) }
-  ahead = @ahead(at)
-
-  // Beside a blank, every value has to allow it.
-  var added: Str = ""
-  for before in @edges[previous].last {
-    for after in @edges[at].first {
-      added = try break_between(behind, before, between, after, ahead)
-    }
-  }
-
-  added
-}
-
-fn break_between(behind: Role, before: Role, between: [Role], after: Role, ahead: Role) -> Str? {
-  if not is_seen(after) or before is :opening or after is :closing | :wide_closing { return none }
+// If a line may end before this character, returns what's added to its end.
+fn break_before(roles: [Role], at: Int) -> Text? {
+  previous = try roles[..at].find_last_where(is_seen)
+  (before, between, after) = (roles[previous], roles[previous + 1..at], roles[at])
+  (behind, ahead) = (role_behind(roles, previous), role_ahead(roles, at))
+  if before is :opening or after is :closing | :wide_closing { return none }
 
   // A quote opens unless it clings to the end of a word, and closes unless it clings to the start.
   is_opened = before is :quote and behind is :space | :opening | :glue | :quote | :end_quote
@@ -207,25 +218,27 @@ fn break_between(behind: Role, before: Role, between: [Role], after: Role, ahead
   if between.has(:joiner) or holds_on(after) or after is :hyphen { return none }
   if between.has(:soft_hyphen) { return "-" }
 
-  is_after_hyphen = before is :hyphen and after is :letter and behind is not :space | :glue
+  is_after_hyphen = before is :hyphen
+    and behind is not :space | :glue
+    and (after is :hebrew or (after is :letter and behind is not :hebrew))
   is_east_asian = before is :ideograph | :wide_closing or after is :ideograph
   if not holds_on(before) and (is_after_hyphen or is_east_asian) { "" } else { none }
 }
 
 fn holds_on(role: Role) -> Bool { role is :glue | :sign | :quote | :end_quote }
 
-// What comes just before this piece. The start of a line counts as a space.
-fn Filled.behind(self, at: Int) -> Role {
-  previous = @roles[..at].find_last_where(is_seen) else -1
+// What comes just before this character. The start of a line counts as a space.
+fn role_behind(roles: [Role], at: Int) -> Role {
+  previous = roles[..at].find_last_where(is_seen) else -1
   for role in [Role.space, :joiner, :soft_hyphen] {
-    if @roles[previous + 1..at].has(role) { return role }
+    if roles[previous + 1..at].has(role) { return role }
   }
 
-  if previous < 0 or @roles[previous] is :new_line { :space } else { @roles[previous] }
+  if previous < 0 or roles[previous] is :new_line { :space } else { roles[previous] }
 }
 
-// What comes just after this piece. The end of a line counts as a space.
-fn Filled.ahead(self, at: Int) -> Role {
-  next = @roles[at + 1..].first_where(role => role is not :direction_mark) else return :space
+// What comes just after this character. The end of a line counts as a space.
+fn role_ahead(roles: [Role], at: Int) -> Role {
+  next = roles[at + 1..].first_where(role => role is not :direction_mark) else return :space
   if next is :new_line { :space } else { next }
 }
