@@ -2,17 +2,16 @@
 part proofs/blank
 
 import unicode
+import ./breaks { Outline }
 import ./font { Font, Metrics, chars_of }
 import ./numbers { DigitWidths, digits_of }
 import ./source { SourceLine }
 
-// `starts` and `ends` have the first and last two characters of the values, which decide whether a
-// line may break beside them.
+// `outlines` has each way that the values begin and end, which decides the breaks near them.
 pub type Blank {
   choices: List<Choice> where it.size > 0,
   pub readonly letters: List<Char>,
-  pub readonly starts: List<Text>,
-  pub readonly ends: List<Text>,
+  pub readonly outlines: List<Outline>,
 }
   claim every letter: Char {
     @letters.has(letter) == any choice in @choices { choice.may_draw(letter) }
@@ -67,7 +66,7 @@ spec fn Style.letter_for(self, digit: Int) -> Char {
 }
 
 pub fn parse(line: SourceLine, text: Str) -> Blank {
-  var choices = List<Choice>()
+  var choices = List<Choice>(), samples = List<Text>()
   for part in text.split('|') {
     value = Text(font.visible(part).trim())
     if value.is_empty() { fail line.error("one of the blank's values is empty") }
@@ -79,16 +78,23 @@ pub fn parse(line: SourceLine, text: Str) -> Blank {
     if rest is some(to) {
       ranges = parse_ranges(from.trim(), to.trim())
         else fail line.error("`{value}` isn't a range like 0..250, -40..60 or 0.0..9.9")
-      for range in ranges { choices.push(:range(range)) }
+      for range in ranges {
+        // All of a range's numbers have the same sign and kind of digits, so one stands for them
+        // all.
+        samples.push(range.write(range.low))
+        choices.push(:range(range))
+      }
     } else {
+      // Its invisible characters aren't drawn, but one such as a joiner can still forbid a break.
+      samples.extend([value, part.trim()])
       choices.push(:word(value))
     }
   }
 
-  Blank.of(choices)
+  Blank.of(choices, Set.of(samples.map(sample => Outline.of(sample).edges())).keys())
 }
 
-fn Blank.of(take choices: List<Choice>) -> Blank {
+fn Blank.of(take choices: List<Choice>, take outlines: List<Outline>) -> Blank {
   var letters = Set<Char>()
   for at, choice in choices {
     invariant every letter: Char {
@@ -98,24 +104,7 @@ fn Blank.of(take choices: List<Choice>) -> Blank {
     letters.extend(choice.letters())
   }
 
-  (starts, ends) = edges_of(choices)
-  Blank { letters: letters.keys(), starts, ends, choices }
-}
-
-// All of a range's numbers have the same sign and kind of digits, so one stands for them all.
-fn edges_of(choices: [Choice]) -> (List<Text>, List<Text>) {
-  var starts = Set<Text>(), ends = Set<Text>()
-  for choice in choices {
-    letters = match choice {
-      :word(text) => text.char_list()
-      :range(range) => range.write(range.low).char_list()
-    }
-
-    starts.add(letters.first_items(2).map(letter => "{letter}").join(""))
-    ends.add(letters.last_items(2).map(letter => "{letter}").join(""))
-  }
-
-  (starts.keys(), ends.keys())
+  Blank { letters: letters.keys(), outlines, choices }
 }
 
 fn parse_ranges(from: Str, to: Str) -> List<Range>? {

@@ -22,7 +22,7 @@ fn Separator.with_next(self, next: Separator) -> Separator {
   if Int(next) > Int(self) { next } else { self }
 }
 
-type Class =
+pub type Class =
   | opening       // a line can't end with it
   | closing       // a line can't begin with it
   | wide_closing  // the same, in Chinese or Japanese, where no space follows it
@@ -62,7 +62,7 @@ fn class_of(letter: Char) -> Class {
 }
 
 // What else matters about a character, for the rules that look past the two sides of a break.
-type Role =
+pub type Role =
   | initial_quote
   | final_quote
   | word_gap  // a line break or a no-break space
@@ -89,9 +89,16 @@ fn role_of(letter: Char) -> Role {
 }
 
 // All that the rules know of a visible character, and what parts it from the one before.
-pub type Glyph { separator: Separator, class: Class, role: Role }
+pub data Glyph { separator: Separator, class: Class, role: Role }
 
-pub fn glyphs_of(text: Str) -> List<Glyph> {
+pub fn Glyph.after(self, separator: Separator) -> Glyph {
+  Glyph { ..self, separator: separator.with_next(@separator) }
+}
+
+// A text as the rules see it. `trailing` is what follows its last glyph.
+pub data Outline { glyphs: List<Glyph>, trailing: Separator }
+
+pub fn Outline.of(text: Str) -> Outline {
   var glyphs = List<Glyph>(), separator = Separator.nothing
   for letter in text.chars {
     if Separator.of(letter) is some(next) {
@@ -102,15 +109,20 @@ pub fn glyphs_of(text: Str) -> List<Glyph> {
     }
   }
 
-  glyphs
+  Outline { glyphs, trailing: separator }
 }
 
-// Says how a line may end before each glyph.
-pub fn endings(glyphs: [Glyph]) -> List<Ending?> {
-  List.filled_by(glyphs.size, at => ending_before(glyphs, at))
+// A break depends on this many glyphs on each side of it.
+pub const reach = 2
+
+// Leaves out the middle, which no break outside the text depends on.
+pub fn Outline.edges(self) -> Outline {
+  if @glyphs.size <= 2 * reach { return self }
+  Outline { ..self, glyphs: @glyphs.first_items(reach) + @glyphs.last_items(reach) }
 }
 
-fn ending_before(glyphs: [Glyph], at: Int) -> Ending? {
+// Says how a line may end before this glyph.
+pub fn ending_before(glyphs: [Glyph], at: Int) -> Ending? {
   (before, after) = (try glyphs.get(at - 1), glyphs[at])
   ending = try rule(before.class, after.separator, after.class)
   if opens(glyphs, at - 1) or closes(glyphs, at) { none } else { ending }
@@ -141,11 +153,6 @@ fn closes(glyphs: [Glyph], at: Int) -> Bool {
   next.separator is not :nothing
     or next.role is :word_gap
     or (next.class is :closing | :wide_closing | :glue and next.role is not :sign)
-}
-
-// Says whether a line may break between two texts. The second has to have a visible character.
-pub fn may_part(before: Str, after: Str) -> Bool {
-  ending_before(glyphs_of(before + after), glyphs_of(before).size) is not none
 }
 
 table rule(before: Class, separator: Separator, after: Class) -> Ending? {

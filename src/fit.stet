@@ -2,10 +2,10 @@
 part verdict, proofs/fit
 
 import ./blank { Blank }
-import ./breaks
 import ./font { Font, Metrics, chars_of }
 import ./layout { TextBox }
 import ./message { Message, Part }
+import ./seam { Seam }
 import ./wrap { Line }
 
 // What a language shows for a message, once its fallbacks have been consulted.
@@ -137,17 +137,13 @@ pub fn Template.settled(self) -> Frozen<Message> {
 }
 
 fn Template.may_break_after(self, word: message.Word) -> Bool {
-  seam = word.seam else return true
-  ends: List<Text> = if seam.left is some(name) { @blanks[@position_of(name)].ends } else { [""] }
-  starts: List<Text> = if seam.right is some(name) {
-    @blanks[@position_of(name)].starts
-  } else {
-    [""]
-  }
+  @may_break_at(word.seam else return true)
+}
 
-  ends.all(end => {
-    starts.all(start => breaks.may_part(seam.before + end + seam.between, start + seam.after))
-  })
+// Tries every choice of values for the seam's blanks.
+fn Template.may_break_at(self, open: Seam) -> Bool {
+  name = open.nearest_blank() else return open.may_break()
+  @blanks[@position_of(name)].outlines.all(value => @may_break_at(open.filled(name, value)))
 }
 
 fn Template.position_of(self, blank: Text) -> Size {

@@ -60,7 +60,7 @@ test "a value gets the verdict that it would if it were typed into the message" 
     (`{n}{n}{n}`, "左"),
     (`{n}« a`, "("),
     (`a »{n}`, "!"),
-    (`{n}左`, "a左\u{2060}"),
+    (`{n}左`, "ab\u{2060}"),
   )
   (with_blank, typed) =
     (file("m = {text}; \{n} = {value}"), file("m = {text.replace(`{n}`, value)}"))

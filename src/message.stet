@@ -1,8 +1,9 @@
 // A message's text, split where a line may break. A language that borrows it may have other values
-// for its blanks, so a break beside a blank is left open, as a seam.
+// for its blanks, so a break near a blank is left open, as a seam.
 import unicode
-import ./breaks { Ending, Separator }
+import ./breaks { Ending, Outline, Separator }
 import ./font { chars_of }
+import ./seam { Cell, Seam }
 import ./source { SourceLine }
 
 pub type Message {
@@ -19,18 +20,12 @@ pub type Message {
 
 pub Message is Equal
 
-// `gap` is the spaces that follow the word. It has a seam if the break after it is beside a blank.
+// `gap` is the spaces that follow the word. It has a seam if the break after it is near a blank.
 pub data Word { parts: List<Part>, gap: Text, ending: Ending, seam: Frozen<Seam>? = none }
 pub type Part = letters(Text) | blank(Text)
 
-// What's around a break, in order. `left` and `right` are the names of blanks.
-pub data Seam { before: Text, left: Text?, between: Text, right: Text?, after: Text }
-
 // An ideograph allows every break that any value could.
 const stand_in = "字"
-
-// A seam keeps this many bytes on each side, since a break depends on the nearest few characters.
-const seam_reach = 32
 
 pub spec fn Word.may_draw(self, letter: Char) -> Bool {
   (any part in @parts { part.has_letter(letter) })
@@ -159,11 +154,12 @@ fn unescape(line: SourceLine, written: Str) -> Unescaped {
 fn split_words(plain: Unescaped) -> List<Word> {
   // The current word runs from `start` to `end`, and nothing visible has come since.
   var words = List<Word>(), start = 0, end = 0, glyph_count = 0
-  endings = breaks.endings(breaks.glyphs_of(plain.text))
+  glyphs = Outline.of(plain.text).glyphs
+  cells = plain.cells(glyphs)
   for (at, letter) in unicode.char_indices(plain.text) {
     if Separator.of(letter) is not none { continue }
 
-    allowed = endings[glyph_count]
+    index = glyph_count
     glyph_count += 1
     if letter == '\n' {
       words.push(Word { parts: plain.parts(start, end), gap: "", ending: :must_break })
@@ -171,9 +167,15 @@ fn split_words(plain: Unescaped) -> List<Word> {
       continue
     }
 
-    if start < end and allowed is some(ending) {
+    if start < end and breaks.ending_before(glyphs, index) is some(ending) {
       gap = font.visible(plain.text[end..at])
-      words.push(Word { parts: plain.parts(start, end), gap, ending, seam: plain.seam(end, at) })
+      words.push(Word {
+        parts: plain.parts(start, end),
+        gap,
+        ending,
+        seam: seam_at(cells, index, ending),
+      })
+
       start = at
     }
 
@@ -200,18 +202,19 @@ fn Unescaped.parts(self, start: Int, end: Int) -> List<Part> {
   parts
 }
 
-// One word stops at `end`, and the next begins at `start`.
-fn Unescaped.seam(self, end: Int, start: Int) -> Frozen<Seam>? {
-  (left, right) = (@blanks.get(end - stand_in.size), @blanks.get(start))
-  if left is none and right is none { return none }
+// `glyphs` are those of the whole text.
+fn Unescaped.cells(self, glyphs: [breaks.Glyph]) -> List<Cell> {
+  var cells = List<Cell>()
+  for (at, letter) in unicode.char_indices(@text) {
+    if Separator.of(letter) is none {
+      cells.push(Cell { glyph: glyphs[cells.size], blank: @blanks.get(at) })
+    }
+  }
 
-  before = @text[..if left is none { end } else { end - stand_in.size }]
-  after = @text[if right is none { start } else { start + stand_in.size }..]
-  Frozen.of(Seam {
-    before: before.last_bytes(seam_reach),
-    left,
-    between: @text[end..start],
-    right,
-    after: after.first_bytes(seam_reach),
-  })
+  cells
+}
+
+fn seam_at(cells: [Cell], at: Int, ending: Ending) -> Frozen<Seam>? {
+  found = Seam(cells, at, ending)
+  if found.nearest_blank() is none { none } else { Frozen.of(found) }
 }
