@@ -99,6 +99,13 @@ test "a Hebrew value holds on across a hyphen, as it does when it's typed" with 
   ])
 }
 
+test "a percent sign may begin a line, unless it follows its number" with scenarios {
+  messages = `{n} = 0..100; before = Pil %{n}; after = {n} %`
+  expect_problems(checked_with("tr", messages, "box small 40x20 sans; show before after"), [
+    `tr cluster/small after: overflow, 50x10 px in 40x20: "100 %"`,
+  ])
+}
+
 // A running watcher, and how much of its output the test has seen.
 type Running { process: HostProcess, seen: Size = 0 }
 
