@@ -111,6 +111,19 @@ test "a hyphen begins a word only at the start of a line, or after a space that 
   }
 }
 
+test "after a space, a line may begin with % just where it may with a letter, but for digits" {
+  for digit in all_with("Decimal_Number") {
+    for gap in [" ", "  ", "\u{200f} ", `\/`] { expect not shown("{digit}{gap}%").has('|') }
+  }
+
+  for letter in all_with(each("Cased_Letter", "Mark", "Symbol", "Punctuation", "Other_Number")) {
+    if letter == '\\' { continue }
+    expect shown("a{letter} %1").ends_with("|%1$") == shown("a{letter} b").ends_with("|b$")
+  }
+
+  expect shown("燃%") == "燃%$" and shown(`a\-%`) == "a%$" and shown(`a\_%`) == "a\u{a0}%$"
+}
+
 test "a half-width character is kept from the start of a line if its usual form is" {
   for code in u32(0xff61)..=0xff9f {
     text = "燃{Char.of(code) else continue}"

@@ -13,6 +13,7 @@ type Role =
   | wide_closing
   | glue
   | sign
+  | percent
   | quote
   | end_quote
   | space
@@ -43,6 +44,7 @@ pub table Piece  | written: Str | drawn: Str | role: Role {
   quote          | "«"          | "«"        | :quote
   end_quote      | "»"          | "»"        | :end_quote
   plus           | "+"          | "+"        | :sign
+  percent        | "%"          | "%"        | :percent
   han            | "燃"         | "燃"       | :ideograph
   kana           | "が"         | "が"       | :ideograph
   corner_bracket | "「"         | "「"       | :opening
@@ -86,7 +88,7 @@ pub table Glyph | letter: Char {
 
 pub data ModelFont { height: Width, widths: Map<Glyph, Width?> = Map() }
 
-const alphabet = "abבü 0123456789-,(!«»+\u{a0}燃が「。"
+const alphabet = "abבü 0123456789-,(!«»+%\u{a0}燃が「。"
 
 fn ModelFont.width(self, letter: Char) -> Int? {
   for glyph, width in @widths {
@@ -206,6 +208,7 @@ fn break_before(roles: [Role], at: Int) -> Text? {
   (before, between, after) = (roles[previous], roles[previous + 1..at], roles[at])
   (behind, ahead) = (role_behind(roles, previous), role_ahead(roles, at))
   if before is :opening or after is :closing | :wide_closing { return none }
+  if after is :percent and (before is :digit or not between.has(:space)) { return none }
 
   // A quote opens unless it clings to the end of a word, and closes unless it clings to the start.
   is_opened = before is :quote and behind is :space | :opening | :glue | :quote | :end_quote
