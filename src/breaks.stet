@@ -28,8 +28,10 @@ pub type Class =
   | wide_closing  // the same, in Chinese or Japanese, where no space follows it
   | glue          // it holds on to both its neighbors
   | ideograph     // it needs no space to be parted from its neighbors
+  | percent       // it follows its number in most languages, but comes first in Turkish
   | hyphen
   | letter
+  | digit
   | other
 
 const wide_closers = "、。，．：；！？・」』）】》〉ー々〻〼〜゛゜゠ゝゞヽヾぁぃぅぇぉっゃゅょゎゕゖァィゥェォッャュョヮヵヶ｡､･ﾞﾟ"
@@ -41,6 +43,7 @@ fn class_of(letter: Char) -> Class {
     '\u{a0}' | '\u{2007}' | '\u{2011}' | '\u{202f}' => return :glue
     '"' | '\'' | '\\' | '+' | '−' | '±' | '∓' | '⋯' | '❛'..='❠' | '№' | '|' => return :glue
     '°' | '℃' | '℉' | '\u{2044}' | '❢' | '❣' => return :closing
+    '%' => return :percent
     '¿' | '¡' | '⸘' => return :opening
     '#' | '&' | '*' | '@' | '§' | '¶' | '·' | '•' | '†' | '‡' | '※' | '＃' | '＆' | '＊' | '＠' =>
       return :other
@@ -55,6 +58,7 @@ fn class_of(letter: Char) -> Class {
     :nonspacing_mark | :spacing_mark | :enclosing_mark => :closing
     :initial_punctuation | :final_punctuation => :glue  // Languages differ on which quote opens.
     :dash_punctuation | :currency_symbol | :modifier_letter | :modifier_symbol => :glue
+    :decimal_number => :digit
     :space_separator => :hyphen  // A wide or thin space is drawn, and stays on its line.
     _ if unicode.script(letter) is :han | :hiragana | :katakana => :ideograph
     else => if unicode.is_letter(letter) { :letter } else { :other }
@@ -156,15 +160,16 @@ fn closes(glyphs: [Glyph], at: Int) -> Bool {
 }
 
 table rule(before: Class, separator: Separator, after: Class) -> Ending? {
-  _                           | _            | :closing or :wide_closing => none
-  :opening                    | _            | _                         => none
-  _                           | :space       | _                         => :may_break
-  _                           | :joiner      | _                         => none
-  _                           | _            | :glue or :hyphen          => none
-  _                           | :soft_hyphen | _                         => :soft_hyphen
-  :glue                       | _            | _                         => none
-  :hyphen                     | _            | :letter                   => :may_break
-  :ideograph or :wide_closing | _            | _                         => :may_break
-  _                           | _            | :ideograph                => :may_break
-  _                           | _            | _                         => none
+  _                           | _            | :closing or :wide_closing    => none
+  :opening                    | _            | _                            => none
+  :digit                      | _            | :percent                     => none
+  _                           | :space       | _                            => :may_break
+  _                           | :joiner      | _                            => none
+  _                           | _            | :glue or :hyphen or :percent => none
+  _                           | :soft_hyphen | _                            => :soft_hyphen
+  :glue                       | _            | _                            => none
+  :hyphen                     | _            | :letter                      => :may_break
+  :ideograph or :wide_closing | _            | _                            => :may_break
+  _                           | _            | :ideograph                   => :may_break
+  _                           | _            | _                            => none
 }
