@@ -6,7 +6,7 @@
 //     [end]
 import ./blank { Blank }
 import ./message { Message }
-import ./source { SourceLine }
+import ./source { SourceLine, SyntaxError }
 
 pub data Language {
   fallback: Text? = none,
@@ -32,10 +32,7 @@ pub fn parse(contents: [u8]) -> Language {
 }
 
 fn Language.define(edit self, line: SourceLine, key: Str, value: Str) {
-  // An empty warning would always fit.
-  if value.is_empty() {
-    fail line.error("{key} is empty; leave it out to use the fallback's")
-  }
+  if value.is_empty() { fail empty_error(line, key) }
 
   is_repeat = if key.strip_prefix("\{") is some(opened) and opened.strip_suffix("}") is some(name) {
     @blanks.put(line.name(name), Frozen.of(blank.parse(line, value))) is not none
@@ -44,4 +41,18 @@ fn Language.define(edit self, line: SourceLine, key: Str, value: Str) {
   }
 
   if is_repeat { fail line.error("{key} is given twice") }
+}
+
+// Refuses a message that shows nothing, since a blank warning would always fit.
+pub fn vet(contents: [u8]) {
+  for line in source.lines(contents) {
+    (key, some(value)) = line.text.cut('=') else continue
+    if not key.starts_with("\{") and message.shows_nothing(value) {
+      fail empty_error(line, key.trim())
+    }
+  }
+}
+
+fn empty_error(line: SourceLine, key: Str) -> SyntaxError {
+  line.error("{key} is empty; leave it out to use the fallback's")
 }

@@ -1,4 +1,4 @@
-import ./source { SyntaxError }
+import unicode
 
 test "a file has a fallback, blanks and messages" {
   german = parse("fallback en\n\{range} = 0..999\nlow_fuel = a = \{range} # km\n[end]\n")
@@ -13,4 +13,28 @@ test "a line that's wrong is refused" {
     line_number: 4,
     ..,
   }
+}
+
+fn vetted(line: Str) -> Text? {
+  vet("{line}\n[end]\n") catch e { return e.reason }
+  none
+}
+
+const empty_reason = "m is empty; leave it out to use the fallback's"
+
+test "a message of any space, line break or invisible character is empty" {
+  property = each("White_Space", "Default_Ignorable_Code_Point")
+  for range in (unicode.property_ranges(property) else panic("a property's name")).chunks(2) {
+    for code in range[0]..=range[1] {
+      expect vetted("m = {Char.of(u32(code)) else continue}") == empty_reason
+    }
+  }
+
+  expect vetted("m = {each(`\n`, `\-`, `\/`, `\_`, `\_ \n\- \/`)}") == empty_reason
+}
+
+test "a message with anything to show isn't empty, and nor is a blank's value" {
+  shown = each("n", "-", `{a}`, `\\`, `\\n`, `\{`, "\u{301}")
+  expect vetted(`m = \_` + shown + `\n`) is none
+  expect vetted("\{a} = \u{a0}") is none
 }

@@ -106,6 +106,14 @@ test "a percent sign may begin a line, unless it follows its number" with scenar
   ])
 }
 
+test "a message that shows nothing is refused" with scenarios {
+  messages = "low_fuel = \u{200f}{`\_\n\/`}"
+  expect checked_with("ar", messages, "box warning 200x20 sans; show low_fuel") == CommandResult {
+    exit_code: 2,
+    stderr: "ar.messages: line 1: low_fuel is empty; leave it out to use the fallback's\n",
+  }
+}
+
 // A running watcher, and how much of its output the test has seen.
 type Running { process: HostProcess, seen: Size = 0 }
 

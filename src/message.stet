@@ -123,6 +123,18 @@ table escaped(letter: Char) -> Char? {
   else               => none
 }
 
+// Says whether the text has nothing but spaces, line breaks and invisible characters.
+pub fn shows_nothing(written: Str) -> Bool {
+  var is_escaped = false
+  for letter in written.chars {
+    meant = if is_escaped { escaped(letter) else return false } else { letter }
+    is_escaped = letter == '\\' and not is_escaped
+    if not (is_escaped or meant.is_space() or unicode.is_default_ignorable(meant)) { return false }
+  }
+
+  not is_escaped
+}
+
 fn unescape(line: SourceLine, written: Str) -> Unescaped {
   var plain = Unescaped { text: "", blanks: Map() }, rest = written
   while rest.chars.first() is some(letter) {

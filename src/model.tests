@@ -9,8 +9,7 @@ pub type BoxName = top | side
 pub type MessageName = oil | speed
 
 // A file that has an empty message doesn't parse.
-pub type Phrase = List<Piece>
-  where it.size <= 7 and it.any(each => each is not :space | :two_spaces)
+pub type Phrase = List<Piece> where it.size <= 7 and it.any(each => each.is_ink())
 
 pub type BoxSize = Int where 0 <= it <= 16
 

@@ -46,6 +46,14 @@ pub spec fn Edit.file(self) -> FileId {
 pub fn Edit.parse(file: FileId, contents: [u8]) -> Edit {
   claim if succeeds { result.file() == file }
 
+  if file.kind is :language { language.vet(contents) }
+  Edit.restore(file, contents)
+}
+
+// Parses a version from the history. It isn't vetted, since it may be older than those rules.
+pub fn Edit.restore(file: FileId, contents: [u8]) -> Edit {
+  claim if succeeds { result.file() == file }
+
   match file.kind {
     :language => :language(file.name, Frozen.of(language.parse(contents)))
     :font => :font(file.name, Frozen.of(font.parse(contents)))

@@ -66,7 +66,7 @@ pub fn Session.resume(snapshot: [u8], now: Moment, grace: Duration) -> (Session,
       )
     }
 
-    project.apply(Edit.parse(file, contents) catch _ { fail DamagedSnapshot {} })
+    project.apply(Edit.restore(file, contents) catch _ { fail DamagedSnapshot {} })
   }
 
   (ledger, events) = Ledger.open(project, origins, save_count, now)

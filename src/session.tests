@@ -226,3 +226,24 @@ test "a snapshot from before there were checksums is still read" {
   (resumed, news) = Session.resume(bytes.encode(earlier), Moment.epoch(), 1m)
   expect news == [] and resumed.snapshot() == earlier.encode()
 }
+
+test "a history's version that's now refused stays in use until it's mended, with its saves" {
+  (name, refused, mended) = ("en.messages", `oil = Oil low; speed = \/`, "oil = Oil; speed = Slow")
+  current = small_session()
+  save = Save { number: 7, action: :saved(name), time: Moment.epoch() }
+  var earlier = Snapshot {
+    files: current.versions.accepted,
+    origins: Map.of(current.ledger.origins.keys(), id => (id, save)),
+    save_count: 7,
+  }
+
+  earlier.files[file_id(name)] = file(refused).into_bytes()
+  (resumed, news) = Session.resume(earlier.encode(), Moment.epoch(), 1m)
+  var session = resumed
+  expect news == [] and session.observe([sighting(name, written(refused))], 24h) == Outcome {}
+  expect session.versions.holds.keys() == [file_id(name)] and session.snapshot() == earlier.encode()
+
+  events = session.observe([sighting(name, written(mended))], 25h).events
+  expect events.map(event => (event.news, event.save.number)) == [(News.fixed, 8)]
+  expect session.versions.holds.is_empty()
+}

@@ -51,6 +51,8 @@ pub table Piece  | written: Str | drawn: Str | role: Role {
   wide_stop      | "。"         | "。"       | :wide_closing
 }
 
+pub fn Piece.is_ink(self) -> Bool { is_seen(@role) and self is not :new_line | :no_break_space }
+
 pub table Values | written: Str | all_values: Str {
   digit          | "0..1"       | "0;1"
   past_ten       | "7..12"      | "7;8;9;10;11;12"

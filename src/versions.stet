@@ -124,11 +124,15 @@ pub spec fn Sighting.is_bad(self) -> Bool {
 
 // The last good version of a file, or its deletion if there's none.
 pub spec fn Versions.version(self, file: FileId) -> Edit? {
-  if @accepted.get(file) is some(bytes) { parsed(file, bytes) } else { Edit.deletion(file) }
+  if @accepted.get(file) is some(bytes) { restored(file, bytes) } else { Edit.deletion(file) }
 }
 
 spec fn parses(file: FileId, contents: [u8]) -> Bool { parsed(file, contents) is not none }
 
 fn parsed(file: FileId, contents: [u8]) -> Edit? {
   Edit.parse(file, contents) catch _ { return none }
+}
+
+fn restored(file: FileId, contents: [u8]) -> Edit? {
+  Edit.restore(file, contents) catch _ { return none }
 }
