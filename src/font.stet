@@ -36,6 +36,21 @@ pub fn parse(contents: [u8]) -> Font {
   }
 }
 
+// Refuses a comment that reads as a width, such as `# 20`, or text could pass on the wrong one.
+pub fn vet(contents: [u8]) {
+  for line in source.lines_and_comments(contents) {
+    if line.is_comment() and is_width(line) {
+      fail line.error("`{line.text}` is a comment; write # as U+0023 for a width, or reword it")
+    }
+  }
+}
+
+fn is_width(line: SourceLine) -> Bool {
+  [key, value] = line.text.words().list() else return false
+  _ = (parse_range(line, key), line.pixels(value)) catch _ { return false }
+  true
+}
+
 fn parse_range(line: SourceLine, text: Str) -> (Char, Char) {
   (from, to) = text.cut_text("..")
   first = parse_letter(from)

@@ -14,6 +14,31 @@ test "a font needs a line height" {
   expect parse(each("a 1\n[end]\n", "line-height 0\n[end]\n")) fails SyntaxError { .. }
 }
 
+test "a comment that reads as a width is refused, even after the end" {
+  line = each("# 20", "#..& 20", "# 2027", "  #\t0 \r", "#..U+7E 9")
+  expect vet(each("a 1\n{line}\n[end]\n", "[end]\n{line}")) fails SyntaxError { line_number: 2, .. }
+}
+
+test "a comment is refused just if it would be a width with another sign in place of its #" {
+  rest = each("", "#", "20", "..", "..&", "..!", "..space", "..U+7E", " Sans")
+    + each("", " 20", " 20 px", " -1", " 1.5", " 4294967296")
+  is_comment = {
+    vet("#{rest}\n[end]\n")
+    true
+  } catch _ {
+    false
+  }
+
+  is_valid = {
+    _ = parse("line-height 9\n${rest}\n[end]\n")
+    true
+  } catch _ {
+    false
+  }
+
+  expect is_comment != is_valid
+}
+
 test letter_name {
   'ß'      => "ß (U+00DF)"
   ' '      => "space (U+0020)"

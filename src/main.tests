@@ -114,6 +114,22 @@ test "a message that shows nothing is refused" with scenarios {
   }
 }
 
+test "a font's comment is refused if it reads as a width, and no other is" with scenarios {
+  layout = "box small 25x10 sans; show slot"
+  if each(true, false) {
+    expect checked_with("en", "slot = #1", layout, "line-height 10; !..~ 10; # 20")
+      == CommandResult {
+        exit_code: 2,
+        stderr: "sans.font: line 3: `# 20` is a comment; write # as U+0023 for a width, or reword it\n",
+      }
+  } else {
+    font = "# Sans 20; # 20 px; #; line-height 10; !..~ 10; U+0023 20"
+    expect_problems(checked_with("en", "# 20; slot = #1", layout, font), [
+      `en cluster/small slot: overflow, 30x10 px in 25x10: "#1"`,
+    ])
+  }
+}
+
 // A running watcher, and how much of its output the test has seen.
 type Running { process: HostProcess, seen: Size = 0 }
 

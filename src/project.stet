@@ -46,7 +46,12 @@ pub spec fn Edit.file(self) -> FileId {
 pub fn Edit.parse(file: FileId, contents: [u8]) -> Edit {
   claim if succeeds { result.file() == file }
 
-  if file.kind is :language { language.vet(contents) }
+  match file.kind {
+    :language => language.vet(contents)
+    :font => font.vet(contents)
+    :layout => {}
+  }
+
   Edit.restore(file, contents)
 }
 

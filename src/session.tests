@@ -228,7 +228,10 @@ test "a snapshot from before there were checksums is still read" {
 }
 
 test "a history's version that's now refused stays in use until it's mended, with its saves" {
-  (name, refused, mended) = ("en.messages", `oil = Oil low; speed = \/`, "oil = Oil; speed = Slow")
+  (name, refused, mended) = each(
+    ("en.messages", `oil = Oil low; speed = \/`, "oil = Oil; speed = Slow"),
+    ("sans.font", "line-height 10; space..~ 10; # 20", "line-height 10; space..~ 5; U+0023 20"),
+  )
   current = small_session()
   save = Save { number: 7, action: :saved(name), time: Moment.epoch() }
   var earlier = Snapshot {

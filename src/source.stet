@@ -3,23 +3,29 @@
 
 pub data SyntaxError { line_number: Int, reason: Text }
 
-// A line that's neither blank nor a comment, without the spaces around it.
+// A line that isn't blank, without the spaces around it.
 pub data SourceLine { number: Int, text: Str }
 
 pub fn SourceLine.error(self, reason: Str) -> SyntaxError {
   SyntaxError { line_number: @number, reason }
 }
 
-// Returns the lines before "[end]".
+pub fn SourceLine.is_comment(self) -> Bool { @text.starts_with("#") }
+
+// Returns the lines before "[end]", apart from comments.
 pub fn lines(contents: [u8]) -> List<SourceLine> {
+  lines_and_comments(contents).filter(line => not line.is_comment())
+}
+
+pub fn lines_and_comments(contents: [u8]) -> List<SourceLine> {
   var found = List<SourceLine>(), number = 0, has_ended = false
   for bytes in (contents.strip_prefix("\u{feff}") else contents).split('\n') {
     number += 1
     text = bytes.trim().utf8() else fail SyntaxError { line_number: number, reason: "not UTF-8" }
-    if text.is_empty() or text.starts_with("#") { continue }
+    if text.is_empty() { continue }
 
     line = SourceLine { number, text }
-    if has_ended { fail line.error("there's more after the line [end]") }
+    if has_ended and not line.is_comment() { fail line.error("there's more after the line [end]") }
     if text == "[end]" { has_ended = true } else { found.push(line) }
   }
 
