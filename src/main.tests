@@ -2,8 +2,8 @@
 import file_details
 import tasks
 import server/scenarios {
-  CommandResult, HostProcess, main_host, read_file, remove_file, run_command, start_command, wait,
-  write_file,
+  CommandResult, HostProcess, main_host, read_file, read_file_bytes, remove_file, run_command,
+  start_command, wait, write_file,
 }
 import ./samples { cluster, file, sans }
 
@@ -195,8 +195,67 @@ test "a file that vanishes or is cut short keeps its problems" with scenarios {
   })
 }
 
-test "a file that's broken from the start is left out until it's mended" with scenarios {
+const waiting_heading = "# the first check is waiting for these files to be mended or removed"
+
+fn Running.expect_waiting(edit self, reasons: [Str]) {
+  expect @news() == [] and read_file_bytes("car/fit-report/history") is none
+  expect listed() == [Text(waiting_heading)] + reasons.map(reason => "# {reason}")
+  told = @process.stderr()
+  expect reasons.all(reason => told.count("{reason}; the first check is waiting\n") == 1)
+  expect not told.contains("problem")
+}
+
+test "a first check waits until every file is mended or removed" with scenarios {
   with_project(() => {
+    write_file("car/sans.font", "line-height 10\n")
+    write_file("car/it.messages", "")
+    italian = "it.messages: line 1: the last line isn't [end]"
+    var watcher = start_watcher()
+    watcher.expect_waiting([italian, "sans.font: line 2: the last line isn't [end]"])
+
+    save("sans.font", sans)
+    wait(2m)
+    watcher.expect_waiting([italian])
+
+    // A file that breaks meanwhile is waited for too, though it was good when it was first read.
+    write_file("car/en.messages", "")
+    remove_file("car/it.messages")
+    watcher.expect_waiting(["en.messages: line 1: the last line isn't [end]"])
+
+    save("en.messages", "oil = Oil; speed = Slow")
+    expect watcher.news() == ["broken  {german_oil} [first check]"]
+    expect listed() == ["# 1 problem in 6 combinations", "{german_oil} [first check]"]
+    expect watcher.process.stderr().ends_with("watching: 1 problem in 6 combinations\n")
+
+    save("de.messages", "fallback en")
+    expect watcher.news() == ["fixed   {german_oil} [save 1, de.messages]"]
+  })
+}
+
+test "a waiting watcher keeps its folder to itself, and can be stopped" with scenarios {
+  with_project(() => {
+    write_file("car/sans.font", "")
+    for _ in 0..2 {
+      var watcher = start_watcher()
+      watcher.expect_waiting(["sans.font: line 1: the last line isn't [end]"])
+      expect run_command("watch car").exit_code == 2
+      watcher.process.signal(:term)
+      expect watcher.process.wait_for_exit(1s) == 143
+    }
+  })
+}
+
+fn make_history() {
+  var watcher = start_watcher()
+  _ = watcher.news()
+  watcher.stop()
+}
+
+test "with a history, a file that's broken from the start is left out until it's mended"
+    with scenarios {
+  with_project(() => {
+    remove_file("car/de.messages")
+    make_history()
     write_file("car/de.messages", "<<<<<<< HEAD\n[end]\n")
     var watcher = start_watcher()
     expect watcher.news() == []
@@ -214,6 +273,7 @@ fn link(name: Path, target: Path) {
 
 test "a link that leads nowhere isn't passed over in silence" with scenarios {
   with_project(() => {
+    make_history()
     link("car/it.messages", "nowhere")
     var watcher = start_watcher()
     _ = watcher.news()
@@ -225,6 +285,8 @@ type Oddity = empty | folder | link_to_nothing | link_to_itself | link_to_outsid
 
 test "the list warns of whatever file check can't use, in the same words" with scenarios {
   with_project(() => {
+    has_history = each(true, false)
+    if has_history { make_history() }
     write_file("outside", file("fallback en"))
     match each(Oddity.all) {
       :empty => write_file("car/it.messages", "")
@@ -238,7 +300,11 @@ test "the list warns of whatever file check can't use, in the same words" with s
     _ = watcher.news()
     checked = run_command("check car")
     expect checked.exit_code == 2
-    expect listed()[1] == "# {checked.stderr.trim_end()}; left out"
+    if has_history {
+      expect listed()[1] == "# {checked.stderr.trim_end()}; left out"
+    } else {
+      watcher.expect_waiting([checked.stderr.trim_end()])
+    }
   })
 }
 

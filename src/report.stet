@@ -1,6 +1,7 @@
 // The text that people read.
 import printf
 import time
+import ./intake { Intake }
 import ./ledger { Event, Outcome, ProblemId, Save }
 import ./project { Combination, FileId }
 import ./session { Session }
@@ -30,14 +31,18 @@ pub fn news(events: [Event]) -> Text {
   page(lines.sorted().map(line => line.1))
 }
 
-fn hold_line(session: Session, file: FileId, hold: Hold) -> Text {
+fn trouble(file: FileId, hold: Hold) -> Text {
   reason = match hold {
     :missing(_) => "it's missing"
     :unusable(why) => why
   }
 
+  "{file.file_name()}: {reason}"
+}
+
+fn hold_line(session: Session, file: FileId, hold: Hold) -> Text {
   has_version = session.versions.accepted.has(file)
-  "{file.file_name()}: {reason}; {if has_version { "using its last good version" } else { "left out" }}"
+  "{trouble(file, hold)}; {if has_version { "using its last good version" } else { "left out" }}"
 }
 
 // Says which files have been held or released since `earlier_holds`, and what each save took.
@@ -82,6 +87,23 @@ pub fn problem_list(session: Session) -> Text {
   heading = "# {totals(lines.size, ledger.findings.project.combination_count())}"
   warnings = session.versions.holds.map((file, hold) => "# {hold_line(session, file, hold)}")
   page([heading] + warnings.sorted() + lines.sorted())
+}
+
+// Names each file that the first check is waiting for, unless that was said `earlier`.
+pub fn waiting_activity(intake: Intake, earlier: Map<FileId, Hold>) -> List<Text> {
+  intake.awaited().filter_map((file, hold) => {
+    if earlier.get(file) == hold {
+      none
+    } else {
+      "{trouble(file, hold)}; the first check is waiting"
+    }
+  })
+}
+
+// What stands in for the list until there's one.
+pub fn waiting_list(intake: Intake) -> Text {
+  warnings = intake.awaited().map((file, hold) => "# {trouble(file, hold)}")
+  page(["# the first check is waiting for these files to be mended or removed"] + warnings.sorted())
 }
 
 // File names and messages come from other people, so they mustn't be able to steer a terminal.

@@ -1,6 +1,7 @@
 // All that the watcher knows, and what it keeps from one run to the next. It uses no ports.
 import bytes { Bytes }
 import crc
+import ./intake { Intake }
 import ./ledger { Event, Ledger, Outcome, ProblemId, Save, version_after }
 import ./project { Edit, FileId, Project }
 import ./versions { Sighting, Versions }
@@ -33,23 +34,13 @@ fn Snapshot.decode(encoded: [u8]) -> Snapshot? {
   bytes.try_decode<Snapshot>(if has_checksum { encoded[..end] } else { encoded })
 }
 
-// Starts with no history. Nobody knows which saves caused the problems that are already there.
-pub fn Session.start(
-  sightings: [Sighting],
-  now: Moment,
-  grace: Duration,
-) -> (Session, List<Event>) {
-  var versions = Versions {}, project = Project {}
-  for seen in sightings {
-    invariant every file: FileId {
-      identical(versions.version(file), some(project.version(file)))
-    }
+// Makes the first check, unless a file can't be used, since leaving it out could cause problems.
+// Nobody knows which saves caused those that are really there.
+pub fn Session.start(intake: Intake, now: Moment) -> (Session, List<Event>)? {
+  if not intake.awaited().is_empty() { return none }
 
-    if versions.review(seen, 0s, grace) is some(update) { project.apply(update.change) }
-  }
-
-  (ledger, events) = Ledger.open(project, Map(), 0, now)
-  (Session { versions, ledger, grace }, events)
+  (ledger, events) = Ledger.open(intake.project, Map(), 0, now)
+  (Session { versions: intake.versions, ledger, grace: intake.grace }, events)
 }
 
 // Carries on from `snapshot`. There are events only if this program judges differently from the

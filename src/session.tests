@@ -14,6 +14,12 @@ fn sighting(file_name: Str, reading: Reading, second: Int = 0) -> Sighting {
 
 fn written(lines: Str) -> Reading { :contents(file(lines).into_bytes()) }
 
+fn started(sightings: [Sighting]) -> Session {
+  var intake = Intake(1m)
+  intake.observe(sightings, 0s)
+  (Session.start(intake, Moment.epoch()) else panic("a test's files are usable")).0
+}
+
 // A file's whole contents, or none for its deletion.
 type Change =
   | language(LanguageName, ModelLanguage?)
@@ -108,7 +114,7 @@ test "the list, its origins and the news agree with a model, whatever befalls th
   batches: Batches,
 ) {
   set_time_limit(120s)
-  var session = Session.start([], Moment.epoch(), 1m).0
+  var session = started([])
   var world = Model {}, origins = Map<ModelProblem, Blame>(), second = 0
   for hour, batch in opening() + batches {
     for step in batch { suffer(edit session, step, 1h * hour) }
@@ -171,7 +177,7 @@ test "files that are read together are taken in the order that they were saved" 
     sighting("cluster.layout", written(cluster)),
     sighting("en.messages", written("oil = Oil; speed = Slow")),
   ]
-  var session = Session.start(first, Moment.epoch(), 1m).0
+  var session = started(first)
 
   // Neither save would cause an overflow by itself, so the later one is to blame.
   (font_time, blamed) = each((1, "en.messages"), (3, "sans.font"))
@@ -196,7 +202,7 @@ fn small_session() -> Session {
     sighting("cluster.layout", written(cluster)),
     sighting("en.messages", written("oil = Oil low; speed = Slow")),
   ]
-  Session.start(files, Moment.epoch(), 1m).0
+  started(files)
 }
 
 test "a snapshot in which a box's size has been changed is refused" {

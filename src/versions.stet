@@ -11,6 +11,8 @@ pub type Hold = missing(since: Duration) | unusable(Text)
 
 pub data Versions { accepted: Map<FileId, List<u8>> = Map(), holds: Map<FileId, Hold> = Map() }
 
+pub fn Versions.files(self) -> List<FileId> { @accepted.keys() + @holds.keys() }
+
 // Returns the update that a sighting calls for, if any.
 pub fn Versions.review(edit self, seen: Sighting, uptime: Duration, grace: Duration) -> Update? {
   claim if result is none { identical(@accepted, old @accepted) }

@@ -2,7 +2,8 @@
 import file_details
 import io
 import tasks
-import ./ledger { Event, Outcome }
+import ./intake { Intake }
+import ./ledger { Outcome }
 import ./project { FileId }
 import ./report
 import ./scanner { Scanner }
@@ -11,6 +12,9 @@ import ./versions { Hold }
 
 pub data AlreadyWatched {}
 pub data LostLock {}
+
+// With no history, the watcher waits until it can make the first check.
+type Stage = waiting(Intake) | watching(Session)
 
 // A round that takes longer was held up, as by Ctrl-Z or a full pipe. A missing file may have been
 // back meanwhile, so the rest of that time doesn't count toward its grace period.
@@ -25,7 +29,7 @@ pub fn run(top: Path, grace: Duration) {
   lock = io.lock("{output}/", 0s) catch io.Error { reason: :busy, .. } { fail AlreadyWatched {} }
 
   // A signal lets each round finish, or a canceled read would look like a bad file.
-  var session = tasks.uncanceled(forever, () => catch_up(output, edit scanner, grace))
+  var stage = tasks.uncanceled(forever, () => catch_up(output, edit scanner, grace))
   var uptime = 0s, last_look = Clock.monotonic()
   loop {
     scanner.wait()
@@ -37,10 +41,12 @@ pub fn run(top: Path, grace: Duration) {
     last_look = now
     tasks.uncanceled(forever, () => {
       check_lock(lock, output)
-      holds = copy session.versions.holds
-      outcome = look(edit scanner, edit session, uptime)
-      if not outcome.rechecks.is_empty() or holds != session.versions.holds {
-        publish(output, session, outcome, holds)
+      match edit stage {
+        :waiting(intake) => if first_check(output, edit scanner, edit intake, uptime)
+            is some(session) {
+          stage = :watching(session)
+        }
+        :watching(session) => follow_saves(output, edit scanner, edit session, uptime)
       }
     })
   }
@@ -53,29 +59,59 @@ fn check_lock(lock: io.Lock, output: Path) {
 }
 
 // Carries on from the last run, if there was one, and takes in what has been saved since.
-fn catch_up(output: Path, edit scanner: Scanner, grace: Duration) -> Session {
-  (opened, events) = open_session(output, edit scanner, grace)
-  var session = opened
-  outcome = look(edit scanner, edit session, 0s)
-  publish(output, session, Outcome { ..outcome, events: events + outcome.events }, Map())
+fn catch_up(output: Path, edit scanner: Scanner, grace: Duration) -> Stage {
+  snapshot = io.read("{output}/history") catch io.Error { reason: :missing, .. } {
+    var intake = Intake(grace)
+    started = first_check(output, edit scanner, edit intake, 0s) else return :waiting(intake)
+    return :watching(started)
+  }
 
-  ledger = session.ledger
-  totals = report.totals(ledger.origins.size, ledger.findings.project.combination_count())
-  io.print_error("watching: {totals}")
+  (resumed, events) = Session.resume(snapshot, Clock.now(), grace)
+  var session = resumed
+  outcome = look(edit scanner, edit session, 0s)
+  publish_start(output, session, Outcome { ..outcome, events: events + outcome.events })
+  :watching(session)
+}
+
+// Returns none if it still has to wait.
+fn first_check(
+  output: Path,
+  edit scanner: Scanner,
+  edit intake: Intake,
+  uptime: Duration,
+) -> Session? {
+  earlier = intake.awaited()
+  intake.observe(scanner.scan(intake.versions.files()), uptime)
+  (session, events) = Session.start(intake, Clock.now()) else {
+    if intake.awaited() != earlier {
+      io.save("{output}/problems.txt", report.waiting_list(intake))
+      print_activity(report.waiting_activity(intake, earlier))
+    }
+
+    return none
+  }
+
+  publish_start(output, session, Outcome { events })
   session
 }
 
-fn open_session(output: Path, edit scanner: Scanner, grace: Duration) -> (Session, List<Event>) {
-  snapshot = io.read("{output}/history") catch io.Error { reason: :missing, .. } {
-    return Session.start(scanner.scan([]), Clock.now(), grace)
+fn follow_saves(output: Path, edit scanner: Scanner, edit session: Session, uptime: Duration) {
+  holds = copy session.versions.holds
+  outcome = look(edit scanner, edit session, uptime)
+  if not outcome.rechecks.is_empty() or holds != session.versions.holds {
+    publish(output, session, outcome, holds)
   }
-
-  Session.resume(snapshot, Clock.now(), grace)
 }
 
 fn look(edit scanner: Scanner, edit session: Session, uptime: Duration) -> Outcome {
-  expected = session.versions.accepted.keys() + session.versions.holds.keys()
-  session.observe(scanner.scan(expected), uptime)
+  session.observe(scanner.scan(session.versions.files()), uptime)
+}
+
+fn publish_start(output: Path, session: Session, outcome: Outcome) {
+  publish(output, session, outcome, Map())
+  ledger = session.ledger
+  totals = report.totals(ledger.origins.size, ledger.findings.project.combination_count())
+  io.print_error("watching: {totals}")
 }
 
 // Standard output gets the news alone. What the watcher is doing goes to standard error.
@@ -86,7 +122,9 @@ fn publish(output: Path, session: Session, outcome: Outcome, earlier_holds: Map<
   io.write_stdout(report.news(outcome.events))
   io.save("{output}/history", session.snapshot())
   io.save("{output}/problems.txt", report.problem_list(session))
+  print_activity(report.activity(session, outcome, earlier_holds))
+}
 
-  lines = report.activity(session, outcome, earlier_holds)
+fn print_activity(lines: [Text]) {
   if not lines.is_empty() { io.print_error(report.page(lines).trim_end()) }
 }
