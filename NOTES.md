@@ -32,6 +32,7 @@ None.
 - Thai and other scripts that need a dictionary to find their words break only where the translator allows it.
 - An overflow that gets better or worse, but is still one, isn't news. The list shows its new size and its original save.
 - A watcher with no history prints no news and writes no history while any file can't be used. Standard error and the list name each such file, and say that the first check is waiting. It's made once all are mended or removed.
+- A file that goes during that wait has its grace period if it was ever usable, or if it's a box's font or a language's fallback. Any other counts as removed at once.
 - Problems that are there when a folder is first watched are put down to the "first check". Saves that are made while no watcher runs are taken in at the next start.
 - If a new version of the program judges the same files differently, it tells what came or went when it starts, as the "first check".
 - Files are read after 100 ms of quiet, or 2 s at most. Those that are read together count in the order that they last changed, or by name if the disk gives them the same time, and only their net effect is news. A save that changes no byte doesn't count.

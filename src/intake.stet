@@ -6,6 +6,8 @@ pub type Intake {
   pub readonly versions: Versions = Versions {},
   pub readonly project: Project = Project {},
   pub readonly grace: Duration,
+  // when each went, if it did so before it was ever usable
+  vanished: Map<FileId, Duration> = Map(),
 }
   claim every file: FileId {
     identical(@versions.version(file), some(@project.version(file)))
@@ -15,11 +17,27 @@ pub fn Intake.new(grace: Duration) -> Intake { Intake { grace } }
 
 pub fn Intake.observe(edit self, sightings: [Sighting], uptime: Duration) {
   for seen in sightings { @see(seen, uptime) }
+  grace = @grace
+  @vanished.retain((_, since) => uptime - since < grace)
 }
 
 fn Intake.see(edit self, seen: Sighting, uptime: Duration) {
+  if seen.reading is :missing and not @versions.accepted.has(seen.file) {
+    @vanished[seen.file] = uptime
+  } else {
+    @vanished.swap_remove(seen.file)
+  }
+
   if @versions.review(seen, uptime, @grace) is some(update) { @project.apply(update.change) }
 }
 
 // The files that the first check is waiting for.
-pub fn Intake.awaited(self) -> Map<FileId, Hold> { @versions.holds }
+pub fn Intake.awaited(self) -> Map<FileId, Hold> {
+  // An editor may move a bad font or fallback aside as it saves the mended one.
+  var holds = copy @versions.holds
+  for file, since in @vanished {
+    if @project.refers_to(file) { holds[file] = :missing(since) }
+  }
+
+  holds
+}

@@ -232,6 +232,26 @@ test "a first check waits until every file is mended or removed" with scenarios 
   })
 }
 
+test "a first check gives a bad font that vanishes its grace period" with scenarios {
+  with_project(() => {
+    write_file("car/sans.font", "")
+    var watcher = start_watcher()
+    _ = watcher.news()
+    remove_file("car/sans.font")
+    wait(58s)
+    watcher.expect_waiting(["sans.font: it's missing"])
+
+    if each(true, false) {
+      save("sans.font", sans)
+      expect watcher.news() == ["broken  {german_oil} [first check]"]
+    } else {
+      wait(4s)
+      news = watcher.news()
+      expect news.size == 6 and news.all(line => line.ends_with(": no font sans [first check]"))
+    }
+  })
+}
+
 test "a waiting watcher keeps its folder to itself, and can be stopped" with scenarios {
   with_project(() => {
     write_file("car/sans.font", "")

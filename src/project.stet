@@ -178,6 +178,15 @@ pub fn Project.combination_count(self) -> Int {
   @languages.size * @layouts.values().sum(layout => layout.slots.size)
 }
 
+// Says whether a language has this file as its fallback, or a box as its font.
+pub fn Project.refers_to(self, file: FileId) -> Bool {
+  match file.kind {
+    :language => @languages.any((_, language) => language.fallback == file.name)
+    :font => @layouts.any((_, layout) => layout.slots.any((_, box) => box.font == file.name))
+    :layout => false
+  }
+}
+
 pub fn Project.box(self, spot: Spot) -> read TextBox? {
   (try @layouts.get(spot.layout)).slots.get(spot.slot)
 }
