@@ -16,9 +16,35 @@ pub type Intake {
 pub fn Intake.new(grace: Duration) -> Intake { Intake { grace } }
 
 pub fn Intake.observe(edit self, sightings: [Sighting], uptime: Duration) {
-  for seen in sightings { @see(seen, uptime) }
+  claim every file: FileId { holds_follow(@versions, old @versions, sightings, file) }
+
+  for at, seen in sightings {
+    invariant every file: FileId {
+      holds_follow(@versions, old @versions, sightings[..at], file)
+    }
+
+    @see(seen, uptime)
+  }
+
   grace = @grace
   @vanished.retain((_, since) => uptime - since < grace)
+}
+
+// A file that was last seen to be unusable is held, and one that was last seen in good shape isn't.
+spec fn holds_follow(
+  versions: Versions,
+  earlier: Versions,
+  sightings: [Sighting],
+  file: FileId,
+) -> Bool {
+  seen =
+    last_sighting(sightings, file) else return versions.holds.has(file) == earlier.holds.has(file)
+  if seen.reading is not :missing { versions.holds.has(file) == seen.is_bad() }
+}
+
+spec fn last_sighting(sightings: [Sighting], file: FileId) -> Sighting? {
+  last = try sightings.last()
+  if last.file == file { last } else { last_sighting(sightings[..sightings.size - 1], file) }
 }
 
 fn Intake.see(edit self, seen: Sighting, uptime: Duration) {
@@ -33,6 +59,11 @@ fn Intake.see(edit self, seen: Sighting, uptime: Duration) {
 
 // The files that the first check is waiting for.
 pub fn Intake.awaited(self) -> Map<FileId, Hold> {
+  claim every file: FileId {
+    result.has(file)
+      == (@versions.holds.has(file) or (@vanished.has(file) and @project.refers_to(file)))
+  }
+
   // An editor may move a bad font or fallback aside as it saves the mended one.
   var holds = copy @versions.holds
   for file, since in @vanished {

@@ -37,6 +37,13 @@ fn Snapshot.decode(encoded: [u8]) -> Snapshot? {
 // Makes the first check, unless a file can't be used, since leaving it out could cause problems.
 // Nobody knows which saves caused those that are really there.
 pub fn Session.start(intake: Intake, now: Moment) -> (Session, List<Event>)? {
+  claim (result is not none) == intake.awaited().is_empty()
+  claim every file: FileId {
+    if intake.versions.holds.has(file) { result is none }
+  }
+
+  claim if result is some(started) { identical(started.0.versions, intake.versions) }
+
   if not intake.awaited().is_empty() { return none }
 
   (ledger, events) = Ledger.open(intake.project, Map(), 0, now)

@@ -21,6 +21,9 @@ pub fn Versions.review(edit self, seen: Sighting, uptime: Duration, grace: Durat
     (result is not none) == (parses(seen.file, bytes) and (old @accepted).get(seen.file) != bytes)
   }
 
+  // A file that's there is held just if it can't be used.
+  claim if seen.reading is not :missing { @holds.has(seen.file) == seen.is_bad() }
+
   // An update has what was seen, and names that file and that time.
   claim if result is some(update) {
     update.change.file() == seen.file
