@@ -19,7 +19,7 @@ expect_news() {
 }
 
 mkdir car
-printf 'line-height 10\nspace..~ 10\n[end]\n' > car/sans.font
+printf 'line-height 10\nspace..~ 10\n' > car/sans.font
 printf 'box top 50x10 sans\nshow oil\n[end]\n' > car/cluster.layout
 printf 'oil = Oil low\n[end]\n' > car/en.messages
 printf 'fallback en\n[end]\n' > car/de.messages
@@ -27,6 +27,12 @@ printf 'fallback en\n[end]\n' > car/de.messages
 "$PROGRAM" watch --grace 8s car > out 2> err &
 watcher=$!
 trap 'kill $watcher 2> /dev/null || true' EXIT
+
+# The first check waits for the font's last line.
+wait_for err '^sans.font: line 3: .*; the first check is waiting$'
+test ! -s out
+test ! -e car/fit-report/history
+printf '[end]\n' >> car/sans.font
 wait_for err '^watching: 2 problems'
 set -- 'broken  de cluster/top oil [first check]' 'broken  en cluster/top oil [first check]'
 expect_news "$@"
