@@ -1,7 +1,9 @@
 # Notes
 
 ## Open questions about the spec
-None.
+- **When is a bad file "removed", for a first check that's waiting?** If it's a box's font or a language's fallback, after the grace period, or an editor that moved it aside while mending it would break rule 8. Any other goes at once, so if it comes back, its problems name that save and not the first check.
+- **Does a quote close after another quote?** In `„Modus ‚Sport‘“ aktiv`, the last quote is taken to open, so no line breaks after it. If the car breaks there, such text can be called an overflow wrongly.
+- **Does the car trim a value's spaces inside a direction mark?** We take a value written as `km`, a space and a direction mark to be `km`. If the car draws that space, text can pass wrongly, by its width.
 
 ## Rules that must always hold
 1. Text that passes really fits its box, to the pixel, and text that fits by the breaks allowed below is never called an overflow.
@@ -15,11 +17,11 @@ None.
 
 ## Other rules that a user would notice
 - The car breaks lines only at the commonest of Unicode's breaks (UAX #14): at spaces, after a hyphen that a letter follows, between Chinese or Japanese characters, and where the translator marks one. It never breaks before closing punctuation, after opening punctuation or inside a blank's value. A few rare pairs that Unicode keeps together can be parted, such as `— —`, or a Tibetan sign and an ideograph.
-- A quote like `«` or `“` holds on across the space after it, unless it ends a word. One like `»` or `”` holds on across the space before it, unless it begins a word. A sign, such as `+`, `−`, `±`, `€`, `%` or `°`, is part of the word, as a letter is.
+- A quote like `«` or `“` holds on across the space after it, unless it ends a word, which it doesn't after a space, an opening bracket, a long dash or another quote. One like `»` or `”` holds on across the space before it, unless it begins a word. A sign, such as `+`, `−`, `±`, `€`, `%` or `°`, is part of the word, as a letter is.
 - No line ends with a hyphen that begins a word, or that ties Hebrew to a word in another script. A hyphen begins a word only at the start of the text, or after `\n`, `\/`, a space or a no-break space.
 - After a space or `\/`, a line may begin with `%`, unless a decimal digit of any script comes before that space.
 - A wide or thin space isn't a space in those rules. It's treated as a hyphen is, and takes room at the end of a line.
-- A break needs all of a blank's values to allow it, also where a quote or a hyphen stands between the blank and the break.
+- A break needs all of a blank's values to allow it, also where a quote or a hyphen stands between the blank and the break. A blank has the same value all through a message. A value's invisible characters can forbid a break near it, but never add one.
 - The car neither kerns nor shapes, so a line's width is the sum of its code points' widths. Text isn't normalized, so a combining accent needs a width of its own.
 - A message that a box shows but no language in the chain has, a blank with no values and a font with no file are listed as problems too. A message that no box shows isn't checked.
 - A chain of fallbacks ends quietly at a language with no file, or where it comes round to itself.
