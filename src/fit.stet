@@ -143,7 +143,10 @@ fn Template.may_break_after(self, word: message.Word) -> Bool {
 // Tries every choice of values for the seam's blanks.
 fn Template.may_break_at(self, open: Seam) -> Bool {
   name = open.nearest_blank() else return open.may_break()
-  @blanks[@position_of(name)].outlines.all(value => @may_break_at(open.filled(name, value)))
+  filled = @blanks[@position_of(name)].outlines.map(value => open.filled(name, value))
+
+  // Many values differ only out of the break's reach, and would multiply the next blank's work.
+  Set.of(filled).all(each => @may_break_at(each))
 }
 
 fn Template.position_of(self, blank: Text) -> Size {
