@@ -1,19 +1,19 @@
 # Notes
 
 ## Open questions about the spec
-- **When is a bad file "removed", for a first check that's waiting?** If it's a box's font or a language's fallback, after the grace period, or an editor that moved it aside while mending it would break rule 8. Any other goes at once, so if it comes back, its problems name that save and not the first check.
-- **Does a quote close after another quote?** In `„Modus ‚Sport‘“ aktiv`, the last quote is taken to open, so no line breaks after it. If the car breaks there, such text can be called an overflow wrongly.
-- **Does the car trim a value's spaces inside a direction mark?** We take a value written as `km`, a space and a direction mark to be `km`. If the car draws that space, text can pass wrongly, by its width.
+- **Is a soft hyphen inside a blank's value part of the value, for rule 2?** We take it that it isn't, since the car never breaks there. Typed into a message it allows a break, so that message needs `-`, and is taller if a taller font lends it. Counting that for the blank too would break rule 10.
 
 ## Rules that must always hold
 1. Text that passes really fits its box, to the pixel, and text that fits by the breaks allowed below is never called an overflow.
 2. If a message passes, it also fits with any allowed values typed in place of its blanks.
-3. After any saves, the watcher's list is what a complete recheck would find. That includes every language that borrows from an edited fallback.
+3. After any saves, the watcher's list is what a complete recheck would find. That holds however far along a chain of languages or of fonts the saved file is.
 4. A file that briefly vanishes, is half written or doesn't parse never clears a problem.
 5. I'm told of a problem when it appears and when it goes, and not in between. It's only called fixed if it really is.
 6. Each problem names the save that introduced it, even after later saves and restarts.
 7. The watcher never changes my files.
 8. A first check never reports a problem that's only there because a file can't be used.
+9. Every letter is measured in the nearest font that has it, starting from the font chosen for that language and box.
+10. A font's fallbacks never change the verdict on a message that the font can draw by itself.
 
 ## Other rules that a user would notice
 - The car breaks lines only at the commonest of Unicode's breaks (UAX #14): at spaces, after a hyphen that a letter follows, between Chinese or Japanese characters, and where the translator marks one. It never breaks before closing punctuation, after opening punctuation or inside a blank's value. A few rare pairs that Unicode keeps together can be parted, such as `— —`, or a Tibetan sign and an ideograph.
@@ -21,20 +21,26 @@
 - No line ends with a hyphen that begins a word, or that ties Hebrew to a word in another script. A hyphen begins a word only at the start of the text, or after `\n`, `\/`, a space or a no-break space.
 - After a space or `\/`, a line may begin with `%`, unless a decimal digit of any script comes before that space.
 - A wide or thin space isn't a space in those rules. It's treated as a hyphen is, and takes room at the end of a line.
-- A break needs all of a blank's values to allow it, also where a quote or a hyphen stands between the blank and the break. A blank has the same value all through a message. A value's invisible characters can forbid a break near it, but never add one.
+- A break needs all of a blank's values to allow it, also where a quote or a hyphen stands between the blank and the break. A blank has the same value all through a message. The spaces around a value are trimmed, even inside a direction mark. A value's invisible characters can forbid a break near it, but never add one.
 - The car neither kerns nor shapes, so a line's width is the sum of its code points' widths. Text isn't normalized, so a combining accent needs a width of its own.
 - A message that a box shows but no language in the chain has, a blank with no values and a font with no file are listed as problems too. A message that no box shows isn't checked.
-- A chain of fallbacks ends quietly at a language with no file, or where it comes round to itself.
+- A chain of languages ends quietly at one with no file. A chain of languages or of fonts ends quietly where it comes round to itself.
+- A message's font is decided by the nearest language in its chain that has a `use` in the box or a `replace` for the box's font, and by `use` if it has both. That goes for borrowed messages too. The choice is made once, and never applies to a font's fallback.
+- A `use` for a language with no file does nothing, even for the languages that name it as their fallback.
+- A message's lines are all as tall as the tallest of the chosen font and those that lend it a letter that it needs, with any allowed value. A space counts, and so does the `-` of a soft hyphen, even where the lines that are shown don't draw it.
+- If the chosen font has no file, or a letter is still lacking when its chain reaches a font with no file, `no font` with that name is the message's only problem. Missing text or values come before that.
+- A letter that the whole chain lacks is missing in the chosen font. An overflow names the chosen font and its lenders, nearest first, unless that's just the box's own font.
+- A font's second `fallback`, a language's second `replace` for one font, and a language that one box's `use` lines name twice are syntax errors, even if both say the same. So is a `use` before any box.
 - A borrowed message uses the borrower's own blanks, where it has them.
 - An empty or repeated message is a syntax error, and so is a tab or another control character in one. A message is empty if it has nothing but spaces of any kind, line breaks and invisible characters. That rule isn't applied to a blank's values.
 - A font's line that begins with `#` and would otherwise be a valid width, such as `# 20`, is a syntax error.
 - A history may hold a version with such a line, or with a message that shows nothing, from before they were refused. That version stays in use until the file is mended, and its problems keep their saves.
-- A letter is missing if any allowed value needs it. It counts as 0 pixels wide, so an overflow that's listed beside it is certain.
+- A letter is missing if any allowed value needs it, and no font in the chain has it. It counts as 0 pixels wide, so an overflow that's listed beside it is certain.
 - Spaces at the end of a line take no room. Invisible characters, such as direction marks, take none and need no width, and breaks are found as if they weren't there. The exceptions are a zero-width space (`\/`), which allows a break as a space does, a soft hyphen (`\-`), and a joiner, which forbids one unless there's a space too. A message that may break at a soft hyphen needs a width for `-`, even if a blank's values rule that break out.
 - Thai and other scripts that need a dictionary to find their words break only where the translator allows it.
-- An overflow that gets better or worse, but is still one, isn't news. The list shows its new size and its original save.
+- An overflow that gets better or worse, but is still one, isn't news. Nor is a problem that's still there in another font, or a `no font` that now names another. The list shows its new details and its original save.
 - A watcher with no history prints no news and writes no history while any file can't be used. Standard error and the list name each such file, and say that the first check is waiting. It's made once all are mended or removed.
-- A file that goes during that wait has its grace period if it was ever usable, or if it's a box's font or a language's fallback. Any other counts as removed at once.
+- A file that goes during that wait has its grace period if it was ever usable, or if it's a box's font, a language's or a font's fallback, or a font that a `use` or a `replace` names. Any other counts as removed at once, so if it comes back, its problems name that save.
 - Problems that are there when a folder is first watched are put down to the "first check". Saves that are made while no watcher runs are taken in at the next start.
 - If a new version of the program judges the same files differently, it tells what came or went when it starts, as the "first check".
 - Files are read after 100 ms of quiet, or 2 s at most. Those that are read together count in the order that they last changed, or by name if the disk gives them the same time, and only their net effect is news. A save that changes no byte doesn't count.
