@@ -53,8 +53,14 @@ fn add_letters(edit letters: List<Char>, more: [Char]) {
   }
 }
 
-// All that a verdict depends on. `metrics` is none if there's no such font.
-pub data Job { wording: Wording, box: TextBox, metrics: Metrics? }
+// All that a verdict depends on. `font` is the one that's chosen for this language and box, and
+// `metrics` is none if it has no file.
+pub data Job { wording: Wording, box: TextBox, font: Text, metrics: Metrics? }
+
+// Names the font, as in " (gothic)", unless it's the box's own.
+fn Job.font_note(self) -> Text {
+  if @font == @box.font { "" } else { " ({@font})" }
+}
 
 // A problem stays the same one while its fault does, even if its details change.
 pub type Fault = no_text | undefined_blank(Text) | no_font | missing_letter(Char) | overflow
@@ -90,21 +96,22 @@ pub fn judge(job: Job) -> List<Problem> {
     :found(found) => found
   }
 
-  metrics = job.metrics else return [Problem { fault: :no_font, details: "no font {job.box.font}" }]
+  metrics = job.metrics else return [Problem { fault: :no_font, details: "no font {job.font}" }]
   var problems = metrics.missing().map(letter => Problem {
     fault: :missing_letter(letter),
-    details: "missing letter {font.letter_name(letter)} in {job.box.font}",
+    details: "missing letter {font.letter_name(letter)} in {job.font}",
   })
 
-  if template.overflow(metrics, job.box) is some(details) {
+  if template.overflow(metrics, job.box) is some((size, drawn)) {
+    details = "overflow, {size} px in {job.box.width}x{job.box.height}{job.font_note()}: {drawn}"
     problems.push(Problem { fault: :overflow, details })
   }
 
   problems
 }
 
-// Describes the overflow that the widest values give, if they give one.
-fn Template.overflow(self, metrics: Metrics, box: TextBox) -> Text? {
+// If the widest values overflow, returns the size that they take and their lines, for the report.
+fn Template.overflow(self, metrics: Metrics, box: TextBox) -> (Text, Text)? {
   claim every font: Font {
     if metrics.is_from(font) { (result is none) == @always_fits(font, box) }
   }
@@ -126,7 +133,7 @@ fn Template.overflow(self, metrics: Metrics, box: TextBox) -> Text? {
   width = lines.map(line => line.width).max() else panic("no lines would have fitted")
   height = lines.size * Int(metrics.line_height)
   drawn = lines.map(line => "\"{@draw(settled.words[line.start..line.end], values)}\"").join(" / ")
-  "overflow, {width}x{height} px in {box.width}x{box.height}: {drawn}"
+  ("{width}x{height}", drawn)
 }
 
 // The message, joined at each seam where some value wouldn't let a line break. Its words are the

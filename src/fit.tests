@@ -14,7 +14,8 @@ fn details(text: Str, width: u32, height: u32, values: Str = "0..8") -> List<Tex
   wording: Wording =
     :found(Template { message, blanks: message.blanks.map(n => defined.blanks[n]) })
   box = TextBox { width, height, font: "sans" }
-  judge(Job { wording, box, metrics: sans.metrics(wording.letters()) }).map(each => each.details)
+  judge(Job { wording, box, font: box.font, metrics: sans.metrics(wording.letters()) })
+    .map(each => each.details)
 }
 
 test "one pixel decides, across and down" {
@@ -82,7 +83,7 @@ test "every space between two words takes room" {
 fn problems_in(defined: Language, face: Font, width: Int, height: Int) -> List<Problem> {
   wording = project.wording_in([Frozen.of(defined)], "m")
   box = TextBox { width: u32(width), height: u32(height), font: "sans" }
-  judge(Job { wording, box, metrics: face.metrics(wording.letters()) })
+  judge(Job { wording, box, font: box.font, metrics: face.metrics(wording.letters()) })
 }
 
 // The message has to pass in the narrowest box that the model finds, and overflow in a narrower

@@ -39,12 +39,14 @@ fn affected_in(
     }
   }
 
-  (old_chain, chain) = (before.chain(language), after.chain(language))
-  (old_lineage, lineage) = (before.lineage(old_chain), after.lineage(chain))
+  (earlier, later) = (Sources.of(before, language), Sources.of(after, language))
   var found = Set<Combination>()
   is_kept = before.languages.has(language) == after.languages.has(language)
-  if change is :language(name, _) and is_kept and old_chain == chain and not chain.has(name) {
-    prove identical(old_lineage, lineage)
+  if change is :language(name, _)
+      and is_kept
+      and earlier.chain == later.chain
+      and not later.chain.has(name) {
+    prove identical(earlier.lineage, later.lineage)
     return found
   }
 
@@ -55,7 +57,7 @@ fn affected_in(
       }
     }
 
-    if not is_kept or differs(before, after, change, old_lineage, lineage, spot) {
+    if not is_kept or differs(before, after, change, earlier, later, spot) {
       found.add(Combination { language, spot })
     } else {
       prove before.job(Combination { language, spot }) == after.job(Combination { language, spot })
@@ -65,22 +67,33 @@ fn affected_in(
   found
 }
 
+// A language's chain and its files, which are the same for all its combinations.
+data Sources { chain: List<Text>, lineage: List<Frozen<Language>> }
+
+fn Sources.of(project: Project, language: Str) -> Sources {
+  chain = project.chain(language)
+  Sources { lineage: project.lineage(chain), chain }
+}
+
 // Compares just the part of a job that this kind of file supplies.
 fn differs(
   before: Project,
   after: Project,
   change: Edit,
-  old_lineage: [Frozen<Language>],
-  lineage: [Frozen<Language>],
+  earlier: Sources,
+  later: Sources,
   spot: Spot,
 ) -> Bool {
   id = spot.slot.message
+  box = after.box(spot) else return before.box(spot) is not none
+  font = after.chosen_font(later.chain, box)
   match change {
-    :language(_, _) => wording_in(old_lineage, id) != wording_in(lineage, id)
-    :layout(_, _) => before.box(spot) != after.box(spot)
+    :language(_, _) => wording_in(earlier.lineage, id) != wording_in(later.lineage, id)
+      or before.chosen_font(earlier.chain, box) != font
+    :layout(_, _) => before.box(spot) != box
     :font(name, _) => {
-      if after.box(spot) is not some(box) or box.font != name { return false }
-      wording = wording_in(lineage, id)
+      if font != name { return false }
+      wording = wording_in(later.lineage, id)
       before.metrics(name, wording) != after.metrics(name, wording)
     }
   }

@@ -54,3 +54,9 @@ test "a layout affects the boxes that changed" {
     == "at/hud/speed de/hud/speed en/hud/speed"
   expect saved("hud.layout", "# a note; box top 50x10 bold; show speed") == ""
 }
+
+test "a replacement affects the boxes with that font, in the languages that inherit it" {
+  expect saved("de.messages", "fallback en; oil = Oel; replace bold with sans")
+    == "at/hud/speed de/hud/speed"
+  expect saved("de.messages", "fallback en; oil = Oel; replace bold with bold") == ""
+}

@@ -1,6 +1,7 @@
 // A translator's file of messages, and of the values that their blanks allow:
 //
 //     fallback en
+//     replace sans with narrow
 //     {range} = 0..999
 //     low_fuel = Noch {range} km
 //     [end]
@@ -10,6 +11,7 @@ import ./source { SourceLine, SyntaxError }
 
 pub data Language {
   fallback: Text? = none,
+  replacements: Map<Text, Text> = Map(),  // the font to use, by the box's font
   messages: Map<Text, Frozen<Message>> = Map(),
   blanks: Map<Text, Frozen<Blank>> = Map(),
 }
@@ -20,11 +22,21 @@ pub fn parse(contents: [u8]) -> Language {
     (key, rest) = line.text.cut('=')
     if rest is some(value) {
       language.define(line, key.trim(), value.trim())
-    } else {
-      ["fallback", name] =
-        key.words().list() else fail line.error("expected `NAME = TEXT` or `fallback LANGUAGE`")
-      if language.fallback is not none { fail line.error("the fallback is given twice") }
-      language.fallback = line.name(name)
+      continue
+    }
+
+    match key.words().list() {
+      ["fallback", name] => {
+        if language.fallback is not none { fail line.error("the fallback is given twice") }
+        language.fallback = line.name(name)
+      }
+      ["replace", font, "with", other] => {
+        if language.replacements.put(line.name(font), line.name(other)) is not none {
+          fail line.error("the font {font} is replaced twice")
+        }
+      }
+      ["replace", ..] => fail line.error("expected `replace FONT with FONT`")
+      else => fail line.error("expected `NAME = TEXT` or `fallback LANGUAGE`")
     }
   }
 

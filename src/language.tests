@@ -15,6 +15,22 @@ test "a line that's wrong is refused" {
   }
 }
 
+test "a file may replace each font once" {
+  lines = "replace sans with gothic\nreplace bold with gothic\nreplace = Replace it with care\n"
+  japanese = parse("{lines}[end]\n")
+  expect japanese.replacements == Map.of_pairs([("sans", "gothic"), ("bold", "gothic")])
+  expect japanese.messages.keys() == ["replace"]
+  expect parse("{lines}replace sans with {each("gothic", "sans")}\n[end]\n") fails SyntaxError {
+    line_number: 4,
+    reason: "the font sans is replaced twice",
+  }
+}
+
+test "a replacement that's wrong is refused" {
+  rest = each("", "a", "a with", "a by b", "a with b c", "a/b with c", "a with b/c")
+  expect parse("replace {rest}\n[end]\n") fails SyntaxError { line_number: 1, .. }
+}
+
 fn vetted(line: Str) -> Text? {
   vet("{line}\n[end]\n") catch e { return e.reason }
   none

@@ -130,6 +130,49 @@ test "a font's comment is refused if it reads as a width, and no other is" with 
   }
 }
 
+// Checks a folder that has these files.
+fn checked_folder(files: [(Str, Str)]) -> CommandResult {
+  var result = CommandResult {}
+  scenarios.run(main, autostart: false, () => {
+    for (file_name, lines) in files { save(file_name, lines) }
+    result = run_command("check car")
+  })
+
+  result
+}
+
+fn expect_twice(checked: CommandResult) {
+  expect checked.exit_code == 2 and checked.stdout == "" and checked.stderr.contains("twice")
+}
+
+const narrow = "line-height 10; space..~ 8"
+
+test "a replacement is inherited, is made once, and can be undone" with scenarios {
+  checked = checked_folder([
+    ("sans.font", sans),
+    ("gothic.font", "line-height 14; space..~ 8"),
+    ("serif.font", "line-height 10; space..~ 20"),
+    ("en.messages", "stop = Stop"),
+    ("ja.messages", "fallback en; replace sans with gothic; replace gothic with serif"),
+    ("ja-JP.messages", "fallback ja"),
+    ("ja-Latn.messages", "fallback ja; replace sans with sans"),
+    ("dash.layout", "box a 40x10 sans; show stop"),
+  ])
+  expect_problems(checked, [
+    `ja dash/a stop: overflow, 32x14 px in 40x10 (gothic): "Stop"`,
+    `ja-JP dash/a stop: overflow, 32x14 px in 40x10 (gothic): "Stop"`,
+  ])
+}
+
+test "a language can't replace a font twice" with scenarios {
+  expect_twice(checked_folder([
+    ("sans.font", sans),
+    ("narrow.font", narrow),
+    ("de.messages", "replace sans with narrow; ok = OK; replace sans with sans"),
+    ("dash.layout", "box a 40x10 sans; show ok"),
+  ]))
+}
+
 // A running watcher, and how much of its output the test has seen.
 type Running { process: HostProcess, seen: Size = 0 }
 
@@ -249,6 +292,21 @@ test "a first check gives a bad font that vanishes its grace period" with scenar
       news = watcher.news()
       expect news.size == 6 and news.all(line => line.ends_with(": no font sans [first check]"))
     }
+  })
+}
+
+test "so it does a font that no box has, if a line names it" with scenarios {
+  with_project(() => {
+    save("fr.messages", "fallback en; replace sans with other")
+    write_file("car/other.font", "")
+    var watcher = start_watcher()
+    watcher.expect_waiting(["other.font: line 1: the last line isn't [end]"])
+    remove_file("car/other.font")
+    wait(58s)
+    watcher.expect_waiting(["other.font: it's missing"])
+
+    save("other.font", even_font)
+    expect watcher.news() == ["broken  {german_oil} [first check]"]
   })
 }
 

@@ -3,7 +3,7 @@
 import ./text_model { ModelFont, Piece, Values }
 
 pub type LanguageName = en | de | at
-pub type FontName = sans | bold
+pub type FontName = sans | bold | gothic
 pub type LayoutName = cluster | hud
 pub type BoxName = top | side
 pub type MessageName = oil | speed
@@ -15,6 +15,7 @@ pub type BoxSize = Int where 0 <= it <= 16
 
 pub data ModelLanguage {
   fallback: LanguageName? = none,
+  replacements: Map<FontName, FontName> = Map(),
   oil: Phrase? = none,
   speed: Phrase? = none,
   n: Values? = none,
@@ -33,6 +34,7 @@ pub data Model {
 pub fn ModelLanguage.lines(self) -> Text {
   var lines: List<Text> = ["# a language"]
   if @fallback is some(name) { lines.push("fallback {name}") }
+  for font, other in @replacements { lines.push("replace {font} with {other}") }
   if @n is some(values) { lines.push("\{n} = {values.written}") }
   if @m is some(values) { lines.push("\{m} = {values.written}") }
   if @oil is some(phrase) { lines.push("oil = {text_model.written(phrase)}") }
@@ -104,6 +106,17 @@ fn Model.resolved(self, language: LanguageName) -> ModelLanguage {
   found
 }
 
+// Goes from the farthest language to the nearest, and lets each overrule those before it.
+fn Model.chosen_font(self, language: LanguageName, box: ModelBox, hops: Int = 0) -> FontName {
+  file = @languages.get(language) else return box.font
+  var font = box.font
+  if file.fallback is some(next) and hops < LanguageName.all.size {
+    font = @chosen_font(next, box, hops + 1)
+  }
+
+  file.replacements.get(box.font) else font
+}
+
 fn Model.verdict(self, language: LanguageName, message: MessageName, box: ModelBox) -> Verdict {
   file = @resolved(language)
   var checked: List<Text> = ["no_text"], faults = List<Text>()
@@ -116,7 +129,8 @@ fn Model.verdict(self, language: LanguageName, message: MessageName, box: ModelB
   if not faults.is_empty() { return Verdict { faults, checked } }
 
   checked.push("no_font")
-  font = @fonts.get(box.font) else return Verdict { faults: ["no_font"], checked }
+  font = @fonts.get(@chosen_font(language, box))
+    else return Verdict { faults: ["no_font"], checked }
 
   checked.push("missing_letter")
   (n, m) = (file.n else Values.digit, file.m else Values.digit)

@@ -88,12 +88,12 @@ spec fn is_cured(project: Project, id: ProblemId) -> Bool {
     :no_text => job.wording is not :no_text
     :undefined_blank(name) =>
       job.wording is :found(_) or (job.wording is :undefined_blanks(names) and not names.has(name))
-    :no_font => job.wording is :found(_) and project.font_of(box) is not none
+    :no_font => job.wording is :found(_) and project.font_of(job) is not none
     :missing_letter(letter) => job.wording is :found(template)
-      and project.font_of(box) is some(font)
+      and project.font_of(job) is some(font)
       and (font.widths.has(letter) or not template.may_draw(letter))
     :overflow => job.wording is :found(template)
-      and project.font_of(box) is some(font)
+      and project.font_of(job) is some(font)
       and (every letter: Char { font.widths.has(letter) or not template.may_draw(letter) })
       and template.always_fits(font, box)
   }
@@ -110,7 +110,7 @@ pub proof fn fixed_means_cured(findings: Findings, id: ProblemId) {
   remaining = findings.of(each)
   lists_what_is_there(findings, each)
   if project.job(each) is some(job) {
-    (wording, font) = (job.wording, project.font_of(job.box))
+    (wording, font) = (job.wording, project.font_of(job))
     prove every fault: Fault {
       lists(remaining, fault) == fit.is_at_fault(wording, job.box, font, fault)
     }

@@ -178,11 +178,14 @@ pub fn Project.combination_count(self) -> Int {
   @languages.size * @layouts.values().sum(layout => layout.slots.size)
 }
 
-// Says whether a language has this file as its fallback, or a box as its font.
+// Says whether another file names this one as a fallback or a font.
 pub fn Project.refers_to(self, file: FileId) -> Bool {
   match file.kind {
     :language => @languages.any((_, language) => language.fallback == file.name)
     :font => @layouts.any((_, layout) => layout.slots.any((_, box) => box.font == file.name))
+      or @languages.any((_, language) => {
+        language.replacements.any((font, other) => font == file.name or other == file.name)
+      })
     :layout => false
   }
 }
@@ -248,6 +251,19 @@ pub fn wording_in(lineage: [Frozen<Language>], id: Str) -> Wording {
   }
 }
 
+// The nearest language in the chain that has a say decides, and otherwise the box does.
+pub fn Project.chosen_font(self, chain: [Text], box: TextBox) -> Text {
+  for language in chain {
+    if @font_asked_for(language, box) is some(font) { return font }
+  }
+
+  box.font
+}
+
+fn Project.font_asked_for(self, language: Str, box: TextBox) -> read Text? {
+  (try @languages.get(language)).replacements.get(box.font)
+}
+
 pub fn Project.metrics(self, font: Str, wording: Wording) -> Metrics? {
   (try @fonts.get(font)).metrics(wording.letters())
 }
@@ -263,8 +279,10 @@ pub fn Project.job(self, combination: Combination) -> Job? {
 
   if not @languages.has(combination.language) { return none }
   box = try @box(combination.spot)
-  wording = wording_in(@lineage(@chain(combination.language)), combination.spot.slot.message)
-  Job { box, metrics: @metrics(box.font, wording), wording }
+  chain = @chain(combination.language)
+  wording = wording_in(@lineage(chain), combination.spot.slot.message)
+  font = @chosen_font(chain, box)
+  Job { box, metrics: @metrics(font, wording), font, wording }
 }
 
 // What's listed for a combination is what judging its job gives, and nothing if it has no job.
@@ -273,13 +291,13 @@ pub spec fn is_verdict(listed: List<Problem>?, job: Job?) -> Bool {
   fit.judge(facts) returns _ and (listed else []) == fit.judge(facts)
 }
 
-pub spec fn Project.font_of(self, box: TextBox) -> Font? { (try @fonts.get(box.font)).value }
+pub spec fn Project.font_of(self, job: Job) -> Font? { (try @fonts.get(job.font)).value }
 
-// The fault is really there, given the layout's box and the font's file.
+// The fault is really there, given the layout's box and the chosen font's file.
 pub spec fn Project.has_fault(self, combination: Combination, fault: Fault) -> Bool {
   @job(combination) is some(job)
     and @box(combination.spot) is some(box)
-    and fit.is_at_fault(job.wording, box, @font_of(box), fault)
+    and fit.is_at_fault(job.wording, box, @font_of(job), fault)
 }
 
 pub fn Project.problems_of(self, combination: Combination) -> List<Problem> {
@@ -293,14 +311,14 @@ pub proof fn what_passes_can_be_read(project: Project, each: Combination, values
   claim if project.job(each) is some(job) and project.problems_of(each) returns [] {
     job.wording is :found(template)
       and project.box(each.spot) is some(box)
-      and project.font_of(box) is some(font)
+      and project.font_of(job) is some(font)
       and if template.allows(values) {
         template.is_legible(values, font) and template.fits(values, font, box)
       }
   }
 
   if project.job(each) is some(job) and project.problems_of(each) returns [] {
-    fit.faultless(job.wording, job.box, project.font_of(job.box), values)
+    fit.faultless(job.wording, job.box, project.font_of(job), values)
   }
 }
 

@@ -70,6 +70,7 @@ fn opening() -> List<Batch> {
   changes: List<Change> = [
     :font(:sans, ModelFont { height: 4, widths: Map.of_pairs([(:one, 1), (:eight, 4)]) }),
     :font(:bold, ModelFont { height: 4, widths: Map.of_pairs([(:eight, none)]) }),
+    :font(:gothic, ModelFont { height: 5, widths: Map.of_pairs([(:a, 1), (:han, 2)]) }),
     :layout(:cluster, ModelLayout { boxes: Map.of_pairs([(:top, top), (:side, side)]) }),
     :layout(:hud, ModelLayout { boxes: Map.of_pairs([(:top, side)]) }),
     :language(:en, ModelLanguage {

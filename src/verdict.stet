@@ -5,7 +5,7 @@ pub spec fn lists(problems: [Problem], fault: Fault) -> Bool {
   any problem in problems { problem.fault == fault }
 }
 
-// `font` is none if the box's font has no file.
+// `font` is none if the chosen font has no file.
 pub spec fn is_at_fault(wording: Wording, box: TextBox, font: Font?, fault: Fault) -> Bool {
   opaque
   match fault {
