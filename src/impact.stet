@@ -86,11 +86,11 @@ fn differs(
 ) -> Bool {
   id = spot.slot.message
   box = after.box(spot) else return before.box(spot) is not none
-  font = after.chosen_font(later.chain, box)
+  font = after.chosen_font(later.chain, spot, box)
   match change {
     :language(_, _) => wording_in(earlier.lineage, id) != wording_in(later.lineage, id)
-      or before.chosen_font(earlier.chain, box) != font
-    :layout(_, _) => before.box(spot) != box
+      or before.chosen_font(earlier.chain, spot, box) != font
+    :layout(_, _) => before.box(spot) != box or before.chosen_font(earlier.chain, spot, box) != font
     :font(name, _) => {
       if font != name { return false }
       wording = wording_in(later.lineage, id)

@@ -60,3 +60,10 @@ test "a replacement affects the boxes with that font, in the languages that inhe
     == "at/hud/speed de/hud/speed"
   expect saved("de.messages", "fallback en; oil = Oel; replace bold with bold") == ""
 }
+
+test "a `use` affects its box, in the languages that it names and those that borrow from them" {
+  hud = "box top 50x10 bold; show speed"
+  expect saved("hud.layout", "{hud}; use sans for de") == "at/hud/speed de/hud/speed"
+  expect saved("hud.layout", "{hud}; use sans for en; use bold for de") == "en/hud/speed"
+  expect saved("hud.layout", "{hud}; use sans for fi") == ""
+}

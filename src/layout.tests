@@ -11,3 +11,25 @@ test "a line that's wrong is refused" {
   expect parse("box a 1x1 f\n{line}\n[end]\n") fails SyntaxError { line_number: 2, .. }
   expect parse("show m\n[end]\n") fails SyntaxError { line_number: 1, .. }
 }
+
+test "each box has its own `use` lines, before or after its messages" {
+  layout =
+    parse("box a 1x1 f\nuse g for de fi\nshow m\nuse h for ja\nbox b 1x1 f\nuse h for de\n[end]\n")
+  expect layout.uses["a"] == Map.of_pairs([("de", "g"), ("fi", "g"), ("ja", "h")])
+  expect layout.uses["b"] == Map.of_pairs([("de", "h")])
+}
+
+test "a box names a language once" {
+  lines =
+    each("show m\nuse g for de de", "use g for de\nuse g for de", "use g for de\nuse h for fi de")
+  expect parse("box a 1x1 f\n{lines}\n[end]\n") fails SyntaxError {
+    line_number: 3,
+    reason: "this box names the language de twice",
+  }
+}
+
+test "a `use` that's wrong is refused, and so is one before any box" {
+  rest = each("", "g", "g for", "g in de", "for de", "g/h for de", "g for de,fi")
+  expect parse("box a 1x1 f\nuse {rest}\n[end]\n") fails SyntaxError { line_number: 2, .. }
+  expect parse("use g for de\nbox a 1x1 f\n[end]\n") fails SyntaxError { line_number: 1, .. }
+}

@@ -173,6 +173,38 @@ test "a language can't replace a font twice" with scenarios {
   ]))
 }
 
+test "the nearest language with a `use` or a `replace` decides the font" with scenarios {
+  boxes = [
+    "box a 48x10 sans; show brake; use narrow for de fi nl",
+    "box b 60x10 sans; use narrow for de-AT de-CH; show brake",
+  ]
+  checked = checked_folder([
+    ("sans.font", sans),
+    ("narrow.font", narrow),
+    ("wide.font", "line-height 10; space..~ 12"),
+    ("en.messages", "brake = Brakes"),
+    ("de.messages", "fallback en; replace sans with wide; brake = Bremse"),
+    ("de-AT.messages", "fallback de"),
+    ("de-CH.messages", "fallback de; replace sans with wide"),
+    ("nl.messages", "fallback en"),
+    ("dash.layout", boxes.join("; ")),
+  ])
+  expect_problems(checked, [
+    `de dash/b brake: overflow, 72x10 px in 60x10 (wide): "Bremse"`,
+    `de-CH dash/a brake: overflow, 72x10 px in 48x10 (wide): "Bremse"`,
+    `en dash/a brake: overflow, 60x10 px in 48x10: "Brakes"`,
+  ])
+}
+
+test "a box can't name a language twice" with scenarios {
+  expect_twice(checked_folder([
+    ("sans.font", sans),
+    ("narrow.font", narrow),
+    ("de.messages", "ok = OK"),
+    ("dash.layout", "box a 40x10 sans; use narrow for de fi; show ok; use sans for de"),
+  ]))
+}
+
 // A running watcher, and how much of its output the test has seen.
 type Running { process: HostProcess, seen: Size = 0 }
 
@@ -297,7 +329,11 @@ test "a first check gives a bad font that vanishes its grace period" with scenar
 
 test "so it does a font that no box has, if a line names it" with scenarios {
   with_project(() => {
-    save("fr.messages", "fallback en; replace sans with other")
+    (file_name, lines) = each(
+      ("fr.messages", "fallback en; replace sans with other"),
+      ("cluster.layout", "{cluster}; use other for fr"),
+    )
+    save(file_name, lines)
     write_file("car/other.font", "")
     var watcher = start_watcher()
     watcher.expect_waiting(["other.font: line 1: the last line isn't [end]"])

@@ -22,7 +22,14 @@ pub data ModelLanguage {
   m: Values? = none,
 }
 
-pub data ModelBox { width: BoxSize, height: BoxSize, font: FontName, shows_speed: Bool }
+pub data ModelBox {
+  width: BoxSize,
+  height: BoxSize,
+  font: FontName,
+  shows_speed: Bool,
+  uses: Map<LanguageName, FontName> = Map(),
+}
+
 pub data ModelLayout { boxes: Map<BoxName, ModelBox> }
 
 pub data Model {
@@ -46,7 +53,8 @@ pub fn ModelLayout.lines(self) -> Text {
   @boxes
     .map((name, box) => {
       shown = if box.shows_speed { "oil speed" } else { "oil" }
-      "box {name} {box.width}x{box.height} {box.font}; show {shown}"
+      uses = box.uses.map((language, font) => "; use {font} for {language}").join("")
+      "box {name} {box.width}x{box.height} {box.font}; show {shown}{uses}"
     })
     .join("; ")
 }
@@ -114,7 +122,7 @@ fn Model.chosen_font(self, language: LanguageName, box: ModelBox, hops: Int = 0)
     font = @chosen_font(next, box, hops + 1)
   }
 
-  file.replacements.get(box.font) else font
+  box.uses.get(language) else file.replacements.get(box.font) else font
 }
 
 fn Model.verdict(self, language: LanguageName, message: MessageName, box: ModelBox) -> Verdict {

@@ -182,7 +182,7 @@ pub fn Project.combination_count(self) -> Int {
 pub fn Project.refers_to(self, file: FileId) -> Bool {
   match file.kind {
     :language => @languages.any((_, language) => language.fallback == file.name)
-    :font => @layouts.any((_, layout) => layout.slots.any((_, box) => box.font == file.name))
+    :font => @layouts.any((_, layout) => layout.names_font(file.name))
       or @languages.any((_, language) => {
         language.replacements.any((font, other) => font == file.name or other == file.name)
       })
@@ -252,16 +252,18 @@ pub fn wording_in(lineage: [Frozen<Language>], id: Str) -> Wording {
 }
 
 // The nearest language in the chain that has a say decides, and otherwise the box does.
-pub fn Project.chosen_font(self, chain: [Text], box: TextBox) -> Text {
+pub fn Project.chosen_font(self, chain: [Text], spot: Spot, box: TextBox) -> Text {
   for language in chain {
-    if @font_asked_for(language, box) is some(font) { return font }
+    if @font_asked_for(language, spot, box) is some(font) { return font }
   }
 
   box.font
 }
 
-fn Project.font_asked_for(self, language: Str, box: TextBox) -> read Text? {
-  (try @languages.get(language)).replacements.get(box.font)
+// The box's `use` for a language wins over that language's `replace`.
+fn Project.font_asked_for(self, language: Str, spot: Spot, box: TextBox) -> read Text? {
+  @layouts.get(spot.layout)?.uses.get(spot.slot.box)?.get(language)
+    else @languages.get(language)?.replacements.get(box.font)
 }
 
 pub fn Project.metrics(self, font: Str, wording: Wording) -> Metrics? {
@@ -281,7 +283,7 @@ pub fn Project.job(self, combination: Combination) -> Job? {
   box = try @box(combination.spot)
   chain = @chain(combination.language)
   wording = wording_in(@lineage(chain), combination.spot.slot.message)
-  font = @chosen_font(chain, box)
+  font = @chosen_font(chain, combination.spot, box)
   Job { box, metrics: @metrics(font, wording), font, wording }
 }
 

@@ -38,3 +38,13 @@ test "a box whose font has no file has a problem for each message" {
     project_of([("en.messages", "oil = a; speed = b"), ("cluster.layout", cluster)]).check_all()
   expect found.values().map(list => list[0].details) == ["no font sans", "no font sans"]
 }
+
+test "a `use` wins over the same language's `replace`, and does nothing for one with no file" {
+  found = project_of([
+    ("cluster.layout", "box top 50x10 sans; show oil; use narrow for de gone"),
+    ("de.messages", "replace sans with wide; oil = Oel"),
+    ("nl.messages", "fallback gone; oil = Olie"),
+  ]).check_all()
+  expect found.map((at, list) => "{at.language}: {list[0].details}")
+    == ["de: no font narrow", "nl: no font sans"]
+}
