@@ -2,66 +2,8 @@
 // the code that finds it, so comparing those two couldn't show a mistake there.
 part of project
 
-// The language that's reached by following this many fallbacks, round any circle if need be.
-spec fn Project.name_at(self, language: Str, hops: Int) -> Text? {
-  if hops < 0 { return none }
-  if hops == 0 { return Text(language) }
-  (try @languages.get(try @name_at(language, hops - 1))).fallback
-}
-
 spec fn Project.file_at(self, language: Str, hops: Int) -> Frozen<Language>? {
-  @languages.get(try @name_at(language, hops))
-}
-
-spec fn Project.is_start_of_chain(self, language: Str, chain: [Text]) -> Bool {
-  every hops, name in chain { @name_at(language, hops) == name and @languages.has(name) }
-}
-
-spec fn Project.is_chain(self, language: Str, chain: [Text]) -> Bool {
-  @is_start_of_chain(language, chain) and every hops: Int {
-    if @file_at(language, hops) is not none {
-      @name_at(language, hops) is some(name) and chain.has(name)
-    }
-  }
-}
-
-// A chain is whole if it leads nowhere new, as it must once it's as long as there are languages.
-proof fn chain_is_whole(project: Project, language: Str, chain: [Text]) {
-  require project.is_start_of_chain(language, chain), chain.all_distinct(each => each)
-  require chain.size == project.languages.size or leads_nowhere_new(project, language, chain)
-  claim project.is_chain(language, chain)
-
-  if chain.size == project.languages.size {
-    pigeonhole(chain, each => each, project.languages.keys())
-  }
-
-  prove every hops: Int {
-    if project.name_at(language, hops) is some(name) and project.languages.has(name) {
-      chain.has(name)
-    }
-  } by {
-    stays_in_chain(project, language, chain, hops)
-  }
-}
-
-spec fn leads_nowhere_new(project: Project, language: Str, chain: [Text]) -> Bool {
-  if project.name_at(language, chain.size) is some(next) and project.languages.has(next) {
-    chain.has(next)
-  }
-}
-
-proof fn stays_in_chain(project: Project, language: Str, chain: [Text], hops: Int) {
-  require project.is_start_of_chain(language, chain), leads_nowhere_new(project, language, chain)
-  claim if project.name_at(language, hops) is some(name) and project.languages.has(name) {
-    chain.has(name)
-  }
-
-  if hops > 0 {
-    stays_in_chain(project, language, chain, hops - 1)
-    if project.name_at(language, hops - 1) is some(before) and chain.find(before) is some(at) {
-      prove project.name_at(language, at + 1) == project.name_at(language, hops)
-    }
-  }
+  @languages.get(try fallbacks.name_at(@languages, language, hops))
 }
 
 spec fn Project.message_at(self, language: Str, hops: Int, id: Str) -> Frozen<Message>? {

@@ -6,6 +6,7 @@
 //     low_fuel = Noch {range} km
 //     [end]
 import ./blank { Blank }
+import ./fallbacks { Borrower }
 import ./message { Message }
 import ./source { SourceLine, SyntaxError }
 
@@ -14,6 +15,10 @@ pub data Language {
   replacements: Map<Text, Text> = Map(),  // the font to use, by the box's font
   messages: Map<Text, Frozen<Message>> = Map(),
   blanks: Map<Text, Frozen<Blank>> = Map(),
+}
+
+pub Language is Borrower {
+  fn next_name(self) -> Text? { @fallback }
 }
 
 pub fn parse(contents: [u8]) -> Language {

@@ -2,6 +2,7 @@
 part borrowing
 
 import ./blank { Blank }
+import ./fallbacks
 import ./fit { Fault, Job, Problem, Template, Wording }
 import ./font { Font, Metrics }
 import ./language { Language }
@@ -194,24 +195,8 @@ pub fn Project.box(self, spot: Spot) -> read TextBox? {
   (try @layouts.get(spot.layout)).slots.get(spot.slot)
 }
 
-// Returns a language and those that it borrows from, nearest first. The chain ends at a fallback
-// that has no file, or that leads round in a circle.
-pub fn Project.chain(self, language: Str) -> List<Text> {
-  claim @is_chain(language, result)
-
-  var chain = List<Text>(), name = Text(language)
-  for _ in 0..@languages.size {
-    invariant @is_start_of_chain(language, chain) and @name_at(language, chain.size) == name
-
-    found = @languages.get(name) else break
-    if chain.has(name) { break }
-    chain.push(name)
-    name = found.fallback else break
-  }
-
-  proof chain_is_whole(self, language, chain)
-  chain
-}
+// Returns a language and those that it borrows from, nearest first.
+pub fn Project.chain(self, language: Str) -> List<Text> { fallbacks.chain(@languages, language) }
 
 // The files of the languages in a chain.
 pub fn Project.lineage(self, chain: [Text]) -> List<Frozen<Language>> {
