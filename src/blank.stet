@@ -3,7 +3,7 @@ part proofs/blank
 
 import unicode
 import ./breaks { Outline }
-import ./font { Font, Metrics, chars_of }
+import ./font { FontStack, Metrics, chars_of }
 import ./numbers { DigitWidths, digits_of }
 import ./source { SourceLine }
 
@@ -245,7 +245,7 @@ fn Range.write(self, number: Int) -> Text {
 // The metrics have to cover the blank's letters.
 pub fn Blank.widest(self, metrics: Metrics) -> Text {
   claim @allows(result)
-  claim every font: Font {
+  claim every font: FontStack {
     if metrics.is_from(font) { @is_widest(result, font) }
   }
 
@@ -257,7 +257,7 @@ pub fn Blank.widest(self, metrics: Metrics) -> Text {
   values.max_by(value => metrics.width(value)) else panic("a blank has a choice")
 }
 
-pub spec fn Blank.is_widest(self, value: Str, font: Font) -> Bool {
+pub spec fn Blank.is_widest(self, value: Str, font: FontStack) -> Bool {
   every other: Text {
     if @allows(other) { font.width(chars_of(other)) <= font.width(chars_of(value)) }
   }
@@ -270,7 +270,7 @@ fn Range.widest(self, letters: [Char], metrics: Metrics) -> Text {
   }
 
   claim any number in @low..=@high { chars_of(result) == @written(number) }
-  claim every font: Font {
+  claim every font: FontStack {
     if metrics.is_from(font) {
       every number in @low..=@high { font.width(@written(number)) <= font.width(chars_of(result)) }
     }
@@ -278,7 +278,7 @@ fn Range.widest(self, letters: [Char], metrics: Metrics) -> Text {
 
   var widths: DigitWidths = [0; 10]
   for digit in 0..10 {
-    invariant every font: Font {
+    invariant every font: FontStack {
       if metrics.is_from(font) { @style.has_widths(widths, digit, letters, font) }
     }
 
@@ -287,7 +287,7 @@ fn Range.widest(self, letters: [Char], metrics: Metrics) -> Text {
   }
 
   widest = numbers.widest(@low, @high, @min_digits, widths).number
-  prove every font: Font {
+  prove every font: FontStack {
     if metrics.is_from(font) {
       every number in @low..=@high { font.width(@written(number)) <= font.width(@written(widest)) }
     }

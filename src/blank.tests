@@ -1,12 +1,15 @@
+import ./samples { stack_of }
 import ./source { SyntaxError }
 
-const sans = font.parse("line-height 9\nspace..~ 9\n1 4\n8 11\ni 2\n− 9\n٠..٩ 5\n٣ 7\n[end]\n")
+fn sans() -> FontStack {
+  stack_of(["line-height 9; space..~ 9; 1 4; 8 11; i 2; − 9; ٠..٩ 5; ٣ 7"])
+}
 
 fn parsed(text: Str) -> Blank { parse(SourceLine { number: 1, text }, text) }
 
 fn widest_of(text: Str) -> Text {
   blank = parsed(text)
-  blank.widest(sans.metrics(blank.letters))
+  blank.widest(sans().metrics(blank.letters))
 }
 
 fn letters_of(text: Str) -> Text { parsed(text).letters.map(c => "{c}").sorted().join("") }
@@ -91,7 +94,7 @@ test "a range's letters and widest value agree with writing out every number" (
   expect Set.of(blank.letters) == Set.of(values.join("").char_list())
 
   digits = List.filled_by(10, digit => "{written_out(digit, 1, 0, zero)} {widths[digit]}\n")
-  metrics = font.parse("line-height 9\n- 3\n, 2\n{digits.join("")}[end]\n").metrics(blank.letters)
+  metrics = stack_of(["line-height 9; - 3; , 2; {digits.join("")}"]).metrics(blank.letters)
   widest = blank.widest(metrics)
   expect values.has(widest)
   expect metrics.width(widest) == values.map(value => metrics.width(value)).max()

@@ -2,7 +2,7 @@
 part verdict, proofs/fit
 
 import ./blank { Blank }
-import ./font { Font, Metrics, chars_of }
+import ./font { FontStack, Metrics, chars_of }
 import ./layout { TextBox }
 import ./message { Message, Part }
 import ./seam { Seam }
@@ -19,16 +19,17 @@ pub spec fn Template.may_draw(self, letter: Char) -> Bool {
     or any blank in @blanks { blank.may_draw(letter) }
 }
 
-// Every letter that may be drawn, with any values in the blanks.
 pub fn Wording.letters(self) -> List<Char> {
-  claim every letter: Char {
-    result.has(letter) == (self is :found(template) and template.may_draw(letter))
-  }
+  if self is :found(template) { template.letters() } else { [] }
+}
 
-  :found(template) = self else return []
+// Every letter that may be drawn, with any values in the blanks.
+pub fn Template.letters(self) -> List<Char> {
+  claim every letter: Char { result.has(letter) == @may_draw(letter) }
+
   var letters = List<Char>()
-  add_letters(edit letters, template.message.letters)
-  for blank in template.blanks { add_letters(edit letters, blank.letters) }
+  add_letters(edit letters, @message.letters)
+  for blank in @blanks { add_letters(edit letters, blank.letters) }
 
   letters
 }
@@ -57,9 +58,10 @@ fn add_letters(edit letters: List<Char>, more: [Char]) {
 // `metrics` is none if it has no file.
 pub data Job { wording: Wording, box: TextBox, font: Text, metrics: Metrics? }
 
-// Names the font, as in " (gothic)", unless it's the box's own.
-fn Job.font_note(self) -> Text {
-  if @font == @box.font { "" } else { " ({@font})" }
+// Names the fonts, as in " (sans+gothic)", unless the box's own is the only one.
+fn Job.font_note(self, lenders: [Text]) -> Text {
+  if @font == @box.font and lenders.is_empty() { return "" }
+  " ({([@font] + lenders).join("+")})"
 }
 
 // A problem stays the same one while its fault does, even if its details change.
@@ -79,7 +81,7 @@ pub fn Fault.summary(self) -> Text {
 
 pub fn judge(job: Job) -> List<Problem> {
   // Each fault is listed if it's really there, and only then.
-  claim every font: Font? {
+  claim every font: FontStack? {
     if job.is_set_in(font) {
       every fault: Fault {
         lists(result, fault) == is_at_fault(job.wording, job.box, font, fault)
@@ -103,8 +105,8 @@ pub fn judge(job: Job) -> List<Problem> {
   })
 
   if template.overflow(metrics, job.box) is some((size, drawn)) {
-    details = "overflow, {size} px in {job.box.width}x{job.box.height}{job.font_note()}: {drawn}"
-    problems.push(Problem { fault: :overflow, details })
+    room = "{job.box.width}x{job.box.height}{job.font_note(metrics.lenders)}"
+    problems.push(Problem { fault: :overflow, details: "overflow, {size} px in {room}: {drawn}" })
   }
 
   problems
@@ -112,8 +114,10 @@ pub fn judge(job: Job) -> List<Problem> {
 
 // If the widest values overflow, returns the size that they take and their lines, for the report.
 fn Template.overflow(self, metrics: Metrics, box: TextBox) -> (Text, Text)? {
-  claim every font: Font {
-    if metrics.is_from(font) { (result is none) == @always_fits(font, box) }
+  claim every font: FontStack {
+    if metrics.is_from(font) and metrics.line_height == @line_height(font) {
+      (result is none) == @always_fits(font, box)
+    }
   }
 
   values = @widest_values(metrics)
@@ -121,8 +125,10 @@ fn Template.overflow(self, metrics: Metrics, box: TextBox) -> (Text, Text)? {
   words = @measure(settled.words, values, metrics)
   lines = wrap.overflow(words, box.width, box.height / metrics.line_height) else {
     // The lines that hold the widest values would hold any others.
-    prove every font: Font {
-      if metrics.is_from(font) { @always_fits(font, box) }
+    prove every font: FontStack {
+      if metrics.is_from(font) and metrics.line_height == @line_height(font) {
+        @always_fits(font, box)
+      }
     } by {
       all_fit(self, values, words, wrap.wrap(words, box.width), font, box)
     }
@@ -161,7 +167,7 @@ fn Template.position_of(self, blank: Text) -> Size {
 }
 
 fn Template.widest_values(self, metrics: Metrics) -> List<Text> {
-  claim every font: Font {
+  claim every font: FontStack {
     if metrics.is_from(font) { @are_widest(result, font) }
   }
 
@@ -175,7 +181,7 @@ fn Template.measure(
   metrics: Metrics,
 ) -> List<wrap.Word> {
   proved require words == @settled().words
-  claim every font: Font {
+  claim every font: FontStack {
     if metrics.is_from(font) { @measures(values, font, result) }
   }
 

@@ -1,11 +1,12 @@
 import unicode
-import ./font { Font }
 import ./language { Language }
 import ./project
-import ./samples { file }
+import ./samples { file, stack_of }
 import ./text_model { ModelFont, Piece, Values }
 
-const sans = font.parse("line-height 10\nspace 3\n- 4\nA..z 10\n0..8 10\n1 4\n8 11\n[end]\n")
+fn sans() -> FontStack {
+  stack_of(["line-height 10; space 3; - 4; A..z 10; 0..8 10; 1 4; 8 11"])
+}
 
 // Judges a text whose blanks allow these values.
 fn details(text: Str, width: u32, height: u32, values: Str = "0..8") -> List<Text> {
@@ -14,7 +15,7 @@ fn details(text: Str, width: u32, height: u32, values: Str = "0..8") -> List<Tex
   wording: Wording =
     :found(Template { message, blanks: message.blanks.map(n => defined.blanks[n]) })
   box = TextBox { width, height, font: "sans" }
-  judge(Job { wording, box, font: box.font, metrics: sans.metrics(wording.letters()) })
+  judge(Job { wording, box, font: box.font, metrics: sans().metrics(wording.letters()) })
     .map(each => each.details)
 }
 
@@ -48,12 +49,12 @@ test "with letters missing, an overflow is reported only if it's certain" {
 
 test "each blank has its own value and its own letters" {
   defined = language.parse(file(`m = {a}-{b}{a}; {a} = 0..1; {b} = 7..9`))
-  expect problems_in(defined, sans, 34, 10).map(each => each.details)
+  expect problems_in(defined, sans(), 34, 10).map(each => each.details)
     == ["missing letter 9 (U+0039) in sans", `overflow, 35x10 px in 34x10: "0-80"`]
 }
 
 test "a value gets the verdict that it would if it were typed into the message" {
-  face = font.parse(file("line-height 10; space..U+9FFF 10"))
+  face = stack_of(["line-height 10; space..U+9FFF 10"])
   (text, value) = each(
     (`20 {n}`, "°C"),
     (`{n} 20`, "("),
@@ -70,7 +71,7 @@ test "a value gets the verdict that it would if it were typed into the message" 
 }
 
 test "a blank that's on both sides of a break has the same value on each" {
-  face = font.parse(file("line-height 10; space..U+9FFF 10"))
+  face = stack_of(["line-height 10; space..U+9FFF 10"])
   expect problems_in(language.parse(file(`m = {n}{n}; {n} = 左a | b左`)), face, 20, 20) == []
   expect problems_in(language.parse(file(`m = {n}-{n}; {n} = ab | וב`)), face, 30, 20) == []
 }
@@ -79,8 +80,16 @@ test "every space between two words takes room" {
   expect details("a  b", 26, 10) == [] and details("a  b", 25, 10).size == 1
 }
 
+test "a lender makes every line taller, even if just one value or a soft hyphen needs it" {
+  fonts = stack_of(["line-height 10; a..z 10", "line-height 14; 警 20; - 5"])
+  defined = language.parse(file(each(`m = {v}; {v} = abc | 警`, `m = a\-bc`)))
+  expect problems_in(defined, fonts, 30, 14) == []
+  expect problems_in(defined, fonts, 30, 13).map(each => each.details)
+    == [`overflow, 30x14 px in 30x13 (sans+f1): "abc"`]
+}
+
 // Judges the message `m`.
-fn problems_in(defined: Language, face: Font, width: Int, height: Int) -> List<Problem> {
+fn problems_in(defined: Language, face: FontStack, width: Int, height: Int) -> List<Problem> {
   wording = project.wording_in([Frozen.of(defined)], "m")
   box = TextBox { width: u32(width), height: u32(height), font: "sans" }
   judge(Job { wording, box, font: box.font, metrics: face.metrics(wording.letters()) })
@@ -88,7 +97,14 @@ fn problems_in(defined: Language, face: Font, width: Int, height: Int) -> List<P
 
 // The message has to pass in the narrowest box that the model finds, and overflow in a narrower
 // one.
-fn compare(pieces: [Piece], n: Values, m: Values, model_font: ModelFont, face: Font, lines: Int) {
+fn compare(
+  pieces: [Piece],
+  n: Values,
+  m: Values,
+  model_font: ModelFont,
+  face: FontStack,
+  lines: Int,
+) {
   text = text_model.written(pieces)
   if text.is_blank() { return }
 
@@ -113,13 +129,13 @@ test "a verdict agrees to the pixel with trying every value and every wrapping" 
   model_font: ModelFont,
   lines: LineCount,
 ) {
-  compare(pieces, n, m, model_font, font.parse(file(model_font.lines())), lines)
+  compare(pieces, n, m, model_font, stack_of([model_font.lines()]), lines)
 }
 
 test "so does the verdict on each run of three pieces" {
   set_time_limit(120s)
   model_font = ModelFont { height: 2 }
-  face = font.parse(file(model_font.lines()))
+  face = stack_of([model_font.lines()])
   (first, lines) = (each(Piece.all), each(1, 3))
   for second in Piece.all {
     for third in Piece.all {
@@ -131,7 +147,7 @@ test "so does the verdict on each run of three pieces" {
 test "so does the verdict on each piece between two blanks, whatever their values" {
   set_time_limit(120s)
   model_font = ModelFont { height: 2 }
-  face = font.parse(file(model_font.lines()))
+  face = stack_of([model_font.lines()])
   n = each(Values.all)
   for piece in Piece.all {
     compare([:n, piece, :n], n, n, model_font, face, 3)
@@ -141,17 +157,17 @@ test "so does the verdict on each piece between two blanks, whatever their value
 
 test "the spaces before a message don't decide whether its quote opens" {
   model_font = ModelFont { height: 1 }
-  face = font.parse(file(model_font.lines()))
+  face = stack_of([model_font.lines()])
   compare([:space, :soft_hyphen, :quote, :space, :kana], :digit, :digit, model_font, face, 2)
 }
 
-const even_font = font.parse("line-height 1\nspace..U+5FF 1\nU+3000..U+30FF 1\n燃 1\n[end]\n")
+const even_font = "line-height 1; space..U+5FF 1; U+3000..U+30FF 1; 燃 1"
 
 // The narrowest box that the message passes in has to hold it with each choice of values typed in.
-fn compare_with_typed(text: Str, n: [Text], m: [Text], lines: Int) {
+fn compare_with_typed(text: Str, n: [Text], m: [Text], face: FontStack, lines: Int) {
   with_blanks = language.parse(file("m = {text}; \{n} = {n.join("|")}; \{m} = {m.join("|")}"))
   var width = 1
-  while not problems_in(with_blanks, even_font, width, lines).is_empty() {
+  while not problems_in(with_blanks, face, width, lines).is_empty() {
     if width > 2 * text.size { return }  // It has too many forced breaks.
     width += 1
   }
@@ -159,7 +175,7 @@ fn compare_with_typed(text: Str, n: [Text], m: [Text], lines: Int) {
   for n_value in n {
     for m_value in m {
       typed = text.replace(`{n}`, n_value).replace(`{m}`, m_value)
-      problems = problems_in(language.parse(file("m = {typed}")), even_font, width, lines)
+      problems = problems_in(language.parse(file("m = {typed}")), face, width, lines)
       expect (text, n_value, m_value, problems) == (text, n_value, m_value, [])
     }
   }
@@ -195,6 +211,7 @@ test "what passes also fits with any values typed in" (
     text,
     n.map(value => value.written()),
     m.map(value => value.written()),
+    stack_of([even_font]),
     lines + 1,
   )
 }
@@ -202,10 +219,11 @@ test "what passes also fits with any values typed in" (
 test "so it does with any character between two blanks, or beside them" {
   set_time_limit(120s)
   text = each(`{n}X{m}`, `{n}{m}X`, `X{n}{m}`, `{n}X {m}`, `{n} X{m}`, `{n}{m} X`, `X {n}{m}`)
+  face = stack_of([even_font])
   for letter in all_kinds {
     for n in seen_kinds {
       for m in seen_kinds {
-        compare_with_typed(`a\n` + text.replace("X", "{letter}"), ["{n}"], ["{m}"], 9)
+        compare_with_typed(`a\n` + text.replace("X", "{letter}"), ["{n}"], ["{m}"], face, 9)
       }
     }
   }

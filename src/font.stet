@@ -77,41 +77,102 @@ pub fn letter_name(letter: Char) -> Text {
 
 pub spec fn chars_of(text: Str) -> [Char] { text.chars.remaining() }
 
-pub spec fn Font.letter_width(self, letter: Char) -> Int { Int(@widths.get(letter) else 0) }
+pub data NamedFont { name: Text, font: Frozen<Font> }
 
-pub spec fn Font.width(self, letters: [Char]) -> Int {
+// The font that's chosen for a message, and then those that it may borrow from, nearest first.
+pub data FontStack { fonts: List<NamedFont> where it.size > 0 }
+
+// The position of the nearest font that has this letter.
+pub fn FontStack.source(self, letter: Char) -> Size? {
+  @fonts.find_where(each => each.font.widths.has(letter))
+}
+
+pub fn FontStack.width_of(self, letter: Char) -> u32? {
+  claim result
+    == if @source(letter) is some(at) { @fonts[at].font.widths.get(letter) } else { none }
+
+  for each in @fonts {
+    if each.font.widths.get(letter) is some(width) { return width }
+  }
+
+  none
+}
+
+pub spec fn FontStack.has(self, letter: Char) -> Bool { @width_of(letter) is not none }
+
+pub spec fn FontStack.letter_width(self, letter: Char) -> Int { Int(@width_of(letter) else 0) }
+
+pub spec fn FontStack.width(self, letters: [Char]) -> Int {
   claim result >= 0
 
   letters.sum(letter => @letter_width(letter))
 }
 
-// All that a font says about one message. A save that leaves this alone can't affect the message.
-pub data Metrics { line_height: LineHeight, widths: List<(Char, u32?)> }
+// The greatest line height of the chosen font and of those that lend one of these letters.
+pub spec fn FontStack.line_height(self, letters: [Char]) -> Int {
+  claim result >= @fonts[0].font.line_height
+  claim every letter in letters {
+    if @source(letter) is some(at) { result >= @fonts[at].font.line_height }
+  }
 
-pub spec fn Metrics.is_from(self, font: Font) -> Bool {
-  @line_height == font.line_height
-    and every entry in @widths { entry.1 == font.widths.get(entry.0) }
+  claim result == @fonts[0].font.line_height or any letter in letters {
+    @source(letter) is some(at) and result == @fonts[at].font.line_height
+  }
+
+  last = letters.last() else return Int(@fonts[0].font.line_height)
+  max(@line_height(letters[..letters.size - 1]), Int(@fonts[@source(last) else 0].font.line_height))
+}
+
+// All that the fonts say about one message. A save that leaves this alone can't affect the message.
+pub data Metrics {
+  line_height: LineHeight,
+  widths: List<(Char, u32?)>,
+  lenders: List<Text>,  // the fonts that lend it a letter, nearest first
+}
+
+pub spec fn Metrics.is_from(self, font: FontStack) -> Bool {
+  every entry in @widths { entry.1 == font.width_of(entry.0) }
 }
 
 pub spec fn Metrics.lists(self, letter: Char) -> Bool {
   any entry in @widths { entry.0 == letter }
 }
 
-pub fn Font.metrics(self, letters: [Char]) -> Metrics {
-  claim result.is_from(self)
+pub fn FontStack.metrics(self, letters: [Char]) -> Metrics {
+  claim result.is_from(self) and result.line_height == @line_height(letters)
   claim every letter: Char { result.lists(letter) == letters.has(letter) }
 
-  Metrics {
-    line_height: @line_height,
-    widths: letters.map(letter => (letter, @widths.get(letter))),
+  var line_height = @fonts[0].font.line_height, lenders = List<Text>()
+  for at in @lenders(letters) {
+    line_height = max(line_height, @fonts[at].font.line_height)
+    lenders.push(@fonts[at].name)
   }
+
+  Metrics { line_height, widths: letters.map(letter => (letter, @width_of(letter))), lenders }
+}
+
+// The positions of the fonts that lend one of these letters, nearest first.
+fn FontStack.lenders(self, letters: [Char]) -> List<Size> {
+  claim every at: Size {
+    result.has(at) == (at > 0 and any letter in letters { @source(letter) == at })
+  }
+
+  var lenders = List<Size>()
+  if @fonts.size == 1 { return lenders }
+
+  sources = letters.filter_map(letter => @source(letter))
+  for at in 1..@fonts.size {
+    if sources.has(at) { lenders.push(at) }
+  }
+
+  lenders
 }
 
 pub fn Metrics.missing(self) -> List<Char> {
-  claim every font: Font {
+  claim every font: FontStack {
     if @is_from(font) {
       every letter: Char {
-        result.has(letter) == (@lists(letter) and not font.widths.has(letter))
+        result.has(letter) == (@lists(letter) and not font.has(letter))
       }
     }
   }
@@ -121,7 +182,7 @@ pub fn Metrics.missing(self) -> List<Char> {
 
 // A missing letter takes no room, so an overflow is certain, whatever width that letter gets later.
 pub fn Metrics.letter_width(self, letter: Char) -> u32 {
-  claim every font: Font {
+  claim every font: FontStack {
     if @is_from(font) { result == font.letter_width(letter) }
   }
 
@@ -130,13 +191,13 @@ pub fn Metrics.letter_width(self, letter: Char) -> u32 {
 }
 
 pub fn Metrics.width(self, text: Str) -> Size {
-  claim every font: Font {
+  claim every font: FontStack {
     if @is_from(font) { result == font.width(chars_of(text)) }
   }
 
   var width: Size = 0
   for letter in text.chars {
-    invariant every font: Font {
+    invariant every font: FontStack {
       if @is_from(font) {
         width + font.width(chars_of(_rest)) == font.width(chars_of(text))
       }

@@ -1,3 +1,5 @@
+import ./samples { stack_of }
+
 test "letters, codes and ranges, where a later line wins" {
   font = parse("line-height 24\nspace 6\na..c 10\nb 4\nU+0023 9\n. 3\nß 12\n[end]\n")
   expect font.line_height == 24
@@ -46,6 +48,20 @@ test letter_name {
 }
 
 test "a missing letter is listed, and takes no room" {
-  metrics = parse("line-height 24\na 10\n[end]\n").metrics(['a', 'ß'])
+  metrics = stack_of(["line-height 24; a 10"]).metrics(['a', 'ß'])
   expect metrics.missing() == ['ß'] and metrics.width("aßa") == 20
+}
+
+test "a letter comes from the nearest font that has it, and only lenders make the lines taller" {
+  fonts = stack_of([
+    "line-height 10; a 1",
+    "line-height 14; a..b 20",
+    "line-height 99; a..b 300",
+    "line-height 6; a..c 4000",
+  ])
+  (text, width, line_height, lenders) =
+    each(("a", 1, 10, ""), ("ab", 21, 14, "f1"), ("c", 4000, 10, "f3"), ("cdba", 4021, 14, "f1 f3"))
+  metrics = fonts.metrics(text.char_list())
+  expect metrics.width(text) == width and metrics.line_height == line_height
+  expect metrics.lenders.join(" ") == lenders
 }

@@ -91,10 +91,10 @@ spec fn is_cured(project: Project, id: ProblemId) -> Bool {
     :no_font => job.wording is :found(_) and project.font_of(job) is not none
     :missing_letter(letter) => job.wording is :found(template)
       and project.font_of(job) is some(font)
-      and (font.widths.has(letter) or not template.may_draw(letter))
+      and (font.has(letter) or not template.may_draw(letter))
     :overflow => job.wording is :found(template)
       and project.font_of(job) is some(font)
-      and (every letter: Char { font.widths.has(letter) or not template.may_draw(letter) })
+      and (every letter: Char { font.has(letter) or not template.may_draw(letter) })
       and template.always_fits(font, box)
   }
 }
@@ -122,7 +122,7 @@ pub proof fn fixed_means_cured(findings: Findings, id: ProblemId) {
     if wording is :found(template) and font is some(face) {
       prove every letter: Char {
         lists(remaining, :missing_letter(letter))
-          == (template.may_draw(letter) and not face.widths.has(letter))
+          == (template.may_draw(letter) and not face.has(letter))
       }
     }
   }

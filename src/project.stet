@@ -4,7 +4,7 @@ part borrowing
 import ./blank { Blank }
 import ./fallbacks
 import ./fit { Fault, Job, Problem, Template, Wording }
-import ./font { Font, Metrics }
+import ./font { Font, FontStack, Metrics, NamedFont }
 import ./language { Language }
 import ./layout { Layout, Slot, TextBox }
 import ./message { Message }
@@ -251,8 +251,13 @@ fn Project.font_asked_for(self, language: Str, spot: Spot, box: TextBox) -> read
     else @languages.get(language)?.replacements.get(box.font)
 }
 
+// Returns none if the font has no file.
+pub fn Project.stack(self, font: Str) -> FontStack? {
+  FontStack { fonts: [NamedFont { name: font, font: try @fonts.get(font) }] }
+}
+
 pub fn Project.metrics(self, font: Str, wording: Wording) -> Metrics? {
-  (try @fonts.get(font)).metrics(wording.letters())
+  (try @stack(font)).metrics(wording.letters())
 }
 
 pub fn Project.has(self, combination: Combination) -> Bool {
@@ -278,7 +283,7 @@ pub spec fn is_verdict(listed: List<Problem>?, job: Job?) -> Bool {
   fit.judge(facts) returns _ and (listed else []) == fit.judge(facts)
 }
 
-pub spec fn Project.font_of(self, job: Job) -> Font? { (try @fonts.get(job.font)).value }
+pub spec fn Project.font_of(self, job: Job) -> FontStack? { @stack(job.font) }
 
 // The fault is really there, given the layout's box and the chosen font's file.
 pub spec fn Project.has_fault(self, combination: Combination, fault: Fault) -> Bool {

@@ -1,4 +1,5 @@
 // Helpers that the tests of several modules share.
+import ./font { FontStack, NamedFont }
 import ./project { Edit, FileId, Project }
 
 pub fn file_id(file_name: Str) -> FileId { FileId.of(file_name) else panic("a test's file name") }
@@ -7,6 +8,16 @@ pub fn file_id(file_name: Str) -> FileId { FileId.of(file_name) else panic("a te
 pub fn file(lines: Str) -> Text { "{lines.replace("; ", "\n")}\n[end]\n" }
 
 pub fn saving(file_name: Str, lines: Str) -> Edit { Edit.parse(file_id(file_name), file(lines)) }
+
+// Fonts that are named f0, f1 and so on, from the lines of each.
+pub fn stack_of(fonts: [Str]) -> FontStack {
+  FontStack {
+    fonts: List.filled_by(fonts.size, at => NamedFont {
+      name: "f{at}",
+      font: Frozen.of(font.parse(file(fonts[at]))),
+    }),
+  }
+}
 
 pub fn project_of(files: [(Str, Str)]) -> Project {
   var made = Project {}

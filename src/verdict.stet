@@ -1,4 +1,4 @@
-// What each fault means, in terms of the text that's drawn and the font's own widths.
+// What each fault means, in terms of the text that's drawn and the fonts' own widths.
 part of fit
 
 pub spec fn lists(problems: [Problem], fault: Fault) -> Bool {
@@ -6,7 +6,7 @@ pub spec fn lists(problems: [Problem], fault: Fault) -> Bool {
 }
 
 // `font` is none if the chosen font has no file.
-pub spec fn is_at_fault(wording: Wording, box: TextBox, font: Font?, fault: Fault) -> Bool {
+pub spec fn is_at_fault(wording: Wording, box: TextBox, font: FontStack?, fault: Fault) -> Bool {
   opaque
   match fault {
     :no_text => wording is :no_text
@@ -15,13 +15,13 @@ pub spec fn is_at_fault(wording: Wording, box: TextBox, font: Font?, fault: Faul
     :missing_letter(letter) => wording is :found(template)
       and font is some(face)
       and template.may_draw(letter)
-      and not face.widths.has(letter)
+      and not face.has(letter)
     :overflow =>
       wording is :found(template) and font is some(face) and not template.always_fits(face, box)
   }
 }
 
-pub spec fn Template.always_fits(self, font: Font, box: TextBox) -> Bool {
+pub spec fn Template.always_fits(self, font: FontStack, box: TextBox) -> Bool {
   every values: List<Text> {
     if @allows(values) { @fits(values, font, box) }
   }
@@ -33,21 +33,23 @@ pub spec fn Template.allows(self, values: [Text]) -> Bool {
 }
 
 // With these values, there's a way to wrap the message inside the box.
-pub spec fn Template.fits(self, values: [Text], font: Font, box: TextBox) -> Bool {
+pub spec fn Template.fits(self, values: [Text], font: FontStack, box: TextBox) -> Bool {
   every words: List<wrap.Word> {
-    if @measures(values, font, words) { can_wrap(words, font, box) }
+    if @measures(values, font, words) { can_wrap(words, @line_height(font), box) }
   }
 }
 
-spec fn can_wrap(words: [wrap.Word], font: Font, box: TextBox) -> Bool {
+// All the lines have one height, whatever the values.
+pub spec fn Template.line_height(self, font: FontStack) -> Int { font.line_height(@letters()) }
+
+spec fn can_wrap(words: [wrap.Word], line_height: Int, box: TextBox) -> Bool {
   any lines: List<Line> {
-    wrap.fits_as(words, lines, box.width, lines.size)
-      and lines.size * font.line_height <= box.height
+    wrap.fits_as(words, lines, box.width, lines.size) and lines.size * line_height <= box.height
   }
 }
 
 // `words` has the size of each of the message's words.
-spec fn Template.measures(self, values: [Text], font: Font, words: [wrap.Word]) -> Bool {
+spec fn Template.measures(self, values: [Text], font: FontStack, words: [wrap.Word]) -> Bool {
   words.size == @settled().words.size
     and every at, word in @settled().words { @is_size_of(word, values, font, words[at]) }
 }
@@ -56,7 +58,7 @@ spec fn Template.is_size_of(
   self,
   word: message.Word,
   values: [Text],
-  font: Font,
+  font: FontStack,
   size: wrap.Word,
 ) -> Bool {
   size.width == font.width(@spelled(word.parts, values))
@@ -77,18 +79,21 @@ pub spec fn Template.spelled(self, parts: [Part], values: [Text]) -> [Char] {
   }
 }
 
-// The job's metrics are what this font says about the letters that may be drawn.
-pub spec fn Job.is_set_in(self, font: Font?) -> Bool {
+// The job's metrics are what these fonts say about the letters that may be drawn.
+pub spec fn Job.is_set_in(self, font: FontStack?) -> Bool {
   metrics = @metrics else return font is none
-  font is some(face) and metrics.is_from(face) and every letter: Char {
-    metrics.lists(letter) == (@wording is :found(template) and template.may_draw(letter))
-  }
+  font is some(face)
+    and metrics.is_from(face)
+    and metrics.line_height == face.line_height(@wording.letters())
+    and every letter: Char {
+      metrics.lists(letter) == (@wording is :found(template) and template.may_draw(letter))
+    }
 }
 
-// The font has every letter that's drawn with these values.
-pub spec fn Template.is_legible(self, values: [Text], font: Font) -> Bool {
+// The fonts have every letter that's drawn with these values.
+pub spec fn Template.is_legible(self, values: [Text], font: FontStack) -> Bool {
   every word in @message.words {
-    (every letter in @spelled(word.parts, values) + chars_of(word.gap) { font.widths.has(letter) })
-      and if word.ending is :soft_hyphen { font.widths.has('-') }
+    (every letter in @spelled(word.parts, values) + chars_of(word.gap) { font.has(letter) })
+      and if word.ending is :soft_hyphen { font.has('-') }
   }
 }

@@ -22,7 +22,7 @@ spec fn Style.has_widths(
   widths: DigitWidths,
   count: Int,
   letters: [Char],
-  font: Font,
+  font: FontStack,
 ) -> Bool {
   every digit in 0..min(count, 10) {
     if letters.has(@letter_for(digit)) { widths[digit] == font.letter_width(@letter_for(digit)) }
@@ -34,7 +34,7 @@ proof fn width_of_number(
   number: Int,
   widths: DigitWidths,
   letters: [Char],
-  font: Font,
+  font: FontStack,
 ) {
   require range.style.has_widths(widths, 10, letters, font)
   require every letter in range.written(number) { letters.has(letter) }
@@ -52,7 +52,7 @@ proof fn width_of_number(
   prove font.width(drawn) == font.width(drawn[..point_at]) + font.width(drawn[point_at..])
 }
 
-proof fn widths_in_range(range: Range, widths: DigitWidths, letters: [Char], font: Font) {
+proof fn widths_in_range(range: Range, widths: DigitWidths, letters: [Char], font: FontStack) {
   require range.style.has_widths(widths, 10, letters, font)
   require every number in range.low..=range.high {
     every letter in range.written(number) { letters.has(letter) }

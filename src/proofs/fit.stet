@@ -1,7 +1,7 @@
 // Lemmas that lead from the widest values to all the others.
 part of fit
 
-spec fn Template.are_widest(self, values: [Text], font: Font) -> Bool {
+spec fn Template.are_widest(self, values: [Text], font: FontStack) -> Bool {
   @allows(values) and every at, blank in @blanks { blank.is_widest(values[at], font) }
 }
 
@@ -10,7 +10,7 @@ proof fn spelled_no_wider(
   parts: [Part],
   widest: [Text],
   values: [Text],
-  font: Font,
+  font: FontStack,
 ) {
   require template.are_widest(widest, font), template.allows(values)
   claim font.width(template.spelled(parts, values)) <= font.width(template.spelled(parts, widest))
@@ -27,19 +27,19 @@ proof fn others_fit(
   values: [Text],
   narrow: [wrap.Word],
   lines: List<Line>,
-  font: Font,
+  font: FontStack,
   box: TextBox,
 ) {
   require template.are_widest(widest, font), template.measures(widest, font, wide)
   require template.allows(values), template.measures(values, font, narrow)
-  require wrap.fits_as(wide, lines, box.width, box.height / font.line_height)
-  claim can_wrap(narrow, font, box)
+  require wrap.fits_as(wide, lines, box.width, box.height / template.line_height(font))
+  claim can_wrap(narrow, template.line_height(font), box)
 
   prove every at in 0..wide.size { narrow[at].width <= wide[at].width } by {
     spelled_no_wider(template, template.settled().words[at].parts, widest, values, font)
   }
 
-  wrap.narrower_words_fit(wide, narrow, lines, box.width, box.height / font.line_height)
+  wrap.narrower_words_fit(wide, narrow, lines, box.width, box.height / template.line_height(font))
 }
 
 proof fn all_fit(
@@ -47,18 +47,20 @@ proof fn all_fit(
   widest: [Text],
   wide: [wrap.Word],
   lines: List<Line>,
-  font: Font,
+  font: FontStack,
   box: TextBox,
 ) {
   require template.are_widest(widest, font), template.measures(widest, font, wide)
-  require wrap.fits_as(wide, lines, box.width, box.height / font.line_height)
+  require wrap.fits_as(wide, lines, box.width, box.height / template.line_height(font))
   claim template.always_fits(font, box)
 
   prove every values: List<Text> {
     if template.allows(values) { template.fits(values, font, box) }
   } by {
     prove every narrow: List<wrap.Word> {
-      if template.measures(values, font, narrow) { can_wrap(narrow, font, box) }
+      if template.measures(values, font, narrow) {
+        can_wrap(narrow, template.line_height(font), box)
+      }
     } by {
       others_fit(template, widest, wide, values, narrow, lines, font, box)
     }
@@ -77,7 +79,7 @@ pub proof fn may_draw_its_words(
   if count > 0 { may_draw_its_words(template, word, count - 1, values) }
 }
 
-pub proof fn faultless(wording: Wording, box: TextBox, font: Font?, values: List<Text>) {
+pub proof fn faultless(wording: Wording, box: TextBox, font: FontStack?, values: List<Text>) {
   require every fault: Fault { not is_at_fault(wording, box, font, fault) }
   require if wording is :undefined_blanks(names) { names.size > 0 }
   claim wording is :found(template)
@@ -96,7 +98,7 @@ pub proof fn faultless(wording: Wording, box: TextBox, font: Font?, values: List
 
   if wording is :found(template) and font is some(face) and template.allows(values) {
     prove every letter: Char {
-      if template.may_draw(letter) { face.widths.has(letter) }
+      if template.may_draw(letter) { face.has(letter) }
     } by {
       prove not is_at_fault(wording, box, font, :missing_letter(letter))
     }
