@@ -98,7 +98,9 @@ pub fn judge(job: Job) -> List<Problem> {
     :found(found) => found
   }
 
-  metrics = job.metrics else return [Problem { fault: :no_font, details: "no font {job.font}" }]
+  metrics = job.metrics else return [no_font(job.font)]
+  if metrics.absent is some(name) { return [no_font(name)] }
+
   var problems = metrics.missing().map(letter => Problem {
     fault: :missing_letter(letter),
     details: "missing letter {font.letter_name(letter)} in {job.font}",
@@ -111,6 +113,8 @@ pub fn judge(job: Job) -> List<Problem> {
 
   problems
 }
+
+fn no_font(name: Str) -> Problem { Problem { fault: :no_font, details: "no font {name}" } }
 
 // If the widest values overflow, returns the size that they take and their lines, for the report.
 fn Template.overflow(self, metrics: Metrics, box: TextBox) -> (Text, Text)? {

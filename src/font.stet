@@ -1,22 +1,34 @@
 // A type designer's file of letter widths:
 //
 //     line-height 24
+//     fallback icons
 //     space 6
 //     A 14
 //     0..9 11
 //     U+4E00..U+9FFF 22
 //     [end]
 import unicode
+import ./fallbacks { Borrower }
 import ./source { SourceLine, SyntaxError }
 
 pub type LineHeight = u32 where it > 0
-pub data Font { line_height: LineHeight, widths: Map<Char, u32> }
+pub data Font { line_height: LineHeight, widths: Map<Char, u32>, fallback: Text? }
+
+pub Font is Borrower {
+  fn next_name(self) -> Text? { @fallback }
+}
 
 // Where lines overlap, the later one wins, so that a range can have exceptions.
 pub fn parse(contents: [u8]) -> Font {
-  var line_height: LineHeight? = none, widths = Map<Char, u32>()
+  var line_height: LineHeight? = none, widths = Map<Char, u32>(), fallback: Text? = none
   for line in source.lines(contents) {
     [key, value] = line.text.words().list() else fail line.error("expected a letter and its width")
+    if key == "fallback" {
+      if fallback is not none { fail line.error("the fallback is given twice") }
+      fallback = line.name(value)
+      continue
+    }
+
     pixels = line.pixels(value)
     if key == "line-height" {
       if line_height is not none { fail line.error("the line-height is given twice") }
@@ -33,6 +45,7 @@ pub fn parse(contents: [u8]) -> Font {
   Font {
     line_height: line_height else fail SyntaxError { line_number: 1, reason: "no line-height" },
     widths,
+    fallback,
   }
 }
 
@@ -80,7 +93,8 @@ pub spec fn chars_of(text: Str) -> [Char] { text.chars.remaining() }
 pub data NamedFont { name: Text, font: Frozen<Font> }
 
 // The font that's chosen for a message, and then those that it may borrow from, nearest first.
-pub data FontStack { fonts: List<NamedFont> where it.size > 0 }
+// `absent` is the last one's fallback, if that has no file.
+pub data FontStack { fonts: List<NamedFont> where it.size > 0, absent: Text? = none }
 
 // The position of the nearest font that has this letter.
 pub fn FontStack.source(self, letter: Char) -> Size? {
@@ -128,6 +142,7 @@ pub data Metrics {
   line_height: LineHeight,
   widths: List<(Char, u32?)>,
   lenders: List<Text>,  // the fonts that lend it a letter, nearest first
+  absent: Text?,        // the font with no file that was asked for a letter
 }
 
 pub spec fn Metrics.is_from(self, font: FontStack) -> Bool {
@@ -141,6 +156,7 @@ pub spec fn Metrics.lists(self, letter: Char) -> Bool {
 pub fn FontStack.metrics(self, letters: [Char]) -> Metrics {
   claim result.is_from(self) and result.line_height == @line_height(letters)
   claim every letter: Char { result.lists(letter) == letters.has(letter) }
+  claim result.absent == if every letter in letters { @has(letter) } { none } else { @absent }
 
   var line_height = @fonts[0].font.line_height, lenders = List<Text>()
   for at in @lenders(letters) {
@@ -148,7 +164,9 @@ pub fn FontStack.metrics(self, letters: [Char]) -> Metrics {
     lenders.push(@fonts[at].name)
   }
 
-  Metrics { line_height, widths: letters.map(letter => (letter, @width_of(letter))), lenders }
+  widths = letters.map(letter => (letter, @width_of(letter)))
+  absent = if widths.any(entry => entry.1 is none) { @absent } else { none }
+  Metrics { line_height, widths, lenders, absent }
 }
 
 // The positions of the fonts that lend one of these letters, nearest first.

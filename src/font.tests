@@ -12,6 +12,19 @@ test "a line that's wrong is refused" {
   expect parse("line-height 24\n{line}\n[end]\n") fails SyntaxError { line_number: 2, .. }
 }
 
+test "a font may have one fallback" {
+  expect parse("fallback 12\nline-height 9\n[end]\n").fallback == "12"
+  expect parse("fallback a\nline-height 9\nfallback {each("a", "b")}\n[end]\n") fails SyntaxError {
+    line_number: 3,
+    reason: "the fallback is given twice",
+  }
+
+  expect parse("line-height 9\nfallback {each("", "a b", "a/b")}\n[end]\n") fails SyntaxError {
+    line_number: 2,
+    ..,
+  }
+}
+
 test "a font needs a line height" {
   expect parse(each("a 1\n[end]\n", "line-height 0\n[end]\n")) fails SyntaxError { .. }
 }

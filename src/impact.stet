@@ -92,9 +92,10 @@ fn differs(
       or before.chosen_font(earlier.chain, spot, box) != font
     :layout(_, _) => before.box(spot) != box or before.chosen_font(earlier.chain, spot, box) != font
     :font(name, _) => {
-      if font != name { return false }
+      chain = after.font_chain(font)
+      if not chain.has(name) and chain == before.font_chain(font) { return false }
       wording = wording_in(later.lineage, id)
-      before.metrics(name, wording) != after.metrics(name, wording)
+      before.metrics(font, wording) != after.metrics(font, wording)
     }
   }
 }

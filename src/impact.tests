@@ -13,10 +13,10 @@ fn car() -> Project {
   ])
 }
 
-fn affected_by(change: Edit) -> Text {
-  var after = car()
+fn affected_by(change: Edit, before: Project = car()) -> Text {
+  var after = copy before
   after.apply(change)
-  names = affected(car(), after, change)
+  names = affected(before, after, change)
     .map(each => "{each.language}/{each.spot.layout}/{each.spot.slot.message}")
   names.sorted().join(" ")
 }
@@ -66,4 +66,17 @@ test "a `use` affects its box, in the languages that it names and those that bor
   expect saved("hud.layout", "{hud}; use sans for de") == "at/hud/speed de/hud/speed"
   expect saved("hud.layout", "{hud}; use sans for en; use bold for de") == "en/hud/speed"
   expect saved("hud.layout", "{hud}; use sans for fi") == ""
+}
+
+test "a font affects just the messages that borrow from it, however far along the chain it is" {
+  var before = car()
+  before.apply(saving("bold.font", "line-height 10; space..7 10; a..z 10; fallback near"))
+  before.apply(saving("near.font", "line-height 10; fallback far"))
+  expect affected_by(saving("far.font", sans), before) == "at/hud/speed"
+
+  before.apply(saving("far.font", sans))
+  expect affected_by(saving("far.font", "{sans}; 8 11"), before) == "at/hud/speed"
+  expect affected_by(saving("far.font", "{sans}; 7 11; fallback gone"), before) == ""
+  expect affected_by(saving("near.font", "line-height 99; fallback far"), before) == ""
+  expect affected_by(:font(each("near", "far"), none), before) == "at/hud/speed"
 }

@@ -88,9 +88,10 @@ spec fn is_cured(project: Project, id: ProblemId) -> Bool {
     :no_text => job.wording is not :no_text
     :undefined_blank(name) =>
       job.wording is :found(_) or (job.wording is :undefined_blanks(names) and not names.has(name))
-    :no_font => job.wording is :found(_) and project.font_of(job) is not none
+    :no_font => job.wording is :found(template) and not template.lacks_font(project.font_of(job))
     :missing_letter(letter) => job.wording is :found(template)
       and project.font_of(job) is some(font)
+      and not template.lacks_font(font)
       and (font.has(letter) or not template.may_draw(letter))
     :overflow => job.wording is :found(template)
       and project.font_of(job) is some(font)
@@ -117,9 +118,9 @@ pub proof fn fixed_means_cured(findings: Findings, id: ProblemId) {
 
     prove every problem in remaining { fit.is_at_fault(wording, job.box, font, problem.fault) }
     prove lists(remaining, :no_text) == (wording is :no_text)
-    prove lists(remaining, :no_font) == (wording is :found(_) and font is none)
+    prove lists(remaining, :no_font) == (wording is :found(template) and template.lacks_font(font))
     if wording is :undefined_blanks(names) { prove lists(remaining, :undefined_blank(names[0])) }
-    if wording is :found(template) and font is some(face) {
+    if wording is :found(template) and font is some(face) and not template.lacks_font(font) {
       prove every letter: Char {
         lists(remaining, :missing_letter(letter))
           == (template.may_draw(letter) and not face.has(letter))

@@ -184,6 +184,7 @@ pub fn Project.refers_to(self, file: FileId) -> Bool {
   match file.kind {
     :language => @languages.any((_, language) => language.fallback == file.name)
     :font => @layouts.any((_, layout) => layout.names_font(file.name))
+      or @fonts.any((_, font) => font.fallback == file.name)
       or @languages.any((_, language) => {
         language.replacements.any((font, other) => font == file.name or other == file.name)
       })
@@ -251,9 +252,14 @@ fn Project.font_asked_for(self, language: Str, spot: Spot, box: TextBox) -> read
     else @languages.get(language)?.replacements.get(box.font)
 }
 
+// Returns a font and those that it borrows from, nearest first.
+pub fn Project.font_chain(self, font: Str) -> List<Text> { fallbacks.chain(@fonts, font) }
+
 // Returns none if the font has no file.
 pub fn Project.stack(self, font: Str) -> FontStack? {
-  FontStack { fonts: [NamedFont { name: font, font: try @fonts.get(font) }] }
+  fonts = @font_chain(font).map(name => NamedFont { name, font: @fonts[name] })
+  next = (try fonts.last()).font.fallback
+  FontStack { absent: if next is some(name) and not @fonts.has(name) { next } else { none }, fonts }
 }
 
 pub fn Project.metrics(self, font: Str, wording: Wording) -> Metrics? {
@@ -285,7 +291,7 @@ pub spec fn is_verdict(listed: List<Problem>?, job: Job?) -> Bool {
 
 pub spec fn Project.font_of(self, job: Job) -> FontStack? { @stack(job.font) }
 
-// The fault is really there, given the layout's box and the chosen font's file.
+// The fault is really there, given the layout's box and the fonts' files.
 pub spec fn Project.has_fault(self, combination: Combination, fault: Fault) -> Bool {
   @job(combination) is some(job)
     and @box(combination.spot) is some(box)

@@ -11,14 +11,23 @@ pub spec fn is_at_fault(wording: Wording, box: TextBox, font: FontStack?, fault:
   match fault {
     :no_text => wording is :no_text
     :undefined_blank(name) => wording is :undefined_blanks(names) and names.has(name)
-    :no_font => wording is :found(_) and font is none
+    :no_font => wording is :found(template) and template.lacks_font(font)
     :missing_letter(letter) => wording is :found(template)
       and font is some(face)
+      and not template.lacks_font(font)
       and template.may_draw(letter)
       and not face.has(letter)
-    :overflow =>
-      wording is :found(template) and font is some(face) and not template.always_fits(face, box)
+    :overflow => wording is :found(template)
+      and font is some(face)
+      and not template.lacks_font(font)
+      and not template.always_fits(face, box)
   }
+}
+
+// The chosen font has no file, or a letter would have to come from one that has none.
+pub spec fn Template.lacks_font(self, font: FontStack?) -> Bool {
+  face = font else return true
+  face.absent is not none and any letter: Char { @may_draw(letter) and not face.has(letter) }
 }
 
 pub spec fn Template.always_fits(self, font: FontStack, box: TextBox) -> Bool {
@@ -84,6 +93,7 @@ pub spec fn Job.is_set_in(self, font: FontStack?) -> Bool {
   metrics = @metrics else return font is none
   font is some(face)
     and metrics.is_from(face)
+    and (metrics.absent is not none) == (@wording is :found(template) and template.lacks_font(font))
     and metrics.line_height == face.line_height(@wording.letters())
     and every letter: Char {
       metrics.lists(letter) == (@wording is :found(template) and template.may_draw(letter))
