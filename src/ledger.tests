@@ -89,3 +89,25 @@ test "a problem that only an earlier version of the program found doesn't go una
   expect events.map(event => "{event.news} {event.problem.details}") == ["fixed overflow"]
   expect ledger.blame() == []
 }
+
+test "a problem that's still there in another font isn't news, and keeps its save" {
+  var ledger = opened()
+  expect ledger.batch([("gothic.font", sans), ("en.messages", "oil = Oil low; speed = Süd")])
+    == ["broken speed missing_letter('ü') #2"]
+  expect ledger.batch([("cluster.layout", "{cluster}; use gothic for en")]) == []
+  expect ledger.blame() == ["oil #0", "speed #2"]
+
+  _ = ledger.batch([("cluster.layout", "{cluster}; use gone for en")])
+  expect ledger.batch([("cluster.layout", "{cluster}; use lost for en")]) == []
+  expect ledger.blame() == ["oil #4", "speed #4"]
+}
+
+test "a font that no box names is blamed for what it brings" {
+  var ledger = opened()
+  _ = ledger.batch([("en.messages", "oil = Oil low; speed = Süd")])
+  expect ledger.batch([("sans.font", "{sans}; fallback near")])
+    == ["dropped speed missing_letter('ü') #2", "broken speed no_font #2"]
+  expect ledger.batch([("near.font", "line-height 10; fallback far")]) == []
+  expect ledger.batch([("far.font", "line-height 10; ü 10")]) == ["fixed speed no_font #4"]
+  expect ledger.batch([("far.font", "line-height 11; ü 10")]) == ["broken speed overflow #5"]
+}

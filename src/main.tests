@@ -351,6 +351,35 @@ test "a file that vanishes or is cut short keeps its problems" with scenarios {
   })
 }
 
+test "so does a font that only lends letters, until it has stayed away" with scenarios {
+  with_project(() => {
+    save("sans.font", "line-height 10; A..z 10; fallback digits")
+    save("digits.font", "line-height 10; 0..9 10")
+    save("fr.messages", "fallback en; speed = Vite")
+    var watcher = start_watcher()
+    _ = watcher.news()
+    save("digits.font", "line-height 11; 0..9 10")
+    overflow = `cluster/top speed: overflow, 50x11 px in 50x10 (sans+digits): "250km"`
+    expect watcher.news()
+      == ["de", "en"].map(name => "broken  {name} {overflow} [save 1, digits.font]")
+
+    write_file("car/digits.font", "")
+    wait(2m)
+    remove_file("car/digits.font")
+    wait(58s)
+    expect watcher.news() == [] and listed()[0] == "# 3 problems in 6 combinations"
+
+    wait(4s)
+    blame = "[save 2, digits.font deleted]"
+    expect watcher.news() == [
+      "broken  de cluster/top speed: no font digits {blame}",
+      "broken  en cluster/top speed: no font digits {blame}",
+      "dropped de {overflow} {blame}",
+      "dropped en {overflow} {blame}",
+    ]
+  })
+}
+
 const waiting_heading = "# the first check is waiting for these files to be mended or removed"
 
 fn Running.expect_waiting(edit self, reasons: [Str]) {

@@ -1,6 +1,6 @@
 // A slow, plain model of the spec, for a small world. It calls none of the program's code, and
 // leaves each message's text to text_model.
-import ./text_model { ModelFont, Piece, Values }
+import ./text_model { Glyph, ModelFont, Piece, Values }
 
 pub type LanguageName = en | de | at
 pub type FontName = sans | bold | gothic
@@ -22,6 +22,8 @@ pub data ModelLanguage {
   m: Values? = none,
 }
 
+pub data FontFile { own: ModelFont, fallback: FontName? = none }
+
 pub data ModelBox {
   width: BoxSize,
   height: BoxSize,
@@ -34,7 +36,7 @@ pub data ModelLayout { boxes: Map<BoxName, ModelBox> }
 
 pub data Model {
   languages: Map<LanguageName, ModelLanguage> = Map(),
-  fonts: Map<FontName, ModelFont> = Map(),
+  fonts: Map<FontName, FontFile> = Map(),
   layouts: Map<LayoutName, ModelLayout> = Map(),
 }
 
@@ -47,6 +49,10 @@ pub fn ModelLanguage.lines(self) -> Text {
   if @oil is some(phrase) { lines.push("oil = {text_model.written(phrase)}") }
   if @speed is some(phrase) { lines.push("speed = {text_model.written(phrase)}") }
   lines.join("; ")
+}
+
+pub fn FontFile.lines(self) -> Text {
+  if @fallback is some(name) { "{@own.lines()}; fallback {name}" } else { @own.lines() }
 }
 
 pub fn ModelLayout.lines(self) -> Text {
@@ -63,7 +69,8 @@ pub fn ModelLayout.lines(self) -> Text {
 pub data ModelProblem { place: Text, fault: Text }
 
 // `checked` has the kinds of fault, such as "missing_letter", that could be fully looked for.
-data Verdict { faults: List<Text>, checked: List<Text> }
+// `fonts` has those that its problems name.
+data Verdict { faults: List<Text>, checked: List<Text>, fonts: List<FontName> = [] }
 
 pub data Survey { verdicts: Map<Text, Verdict> }
 
@@ -79,6 +86,11 @@ pub fn Survey.problems(self) -> Set<ModelProblem> {
 // A problem that's gone is only fixed if somebody looked for it.
 pub fn Survey.looked_for(self, problem: ModelProblem) -> Bool {
   @verdicts.get(problem.place) is some(verdict) and verdict.checked.has(problem.fault.cut('(').0)
+}
+
+// The fonts that a problem's line may name, nearest first.
+pub fn Survey.fonts(self, problem: ModelProblem) -> List<FontName> {
+  @verdicts[problem.place].fonts
 }
 
 pub fn Model.survey(self) -> Survey {
@@ -137,14 +149,32 @@ fn Model.verdict(self, language: LanguageName, message: MessageName, box: ModelB
   if not faults.is_empty() { return Verdict { faults, checked } }
 
   checked.push("no_font")
-  font = @fonts.get(@chosen_font(language, box))
-    else return Verdict { faults: ["no_font"], checked }
+  chosen = @chosen_font(language, box)
+  (n, m) = (file.n else Values.digit, file.m else Values.digit)
+
+  // Each font in turn gives what it can of the letters that are still lacking.
+  var font = ModelFont { height: 1, widths: Map.of(Glyph.all, glyph => (glyph, none)) }
+  var lacking = text_model.needs(phrase, n, m, font, 0).missing
+  var fonts: List<FontName> = [chosen], name = chosen
+  for _ in 0..=FontName.all.size {
+    lender = @fonts.get(name) else return Verdict { faults: ["no_font"], checked, fonts: [name] }
+    if name == chosen { font.height = max(font.height, lender.own.height) }
+    for glyph in Glyph.all {
+      width = lender.own.width(glyph.letter) else continue
+      if not lacking.swap_remove(glyph.letter) { continue }
+      font.widths[glyph] = width
+      font.height = max(font.height, lender.own.height)
+      fonts.push_unique(name)
+    }
+
+    if lacking.is_empty() { break }
+    name = lender.fallback else break
+  }
 
   checked.push("missing_letter")
-  (n, m) = (file.n else Values.digit, file.m else Values.digit)
   needs = text_model.needs(phrase, n, m, font, box.height / font.height)
   faults = needs.missing.map(letter => "missing_letter('{letter}')")
   if faults.is_empty() { checked.push("overflow") }
   if needs.width is not some(width) or width > box.width { faults.push("overflow") }
-  Verdict { faults, checked }
+  Verdict { faults, checked, fonts }
 }

@@ -2,7 +2,8 @@ import ./fit { Fault }
 import ./folder { Reading }
 import ./ledger { Action, News }
 import ./model {
-  FontName, LanguageName, LayoutName, Model, ModelBox, ModelLanguage, ModelLayout, ModelProblem,
+  FontFile, FontName, LanguageName, LayoutName, Model, ModelBox, ModelLanguage, ModelLayout,
+  ModelProblem, Survey,
 }
 import ./project { Combination }
 import ./samples { cluster, file, file_id, sans }
@@ -23,7 +24,7 @@ fn started(sightings: [Sighting]) -> Session {
 // A file's whole contents, or none for its deletion.
 type Change =
   | language(LanguageName, ModelLanguage?)
-  | font(FontName, ModelFont?)
+  | font(FontName, FontFile?)
   | layout(LayoutName, ModelLayout?)
 
 // What may happen to a file on its way to being saved.
@@ -67,10 +68,17 @@ fn label(at: Combination, fault: Fault) -> ModelProblem {
 fn opening() -> List<Batch> {
   top = ModelBox { width: 9, height: 8, font: :sans, shows_speed: true }
   side = ModelBox { width: 6, height: 12, font: :bold, shows_speed: true }
+  plain = ModelFont {
+    height: 4,
+    widths: Map.of_pairs([(:one, 1), (:eight, 4), (:han, none), (:hyphen, none)]),
+  }
+
+  heavy = ModelFont { height: 4, widths: Map.of_pairs([(:eight, none), (:han, none)]) }
+  tall = ModelFont { height: 5, widths: Map.of_pairs([(:a, 1), (:han, 2), (:eight, none)]) }
   changes: List<Change> = [
-    :font(:sans, ModelFont { height: 4, widths: Map.of_pairs([(:one, 1), (:eight, 4)]) }),
-    :font(:bold, ModelFont { height: 4, widths: Map.of_pairs([(:eight, none)]) }),
-    :font(:gothic, ModelFont { height: 5, widths: Map.of_pairs([(:a, 1), (:han, 2)]) }),
+    :font(:sans, FontFile { own: plain, fallback: :bold }),
+    :font(:bold, FontFile { own: heavy, fallback: :gothic }),
+    :font(:gothic, FontFile { own: tall }),
     :layout(:cluster, ModelLayout { boxes: Map.of_pairs([(:top, top), (:side, side)]) }),
     :layout(:hud, ModelLayout { boxes: Map.of_pairs([(:top, side)]) }),
     :language(:en, ModelLanguage {
@@ -169,6 +177,24 @@ test "the list, its origins and the news agree with a model, whatever befalls th
       session.ledger.origins.map((id, save) => (label(id.combination, id.fault), blame_of(save)))
     expect Map.of_pairs(named) == origins
     expect session.ledger.findings.problems == session.ledger.findings.project.check_all()
+    expect_fonts_named(session, survey)
+  }
+}
+
+fn expect_fonts_named(session: Session, survey: Survey) {
+  findings = session.ledger.findings
+  for at, problems in findings.problems {
+    box = findings.project.box(at.spot) else panic("a problem has a box")
+    for problem in problems {
+      fonts = survey.fonts(label(at, problem.fault)).map(font => "{font}")
+      note = if fonts == [box.font] { "" } else { " ({fonts.join("+")})" }
+      match problem.fault {
+        :no_font => expect problem.details == "no font {fonts[0]}"
+        :missing_letter(_) => expect problem.details.ends_with(") in {fonts[0]}")
+        :overflow => expect problem.details.contains(" in {box.width}x{box.height}{note}: ")
+        :no_text | :undefined_blank(_) => {}
+      }
+    }
   }
 }
 

@@ -92,9 +92,9 @@ pub data ModelFont { height: Width, widths: Map<Glyph, Width?> = Map() }
 
 const alphabet = "abבü 0123456789-,(!«»+%\u{a0}燃が「。"
 
-fn ModelFont.width(self, letter: Char) -> Int? {
+pub fn ModelFont.width(self, letter: Char) -> Width? {
   for glyph, width in @widths {
-    if glyph.letter == letter { return Int(try width) }
+    if glyph.letter == letter { return width }
   }
 
   1 + Int(letter) % 4
