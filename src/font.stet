@@ -159,7 +159,12 @@ pub fn FontStack.metrics(self, letters: [Char]) -> Metrics {
   claim result.absent == if every letter in letters { @has(letter) } { none } else { @absent }
 
   var line_height = @fonts[0].font.line_height, lenders = List<Text>()
-  for at in @lenders(letters) {
+  positions = @lenders(letters)
+  for done, at in positions {
+    invariant line_height >= @fonts[0].font.line_height
+    invariant every each in positions[..done] { line_height >= @fonts[each].font.line_height }
+    invariant line_height <= @line_height(letters)
+
     line_height = max(line_height, @fonts[at].font.line_height)
     lenders.push(@fonts[at].name)
   }

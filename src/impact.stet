@@ -1,5 +1,7 @@
 // Works out which combinations a save affects.
+import ./fallbacks
 import ./language { Language }
+import ./layout { TextBox }
 import ./project { Combination, Edit, Project, Spot, differ_only_by, wording_in }
 
 pub fn affected(before: Project, after: Project, change: Edit) -> Set<Combination> {
@@ -47,6 +49,14 @@ fn affected_in(
       and earlier.chain == later.chain
       and not later.chain.has(name) {
     prove identical(earlier.lineage, later.lineage)
+    prove every each: Combination {
+      if each.language == language { before.job(each) == after.job(each) }
+    } by {
+      if after.box(each.spot) is some(box) {
+        same_choice(before, after, later.chain, each.spot, box)
+      }
+    }
+
     return found
   }
 
@@ -84,6 +94,8 @@ fn differs(
   later: Sources,
   spot: Spot,
 ) -> Bool {
+  proved require differ_only_by(before, after, change)
+
   id = spot.slot.message
   box = after.box(spot) else return before.box(spot) is not none
   font = after.chosen_font(later.chain, spot, box)
@@ -93,9 +105,37 @@ fn differs(
     :layout(_, _) => before.box(spot) != box or before.chosen_font(earlier.chain, spot, box) != font
     :font(name, _) => {
       chain = after.font_chain(font)
-      if not chain.has(name) and chain == before.font_chain(font) { return false }
+      if not chain.has(name) and chain == before.font_chain(font) {
+        proof same_stack(before, after, change, font)
+        return false
+      }
+
       wording = wording_in(later.lineage, id)
       before.metrics(font, wording) != after.metrics(font, wording)
     }
   }
+}
+
+// A font's save leaves alone each stack whose chain it's in neither before nor after.
+proof fn same_stack(before: Project, after: Project, change: Edit, font: Text) {
+  require differ_only_by(before, after, change)
+  require before.font_chain(font) == after.font_chain(font)
+  require change is :font(name, _) and not after.font_chain(font).has(name)
+  claim identical(before.stack(font), after.stack(font))
+
+  chain = after.font_chain(font)
+  prove every name in chain { identical(before.fonts.get(name), after.fonts.get(name)) }
+  prove if fallbacks.name_at(after.fonts, font, chain.size) is some(next) {
+    before.fonts.has(next) == after.fonts.has(next)
+  }
+}
+
+// The choice of a font depends on no language outside the chain.
+proof fn same_choice(before: Project, after: Project, chain: [Text], spot: Spot, box: TextBox) {
+  require identical(before.layouts, after.layouts)
+  require every name in chain {
+    identical(before.languages.get(name), after.languages.get(name))
+  }
+
+  claim before.chosen_font(chain, spot, box) == after.chosen_font(chain, spot, box)
 }
