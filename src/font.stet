@@ -156,6 +156,8 @@ pub spec fn Metrics.lists(self, letter: Char) -> Bool {
 pub fn FontStack.metrics(self, letters: [Char]) -> Metrics {
   claim result.is_from(self) and result.line_height == @line_height(letters)
   claim every letter: Char { result.lists(letter) == letters.has(letter) }
+  claim result.widths == letters.map(letter => (letter, @width_of(letter)))
+  claim if every letter in letters { @source(letter) == 0 } { result.lenders.is_empty() }
   claim result.absent == if every letter in letters { @has(letter) } { none } else { @absent }
 
   var line_height = @fonts[0].font.line_height, lenders = List<Text>()
@@ -189,6 +191,17 @@ fn FontStack.lenders(self, letters: [Char]) -> List<Size> {
   }
 
   lenders
+}
+
+// The fonts after the first have no say about the letters that it has.
+pub proof fn own_letters(first: FontStack, second: FontStack, letters: [Char]) {
+  spec own = first.fonts[0].font
+  spec same = second.fonts[0].font
+  claim if own.line_height == same.line_height and every letter in letters {
+    own.widths.has(letter) and own.widths.get(letter) == same.widths.get(letter)
+  } {
+    first.metrics(letters) == second.metrics(letters)
+  }
 }
 
 pub fn Metrics.missing(self) -> List<Char> {

@@ -1,8 +1,7 @@
 // Works out which combinations a save affects.
 import ./fallbacks
 import ./language { Language }
-import ./layout { TextBox }
-import ./project { Combination, Edit, Project, Spot, differ_only_by, wording_in }
+import ./project { Combination, Edit, Project, Spot, differ_only_by, same_choice, wording_in }
 
 pub fn affected(before: Project, after: Project, change: Edit) -> Set<Combination> {
   proved require differ_only_by(before, after, change)
@@ -128,14 +127,4 @@ proof fn same_stack(before: Project, after: Project, change: Edit, font: Text) {
   prove if fallbacks.name_at(after.fonts, font, chain.size) is some(next) {
     before.fonts.has(next) == after.fonts.has(next)
   }
-}
-
-// The choice of a font depends on no language outside the chain.
-proof fn same_choice(before: Project, after: Project, chain: [Text], spot: Spot, box: TextBox) {
-  require identical(before.layouts, after.layouts)
-  require every name in chain {
-    identical(before.languages.get(name), after.languages.get(name))
-  }
-
-  claim before.chosen_font(chain, spot, box) == after.chosen_font(chain, spot, box)
 }

@@ -1,5 +1,5 @@
 // The languages, fonts and layouts of one folder, and the combinations that they make.
-part borrowing
+part borrowing, lettering
 
 import ./blank { Blank }
 import ./fallbacks
