@@ -98,7 +98,6 @@ pub proof fn borrows_from_the_nearest(project: Project, each: Combination) {
 
   (language, id) = (each.language, each.spot.slot.message)
   lineage = project.lineage(project.chain(language))
-  prove project.is_lineage(language, lineage)
   finds_message(project, language, lineage, id)
   prove every name: Text {
     match find_blank(lineage, name) {

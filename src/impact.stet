@@ -123,7 +123,6 @@ proof fn same_stack(before: Project, after: Project, change: Edit, font: Text) {
   claim identical(before.stack(font), after.stack(font))
 
   chain = after.font_chain(font)
-  prove every name in chain { identical(before.fonts.get(name), after.fonts.get(name)) }
   prove if fallbacks.name_at(after.fonts, font, chain.size) is some(next) {
     before.fonts.has(next) == after.fonts.has(next)
   }
