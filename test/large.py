@@ -73,6 +73,26 @@ try:
 
     save("sans.font", font)
     check_after("a common letter removed", "save 4,")
+
+    # That letter now comes from the far end of a chain of ten fonts, which no box names.
+    save("f9.font", ["line-height 24", "ö 11"])
+    assert "rechecked 0 " in check_after("a font that's not in use", "save 5,")
+    for number in range(9):
+        save(f"f{number}.font", ["line-height 30", f"fallback f{number + 1}"])
+        assert "rechecked 0 " in watcher.stderr.readline()
+    save("sans.font", font + ["fallback f0"])
+    check_after("a font's fallback", "save 15,")
+
+    save("f9.font", ["line-height 25", "ö 11"])
+    check_after("the farthest lender", "save 16,")
+
+    save("narrow.font", ["line-height 24", "a..z 9", "fallback sans"])
+    watcher.stderr.readline()
+    save("screen1.layout", layout(260) + ["use narrow for l1 l2"])
+    assert "rechecked 4,000 " in check_after("a use", "save 18,")
+
+    save("en.messages", english + ["replace sans with narrow"])
+    assert "rechecked 176,000 " in check_after("a replacement that all inherit", "save 19,")
 finally:
     watcher.kill()
     watcher.wait()
