@@ -3,4 +3,5 @@ box warning 200x48 sans
 
 box banner 180x24 sans
   show speed_limit
+  use narrow for de
 [end]

@@ -76,6 +76,13 @@ test "a quote after a sign closes" with scenarios {
   ])
 }
 
+test "a quote after a quote opens, so it takes a forced break to end a line there" with scenarios {
+  messages = `plain = „Modus ‚Sport‘“ aktiv; forced = „Modus ‚Sport‘“\naktiv`
+  expect_problems(checked_with("de", messages, "box top 80x30 sans; show plain forced"), [
+    `de cluster/top plain: overflow, 140x20 px in 80x30: "„Modus" / "‚Sport‘“ aktiv"`,
+  ])
+}
+
 test "a quote before a sign opens" with scenarios {
   layout = "box small 40x30 sans; show plus; box wide 80x30 sans; show spaced"
   expect_problems(checked_with("sv", "plus = Läge ”+” på; spaced = Mode « Sport »", layout), [
@@ -727,18 +734,24 @@ test "whatever fails, the news is told and the problem names its save" with scen
 }
 
 const sample_font: [u8] = embed "../sample/sans.font"
+const sample_gothic: [u8] = embed "../sample/gothic.font"
+const sample_narrow: [u8] = embed "../sample/narrow.font"
 const sample_layout: [u8] = embed "../sample/cluster.layout"
 const sample_english: [u8] = embed "../sample/en.messages"
 const sample_german: [u8] = embed "../sample/de.messages"
 const sample_austrian: [u8] = embed "../sample/de-AT.messages"
+const sample_japanese: [u8] = embed "../sample/ja.messages"
 
 test "the sample has the problems that the README shows" with scenarios {
   files: List<(Str, [u8])> = [
     ("sample/sans.font", sample_font),
+    ("sample/gothic.font", sample_gothic),
+    ("sample/narrow.font", sample_narrow),
     ("sample/cluster.layout", sample_layout),
     ("sample/en.messages", sample_english),
     ("sample/de.messages", sample_german),
     ("sample/de-AT.messages", sample_austrian),
+    ("sample/ja.messages", sample_japanese),
   ]
   lines = "\"Reifendruckkontrollsystem:\" / \"3,8\u{a0}bar\""  // The sample has a no-break space.
   overflow = "tire_pressure: overflow, 259x48 px in 200x48: {lines}"
@@ -748,5 +761,9 @@ test "the sample has the problems that the README shows" with scenarios {
       "de cluster/warning {overflow}",
       "de-AT cluster/warning {overflow}",
     ]
+
+    write_file("sample/gothic.font", sample_gothic.replace("line-height 24", "line-height 25"))
+    expect run_command("check sample").stdout.lines()[3]
+      == "ja cluster/banner speed_limit: overflow, 170x25 px in 180x24 (gothic+sans): \"制限速度128\u{a0}km/h\""
   })
 }
