@@ -1,7 +1,7 @@
 # Notes
 
 ## Open questions about the spec
-- **Is a soft hyphen inside a blank's value part of the value, for rule 2?** We take it that it isn't, since the car never breaks there. Typed into a message it allows a break, so that message needs `-`, and is taller if a taller font lends it. Counting that for the blank too would break rule 10.
+- **Is a soft hyphen inside a blank's value part of the value, for rule 2?** We take it that it isn't, since the car never breaks there. Typed into a message it allows a break, so that message needs `-`, and is taller if a taller font lends it. Counting that for the blank too would break rules 1 and 10.
 
 ## Rules that must always hold
 1. Text that passes really fits its box, to the pixel, and text that fits by the breaks allowed below is never called an overflow.

@@ -164,10 +164,10 @@ test "the spaces before a message don't decide whether its quote opens" {
 const even_font = "line-height 1; space..U+5FF 1; U+3000..U+30FF 1; 燃 1"
 
 // The narrowest box that the message passes in has to hold it with each choice of values typed in.
-fn compare_with_typed(text: Str, n: [Text], m: [Text], face: FontStack, lines: Int) {
+fn compare_with_typed(text: Str, n: [Text], m: [Text], face: FontStack, height: Int) {
   with_blanks = language.parse(file("m = {text}; \{n} = {n.join("|")}; \{m} = {m.join("|")}"))
   var width = 1
-  while not problems_in(with_blanks, face, width, lines).is_empty() {
+  while not problems_in(with_blanks, face, width, height).is_empty() {
     if width > 2 * text.size { return }  // It has too many forced breaks.
     width += 1
   }
@@ -175,7 +175,7 @@ fn compare_with_typed(text: Str, n: [Text], m: [Text], face: FontStack, lines: I
   for n_value in n {
     for m_value in m {
       typed = text.replace(`{n}`, n_value).replace(`{m}`, m_value)
-      problems = problems_in(language.parse(file("m = {typed}")), face, width, lines)
+      problems = problems_in(language.parse(file("m = {typed}")), face, width, height)
       expect (text, n_value, m_value, problems) == (text, n_value, m_value, [])
     }
   }
@@ -216,7 +216,40 @@ test "what passes also fits with any values typed in" (
   )
 }
 
-test "so it does with any character between two blanks, or beside them" {
+// The space, the hyphen and the ideographs come from a taller font.
+fn with_tall_lender() -> FontStack {
+  stack_of([
+    "line-height 2; !..+ 1; 0..U+5FF 1",
+    "line-height 3; space..- 1; U+3000..U+30FF 1; 燃 1",
+  ])
+}
+
+test "so it does if a taller font lends some letters" (
+  pieces: Pieces,
+  n: ValueList,
+  m: ValueList,
+  lines: LineCount,
+) {
+  // A value's soft hyphen isn't typed in, for the reason that the next test shows.
+  compare_with_typed(
+    "{text_model.written(pieces)}a",
+    n.map(value => value.written().replace("\u{ad}", "")),
+    m.map(value => value.written().replace("\u{ad}", "")),
+    with_tall_lender(),
+    2 * (lines + 1),
+  )
+}
+
+// This is the open question in NOTES.md.
+test "a soft hyphen needs no lender in a value, where it allows no break, but does in a message" {
+  defined = language.parse(file("m = \{n}; \{n} = a\u{ad}b"))
+  expect problems_in(defined, with_tall_lender(), 2, 2) == []
+  expect problems_in(language.parse(file("m = a\u{ad}b")), with_tall_lender(), 2, 2)
+      .map(each => each.fault)
+    == [Fault.overflow]
+}
+
+test "what passes fits when typed in, with any character between two blanks, or beside them" {
   set_time_limit(120s)
   text = each(`{n}X{m}`, `{n}{m}X`, `X{n}{m}`, `{n}X {m}`, `{n} X{m}`, `{n}{m} X`, `X {n}{m}`)
   face = stack_of([even_font])
