@@ -1,11 +1,11 @@
 # Notes
 
 ## Open questions about the spec
-- **Is a soft hyphen inside a blank's value part of the value, for rule 2?** We take it that it isn't, since the car never breaks there. Typed into a message it allows a break, so that message needs `-`, and is taller if a taller font lends it. Counting that for the blank too would break rules 1 and 10.
+- **Does a space in a value depend on just the value that a blank beside it shows, or on all that blank's values?** It only matters for a quote at the value's edge, as in `{a}{b}` with `{a} = x | (` and `{b} = « y`. We take it to be all of them, as it is if `« y` is typed into the message. So no line breaks there, even after `x`, which can't hide an overflow.
 
 ## Rules that must always hold
 1. Text that passes really fits its box, to the pixel, and text that fits by the breaks allowed below is never called an overflow.
-2. If a message passes, it also fits with any allowed values typed in place of its blanks.
+2. If a message passes, it also fits with any allowed values typed in place of its blanks. The one exception is that the car drops a value's soft hyphen, which needs no `-`, and so no taller font to lend one.
 3. After any saves, the watcher's list is what a complete recheck would find. That holds however far along a chain of languages or of fonts the saved file is.
 4. A file that briefly vanishes, is half written or doesn't parse never clears a problem.
 5. I'm told of a problem when it appears and when it goes, and not in between. It's only called fixed if it really is.
@@ -14,14 +14,19 @@
 8. A first check never reports a problem that's only there because a file can't be used.
 9. Every letter is measured in the nearest font that has it, starting from the font chosen for that language and box.
 10. A font's fallbacks never change the verdict on a message that the font can draw by itself.
+11. A space in a value allows a break just when the same space typed into the message would.
+12. A message whose values have no spaces is judged with the widest of each, unbroken.
 
 ## Other rules that a user would notice
-- The car breaks lines only at the commonest of Unicode's breaks (UAX #14): at spaces, after a hyphen that a letter follows, between Chinese or Japanese characters, and where the translator marks one. It never breaks before closing punctuation, after opening punctuation or inside a blank's value. A few rare pairs that Unicode keeps together can be parted, such as `— —`, or a Tibetan sign and an ideograph.
+- The car breaks lines only at the commonest of Unicode's breaks (UAX #14): at spaces, after a hyphen that a letter follows, between Chinese or Japanese characters, and where the translator marks one. It never breaks before closing punctuation or after opening punctuation. A few rare pairs that Unicode keeps together can be parted, such as `— —`, or a Tibetan sign and an ideograph.
 - A quote like `«` or `“` holds on across the space after it, unless it ends a word, which it doesn't after a space, an opening bracket, a long dash or another quote. One like `»` or `”` holds on across the space before it, unless it begins a word. A sign, such as `+`, `−`, `±`, `€`, `%` or `°`, is part of the word, as a letter is.
 - No line ends with a hyphen that begins a word, or that ties Hebrew to a word in another script. A hyphen begins a word only at the start of the text, or after `\n`, `\/`, a space or a no-break space.
 - After a space or `\/`, a line may begin with `%`, unless a decimal digit of any script comes before that space.
 - A wide or thin space isn't a space in those rules. It's treated as a hyphen is, and takes room at the end of a line.
-- A break needs all of a blank's values to allow it, also where a quote or a hyphen stands between the blank and the break. A blank has the same value all through a message. The spaces around a value are trimmed, even inside a direction mark. A value's invisible characters can forbid a break near it, but never add one.
+- Inside a blank's value, only an ordinary space allows a break: not a hyphen, a wide or thin space, an invisible character, or Chinese or Japanese. Whether it does is decided as in typed text, with the value's invisible characters in place. Text that can't be parted from the blank stays with the value's first or last word.
+- In a value, `\_` is a no-break space, and any other escape is a syntax error.
+- A message has to fit with every choice of values, since a narrower one may wrap worse. An overflow shows the widest values if they overflow, and otherwise a choice that does, with wider values tried first.
+- A break outside a blank needs all its values to allow it, also where a quote or a hyphen stands between the blank and the break. A blank has the same value all through a message. The spaces around a value are trimmed, even inside a direction mark. A value's invisible characters can forbid a break outside it, but never add one.
 - The car neither kerns nor shapes, so a line's width is the sum of its code points' widths. Text isn't normalized, so a combining accent needs a width of its own.
 - A message that a box shows but no language in the chain has, a blank with no values and a font with no file are listed as problems too. A message that no box shows isn't checked.
 - A chain of languages ends quietly at one with no file. A chain of languages or of fonts ends quietly where it comes round to itself.
@@ -36,7 +41,7 @@
 - A font's line that begins with `#` and would otherwise be a valid width, such as `# 20`, is a syntax error.
 - A history may hold a version with such a line, or with a message that shows nothing, from before they were refused. That version stays in use until the file is mended, and its problems keep their saves.
 - A letter is missing if any allowed value needs it, and no font in the chain has it. It counts as 0 pixels wide, so an overflow that's listed beside it is certain.
-- Spaces at the end of a line take no room. Invisible characters, such as direction marks, take none and need no width, and breaks are found as if they weren't there. The exceptions are a zero-width space (`\/`), which allows a break as a space does, a soft hyphen (`\-`), and a joiner, which forbids one unless there's a space too. A message that may break at a soft hyphen needs a width for `-`, even if a blank's values rule that break out.
+- Spaces at the end of a line take no room, even a value's. Invisible characters, such as direction marks, take none and need no width, and breaks are found as if they weren't there. The exceptions are a zero-width space (`\/`), which allows a break as a space does, a soft hyphen (`\-`), and a joiner, which forbids one unless there's a space too. A message that may break at a soft hyphen needs a width for `-`, even if a blank's values rule that break out.
 - Thai and other scripts that need a dictionary to find their words break only where the translator allows it.
 - An overflow that gets better or worse, but is still one, isn't news. Nor is a problem that's still there in another font, or a `no font` that now names another. The list shows its new details and its original save.
 - A watcher with no history prints no news and writes no history while any file can't be used. Standard error and the list name each such file, and say that the first check is waiting. It's made once all are mended or removed.

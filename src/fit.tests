@@ -240,7 +240,7 @@ test "so it does if a taller font lends some letters" (
   )
 }
 
-// This is the open question in NOTES.md.
+// The car drops a soft hyphen from a value.
 test "a soft hyphen needs no lender in a value, where it allows no break, but does in a message" {
   defined = language.parse(file("m = \{n}; \{n} = a\u{ad}b"))
   expect problems_in(defined, with_tall_lender(), 2, 2) == []
