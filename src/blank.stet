@@ -67,11 +67,11 @@ spec fn Style.letter_for(self, digit: Int) -> Char {
 
 pub fn parse(line: SourceLine, text: Str) -> Blank {
   var choices = List<Choice>(), samples = List<Text>()
-  for part in text.split('|') {
+  for part in text.replace(`\_`, "\u{a0}").split('|') {
     value = Text(font.visible(part).trim())
     if value.is_empty() { fail line.error("one of the blank's values is empty") }
     if value.contains("\{") or value.contains("\\") {
-      fail line.error("a blank's value can't have another blank or an escape in it")
+      fail line.error(`a blank's value can't have another blank in it, or any escape but \_`)
     }
 
     (from, rest) = value.cut_text("..")

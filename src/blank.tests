@@ -55,8 +55,19 @@ test "a list of values that's wrong is refused" {
     "0..99999999999999999999",
     `{other}`,
     `a\-b`,
+    `a\nb`,
+    `a\/b`,
+    `a\\_b`,
+    `a\`,
+    "a\\\u{200f}_b",
+    `0..9\_km`,
   )
   expect parsed(text) fails SyntaxError { .. }
+}
+
+test "an escaped no-break space is the same as a typed one" {
+  text = each(`10\_km`, `\_`, `\_a\_ | 0..9`, `a \_\_ b`)
+  expect parsed(text) == parsed(text.replace(`\_`, "\u{a0}"))
 }
 
 type Small = Int where -130 <= it <= 130
