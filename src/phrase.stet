@@ -1,0 +1,68 @@
+// A blank's value that has ordinary spaces in it, which are the only places where it may be broken.
+import unicode
+import ./breaks { Ending, Outline, Separator, reach }
+import ./font
+
+// Letters that stay together, or a place where a line may end, with the spaces that are there.
+pub type Token = letters(Text) | stop(Text, Ending)
+
+// `outline` is how the rules for breaks would see the value if it were typed into a message.
+pub data Phrase { text: Text, outline: Outline, words: List<Word> }
+
+// `gap` is the spaces after the word, and `end` is the number of glyphs before them.
+pub data Word { letters: Text, gap: Text, end: Int }
+
+// `written` still has its invisible characters. Returns none if it has no space between its words.
+pub fn Phrase.of(written: Str) -> Phrase? {
+  typed = trimmed(written)
+  if not typed.has(' ') { return none }
+
+  text = font.visible(typed)
+  var words = List<Word>(), word = Word { letters: "", gap: "", end: 0 }
+  for letter in text.chars {
+    if letter == ' ' {
+      word.gap.push(' ')
+      continue
+    }
+
+    if not word.gap.is_empty() {
+      words.push(replace(edit word, Word { letters: "", gap: "", end: word.end }))
+    }
+
+    word.letters.push_char(letter)
+    word.end += 1
+  }
+
+  words.push(word)
+  Phrase { text, outline: Outline.of(typed), words }
+}
+
+// Leaves out the spaces around a value, even inside an invisible character.
+fn trimmed(written: Str) -> Text {
+  (start, rest) = unicode.split_prefix_where(written, is_margin)
+  (middle, end) = unicode.split_suffix_where(rest, is_margin)
+  start.words().list().join("") + middle + end.words().list().join("")
+}
+
+fn is_margin(letter: Char) -> Bool { font.visible("{letter}").trim().is_empty() }
+
+// A space that's near an end of the value depends on the text beyond it. So `may_break_before` is
+// asked about those, with the position of the glyph after the space.
+pub fn Phrase.tokens(self, may_break_before: fn(Int) -> Bool) -> List<Token> {
+  var tokens = List<Token>()
+  glyphs = @outline.glyphs
+  for word in @words {
+    tokens.push(:letters(word.letters))
+    if word.gap.is_empty() { continue }
+
+    may_break = if reach <= word.end <= glyphs.size - reach {
+      breaks.ending_before(glyphs, word.end) is not none
+    } else {
+      may_break_before(word.end)
+    }
+
+    tokens.push(if may_break { :stop(word.gap, :may_break) } else { :letters(word.gap) })
+  }
+
+  tokens
+}
