@@ -5,6 +5,7 @@ import unicode
 import ./breaks { Outline }
 import ./font { FontStack, Metrics, chars_of }
 import ./numbers { DigitWidths, digits_of }
+import ./phrase { Phrase }
 import ./source { SourceLine }
 
 // `outlines` has each way that the values begin and end, which decides the breaks near them.
@@ -12,6 +13,7 @@ pub type Blank {
   choices: List<Choice> where it.size > 0,
   pub readonly letters: List<Char>,
   pub readonly outlines: List<Outline>,
+  pub readonly phrases: List<Phrase>,
 }
   claim every letter: Char {
     @letters.has(letter) == any choice in @choices { choice.may_draw(letter) }
@@ -19,7 +21,10 @@ pub type Blank {
 
 pub Blank is Equal
 
-type Choice = word(Text) | range(Range)
+// A value that has spaces in it has its position among the blank's `phrases`.
+pub data Value { text: Text, phrase: Size? = none }
+
+type Choice = listed(Value) | range(Range)
 
 // Numbers of one sign, counted in their last place. So 0.5..2.0 runs from 5 to 20.
 data Range { sign: Text, low: Int, high: Int, min_digits: Int, style: Style }
@@ -32,25 +37,26 @@ data Style { zero: Char, point: Text, places: Size } where point.is_empty() == (
 data Bound { sign: Text, value: Int, min_digits: Int, style: Style }
   where sign.is_empty() == (value >= 0)
 
-pub spec fn Blank.allows(self, value: Str) -> Bool {
-  any choice in @choices { choice.allows(chars_of(value)) }
+pub spec fn Blank.allows(self, value: Value) -> Bool {
+  any choice in @choices { choice.allows(value) }
 }
 
 pub spec fn Blank.may_draw(self, letter: Char) -> Bool {
   any choice in @choices { choice.may_draw(letter) }
 }
 
-spec fn Choice.allows(self, value: [Char]) -> Bool {
+spec fn Choice.allows(self, value: Value) -> Bool {
   match self {
-    :word(text) => value == chars_of(text)
-    :range(range) => any number in range.low..=range.high { value == range.written(number) }
+    :listed(listed) => value == listed
+    :range(range) => value.phrase is none
+      and any number in range.low..=range.high { chars_of(value.text) == range.written(number) }
   }
 }
 
 // Some value that the choice allows has this letter.
 spec fn Choice.may_draw(self, letter: Char) -> Bool {
   match self {
-    :word(text) => chars_of(text).has(letter)
+    :listed(value) => chars_of(value.text).has(letter)
     :range(range) => any number in range.low..=range.high { range.written(number).has(letter) }
   }
 }
@@ -66,7 +72,7 @@ spec fn Style.letter_for(self, digit: Int) -> Char {
 }
 
 pub fn parse(line: SourceLine, text: Str) -> Blank {
-  var choices = List<Choice>(), samples = List<Text>()
+  var choices = List<Choice>(), samples = List<Text>(), phrases = List<Phrase>()
   for part in text.replace(`\_`, "\u{a0}").split('|') {
     value = Text(font.visible(part).trim())
     if value.is_empty() { fail line.error("one of the blank's values is empty") }
@@ -87,14 +93,23 @@ pub fn parse(line: SourceLine, text: Str) -> Blank {
     } else {
       // Its invisible characters aren't drawn, but one such as a joiner can still forbid a break.
       samples.extend([value, part.trim()])
-      choices.push(:word(value))
+      if Phrase.of(part) is some(phrase) {
+        choices.push(:listed(Value { text: value, phrase: phrases.size }))
+        phrases.push(phrase)
+      } else {
+        choices.push(:listed(Value { text: value }))
+      }
     }
   }
 
-  Blank.of(choices, Set.of(samples.map(sample => Outline.of(sample).edges())).keys())
+  Blank.of(choices, Set.of(samples.map(sample => Outline.of(sample).edges())).keys(), phrases)
 }
 
-fn Blank.of(take choices: List<Choice>, take outlines: List<Outline>) -> Blank {
+fn Blank.of(
+  take choices: List<Choice>,
+  take outlines: List<Outline>,
+  take phrases: List<Phrase>,
+) -> Blank {
   var letters = Set<Char>()
   for at, choice in choices {
     invariant every letter: Char {
@@ -104,7 +119,7 @@ fn Blank.of(take choices: List<Choice>, take outlines: List<Outline>) -> Blank {
     letters.extend(choice.letters())
   }
 
-  Blank { letters: letters.keys(), outlines, choices }
+  Blank { letters: letters.keys(), outlines, phrases, choices }
 }
 
 fn parse_ranges(from: Str, to: Str) -> List<Range>? {
@@ -186,7 +201,7 @@ fn Choice.letters(self) -> List<Char> {
   claim every letter: Char { result.has(letter) == @may_draw(letter) }
 
   match self {
-    :word(text) => text.char_list()
+    :listed(value) => value.text.char_list()
     :range(range) => range.letters()
   }
 }
@@ -242,25 +257,36 @@ fn Range.write(self, number: Int) -> Text {
   text
 }
 
-// The metrics have to cover the blank's letters.
-pub fn Blank.widest(self, metrics: Metrics) -> Text {
-  claim @allows(result)
+// The values that may be the worst for some message, widest first. Those are the phrases, and the
+// widest of the rest. The metrics have to cover the blank's letters.
+pub fn Blank.contenders(self, metrics: Metrics) -> List<Value> {
+  claim result.size > 0 and every value in result { @allows(value) }
   claim every font: FontStack {
-    if metrics.is_from(font) { @is_widest(result, font) }
+    if metrics.is_from(font) { @is_covered_by(result, font) }
   }
 
   values = @choices.map(choice => match choice {
-    :word(text) => copy text
-    :range(range) => range.widest(@letters, metrics)
+    :listed(value) => copy value
+    :range(range) => Value { text: range.widest(@letters, metrics) }
   })
 
-  values.max_by(value => metrics.width(value)) else panic("a blank has a choice")
+  whole = values.filter(value => value.phrase is none)
+  widest = whole.max_by(value => metrics.width(value.text))
+  kept = values.filter(value => value.phrase is not none or value == widest)
+  kept.sorted_by(value => -metrics.width(value.text))
 }
 
-pub spec fn Blank.is_widest(self, value: Str, font: FontStack) -> Bool {
-  every other: Text {
-    if @allows(other) { font.width(chars_of(other)) <= font.width(chars_of(value)) }
+pub spec fn Blank.is_covered_by(self, contenders: [Value], font: FontStack) -> Bool {
+  every value: Value {
+    if @allows(value) {
+      any contender in contenders { contender.covers(value, font) }
+    }
   }
+}
+
+// Both break at the same places, and the other is no wider.
+pub spec fn Value.covers(self, other: Value, font: FontStack) -> Bool {
+  @phrase == other.phrase and font.width(chars_of(other.text)) <= font.width(chars_of(@text))
 }
 
 // `letters` are those that the metrics cover.

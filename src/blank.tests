@@ -9,7 +9,7 @@ fn parsed(text: Str) -> Blank { parse(SourceLine { number: 1, text }, text) }
 
 fn widest_of(text: Str) -> Text {
   blank = parsed(text)
-  blank.widest(sans().metrics(blank.letters))
+  blank.contenders(sans().metrics(blank.letters))[0].text
 }
 
 fn letters_of(text: Str) -> Text { parsed(text).letters.map(c => "{c}").sorted().join("") }
@@ -28,6 +28,12 @@ test widest_of {
   "iiiiii | ab" => "ab"
   "0..9 | off"  => "off"
   "ab \u{200f}" => "ab"
+}
+
+test "every phrase contends to be the worst value, but only the widest of the others does" {
+  blank = parsed(`a b | 0..99 | abc | i i | abc d | a\_b`)
+  expect blank.contenders(sans().metrics(blank.letters)).map(value => value.text)
+    == ["abc d", "a b", "abc", "i i"]
 }
 
 test letters_of {
@@ -106,7 +112,9 @@ test "a range's letters and widest value agree with writing out every number" (
 
   digits = List.filled_by(10, digit => "{written_out(digit, 1, 0, zero)} {widths[digit]}\n")
   metrics = stack_of(["line-height 9; - 3; , 2; {digits.join("")}"]).metrics(blank.letters)
-  widest = blank.widest(metrics)
+  contenders = blank.contenders(metrics)
+  expect contenders.size == 1
+  widest = contenders[0].text
   expect values.has(widest)
   expect metrics.width(widest) == values.map(value => metrics.width(value)).max()
 }

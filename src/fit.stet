@@ -1,11 +1,14 @@
 // Judges one message, in one language, in one box.
 part verdict, proofs/fit
 
-import ./blank { Blank }
+import ./blank { Blank, Value }
 import ./font { FontStack, Metrics, chars_of }
 import ./layout { TextBox }
 import ./message { Message, Part }
+import ./phrase { Token }
 import ./seam { Seam }
+import ./search { Draft, Stretch }
+import ./steps { Room, Step, Stop }
 import ./wrap { Line }
 
 // What a language shows for a message, once its fallbacks have been consulted.
@@ -116,7 +119,7 @@ pub fn judge(job: Job) -> List<Problem> {
 
 fn no_font(name: Str) -> Problem { Problem { fault: :no_font, details: "no font {name}" } }
 
-// If the widest values overflow, returns the size that they take and their lines, for the report.
+// If some values overflow, returns the size that they take and their lines, for the report.
 fn Template.overflow(self, metrics: Metrics, box: TextBox) -> (Text, Text)? {
   claim every font: FontStack {
     if metrics.is_from(font) and metrics.line_height == @line_height(font) {
@@ -124,30 +127,47 @@ fn Template.overflow(self, metrics: Metrics, box: TextBox) -> (Text, Text)? {
     }
   }
 
-  values = @widest_values(metrics)
-  settled = @settled()
-  words = @measure(settled.words, values, metrics)
-  lines = wrap.overflow(words, box.width, box.height / metrics.line_height) else {
-    // The lines that hold the widest values would hold any others.
-    prove every font: FontStack {
-      if metrics.is_from(font) and metrics.line_height == @line_height(font) {
-        @always_fits(font, box)
-      }
-    } by {
-      all_fit(self, values, words, wrap.wrap(words, box.width), font, box)
-    }
+  contenders = @blanks.map(blank => blank.contenders(metrics))
+  passages = @passages()
+  room = Room { width: box.width, lines: box.height / metrics.line_height }
+  found = try measure(passages, contenders, metrics).overflow(room)
 
-    return none
-  }
-
-  width = lines.map(line => line.width).max() else panic("no lines would have fitted")
-  height = lines.size * Int(metrics.line_height)
-  drawn = lines.map(line => "\"{@draw(settled.words[line.start..line.end], values)}\"").join(" / ")
-  ("{width}x{height}", drawn)
+  values = List.filled_by(contenders.size, at => contenders[at][found.picks[at]])
+  width = found.lines.map(line => line.width).max() else panic("no lines would have fitted")
+  height = found.lines.size * Int(metrics.line_height)
+  ("{width}x{height}", draw(passages.flat_map(passage => passage.tokens(values)), found.lines))
 }
 
-// The message, joined at each seam where some value wouldn't let a line break. Its words are the
-// same for all values, so a narrower one can never wrap worse than the widest.
+// A blank has its position among the message's blanks, and each of its phrases as it's split here.
+type Passage = fixed(Token) | blank(Size, List<List<Token>>)
+
+// The message, with every place where a line may end.
+fn Template.passages(self) -> List<Passage> {
+  var passages = List<Passage>()
+  for word in @settled().words {
+    for part in word.parts {
+      passages.push(match part {
+        :letters(letters) => :fixed(:letters(letters))
+        :blank(name, start) => @split_blank(name, start)
+      })
+    }
+
+    passages.push(:fixed(:stop(word.gap, word.ending)))
+  }
+
+  passages
+}
+
+// Types each phrase in where the blank starts, to see which of its spaces allow a break.
+fn Template.split_blank(self, name: Text, start: Seam) -> Passage {
+  at = @position_of(name)
+  :blank(at, @blanks[at].phrases.map(phrase => {
+    phrase.tokens(into => @may_break_at(start.filled(name, phrase.outline, into)))
+  }))
+}
+
+// The message, joined at each seam where some value wouldn't let a line break. So the breaks
+// outside the blanks are the same for all values.
 pub fn Template.settled(self) -> Frozen<Message> {
   if @message.words.all(word => @may_break_after(word)) { return @message }
   Frozen.of(@message.joined(word => @may_break_after(word)))
@@ -170,56 +190,62 @@ fn Template.position_of(self, blank: Text) -> Size {
   @message.blanks.find(blank) else panic("blanks are listed")
 }
 
-fn Template.widest_values(self, metrics: Metrics) -> List<Text> {
-  claim every font: FontStack {
-    if metrics.is_from(font) { @are_widest(result, font) }
-  }
+// `contenders` has the values to try for each blank.
+fn measure(passages: [Passage], contenders: [List<Value>], metrics: Metrics) -> Draft {
+  stretches: List<Stretch> = passages.map(passage => match passage {
+    :fixed(token) => :fixed(step_for(token, metrics))
+    :blank(at, phrases) =>
+      :blank(at, contenders[at].map(value => steps_for(value, phrases, metrics)))
+  })
 
-  @blanks.map(blank => blank.widest(metrics))
+  Draft { stretches, counts: contenders.map(values => values.size) }
 }
 
-fn Template.measure(
-  self,
-  words: [message.Word],
-  values: [Text],
-  metrics: Metrics,
-) -> List<wrap.Word> {
-  proved require words == @settled().words
-  claim every font: FontStack {
-    if metrics.is_from(font) { @measures(values, font, result) }
-  }
+fn steps_for(value: Value, phrases: [List<Token>], metrics: Metrics) -> List<Step> {
+  at = value.phrase else return [:ink(metrics.width(value.text))]
+  phrases[at].map(token => step_for(token, metrics))
+}
 
-  words.map(word => wrap.Word {
-    width: metrics.width(@spell(word, values)),
-    gap: metrics.width(word.gap),
-    hyphen: if word.ending is :soft_hyphen { metrics.letter_width('-') } else { 0 },
-    ends_line: word.ending is :must_break,
-  })
+fn step_for(token: Token, metrics: Metrics) -> Step {
+  match token {
+    :letters(letters) => :ink(metrics.width(letters))
+    :stop(gap, ending) => :stop(Stop {
+      gap: metrics.width(gap),
+      hyphen: if ending is :soft_hyphen { metrics.letter_width('-') } else { 0 },
+      ends_line: ending is :must_break,
+    })
+  }
 }
 
 // `values` has a value for each blank.
-fn Template.spell(self, word: message.Word, values: [Text]) -> Text {
-  claim chars_of(result) == @spelled(word.parts, values)
-
-  var text = ""
-  for part in word.parts {
-    match part {
-      :letters(letters) => text.add(letters)
-      :blank(name) => text.add(values[@position_of(name)])
+fn Passage.tokens(self, values: [Value]) -> List<Token> {
+  match self {
+    :fixed(token) => [token]
+    :blank(at, phrases) => if values[at].phrase is some(phrase) {
+      phrases[phrase]
+    } else {
+      [:letters(values[at].text)]
     }
   }
-
-  text
 }
 
-fn Template.draw(self, line: [message.Word], values: [Text]) -> Text {
-  var text = ""
-  for at, word in line {
-    text.add(@spell(word, values))
-    if at + 1 < line.size {
-      text.add(word.gap)
-    } else if word.ending is :soft_hyphen {
-      text.add("-")
+// As in `"Rear left" / "door open"`.
+fn draw(tokens: [Token], lines: [Line]) -> Text {
+  var text = "\"", words = 0, line = 0
+  for token in tokens {
+    match token {
+      :letters(letters) => text.add(letters)
+      :stop(gap, ending) => {
+        words += 1
+        if words < lines[line].end {
+          text.add(gap)
+          continue
+        }
+
+        if ending is :soft_hyphen { text.add("-") }
+        line += 1
+        text.add(if line < lines.size { "\" / \"" } else { "\"" })
+      }
     }
   }
 

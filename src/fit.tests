@@ -30,10 +30,19 @@ test "a soft hyphen is drawn where it's used" {
   expect details(`Oil\-can`, 33, 20) == [`overflow, 34x20 px in 33x20: "Oil-" / "can"`]
 }
 
-test "a blank takes its widest value, which isn't broken" {
+test "a blank takes its widest value, which is only broken at a space" {
   expect details(`{n}km`, 45, 10, "100..108") == []
   expect details(`{n}km`, 44, 10, "100..108") == [`overflow, 45x10 px in 44x10: "108km"`]
-  expect details(`{n}`, 42, 90, "ab cd | abcd") == [`overflow, 43x10 px in 42x90: "ab cd"`]
+  expect details(`{n}`, 42, 90, `ab-cd | abcd`) == [`overflow, 44x10 px in 42x90: "ab-cd"`]
+  expect details(`{n}`, 42, 19, "abcd | ab cd") == [`overflow, 20x20 px in 42x19: "ab" / "cd"`]
+}
+
+test "a narrower value is shown if it overflows and the widest doesn't" {
+  expect details(`{n}`, 40, 90, "ab cd | abcd") == []
+  expect details(`{n}`, 39, 90, "ab cd | abcd") == [`overflow, 40x10 px in 39x90: "abcd"`]
+  expect details(`{n}`, 53, 20, "ab cd ef gh | a bcde f") == []
+  expect details(`{n}`, 52, 20, "ab cd ef gh | a bcde f")
+    == [`overflow, 40x30 px in 52x20: "a" / "bcde" / "f"`]
 }
 
 test "a letter that any value needs is missing, even if the widest doesn't need it" {
@@ -188,17 +197,17 @@ const all_kinds = seen_kinds + " \u{200b}\u{ad}\u{2060}\u{200f}".char_list()
 type Kind = Int where 0 <= it < all_kinds.size
 type Kinds = List<Kind> where it.size <= 2
 
-data Value { before: Kinds, seen: Int where 0 <= it < seen_kinds.size, after: Kinds }
+data Sample { before: Kinds, seen: Int where 0 <= it < seen_kinds.size, after: Kinds }
 
 // The spaces around a value aren't part of it.
-fn Value.written(self) -> Text {
+fn Sample.written(self) -> Text {
   text = (@before + [@seen] + @after).map(kind => "{all_kinds[kind]}").join("")
   (start, rest) = unicode.split_prefix_where(text, letter => not seen_kinds.has(letter))
   (middle, end) = unicode.split_suffix_where(rest, letter => not seen_kinds.has(letter))
   start.replace(" ", "") + middle + end.replace(" ", "")
 }
 
-type ValueList = List<Value> where 1 <= it.size <= 3
+type ValueList = List<Sample> where 1 <= it.size <= 3
 
 test "what passes also fits with any values typed in" (
   pieces: Pieces,

@@ -137,6 +137,85 @@ test "a font's comment is refused if it reads as a width, and no other is" with 
   }
 }
 
+const wide_font = "{even_font}; U+4E00..U+9FFF 10"
+
+test "a line may break at a space in a value" with scenarios {
+  messages = `{door} = Hood | Rear left door; open = {door} open`
+  layout = "box low 90x10 sans; show open; box tall 90x20 sans; show open"
+  expect_problems(checked_with("en", messages, layout, wide_font), [
+    `en cluster/low open: overflow, 90x20 px in 90x10: "Rear left" / "door open"`,
+  ])
+}
+
+test "text that touches a blank stays with the value's first or last word" with scenarios {
+  layout = "box exact 50x20 sans; show m; box short 49x20 sans; show m"
+  expect_problems(checked_with("en", `{v} = ef   gh; m = ab({v})cd`, layout, wide_font), [
+    `en cluster/short m: overflow, 50x20 px in 49x20: "ab(ef" / "gh)cd"`,
+  ])
+}
+
+test "punctuation holds on across a value's space" with scenarios {
+  blanks = `{a} = Stop !; {b} = 100 %; {c} = « Eco »; {d} = Pil %20`
+  messages = `bang = {a}; percent = {b}; quotes = {c}; turkish = {d}`
+  layout = "box small 40x30 sans; show bang percent quotes turkish"
+  expect_problems(checked_with("fr", "{blanks}; {messages}", layout, wide_font), [
+    `fr cluster/small bang: overflow, 60x10 px in 40x30: "Stop !"`,
+    `fr cluster/small percent: overflow, 50x10 px in 40x30: "100 %"`,
+    `fr cluster/small quotes: overflow, 70x10 px in 40x30: "« Eco »"`,
+  ])
+}
+
+test "nothing but an ordinary space breaks a value" with scenarios {
+  blanks = `{a} = ab-cd ef; {b} = 警告警告警`
+  unseen = "\{c} = abc\u{ad}de; \{d} = ab\u{2009}cd; \{e} = abc\u{200b}de"
+  messages = `hyphen = {a}; kanji = {b}; soft = {c}; thin = {d}; zero = {e}`
+  layout = "box small 40x30 sans; show hyphen kanji soft thin zero"
+  expect_problems(checked_with("en", "{blanks}; {unseen}; {messages}", layout, wide_font), [
+    `en cluster/small hyphen: overflow, 50x20 px in 40x30: "ab-cd" / "ef"`,
+    `en cluster/small kanji: overflow, 50x10 px in 40x30: "警告警告警"`,
+    `en cluster/small soft: overflow, 50x10 px in 40x30: "abcde"`,
+    "en cluster/small thin: overflow, 50x10 px in 40x30: \"ab\u{2009}cd\"",
+    `en cluster/small zero: overflow, 50x10 px in 40x30: "abcde"`,
+  ])
+}
+
+test "a value's escaped no-break space keeps two words together, and needs a width" with scenarios {
+  boxes =
+    "box exact 50x20 sans; show m; box plain 80x10 plain; show m; box short 49x30 sans; show m"
+  checked = checked_folder([
+    ("en.messages", `{v} = in 10\_km; m = {v}`),
+    ("plain.font", sans),
+    ("sans.font", wide_font),
+    ("cluster.layout", boxes),
+  ])
+
+  expect_problems(checked, [
+    "en cluster/plain m: missing letter U+00A0 in plain",
+    "en cluster/short m: overflow, 50x20 px in 49x30: \"in\" / \"10\u{a0}km\"",
+  ])
+}
+
+test "any other escape in a value is refused" with scenarios {
+  expect checked_with("en", `{v} = ab\ncd; m = {v}`, "box small 40x30 sans; show m", wide_font)
+    == CommandResult {
+      exit_code: 2,
+      stderr: "en.messages: line 1: a blank's value can't have another blank in it, or any escape but \\_\n",
+    }
+}
+
+test "a borrowed message breaks the borrower's value, wherever it shows it" with scenarios {
+  checked = checked_folder([
+    ("en.messages", `{side} = left; {n} = 0..99; m = {side}: {n} {side}`),
+    ("de.messages", `fallback en; {side} = vorn links`),
+    ("sans.font", "{sans}; 8 11"),
+    ("cluster.layout", "box exact 72x40 sans; show m; box short 71x40 sans; show m"),
+  ])
+
+  expect_problems(checked, [
+    `de cluster/short m: overflow, 60x50 px in 71x40: "vorn" / "links:" / "88" / "vorn" / "links"`,
+  ])
+}
+
 // Checks a folder that has these files.
 fn checked_folder(files: [(Str, Str)]) -> CommandResult {
   var result = CommandResult {}

@@ -22,7 +22,9 @@ pub Message is Equal
 
 // `gap` is the spaces that follow the word. It has a seam if the break after it is near a blank.
 pub data Word { parts: List<Part>, gap: Text, ending: Ending, seam: Frozen<Seam>? = none }
-pub type Part = letters(Text) | blank(Text)
+
+// A blank has its name, and a seam at its start, which has the text on both sides of it.
+pub type Part = letters(Text) | blank(Text, Frozen<Seam>)
 
 // An ideograph allows every break that any value could.
 const stand_in = "字"
@@ -38,7 +40,7 @@ spec fn Part.has_letter(self, letter: Char) -> Bool {
 }
 
 pub spec fn Word.has_blank(self, name: Str) -> Bool {
-  any part in @parts { part is :blank(each) and each == name }
+  any part in @parts { part is :blank(each, _) and each == name }
 }
 
 // The text with its escapes replaced, and with `stand_in` for each blank, which is listed under its
@@ -101,12 +103,12 @@ fn Word.add_needs(self, edit letters: Set<Char>, edit blanks: Set<Text>) {
     invariant every name: Text {
       blanks.has(name)
         == ((old blanks).has(name)
-          or any done in @parts[..at] { done is :blank(each) and each == name })
+          or any done in @parts[..at] { done is :blank(each, _) and each == name })
     }
 
     match part {
       :letters(text) => letters.extend(text.char_list())
-      :blank(name) => _ = blanks.add(name)
+      :blank(name, _) => _ = blanks.add(name)
     }
   }
 
@@ -168,13 +170,14 @@ fn split_words(plain: Unescaped) -> List<Word> {
   var words = List<Word>(), start = 0, end = 0, glyph_count = 0
   glyphs = Outline.of(plain.text).glyphs
   cells = plain.cells(glyphs)
+  blanks = plain.blank_parts(cells)
   for (at, letter) in unicode.char_indices(plain.text) {
     if Separator.of(letter) is not none { continue }
 
     index = glyph_count
     glyph_count += 1
     if letter == '\n' {
-      words.push(Word { parts: plain.parts(start, end), gap: "", ending: :must_break })
+      words.push(Word { parts: plain.parts(start, end, blanks), gap: "", ending: :must_break })
       (start, end) = (at + 1, at + 1)
       continue
     }
@@ -182,7 +185,7 @@ fn split_words(plain: Unescaped) -> List<Word> {
     if start < end and breaks.ending_before(glyphs, index) is some(ending) {
       gap = font.visible(plain.text[end..at])
       words.push(Word {
-        parts: plain.parts(start, end),
+        parts: plain.parts(start, end, blanks),
         gap,
         ending,
         seam: seam_at(cells, index, ending),
@@ -195,18 +198,18 @@ fn split_words(plain: Unescaped) -> List<Word> {
   }
 
   if start < end {
-    words.push(Word { parts: plain.parts(start, end), gap: "", ending: :must_break })
+    words.push(Word { parts: plain.parts(start, end, blanks), gap: "", ending: :must_break })
   }
 
   words
 }
 
-fn Unescaped.parts(self, start: Int, end: Int) -> List<Part> {
+fn Unescaped.parts(self, start: Int, end: Int, blanks: Map<Int, Part>) -> List<Part> {
   var parts = List<Part>(), from = start
   for at in start..end {
-    name = @blanks.get(at) else continue
+    blank = blanks.get(at) else continue
     if from < at { parts.push(:letters(font.visible(@text[from..at]))) }
-    parts.push(:blank(name))
+    parts.push(blank)
     from = at + stand_in.size
   }
 
@@ -224,6 +227,18 @@ fn Unescaped.cells(self, glyphs: [breaks.Glyph]) -> List<Cell> {
   }
 
   cells
+}
+
+// Lists each blank's part under its offset.
+fn Unescaped.blank_parts(self, cells: [Cell]) -> Map<Int, Part> {
+  var parts = Map<Int, Part>()
+  offsets = @blanks.keys()
+  for index, cell in cells {
+    name = cell.blank else continue
+    parts[offsets[parts.size]] = :blank(name, Frozen.of(Seam(cells, index, :may_break)))
+  }
+
+  parts
 }
 
 fn seam_at(cells: [Cell], at: Int, ending: Ending) -> Frozen<Seam>? {

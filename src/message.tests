@@ -14,7 +14,7 @@ fn shown(text: Str) -> Text {
     for part in word.parts {
       out.add(match part {
         :letters(letters) => copy letters
-        :blank(name) => "<{name}>"
+        :blank(name, _) => "<{name}>"
       })
     }
 

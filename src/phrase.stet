@@ -7,7 +7,7 @@ import ./font
 pub type Token = letters(Text) | stop(Text, Ending)
 
 // `outline` is how the rules for breaks would see the value if it were typed into a message.
-pub data Phrase { text: Text, outline: Outline, words: List<Word> }
+pub data Phrase { outline: Outline, words: List<Word> }
 
 // `gap` is the spaces after the word, and `end` is the number of glyphs before them.
 pub data Word { letters: Text, gap: Text, end: Int }
@@ -17,9 +17,8 @@ pub fn Phrase.of(written: Str) -> Phrase? {
   typed = trimmed(written)
   if not typed.has(' ') { return none }
 
-  text = font.visible(typed)
   var words = List<Word>(), word = Word { letters: "", gap: "", end: 0 }
-  for letter in text.chars {
+  for letter in font.visible(typed).chars {
     if letter == ' ' {
       word.gap.push(' ')
       continue
@@ -34,7 +33,7 @@ pub fn Phrase.of(written: Str) -> Phrase? {
   }
 
   words.push(word)
-  Phrase { text, outline: Outline.of(typed), words }
+  Phrase { outline: Outline.of(typed), words }
 }
 
 // Leaves out the spaces around a value, even inside an invisible character.

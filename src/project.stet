@@ -1,7 +1,7 @@
 // The languages, fonts and layouts of one folder, and the combinations that they make.
 part borrowing, lettering
 
-import ./blank { Blank }
+import ./blank { Blank, Value }
 import ./fallbacks
 import ./fit { Fault, Job, Problem, Template, Wording }
 import ./font { Font, FontStack, Metrics, NamedFont }
@@ -305,7 +305,7 @@ pub fn Project.problems_of(self, combination: Combination) -> List<Problem> {
 }
 
 // The harm to rule out: a driver sees nothing, or a warning that's clipped or has a hole in it.
-pub proof fn what_passes_can_be_read(project: Project, each: Combination, values: List<Text>) {
+pub proof fn what_passes_can_be_read(project: Project, each: Combination, values: List<Value>) {
   claim if project.job(each) is some(job) and project.problems_of(each) returns [] {
     job.wording is :found(template)
       and project.box(each.spot) is some(box)

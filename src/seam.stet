@@ -25,11 +25,12 @@ pub fn Seam.nearest_blank(self) -> Text? {
   none
 }
 
-// Types a value in, wherever the seam has that blank.
-pub fn Seam.filled(self, blank: Str, value: Outline) -> Seam {
+// Types a value in, wherever the seam has that blank. If the break comes just before the blank, it
+// can be moved `into` the value, by that many glyphs.
+pub fn Seam.filled(self, blank: Str, value: Outline, into: Int = 0) -> Seam {
   var cells = List<Cell>(), at = @at, trailing = Separator.nothing
   for index, cell in @cells {
-    if index == @at { at = cells.size }
+    if index == @at { at = cells.size + into }
     glyph = cell.glyph.after(trailing)
     if cell.blank == blank {
       cells.push(Cell { glyph: value.glyphs[0].after(glyph.separator) })

@@ -9,6 +9,22 @@ pub data Stop { gap: Size = 0, hyphen: Size = 0, ends_line: Bool = false }
 
 pub data Room { width: Size, lines: Size }
 
+// The steps make the first `count` words, and then `rest` pixels of the next.
+pub spec fn make(steps: [Step], words: [Word], count: Int, rest: Int) -> Bool {
+  last = steps.last() else return count == 0 and rest == 0
+  match last {
+    :ink(width) => make(steps[..steps.size - 1], words, count, rest - width)
+    :stop(stop) => rest == 0
+      and 0 < count <= words.size
+      and stop.is_end_of(words[count - 1])
+      and make(steps[..steps.size - 1], words, count - 1, words[count - 1].width)
+  }
+}
+
+spec fn Stop.is_end_of(self, word: Word) -> Bool {
+  word.gap == @gap and word.hyphen == @hyphen and word.ends_line == @ends_line
+}
+
 pub fn words_of(steps: [Step]) -> List<Word> {
   var words = List<Word>(), width: Size = 0
   for step in steps {

@@ -26,8 +26,8 @@ pub table Piece  | written: Str | drawn: Str | role: Role {
   a              | "a"          | "a"        | :letter
   space          | " "          | " "        | :space
   b              | "b"          | "b"        | :letter
-  n              | `{n}`        | "N"        | :blank
-  m              | `{m}`        | "M"        | :blank
+  n              | `{n}`        | ""         | :blank
+  m              | `{m}`        | ""         | :blank
   soft_hyphen    | `\-`         | ""         | :soft_hyphen
   new_line       | `\n`         | ""         | :new_line
   two_spaces     | "  "         | "  "       | :space
@@ -53,20 +53,23 @@ pub table Piece  | written: Str | drawn: Str | role: Role {
 
 pub fn Piece.is_ink(self) -> Bool { is_seen(@role) and self is not :new_line | :no_break_space }
 
-pub table Values | written: Str | all_values: Str {
-  digit          | "0..1"       | "0;1"
-  past_ten       | "7..12"      | "7;8;9;10;11;12"
-  words          | "aaa | bb"   | "aaa;bb"
-  below_zero     | "-11..-8"    | "-11;-10;-9;-8"
-  around_zero    | "-1..1 | --" | "-1;0;1;--"
-  tenths         | "0,8..1,1"   | "0,8;0,9;1,0;1,1"
-  padded         | "08..11"     | "08;09;10;11"
-  phrases        | "a b | 燃が" | "a b;燃が"
-  ideographs     | "燃 | が"    | "燃;が"
-  punctuated     | "!a | a("    | "!a;a("
-  prefixes       | "ב | a"      | "ב;a"
-  lone_hyphen    | "-"          | "-"
-  joined         | "が\u{2060}" | "が\u{2060}"
+pub table Values | written: Str            | all_values: Str {
+  digit          | "0..1"                  | "0;1"
+  past_ten       | "7..12"                 | "7;8;9;10;11;12"
+  words          | "aaa | bb"              | "aaa;bb"
+  below_zero     | "-11..-8"               | "-11;-10;-9;-8"
+  around_zero    | "-1..1 | --"            | "-1;0;1;--"
+  tenths         | "0,8..1,1"              | "0,8;0,9;1,0;1,1"
+  padded         | "08..11"                | "08;09;10;11"
+  phrases        | "a b | 燃が"            | "a b;燃が"
+  ideographs     | "燃 | が"               | "燃;が"
+  punctuated     | "!a | a("               | "!a;a("
+  prefixes       | "ב | a"                 | "ב;a"
+  lone_hyphen    | "-"                     | "-"
+  joined         | "が\u{2060}"            | "が\u{2060}"
+  doors          | "a a a b | bbb  a | ab" | "a a a b;bbb  a;ab"
+  held           | `8 % | a ! b | a\_b a`  | "8 %;a ! b;a\u{a0}b a"
+  quoted         | "« a » | b-b 燃が"      | "« a »;b-b 燃が"
 }
 
 fn role_of(letter: Char) -> Role {
@@ -119,21 +122,23 @@ pub fn needs(typed: [Piece], n: Values, m: Values, font: ModelFont, max_lines: I
   start = typed.find_where(piece => piece is not :space | :two_spaces) else typed.size
   pieces = typed[start..]
   var found = Needs { width: 0, missing: Set() }
-  roles = pieces.map(piece => piece.role)
   breaks = breaks_in(pieces, n, m)
 
   // A soft hyphen beside a blank needs its letter even if the values don't let it break.
   loose_breaks = breaks_in(pieces, :ideographs, :ideographs)
   for n_value in values_of(n, pieces.has(:n)) {
     for m_value in values_of(m, pieces.has(:m)) {
-      drawn = pieces.map(piece => {
-        piece.drawn.replace("N", n_value).replace("M", m_value).replace("\u{2060}", "")
-      })
+      inside = Inside {
+        n: n_value,
+        m: m_value,
+        n_spaces: open_spaces(pieces, :n, [n_value], values_of(m, pieces.has(:m))),
+        m_spaces: open_spaces(pieces, :m, values_of(n, pieces.has(:n)), [m_value]),
+      }
 
-      filled = Filled { roles, breaks, drawn, font }
-      width = filled.narrowest(0, max_lines, edit found.missing)
+      width = inside.fill(pieces, breaks, font).narrowest(0, max_lines, edit found.missing)
       found.width = if found.width is some(a) and width is some(b) { max(a, b) } else { none }
-      _ = Filled { ..filled, breaks: loose_breaks }.narrowest(0, pieces.size, edit found.missing)
+      loose = inside.fill(pieces, loose_breaks, font)
+      _ = loose.narrowest(0, loose.roles.size, edit found.missing)
     }
   }
 
@@ -151,16 +156,7 @@ fn breaks_in(pieces: [Piece], n: Values, m: Values) -> List<Text?> {
     pieces.map(piece => if is_seen(piece.role) { some(Text("")) } else { none })
   for n_value in values_of(n, pieces.has(:n)) {
     for m_value in values_of(m, pieces.has(:m)) {
-      var roles = List<Role>(), starts = List<Int>()
-      for piece in pieces {
-        starts.push(roles.size)
-        match piece {
-          :n => roles.extend(n_value.chars.map(role_of))
-          :m => roles.extend(m_value.chars.map(role_of))
-          else => roles.push(piece.role)
-        }
-      }
-
+      (roles, starts) = typed_roles(pieces, n_value, m_value)
       for at, start in starts {
         if breaks[at] is not none { breaks[at] = break_before(roles, start) }
       }
@@ -170,8 +166,71 @@ fn breaks_in(pieces: [Piece], n: Values, m: Values) -> List<Text?> {
   breaks
 }
 
+// The role of each character once the values are typed in, and where each piece starts.
+fn typed_roles(pieces: [Piece], n_value: Str, m_value: Str) -> (List<Role>, List<Int>) {
+  var roles = List<Role>(), starts = List<Int>()
+  for piece in pieces {
+    starts.push(roles.size)
+    match piece {
+      :n => roles.extend(n_value.chars.map(role_of))
+      :m => roles.extend(m_value.chars.map(role_of))
+      else => roles.push(piece.role)
+    }
+  }
+
+  (roles, starts)
+}
+
+// Where a line may begin after a space in the one value that's given for `blank`, by piece and
+// character. The other blank stays a blank, so all its values have to allow it.
+fn open_spaces(pieces: [Piece], blank: Piece, n_values: [Str], m_values: [Str]) -> Set<(Int, Int)> {
+  letters = (if blank is :n { n_values[0] } else { m_values[0] }).char_list()
+  var open = Set<(Int, Int)>()
+  for at, piece in pieces {
+    for offset in 1..letters.size {
+      if piece != blank or letters[offset - 1] != ' ' or letters[offset] == ' ' { continue }
+      is_open = n_values.all(n_value => m_values.all(m_value => {
+        (roles, starts) = typed_roles(pieces, n_value, m_value)
+        break_before(roles, starts[at] + offset) is not none
+      }))
+
+      if is_open { open.add((at, offset)) }
+    }
+  }
+
+  open
+}
+
+// A value for each blank, and where they may be broken.
+data Inside { n: Str, m: Str, n_spaces: Set<(Int, Int)>, m_spaces: Set<(Int, Int)> }
+
+// Gives each of a value's characters a place of its own. `breaks` are those between the pieces.
+fn Inside.fill(self, pieces: [Piece], breaks: [Text?], font: ModelFont) -> Filled {
+  var filled = Filled { roles: [], breaks: [], drawn: [], font }
+  for at, piece in pieces {
+    if piece.role is not :blank {
+      filled.add(piece.role, breaks[at], piece.drawn)
+      continue
+    }
+
+    for offset, letter in (if piece is :n { @n } else { @m }).char_list() {
+      is_open = @n_spaces.has((at, offset)) or @m_spaces.has((at, offset))
+      ending: Text? = if offset == 0 { breaks[at] } else if is_open { "" } else { none }
+      filled.add(role_of(letter), ending, "{letter}".replace("\u{2060}", ""))
+    }
+  }
+
+  filled
+}
+
 // A message with a value in each blank.
 data Filled { roles: List<Role>, breaks: List<Text?>, drawn: List<Text>, font: ModelFont }
+
+fn Filled.add(edit self, role: Role, ending: Text?, drawn: Str) {
+  @roles.push(role)
+  @breaks.push(ending)
+  @drawn.push(drawn)
+}
 
 fn is_seen(role: Role) -> Bool {
   role is not :space | :soft_hyphen | :joiner | :direction_mark

@@ -31,20 +31,24 @@ pub spec fn Template.lacks_font(self, font: FontStack?) -> Bool {
 }
 
 pub spec fn Template.always_fits(self, font: FontStack, box: TextBox) -> Bool {
-  every values: List<Text> {
+  every values: List<Value> {
     if @allows(values) { @fits(values, font, box) }
   }
 }
 
 // `values` has an allowed value for each blank.
-pub spec fn Template.allows(self, values: [Text]) -> Bool {
+pub spec fn Template.allows(self, values: [Value]) -> Bool {
   values.size == @blanks.size and every at, blank in @blanks { blank.allows(values[at]) }
 }
 
 // With these values, there's a way to wrap the message inside the box.
-pub spec fn Template.fits(self, values: [Text], font: FontStack, box: TextBox) -> Bool {
-  every words: List<wrap.Word> {
-    if @measures(values, font, words) { can_wrap(words, @line_height(font), box) }
+pub spec fn Template.fits(self, values: [Value], font: FontStack, box: TextBox) -> Bool {
+  every sizes: List<Step> {
+    if are_sizes_of(typed_in(@passages(), values), font, sizes) {
+      every words: List<wrap.Word> {
+        if steps.make(sizes, words, words.size, 0) { can_wrap(words, @line_height(font), box) }
+      }
+    }
   }
 }
 
@@ -57,31 +61,40 @@ spec fn can_wrap(words: [wrap.Word], line_height: Int, box: TextBox) -> Bool {
   }
 }
 
-// `words` has the size of each of the message's words.
-spec fn Template.measures(self, values: [Text], font: FontStack, words: [wrap.Word]) -> Bool {
-  words.size == @settled().words.size
-    and every at, word in @settled().words { @is_size_of(word, values, font, words[at]) }
+// The message with these values in its blanks.
+spec fn typed_in(passages: [Passage], values: [Value]) -> [Token] {
+  last = passages.last() else return []
+  typed_in(passages[..passages.size - 1], values) + match last {
+    :fixed(token) => [token]
+    :blank(at, phrases) => if values.get(at) is some(value) { split(value, phrases) } else { [] }
+  }
 }
 
-spec fn Template.is_size_of(
-  self,
-  word: message.Word,
-  values: [Text],
-  font: FontStack,
-  size: wrap.Word,
-) -> Bool {
-  size.width == font.width(@spelled(word.parts, values))
-    and size.gap == font.width(chars_of(word.gap))
-    and size.hyphen == (if word.ending is :soft_hyphen { font.letter_width('-') } else { 0 })
-    and size.ends_line == (word.ending is :must_break)
+spec fn split(value: Value, phrases: [List<Token>]) -> [Token] {
+  at = value.phrase else return [:letters(value.text)]
+  if at < phrases.size { phrases[at] } else { [] }
 }
 
-pub spec fn Template.spelled(self, parts: [Part], values: [Text]) -> [Char] {
+spec fn are_sizes_of(tokens: [Token], font: FontStack, sizes: [Step]) -> Bool {
+  sizes.size == tokens.size and every at, token in tokens { is_size_of(token, font, sizes[at]) }
+}
+
+spec fn is_size_of(token: Token, font: FontStack, size: Step) -> Bool {
+  match token {
+    :letters(letters) => size is :ink(width) and width == font.width(chars_of(letters))
+    :stop(gap, ending) => size is :stop(stop)
+      and stop.gap == font.width(chars_of(gap))
+      and stop.hyphen == (if ending is :soft_hyphen { font.letter_width('-') } else { 0 })
+      and stop.ends_line == (ending is :must_break)
+  }
+}
+
+pub spec fn Template.spelled(self, parts: [Part], values: [Value]) -> [Char] {
   last = parts.last() else return []
   @spelled(parts[..parts.size - 1], values) + match last {
     :letters(text) => chars_of(text)
-    :blank(name) => if @message.blanks.find(name) is some(at) and at < values.size {
-      chars_of(values[at])
+    :blank(name, _) => if @message.blanks.find(name) is some(at) and at < values.size {
+      chars_of(values[at].text)
     } else {
       []
     }
@@ -101,7 +114,7 @@ pub spec fn Job.is_set_in(self, font: FontStack?) -> Bool {
 }
 
 // The fonts have every letter that's drawn with these values.
-pub spec fn Template.is_legible(self, values: [Text], font: FontStack) -> Bool {
+pub spec fn Template.is_legible(self, values: [Value], font: FontStack) -> Bool {
   every word in @message.words {
     (every letter in @spelled(word.parts, values) + chars_of(word.gap) { font.has(letter) })
       and if word.ending is :soft_hyphen { font.has('-') }
