@@ -177,7 +177,7 @@ fn compare_with_typed(text: Str, n: [Text], m: [Text], face: FontStack, height: 
   with_blanks = language.parse(file("m = {text}; \{n} = {n.join("|")}; \{m} = {m.join("|")}"))
   var width = 1
   while not problems_in(with_blanks, face, width, height).is_empty() {
-    if width > 2 * text.size { return }  // It has too many forced breaks.
+    if width > text.size * (n + m).join("").size { return }  // It has too many forced breaks.
     width += 1
   }
 
@@ -269,4 +269,88 @@ test "what passes fits when typed in, with any character between two blanks, or 
       }
     }
   }
+}
+
+// Each place where a line may end, by the number of glyphs before it, with the spaces that are
+// there. Also returns the places that are inside a value of `n`. Each blank shows its widest value.
+fn stops_in(text: Str, n: Str, m: [Text]) -> (List<(Int, Text)>, Set<Int>) {
+  defined = language.parse(file("m = {text}; \{n} = {n}; \{m} = {m.join("|")}"))
+  :found(template) = project.wording_in([Frozen.of(defined)], "m") else panic("it's all defined")
+  metrics = stack_of(["line-height 1"]).metrics(template.letters())
+  values = template.blanks.map(blank => blank.contenders(metrics)[0])
+  var stops = List<(Int, Text)>(), inside = Set<Int>(), glyphs = 0
+  for passage in template.passages() {
+    start = glyphs
+    for token in passage.tokens(values) {
+      match token {
+        :letters(letters) => glyphs += letters.replace(" ", "").char_count()
+        :stop(gap, _) => stops.push((glyphs, gap))
+      }
+    }
+
+    if passage is :blank(at, _) and template.message.blanks[at] == "n" {
+      for place in start + 1..glyphs { inside.add(place) }
+    }
+  }
+
+  (stops, inside)
+}
+
+// The value has to break just where it does at an ordinary space when it's typed into the message.
+fn compare_spaces(text: Str, n: Str, m: [Text]) {
+  (stops, inside) = stops_in(text, n, m)
+  (typed, _) = stops_in(text.replace(`{n}`, n), n, m)
+  expect (text, n, m, stops.filter(stop => inside.has(stop.0)))
+    == (text, n, m, typed.filter(stop => inside.has(stop.0) and not stop.1.is_empty()))
+}
+
+type Samples = List<Sample> where 2 <= it.size <= 3
+type Phrases = List<Samples> where 1 <= it.size <= 2
+
+fn phrase_of(words: [Sample]) -> Text { words.map(word => word.written()).join(" ") }
+
+test "a space in a value allows a break just when it would if it were typed in" (
+  before: Pieces,
+  after: Pieces,
+  n: Samples,
+  m: ValueList,
+) {
+  text = "{text_model.written(before)}\{n}{text_model.written(after)}"
+  compare_spaces(text, phrase_of(n), m.map(value => value.written()))
+}
+
+test "so it does with any character on each side of it, and beside the blank" {
+  set_time_limit(120s)
+  text = each(`{n}`, `{n}{n}`, `aX{n}`, `{n}Xa`, `{m}{n}{m}`, `(X{n}X!`)
+  for outer in if text.has('X') or text.has('m') { copy all_kinds } else { ['a'] } {
+    for left in seen_kinds {
+      for right in seen_kinds {
+        compare_spaces(text.replace("X", "{outer}"), "{left} {right}", ["a", "{outer}燃{outer}"])
+      }
+    }
+  }
+}
+
+test "so it does with an invisible character between a quote and its neighbor" {
+  unseen = each("\u{200b}", "\u{ad}", "\u{2060}", "\u{200f}")
+  text = each(`{n}`, `a{n}a`, `({n}!`)
+  for value in ["X« a »X", "aX« a »Xa", "(X« a »X!", "«X a X»"] {
+    compare_spaces(text, value.replace("X", unseen), ["a"])
+  }
+}
+
+// This is the open question in NOTES.md.
+test "a space in a value needs all the values of a blank beside it to allow the break" {
+  expect stops_in(`{m}{n}`, "« y", ["x"]).0 == [(2, " "), (3, "")]
+  expect stops_in(`{m}{n}`, "« y", ["x", "("]).0 == [(3, "")]
+}
+
+test "phrases that pass also fit when they're typed in" (
+  pieces: Pieces,
+  n: Phrases,
+  m: Phrases,
+  lines: LineCount,
+) {
+  text = "{text_model.written(pieces)}\{n}"
+  compare_with_typed(text, n.map(phrase_of), m.map(phrase_of), stack_of([even_font]), lines + 1)
 }

@@ -416,6 +416,29 @@ test "the watcher reports what's newly broken or fixed, and keeps the list" with
   })
 }
 
+test "the watcher rewraps a borrowed blank when a space in it changes" with scenarios {
+  with_project(() => {
+    save("cluster.layout", "box top 80x20 sans; show speed")
+    save("en.messages", `speed = {n}; {n} = Stop | Slow\_down`)
+    save("de.messages", `fallback en; {n} = Sehr langsam`)
+    save("sans.font", "{sans}; U+00A0 10")
+    var watcher = start_watcher()
+    slow = "cluster/top speed: overflow, 90x10 px in 80x20: \"Slow\u{a0}down\""
+    expect watcher.news() == ["broken  en {slow} [first check]", "broken  fr {slow} [first check]"]
+
+    save("en.messages", `speed = {n}; {n} = Stop | Slow down`)
+    blame = "[save 1, en.messages]"
+    expect watcher.news() == ["fixed   en {slow} {blame}", "fixed   fr {slow} {blame}"]
+
+    save("en.messages", `speed = ({n}); {n} = Stop | Slow down`)
+    expect watcher.news() == []
+
+    save("en.messages", `speed = {n}!!; {n} = Stop | Slow down`)
+    german = `de cluster/top speed: overflow, 90x20 px in 80x20: "Sehr" / "langsam!!"`
+    expect watcher.news() == ["broken  {german} [save 3, en.messages]"]
+  })
+}
+
 test "a file that vanishes or is cut short keeps its problems" with scenarios {
   with_project(() => {
     var watcher = start_watcher()
