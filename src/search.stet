@@ -1,5 +1,6 @@
 // Looks for values that make a message overflow. Where values can be broken, the widest needn't be
 // the worst: in lines of five letters, "ab cd ef gh" takes two, and "a bcde f" takes three.
+import ./pen { Pen }
 import ./steps { Room, Step }
 import ./wrap { Line }
 
@@ -14,16 +15,26 @@ pub data Overflow { picks: List<Size>, lines: List<Line> }
 
 // Returns none if every choice of values fits. Each blank's earlier values are tried first.
 pub fn Draft.overflow(self, room: Room) -> Overflow? {
-  var open = List<Size>()
+  @search(List.filled(@counts.size, 0), @open_blanks(), room)
+}
+
+// The blanks that have a choice of values. Those that are shown more than once come first, since
+// `surely_fits` may be too cautious until they're picked.
+fn Draft.open_blanks(self) -> List<Size> {
+  var repeated = List<Size>(), others = List<Size>()
   for blank, count in @counts {
-    if count > 1 { open.push(blank) }
+    if count <= 1 { continue }
+    uses = @stretches.count(stretch => stretch is :blank(each, _) and each == blank)
+    if uses > 1 { repeated.push(blank) } else { others.push(blank) }
   }
 
-  @search(List.filled(@counts.size, 0), open, room)
+  repeated + others
 }
 
 // Tries each value of the `open` blanks, and leaves the others as they're picked.
 fn Draft.search(self, picks: [Size], open: [Size], room: Room) -> Overflow? {
+  if not open.is_empty() and @surely_fits(picks, open, room) { return none }
+
   words = steps.words_of(@steps(picks))
   if wrap.overflow(words, room.width, room.lines) is some(lines) {
     return Overflow { picks, lines }
@@ -37,6 +48,23 @@ fn Draft.search(self, picks: [Size], open: [Size], room: Room) -> Overflow? {
   }
 
   none
+}
+
+// Wraps every choice for the `open` blanks in one pass, where trying each would multiply their
+// counts. It lets a blank have a different value each time that it's shown.
+fn Draft.surely_fits(self, picks: [Size], open: [Size], room: Room) -> Bool {
+  var pens: List<Pen> = [Pen(room)]
+  for stretch in @stretches {
+    match stretch {
+      :fixed(step) => for edit each in pens { each = each.after(step, room) else return false }
+      :blank(blank, values) => {
+        tried = if open.has(blank) { values[..] } else { values[picks[blank]..picks[blank] + 1] }
+        pens = pen.farthest(pens, tried, room) else return false
+      }
+    }
+  }
+
+  true
 }
 
 fn Draft.steps(self, picks: [Size]) -> List<Step> {

@@ -1,0 +1,62 @@
+// Wraps text one step at a time, and keeps only what matters to the text that follows. That lets
+// many choices of values be wrapped at once, since only the pens that got farthest need to go on.
+import ./steps { Room, Step }
+
+type Offset = Int where 0 <= it <= 1 << 57
+
+// The whole words so far take `lines` lines, and the next would `start` there on the last of them.
+// `word` is the width of that word so far.
+pub data Pen { lines: Size, start: Offset, word: Size }
+
+// It starts past the edge, so that the first word begins a line.
+pub fn Pen.new(room: Room) -> Pen { Pen { lines: 0, start: room.width + 1, word: 0 } }
+
+// Returns none if it runs out of room. Unlike wrap.stet it can't look ahead, so it keeps room for
+// every soft hyphen. Text may therefore fit though the pen runs out, but never the other way round.
+pub fn Pen.after(self, step: Step, room: Room) -> Pen? {
+  match step {
+    :ink(width) => if @word + width <= room.width {
+      Pen { ..self, word: @word + width }
+    } else {
+      none
+    }
+    :stop(stop) => {
+      is_moved = @start + @word + stop.hyphen > room.width
+      (lines, start) = if is_moved { (@lines + 1, 0) } else { (Int(@lines), Int(@start)) }
+      if lines > room.lines or @word + stop.hyphen > room.width { return none }
+
+      next = if stop.ends_line { room.width + 1 } else { start + @word + stop.gap }
+      Pen { lines, start: next, word: 0 }
+    }
+  }
+}
+
+// Whatever has room after the other pen has room after this one.
+pub fn Pen.is_behind(self, other: Pen) -> Bool {
+  is_earlier =
+    @lines < other.lines or (@lines == other.lines and @start + @word <= other.start + other.word)
+  is_earlier and @word <= other.word
+}
+
+// Moves each pen over each value, and keeps those that aren't behind another. Returns none if any
+// runs out of room.
+pub fn farthest(pens: [Pen], values: [List<Step>], room: Room) -> List<Pen>? {
+  var kept = List<Pen>()
+  for value in values {
+    for pen in pens { keep(edit kept, try pen.after_all(value, room)) }
+  }
+
+  kept
+}
+
+fn Pen.after_all(self, steps: [Step], room: Room) -> Pen? {
+  var pen = self
+  for step in steps { pen = try pen.after(step, room) }
+  pen
+}
+
+fn keep(edit pens: List<Pen>, pen: Pen) {
+  if pens.any(other => pen.is_behind(other)) { return }
+  pens.retain(other => not other.is_behind(pen))
+  pens.push(pen)
+}
