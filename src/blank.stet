@@ -257,7 +257,7 @@ fn Range.write(self, number: Int) -> Text {
   text
 }
 
-// The values that may be the worst for some message, widest first. Those are the phrases, and the
+// The values that may be the worst for some message. Those are the phrases, and the
 // widest of the rest. The metrics have to cover the blank's letters.
 pub fn Blank.contenders(self, metrics: Metrics) -> List<Value> {
   claim result.size > 0 and every value in result { @allows(value) }
@@ -272,8 +272,7 @@ pub fn Blank.contenders(self, metrics: Metrics) -> List<Value> {
 
   whole = values.filter(value => value.phrase is none)
   widest = whole.max_by(value => metrics.width(value.text))
-  kept = values.filter(value => value.phrase is not none or value == widest)
-  kept.sorted_by(value => -metrics.width(value.text))
+  values.filter(value => value.phrase is not none or value == widest)
 }
 
 pub spec fn Blank.is_covered_by(self, contenders: [Value], font: FontStack) -> Bool {

@@ -33,7 +33,7 @@ test widest_of {
 test "every phrase contends to be the worst value, but only the widest of the others does" {
   blank = parsed(`a b | 0..99 | abc | i i | abc d | a\_b`)
   expect blank.contenders(sans().metrics(blank.letters)).map(value => value.text)
-    == ["abc d", "a b", "abc", "i i"]
+    == ["a b", "abc", "i i", "abc d"]
 }
 
 test letters_of {

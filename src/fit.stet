@@ -144,7 +144,9 @@ type Passage = fixed(Token) | blank(Size, List<List<Token>>)
 // The message, with every place where a line may end.
 fn Template.passages(self) -> List<Passage> {
   var passages = List<Passage>()
-  for word in @settled().words {
+  settled = @settled()
+  passages.reserve(2 * settled.words.size)
+  for word in settled.words {
     for part in word.parts {
       passages.push(match part {
         :letters(letters) => :fixed(:letters(letters))

@@ -272,7 +272,8 @@ test "what passes fits when typed in, with any character between two blanks, or 
 }
 
 // Each place where a line may end, by the number of glyphs before it, with the spaces that are
-// there. Also returns the places that are inside a value of `n`. Each blank shows its widest value.
+// there. Also returns the places that are inside a value of `n`. Each blank shows one of its
+// values.
 fn stops_in(text: Str, n: Str, m: [Text]) -> (List<(Int, Text)>, Set<Int>) {
   defined = language.parse(file("m = {text}; \{n} = {n}; \{m} = {m.join("|")}"))
   :found(template) = project.wording_in([Frozen.of(defined)], "m") else panic("it's all defined")

@@ -49,6 +49,7 @@ fn is_margin(letter: Char) -> Bool { font.visible("{letter}").trim().is_empty() 
 // asked about those, with the position of the glyph after the space.
 pub fn Phrase.tokens(self, may_break_before: fn(Int) -> Bool) -> List<Token> {
   var tokens = List<Token>()
+  tokens.reserve(2 * @words.size)
   glyphs = @outline.glyphs
   for word in @words {
     tokens.push(:letters(word.letters))

@@ -13,10 +13,23 @@ pub data Draft { stretches: List<Stretch>, counts: List<Size> }
 // `picks` says which value each blank has.
 pub data Overflow { picks: List<Size>, lines: List<Line> }
 
-// Returns none if every choice of values fits. Each blank's earlier values are tried first.
+// Returns none if every choice of values fits. Wider values are tried first.
 pub fn Draft.overflow(self, room: Room) -> Overflow? {
-  @search(List.filled(@counts.size, 0), @open_blanks(), room)
+  open = @open_blanks()
+  var picks = List.filled(@counts.size, Size(0))
+  for blank in open { picks[blank] = @widest_first(blank)[0] }
+
+  @search(picks, open, room)
 }
+
+// The positions of a blank's values. A tie goes to the earlier one.
+fn Draft.widest_first(self, blank: Size) -> List<Size> {
+  picks = List.filled_by(@counts[blank], pick => Size(pick))
+  some(:blank(_, values)) = @stretches.first_where(each => each.shows(blank)) else return picks
+  picks.sorted_by(pick => -values[pick].sum(step => step.width()))
+}
+
+fn Stretch.shows(self, blank: Size) -> Bool { self is :blank(each, _) and each == blank }
 
 // The blanks that have a choice of values. Those that are shown more than once come first, since
 // `surely_fits` may be too cautious until they're picked.
@@ -24,7 +37,7 @@ fn Draft.open_blanks(self) -> List<Size> {
   var repeated = List<Size>(), others = List<Size>()
   for blank, count in @counts {
     if count <= 1 { continue }
-    uses = @stretches.count(stretch => stretch is :blank(each, _) and each == blank)
+    uses = @stretches.count(each => each.shows(blank))
     if uses > 1 { repeated.push(blank) } else { others.push(blank) }
   }
 
@@ -42,7 +55,7 @@ fn Draft.search(self, picks: [Size], open: [Size], room: Room) -> Overflow? {
 
   blank = try open.first()
   var next = copy picks
-  for pick in 0..@counts[blank] {
+  for pick in @widest_first(blank) {
     next[blank] = pick
     if @search(next, open[1..], room) is some(found) { return found }
   }
@@ -69,6 +82,7 @@ fn Draft.surely_fits(self, picks: [Size], open: [Size], room: Room) -> Bool {
 
 fn Draft.steps(self, picks: [Size]) -> List<Step> {
   var all = List<Step>()
+  all.reserve(@stretches.size)
   for stretch in @stretches {
     match stretch {
       :fixed(step) => all.push(step)

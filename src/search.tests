@@ -88,6 +88,11 @@ test "the search agrees with wrapping every choice, in every box" (
     }
   }
 
+  widest: List<Size> = List.filled_by(3, at => {
+    if not text.has(:blank(at)) { return Size(0) }
+    blanks[at].find_max_by(value => value.sum(step => step.step().width())) else panic("a value")
+  })
+
   for width in 0..14 {
     for lines in 0..6 {
       too_big = choices.filter(picks => {
@@ -96,7 +101,7 @@ test "the search agrees with wrapping every choice, in every box" (
 
       found = picks_that_overflow(draft, width, lines)
       expect if found is some(picks) { too_big.has(picks) } else { too_big.is_empty() }
-      expect (found == choices[0]) == too_big.has(choices[0])
+      expect (found == widest) == too_big.has(widest)
     }
   }
 }

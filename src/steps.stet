@@ -7,6 +7,14 @@ pub type Step = ink(Size) | stop(Stop)
 // A place where a line may end. It ends a word, and its fields are that word's.
 pub data Stop { gap: Size = 0, hyphen: Size = 0, ends_line: Bool = false }
 
+// The room that it takes in the middle of a line.
+pub fn Step.width(self) -> Int {
+  match self {
+    :ink(width) => width
+    :stop(stop) => stop.gap
+  }
+}
+
 pub data Room { width: Size, lines: Size }
 
 // The steps make the first `count` words, and then `rest` pixels of the next.
@@ -27,6 +35,7 @@ spec fn Stop.is_end_of(self, word: Word) -> Bool {
 
 pub fn words_of(steps: [Step]) -> List<Word> {
   var words = List<Word>(), width: Size = 0
+  words.reserve(steps.size / 2)
   for step in steps {
     match step {
       :ink(more) => width += more
