@@ -130,9 +130,29 @@ fn Template.overflow(self, metrics: Metrics, box: TextBox) -> (Text, Text)? {
   contenders = @blanks.map(blank => blank.contenders(metrics))
   passages = @passages()
   room = Room { width: box.width, lines: box.height / metrics.line_height }
-  found = try measure(passages, contenders, metrics).overflow(room)
+  draft = measure(passages, contenders, metrics)
+  found = draft.overflow(room) else {
+    // The lines that hold the contenders would hold any other values.
+    prove every font: FontStack {
+      if metrics.is_from(font) and metrics.line_height == @line_height(font) {
+        @always_fits(font, box)
+      }
+    } by {
+      all_fit(self, passages, contenders, draft, room, font, box)
+    }
+
+    return none
+  }
 
   values = List.filled_by(contenders.size, at => contenders[at][found.picks[at]])
+  prove every font: FontStack {
+    if metrics.is_from(font) and metrics.line_height == @line_height(font) {
+      @allows(values) and not @fits(values, font, box)
+    }
+  } by {
+    picks_overflow(self, passages, contenders, draft, found.picks, values, room, font, box)
+  }
+
   width = found.lines.map(line => line.width).max() else panic("no lines would have fitted")
   height = found.lines.size * Int(metrics.line_height)
   ("{width}x{height}", draw(passages.flat_map(passage => passage.tokens(values)), found.lines))
@@ -194,21 +214,46 @@ fn Template.position_of(self, blank: Text) -> Size {
 
 // `contenders` has the values to try for each blank.
 fn measure(passages: [Passage], contenders: [List<Value>], metrics: Metrics) -> Draft {
-  stretches: List<Stretch> = passages.map(passage => match passage {
-    :fixed(token) => :fixed(step_for(token, metrics))
-    :blank(at, phrases) =>
-      :blank(at, contenders[at].map(value => steps_for(value, phrases, metrics)))
-  })
+  proved require every values in contenders { values.size > 0 }
+  claim result.is_complete()
+  claim every font: FontStack {
+    if metrics.is_from(font) { is_draft_of(passages, contenders, font, result) }
+  }
 
+  stretches = passages.map(passage => passage.measure(contenders, metrics))
   Draft { stretches, counts: contenders.map(values => values.size) }
 }
 
+fn Passage.measure(self, contenders: [List<Value>], metrics: Metrics) -> Stretch {
+  claim if result is :blank(at, values) {
+    at < contenders.size and values.size == contenders[at].size
+  }
+
+  claim every font: FontStack {
+    if metrics.is_from(font) { @is_measured_as(contenders, font, result) }
+  }
+
+  match self {
+    :fixed(token) => :fixed(step_for(token, metrics))
+    :blank(at, phrases) =>
+      :blank(at, contenders[at].map(value => steps_for(value, phrases, metrics)))
+  }
+}
+
 fn steps_for(value: Value, phrases: [List<Token>], metrics: Metrics) -> List<Step> {
+  claim every font: FontStack {
+    if metrics.is_from(font) { are_sizes_of(split(value, phrases), font, result) }
+  }
+
   at = value.phrase else return [:ink(metrics.width(value.text))]
   phrases[at].map(token => step_for(token, metrics))
 }
 
 fn step_for(token: Token, metrics: Metrics) -> Step {
+  claim every font: FontStack {
+    if metrics.is_from(font) { is_size_of(token, font, result) }
+  }
+
   match token {
     :letters(letters) => :ink(metrics.width(letters))
     :stop(gap, ending) => :stop(Stop {

@@ -1,6 +1,9 @@
 // Wraps text one step at a time, and keeps only what matters to the text that follows. That lets
 // many choices of values be wrapped at once, since only the pens that got farthest need to go on.
+part proofs/pen
+
 import ./steps { Room, Step }
+import ./wrap { Line, Word }
 
 type Offset = Int where 0 <= it <= 1 << 57
 
@@ -38,24 +41,81 @@ pub fn Pen.is_behind(self, other: Pen) -> Bool {
   is_earlier and @word <= other.word
 }
 
+// Where the pen is after these steps.
+pub spec fn Pen.moved(self, steps: [Step], room: Room) -> Pen? {
+  last = steps.last() else return self
+  (try @moved(steps[..steps.size - 1], room)).after(last, room)
+}
+
+// The pen hasn't run out of room, and is behind one of these.
+pub spec fn lead(pens: [Pen], pen: Pen?) -> Bool {
+  pen is some(found) and any each in pens { found.is_behind(each) }
+}
+
+pub spec fn still_lead(later: [Pen], pens: [Pen], steps: [Step], room: Room) -> Bool {
+  every pen in pens { lead(later, pen.moved(steps, room)) }
+}
+
+// Returns false if a pen runs out of room.
+pub fn move_all(edit pens: List<Pen>, step: Step, room: Room) -> Bool {
+  claim if result { still_lead(pens, old pens, [step], room) }
+
+  for at in 0..pens.size {
+    invariant pens.size == (old pens).size
+    invariant every done in 0..at { (old pens)[done].after(step, room) == pens[done] }
+    invariant every left in at..pens.size { (old pens)[left] == pens[left] }
+
+    pens[at] = pens[at].after(step, room) else return false
+  }
+
+  true
+}
+
 // Moves each pen over each value, and keeps those that aren't behind another. Returns none if any
 // runs out of room.
 pub fn farthest(pens: [Pen], values: [List<Step>], room: Room) -> List<Pen>? {
+  claim if result is some(kept) {
+    every value in values { still_lead(kept, pens, value, room) }
+  }
+
   var kept = List<Pen>()
-  for value in values {
-    for pen in pens { keep(edit kept, try pen.after_all(value, room)) }
+  for at, value in values {
+    invariant every done in values[..at] { still_lead(kept, pens, done, room) }
+
+    spec earlier = kept
+    for count, pen in pens {
+      invariant every each: Pen? {
+        if lead(earlier, each) { lead(kept, each) }
+      }
+
+      invariant still_lead(kept, pens[..count], value, room)
+
+      keep(edit kept, try pen.after_all(value, room))
+    }
   }
 
   kept
 }
 
 fn Pen.after_all(self, steps: [Step], room: Room) -> Pen? {
+  claim result is none or result == @moved(steps, room)
+
   var pen = self
-  for step in steps { pen = try pen.after(step, room) }
+  for at, step in steps {
+    invariant @moved(steps[..at], room) == pen
+
+    pen = try pen.after(step, room)
+  }
+
   pen
 }
 
 fn keep(edit pens: List<Pen>, pen: Pen) {
+  claim lead(pens, pen)
+  claim every each: Pen? {
+    if lead(old pens, each) { lead(pens, each) }
+  }
+
   if pens.any(other => pen.is_behind(other)) { return }
   pens.retain(other => not other.is_behind(pen))
   pens.push(pen)

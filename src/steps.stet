@@ -1,6 +1,6 @@
 // A message as the pen meets it, in pixels. One word may take many steps, since it can be made of
 // letters and of the ends of several values.
-import ./wrap { Word }
+import ./wrap { Line, Word }
 
 pub type Step = ink(Size) | stop(Stop)
 
@@ -17,26 +17,30 @@ pub fn Step.width(self) -> Int {
 
 pub data Room { width: Size, lines: Size }
 
-// The steps make the first `count` words, and then `rest` pixels of the next.
-pub spec fn make(steps: [Step], words: [Word], count: Int, rest: Int) -> Bool {
-  last = steps.last() else return count == 0 and rest == 0
+// The steps make these words, and then `rest` pixels of the next.
+pub spec fn make(steps: [Step], words: [Word], rest: Int) -> Bool {
+  last = steps.last() else return words.size == 0 and rest == 0
   match last {
-    :ink(width) => make(steps[..steps.size - 1], words, count, rest - width)
+    :ink(width) => make(steps[..steps.size - 1], words, rest - width)
     :stop(stop) => rest == 0
-      and 0 < count <= words.size
-      and stop.is_end_of(words[count - 1])
-      and make(steps[..steps.size - 1], words, count - 1, words[count - 1].width)
+      and words.last() is some(word)
+      and stop.is_end_of(word)
+      and make(steps[..steps.size - 1], words[..words.size - 1], word.width)
   }
 }
 
-spec fn Stop.is_end_of(self, word: Word) -> Bool {
+pub spec fn Stop.is_end_of(self, word: Word) -> Bool {
   word.gap == @gap and word.hyphen == @hyphen and word.ends_line == @ends_line
 }
 
 pub fn words_of(steps: [Step]) -> List<Word> {
+  claim make(steps, result, 0)
+
   var words = List<Word>(), width: Size = 0
   words.reserve(steps.size / 2)
-  for step in steps {
+  for at, step in steps {
+    invariant make(steps[..at], words, width)
+
     match step {
       :ink(more) => width += more
       :stop(stop) => {
@@ -46,5 +50,95 @@ pub fn words_of(steps: [Step]) -> List<Word> {
     }
   }
 
+  if width > 0 { panic("a message ends with a stop") }
   words
+}
+
+// The two have the same stops, and no ink is wider in the first.
+pub spec fn is_narrower(narrow: [Step], wide: [Step]) -> Bool {
+  narrow.size == wide.size and every at in 0..wide.size { narrow[at].is_within(wide[at]) }
+}
+
+pub spec fn Step.is_within(self, other: Step) -> Bool {
+  self == other or (self is :ink(width) and other is :ink(more) and width <= more)
+}
+
+pub spec fn Room.holds(self, words: [Word]) -> Bool {
+  any lines: List<Line> { wrap.fits_as(words, lines, @width, @lines) }
+}
+
+// These steps can be wrapped in the room, and so can any narrower ones.
+pub spec fn Room.is_enough_for(self, steps: [Step]) -> Bool {
+  opaque
+  every narrow: List<Step> {
+    every words: List<Word> {
+      if is_narrower(narrow, steps) and make(narrow, words, 0) { @holds(words) }
+    }
+  }
+}
+
+// These steps can't be wrapped in the room.
+pub spec fn Room.is_too_small_for(self, steps: [Step]) -> Bool {
+  opaque
+  any same: List<Step> {
+    same == steps and any words: List<Word> { make(same, words, 0) and not @holds(words) }
+  }
+}
+
+// Returns the wrapped lines if the steps overflow, and none if they fit.
+pub fn overflow(steps: [Step], room: Room) -> List<Line>? {
+  claim if result is none { room.is_enough_for(steps) } else { room.is_too_small_for(steps) }
+
+  words = words_of(steps)
+  lines = wrap.overflow(words, room.width, room.lines) else {
+    proof narrower_steps_fit(steps, words, wrap.wrap(words, room.width), room)
+    return none
+  }
+
+  lines
+}
+
+proof fn narrower_steps_fit(steps: [Step], wide: [Word], lines: List<Line>, room: Room) {
+  require make(steps, wide, 0), wrap.fits_as(wide, lines, room.width, room.lines)
+  claim room.is_enough_for(steps)
+
+  prove every narrow: List<Step> {
+    every words: List<Word> {
+      if is_narrower(narrow, steps) and make(narrow, words, 0) { room.holds(words) }
+    }
+  } by {
+    if is_narrower(narrow, steps) and make(narrow, words, 0) {
+      makes_narrower_words(narrow, words, 0, steps, wide, 0)
+      wrap.narrower_words_fit(wide, words, lines, room.width, room.lines)
+    }
+  }
+}
+
+proof fn makes_narrower_words(
+  narrow: [Step],
+  words: [Word],
+  rest: Int,
+  steps: [Step],
+  wide: [Word],
+  wide_rest: Int,
+) {
+  require is_narrower(narrow, steps), make(narrow, words, rest), make(steps, wide, wide_rest)
+  claim wrap.is_narrower(words, wide) and rest <= wide_rest
+
+  if steps.size == 0 { return }
+  at = steps.size - 1
+  prove narrow[at].is_within(steps[at])
+  if narrow[at] is :ink(width) and steps[at] is :ink(more) {
+    makes_narrower_words(narrow[..at], words, rest - width, steps[..at], wide, wide_rest - more)
+  } else {
+    (last, wide_last) = (words.size - 1, wide.size - 1)
+    makes_narrower_words(
+      narrow[..at],
+      words[..last],
+      words[last].width,
+      steps[..at],
+      wide[..wide_last],
+      wide[wide_last].width,
+    )
+  }
 }

@@ -46,7 +46,7 @@ pub spec fn Template.fits(self, values: [Value], font: FontStack, box: TextBox) 
   every sizes: List<Step> {
     if are_sizes_of(typed_in(@passages(), values), font, sizes) {
       every words: List<wrap.Word> {
-        if steps.make(sizes, words, words.size, 0) { can_wrap(words, @line_height(font), box) }
+        if steps.make(sizes, words, 0) { can_wrap(words, @line_height(font), box) }
       }
     }
   }
@@ -64,7 +64,11 @@ spec fn can_wrap(words: [wrap.Word], line_height: Int, box: TextBox) -> Bool {
 // The message with these values in its blanks.
 spec fn typed_in(passages: [Passage], values: [Value]) -> [Token] {
   last = passages.last() else return []
-  typed_in(passages[..passages.size - 1], values) + match last {
+  typed_in(passages[..passages.size - 1], values) + last.filled(values)
+}
+
+spec fn Passage.filled(self, values: [Value]) -> [Token] {
+  match self {
     :fixed(token) => [token]
     :blank(at, phrases) => if values.get(at) is some(value) { split(value, phrases) } else { [] }
   }

@@ -12,7 +12,7 @@ pub data Word {
 pub data Line { start: Size, end: Size, width: Int }
 
 // How far the pen moves over these words when the line goes on after them.
-spec fn advance(words: [Word], start: Int, end: Int) -> Int {
+pub spec fn advance(words: [Word], start: Int, end: Int) -> Int {
   claim result >= 0
 
   if not (0 <= start < end <= words.size) { return 0 }
@@ -29,7 +29,7 @@ spec fn may_share_line(words: [Word], start: Int, end: Int) -> Bool {
   0 <= start < end <= words.size and every at in start..end - 1 { not words[at].ends_line }
 }
 
-spec fn fits_on_line(words: [Word], start: Int, end: Int, max_width: Int) -> Bool {
+pub spec fn fits_on_line(words: [Word], start: Int, end: Int, max_width: Int) -> Bool {
   may_share_line(words, start, end) and drawn_width(words, start, end) <= max_width
 }
 
@@ -41,7 +41,7 @@ pub spec fn is_wrapping(words: [Word], lines: [Line]) -> Bool {
 }
 
 // The number of words on the first `count` lines.
-spec fn reached(lines: [Line], count: Int) -> Int {
+pub spec fn reached(lines: [Line], count: Int) -> Int {
   if 0 < count <= lines.size { lines[count - 1].end } else { 0 }
 }
 
