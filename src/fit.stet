@@ -163,11 +163,17 @@ type Passage = fixed(Token) | blank(Size, List<List<Token>>)
 
 // The message, with every place where a line may end.
 fn Template.passages(self) -> List<Passage> {
+  claim @lays_out(result, @settled().words, [])
+
   var passages = List<Passage>()
   settled = @settled()
   passages.reserve(2 * settled.words.size)
-  for word in settled.words {
-    for part in word.parts {
+  for at, word in settled.words {
+    invariant @lays_out(passages, settled.words[..at], [])
+
+    for count, part in word.parts {
+      invariant @lays_out(passages, settled.words[..at], word.parts[..count])
+
       passages.push(match part {
         :letters(letters) => :fixed(:letters(letters))
         :blank(name, start) => @split_blank(name, start)
@@ -182,6 +188,8 @@ fn Template.passages(self) -> List<Passage> {
 
 // Types each phrase in where the blank starts, to see which of its spaces allow a break.
 fn Template.split_blank(self, name: Text, start: Seam) -> Passage {
+  claim result is :blank(position, _) and @message.blanks.find(name) == position
+
   at = @position_of(name)
   :blank(at, @blanks[at].phrases.map(phrase => {
     phrase.tokens(into => @may_break_at(start.filled(name, phrase.outline, into)))

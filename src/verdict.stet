@@ -61,6 +61,26 @@ spec fn can_wrap(words: [wrap.Word], line_height: Int, box: TextBox) -> Bool {
   }
 }
 
+// The passages have each part and the end of each of these words, in order, and then `parts`.
+spec fn Template.lays_out(self, passages: [Passage], words: [message.Word], parts: [Part]) -> Bool {
+  last = passages.last() else return words.size == 0 and parts.size == 0
+  earlier = passages[..passages.size - 1]
+  if parts.last() is some(part) {
+    return @stands_for(last, part) and @lays_out(earlier, words, parts[..parts.size - 1])
+  }
+
+  words.last() is some(word)
+    and last == :fixed(:stop(word.gap, word.ending))
+    and @lays_out(earlier, words[..words.size - 1], word.parts)
+}
+
+spec fn Template.stands_for(self, passage: Passage, part: Part) -> Bool {
+  match part {
+    :letters(letters) => passage == :fixed(:letters(letters))
+    :blank(name, _) => passage is :blank(at, _) and @message.blanks.find(name) == at
+  }
+}
+
 // The message with these values in its blanks.
 spec fn typed_in(passages: [Passage], values: [Value]) -> [Token] {
   last = passages.last() else return []

@@ -120,16 +120,30 @@ spec fn are_covering(
   }
 }
 
-proof fn picks_cover(contenders: List<List<Value>>, values: [Value], count: Int, font: FontStack) {
-  require 0 <= count <= values.size, values.size == contenders.size
-  require every at, value in values {
+spec fn has_covers(contenders: [List<Value>], values: [Value], font: FontStack) -> Bool {
+  opaque
+  values.size == contenders.size and every at, value in values {
     any each in contenders[at] { each.covers(value, font) }
   }
+}
 
+proof fn picks_cover(contenders: List<List<Value>>, values: [Value], count: Int, font: FontStack) {
+  require 0 <= count <= values.size, has_covers(contenders, values, font)
   claim covering_picks(contenders, values, count, font).size == count
   claim are_covering(covering_picks(contenders, values, count, font), contenders, values, font)
 
   if count > 0 { picks_cover(contenders, values, count - 1, font) }
+}
+
+proof fn are_covered(
+  template: Template,
+  contenders: [List<Value>],
+  values: [Value],
+  font: FontStack,
+) {
+  require contenders.size == template.blanks.size, template.allows(values)
+  require every at, blank in template.blanks { blank.is_covered_by(contenders[at], font) }
+  claim has_covers(contenders, values, font)
 }
 
 proof fn covered_values_fit(
@@ -202,6 +216,7 @@ proof fn all_fit(
   prove every values: List<Value> {
     if template.allows(values) { template.fits(values, font, box) }
   } by {
+    are_covered(template, contenders, values, font)
     picks_cover(contenders, values, values.size, font)
     picks = covering_picks(contenders, values, values.size, font)
     covered_values_fit(template, passages, contenders, draft, picks, values, room, font, box)
