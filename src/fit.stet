@@ -169,8 +169,6 @@ fn Template.passages(self) -> List<Passage> {
   settled = @settled()
   passages.reserve(2 * settled.words.size)
   for at, word in settled.words {
-    invariant @lays_out(passages, settled.words[..at], [])
-
     for count, part in word.parts {
       invariant @lays_out(passages, settled.words[..at], word.parts[..count])
 

@@ -60,13 +60,7 @@ pub spec fn still_lead(later: [Pen], pens: [Pen], steps: [Step], room: Room) -> 
 pub fn move_all(edit pens: List<Pen>, step: Step, room: Room) -> Bool {
   claim if result { still_lead(pens, old pens, [step], room) }
 
-  for at in 0..pens.size {
-    invariant pens.size == (old pens).size
-    invariant every done in 0..at { (old pens)[done].after(step, room) == pens[done] }
-    invariant every left in at..pens.size { (old pens)[left] == pens[left] }
-
-    pens[at] = pens[at].after(step, room) else return false
-  }
+  for at in 0..pens.size { pens[at] = pens[at].after(step, room) else return false }
 
   true
 }
@@ -83,12 +77,10 @@ pub fn farthest(pens: [Pen], values: [List<Step>], room: Room) -> List<Pen>? {
     invariant every done in values[..at] { still_lead(kept, pens, done, room) }
 
     spec earlier = kept
-    for count, pen in pens {
+    for pen in pens {
       invariant every each: Pen? {
         if lead(earlier, each) { lead(kept, each) }
       }
-
-      invariant still_lead(kept, pens[..count], value, room)
 
       keep(edit kept, try pen.after_all(value, room))
     }
@@ -101,11 +93,7 @@ fn Pen.after_all(self, steps: [Step], room: Room) -> Pen? {
   claim result is none or result == @moved(steps, room)
 
   var pen = self
-  for at, step in steps {
-    invariant @moved(steps[..at], room) == pen
-
-    pen = try pen.after(step, room)
-  }
+  for step in steps { pen = try pen.after(step, room) }
 
   pen
 }

@@ -66,11 +66,7 @@ pub fn Draft.overflow(self, room: Room) -> Overflow? {
 
   open = @open_blanks()
   var picks = List.filled(@counts.size, Size(0))
-  for blank in open {
-    invariant @allows(picks)
-
-    picks[blank] = @widest_first(blank)[0]
-  }
+  for blank in open { picks[blank] = @widest_first(blank)[0] }
 
   @search(picks, open, room)
 }
@@ -95,10 +91,6 @@ fn Draft.open_blanks(self) -> List<Size> {
 
   var repeated = List<Size>(), others = List<Size>()
   for blank, count in @counts {
-    invariant every done in 0..blank {
-      @counts[done] <= 1 or repeated.has(done) or others.has(done)
-    }
-
     if count <= 1 { continue }
     uses = @stretches.count(each => each.shows(blank))
     if uses > 1 { repeated.push(blank) } else { others.push(blank) }
@@ -137,12 +129,6 @@ fn Draft.search(self, picks: [Size], open: [Size], room: Room) -> Overflow? {
     var next = copy picks
     next[blank] = pick
     if @search(next, open[1..], room) is some(found) { return found }
-
-    prove every other: List<Size> {
-      if @leaves_open(picks, open, other) and other[blank] == pick {
-        @leaves_open(next, open[1..], other)
-      }
-    }
   }
 
   none
@@ -176,8 +162,6 @@ fn Draft.surely_fits(self, picks: [Size], open: [Size], room: Room) -> Bool {
         pen.lead(pens, Pen(room).moved(chosen(@stretches[..at + 1], other), room))
       }
     } by {
-      prove chosen(@stretches[..at + 1], other)
-        == chosen(@stretches[..at], other) + stretch.picked(other)
       pen.keep_leading(earlier, pens, chosen(@stretches[..at], other), stretch.picked(other), room)
     }
   }
@@ -196,9 +180,7 @@ fn Draft.steps(self, picks: [Size]) -> List<Step> {
 
   var all = List<Step>()
   all.reserve(@stretches.size)
-  for at, stretch in @stretches {
-    invariant all == chosen(@stretches[..at], picks)
-
+  for stretch in @stretches {
     match stretch {
       :fixed(step) => all.push(step)
       :blank(blank, values) => all.extend(values[picks[blank]])

@@ -108,6 +108,7 @@ proof fn narrower_steps_fit(steps: [Step], wide: [Word], lines: List<Line>, room
     }
   } by {
     if is_narrower(narrow, steps) and make(narrow, words, 0) {
+      // Narrower steps make narrower words, which fit on the very same lines.
       makes_narrower_words(narrow, words, 0, steps, wide, 0)
       wrap.narrower_words_fit(wide, words, lines, room.width, room.lines)
     }
@@ -127,7 +128,6 @@ proof fn makes_narrower_words(
 
   if steps.size == 0 { return }
   at = steps.size - 1
-  prove narrow[at].is_within(steps[at])
   if narrow[at] is :ink(width) and steps[at] is :ink(more) {
     makes_narrower_words(narrow[..at], words, rest - width, steps[..at], wide, wide_rest - more)
   } else {

@@ -179,7 +179,7 @@ spec fn line_holding(lines: [Line], word: Int, from: Int) -> Int {
   }
 }
 
-// If words fit, so do narrower ones. That's why a blank's widest value is the only one to try.
+// If words fit, so do narrower ones. So of the values with no spaces, only the widest is tried.
 pub proof fn narrower_words_fit(
   wide: [Word],
   narrow: [Word],

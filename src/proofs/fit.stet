@@ -54,11 +54,6 @@ proof fn takes_chosen_steps(
 
   if count > 0 {
     takes_chosen_steps(passages, count - 1, contenders, draft, picks, values, font)
-    (passage, stretch) = (passages[count - 1], draft.stretches[count - 1])
-    prove passage.is_measured_as(contenders, font, stretch)
-    prove are_sizes_of(passage.filled(values), font, stretch.picked(picks))
-    prove passages[..count][..count - 1] == passages[..count - 1]
-    prove draft.stretches[..count][..count - 1] == draft.stretches[..count - 1]
   }
 }
 
@@ -79,19 +74,12 @@ proof fn typed_no_wider(passages: [Passage], values: [Value], wider: [Value], fo
 
   if passages.last() is some(last) {
     typed_no_wider(passages[..passages.size - 1], values, wider, font)
-    prove are_no_wider(last.filled(values), last.filled(wider), font)
   }
 }
 
 proof fn holds_if_it_wraps(words: [wrap.Word], room: Room, line_height: Int, box: TextBox) {
   require line_height > 0, room.width == box.width, room.lines == box.height / line_height
   claim room.holds(words) == can_wrap(words, line_height, box)
-
-  prove every lines: List<Line> {
-    wrap.fits_as(words, lines, room.width, room.lines)
-      == (wrap.fits_as(words, lines, box.width, lines.size)
-        and lines.size * line_height <= box.height)
-  }
 }
 
 // For each of the first `count` blanks, the position of a contender that covers its value.
@@ -133,17 +121,6 @@ proof fn picks_cover(contenders: List<List<Value>>, values: [Value], count: Int,
   claim are_covering(covering_picks(contenders, values, count, font), contenders, values, font)
 
   if count > 0 { picks_cover(contenders, values, count - 1, font) }
-}
-
-proof fn are_covered(
-  template: Template,
-  contenders: [List<Value>],
-  values: [Value],
-  font: FontStack,
-) {
-  require contenders.size == template.blanks.size, template.allows(values)
-  require every at, blank in template.blanks { blank.is_covered_by(contenders[at], font) }
-  claim has_covers(contenders, values, font)
 }
 
 proof fn covered_values_fit(
@@ -216,7 +193,6 @@ proof fn all_fit(
   prove every values: List<Value> {
     if template.allows(values) { template.fits(values, font, box) }
   } by {
-    are_covered(template, contenders, values, font)
     picks_cover(contenders, values, values.size, font)
     picks = covering_picks(contenders, values, values.size, font)
     covered_values_fit(template, passages, contenders, draft, picks, values, room, font, box)
@@ -242,11 +218,6 @@ proof fn picks_overflow(
   claim not template.fits(values, font, box)
 
   takes_chosen_steps(passages, passages.size, contenders, draft, picks, values, font)
-  prove every words: List<wrap.Word> {
-    room.holds(words) == can_wrap(words, template.line_height(font), box)
-  } by {
-    holds_if_it_wraps(words, room, template.line_height(font), box)
-  }
 }
 
 pub proof fn may_draw_its_words(

@@ -10,7 +10,6 @@ proof fn stays_behind(pen: Pen, narrow: [Step], other: Pen, wide: [Step], room: 
   if wide.size > 0 {
     at = wide.size - 1
     stays_behind(pen, narrow[..at], other, wide[..at], room)
-    prove narrow[at].is_within(wide[at])
   }
 }
 
@@ -19,10 +18,7 @@ proof fn moves_in_two(pen: Pen, first: [Step], second: [Step], room: Room) {
     pen.moved(first + second, room) == between.moved(second, room)
   }
 
-  if second.size > 0 {
-    moves_in_two(pen, first, second[..second.size - 1], room)
-    prove (first + second)[..first.size + second.size - 1] == first + second[..second.size - 1]
-  }
+  if second.size > 0 { moves_in_two(pen, first, second[..second.size - 1], room) }
 }
 
 // A pen that was left out, for being behind another, stays behind those that go on.
@@ -34,7 +30,6 @@ pub proof fn keep_leading(pens: [Pen], later: [Pen], first: [Step], second: [Ste
   if Pen(room).moved(first, room) is some(pen)
       and pens.first_where(each => pen.is_behind(each)) is some(leader) {
     stays_behind(pen, second, leader, second, room)
-    prove lead(later, leader.moved(second, room))
   }
 }
 
@@ -66,18 +61,6 @@ spec fn Pen.is_after(self, words: [Word], count: Int, lines: [Line], room: Room)
           }
 }
 
-proof fn ends_a_word(pen: Pen, words: List<Word>, count: Int, stop: steps.Stop, room: Room) {
-  require 0 <= count < words.size, pen.is_after(words, count, lines_of(words, count, room), room)
-  require pen.word == words[count].width, stop.is_end_of(words[count])
-  claim if pen.after(:stop(stop), room) is some(next) {
-    next.is_after(words, count + 1, lines_of(words, count + 1, room), room)
-  }
-
-  lines = lines_of(words, count, room)
-  prove (lines.last() is some(line) and wrap.fits_on_line(words, line.start, count + 1, room.width))
-    == (pen.start + pen.word + stop.hyphen <= room.width)
-}
-
 proof fn draws_lines(taken: [Step], words: List<Word>, count: Int, rest: Int, room: Room) {
   require 0 <= count <= words.size, steps.make(taken, words[..count], rest)
   claim if Pen(room).moved(taken, room) is some(pen) {
@@ -88,19 +71,8 @@ proof fn draws_lines(taken: [Step], words: List<Word>, count: Int, rest: Int, ro
   earlier = taken[..taken.size - 1]
   match last {
     :ink(width) => draws_lines(earlier, words, count, rest - width, room)
-    :stop(stop) => {
-      prove words[..count][..count - 1] == words[..count - 1]
-      draws_lines(earlier, words, count - 1, words[count - 1].width, room)
-      if Pen(room).moved(earlier, room) is some(pen) {
-        ends_a_word(pen, words, count - 1, stop, room)
-      }
-    }
+    :stop(_) => draws_lines(earlier, words, count - 1, words[count - 1].width, room)
   }
-}
-
-proof fn holds_as(words: [Word], lines: List<Line>, room: Room) {
-  require wrap.fits_as(words, lines, room.width, room.lines)
-  claim room.holds(words)
 }
 
 // If a pen has room for the steps, they can be wrapped.
@@ -116,7 +88,6 @@ pub proof fn has_room(wide: [Step], room: Room) {
     if steps.is_narrower(narrow, wide) and steps.make(narrow, words, 0) {
       stays_behind(Pen(room), narrow, Pen(room), wide, room)
       draws_lines(narrow, words, words.size, 0, room)
-      holds_as(words, lines_of(words, words.size, room), room)
     }
   }
 }
