@@ -93,6 +93,30 @@ try:
 
     save("en.messages", english + ["replace sans with narrow"])
     assert "rechecked 176,000 " in check_after("a replacement that all inherit", "save 19,")
+
+    doors = " | ".join(f"{end} {side} door" for end in ["front", "rear"] for side in ["left", "right"])
+    english[0] = f"{{speed}} = 0..250 | {doors}"
+    save("en.messages", english + ["replace sans with narrow"])
+    check_after("phrases in a blank that a quarter of the messages show", "save 20,")
 finally:
     watcher.kill()
     watcher.wait()
+
+# Forty blanks have 10^40 choices of values, and just one of those needs 120 lines.
+os.mkdir("many")
+wider = " | ".join(f"ab cd ef g{letter}" for letter in "abcdefghi")
+files = {
+    "en.messages": [f"{{b{at}}} = {wider} | a bcde f" for at in range(40)]
+    + ["m = " + "\\n".join(f"{{b{at}}}" for at in range(40))],
+    "sans.font": ["line-height 1", "space..~ 1"],
+    "dash.layout": ["box exact 5x120 sans", "show m", "box short 5x119 sans", "show m"],
+}
+for name, lines in files.items():
+    with open(f"many/{name}", "w", encoding="utf-8") as file:
+        file.write("\n".join(lines + ["[end]\n"]))
+
+started = time.monotonic()
+many = subprocess.run([PROGRAM, "check", "many"], capture_output=True, encoding="utf-8", timeout=30)
+print(f"forty blanks: {time.monotonic() - started:.2f} s")
+drawn = " / ".join(['"a" / "bcde" / "f"'] * 40)
+assert many.stdout == f"en dash/short m: overflow, 4x120 px in 5x119: {drawn}\n", many.stdout
