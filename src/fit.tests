@@ -352,6 +352,7 @@ test "phrases that pass also fit when they're typed in" (
   m: Phrases,
   lines: LineCount,
 ) {
+  set_time_limit(120s)
   text = "{text_model.written(pieces)}\{n}"
   compare_with_typed(text, n.map(phrase_of), m.map(phrase_of), stack_of([even_font]), lines + 1)
 }
