@@ -25,3 +25,46 @@ README.md or NOTES.md allows each of these, but they could hurt a user. Unless i
 - A project inside another, linked files and folders, a pipe, CRLF, odd file names, `check` writing into its own folder, a history cut short, and a writer opening a file while it's read. A problems.txt that's linked to a translation left that file as it was.
 
 Not tried: network disks, and files that belong to another user.
+
+## 2027-01-07, a second review of the same program
+I looked where the review above didn't, and found three bugs. Letters are 10 px wide and lines 10 px tall, and those of the font `wide` are 20 px wide.
+
+### Bugs
+**1. A new file that's half written clears a problem, which is called `fixed` and loses its save.**
+- Input: a watcher runs on a layout with `box b 40x10 sans` and `show stop`. de.messages has `replace sans with wide` and `stop = Ha`, and de-AT.messages has `fallback de` and `stop = Ha`. Then, a moment apart:
+  1. de-AT's text becomes `Halt`. It overflows, by save 1.
+  2. de.messages is copied to de-DE.messages, but the copy lacks its `[end]`, or is still open for writing.
+  3. de-AT's first line becomes `fallback de-DE`.
+  4. The copy is finished.
+- Right answer: no news for de-AT after step 1, and the overflow keeps save 1. `Halt` is in `wide` both before and after, and never fits. NOTES.md says that a file that's half written or doesn't parse never clears a problem (rule 4), that a problem is only called fixed if it really is (5), and that it names the save that introduced it (6).
+- What it did: at step 3 it printed `fixed   de-AT a/b stop: overflow, 80x10 px in 40x10 (wide): "Halt"`. The list said "0 problems", with a warning that de-DE.messages was "left out". At step 4 the overflow was `broken` again, and put down to `save 3, de-DE.messages` for good.
+- A font does the same. If a box is moved to `sans2` while sans2.font, a copy of sans.font, is still being written, its overflow is `dropped` for `no font sans2`. It comes back under the font's save, and not that of the translation that caused it.
+- src/main.tests expects a new bad file to be left out, but there no other file names it.
+
+**2. No line breaks before `°`, so text that fits is called an overflow.**
+- Input: `Temperature °C` in 110x20. `Temperature {unit}` with `{unit} = °C | °F` does the same, as do `Temperature\/°C` and `Temperature ℃`.
+- Right answer: it fits, as "Temperature" / "°C". NOTES.md says that the car breaks at spaces and where the translator marks a break, and none of its exceptions covers this. It calls `°` a sign, like `+`, `€` and `%`, and not closing punctuation. Rule 1 says that such text is never called an overflow.
+- What it did: `overflow, 140x10 px in 110x20: "Temperature °C"`. With `+`, `±`, `€` or `%` in place of `°`, it passes.
+- It also keeps `20 °C` whole. The owner may want that, as for `20 %`, but NOTES.md doesn't say so.
+
+**3. Saving many layouts at once takes over a minute, where a complete recheck takes a second or less.**
+- Input: 30 languages, 2,000 messages, and 2,000 layouts that each show three of them. That's the 180,000 combinations that README.md gives. Stop the watcher, add a comment to every layout, as a checkout might, and start it again.
+- Right answer: about as long as `check`, which took 0.3 s. No verdict changes.
+- What it did: it printed nothing for 73 s, and then said that it had rechecked 0 combinations. A running watcher is as slow when every box is made narrower. With the same number of combinations, it took 2 s for 30 layouts, 11 s for 300, 40 s for 1,000 and 72 s for 2,000, against 1 s for `check`. Each was timed once. So it only hurts a project with hundreds of layouts.
+
+### For the owner to decide
+1. **Does the car break between a Chinese or Japanese character and a Latin letter or a digit?** `ABS警告` passes in 30x20, and `制限速度128` in 40x20, and the first fits only by such a break. Unicode allows it, but NOTES.md says only "between Chinese or Japanese characters". If the car doesn't, text can pass wrongly.
+2. **A value can't have three dots.** `{state} = Connecting... | Ready` makes the whole file unusable, as a bad range. README.md doesn't say so, and there's no escape for it.
+3. **A running watcher doesn't put back a deleted history or problems.txt until it has something to record.** If it's stopped before then, the next start lists every problem as new, from the "first check". README.md says that problems.txt "always has the whole list".
+4. **Pointing a link at another file gives the save that file's time.** When sans.font was switched from `v1` to `v2`, the save was dated when `v2` was written, which was before the watcher started.
+5. **`fallback = de` is taken for a message named `fallback`,** with no warning, so the language has no fallback. It's another way into the first gap of the review above.
+
+### Tried, with nothing found
+- 3,000 random ranges gave the same verdicts, sizes and missing letters as their numbers listed one by one. They were negative, padded and decimal, in six kinds of digits, and some fonts lacked a digit.
+- The breaks in ordinary warnings in fifteen or so languages, read by eye.
+- Standard output on a full disk, and a pipe or a terminal that closed during a round, with and without a signal. No news was lost: what wasn't printed came at the restart.
+- `nohup`, `--grace` before the folder, odd paths, the folder's parent being moved, a link to the folder being switched, and a restart with a file name that isn't UTF-8.
+- 400 saves left the watcher's open files as they were, and its memory under 5 MB. Five million non-blocking opens of a watched file for writing all succeeded.
+- A list of 358,000 problems, where a save took 0.6 s, and blanks with 9,000 Chinese names or 5,000 phrases, where 60 combinations took 3 s at most.
+
+Not tried: network disks, and files that belong to another user.
