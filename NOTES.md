@@ -1,7 +1,7 @@
 # Notes
 
 ## Open questions about the spec
-- **Does a space in a value depend on just the value that a blank beside it shows, or on all that blank's values?** It only matters for a quote at the value's edge, as in `{a}{b}` with `{a} = x | (` and `{b} = « y`. We take it to be all of them, as it is if `« y` is typed into the message. So no line breaks there, even after `x`, which can't hide an overflow.
+None.
 
 ## Rules that must always hold
 1. Text that passes really fits its box, to the pixel, and text that fits by the breaks allowed below is never called an overflow.
@@ -18,13 +18,13 @@
 12. A message whose values have no spaces is judged with the widest of each, unbroken.
 
 ## Other rules that a user would notice
-- The car breaks lines only at the commonest of Unicode's breaks (UAX #14): at spaces, after a hyphen that a letter follows, between Chinese or Japanese characters, and where the translator marks one. It never breaks before closing punctuation or after opening punctuation. A few rare pairs that Unicode keeps together can be parted, such as `— —`, or a Tibetan sign and an ideograph.
+- The car breaks lines only at the commonest of Unicode's breaks (UAX #14): at spaces, after a hyphen that a letter follows, between Chinese or Japanese characters, between one of those and a Latin letter or a digit, and where the translator marks one. It never breaks before closing punctuation or after opening punctuation. A few rare pairs that Unicode keeps together can be parted, such as `— —`, or a Tibetan sign and an ideograph.
 - A quote like `«` or `“` holds on across the space after it, unless it ends a word, which it doesn't after a space, an opening bracket, a long dash or another quote. One like `»` or `”` holds on across the space before it, unless it begins a word. A sign, such as `+`, `−`, `±`, `€`, `%` or `°`, is part of the word, as a letter is.
 - No line ends with a hyphen that begins a word, or that ties Hebrew to a word in another script. A hyphen begins a word only at the start of the text, or after `\n`, `\/`, a space or a no-break space.
 - After a space or `\/`, a line may begin with `%`, unless a decimal digit of any script comes before that space.
 - A wide or thin space isn't a space in those rules. It's treated as a hyphen is, and takes room at the end of a line.
-- Inside a blank's value, only an ordinary space allows a break: not a hyphen, a wide or thin space, an invisible character, or Chinese or Japanese. Whether it does is decided as in typed text, with the value's invisible characters in place. Text that can't be parted from the blank stays with the value's first or last word.
-- In a value, `\_` is a no-break space, and any other escape is a syntax error.
+- Inside a blank's value, only an ordinary space allows a break: not a hyphen, a wide or thin space, an invisible character, or Chinese or Japanese. Whether it does is decided as in typed text, with the value's invisible characters in place. All the values of a neighboring blank have to allow it, so `{a}{b}` with `{a} = x | (` and `{b} = « y` doesn't break there, even after `x`. Text that can't be parted from the blank stays with the value's first or last word.
+- In a value, `\_` is a no-break space, and any other escape is a syntax error. So is `..` anywhere but in a range, so write `…` for three dots.
 - A message has to fit with every choice of values, since a narrower one may wrap worse. An overflow shows the widest values if they overflow, and otherwise a choice that does, with wider values tried first.
 - A break outside a blank needs all its values to allow it, also where a quote or a hyphen stands between the blank and the break. A blank has the same value all through a message. The spaces around a value are trimmed, even inside a direction mark. A value's invisible characters can forbid a break outside it, but never add one.
 - The car neither kerns nor shapes, so a line's width is the sum of its code points' widths. Text isn't normalized, so a combining accent needs a width of its own.
@@ -51,8 +51,10 @@
 - Files are read after 100 ms of quiet, or 2 s at most. Those that are read together count in the order that they last changed, or by name if the disk gives them the same time, and only their net effect is news. A save that changes no byte doesn't count.
 - A file isn't read while a program has it open for writing, where the kernel can tell. Elsewhere a slow overwrite can be read half done, which the owner accepts.
 - Saves that the kernel doesn't report, as on a network disk, are found by a sweep each second. One that leaves the file's size and times as they were is found about 2 s later.
-- Hidden files, subfolders and other extensions are ignored. A link that leads nowhere, or out of the folder, can't be read, and is waited for without limit.
+- Hidden files, subfolders and other extensions are ignored, but a subfolder that's named like one of the files, such as `old.layout`, is refused as a file that can't be used. A link that leads nowhere, or out of the folder, can't be read, and is waited for without limit.
 - "Briefly" is a minute, unless `--grace` says otherwise. A file that doesn't parse is waited for without limit.
 - The grace period starts again when the watcher does. If the watcher is held up, as by Ctrl-Z or a full pipe, only 2 s of that count, or half the period if that's less.
+- If a link is switched to another file, that save has the time of its new target.
+- A list or a history that's deleted while the watcher runs only returns when there's something to record.
 - After a crash, the last news may be printed again.
 - The watcher exits with 2 if its folder goes or can't be listed, if it can't write its list, if fit-report is removed or replaced, if its history is damaged, or if the folder already has a watcher.

@@ -55,6 +55,7 @@ test "a list of values that's wrong is refused" {
     "0..9.9",
     "0.0..9,9",
     "0...9",
+    "Connecting... | Ready",
     "1.2.3..4",
     "-0..5",
     "0..٩",

@@ -340,7 +340,6 @@ test "so it does with an invisible character between a quote and its neighbor" {
   }
 }
 
-// This is the open question in NOTES.md.
 test "a space in a value needs all the values of a blank beside it to allow the break" {
   expect stops_in(`{m}{n}`, "« y", ["x"]).0 == [(2, " "), (3, "")]
   expect stops_in(`{m}{n}`, "« y", ["x", "("]).0 == [(3, "")]

@@ -34,6 +34,7 @@ test shown {
   `A-4 -{n} „x“ y`         => "A-4 |-<n> |„x“ |y$"
   `a\- b\n c\n`            => "a |b$ c$"
   `「チェック」、油`       => "「チェッ|ク」、|油$"
+  `ABS警告128`             => "ABS|警|告|128$"
   `연료 부족`              => "연료 |부족$"
   `Fuel  low`              => "Fuel  |low$"
   `Max {speed} km/h`       => "Max |<speed> |km/h$"
