@@ -113,6 +113,26 @@ test "a percent sign may begin a line, unless it follows its number" with scenar
   ])
 }
 
+test "a joiner or a soft hyphen doesn't free a quote or a hyphen" with scenarios {
+  messages = [
+    "quote = ab\\_\u{2060}« c »",
+    "hyphen = aab\\_\u{2060}-ab",
+    `soft = aab\_\--ab`,
+    `nested = a«\-« a » b`,
+  ]
+  boxes = [
+    "box one 40x20 sans; show quote",
+    "box three 30x30 sans; show nested",
+    "box two 50x20 sans; show hyphen soft",
+  ]
+  expect_problems(checked_with("en", messages.join("; "), boxes.join("; ")), [
+    "en cluster/one quote: overflow, 80x10 px in 40x20: \"ab\u{a0}« c »\"",
+    `en cluster/three nested: overflow, 70x20 px in 30x30: "a«« a »" / "b"`,
+    "en cluster/two hyphen: overflow, 70x10 px in 50x20: \"aab\u{a0}-ab\"",
+    "en cluster/two soft: overflow, 70x10 px in 50x20: \"aab\u{a0}-ab\"",
+  ])
+}
+
 test "a message that shows nothing is refused" with scenarios {
   messages = "low_fuel = \u{200f}{`\_\n\/`}"
   expect checked_with("ar", messages, "box warning 200x20 sans; show low_fuel") == CommandResult {
