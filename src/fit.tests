@@ -1,3 +1,4 @@
+import arrays
 import unicode
 import ./language { Language }
 import ./project
@@ -354,4 +355,44 @@ test "phrases that pass also fit when they're typed in" (
   set_time_limit(120s)
   text = "{text_model.written(pieces)}\{n}"
   compare_with_typed(text, n.map(phrase_of), m.map(phrase_of), stack_of([even_font]), lines + 1)
+}
+
+// Puts a mark in place of the ^, which is in the text or in its blank's value.
+fn compare_with_unmarked(text: Str, n: Str, mark: Str) {
+  place = text.replace(`{n}`, n).cut('^').0.replace(" ", "").char_count()
+  [marked, plain] = arrays.map([mark, ""], it => {
+    stops_in(text.replace("^", it), n.replace("^", it), ["a"]).0.filter(stop => stop.0 != place)
+  })
+
+  expect (text, n, marked) == (text, n, plain)
+}
+
+test "a joiner or a soft hyphen changes no break but the one where it stands" {
+  set_time_limit(120s)
+  mark = each("\u{2060}", "\u{ad}")
+  (text, n) = each(
+    ("aX^Y Z", "a"),
+    ("aX^YZ", "a"),
+    ("^XY Z", "a"),
+    ("^X YZ", "a"),
+    ("X Y^Za", "a"),
+    ("XY^Za", "a"),
+    (`a{n}`, "X^Y Z"),
+    (`{n}a`, "X Y^Z"),
+    (`aX{n} Z`, "^ Y"),
+    (`a{n}Y Z`, "X ^"),
+    (`a{n}YZ`, "X ^"),
+    (`X {n}Za`, "Y ^"),
+  )
+  for x in seen_kinds {
+    for y in seen_kinds {
+      for z in seen_kinds {
+        [filled, value] = arrays.map([text, n], it => {
+          it.replace("X", "{x}").replace("Y", "{y}").replace("Z", "{z}")
+        })
+
+        compare_with_unmarked(filled, value, mark)
+      }
+    }
+  }
 }
