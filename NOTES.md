@@ -16,6 +16,7 @@ None.
 10. A font's fallbacks never change the verdict on a message that the font can draw by itself.
 11. A space in a value allows a break just when the same space typed into the message would.
 12. A message whose values have no spaces is judged with the widest of each, unbroken.
+13. A joiner or a soft hyphen changes no break but the one where it stands.
 
 ## Other rules that a user would notice
 - The car breaks lines only at the commonest of Unicode's breaks (UAX #14): at spaces, after a hyphen that a letter follows, between Chinese or Japanese characters, between one of those and a Latin letter or a digit, and where the translator marks one. It never breaks before closing punctuation or after opening punctuation. A few rare pairs that Unicode keeps together can be parted, such as `— —`, or a Tibetan sign and an ideograph.

@@ -92,10 +92,10 @@ pub fn parse(line: SourceLine, text: Str) -> Blank {
       }
     } else {
       // Its invisible characters aren't drawn, but one such as a joiner can still forbid a break.
-      samples.extend([value, part.trim()])
-      if Phrase.of(part) is some(phrase) {
+      samples.extend([value, phrase.trimmed(part)])
+      if Phrase.of(part) is some(split) {
         choices.push(:listed(Value { text: value, phrase: phrases.size }))
-        phrases.push(phrase)
+        phrases.push(split)
       } else {
         choices.push(:listed(Value { text: value }))
       }

@@ -139,7 +139,7 @@ fn opens(glyphs: [Glyph], at: Int) -> Bool {
   is_quote = glyph.role is :initial_quote and next.separator is :space
   is_prefix = glyph.class is :hyphen and next.separator is :nothing and next.class is :letter
   if not is_quote and not is_prefix { return false }
-  if glyph.separator is not :nothing { return glyph.separator is :space }
+  if glyph.separator is :space { return true }
 
   behind = glyphs.get(at - 1) else return true
   if behind.role is :word_gap { return true }
@@ -154,7 +154,7 @@ fn opens(glyphs: [Glyph], at: Int) -> Bool {
 fn closes(glyphs: [Glyph], at: Int) -> Bool {
   if glyphs[at].role is not :final_quote { return false }
   next = glyphs.get(at + 1) else return true
-  next.separator is not :nothing
+  next.separator is :space
     or next.role is :word_gap
     or (next.class is :closing | :wide_closing | :glue and next.role is not :sign)
 }

@@ -37,7 +37,7 @@ pub fn Phrase.of(written: Str) -> Phrase? {
 }
 
 // Leaves out the spaces around a value, even inside an invisible character.
-fn trimmed(written: Str) -> Text {
+pub fn trimmed(written: Str) -> Text {
   (start, rest) = unicode.split_prefix_where(written, is_margin)
   (middle, end) = unicode.split_suffix_where(rest, is_margin)
   start.words().list().join("") + middle + end.words().list().join("")

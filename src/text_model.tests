@@ -273,8 +273,8 @@ fn break_before(roles: [Role], at: Int) -> Text? {
 
   // A quote opens unless it clings to the end of a word, and closes unless it clings to the start.
   is_opened = before is :quote and behind is :space | :opening | :glue | :quote | :end_quote
-  is_closed = after is :end_quote
-    and (not is_seen(ahead) or ahead is :closing | :wide_closing | :glue | :quote | :end_quote)
+  is_closed =
+    after is :end_quote and ahead is :space | :closing | :wide_closing | :glue | :quote | :end_quote
   if between.has(:space) {
     return if is_opened or is_closed { none } else { "" }
   }
@@ -294,15 +294,12 @@ fn holds_on(role: Role) -> Bool { role is :glue | :sign | :quote | :end_quote }
 // What comes just before this character. The start of a line counts as a space.
 fn role_behind(roles: [Role], at: Int) -> Role {
   previous = roles[..at].find_last_where(is_seen) else -1
-  for role in [Role.space, :joiner, :soft_hyphen] {
-    if roles[previous + 1..at].has(role) { return role }
-  }
-
+  if roles[previous + 1..at].has(:space) { return :space }
   if previous < 0 or roles[previous] is :new_line { :space } else { roles[previous] }
 }
 
 // What comes just after this character. The end of a line counts as a space.
 fn role_ahead(roles: [Role], at: Int) -> Role {
-  next = roles[at + 1..].first_where(role => role is not :direction_mark) else return :space
+  next = roles[at + 1..].first_where(role => is_seen(role) or role is :space) else return :space
   if next is :new_line { :space } else { next }
 }
