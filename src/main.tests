@@ -113,6 +113,35 @@ test "a percent sign may begin a line, unless it follows its number" with scenar
   ])
 }
 
+test "a degree sign may begin a line" with scenarios {
+  typed = `typed = Temperature °C; marked = Temperature\/°C; single = Temperature ℃`
+  messages = `{unit} = °C | °F; blank = Temperature {unit}; mille = Temperature ‰`
+  boxes = [
+    "box exact 110x20 sans; show blank marked mille single typed",
+    "box short 109x20 sans; show typed",
+  ]
+  expect_problems(checked_with("en", "{typed}; {messages}", boxes.join("; ")), [
+    `en cluster/short typed: overflow, 110x20 px in 109x20: "Temperature" / "°C"`,
+  ])
+}
+
+test "a degree sign stays with its number, and with a word that it touches" with scenarios {
+  messages = `{t} = 20..20; blank = {t} °C; joined = ab°C; soft = ab\-°C; typed = 20 °C`
+  expect_problems(checked_with("en", messages, "box b 30x20 sans; show blank joined soft typed"), [
+    `en cluster/b blank: overflow, 50x10 px in 30x20: "20 °C"`,
+    `en cluster/b joined: overflow, 40x10 px in 30x20: "ab°C"`,
+    `en cluster/b soft: overflow, 40x10 px in 30x20: "ab°C"`,
+    `en cluster/b typed: overflow, 50x10 px in 30x20: "20 °C"`,
+  ])
+}
+
+test "a soft hyphen allows a break before a sign" with scenarios {
+  layout = "box exact 40x20 sans; show euro plus; box short 39x20 sans; show euro"
+  expect_problems(checked_with("en", `euro = abc\-€de; plus = abc\-+de`, layout), [
+    `en cluster/short euro: overflow, 40x20 px in 39x20: "abc-" / "€de"`,
+  ])
+}
+
 test "a joiner or a soft hyphen doesn't free a quote or a hyphen" with scenarios {
   messages = [
     "quote = ab\\_\u{2060}« c »",
