@@ -94,10 +94,42 @@ test "every quote stays with what it quotes, and every currency sign with its am
 }
 
 // Unicode calls a few ornamental quotes, an ellipsis and two exclamation marks symbols too.
+fn all_signs() -> List<Char> {
+  all_with("Symbol").filter(letter => letter is not '❛'..='❠' | '⋯' | '❢' | '❣')
+    + "%‰٪％#&*ʻ".char_list()
+}
+
 test "in deciding whether a quote opens or closes, every sign is part of the word" {
-  signs = all_with("Symbol").filter(letter => letter is not '❛'..='❠' | '⋯' | '❢' | '❣')
-  for sign in signs + "%‰#&*ʻ".char_list() {
+  for sign in all_signs() {
     expect shown("„a{sign}“ b").ends_with("“ |b$") and shown("a ”{sign}b”").starts_with("a |”")
+  }
+}
+
+// `text` has an X in place of the sign.
+fn expect_same_breaks(text: Str, sign: Char, other: Char) {
+  expect shown(text.replace("X", "{sign}"))
+    == shown(text.replace("X", "{other}")).replace("{other}", "{sign}")
+}
+
+const unit_signs = "%°℃℉‰٪％".char_list()
+
+test "the signs of units all break as % does, whatever is around them" {
+  neighbors = "aב8燃-«»(!。+\u{a0}\u{3000}".char_list()
+  (sign, gap) = (each(unit_signs), each("", " ", `\/`, `\-`, "\u{2060}"))
+  for before in neighbors {
+    for after in neighbors {
+      expect_same_breaks("a{before}{gap}X{after} b", sign, '%')
+      expect_same_breaks("a {before}X{gap}{after}b", sign, '%')
+    }
+  }
+}
+
+// Unicode calls two Japanese sound marks symbols, and they belong to the kana before them.
+test "a soft hyphen allows a break before any other sign, as it does before a letter" {
+  before = each("a", "8", "燃", "a-", "a+", "(", "«", "a\u{2060}")
+  for sign in all_signs() {
+    if unit_signs.has(sign) or sign is '゛' | '゜' { continue }
+    expect_same_breaks("{before}\\-X", sign, 'z')
   }
 }
 
