@@ -22,7 +22,8 @@ None.
 - The car breaks lines only at the commonest of Unicode's breaks (UAX #14): at spaces, after a hyphen that a letter follows, between Chinese or Japanese characters, between one of those and a Latin letter or a digit, and where the translator marks one. It never breaks before closing punctuation or after opening punctuation. A few rare pairs that Unicode keeps together can be parted, such as `— —`, or a Tibetan sign and an ideograph.
 - A quote like `«` or `“` holds on across the space after it, unless it ends a word, which it doesn't after a space, an opening bracket, a long dash or another quote. One like `»` or `”` holds on across the space before it, unless it begins a word. A sign, such as `+`, `−`, `±`, `€`, `%` or `°`, is part of the word, as a letter is.
 - No line ends with a hyphen that begins a word, or that ties Hebrew to a word in another script. A hyphen begins a word only at the start of the text, or after `\n`, `\/`, a space or a no-break space.
-- After a space or `\/`, a line may begin with `%`, unless a decimal digit of any script comes before that space.
+- After a space or `\/`, a line may begin with `%`, unless a decimal digit of any script comes before that space. `°`, `℃`, `℉`, `‰`, `٪` and `％` break just as `%` does.
+- A soft hyphen allows a break before any sign but those seven, as before a letter. Japanese marks that belong to the character before them, such as `ー`, `々` and `゛`, count as closing punctuation there.
 - A wide or thin space isn't a space in those rules. It's treated as a hyphen is, and takes room at the end of a line.
 - Inside a blank's value, only an ordinary space allows a break: not a hyphen, a wide or thin space, an invisible character, or Chinese or Japanese. Whether it does is decided as in typed text, with the value's invisible characters in place. All the values of a neighboring blank have to allow it, so `{a}{b}` with `{a} = x | (` and `{b} = « y` doesn't break there, even after `x`. Text that can't be parted from the blank stays with the value's first or last word.
 - In a value, `\_` is a no-break space, and any other escape is a syntax error. So is `..` anywhere but in a range, so write `…` for three dots.

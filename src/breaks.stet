@@ -28,7 +28,7 @@ pub type Class =
   | wide_closing  // the same, in Chinese or Japanese, where no space follows it
   | glue          // it holds on to both its neighbors
   | ideograph     // it needs no space to be parted from its neighbors
-  | percent       // it follows its number in most languages, but comes first in Turkish
+  | percent       // a unit's sign, which stays with a number before it, but may begin a word
   | hyphen
   | letter
   | digit
@@ -42,8 +42,8 @@ fn class_of(letter: Char) -> Class {
     '-' | '\u{2010}' | '–' => return :hyphen
     '\u{a0}' | '\u{2007}' | '\u{2011}' | '\u{202f}' => return :glue
     '"' | '\'' | '\\' | '+' | '−' | '±' | '∓' | '⋯' | '❛'..='❠' | '№' | '|' => return :glue
-    '°' | '℃' | '℉' | '\u{2044}' | '❢' | '❣' => return :closing
-    '%' => return :percent
+    '\u{2044}' | '❢' | '❣' => return :closing
+    '%' | '٪' | '％' | '‰' | '°' | '℃' | '℉' => return :percent
     '¿' | '¡' | '⸘' => return :opening
     '#' | '&' | '*' | '@' | '§' | '¶' | '·' | '•' | '†' | '‡' | '※' | '＃' | '＆' | '＊' | '＠' =>
       return :other
@@ -128,8 +128,16 @@ pub fn Outline.edges(self) -> Outline {
 // Says how a line may end before this glyph.
 pub fn ending_before(glyphs: [Glyph], at: Int) -> Ending? {
   (before, after) = (try glyphs.get(at - 1), glyphs[at])
-  ending = try rule(before.class, after.separator, after.class)
+  ending = try rule(before.class, after.separator, after.leading_class())
   if opens(glyphs, at - 1) or closes(glyphs, at) { none } else { ending }
+}
+
+// The class that decides the break before the glyph. After a soft hyphen, a sign is like a letter,
+// unless it's a unit's, or a Japanese mark that belongs to the character before it.
+fn Glyph.leading_class(self) -> Class {
+  is_like_letter =
+    @separator is :soft_hyphen and @role is :sign and @class is not :percent | :wide_closing
+  if is_like_letter { :letter } else { @class }
 }
 
 // A quote opens, as in "« Sport", unless it ends a word. So does the hyphen of "und -filter", and

@@ -45,6 +45,7 @@ pub table Piece  | written: Str | drawn: Str | role: Role {
   end_quote      | "»"          | "»"        | :end_quote
   plus           | "+"          | "+"        | :sign
   percent        | "%"          | "%"        | :percent
+  degree         | "°"          | "°"        | :percent
   han            | "燃"         | "燃"       | :ideograph
   kana           | "が"         | "が"       | :ideograph
   corner_bracket | "「"         | "「"       | :opening
@@ -93,7 +94,7 @@ pub table Glyph | letter: Char {
 
 pub data ModelFont { height: Width, widths: Map<Glyph, Width?> = Map() }
 
-const alphabet = "abבü 0123456789-,(!«»+%\u{a0}燃が「。"
+const alphabet = "abבü 0123456789-,(!«»+%°\u{a0}燃が「。"
 
 pub fn ModelFont.width(self, letter: Char) -> Width? {
   for glyph, width in @widths {
@@ -279,7 +280,9 @@ fn break_before(roles: [Role], at: Int) -> Text? {
     return if is_opened or is_closed { none } else { "" }
   }
 
-  if between.has(:joiner) or holds_on(after) or after is :hyphen { return none }
+  if between.has(:joiner) { return none }
+  if between.has(:soft_hyphen) and after is :sign { return "-" }
+  if holds_on(after) or after is :hyphen { return none }
   if between.has(:soft_hyphen) { return "-" }
 
   is_after_hyphen = before is :hyphen
