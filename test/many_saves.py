@@ -3,8 +3,10 @@
 
 It compares processor time, so that a busy machine doesn't matter.
 """
+import contextlib
 import os
 import resource
+import signal
 import subprocess
 import tempfile
 
@@ -12,9 +14,12 @@ PROGRAM = os.environ["PROGRAM"]
 
 
 def project(languages, messages, layouts, shown):
-    files = {"sans.font": ["line-height 10", "space..~ 10"]}
+    font = ["line-height 10", "space..~ 10"]
+    files = {"sans.font": font}
     for number in range(languages):
-        files[f"l{number}.messages"] = [f"m{at} = Check oil level {at}" for at in range(messages)]
+        texts = [f"m{at} = Check oil level {at}" for at in range(messages)]
+        files[f"l{number}.messages"] = [f"replace sans with f{number}"] + texts
+        files[f"f{number}.font"] = font
     for number in range(layouts):
         names = " ".join(f"m{(number * shown + at) % messages}" for at in range(shown))
         files[f"s{number}.layout"] = ["box b 100x20 sans", f"show {names}"]
@@ -33,38 +38,63 @@ def seconds_used():
     return usage.ru_utime + usage.ru_stime
 
 
-def read_until(watcher, prefix):
-    assert any(line.startswith(prefix) for line in watcher.stderr), prefix
+def seconds_so_far(process):
+    with open(f"/proc/{process.pid}/stat", encoding="utf-8") as file:
+        user, system = file.read().rsplit(")", 1)[1].split()[11:13]
+    return (int(user) + int(system)) / os.sysconf("SC_CLK_TCK")
 
 
-def start(folder):
+@contextlib.contextmanager
+def watching(folder):
     command = [PROGRAM, "watch", folder]
-    return subprocess.Popen(command, stdout=subprocess.DEVNULL, stderr=subprocess.PIPE, text=True)
-
-
-def catch_up(folder):
-    watcher = start(folder)
+    watcher = subprocess.Popen(command, stdout=subprocess.DEVNULL, stderr=subprocess.PIPE, text=True)
     try:
         read_until(watcher, "watching")
+        yield watcher
     finally:
         watcher.kill()
         watcher.wait()
 
 
+def read_until(watcher, prefix):
+    assert any(line.startswith(prefix) for line in watcher.stderr), prefix
+
+
+def expect_quick(what, seconds, folder):
+    started = seconds_used()
+    whole = subprocess.run([PROGRAM, "check", folder], capture_output=True, text=True)
+    checking = seconds_used() - started
+    print(f"{what}: {seconds:.2f} s, check {checking:.2f} s", flush=True)
+    assert seconds < 8 * checking + 0.5
+    with open(f"{folder}/fit-report/problems.txt", encoding="utf-8") as file:
+        listed = [each.rsplit(" [", 1)[0] for each in file.read().splitlines()[1:]]
+    assert listed == whole.stdout.splitlines()
+
+
 def compare(what, files, extension):
     folder = tempfile.mkdtemp(dir=".")
     save(folder, files)
-    catch_up(folder)
-    saves = {name: lines + ["# a note"] for name, lines in files.items() if name.endswith(extension)}
-    save(folder, saves)
+    saves = {name: [tighter(line) for line in files[name]] for name in files if name.endswith(extension)}
+    with watching(folder) as watcher:
+        # The watcher is paused, so that the sweeps it makes meanwhile don't count.
+        watcher.send_signal(signal.SIGSTOP)
+        started = seconds_so_far(watcher)
+        save(folder, saves)
+        watcher.send_signal(signal.SIGCONT)
+        read_until(watcher, f"save {len(saves)},")
+        expect_quick(f"{what}, during a run", seconds_so_far(watcher) - started, folder)
 
-    started = seconds_used()
-    catch_up(folder)
-    caught_up = seconds_used()
-    subprocess.run([PROGRAM, "check", folder], capture_output=True, check=True)
-    watching, checking = caught_up - started, seconds_used() - caught_up
-    print(f"{what}: {watching:.2f} s, check {checking:.2f} s", flush=True)
-    assert watching < 8 * checking + 0.5
+    save(folder, {name: lines + ["# a note"] for name, lines in saves.items()})
+    with watching(folder) as watcher:
+        expect_quick(f"{what}, before a run", seconds_so_far(watcher), folder)
+
+
+def tighter(line):
+    return line.replace("100x20", "99x20").replace("Check", "Top up").replace("~ 10", "~ 11")
 
 
 compare("1,000 layouts", project(languages=30, messages=2000, layouts=1000, shown=6), ".layout")
+compare("20,000 layouts", project(languages=1, messages=100, layouts=20000, shown=1), ".layout")
+compare("30 languages", project(languages=30, messages=2000, layouts=1000, shown=6), ".messages")
+compare("300 languages", project(languages=300, messages=100, layouts=500, shown=1), ".messages")
+compare("30 fonts", project(languages=30, messages=2000, layouts=1000, shown=6), ".font")
