@@ -1,7 +1,9 @@
 // Keeps a project's problems up to date, by judging only what each save affects.
 import ./fit { Fault, Job, Problem }
 import ./impact
-import ./project { Combination, Edit, FileId, Project, differ_only_by, includes, is_verdict }
+import ./project {
+  Combination, Edit, FileId, Project, differ_only_by, includes, is_verdict, same_job,
+}
 
 pub type Findings {
   pub readonly project: Project,
@@ -40,14 +42,24 @@ pub fn Findings.apply(edit self, change: Edit) -> List<(Combination, List<Proble
     @problems.get(each) == (old @problems).get(each) or any entry in result { entry.0 == each }
   }
 
-  before = copy @project
+  spec whole = @project
+  before = @project.within_reach(change)
+  var after = copy before
+  after.apply(change)
+  affected = impact.affected(before, after, change)
   @project.apply(change)
-  affected = impact.affected(before, @project, change)
   prove every each: Combination {
     affected.has(each) or is_verdict(@problems.get(each), @project.job(each))
   } by {
     if not affected.has(each) {
-      same_verdict(@problems.get(each), before.job(each), @project.job(each))
+      if change is :layout(name, _) and name != each.spot.layout {
+        same_job(whole, @project, each)
+      } else {
+        same_job(whole, before, each)
+        same_job(after, @project, each)
+      }
+
+      same_verdict(@problems.get(each), whole.job(each), @project.job(each))
     }
   }
 

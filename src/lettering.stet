@@ -33,7 +33,7 @@ pub proof fn chooses_by_the_nearest(project: Project, each: Combination) {
 
 // The choice of a font depends on no language outside the chain.
 pub proof fn same_choice(before: Project, after: Project, chain: [Text], spot: Spot, box: TextBox) {
-  require identical(before.layouts, after.layouts)
+  require identical(before.layouts.get(spot.layout), after.layouts.get(spot.layout))
   require every name in chain {
     identical(before.languages.get(name), after.languages.get(name))
   }

@@ -137,6 +137,15 @@ pub fn Project.apply(edit self, change: Edit) {
   }
 }
 
+// Leaves out the layouts that a change can't affect, so that saving one costs the same however many
+// there are.
+pub fn Project.within_reach(self, change: Edit) -> Project {
+  :layout(name, _) = change else return self
+  var layouts = Map<Text, Frozen<Layout>>()
+  set_file(edit layouts, name, @layouts.get(name))
+  Project { languages: @languages, fonts: @fonts, layouts }
+}
+
 fn set_file<T: Owned + Copy>(edit files: Map<Text, T>, name: Str, contents: T?) {
   if contents is some(parsed) { files[name] = parsed } else { files.swap_remove(name) }
 }
@@ -281,6 +290,16 @@ pub fn Project.job(self, combination: Combination) -> Job? {
   wording = wording_in(@lineage(chain), combination.spot.slot.message)
   font = @chosen_font(chain, combination.spot, box)
   Job { box, metrics: @metrics(font, wording), font, wording }
+}
+
+// A job depends on no layout but its own.
+pub proof fn same_job(first: Project, second: Project, each: Combination) {
+  require identical(first.languages, second.languages), identical(first.fonts, second.fonts)
+  require identical(first.layouts.get(each.spot.layout), second.layouts.get(each.spot.layout))
+  claim first.job(each) == second.job(each)
+
+  box = first.box(each.spot) else return
+  same_choice(first, second, first.chain(each.language), each.spot, box)
 }
 
 // What's listed for a combination is what judging its job gives, and nothing if it has no job.
