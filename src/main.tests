@@ -650,6 +650,62 @@ test "with a history, a file that's broken from the start is left out until it's
   })
 }
 
+const austrian_stop = `de-AT a/b stop: overflow, 80x10 px in 40x10 (wide): "Halt"`
+const wide_german = "replace sans with wide; stop = Ha"
+const double = "line-height 10; space..~ 20"
+
+// Austrian German has German's wide font, and overflows in it by save 1.
+fn with_austrian_overflow(scene: fn(edit Running)) {
+  scenarios.run(main, autostart: false, () => {
+    save("sans.font", sans)
+    save("wide.font", double)
+    save("a.layout", "box b 40x10 sans; show stop")
+    save("de.messages", wide_german)
+    save("de-AT.messages", "fallback de; stop = Ha")
+    var watcher = start_watcher()
+    _ = watcher.news()
+    save("de-AT.messages", "fallback de; stop = Halt")
+    expect watcher.news() == ["broken  {austrian_stop} [save 1, de-AT.messages]"]
+    scene(edit watcher)
+  })
+}
+
+// Writes a file without its last line.
+fn begin(file_name: Str, lines: Str) { write_file("car/{file_name}", lines.replace("; ", "\n")) }
+
+fn Running.restart(edit self) {
+  @stop()
+  self = start_watcher()
+}
+
+fn Running.expect_overflow_kept(edit self) {
+  expect @news() == [] and listed().last() == "{austrian_stop} [save 1, de-AT.messages]"
+}
+
+test "an overflow keeps its save while it leads to a new file that's half written" with scenarios {
+  with_austrian_overflow(watcher => {
+    (new_file, lines, other_file, other_lines) = each(
+      ("de-DE.messages", wide_german, "de-AT.messages", "fallback de-DE; stop = Halt"),
+      ("wide2.font", double, "a.layout", "box b 40x10 sans; show stop; use wide2 for de"),
+      ("lender.font", double, "wide.font", "line-height 10; fallback lender"),
+    )
+    begin(new_file, lines)
+    watcher.expect_overflow_kept()
+    save(other_file, other_lines)
+    watcher.expect_overflow_kept()
+    if each(true, false) { watcher.restart() }
+
+    wait(2m)
+    watcher.expect_overflow_kept()
+    expect listed()[1].starts_with("# {new_file}: ")
+    expect watcher.process.stderr().contains(listed()[1][2..])
+
+    save(new_file, lines)
+    expect watcher.news() == [] and listed().size == 2
+    expect listed()[1].ends_with(`: "Halt" [save 1, de-AT.messages]`)
+  })
+}
+
 fn link(name: Path, target: Path) {
   main_host().run_function(() => file_details.make_symlink(target, name) catch e { panic("{e}") })
 }
