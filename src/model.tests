@@ -69,8 +69,13 @@ pub fn ModelLayout.lines(self) -> Text {
 pub data ModelProblem { place: Text, fault: Text }
 
 // `checked` has the kinds of fault, such as "missing_letter", that could be fully looked for.
-// `fonts` has those that its problems name.
-data Verdict { faults: List<Text>, checked: List<Text>, fonts: List<FontName> = [] }
+// `fonts` has those that its problems name, and `absent` the files that it looked for in vain.
+data Verdict {
+  faults: List<Text>,
+  checked: List<Text>,
+  fonts: List<FontName> = [],
+  absent: List<Text> = [],
+}
 
 pub data Survey { verdicts: Map<Text, Verdict> }
 
@@ -93,6 +98,10 @@ pub fn Survey.fonts(self, problem: ModelProblem) -> List<FontName> {
   @verdicts[problem.place].fonts
 }
 
+pub fn Survey.leads_to(self, place: Text, files: [Text]) -> Bool {
+  @verdicts.get(place) is some(verdict) and verdict.absent.any(name => files.has(name))
+}
+
 pub fn Model.survey(self) -> Survey {
   var verdicts = Map<Text, Verdict>()
   for language, _ in @languages {
@@ -100,13 +109,29 @@ pub fn Model.survey(self) -> Survey {
       for name, box in layout.boxes {
         for message in MessageName.all {
           if message is :speed and not box.shows_speed { continue }
-          verdicts["{language} {layout_name}/{name} {message}"] = @verdict(language, message, box)
+          verdict = @verdict(language, message, box)
+          verdicts["{language} {layout_name}/{name} {message}"] =
+            Verdict { ..verdict, absent: @absent_files(language, box, verdict) }
         }
       }
     }
   }
 
   Survey { verdicts }
+}
+
+// Fallbacks are followed until the text and the font are both settled.
+fn Model.absent_files(self, language: LanguageName, box: ModelBox, verdict: Verdict) -> List<Text> {
+  var absent = List<Text>(), name = language, has_font = false
+  if verdict.faults == ["no_font"] { absent.push("{verdict.fonts[0]}.font") }
+  for _ in LanguageName.all {
+    file = @languages.get(name) else return absent + ["{name}.messages"]
+    has_font = has_font or box.uses.has(name) or file.replacements.has(box.font)
+    if has_font and verdict.checked.has("no_font") { break }
+    name = file.fallback else break
+  }
+
+  absent
 }
 
 // A language's own file, filled in from its fallbacks.

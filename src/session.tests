@@ -198,6 +198,82 @@ fn expect_fonts_named(session: Session, survey: Survey) {
   }
 }
 
+// Saves or deletes a file at this hour, and returns the news.
+fn carry_out(edit session: Session, change: Change, hour: Int) -> List<Event> {
+  (name, lines) = change.file()
+  seen = sighting(name, if lines is some(text) { written(text) } else { :missing }, hour)
+  session.observe([seen], 1h * hour).events + session.observe([seen], 1h * hour + 1m).events
+}
+
+fn saves_named(session: Session) -> Map<ModelProblem, Save> {
+  Map.of_pairs(session.ledger.origins.map((id, save) => (label(id.combination, id.fault), save)))
+}
+
+// A save that's made while the new files are half written, or else briefly gone.
+data Meanwhile { change: Change, are_away: Bool, watcher_restarts: Bool }
+
+// Each is finished or removed in the end, as its change says.
+type NewFiles = List<Change> where 1 <= it.size <= 2
+type Meanwhiles = List<Meanwhile> where it.size <= 6
+
+test "whatever leads to a new file keeps its problems until that's whole, and nothing else waits" (
+  drawn: NewFiles,
+  steps: Meanwhiles,
+) {
+  set_time_limit(120s)
+  var unfinished = Map.of(drawn, change => (change.file().0, change))
+  var session = started([]), world = Model {}
+  for change in opening().map(batch => batch[0].change) {
+    if unfinished.has(change.file().0) { continue }
+    change.make(edit world)
+    _ = carry_out(edit session, change, 0)
+  }
+
+  others = steps.filter(step => not unfinished.has(step.change.file().0))
+  endings =
+    unfinished.map((_, change) => Meanwhile { change, are_away: false, watcher_restarts: true })
+  for hour, step in others + endings {
+    for name, _ in unfinished {
+      expect session.observe([sighting(name, :contents([]))], 1h * hour) == Outcome {}
+      if step.are_away {
+        expect session.observe([sighting(name, :missing)], 1h * hour) == Outcome {}
+      }
+    }
+
+    if step.watcher_restarts {
+      suffer(edit session, Step { mishaps: [:watcher_restarts], change: step.change }, 0s)
+    }
+
+    before = saves_named(session)
+    unfinished.swap_remove(step.change.file().0)
+    step.change.make(edit world)
+    events = carry_out(edit session, step.change, hour)
+    after = saves_named(session)
+
+    survey = world.survey()
+    kept = before.keys().filter(problem => survey.leads_to(problem.place, unfinished.keys()))
+    found = survey.problems().filter(each => not survey.leads_to(each.place, unfinished.keys()))
+    expect Set.of(after.keys()) == found.union(Set.of(kept))
+    expect before.all((problem, save) => (after.get(problem) else save) == save)
+    expect events.size
+      == before.count((problem, _) => not after.has(problem))
+        + after.count((problem, _) => not before.has(problem))
+
+    // Whatever is told will still be true when the new files are whole.
+    var finished = copy world
+    for _, change in unfinished { change.make(edit finished) }
+    in_the_end = finished.survey()
+    for event in events {
+      problem = label(event.combination, event.problem.fault)
+      expect in_the_end.problems().has(problem) == (event.news is :broken)
+      expect after.get(problem) == if event.news is :broken { some(event.save) } else { none }
+      if event.news is not :broken {
+        expect (event.news is :fixed) == in_the_end.looked_for(problem)
+      }
+    }
+  }
+}
+
 test "files that are read together are taken in the order that they were saved" {
   first = [
     sighting("sans.font", written(sans)),
