@@ -110,8 +110,10 @@ pub fn Model.survey(self) -> Survey {
         for message in MessageName.all {
           if message is :speed and not box.shows_speed { continue }
           verdict = @verdict(language, message, box)
-          verdicts["{language} {layout_name}/{name} {message}"] =
-            Verdict { ..verdict, absent: @absent_files(language, box, verdict) }
+          verdicts["{language} {layout_name}/{name} {message}"] = Verdict {
+            ..verdict,
+            absent: @absent_files(language, box, verdict),
+          }
         }
       }
     }

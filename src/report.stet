@@ -40,20 +40,27 @@ fn trouble(file: FileId, hold: Hold) -> Text {
   "{file.file_name()}: {reason}"
 }
 
-fn hold_line(session: Session, file: FileId, hold: Hold) -> Text {
-  has_version = session.versions.accepted.has(file)
-  "{trouble(file, hold)}; {if has_version { "using its last good version" } else { "left out" }}"
+// Says what's wrong with each file that's held, and what's done without it.
+pub fn hold_lines(session: Session) -> Map<FileId, Text> {
+  var lines = Map<FileId, Text>()
+  for file, hold in session.versions.troubles(session.ledger.findings.project) {
+    has_version = session.versions.accepted.has(file)
+    effect = if has_version { "using its last good version" } else { "left out" }
+    lines[file] = "{trouble(file, hold)}; {effect}"
+  }
+
+  lines
 }
 
 // Says which files have been held or released since `earlier_holds`, and what each save took.
 pub fn activity(
   session: Session,
   outcome: Outcome,
-  earlier_holds: Map<FileId, Hold>,
+  earlier_holds: Map<FileId, Text>,
 ) -> List<Text> {
   var lines = List<Text>()
-  for file, hold in session.versions.holds {
-    if earlier_holds.get(file) != hold { lines.push(hold_line(session, file, hold)) }
+  for file, line in hold_lines(session) {
+    if earlier_holds.get(file) != line { lines.push(line) }
   }
 
   for file, _ in earlier_holds {
@@ -85,7 +92,7 @@ pub fn problem_list(session: Session) -> Text {
   }
 
   heading = "# {totals(lines.size, ledger.findings.project.combination_count())}"
-  warnings = session.versions.holds.map((file, hold) => "# {hold_line(session, file, hold)}")
+  warnings = hold_lines(session).map((_, line) => "# {line}")
   page([heading] + warnings.sorted() + lines.sorted())
 }
 

@@ -39,7 +39,10 @@ fn Snapshot.decode(encoded: [u8]) -> Snapshot? {
 pub fn Session.start(intake: Intake, now: Moment) -> (Session, List<Event>)? {
   claim (result is not none) == intake.awaited().is_empty()
   claim every file: FileId {
-    if intake.versions.holds.has(file) { result is none }
+    if intake.versions.is_unusable(file)
+        or (intake.versions.holds.has(file) and intake.versions.accepted.has(file)) {
+      result is none
+    }
   }
 
   claim if result is some(started) { identical(started.0.versions, intake.versions) }

@@ -1,7 +1,7 @@
 // Keeps the last good version of each file, and decides when what's on the disk may replace it.
 import ./folder { Reading }
 import ./ledger { Action, Update }
-import ./project { Edit, FileId }
+import ./project { Edit, FileId, Project }
 
 // `time` is when the file last changed, or else when it was found to be missing.
 pub data Sighting { file: FileId, reading: Reading, time: Moment }
@@ -13,6 +13,23 @@ pub data Versions { accepted: Map<FileId, List<u8>> = Map(), holds: Map<FileId, 
 
 pub fn Versions.files(self) -> List<FileId> { @accepted.keys() + @holds.keys() }
 
+// The holds that matter. A file that went before it was ever usable only does if another names it,
+// as when an editor moves a bad font or fallback aside to save the mended one.
+pub fn Versions.troubles(self, project: Project) -> Map<FileId, Hold> {
+  claim every file: FileId {
+    result.has(file)
+      == (@holds.get(file) is some(hold)
+        and (hold is :unusable(_) or @accepted.has(file) or project.refers_to(file)))
+  }
+
+  var troubles = copy @holds
+  troubles.retain((file, hold) => {
+    hold is :unusable(_) or @accepted.has(file) or project.refers_to(file)
+  })
+
+  troubles
+}
+
 // Returns the update that a sighting calls for, if any.
 pub fn Versions.review(edit self, seen: Sighting, uptime: Duration, grace: Duration) -> Update? {
   claim if result is none { identical(@accepted, old @accepted) }
@@ -22,7 +39,9 @@ pub fn Versions.review(edit self, seen: Sighting, uptime: Duration, grace: Durat
   }
 
   // A file that's there is held just if it can't be used.
-  claim if seen.reading is not :missing { @holds.has(seen.file) == seen.is_bad() }
+  claim if seen.reading is not :missing {
+    if seen.is_bad() { @is_unusable(seen.file) } else { not @holds.has(seen.file) }
+  }
 
   // An update has what was seen, and names that file and that time.
   claim if result is some(update) {
@@ -37,9 +56,13 @@ pub fn Versions.review(edit self, seen: Sighting, uptime: Duration, grace: Durat
   }
 
   // A missing file's grace period runs from when it was first missed, and does end.
-  claim if seen.reading is :missing and (old @accepted).has(seen.file) and result is none {
+  claim if seen.reading is :missing and result is none {
     if (old @holds).get(seen.file) is some(:missing(since)) {
-      uptime - since < grace and @holds.get(seen.file) == Hold.missing(since)
+      if uptime - since < grace {
+        @holds.get(seen.file) == Hold.missing(since)
+      } else {
+        not @holds.has(seen.file) and not @accepted.has(seen.file)
+      }
     } else {
       @holds.get(seen.file) == Hold.missing(uptime)
     }
@@ -76,12 +99,11 @@ pub fn Versions.review(edit self, seen: Sighting, uptime: Duration, grace: Durat
       return Update { change, action: :saved(file.file_name()), time: seen.time }
     }
     :missing => {
-      if not @accepted.has(file) {
-        @holds.swap_remove(file)
-      } else if @holds.get(file) is not some(:missing(since)) {
+      if @holds.get(file) is not some(:missing(since)) {
         @holds[file] = :missing(uptime)
       } else if uptime - since >= grace {
         @holds.swap_remove(file)
+        if not @accepted.has(file) { return none }
         @accepted.swap_remove(file)
         return Update {
           change: Edit.deletion(file),
@@ -93,6 +115,10 @@ pub fn Versions.review(edit self, seen: Sighting, uptime: Duration, grace: Durat
   }
 
   none
+}
+
+pub spec fn Versions.is_unusable(self, file: FileId) -> Bool {
+  @holds.get(file) is some(:unusable(_))
 }
 
 // No file has been missing for the whole grace period.

@@ -39,8 +39,10 @@ test "the grace period starts again if the file is seen, even broken" {
   expect versions.show(:missing, 50s) is none and versions.show(:missing, 100s) is none
 }
 
-test "a file that was never good is forgotten when it goes" {
+test "a file that was never good is forgotten after the grace period, and that's no save" {
   var versions = Versions {}
   _ = versions.show(:contents([]), 0s)
-  expect versions.show(:missing, 1s) is none and versions == Versions {}
+  expect versions.show(:missing, 1s) is none and versions.show(:missing, 1m) is none
+  expect versions.holds.size == 1 and versions.troubles(Project {}).is_empty()
+  expect versions.show(:missing, 61s) is none and versions == Versions {}
 }

@@ -8,7 +8,6 @@ import ./project { FileId }
 import ./report
 import ./scanner { Scanner }
 import ./session { Session }
-import ./versions { Hold }
 
 pub data AlreadyWatched {}
 pub data LostLock {}
@@ -96,10 +95,10 @@ fn first_check(
 }
 
 fn follow_saves(output: Path, edit scanner: Scanner, edit session: Session, uptime: Duration) {
-  holds = copy session.versions.holds
+  (holds, told) = (copy session.versions.holds, report.hold_lines(session))
   outcome = look(edit scanner, edit session, uptime)
   if not outcome.rechecks.is_empty() or holds != session.versions.holds {
-    publish(output, session, outcome, holds)
+    publish(output, session, outcome, told)
   }
 }
 
@@ -115,7 +114,7 @@ fn publish_start(output: Path, session: Session, outcome: Outcome) {
 }
 
 // Standard output gets the news alone. What the watcher is doing goes to standard error.
-fn publish(output: Path, session: Session, outcome: Outcome, earlier_holds: Map<FileId, Hold>) {
+fn publish(output: Path, session: Session, outcome: Outcome, earlier_holds: Map<FileId, Text>) {
   // The news is told before it's recorded as told, so a crash may repeat it but can't lose it.
   claim before io.save(_, _, _) { io.write_stdout returned _ }
 
