@@ -1,13 +1,13 @@
 # Notes
 
 ## Open questions about the spec
-None.
+- **Which save introduced a problem that only shows once a new file is mended?** We count all the saves made during the wait as read together, so it's the last that tipped the problem. That's the mending save if the problem couldn't be seen without the file. So a translation that's made too long while its new font is half written is put down to the font, as it would be if the font had no file.
 
 ## Rules that must always hold
 1. Text that passes really fits its box, to the pixel, and text that fits by the breaks allowed below is never called an overflow.
 2. If a message passes, it also fits with any allowed values typed in place of its blanks. The one exception is that the car drops a value's soft hyphen, which needs no `-`, and so no taller font to lend one.
-3. After any saves, the watcher's list is what a complete recheck would find. That holds however far along a chain of languages or of fonts the saved file is.
-4. A file that briefly vanishes, is half written or doesn't parse never clears a problem.
+3. After any saves, the watcher's list is what a complete recheck would find. That holds however far along a chain of languages or of fonts the saved file is. Only what's waiting for a new file, by rule 4, may differ.
+4. A file that briefly vanishes, is half written or doesn't parse never clears a problem or changes its save, even if it's a new one.
 5. I'm told of a problem when it appears and when it goes, and not in between. It's only called fixed if it really is.
 6. Each problem names the save that introduced it, even after later saves and restarts.
 7. The watcher never changes my files.
@@ -17,6 +17,7 @@ None.
 11. A space in a value allows a break just when the same space typed into the message would.
 12. A message whose values have no spaces is judged with the widest of each, unbroken.
 13. A joiner or a soft hyphen changes no break but the one where it stands.
+14. A history that an earlier version wrote still loads.
 
 ## Other rules that a user would notice
 - The car breaks lines only at the commonest of Unicode's breaks (UAX #14): at spaces, after a hyphen that a letter follows, between Chinese or Japanese characters, between one of those and a Latin letter or a digit, and where the translator marks one. It never breaks before closing punctuation or after opening punctuation. A few rare pairs that Unicode keeps together can be parted, such as `— —`, or a Tibetan sign and an ideograph.
@@ -48,6 +49,8 @@ None.
 - An overflow that gets better or worse, but is still one, isn't news. Nor is a problem that's still there in another font, or a `no font` that now names another. The list shows its new details and its original save.
 - A watcher with no history prints no news and writes no history while any file can't be used. Standard error and the list name each such file, and say that the first check is waiting. It's made once all are mended or removed.
 - A file that goes during that wait has its grace period if it was ever usable, or if it's a box's font, a language's or a font's fallback, or a font that a `use` or a `replace` names. Any other counts as removed at once, so if it comes back, its problems name that save.
+- A message leads to a new file, which has no good version yet, if the search for its text, its blanks' values, its font or one of its letters gets as far as that file. One that's settled before then is reported at once, and so is one whose box or language is gone. While it waits, the list shows its problems as they last were, and a message that's new has none.
+- Such a file that goes has its grace period too. Its removal isn't a save, so the news then names the save that led to it.
 - Problems that are there when a folder is first watched are put down to the "first check". Saves that are made while no watcher runs are taken in at the next start.
 - If a new version of the program judges the same files differently, it tells what came or went when it starts, as the "first check".
 - Files are read after 100 ms of quiet, or 2 s at most. Those that are read together count in the order that they last changed, or by name if the disk gives them the same time, and only their net effect is news. A save that changes no byte doesn't count.

@@ -28,9 +28,23 @@ pub type Ledger {
   pub readonly findings: Findings,
   pub readonly origins: Map<ProblemId, Save>,
   pub readonly save_count: Int,
+  // The findings leave out the files that aren't ready, so they may be wrong for whatever leads to
+  // one. What saves have done to those combinations stays untold, until they no longer do.
+  pub readonly unready: Set<FileId>,
+  pub readonly untold: Batch,
 }
   // Each problem names a save, and nothing else does.
-  claim every id: ProblemId { @origins.has(id) == is_listed(@findings, id) }
+  claim every id: ProblemId {
+    @origins.has(id) == lists(@untold.earlier(@findings, id.combination), id.fault)
+  }
+
+  // The list differs from a complete recheck only for what leads to a file that isn't ready.
+  claim every each: Combination {
+    if @untold.at_start.has(each) { @findings.project.leads_to(each, @unready) }
+  }
+
+// The problems that have been told, which are the ones to list.
+pub fn Ledger.problems(self) -> Map<Combination, List<Problem>> { @untold.told(@findings) }
 
 // Checks everything. Any difference from the `known` problems is news.
 pub fn Ledger.open(
@@ -38,6 +52,8 @@ pub fn Ledger.open(
   known: Map<ProblemId, Save>,
   save_count: Int,
   now: Moment,
+  take unready: Set<FileId> = Set(),
+  backlog: Batch = Batch {},
 ) -> (Ledger, List<Event>) {
   // A restart keeps each problem's origin.
   claim every id: ProblemId {
@@ -46,10 +62,16 @@ pub fn Ledger.open(
 
   findings = Findings.new(project)
   first_check = Save { number: 0, action: :first_check, time: now }
+  var untold = backlog.leading_to(unready, findings.project)
+  untold.blame_the_rest(findings, first_check)
+
   var origins = Map<ProblemId, Save>(), events = List<Event>()
-  for combination, problems in findings.problems {
+  told = untold.told(findings)
+  for combination, problems in told {
     invariant every id: ProblemId {
-      origins.has(id) == (is_listed(findings, id) and not _rest.has(id.combination))
+      origins.has(id)
+        == (lists(untold.earlier(findings, id.combination), id.fault)
+          and not _rest.has(id.combination))
     }
 
     invariant every id: ProblemId {
@@ -85,13 +107,17 @@ pub fn Ledger.open(
     events.push(Event { news, combination, problem, save: first_check })
   }
 
-  (Ledger { findings, origins, save_count }, events)
+  (Ledger { findings, origins, save_count, unready, untold }, events)
 }
 
 // Applies saves that arrived together, oldest first. Only their net effect is news, so a checkout
-// that adds a box and then its translations raises no alarm in between.
-pub fn Ledger.record(edit self, updates: [Update]) -> Outcome {
-  claim if updates.is_empty() { identical(self, old self) and result.events.is_empty() }
+// that adds a box and then its translations raises no alarm in between. For whatever leads to an
+// `unready` file, the batch goes on until it no longer does.
+pub fn Ledger.record(edit self, updates: [Update], unready: Set<FileId> = Set()) -> Outcome {
+  claim unready.has_all(@unready)
+  claim if updates.is_empty() and unready.has_all(old @unready) {
+    identical(self, old self) and result.events.is_empty()
+  }
 
   // Every save is applied, and nothing else changes.
   claim every file: FileId {
@@ -99,20 +125,32 @@ pub fn Ledger.record(edit self, updates: [Update]) -> Outcome {
   }
 
   // Only what came or went is news, and all of that is.
-  claim every event in result.events { event.is_true(old @findings, @findings) }
+  claim every event in result.events { event.is_true(old self, self) }
   claim every id: ProblemId {
-    if is_listed(old @findings, id) == is_listed(@findings, id) {
+    if (old self).lists(id) == @lists(id) {
       @origins.get(id) == (old @origins).get(id)
     } else {
       any event in result.events { event.id() == id and @origins.get(id) == event.origin() }
     }
   }
 
-  // The news names one of these saves.
-  claim @save_count == old @save_count + updates.size
-  claim every event in result.events { is_among(event.save, updates, old @save_count) }
+  // Whatever leads to a file that isn't ready keeps its problems and their saves.
+  claim every id: ProblemId {
+    if @findings.project.leads_to(id.combination, unready) {
+      @origins.get(id) == (old @origins).get(id)
+    }
+  }
 
-  var batch = Batch {}, rechecks = List<(Save, Int)>()
+  // The news names one of these saves, or the one that tipped its problem while that was untold.
+  claim @save_count == old @save_count + updates.size
+  claim every event in result.events {
+    is_among(event.save, updates, old @save_count)
+      or (old @untold).last_flipped_by.get(event.id()) == event.save
+  }
+
+  if updates.is_empty() and unready.has_all(@unready) { return Outcome {} }
+
+  var batch = copy @untold, rechecks = List<(Save, Int)>()
   for at, update in updates {
     invariant every file: FileId {
       identical(
@@ -122,8 +160,13 @@ pub fn Ledger.record(edit self, updates: [Update]) -> Outcome {
     }
 
     invariant @save_count == old @save_count + at
-    invariant every each: Combination { batch.earlier(@findings, each) == (old @findings).of(each) }
-    invariant every _, save in batch.last_flipped_by { is_among(save, updates, old @save_count) }
+    invariant every each: Combination {
+      batch.earlier(@findings, each) == (old @untold).earlier(old @findings, each)
+    }
+
+    invariant every id, save in batch.last_flipped_by {
+      is_among(save, updates, old @save_count) or (old @untold).last_flipped_by.get(id) == save
+    }
 
     @save_count += 1
     save = Save { number: @save_count, action: update.action, time: update.time }
@@ -132,15 +175,45 @@ pub fn Ledger.record(edit self, updates: [Update]) -> Outcome {
     batch.note(rechecked, @findings, save)
   }
 
+  @unready = unready
+  @untold = batch.leading_to(unready, @findings.project)
+  batch.at_start.retain((combination, _) => not @untold.at_start.has(combination))
   events = batch.events(@findings)
   update_origins(edit @origins, events)
   Outcome { events, rechecks }
 }
 
 // `at_start` has the problems that each rechecked combination had before the batch.
-data Batch {
+pub data Batch {
   at_start: Map<Combination, List<Problem>> = Map(),
   last_flipped_by: Map<ProblemId, Save> = Map(),
+}
+
+// The part of the batch that's about the combinations that lead to these files.
+fn Batch.leading_to(self, absent: Set<FileId>, project: Project) -> Batch {
+  var at_start = copy @at_start, last_flipped_by = copy @last_flipped_by
+  at_start.retain((combination, _) => project.leads_to(combination, absent))
+  last_flipped_by.retain((id, _) => at_start.has(id.combination))
+  Batch { at_start, last_flipped_by }
+}
+
+// The list as it is without the batch.
+fn Batch.told(self, findings: Findings) -> Map<Combination, List<Problem>> {
+  claim every each: Combination { (result.get(each) else []) == @earlier(findings, each) }
+
+  var problems = copy findings.problems
+  for combination, before in @at_start { problems[combination] = before }
+  problems
+}
+
+// A new version of this program may find a difference that none of the batch's saves made.
+fn Batch.blame_the_rest(edit self, findings: Findings, save: Save) {
+  for combination, before in @at_start {
+    after = findings.of(combination)
+    for problem in only_in(before, after) + only_in(after, before) {
+      _ = @last_flipped_by.get_or_insert(ProblemId { combination, fault: problem.fault }, save)
+    }
+  }
 }
 
 fn Batch.note(

@@ -5,10 +5,16 @@ spec fn is_listed(findings: Findings, id: ProblemId) -> Bool {
   lists(findings.of(id.combination), id.fault)
 }
 
-spec fn Event.is_true(self, before: Findings, after: Findings) -> Bool {
-  is_listed(after, @id()) == (@news is :broken)
-    and is_listed(before, @id()) == (@news is not :broken)
-    and if @news is not :broken { (@news is :fixed) == is_cured(after.project, @id()) }
+// The list has the problem, whatever may be untold.
+spec fn Ledger.lists(self, id: ProblemId) -> Bool {
+  lists(@untold.earlier(@findings, id.combination), id.fault)
+}
+
+spec fn Event.is_true(self, before: Ledger, after: Ledger) -> Bool {
+  after.lists(@id()) == (@news is :broken)
+    and is_listed(after.findings, @id()) == (@news is :broken)
+    and before.lists(@id()) == (@news is not :broken)
+    and if @news is not :broken { (@news is :fixed) == is_cured(after.findings.project, @id()) }
 }
 
 // The origin that the event leaves its problem with.

@@ -43,9 +43,16 @@ fn trouble(file: FileId, hold: Hold) -> Text {
 // Says what's wrong with each file that's held, and what's done without it.
 pub fn hold_lines(session: Session) -> Map<FileId, Text> {
   var lines = Map<FileId, Text>()
-  for file, hold in session.versions.troubles(session.ledger.findings.project) {
-    has_version = session.versions.accepted.has(file)
-    effect = if has_version { "using its last good version" } else { "left out" }
+  project = session.ledger.findings.project
+  for file, hold in session.versions.troubles(project) {
+    effect = if session.versions.accepted.has(file) {
+      "using its last good version"
+    } else if project.refers_to(file) {
+      "left out, and whatever leads to it is waiting"
+    } else {
+      "left out"
+    }
+
     lines[file] = "{trouble(file, hold)}; {effect}"
   }
 
@@ -84,7 +91,7 @@ pub fn totals(problems: Int, combinations: Int) -> Text {
 pub fn problem_list(session: Session) -> Text {
   ledger = session.ledger
   var lines = List<Text>()
-  for combination, problems in ledger.findings.problems {
+  for combination, problems in ledger.problems() {
     for problem in problems {
       origin = ledger.origins[ProblemId { combination, fault: problem.fault }]
       lines.push("{problem_line(combination, problem.details)} [{save_name(origin)}]")

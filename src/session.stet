@@ -4,7 +4,7 @@ import crc
 import ./intake { Intake }
 import ./ledger { Event, Ledger, Outcome, ProblemId, Save, version_after }
 import ./project { Edit, FileId, Project }
-import ./versions { Sighting, Versions }
+import ./versions { Hold, Sighting, Versions }
 
 pub type Session { pub readonly versions: Versions, pub readonly ledger: Ledger, grace: Duration }
   // What's judged is always the last good version of each file.
@@ -12,9 +12,22 @@ pub type Session { pub readonly versions: Versions, pub readonly ledger: Ledger,
     identical(@versions.version(file), some(@ledger.findings.project.version(file)))
   }
 
+  // No news is put off for a file that has been mended or removed.
+  claim every file: FileId {
+    if @ledger.unready.has(file) {
+      @versions.holds.has(file) and not @versions.accepted.has(file)
+    }
+  }
+
 // The files themselves are kept, so that one that's broken at a restart still has its problems.
-// The problems aren't, since they can be worked out.
-data Snapshot { files: Map<FileId, List<u8>>, origins: Map<ProblemId, Save>, save_count: Int }
+// The problems can be worked out from them, apart from those that wait for an unready file.
+data Snapshot {
+  files: Map<FileId, List<u8>>,
+  origins: Map<ProblemId, Save>,
+  save_count: Int,
+  unready: Set<FileId> = Set(),
+  untold: ledger.Batch = ledger.Batch {},
+}
 
 Snapshot is Bytes { is_saved = true }
 
@@ -56,7 +69,8 @@ pub fn Session.start(intake: Intake, now: Moment) -> (Session, List<Event>)? {
 // Carries on from `snapshot`. There are events only if this program judges differently from the
 // version that wrote it.
 pub fn Session.resume(snapshot: [u8], now: Moment, grace: Duration) -> (Session, List<Event>) {
-  Snapshot { files, origins, save_count } = Snapshot.decode(snapshot) else fail DamagedSnapshot {}
+  Snapshot { files, origins, save_count, unready, untold } = Snapshot.decode(snapshot)
+    else fail DamagedSnapshot {}
   var project = Project {}
   spec saved = Versions { accepted: files }
   for file, contents in files {
@@ -70,8 +84,14 @@ pub fn Session.resume(snapshot: [u8], now: Moment, grace: Duration) -> (Session,
     project.apply(Edit.restore(file, contents) catch _ { fail DamagedSnapshot {} })
   }
 
-  (ledger, events) = Ledger.open(project, origins, save_count, now)
-  (Session { versions: Versions { accepted: files }, ledger, grace }, events)
+  // Until they're seen again, the unready files count as briefly gone.
+  versions = Versions {
+    accepted: files,
+    holds: Map.of(unready.keys(), file => (file, Hold.missing(0s))),
+  }
+
+  (ledger, events) = Ledger.open(project, origins, save_count, now, versions.unready(), untold)
+  (Session { versions, ledger, grace }, events)
 }
 
 pub fn Session.snapshot(self) -> List<u8> {
@@ -79,6 +99,8 @@ pub fn Session.snapshot(self) -> List<u8> {
     files: @versions.accepted,
     origins: @ledger.origins,
     save_count: @ledger.save_count,
+    unready: @versions.unready(),
+    untold: @ledger.untold,
   }.encode()
 }
 
@@ -119,5 +141,5 @@ pub fn Session.observe(edit self, sightings: [Sighting], uptime: Duration) -> Ou
     if @versions.review(seen, uptime, @grace) is some(update) { updates.push(update) }
   }
 
-  @ledger.record(updates)
+  @ledger.record(updates, @versions.unready())
 }

@@ -13,6 +13,15 @@ pub data Versions { accepted: Map<FileId, List<u8>> = Map(), holds: Map<FileId, 
 
 pub fn Versions.files(self) -> List<FileId> { @accepted.keys() + @holds.keys() }
 
+// The files that are there, or only briefly gone, but have no good version yet.
+pub fn Versions.unready(self) -> Set<FileId> {
+  claim every file: FileId {
+    result.has(file) == (@holds.has(file) and not @accepted.has(file))
+  }
+
+  Set.of(@holds.keys().filter(file => not @accepted.has(file)))
+}
+
 // The holds that matter. A file that went before it was ever usable only does if another names it,
 // as when an editor moves a bad font or fallback aside to save the mended one.
 pub fn Versions.troubles(self, project: Project) -> Map<FileId, Hold> {
