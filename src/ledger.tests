@@ -1,4 +1,4 @@
-import ./samples { cluster, project_of, sans, saving }
+import ./samples { cluster, file_id, project_of, sans, saving }
 
 // The oil warning overflows from the start.
 fn opened() -> Ledger {
@@ -88,6 +88,18 @@ test "a problem that only an earlier version of the program found doesn't go una
   (ledger, events) = Ledger.open(mended, earlier.origins, 0, Moment.epoch())
   expect events.map(event => "{event.news} {event.problem.details}") == ["fixed overflow"]
   expect ledger.blame() == []
+}
+
+test "nor does one that was waiting for a new file" {
+  earlier = opened()
+  var moved = copy earlier.findings.project
+  moved.apply(saving("en.messages", "fallback new; oil = Oil; speed = Slow"))
+  untold = Batch { at_start: earlier.findings.problems }
+  unready = Set.of([file_id("new.messages")])
+  (resumed, events) = Ledger.open(moved, earlier.origins, 0, Moment.epoch(), unready, untold)
+  var ledger = resumed
+  expect events == [] and ledger.blame() == ["oil #0"]
+  expect ledger.batch([("new.messages", "oil = Oil; speed = Slow")]) == ["fixed oil overflow #0"]
 }
 
 test "a problem that's still there in another font isn't news, and keeps its save" {

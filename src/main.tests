@@ -706,6 +706,62 @@ test "an overflow keeps its save while it leads to a new file that's half writte
   })
 }
 
+test "when the new file is finished, only the net change is news" with scenarios {
+  with_austrian_overflow(watcher => {
+    begin("de-DE.messages", wide_german)
+    save("de-AT.messages", "fallback de-DE; stop = H")
+    watcher.expect_overflow_kept()
+    save("de-AT.messages", "fallback de-DE; stop = Halt; go = Weiter")
+    watcher.expect_overflow_kept()
+
+    // German doesn't lead to the file, though the same save gives Austrian German a problem too.
+    save("a.layout", "box b 40x10 sans; show stop go")
+    blame = "[save 4, a.layout]"
+    expect watcher.news() == ["broken  de a/b go: no text, here or in a fallback {blame}"]
+    expect listed()[1] == "# de-DE.messages: line 2: the last line isn't [end]; {left_waiting}"
+
+    if each(true, false) { watcher.restart() }
+    save("de-DE.messages", "stop = Ha; go = Los")
+    expect watcher.news() == [
+      "fixed   {austrian_stop} [save 2, de-AT.messages]",
+      `broken  de-AT a/b go: overflow, 60x10 px in 40x10: "Weiter" ` + blame,
+    ]
+  })
+}
+
+const left_waiting = "left out, and whatever leads to it is waiting"
+
+test "a new file that goes is waited for until its grace period is over" with scenarios {
+  with_austrian_overflow(watcher => {
+    begin("sans2.font", sans)
+    save("a.layout", "box b 40x10 sans2; show stop")
+    watcher.expect_overflow_kept()
+    remove_file("car/sans2.font")
+    if each(true, false) { watcher.restart() }
+
+    wait(58s)
+    watcher.expect_overflow_kept()
+    expect listed()[1] == "# sans2.font: it's missing; {left_waiting}"
+
+    wait(4s)
+    expect watcher.news() == [
+      "broken  de a/b stop: no font sans2 [save 2, a.layout]",
+      "broken  de-AT a/b stop: no font sans2 [save 2, a.layout]",
+      "dropped {austrian_stop} [save 2, a.layout]",
+    ]
+  })
+}
+
+test "a message that needs nothing of a new font doesn't wait for it" with scenarios {
+  with_austrian_overflow(watcher => {
+    begin("icons.font", "line-height 10; ⚠ 10")
+    save("wide.font", "{double}; fallback icons")
+    watcher.expect_overflow_kept()
+    save("de-AT.messages", "fallback de; stop = Ha")
+    expect watcher.news() == ["fixed   {austrian_stop} [save 3, de-AT.messages]"]
+  })
+}
+
 fn link(name: Path, target: Path) {
   main_host().run_function(() => file_details.make_symlink(target, name) catch e { panic("{e}") })
 }

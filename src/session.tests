@@ -1,3 +1,4 @@
+import codec
 import ./fit { Fault }
 import ./folder { Reading }
 import ./ledger { Action, News }
@@ -334,6 +335,19 @@ test "a snapshot from before there were checksums is still read" {
 
   (resumed, news) = Session.resume(bytes.encode(earlier), Moment.epoch(), 1m)
   expect news == [] and resumed.snapshot() == earlier.encode()
+}
+
+test "a history from before any news was put off is still read" {
+  written_then = [
+    "g9Q2q1N3fgFignhMGlDANz6ClIF41UJlboLkNz62gvQOFixDdG9wQ29pbEFhg3Zr2Mab6gEeZWR6hHdkBsF3fUtl",
+    "bi5tZXNzYWdlc2aC3zBQO0FhwD62WCJib3ggdG9wIDUweDEwIHNhbnMKc2hvdyBvaWwKW2VuZF0Kgt8wUDtCZW7A",
+    "lIFUb2lsID0gT2lsIGxvdwpbZW5kXQqC3zBQO0RzYW5zwN41WCFsaW5lLWhlaWdodCAxMApzcGFjZS4ufiAxMApb",
+    "ZW5kXQqFaPKi",
+  ]
+  history = codec.from_base64(written_then.join("")) else panic("it's base64")
+  (resumed, news) = Session.resume(history, Moment.epoch(), 1m)
+  expect news == [] and resumed.versions.accepted.size == 3
+  expect resumed.ledger.origins.values().map(save => save.action) == [Action.saved("en.messages")]
 }
 
 test "a history's version that's now refused stays in use until it's mended, with its saves" {
