@@ -138,6 +138,12 @@ pub fn Session.observe(edit self, sightings: [Sighting], uptime: Duration) -> Ou
       updates.is_empty() and @versions.is_within_grace(uptime, @grace)
     }
 
+    invariant if are_all_bad {
+      every file in @ledger.unready {
+        @versions.holds.has(file) and not @versions.accepted.has(file)
+      }
+    }
+
     if @versions.review(seen, uptime, @grace) is some(update) { updates.push(update) }
   }
 
