@@ -421,6 +421,43 @@ test "problems name the chosen font, whose fallback is never replaced" with scen
   ])
 }
 
+const double = "line-height 10; space..~ 20"
+
+test "check warns of a mistyped name, and gives the same verdict" with scenarios {
+  (german_lines, austrian_line, warning) = each(
+    ("replace sans with wide", "fallback dee", "de-AT.messages: no language dee"),
+    ("replace sanss with wide", "fallback de", "de.messages: no font sanss"),
+    (
+      "replace sans with wide",
+      "fallback = de",
+      "de-AT.messages: not a fallback, but a message named `fallback`",
+    ),
+  )
+  checked = checked_folder([
+    ("sans.font", sans),
+    ("wide.font", double),
+    ("de.messages", "{german_lines}; stop = Ha"),
+    ("de-AT.messages", "{austrian_line}; stop = Halt"),
+    ("a.layout", "box b 40x10 sans; show stop"),
+  ])
+  expect checked == CommandResult { stderr: "{warning}\n0 problems in 2 combinations\n" }
+}
+
+test "check warns of a `use` for a language with no file, once for each layout" with scenarios {
+  checked = checked_folder([
+    ("sans.font", sans),
+    ("wide.font", double),
+    ("en.messages", "stop = Stop"),
+    ("fi.messages", "stop = Seis"),
+    (
+      "a.layout",
+      "box b 40x10 sans; show stop; use wide for eng fi; box c 9x9 sans; use wide for eng",
+    ),
+  ])
+  expect_problems(checked, [`fi a/b stop: overflow, 80x10 px in 40x10 (wide): "Seis"`])
+  expect checked.stderr == "a.layout: no language eng\n1 problem in 2 combinations\n"
+}
+
 // A running watcher, and how much of its output the test has seen.
 type Running { process: HostProcess, seen: Size = 0 }
 
@@ -652,7 +689,6 @@ test "with a history, a file that's broken from the start is left out until it's
 
 const austrian_stop = `de-AT a/b stop: overflow, 80x10 px in 40x10 (wide): "Halt"`
 const wide_german = "replace sans with wide; stop = Ha"
-const double = "line-height 10; space..~ 20"
 
 // Austrian German has German's wide font, and overflows in it by save 1.
 fn with_austrian_overflow(scene: fn(edit Running)) {
@@ -759,6 +795,53 @@ test "a message that needs nothing of a new font doesn't wait for it" with scena
     watcher.expect_overflow_kept()
     save("de-AT.messages", "fallback de; stop = Ha")
     expect watcher.news() == ["fixed   {austrian_stop} [save 3, de-AT.messages]"]
+  })
+}
+
+const no_italian = "cluster.layout: no language it"
+
+// The warning is in the list if it's true, and standard error has had it this many times.
+fn Running.expect_warned(edit self, is_true: Bool, times: Int) {
+  _ = @news()
+  expect listed().has("# {no_italian}") == is_true
+  expect @process.stderr().count("{no_italian}\n") == times
+}
+
+test "the watcher warns of a name for as long as it has no file" with scenarios {
+  with_project(() => {
+    var watcher = start_watcher()
+    _ = watcher.news()
+    save("cluster.layout", "{cluster}; use sans for it")
+    watcher.expect_warned(true, 1)
+    expect listed()[1..] == ["# {no_italian}", "{german_oil} [first check]"]
+    save("cluster.layout", "{cluster}; use sans for it fr")
+    watcher.expect_warned(true, 1)
+    watcher.restart()
+    watcher.expect_warned(true, 1)
+
+    if each(true, false) { save("it.messages", "fallback en") } else { begin("it.messages", "") }
+    watcher.expect_warned(false, 1)
+    remove_file("car/it.messages")
+    wait(58s)
+    watcher.expect_warned(false, 1)
+    wait(4s)
+    watcher.expect_warned(true, 2)
+  })
+}
+
+test "so it does while the first check is waiting, and not again when that's made" with scenarios {
+  with_project(() => {
+    begin("sans.font", sans)
+    save("cluster.layout", "{cluster}; use sans for it")
+    var watcher = start_watcher()
+    watcher.expect_warned(true, 1)
+    save("cluster.layout", cluster)
+    watcher.expect_warned(false, 1)
+    save("cluster.layout", "{cluster}; use sans for it")
+    watcher.expect_warned(true, 2)
+    save("sans.font", sans)
+    watcher.expect_warned(true, 2)
+    expect listed()[0] == "# 1 problem in 6 combinations"
   })
 }
 
