@@ -5,6 +5,7 @@ import server/scenarios {
   CommandResult, HostProcess, main_host, read_file, read_file_bytes, remove_file, run_command,
   start_command, wait, write_file,
 }
+import ./model { LanguageName, Model }
 import ./samples { cluster, file, sans }
 
 // In this project, German's oil warning overflows, and French borrows everything.
@@ -456,6 +457,45 @@ test "check warns of a `use` for a language with no file, once for each layout" 
   ])
   expect_problems(checked, [`fi a/b stop: overflow, 80x10 px in 40x10 (wide): "Seis"`])
   expect checked.stderr == "a.layout: no language eng\n1 problem in 2 combinations\n"
+}
+
+test "wherever a file's name is mistyped, check says so" with scenarios {
+  files: List<(Str, Str)> = [
+    ("sans.font", sans),
+    ("wide.font", "line-height 10; fallback lender"),
+    ("lender.font", double),
+    ("fi.messages", "stop = Seis"),
+    ("de.messages", "replace sans with wide; stop = Ha"),
+    ("de-AT.messages", "fallback de; stop = Halt"),
+    ("a.layout", "box b 40x10 sans; show stop; box c 40x10 sans; show stop; use wide for fi de"),
+  ]
+  names = files.map(each => each.0.cut('.').0)
+  (file_name, lines) = each(files)
+  words = lines.replace(";", " ;").words().list()
+  for at, word in words {
+    if not names.has(word) { continue }
+    mistyped = "{words[..=at].join(" ")}x {words[at + 1..].join(" ")}"
+    checked = checked_folder(files + [(file_name, mistyped[..])])
+    expect (checked.stdout + checked.stderr).contains(" {word}x\n")
+  }
+}
+
+test "check gives just the model's warnings, even if a file can't be used" (
+  world: Model,
+  unusable: LanguageName?,
+) with scenarios {
+  set_time_limit(120s)
+  scenarios.run(main, autostart: false, () => {
+    write_file("car/notes.txt", "")
+    for name, it in world.languages { save("{name}.messages", it.lines()) }
+    for name, it in world.fonts { save("{name}.font", it.lines()) }
+    for name, it in world.layouts { save("{name}.layout", it.lines()) }
+    if unusable is some(name) { write_file("car/{name}.messages", "") }
+
+    told = run_command("check car").stderr
+    warnings = told.lines().filter(line => line.contains(": no ")).map(line => Text(line))
+    expect warnings == world.warnings(unusable).keys().sorted()
+  })
 }
 
 // A running watcher, and how much of its output the test has seen.

@@ -65,6 +65,34 @@ pub fn ModelLayout.lines(self) -> Text {
     .join("; ")
 }
 
+// An `unusable` language counts as there, but its lines aren't read.
+pub fn Model.warnings(self, unusable: LanguageName?) -> Set<Text> {
+  var lines = Set<Text>()
+  for absent in LanguageName.all.filter(name => not @languages.has(name) and name != unusable) {
+    for name, language in @languages {
+      if name != unusable and language.fallback == absent {
+        lines.add("{name}.messages: no language {absent}")
+      }
+    }
+
+    for name, layout in @layouts {
+      if layout.boxes.any((_, box) => box.uses.has(absent)) {
+        lines.add("{name}.layout: no language {absent}")
+      }
+    }
+  }
+
+  for absent in FontName.all.filter(name => not @fonts.has(name)) {
+    for name, language in @languages {
+      if name != unusable and language.replacements.has(absent) {
+        lines.add("{name}.messages: no font {absent}")
+      }
+    }
+  }
+
+  lines
+}
+
 // `place` is like "de cluster/top oil", and `fault` is like "overflow".
 pub data ModelProblem { place: Text, fault: Text }
 
