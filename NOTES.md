@@ -32,9 +32,10 @@
 - A break outside a blank needs all its values to allow it, also where a quote or a hyphen stands between the blank and the break. A blank has the same value all through a message. The spaces around a value are trimmed, even inside a direction mark. A value's invisible characters can forbid a break outside it, but never add one.
 - The car neither kerns nor shapes, so a line's width is the sum of its code points' widths. Text isn't normalized, so a combining accent needs a width of its own.
 - A message that a box shows but no language in the chain has, a blank with no values and a font with no file are listed as problems too. A message that no box shows isn't checked.
-- A chain of languages ends quietly at one with no file. A chain of languages or of fonts ends quietly where it comes round to itself.
+- A chain of languages ends at one with no file, with a warning. A chain of languages or of fonts ends quietly where it comes round to itself.
 - A message's font is decided by the nearest language in its chain that has a `use` in the box or a `replace` for the box's font, and by `use` if it has both. That goes for borrowed messages too. The choice is made once, and never applies to a font's fallback.
-- A `use` for a language with no file does nothing, even for the languages that name it as their fallback.
+- A `use` for a language with no file does nothing but give a warning, even for the languages that name it as their fallback.
+- Warnings are also given when `check` has no verdict, and while a first check waits. Those about a file that can't be used come from its last good version, if the watcher has one.
 - A message's lines are all as tall as the tallest of the chosen font and those that lend it a letter that it needs, with any allowed value. A space counts, and so does the `-` of a soft hyphen, even where the lines that are shown don't draw it.
 - If the chosen font has no file, or a letter is still lacking when its chain reaches a font with no file, `no font` with that name is the message's only problem. Missing text or values come before that.
 - A letter that the whole chain lacks is missing in the chosen font. An overflow names the chosen font and its lenders, nearest first, unless that's just the box's own font.

@@ -3,12 +3,14 @@ import io
 import ./folder
 import ./project { Edit, Project }
 import ./report
+import ./typos
 
 // Returns the exit code. A file that can't be used gives no verdict at all, since its absence
 // could hide problems.
 pub fn run(top: Path) -> u8 {
   var loaded = Project {}, errors = List<Text>()
-  for file in folder.list(top) {
+  files = folder.list(top)
+  for file in files {
     match folder.read(top, file) {
       :contents(bytes) => {
         loaded.apply(Edit.parse(file, bytes) catch e {
@@ -20,6 +22,9 @@ pub fn run(top: Path) -> u8 {
       :unreadable(reason) => errors.push("{file.file_name()}: {reason}")
     }
   }
+
+  warnings = typos.warnings(loaded, files).keys().sorted()
+  if not warnings.is_empty() { io.print_error(report.page(warnings).trim_end()) }
 
   if errors.is_empty() and loaded.combination_count() == 0 {
     errors.push("nothing to check: it takes a .messages file, and a .layout that shows a message")

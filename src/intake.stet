@@ -1,5 +1,6 @@
 // The files that a watcher with no history has read, while it waits for all of them to be usable.
 import ./project { FileId, Project }
+import ./typos
 import ./versions { Hold, Sighting, Versions }
 
 pub type Intake {
@@ -46,3 +47,5 @@ spec fn last_sighting(sightings: [Sighting], file: FileId) -> Sighting? {
 
 // The files that the first check is waiting for.
 pub fn Intake.awaited(self) -> Map<FileId, Hold> { @versions.troubles(@project) }
+
+pub fn Intake.warnings(self) -> Set<Text> { typos.warnings(@project, @versions.files()) }

@@ -464,6 +464,7 @@ test "wherever a file's name is mistyped, check says so" with scenarios {
     ("sans.font", sans),
     ("wide.font", "line-height 10; fallback lender"),
     ("lender.font", double),
+    ("en.messages", "stop = Stop"),
     ("fi.messages", "stop = Seis"),
     ("de.messages", "replace sans with wide; stop = Ha"),
     ("de-AT.messages", "fallback de; stop = Halt"),

@@ -41,7 +41,7 @@ fn trouble(file: FileId, hold: Hold) -> Text {
 }
 
 // Says what's wrong with each file that's held, and what's done without it.
-pub fn hold_lines(session: Session) -> Map<FileId, Text> {
+fn hold_lines(session: Session) -> Map<FileId, Text> {
   var lines = Map<FileId, Text>()
   project = session.ledger.findings.project
   for file, hold in session.versions.troubles(project) {
@@ -59,18 +59,21 @@ pub fn hold_lines(session: Session) -> Map<FileId, Text> {
   lines
 }
 
-// Says which files have been held or released since `earlier_holds`, and what each save took.
-pub fn activity(
-  session: Session,
-  outcome: Outcome,
-  earlier_holds: Map<FileId, Text>,
-) -> List<Text> {
-  var lines = List<Text>()
+// What standard error has been told, and doesn't need again while it's true.
+pub data Told { holds: Map<FileId, Text> = Map(), warnings: Set<Text> = Set() }
+
+pub fn Told.of(session: Session) -> Told {
+  Told { holds: hold_lines(session), warnings: session.warnings() }
+}
+
+// Gives the new warnings, the files that have been held or released, and what each save took.
+pub fn activity(session: Session, outcome: Outcome, earlier: Told) -> List<Text> {
+  var lines = session.warnings().difference(earlier.warnings).keys().sorted()
   for file, line in hold_lines(session) {
-    if earlier_holds.get(file) != line { lines.push(line) }
+    if earlier.holds.get(file) != line { lines.push(line) }
   }
 
-  for file, _ in earlier_holds {
+  for file, _ in earlier.holds {
     if session.versions.accepted.has(file) and not session.versions.holds.has(file) {
       lines.push("{file.file_name()}: it can be used again")
     }
@@ -87,7 +90,7 @@ pub fn totals(problems: Int, combinations: Int) -> Text {
   "{problems.with_noun("problem", "problems")} in {combinations.with_noun("combination", "combinations")}"
 }
 
-// The whole list, below a warning for each file that it may be out of date with.
+// The whole list, below the files that it may be out of date with, and the warnings.
 pub fn problem_list(session: Session) -> Text {
   ledger = session.ledger
   var lines = List<Text>()
@@ -99,13 +102,20 @@ pub fn problem_list(session: Session) -> Text {
   }
 
   heading = "# {totals(lines.size, ledger.findings.project.combination_count())}"
-  warnings = hold_lines(session).map((_, line) => "# {line}")
-  page([heading] + warnings.sorted() + lines.sorted())
+  notes = comments(hold_lines(session).values()) + comments(session.warnings().keys())
+  page([heading] + notes + lines.sorted())
 }
 
-// Names each file that the first check is waiting for, unless that was said `earlier`.
-pub fn waiting_activity(intake: Intake, earlier: Map<FileId, Hold>) -> List<Text> {
-  intake.awaited().filter_map((file, hold) => {
+fn comments(lines: [Text]) -> List<Text> { lines.map(line => "# {line}").sorted() }
+
+// Gives each warning, and each file that the first check is waiting for, unless it's been said.
+pub fn waiting_activity(
+  intake: Intake,
+  earlier: Map<FileId, Hold>,
+  warned: Set<Text>,
+) -> List<Text> {
+  warnings = intake.warnings().difference(warned).keys().sorted()
+  warnings + intake.awaited().filter_map((file, hold) => {
     if earlier.get(file) == hold {
       none
     } else {
@@ -116,8 +126,8 @@ pub fn waiting_activity(intake: Intake, earlier: Map<FileId, Hold>) -> List<Text
 
 // What stands in for the list until there's one.
 pub fn waiting_list(intake: Intake) -> Text {
-  warnings = intake.awaited().map((file, hold) => "# {trouble(file, hold)}")
-  page(["# the first check is waiting for these files to be mended or removed"] + warnings.sorted())
+  heading = "# the first check is waiting for these files to be mended or removed"
+  page([heading] + comments(intake.awaited().map(trouble)) + comments(intake.warnings().keys()))
 }
 
 // File names and messages come from other people, so they mustn't be able to steer a terminal.

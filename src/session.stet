@@ -4,6 +4,7 @@ import crc
 import ./intake { Intake }
 import ./ledger { Event, Ledger, Outcome, ProblemId, Save, version_after }
 import ./project { Edit, FileId, Project }
+import ./typos
 import ./versions { Hold, Sighting, Versions }
 
 pub type Session { pub readonly versions: Versions, pub readonly ledger: Ledger, grace: Duration }
@@ -102,6 +103,10 @@ pub fn Session.snapshot(self) -> List<u8> {
     unready: @versions.unready(),
     untold: @ledger.untold,
   }.encode()
+}
+
+pub fn Session.warnings(self) -> Set<Text> {
+  typos.warnings(@ledger.findings.project, @versions.files())
 }
 
 // Takes in files that were read together, in the order that they were saved.

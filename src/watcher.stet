@@ -4,8 +4,7 @@ import io
 import tasks
 import ./intake { Intake }
 import ./ledger { Outcome }
-import ./project { FileId }
-import ./report
+import ./report { Told }
 import ./scanner { Scanner }
 import ./session { Session }
 
@@ -68,7 +67,7 @@ fn catch_up(output: Path, edit scanner: Scanner, grace: Duration) -> Stage {
   (resumed, events) = Session.resume(snapshot, Clock.now(), grace)
   var session = resumed
   outcome = look(edit scanner, edit session, 0s)
-  publish_start(output, session, Outcome { ..outcome, events: events + outcome.events })
+  publish_start(output, session, Outcome { ..outcome, events: events + outcome.events }, Told {})
   :watching(session)
 }
 
@@ -79,23 +78,23 @@ fn first_check(
   edit intake: Intake,
   uptime: Duration,
 ) -> Session? {
-  earlier = intake.awaited()
+  (earlier, warned) = (intake.awaited(), intake.warnings())
   intake.observe(scanner.scan(intake.versions.files()), uptime)
   (session, events) = Session.start(intake, Clock.now()) else {
-    if intake.awaited() != earlier {
+    if intake.awaited() != earlier or intake.warnings() != warned {
       io.save("{output}/problems.txt", report.waiting_list(intake))
-      print_activity(report.waiting_activity(intake, earlier))
+      print_activity(report.waiting_activity(intake, earlier, warned))
     }
 
     return none
   }
 
-  publish_start(output, session, Outcome { events })
+  publish_start(output, session, Outcome { events }, Told { warnings: warned })
   session
 }
 
 fn follow_saves(output: Path, edit scanner: Scanner, edit session: Session, uptime: Duration) {
-  (holds, told) = (copy session.versions.holds, report.hold_lines(session))
+  (holds, told) = (copy session.versions.holds, Told.of(session))
   outcome = look(edit scanner, edit session, uptime)
   if not outcome.rechecks.is_empty() or holds != session.versions.holds {
     publish(output, session, outcome, told)
@@ -106,22 +105,22 @@ fn look(edit scanner: Scanner, edit session: Session, uptime: Duration) -> Outco
   session.observe(scanner.scan(session.versions.files()), uptime)
 }
 
-fn publish_start(output: Path, session: Session, outcome: Outcome) {
-  publish(output, session, outcome, Map())
+fn publish_start(output: Path, session: Session, outcome: Outcome, told: Told) {
+  publish(output, session, outcome, told)
   ledger = session.ledger
   totals = report.totals(ledger.origins.size, ledger.findings.project.combination_count())
   io.print_error("watching: {totals}")
 }
 
 // Standard output gets the news alone. What the watcher is doing goes to standard error.
-fn publish(output: Path, session: Session, outcome: Outcome, earlier_holds: Map<FileId, Text>) {
+fn publish(output: Path, session: Session, outcome: Outcome, told: Told) {
   // The news is told before it's recorded as told, so a crash may repeat it but can't lose it.
   claim before io.save(_, _, _) { io.write_stdout returned _ }
 
   io.write_stdout(report.news(outcome.events))
   io.save("{output}/history", session.snapshot())
   io.save("{output}/problems.txt", report.problem_list(session))
-  print_activity(report.activity(session, outcome, earlier_holds))
+  print_activity(report.activity(session, outcome, told))
 }
 
 fn print_activity(lines: [Text]) {
