@@ -121,6 +121,13 @@ pub fn Session.observe(edit self, sightings: [Sighting], uptime: Duration) -> Ou
     @versions.follows(old @versions, sightings, file, uptime, old @grace)
   }
 
+  // A new file has no such version, so whatever leads to it keeps its problems and their saves.
+  claim every id: ProblemId {
+    if @ledger.findings.project.leads_to(id.combination, @versions.unready()) {
+      @ledger.origins.get(id) == (old @ledger).origins.get(id)
+    }
+  }
+
   var updates = List<ledger.Update>()
   in_order = sightings.sorted_by(each => each.time)
   for at, seen in in_order {
