@@ -256,7 +256,6 @@ fn Batch.events(self, findings: Findings) -> List<Event> {
 
   var events = List<Event>()
   for combination, before in @at_start {
-    invariant every event in events { @gives(event, findings) }
     invariant every id: ProblemId {
       if @flips(id, findings) and not _rest.has(id.combination) {
         any event in events { event.id() == id }

@@ -74,6 +74,7 @@ pub fn farthest(pens: [Pen], values: [List<Step>], room: Room) -> List<Pen>? {
 
   var kept = List<Pen>()
   for at, value in values {
+    // The pens that are kept lead wherever the values so far could have taken any of them.
     invariant every done in values[..at] { still_lead(kept, pens, done, room) }
 
     spec earlier = kept
