@@ -1,4 +1,3 @@
-import arrays
 import unicode
 import ./language { Language }
 import ./project
@@ -360,11 +359,11 @@ test "phrases that pass also fit when they're typed in" (
 // Puts a mark in place of the ^, which is in the text or in its blank's value.
 fn compare_with_unmarked(text: Str, n: Str, mark: Str) {
   place = text.replace(`{n}`, n).cut('^').0.replace(" ", "").char_count()
-  [marked, plain] = arrays.map([mark, ""], it => {
+  stops = [mark, ""].map(it => {
     stops_in(text.replace("^", it), n.replace("^", it), ["a"]).0.filter(stop => stop.0 != place)
   })
 
-  expect (text, n, marked) == (text, n, plain)
+  expect (text, n, stops[0]) == (text, n, stops[1])
 }
 
 test "a joiner or a soft hyphen changes no break but the one where it stands" {
@@ -387,11 +386,11 @@ test "a joiner or a soft hyphen changes no break but the one where it stands" {
   for x in seen_kinds {
     for y in seen_kinds {
       for z in seen_kinds {
-        [filled, value] = arrays.map([text, n], it => {
+        filled = [text, n].map(it => {
           it.replace("X", "{x}").replace("Y", "{y}").replace("Z", "{z}")
         })
 
-        compare_with_unmarked(filled, value, mark)
+        compare_with_unmarked(filled[0], filled[1], mark)
       }
     }
   }
