@@ -85,10 +85,10 @@ pub fn Session.resume(snapshot: [u8], now: Moment, grace: Duration) -> (Session,
     project.apply(Edit.restore(file, contents) catch _ { fail DamagedSnapshot {} })
   }
 
-  // Until they're seen again, the unready files count as briefly gone.
+  // Any unready file that has gone gets its grace period from when it's first missed.
   versions = Versions {
     accepted: files,
-    holds: Map.of(unready.keys(), file => (file, Hold.missing(0s))),
+    holds: Map.of(unready.keys(), file => (file, Hold.unusable("it hasn't been read yet"))),
   }
 
   (ledger, events) = Ledger.open(project, origins, save_count, now, versions.unready(), untold)

@@ -174,6 +174,10 @@ test "the list, its origins and the news agree with a model, whatever befalls th
     expect told == expected and events.size == expected.size
     expect session.observe(sightings, 1h * hour + 2m) == Outcome {}
 
+    // A deleted file that's sighted again was back for a moment, so it has a new grace period.
+    expect session.observe(sightings, 1h * hour + 3m) == Outcome {}
+    expect session.versions.holds.is_empty()
+
     named =
       session.ledger.origins.map((id, save) => (label(id.combination, id.fault), blame_of(save)))
     expect Map.of_pairs(named) == origins
@@ -203,7 +207,11 @@ fn expect_fonts_named(session: Session, survey: Survey) {
 fn carry_out(edit session: Session, change: Change, hour: Int) -> List<Event> {
   (name, lines) = change.file()
   seen = sighting(name, if lines is some(text) { written(text) } else { :missing }, hour)
-  session.observe([seen], 1h * hour).events + session.observe([seen], 1h * hour + 1m).events
+  events = session.observe([seen], 1h * hour).events
+
+  // Like the scanner, look for a missing file only while it's expected.
+  if not session.versions.files().has(seen.file) { return events }
+  events + session.observe([seen], 1h * hour + 1m).events
 }
 
 fn saves_named(session: Session) -> Map<ModelProblem, Save> {
