@@ -1,8 +1,5 @@
 # Notes
 
-## Open questions about the spec
-- **Which save introduced a problem that only shows once a new file is mended?** We count all the saves made during the wait as read together, so it's the last that tipped the problem. That's the mending save if the problem couldn't be seen without the file. So a translation that's made too long while its new font is half written is put down to the font, as it would be if the font had no file.
-
 ## Rules that must always hold
 1. Text that passes really fits its box, to the pixel, and text that fits by the breaks allowed below is never called an overflow.
 2. If a message passes, it also fits with any allowed values typed in place of its blanks. The one exception is that the car drops a value's soft hyphen, which needs no `-`, and so no taller font to lend one.
@@ -51,7 +48,8 @@
 - A watcher with no history prints no news and writes no history while any file can't be used. Standard error and the list name each such file, and say that the first check is waiting. It's made once all are mended or removed.
 - A file that goes during that wait has its grace period if it was ever usable, or if it's a box's font, a language's or a font's fallback, or a font that a `use` or a `replace` names. Any other counts as removed at once, so if it comes back, its problems name that save.
 - A message leads to a new file, which has no good version yet, if the search for its text, its blanks' values, its font or one of its letters gets as far as that file. One that's settled before then is reported at once, and so is one whose box or language is gone. While it waits, the list shows its problems as they last were, and a message that's new has none.
-- Such a file that goes has its grace period too. Its removal isn't a save, so the news then names the save that led to it.
+- Saves that are made during a wait for a new file count as read together, so a problem names the last of them that tipped it. That's the mending save if the problem couldn't be seen without the file. So a translation that's made too long while its new font is half written is put down to the font.
+- A new file that goes has its grace period too. Its removal isn't a save, so the news then names the save that led to it.
 - Problems that are there when a folder is first watched are put down to the "first check". Saves that are made while no watcher runs are taken in at the next start.
 - If a new version of the program judges the same files differently, it tells what came or went when it starts, as the "first check".
 - Files are read after 100 ms of quiet, or 2 s at most. Those that are read together count in the order that they last changed, or by name if the disk gives them the same time, and only their net effect is news. A save that changes no byte doesn't count.
