@@ -499,6 +499,94 @@ test "check gives just the model's warnings, even if a file can't be used" (
   })
 }
 
+test "a range's widest number is found with its sign, padding and decimal mark" with scenarios {
+  blanks = `{t} = -40..60; {min} = 00..59; {p} = 0,0..4,5`
+  messages = `clock = :{min}; cold = {t}; tire = {p}`
+  boxes = [
+    "box exact 33x10 sans; show clock cold tire",
+    "box short 32x10 sans; show clock cold tire",
+  ]
+  font = "{sans}; 1 4; 3 11; 8 12"
+  expect_problems(checked_with("de", "{blanks}; {messages}", boxes.join("; "), font), [
+    `de cluster/short clock: overflow, 33x10 px in 32x10: ":38"`,
+    `de cluster/short cold: overflow, 33x10 px in 32x10: "-38"`,
+    `de cluster/short tire: overflow, 33x10 px in 32x10: "3,8"`,
+  ])
+}
+
+test "any value's letters and a soft hyphen need widths, but a message that's not shown needs none"
+    with scenarios {
+  messages = `{n} = 7..10; gear = {n}; oil = oil\-can; unshown = Ö`
+  font = "line-height 10; a..z 10; 0..8 10"
+  expect_problems(checked_with("en", messages, "box b 90x10 sans; show gear oil", font), [
+    "en cluster/b gear: missing letter 9 (U+0039) in sans",
+    "en cluster/b oil: missing letter - (U+002D) in sans",
+  ])
+}
+
+test "languages that borrow from each other lack just what neither has" with scenarios {
+  checked = checked_folder([
+    ("sans.font", sans),
+    ("de.messages", "fallback fr; oil = Oel"),
+    ("fr.messages", `fallback de; {n} = 0..9; speed = {n} {unit}`),
+    ("a.layout", "box b 50x10 sans; show door oil speed"),
+  ])
+  expect_problems(checked, [
+    "de a/b door: no text, here or in a fallback",
+    `de a/b speed: no values for the blank {unit}`,
+    "fr a/b door: no text, here or in a fallback",
+    `fr a/b speed: no values for the blank {unit}`,
+  ])
+}
+
+test "escaped braces are drawn, and two forced breaks leave an empty line" with scenarios {
+  messages = `braces = \{a\}\\; forced = Stop  \n\nnow`
+  boxes = [
+    "box exact 40x30 sans; show braces forced",
+    "box low 40x29 sans; show forced",
+    "box short 39x10 sans; show braces",
+  ]
+  expect_problems(checked_with("en", messages, boxes.join("; "), sans), [
+    `en cluster/low forced: overflow, 40x30 px in 40x29: "Stop" / "" / "now"`,
+    `en cluster/short braces: overflow, 40x10 px in 39x10: "{a}\"`,
+  ])
+}
+
+test "Japanese may break beside any character, but not before its full stop" with scenarios {
+  layout = "box low 40x10 sans; show abs fuel; box tall 30x20 sans; show abs fuel"
+  font = "{sans}; U+3000..U+30FF 10; U+4E00..U+9FFF 10"
+  expect_problems(checked_with("ja", "abs = ABS警告; fuel = 燃料不足。", layout, font), [
+    `ja cluster/low abs: overflow, 40x20 px in 40x10: "ABS警" / "告"`,
+    `ja cluster/low fuel: overflow, 30x20 px in 40x10: "燃料不" / "足。"`,
+  ])
+}
+
+test "check reads a file from Windows, and ignores hidden files, backups and subfolders"
+    with scenarios {
+  scenarios.run(main, autostart: false, () => {
+    save("sans.font", sans)
+    save("a.layout", "box b 40x10 sans; show stop")
+    write_file("car/en.messages", "\u{feff}# note\r\nstop = Stop\r\n\r\n[end]\r\n# done\r\n")
+    for name in [".de.messages", "de.messages~"] { write_file("car/{name}", "half") }
+    write_file("car/old/de.messages", "half")
+    expect run_command("check car") == CommandResult { stderr: "0 problems in 1 combination\n" }
+  })
+}
+
+test "check lists no other file's problems while one is cut short" with scenarios {
+  with_project(() => {
+    write_file("car/fr.messages", "oil = Huile\n")
+    expect run_command("check car")
+      == CommandResult { exit_code: 2, stderr: "fr.messages: line 2: the last line isn't [end]\n" }
+  })
+}
+
+test "there's nothing to check if no box shows a message" with scenarios {
+  checked = checked_with("en", "stop = Stop", "box b 40x10 sans")
+  expect checked.exit_code == 2 and checked.stdout == ""
+  expect checked.stderr.starts_with("nothing to check")
+}
+
 // A running watcher, and how much of its output the test has seen.
 type Running { process: HostProcess, seen: Size = 0 }
 

@@ -358,6 +358,26 @@ test "a history from before any news was put off is still read" {
   expect resumed.ledger.origins.values().map(save => save.action) == [Action.saved("en.messages")]
 }
 
+// English was shortened by save 1, which also gave it a fallback that was half written.
+test "a history that an earlier version wrote during a wait is still read, with its news" {
+  written_then = [
+    "hdQ2q1N3fn28adcBYoJ4TBpQwDc+gpSBeNVCZW6C5Dc+toL0DhYsQWJDb2lsQWGDdmvYxpvqAB7ASW4jeGQGwKAW",
+    "ZoLfMFA7QWHAPrZYIGJveCBiIDQweDEwIHNhbnMKc2hvdyBvaWwKW2VuZF0Kgt8wUDtCZW7AlIFYHWZhbGxiYWNr",
+    "IG5ldwpvaWwgPSBPaWwKW2VuZF0Kgt8wUDtEc2Fuc8DeNVghbGluZS1oZWlnaHQgMTAKc3BhY2UuLn4gMTAKW2Vu",
+    "ZF0KYYLfMFA7Q25ld8CUgYLYWV/XYoKUgXjVQmVuguQ3PraC9A4WLEFiQ29pbEFhoQJ4TMKqwDc+WCpvdmVyZmxv",
+    "dywgMzB4MjAgcHggaW4gNDB4MTA6ICJPaWwiIC8gImxvdyJignhMGlDANz6ClIF41UJlboLkNz62gvQOFixBYkNv",
+    "aWxBYYN2a9jGm+oBHlochSN4ZAbBd31LZW4ubWVzc2FnZXNkkC3s",
+  ]
+  history = codec.from_base64(written_then.join("")) else panic("it's base64")
+  (resumed, news) = Session.resume(history, Moment.epoch(), 1m)
+  var session = resumed
+  expect news == [] and session.ledger.origins.size == 1 and session.snapshot() == history
+
+  events = session.observe([sighting("new.messages", written("oil = Oel"))], 0s).events
+  expect events.map(event => (event.news, event.problem.details, event.save.number))
+    == [(News.fixed, Text(`overflow, 30x20 px in 40x10: "Oil" / "low"`), 1)]
+}
+
 test "a history's version that's now refused stays in use until it's mended, with its saves" {
   (name, refused, mended) = each(
     ("en.messages", `oil = Oil low; speed = \/`, "oil = Oil; speed = Slow"),
