@@ -1,5 +1,5 @@
 // Judges one message, in one language, in one box.
-part verdict, proofs/fit
+part proofs/verdict, proofs/fit
 
 import ./blank { Blank, Value }
 import ./font { FontStack, Metrics, chars_of }

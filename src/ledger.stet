@@ -1,5 +1,5 @@
 // Remembers which save introduced each problem, and says what's new after each batch of saves.
-part news
+part proofs/ledger
 
 import ./findings { Findings, lists_what_is_there }
 import ./fit { Fault, Problem, lists }

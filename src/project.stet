@@ -1,5 +1,5 @@
 // The languages, fonts and layouts of one folder, and the combinations that they make.
-part borrowing, lettering
+part proofs/borrowing, proofs/lettering
 
 import ./blank { Blank, Value }
 import ./fallbacks
