@@ -23,7 +23,7 @@ pub fn Findings.of(self, combination: Combination) -> List<Problem> {
 // The list has each fault that's really there, and no other.
 pub proof fn lists_what_is_there(findings: Findings, each: Combination) {
   claim every fault: Fault {
-    fit.lists(findings.of(each), fault) == findings.project.has_fault(each, fault)
+    fit.mentions(findings.of(each), fault) == findings.project.has_fault(each, fault)
   }
 }
 

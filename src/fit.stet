@@ -87,7 +87,7 @@ pub fn judge(job: Job) -> List<Problem> {
   claim every font: FontStack? {
     if job.is_set_in(font) {
       every fault: Fault {
-        lists(result, fault) == is_at_fault(job.wording, job.box, font, fault)
+        mentions(result, fault) == is_at_fault(job.wording, job.box, font, fault)
       }
     }
   }

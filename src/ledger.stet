@@ -2,7 +2,7 @@
 part proofs/ledger
 
 import ./findings { Findings, lists_what_is_there }
-import ./fit { Fault, Problem, lists }
+import ./fit { Fault, Problem, mentions }
 import ./project { Combination, Edit, FileId, Project }
 
 // Saves are numbered from 1. The first check stands in for all that came before, as number 0.
@@ -35,7 +35,7 @@ pub type Ledger {
 }
   // Each problem names a save, and nothing else does.
   claim every id: ProblemId {
-    @origins.has(id) == lists(@untold.earlier(@findings, id.combination), id.fault)
+    @origins.has(id) == mentions(@untold.earlier(@findings, id.combination), id.fault)
   }
 
   // The list differs from a complete recheck only for what leads to a file that isn't ready.
@@ -70,7 +70,7 @@ pub fn Ledger.open(
   for combination, problems in told {
     invariant every id: ProblemId {
       origins.has(id)
-        == (lists(untold.earlier(findings, id.combination), id.fault)
+        == (mentions(untold.earlier(findings, id.combination), id.fault)
           and not _rest.has(id.combination))
     }
 
@@ -83,7 +83,7 @@ pub fn Ledger.open(
       invariant every id: ProblemId {
         origins.has(id)
           == (earlier.has(id)
-            or (id.combination == combination and lists(problems[..at], id.fault)))
+            or (id.combination == combination and mentions(problems[..at], id.fault)))
       }
 
       invariant every id: ProblemId {
@@ -284,7 +284,7 @@ fn Batch.events_of(
 
   after = findings.of(combination)
   prove every fault: Fault {
-    if not lists(after, fault) {
+    if not mentions(after, fault) {
       (fate(fault, after, findings.project.has(combination)) is :fixed)
         == is_cured(findings.project, ProblemId { combination, fault })
     }
@@ -320,7 +320,7 @@ fn update_origins(edit origins: Map<ProblemId, Save>, events: [Event]) {
 
 fn only_in(problems: [Problem], others: [Problem]) -> List<Problem> {
   claim every fault: Fault {
-    lists(result, fault) == (lists(problems, fault) and not lists(others, fault))
+    mentions(result, fault) == (mentions(problems, fault) and not mentions(others, fault))
   }
 
   problems.filter(problem => not others.any(other => other.fault == problem.fault))

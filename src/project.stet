@@ -335,7 +335,9 @@ pub spec fn Project.has_fault(self, combination: Combination, fault: Fault) -> B
 }
 
 pub fn Project.problems_of(self, combination: Combination) -> List<Problem> {
-  claim every fault: Fault { fit.lists(result, fault) == @has_fault(combination, fault) }
+  claim every fault: Fault {
+    fit.mentions(result, fault) == @has_fault(combination, fault)
+  }
 
   fit.judge(@job(combination) else return [])
 }

@@ -1,18 +1,19 @@
 // What the news and the origins have to say.
 part of ledger
 
-spec fn is_listed(findings: Findings, id: ProblemId) -> Bool {
-  lists(findings.of(id.combination), id.fault)
+// A recheck finds the problem, whether or not that has been told.
+spec fn is_found(findings: Findings, id: ProblemId) -> Bool {
+  mentions(findings.of(id.combination), id.fault)
 }
 
-// The list has the problem, whatever may be untold.
+// The problem is on the user's list. During a wait, that can differ from what's found.
 spec fn Ledger.lists(self, id: ProblemId) -> Bool {
-  lists(@untold.earlier(@findings, id.combination), id.fault)
+  mentions(@untold.earlier(@findings, id.combination), id.fault)
 }
 
 spec fn Event.is_true(self, before: Ledger, after: Ledger) -> Bool {
   after.lists(@id()) == (@news is :broken)
-    and is_listed(after.findings, @id()) == (@news is :broken)
+    and is_found(after.findings, @id()) == (@news is :broken)
     and before.lists(@id()) == (@news is not :broken)
     and if @news is not :broken { (@news is :fixed) == is_cured(after.findings.project, @id()) }
 }
@@ -59,12 +60,12 @@ spec fn Batch.has_noted(
 }
 
 spec fn Batch.flips(self, id: ProblemId, findings: Findings) -> Bool {
-  lists(@earlier(findings, id.combination), id.fault) != is_listed(findings, id)
+  mentions(@earlier(findings, id.combination), id.fault) != is_found(findings, id)
 }
 
 spec fn Batch.gives(self, event: Event, findings: Findings) -> Bool {
   @flips(event.id(), findings)
-    and is_listed(findings, event.id()) == (event.news is :broken)
+    and is_found(findings, event.id()) == (event.news is :broken)
     and @last_flipped_by.get(event.id()) == event.save
     and if event.news is not :broken {
       (event.news is :fixed) == is_cured(findings.project, event.id())
@@ -108,7 +109,7 @@ spec fn is_cured(project: Project, id: ProblemId) -> Bool {
 
 // A problem that has gone is called fixed if it's cured, and otherwise dropped.
 pub proof fn fixed_means_cured(findings: Findings, id: ProblemId) {
-  require not lists(findings.of(id.combination), id.fault)
+  require not mentions(findings.of(id.combination), id.fault)
   claim (fate(id.fault, findings.of(id.combination), findings.project.has(id.combination))
       is :fixed)
     == is_cured(findings.project, id)
@@ -119,16 +120,17 @@ pub proof fn fixed_means_cured(findings: Findings, id: ProblemId) {
   if project.job(each) is some(job) {
     (wording, font) = (job.wording, project.font_of(job))
     prove every fault: Fault {
-      lists(remaining, fault) == fit.is_at_fault(wording, job.box, font, fault)
+      mentions(remaining, fault) == fit.is_at_fault(wording, job.box, font, fault)
     }
 
     prove every problem in remaining { fit.is_at_fault(wording, job.box, font, problem.fault) }
-    prove lists(remaining, :no_text) == (wording is :no_text)
-    prove lists(remaining, :no_font) == (wording is :found(template) and template.lacks_font(font))
-    if wording is :undefined_blanks(names) { prove lists(remaining, :undefined_blank(names[0])) }
+    prove mentions(remaining, :no_text) == (wording is :no_text)
+    prove mentions(remaining, :no_font)
+      == (wording is :found(template) and template.lacks_font(font))
+    if wording is :undefined_blanks(names) { prove mentions(remaining, :undefined_blank(names[0])) }
     if wording is :found(template) and font is some(face) and not template.lacks_font(font) {
       prove every letter: Char {
-        lists(remaining, :missing_letter(letter))
+        mentions(remaining, :missing_letter(letter))
           == (template.may_draw(letter) and not face.has(letter))
       }
     }

@@ -1,7 +1,7 @@
 // What each fault means, in terms of the text that's drawn and the fonts' own widths.
 part of fit
 
-pub spec fn lists(problems: [Problem], fault: Fault) -> Bool {
+pub spec fn mentions(problems: [Problem], fault: Fault) -> Bool {
   any problem in problems { problem.fault == fault }
 }
 
