@@ -94,9 +94,9 @@ test "nor does one that was waiting for a new file" {
   earlier = opened()
   var moved = copy earlier.findings.project
   moved.apply(saving("en.messages", "fallback new; oil = Oil; speed = Slow"))
-  untold = Batch { at_start: earlier.findings.problems }
+  backlog = Backlog { listed: earlier.findings.problems }
   unready = Set.of([file_id("new.messages")])
-  (resumed, events) = Ledger.open(moved, earlier.origins, 0, Moment.epoch(), unready, untold)
+  (resumed, events) = Ledger.open(moved, earlier.origins, 0, Moment.epoch(), unready, backlog)
   var ledger = resumed
   expect events == [] and ledger.blame() == ["oil #0"]
   expect ledger.batch([("new.messages", "oil = Oil; speed = Slow")]) == ["fixed oil overflow #0"]

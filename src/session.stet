@@ -2,7 +2,7 @@
 import bytes { Bytes }
 import crc
 import ./intake { Intake }
-import ./ledger { Event, Ledger, Outcome, ProblemId, Save, version_after }
+import ./ledger { Backlog, Event, Ledger, Outcome, ProblemId, Save, version_after }
 import ./project { Edit, FileId, Project }
 import ./typos
 import ./versions { Hold, Sighting, Versions }
@@ -27,10 +27,13 @@ data Snapshot {
   origins: Map<ProblemId, Save>,
   save_count: Int,
   unready: Set<FileId> = Set(),
-  untold: ledger.Batch = ledger.Batch {},
+  backlog: Backlog = Backlog {},
 }
 
-Snapshot is Bytes { is_saved = true }
+Snapshot is Bytes {
+  is_saved = true
+  backlog as "untold"
+}
 
 pub data DamagedSnapshot {}
 
@@ -70,7 +73,7 @@ pub fn Session.start(intake: Intake, now: Moment) -> (Session, List<Event>)? {
 // Carries on from `snapshot`. There are events only if this program judges differently from the
 // version that wrote it.
 pub fn Session.resume(snapshot: [u8], now: Moment, grace: Duration) -> (Session, List<Event>) {
-  Snapshot { files, origins, save_count, unready, untold } = Snapshot.decode(snapshot)
+  Snapshot { files, origins, save_count, unready, backlog } = Snapshot.decode(snapshot)
     else fail DamagedSnapshot {}
   var project = Project {}
   spec saved = Versions { accepted: files }
@@ -91,7 +94,7 @@ pub fn Session.resume(snapshot: [u8], now: Moment, grace: Duration) -> (Session,
     holds: Map.of(unready.keys(), file => (file, Hold.unusable("it hasn't been read yet"))),
   }
 
-  (ledger, events) = Ledger.open(project, origins, save_count, now, versions.unready(), untold)
+  (ledger, events) = Ledger.open(project, origins, save_count, now, versions.unready(), backlog)
   (Session { versions, ledger, grace }, events)
 }
 
@@ -101,7 +104,7 @@ pub fn Session.snapshot(self) -> List<u8> {
     origins: @ledger.origins,
     save_count: @ledger.save_count,
     unready: @versions.unready(),
-    untold: @ledger.untold,
+    backlog: @ledger.backlog,
   }.encode()
 }
 

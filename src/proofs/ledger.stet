@@ -8,7 +8,7 @@ spec fn is_found(findings: Findings, id: ProblemId) -> Bool {
 
 // The problem is on the user's list. During a wait, that can differ from what's found.
 spec fn Ledger.lists(self, id: ProblemId) -> Bool {
-  mentions(@untold.earlier(@findings, id.combination), id.fault)
+  mentions(@backlog.listed_for(@findings, id.combination), id.fault)
 }
 
 spec fn Event.is_true(self, before: Ledger, after: Ledger) -> Bool {
@@ -37,13 +37,14 @@ pub spec fn version_after(project: Project, updates: [Update], file: FileId) -> 
   version_after(project, updates[..updates.size - 1], file)
 }
 
-spec fn Batch.earlier(self, findings: Findings, each: Combination) -> List<Problem> {
-  @at_start.get(each) else findings.of(each)
+// What the user's list says about a combination.
+spec fn Backlog.listed_for(self, findings: Findings, each: Combination) -> List<Problem> {
+  @listed.get(each) else findings.of(each)
 }
 
-spec fn Batch.has_noted(
+spec fn Backlog.has_noted(
   self,
-  earlier: Batch,
+  earlier: Backlog,
   rechecked: [(Combination, List<Problem>)],
   save: Save,
 ) -> Bool {
@@ -51,19 +52,19 @@ spec fn Batch.has_noted(
     @last_flipped_by.get(id) == save or @last_flipped_by.get(id) == earlier.last_flipped_by.get(id)
   })
     and every each: Combination {
-      if earlier.at_start.has(each) or not (any entry in rechecked { entry.0 == each }) {
-        @at_start.get(each) == earlier.at_start.get(each)
+      if earlier.listed.has(each) or not (any entry in rechecked { entry.0 == each }) {
+        @listed.get(each) == earlier.listed.get(each)
       } else {
-        any entry in rechecked { entry.0 == each and @at_start.get(each) == entry.1 }
+        any entry in rechecked { entry.0 == each and @listed.get(each) == entry.1 }
       }
     }
 }
 
-spec fn Batch.flips(self, id: ProblemId, findings: Findings) -> Bool {
-  mentions(@earlier(findings, id.combination), id.fault) != is_found(findings, id)
+spec fn Backlog.flips(self, id: ProblemId, findings: Findings) -> Bool {
+  mentions(@listed_for(findings, id.combination), id.fault) != is_found(findings, id)
 }
 
-spec fn Batch.gives(self, event: Event, findings: Findings) -> Bool {
+spec fn Backlog.gives(self, event: Event, findings: Findings) -> Bool {
   @flips(event.id(), findings)
     and is_found(findings, event.id()) == (event.news is :broken)
     and @last_flipped_by.get(event.id()) == event.save
