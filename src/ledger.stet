@@ -47,26 +47,31 @@ pub type Ledger {
 // The problems that have been told, which are the ones to list.
 pub fn Ledger.problems(self) -> Map<Combination, List<Problem>> { @backlog.whole_list(@findings) }
 
-// Checks everything. Any difference from the `known` problems is news.
-pub fn Ledger.open(
-  take project: Project,
-  known: Map<ProblemId, Save>,
-  save_count: Int,
-  now: Moment,
-  take unready: Set<FileId> = Set(),
-  take backlog: Backlog = Backlog {},
-) -> (Ledger, List<Event>) {
+// What a ledger carries over a restart. Before the first check, it's empty.
+pub data History {
+  origins: Map<ProblemId, Save> = Map(),
+  save_count: Int = 0,
+  unready: Set<FileId> = Set(),
+  backlog: Backlog = Backlog {},
+}
+
+// Checks everything. Any difference from the history's problems is news.
+pub fn Ledger.open(take project: Project, history: History, now: Moment) -> (Ledger, List<Event>) {
   // A restart keeps each problem's origin.
   claim every id: ProblemId {
-    if known.has(id) and result.0.origins.has(id) { result.0.origins.get(id) == known.get(id) }
+    if history.origins.has(id) and result.0.origins.has(id) {
+      result.0.origins.get(id) == history.origins.get(id)
+    }
   }
 
   findings = Findings.new(project)
   first_check = Save { number: 0, action: :first_check, time: now }
+  var backlog = copy history.backlog
   backlog.blame_the_rest(findings, first_check)
-  _ = backlog.release(findings, unready)  // Any such news comes from the origins, below.
+  _ = backlog.release(findings, history.unready)  // The origins give that news too, below.
 
   var origins = Map<ProblemId, Save>(), events = List<Event>()
+  known = history.origins
   listed = backlog.whole_list(findings)
   for combination, problems in listed {
     invariant every id: ProblemId {
@@ -108,6 +113,7 @@ pub fn Ledger.open(
     events.push(Event { news, combination, problem, save: first_check })
   }
 
+  (save_count, unready) = (history.save_count, history.unready)
   (Ledger { findings, origins, save_count, unready, backlog }, events)
 }
 

@@ -7,7 +7,7 @@ fn opened() -> Ledger {
     ("cluster.layout", cluster),
     ("en.messages", "oil = Oil low; speed = Slow"),
   ])
-  Ledger.open(car, Map(), 0, Moment.epoch()).0
+  Ledger.open(car, History {}, Moment.epoch()).0
 }
 
 // Saves these files as one batch, and returns the news.
@@ -85,7 +85,7 @@ test "a problem that only an earlier version of the program found doesn't go una
   earlier = opened()
   var mended = copy earlier.findings.project
   mended.apply(saving("en.messages", "oil = Oil; speed = Slow"))
-  (ledger, events) = Ledger.open(mended, earlier.origins, 0, Moment.epoch())
+  (ledger, events) = Ledger.open(mended, History { origins: earlier.origins }, Moment.epoch())
   expect events.map(event => "{event.news} {event.problem.details}") == ["fixed overflow"]
   expect ledger.blame() == []
 }
@@ -94,9 +94,13 @@ test "nor does one that was waiting for a new file" {
   earlier = opened()
   var moved = copy earlier.findings.project
   moved.apply(saving("en.messages", "fallback new; oil = Oil; speed = Slow"))
-  backlog = Backlog { listed: earlier.findings.problems }
-  unready = Set.of([file_id("new.messages")])
-  (resumed, events) = Ledger.open(moved, earlier.origins, 0, Moment.epoch(), unready, backlog)
+  history = History {
+    origins: earlier.origins,
+    unready: Set.of([file_id("new.messages")]),
+    backlog: Backlog { listed: earlier.findings.problems },
+  }
+
+  (resumed, events) = Ledger.open(moved, history, Moment.epoch())
   var ledger = resumed
   expect events == [] and ledger.blame() == ["oil #0"]
   expect ledger.batch([("new.messages", "oil = Oil; speed = Slow")]) == ["fixed oil overflow #0"]

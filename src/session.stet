@@ -2,7 +2,7 @@
 import bytes { Bytes }
 import crc
 import ./intake { Intake }
-import ./ledger { Backlog, Event, Ledger, Outcome, ProblemId, Save, version_after }
+import ./ledger { Backlog, Event, History, Ledger, Outcome, ProblemId, Save, version_after }
 import ./project { Edit, FileId, Project }
 import ./typos
 import ./versions { Hold, Sighting, Versions }
@@ -66,7 +66,7 @@ pub fn Session.start(intake: Intake, now: Moment) -> (Session, List<Event>)? {
 
   if not intake.awaited().is_empty() { return none }
 
-  (ledger, events) = Ledger.open(intake.project, Map(), 0, now)
+  (ledger, events) = Ledger.open(intake.project, History {}, now)
   (Session { versions: intake.versions, ledger, grace: intake.grace }, events)
 }
 
@@ -94,7 +94,8 @@ pub fn Session.resume(snapshot: [u8], now: Moment, grace: Duration) -> (Session,
     holds: Map.of(unready.keys(), file => (file, Hold.unusable("it hasn't been read yet"))),
   }
 
-  (ledger, events) = Ledger.open(project, origins, save_count, now, versions.unready(), backlog)
+  history = History { origins, save_count, unready: versions.unready(), backlog }
+  (ledger, events) = Ledger.open(project, history, now)
   (Session { versions, ledger, grace }, events)
 }
 
