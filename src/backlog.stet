@@ -62,18 +62,19 @@ fn blame(
 }
 
 // Takes out the news of every combination that doesn't lead to one of these files.
-fn Backlog.release(edit self, findings: Findings, unready: Set<FileId>) -> List<Event> {
+fn Backlog.release(edit self, findings: Findings, new_files: Set<FileId>) -> List<Event> {
   claim every each: Combination {
     @listed.get(each)
-      == if findings.project.leads_to(each, unready) { (old @listed).get(each) } else { none }
+      == if findings.project.leads_to(each, new_files) { (old @listed).get(each) } else { none }
   }
 
   claim every event in result {
-    (old self).gives(event, findings) and not findings.project.leads_to(event.combination, unready)
+    (old self).gives(event, findings)
+      and not findings.project.leads_to(event.combination, new_files)
   }
 
   claim every id: ProblemId {
-    if (old self).flips(id, findings) and not findings.project.leads_to(id.combination, unready) {
+    if (old self).flips(id, findings) and not findings.project.leads_to(id.combination, new_files) {
       any event in result { event.id() == id }
     }
   }
@@ -82,7 +83,7 @@ fn Backlog.release(edit self, findings: Findings, unready: Set<FileId>) -> List<
   for combination, before in @listed {
     invariant every each: Combination {
       waiting.get(each)
-        == if findings.project.leads_to(each, unready) and not _rest.has(each) {
+        == if findings.project.leads_to(each, new_files) and not _rest.has(each) {
           @listed.get(each)
         } else {
           none
@@ -90,7 +91,7 @@ fn Backlog.release(edit self, findings: Findings, unready: Set<FileId>) -> List<
     }
 
     invariant every event in events {
-      @gives(event, findings) and not findings.project.leads_to(event.combination, unready)
+      @gives(event, findings) and not findings.project.leads_to(event.combination, new_files)
     }
 
     invariant every id: ProblemId {
@@ -101,7 +102,7 @@ fn Backlog.release(edit self, findings: Findings, unready: Set<FileId>) -> List<
       }
     }
 
-    if findings.project.leads_to(combination, unready) {
+    if findings.project.leads_to(combination, new_files) {
       waiting[combination] = before
     } else {
       events.append(@events_of(combination, before, findings))

@@ -46,6 +46,6 @@ spec fn last_sighting(sightings: [Sighting], file: FileId) -> Sighting? {
 }
 
 // The files that the first check is waiting for.
-pub fn Intake.awaited(self) -> Map<FileId, Hold> { @versions.troubles(@project) }
+pub fn Intake.holds_that_matter(self) -> Map<FileId, Hold> { @versions.holds_that_matter(@project) }
 
 pub fn Intake.warnings(self) -> Set<Text> { typos.warnings(@project, @versions.files()) }

@@ -29,9 +29,9 @@ pub type Ledger {
   pub readonly findings: Findings,
   pub readonly origins: Map<ProblemId, Save>,
   pub readonly save_count: Int,
-  // The findings leave out the files that aren't ready, so they may be wrong for whatever leads to
+  // The findings leave out the new files, so they may be wrong for whatever leads to
   // one. The news of those combinations stays in the backlog, until they no longer do.
-  pub readonly unready: Set<FileId>,
+  pub readonly new_files: Set<FileId>,
   pub readonly backlog: Backlog,
 }
   // Each problem names a save, and nothing else does.
@@ -39,9 +39,9 @@ pub type Ledger {
     @origins.has(id) == mentions(@backlog.listed_for(@findings, id.combination), id.fault)
   }
 
-  // The list differs from a complete recheck only for what leads to a file that isn't ready.
+  // The list differs from a complete recheck only for what leads to a new file.
   claim every each: Combination {
-    if @backlog.listed.has(each) { @findings.project.leads_to(each, @unready) }
+    if @backlog.listed.has(each) { @findings.project.leads_to(each, @new_files) }
   }
 
 // The problems that have been told, which are the ones to list.
@@ -51,7 +51,7 @@ pub fn Ledger.problems(self) -> Map<Combination, List<Problem>> { @backlog.whole
 pub data History {
   origins: Map<ProblemId, Save> = Map(),
   save_count: Int = 0,
-  unready: Set<FileId> = Set(),
+  new_files: Set<FileId> = Set(),
   backlog: Backlog = Backlog {},
 }
 
@@ -68,7 +68,7 @@ pub fn Ledger.open(take project: Project, history: History, now: Moment) -> (Led
   first_check = Save { number: 0, action: :first_check, time: now }
   var backlog = copy history.backlog
   backlog.blame_the_rest(findings, first_check)
-  _ = backlog.release(findings, history.unready)  // The origins give that news too, below.
+  _ = backlog.release(findings, history.new_files)  // The origins give that news too, below.
 
   var origins = Map<ProblemId, Save>(), events = List<Event>()
   known = history.origins
@@ -113,16 +113,17 @@ pub fn Ledger.open(take project: Project, history: History, now: Moment) -> (Led
     events.push(Event { news, combination, problem, save: first_check })
   }
 
-  (save_count, unready) = (history.save_count, history.unready)
-  (Ledger { findings, origins, save_count, unready, backlog }, events)
+  (save_count, new_files) = (history.save_count, history.new_files)
+  (Ledger { findings, origins, save_count, new_files, backlog }, events)
 }
 
 // Applies saves that arrived together, oldest first. Only their net effect is news, so a checkout
 // that adds a box and then its translations raises no alarm in between. The news of whatever
-// leads to an `unready` file is put off, and comes with the first batch after which it doesn't.
-pub fn Ledger.record(edit self, updates: [Update], unready: Set<FileId> = Set()) -> Outcome {
-  claim unready.has_all(@unready)
-  claim if updates.is_empty() and unready.has_all(old @unready) {
+// leads to one of the `new_files` is put off, and comes with the first batch after which it
+// doesn't.
+pub fn Ledger.record(edit self, updates: [Update], new_files: Set<FileId> = Set()) -> Outcome {
+  claim new_files.has_all(@new_files)
+  claim if updates.is_empty() and new_files.has_all(old @new_files) {
     identical(self, old self) and result.events.is_empty()
   }
 
@@ -141,9 +142,9 @@ pub fn Ledger.record(edit self, updates: [Update], unready: Set<FileId> = Set())
     }
   }
 
-  // Whatever leads to a file that isn't ready keeps its problems and their saves.
+  // Whatever leads to a new file keeps its problems and their saves.
   claim every id: ProblemId {
-    if @findings.project.leads_to(id.combination, unready) {
+    if @findings.project.leads_to(id.combination, new_files) {
       @origins.get(id) == (old @origins).get(id)
     }
   }
@@ -155,7 +156,7 @@ pub fn Ledger.record(edit self, updates: [Update], unready: Set<FileId> = Set())
       or (old @backlog).last_flipped_by.get(event.id()) == event.save
   }
 
-  if updates.is_empty() and unready.has_all(@unready) { return Outcome {} }
+  if updates.is_empty() and new_files.has_all(@new_files) { return Outcome {} }
 
   var rechecks = List<(Save, Int)>()
   for at, update in updates {
@@ -182,8 +183,8 @@ pub fn Ledger.record(edit self, updates: [Update], unready: Set<FileId> = Set())
     @backlog.note(rechecked, @findings, save)
   }
 
-  @unready = unready
-  events = @backlog.release(@findings, unready)
+  @new_files = new_files
+  events = @backlog.release(@findings, new_files)
   update_origins(edit @origins, events)
   Outcome { events, rechecks }
 }

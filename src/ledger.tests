@@ -96,7 +96,7 @@ test "nor does one that was waiting for a new file" {
   moved.apply(saving("en.messages", "fallback new; oil = Oil; speed = Slow"))
   history = History {
     origins: earlier.origins,
-    unready: Set.of([file_id("new.messages")]),
+    new_files: Set.of([file_id("new.messages")]),
     backlog: Backlog { listed: earlier.findings.problems },
   }
 

@@ -294,19 +294,19 @@ pub fn Project.job(self, combination: Combination) -> Job? {
 
 // Says whether the search for a combination's text, font or letters ends at one of these files,
 // which the project lacks. What it finds sooner is certain, whatever they turn out to say.
-pub fn Project.leads_to(self, combination: Combination, absent: Set<FileId>) -> Bool {
-  if absent.is_empty() { return false }
+pub fn Project.leads_to(self, combination: Combination, new_files: Set<FileId>) -> Bool {
+  if new_files.is_empty() { return false }
   job = @job(combination) else return false
   chain = @chain(combination.language)
   if job.wording is :found(_) {
     font = if job.metrics is some(metrics) { metrics.absent } else { job.font }
-    if font is some(name) and absent.has(FileId { kind: :font, name }) { return true }
+    if font is some(name) and new_files.has(FileId { kind: :font, name }) { return true }
     if chain.any(language => @font_asked_for(language, combination.spot, job.box) is not none) {
       return false
     }
   }
 
-  @lineage(chain).last()?.fallback is some(name) and absent.has(FileId { kind: :language, name })
+  @lineage(chain).last()?.fallback is some(name) and new_files.has(FileId { kind: :language, name })
 }
 
 // A job depends on no layout but its own.

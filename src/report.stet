@@ -44,7 +44,7 @@ fn trouble(file: FileId, hold: Hold) -> Text {
 fn hold_lines(session: Session) -> Map<FileId, Text> {
   var lines = Map<FileId, Text>()
   project = session.ledger.findings.project
-  for file, hold in session.versions.troubles(project) {
+  for file, hold in session.versions.holds_that_matter(project) {
     effect = if session.versions.accepted.has(file) {
       "using its last good version"
     } else if project.refers_to(file) {
@@ -115,7 +115,7 @@ pub fn waiting_activity(
   warned: Set<Text>,
 ) -> List<Text> {
   warnings = intake.warnings().difference(warned).keys().sorted()
-  warnings + intake.awaited().filter_map((file, hold) => {
+  warnings + intake.holds_that_matter().filter_map((file, hold) => {
     if earlier.get(file) == hold {
       none
     } else {
@@ -127,7 +127,11 @@ pub fn waiting_activity(
 // What stands in for the list until there's one.
 pub fn waiting_list(intake: Intake) -> Text {
   heading = "# the first check is waiting for these files to be mended or removed"
-  page([heading] + comments(intake.awaited().map(trouble)) + comments(intake.warnings().keys()))
+  page(
+    [heading]
+      + comments(intake.holds_that_matter().map(trouble))
+      + comments(intake.warnings().keys())
+  )
 }
 
 // File names and messages come from other people, so they mustn't be able to steer a terminal.

@@ -15,23 +15,24 @@ pub type Session { pub readonly versions: Versions, pub readonly ledger: Ledger,
 
   // No news is put off for a file that has been mended or removed.
   claim every file: FileId {
-    if @ledger.unready.has(file) {
+    if @ledger.new_files.has(file) {
       @versions.holds.has(file) and not @versions.accepted.has(file)
     }
   }
 
 // The files themselves are kept, so that one that's broken at a restart still has its problems.
-// The problems can be worked out from them, apart from those that wait for an unready file.
+// The problems can be worked out from them, apart from those that wait for a new file.
 data Snapshot {
   files: Map<FileId, List<u8>>,
   origins: Map<ProblemId, Save>,
   save_count: Int,
-  unready: Set<FileId> = Set(),
+  new_files: Set<FileId> = Set(),
   backlog: Backlog = Backlog {},
 }
 
 Snapshot is Bytes {
   is_saved = true
+  new_files as "unready"
   backlog as "untold"
 }
 
@@ -54,7 +55,7 @@ fn Snapshot.decode(encoded: [u8]) -> Snapshot? {
 // Makes the first check, unless a file can't be used, since leaving it out could cause problems.
 // Nobody knows which saves caused those that are really there.
 pub fn Session.start(intake: Intake, now: Moment) -> (Session, List<Event>)? {
-  claim (result is not none) == intake.awaited().is_empty()
+  claim (result is not none) == intake.holds_that_matter().is_empty()
   claim every file: FileId {
     if intake.versions.is_unusable(file)
         or (intake.versions.holds.has(file) and intake.versions.accepted.has(file)) {
@@ -64,7 +65,7 @@ pub fn Session.start(intake: Intake, now: Moment) -> (Session, List<Event>)? {
 
   claim if result is some(started) { identical(started.0.versions, intake.versions) }
 
-  if not intake.awaited().is_empty() { return none }
+  if not intake.holds_that_matter().is_empty() { return none }
 
   (ledger, events) = Ledger.open(intake.project, History {}, now)
   (Session { versions: intake.versions, ledger, grace: intake.grace }, events)
@@ -73,7 +74,7 @@ pub fn Session.start(intake: Intake, now: Moment) -> (Session, List<Event>)? {
 // Carries on from `snapshot`. There are events only if this program judges differently from the
 // version that wrote it.
 pub fn Session.resume(snapshot: [u8], now: Moment, grace: Duration) -> (Session, List<Event>) {
-  Snapshot { files, origins, save_count, unready, backlog } = Snapshot.decode(snapshot)
+  Snapshot { files, origins, save_count, new_files, backlog } = Snapshot.decode(snapshot)
     else fail DamagedSnapshot {}
   var project = Project {}
   spec saved = Versions { accepted: files }
@@ -88,13 +89,13 @@ pub fn Session.resume(snapshot: [u8], now: Moment, grace: Duration) -> (Session,
     project.apply(Edit.restore(file, contents) catch _ { fail DamagedSnapshot {} })
   }
 
-  // Any unready file that has gone gets its grace period from when it's first missed.
+  // Any new file that has gone gets its grace period from when it's first missed.
   versions = Versions {
     accepted: files,
-    holds: Map.of(unready.keys(), file => (file, Hold.unusable("it hasn't been read yet"))),
+    holds: Map.of(new_files.keys(), file => (file, Hold.unusable("it hasn't been read yet"))),
   }
 
-  history = History { origins, save_count, unready: versions.unready(), backlog }
+  history = History { origins, save_count, new_files: versions.new_files(), backlog }
   (ledger, events) = Ledger.open(project, history, now)
   (Session { versions, ledger, grace }, events)
 }
@@ -104,7 +105,7 @@ pub fn Session.snapshot(self) -> List<u8> {
     files: @versions.accepted,
     origins: @ledger.origins,
     save_count: @ledger.save_count,
-    unready: @versions.unready(),
+    new_files: @versions.new_files(),
     backlog: @ledger.backlog,
   }.encode()
 }
@@ -127,7 +128,7 @@ pub fn Session.observe(edit self, sightings: [Sighting], uptime: Duration) -> Ou
 
   // A new file has no such version, so whatever leads to it keeps its problems and their saves.
   claim every id: ProblemId {
-    if @ledger.findings.project.leads_to(id.combination, @versions.unready()) {
+    if @ledger.findings.project.leads_to(id.combination, @versions.new_files()) {
       @ledger.origins.get(id) == (old @ledger).origins.get(id)
     }
   }
@@ -155,7 +156,7 @@ pub fn Session.observe(edit self, sightings: [Sighting], uptime: Duration) -> Ou
     }
 
     invariant if are_all_bad {
-      every file in @ledger.unready {
+      every file in @ledger.new_files {
         @versions.holds.has(file) and not @versions.accepted.has(file)
       }
     }
@@ -163,5 +164,5 @@ pub fn Session.observe(edit self, sightings: [Sighting], uptime: Duration) -> Ou
     if @versions.review(seen, uptime, @grace) is some(update) { updates.push(update) }
   }
 
-  @ledger.record(updates, @versions.unready())
+  @ledger.record(updates, @versions.new_files())
 }

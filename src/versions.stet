@@ -1,4 +1,12 @@
 // Keeps the last good version of each file, and decides when what's on the disk may replace it.
+//
+// A file is *held* while what's on the disk can't be used, and `holds` says why. What follows from
+// that depends on whether it has ever been good:
+// - If it has, it's in `accepted`, and that version stays in use.
+// - If not, it's one of the `new_files`. It's left out of the project, and the news of whatever
+//   leads to it waits in the ledger's backlog.
+// Nearly all of both kinds are `holds_that_matter`, which the user is told of, and which a first
+// check waits for.
 import ./folder { Reading }
 import ./ledger { Action, Update }
 import ./project { Edit, FileId, Project }
@@ -13,8 +21,8 @@ pub data Versions { accepted: Map<FileId, List<u8>> = Map(), holds: Map<FileId, 
 
 pub fn Versions.files(self) -> List<FileId> { @accepted.keys() + @holds.keys() }
 
-// The files that are there, or only briefly gone, but have no good version yet.
-pub fn Versions.unready(self) -> Set<FileId> {
+// The held files that have no good version yet.
+pub fn Versions.new_files(self) -> Set<FileId> {
   claim every file: FileId {
     result.has(file) == (@holds.has(file) and not @accepted.has(file))
   }
@@ -22,21 +30,21 @@ pub fn Versions.unready(self) -> Set<FileId> {
   Set.of(@holds.keys().filter(file => not @accepted.has(file)))
 }
 
-// The holds that matter. A file that went before it was ever usable only does if another names it,
-// as when an editor moves a bad font or fallback aside to save the mended one.
-pub fn Versions.troubles(self, project: Project) -> Map<FileId, Hold> {
+// Every hold matters, except that a new file that has gone only does if another names it, as
+// when an editor moves a bad font or fallback aside to save the mended one.
+pub fn Versions.holds_that_matter(self, project: Project) -> Map<FileId, Hold> {
   claim every file: FileId {
     result.has(file)
       == (@holds.get(file) is some(hold)
         and (hold is :unusable(_) or @accepted.has(file) or project.refers_to(file)))
   }
 
-  var troubles = copy @holds
-  troubles.retain((file, hold) => {
+  var holds = copy @holds
+  holds.retain((file, hold) => {
     hold is :unusable(_) or @accepted.has(file) or project.refers_to(file)
   })
 
-  troubles
+  holds
 }
 
 // Returns the update that a sighting calls for, if any.

@@ -43,6 +43,6 @@ test "a file that was never good is forgotten after the grace period, and that's
   var versions = Versions {}
   _ = versions.show(:contents([]), 0s)
   expect versions.show(:missing, 1s) is none and versions.show(:missing, 1m) is none
-  expect versions.holds.size == 1 and versions.troubles(Project {}).is_empty()
+  expect versions.holds.size == 1 and versions.holds_that_matter(Project {}).is_empty()
   expect versions.show(:missing, 61s) is none and versions == Versions {}
 }

@@ -78,10 +78,10 @@ fn first_check(
   edit intake: Intake,
   uptime: Duration,
 ) -> Session? {
-  (earlier, warned) = (intake.awaited(), intake.warnings())
+  (earlier, warned) = (intake.holds_that_matter(), intake.warnings())
   intake.observe(scanner.scan(intake.versions.files()), uptime)
   (session, events) = Session.start(intake, Clock.now()) else {
-    if intake.awaited() != earlier or intake.warnings() != warned {
+    if intake.holds_that_matter() != earlier or intake.warnings() != warned {
       io.save("{output}/problems.txt", report.waiting_list(intake))
       print_activity(report.waiting_activity(intake, earlier, warned))
     }
