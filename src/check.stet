@@ -1,31 +1,31 @@
 // The complete recheck, for a build or a release.
 import io
 import ./folder
-import ./project { Edit, Project }
+import ./project { Edit, FileId, Project }
 import ./report
 import ./typos
+import ./versions { Hold }
 
 // Returns the exit code. A file that can't be used gives no verdict at all, since its absence
 // could hide problems.
 pub fn run(top: Path) -> u8 {
-  var loaded = Project {}, errors = List<Text>()
+  var loaded = Project {}, holds = Map<FileId, Hold>()
   files = folder.list(top)
   for file in files {
     match folder.read(top, file) {
-      :contents(bytes) => {
-        loaded.apply(Edit.parse(file, bytes) catch e {
-          errors.push("{file.file_name()}: line {e.line_number}: {e.reason}")
-          continue
-        })
-      }
-      :missing => errors.push("{file.file_name()}: it's missing")
-      :unreadable(reason) => errors.push("{file.file_name()}: {reason}")
+      :contents(bytes) => loaded.apply(Edit.parse(file, bytes) catch e {
+        holds[file] = :malformed(e)
+        continue
+      })
+      :missing => holds[file] = :missing(0s)
+      :unreadable(reason) => holds[file] = :unreadable(reason)
     }
   }
 
   warnings = typos.warnings(loaded, files).keys().sorted()
   if not warnings.is_empty() { io.print_error(report.page(warnings).trim_end()) }
 
+  var errors = holds.map(report.hold_line)
   if errors.is_empty() and loaded.combination_count() == 0 {
     errors.push("nothing to check: it takes a .messages file, and a .layout that shows a message")
   }

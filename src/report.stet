@@ -31,10 +31,13 @@ pub fn news(events: [Event]) -> Text {
   page(lines.sorted().map(line => line.1))
 }
 
-fn trouble(file: FileId, hold: Hold) -> Text {
-  reason = match hold {
+// As in "de.messages: it's missing".
+pub fn hold_line(file: FileId, hold: Hold) -> Text {
+  reason: Text = match hold {
     :missing(_) => "it's missing"
-    :unusable(why) => why
+    :unreadable(why) => why
+    :malformed(error) => "line {error.line_number}: {error.reason}"
+    :unread => panic("the watcher scans every file before it reports on any")
   }
 
   "{file.file_name()}: {reason}"
@@ -53,7 +56,7 @@ fn hold_lines(session: Session) -> Map<FileId, Text> {
       "left out"
     }
 
-    lines[file] = "{trouble(file, hold)}; {effect}"
+    lines[file] = "{hold_line(file, hold)}; {effect}"
   }
 
   lines
@@ -119,7 +122,7 @@ pub fn waiting_activity(
     if earlier.get(file) == hold {
       none
     } else {
-      "{trouble(file, hold)}; the first check is waiting"
+      "{hold_line(file, hold)}; the first check is waiting"
     }
   })
 }
@@ -129,7 +132,7 @@ pub fn waiting_list(intake: Intake) -> Text {
   heading = "# the first check is waiting for these files to be mended or removed"
   page(
     [heading]
-      + comments(intake.holds_that_matter().map(trouble))
+      + comments(intake.holds_that_matter().map(hold_line))
       + comments(intake.warnings().keys())
   )
 }

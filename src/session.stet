@@ -5,7 +5,7 @@ import ./intake { Intake }
 import ./ledger { Backlog, Event, History, Ledger, Outcome, ProblemId, Save, version_after }
 import ./project { Edit, FileId, Project }
 import ./typos
-import ./versions { Hold, Sighting, Versions }
+import ./versions { Sighting, Versions }
 
 pub type Session { pub readonly versions: Versions, pub readonly ledger: Ledger, grace: Duration }
   // What's judged is always the last good version of each file.
@@ -89,12 +89,7 @@ pub fn Session.resume(snapshot: [u8], now: Moment, grace: Duration) -> (Session,
     project.apply(Edit.restore(file, contents) catch _ { fail DamagedSnapshot {} })
   }
 
-  // Any new file that has gone gets its grace period from when it's first missed.
-  versions = Versions {
-    accepted: files,
-    holds: Map.of(new_files.keys(), file => (file, Hold.unusable("it hasn't been read yet"))),
-  }
-
+  versions = Versions.restore(files, new_files)
   history = History { origins, save_count, new_files: versions.new_files(), backlog }
   (ledger, events) = Ledger.open(project, history, now)
   (Session { versions, ledger, grace }, events)

@@ -10,14 +10,24 @@
 import ./folder { Reading }
 import ./ledger { Action, Update }
 import ./project { Edit, FileId, Project }
+import ./source { SyntaxError }
 
 // `time` is when the file last changed, or else when it was found to be missing.
 pub data Sighting { file: FileId, reading: Reading, time: Moment }
 
-// Why what's on the disk isn't in use. `since` is how long the watcher had been looking.
-pub type Hold = missing(since: Duration) | unusable(Text)
+// Why what's on the disk isn't in use.
+pub type Hold =
+  | missing(since: Duration)  // `since` is how long the program had been looking when it went
+  | unreadable(Text)
+  | malformed(SyntaxError)
+  | unread  // a history says that it's new, and the first scan is still to come
 
 pub data Versions { accepted: Map<FileId, List<u8>> = Map(), holds: Map<FileId, Hold> = Map() }
+
+// What's known after a restart. A new file that has gone gets its grace period from the first scan.
+pub fn Versions.restore(take accepted: Map<FileId, List<u8>>, new_files: Set<FileId>) -> Versions {
+  Versions { accepted, holds: Map.of(new_files.keys(), file => (file, Hold.unread)) }
+}
 
 pub fn Versions.files(self) -> List<FileId> { @accepted.keys() + @holds.keys() }
 
@@ -36,12 +46,12 @@ pub fn Versions.holds_that_matter(self, project: Project) -> Map<FileId, Hold> {
   claim every file: FileId {
     result.has(file)
       == (@holds.get(file) is some(hold)
-        and (hold is :unusable(_) or @accepted.has(file) or project.refers_to(file)))
+        and (hold is not :missing(_) or @accepted.has(file) or project.refers_to(file)))
   }
 
   var holds = copy @holds
   holds.retain((file, hold) => {
-    hold is :unusable(_) or @accepted.has(file) or project.refers_to(file)
+    hold is not :missing(_) or @accepted.has(file) or project.refers_to(file)
   })
 
   holds
@@ -103,10 +113,10 @@ pub fn Versions.review(edit self, seen: Sighting, uptime: Duration, grace: Durat
 
   file = seen.file
   match seen.reading {
-    :unreadable(reason) => @holds[file] = :unusable(reason)
+    :unreadable(reason) => @holds[file] = :unreadable(reason)
     :contents(bytes) => {
       change = Edit.parse(file, bytes) catch e {
-        @holds[file] = :unusable("line {e.line_number}: {e.reason}")
+        @holds[file] = :malformed(e)
         return none
       }
 
@@ -135,7 +145,7 @@ pub fn Versions.review(edit self, seen: Sighting, uptime: Duration, grace: Durat
 }
 
 pub spec fn Versions.is_unusable(self, file: FileId) -> Bool {
-  @holds.get(file) is some(:unusable(_))
+  @holds.get(file) is some(:unreadable(_) | :malformed(_))
 }
 
 // No file has been missing for the whole grace period.
