@@ -43,9 +43,12 @@ pub fn hold_line(file: FileId, hold: Hold) -> Text {
   "{file.file_name()}: {reason}"
 }
 
-// Says what's wrong with each file that's held, and what's done without it.
-fn hold_lines(session: Session) -> Map<FileId, Text> {
-  var lines = Map<FileId, Text>()
+// A line for each file that's held, and the warnings. Standard error gets each when it appears, and
+// not again while it's true.
+pub data Notices { holds: Map<FileId, Text> = Map(), warnings: Set<Text> = Set() }
+
+pub fn Notices.of(session: Session) -> Notices {
+  var holds = Map<FileId, Text>()
   project = session.ledger.findings.project
   for file, hold in session.versions.holds_that_matter(project) {
     effect = if session.versions.accepted.has(file) {
@@ -56,27 +59,35 @@ fn hold_lines(session: Session) -> Map<FileId, Text> {
       "left out"
     }
 
-    lines[file] = "{hold_line(file, hold)}; {effect}"
+    holds[file] = "{hold_line(file, hold)}; {effect}"
+  }
+
+  Notices { holds, warnings: session.warnings() }
+}
+
+pub fn Notices.before_first_check(intake: Intake) -> Notices {
+  var holds = Map<FileId, Text>()
+  for file, hold in intake.holds_that_matter() {
+    holds[file] = "{hold_line(file, hold)}; the first check is waiting"
+  }
+
+  Notices { holds, warnings: intake.warnings() }
+}
+
+// The lines that haven't been told yet.
+pub fn Notices.since(self, told: Notices) -> List<Text> {
+  var lines = @warnings.difference(told.warnings).keys().sorted()
+  for file, line in @holds {
+    if told.holds.get(file) != line { lines.push(line) }
   }
 
   lines
 }
 
-// What standard error has been told, and doesn't need again while it's true.
-pub data Told { holds: Map<FileId, Text> = Map(), warnings: Set<Text> = Set() }
-
-pub fn Told.of(session: Session) -> Told {
-  Told { holds: hold_lines(session), warnings: session.warnings() }
-}
-
-// Gives the new warnings, the files that have been held or released, and what each save took.
-pub fn activity(session: Session, outcome: Outcome, earlier: Told) -> List<Text> {
-  var lines = session.warnings().difference(earlier.warnings).keys().sorted()
-  for file, line in hold_lines(session) {
-    if earlier.holds.get(file) != line { lines.push(line) }
-  }
-
-  for file, _ in earlier.holds {
+// Gives the new notices, the files that are no longer held, and what each save took.
+pub fn activity(session: Session, outcome: Outcome, told: Notices) -> List<Text> {
+  var lines = Notices.of(session).since(told)
+  for file, _ in told.holds {
     if session.versions.accepted.has(file) and not session.versions.holds.has(file) {
       lines.push("{file.file_name()}: it can be used again")
     }
@@ -105,27 +116,12 @@ pub fn problem_list(session: Session) -> Text {
   }
 
   heading = "# {totals(lines.size, ledger.findings.project.combination_count())}"
-  notes = comments(hold_lines(session).values()) + comments(session.warnings().keys())
+  notices = Notices.of(session)
+  notes = comments(notices.holds.values()) + comments(notices.warnings.keys())
   page([heading] + notes + lines.sorted())
 }
 
 fn comments(lines: [Text]) -> List<Text> { lines.map(line => "# {line}").sorted() }
-
-// Gives each warning, and each file that the first check is waiting for, unless it's been said.
-pub fn waiting_activity(
-  intake: Intake,
-  earlier: Map<FileId, Hold>,
-  warned: Set<Text>,
-) -> List<Text> {
-  warnings = intake.warnings().difference(warned).keys().sorted()
-  warnings + intake.holds_that_matter().filter_map((file, hold) => {
-    if earlier.get(file) == hold {
-      none
-    } else {
-      "{hold_line(file, hold)}; the first check is waiting"
-    }
-  })
-}
 
 // What stands in for the list until there's one.
 pub fn waiting_list(intake: Intake) -> Text {

@@ -4,7 +4,7 @@ import io
 import tasks
 import ./intake { Intake }
 import ./ledger { Outcome }
-import ./report { Told }
+import ./report { Notices }
 import ./scanner { Scanner }
 import ./session { Session }
 
@@ -67,7 +67,7 @@ fn catch_up(output: Path, edit scanner: Scanner, grace: Duration) -> Stage {
   (resumed, events) = Session.resume(snapshot, Clock.now(), grace)
   var session = resumed
   outcome = look(edit scanner, edit session, 0s)
-  publish_start(output, session, Outcome { ..outcome, events: events + outcome.events }, Told {})
+  publish_start(output, session, Outcome { ..outcome, events: events + outcome.events }, Notices {})
   :watching(session)
 }
 
@@ -78,23 +78,25 @@ fn first_check(
   edit intake: Intake,
   uptime: Duration,
 ) -> Session? {
-  (earlier, warned) = (intake.holds_that_matter(), intake.warnings())
+  told = Notices.before_first_check(intake)
   intake.observe(scanner.scan(intake.versions.files()), uptime)
   (session, events) = Session.start(intake, Clock.now()) else {
-    if intake.holds_that_matter() != earlier or intake.warnings() != warned {
+    notices = Notices.before_first_check(intake)
+    if notices != told {
       io.save("{output}/problems.txt", report.waiting_list(intake))
-      print_activity(report.waiting_activity(intake, earlier, warned))
+      print_activity(notices.since(told))
     }
 
     return none
   }
 
-  publish_start(output, session, Outcome { events }, Told { warnings: warned })
+  // The files that it waited for are left out, or each would be said to be usable again.
+  publish_start(output, session, Outcome { events }, Notices { warnings: told.warnings })
   session
 }
 
 fn follow_saves(output: Path, edit scanner: Scanner, edit session: Session, uptime: Duration) {
-  (holds, told) = (copy session.versions.holds, Told.of(session))
+  (holds, told) = (copy session.versions.holds, Notices.of(session))
   outcome = look(edit scanner, edit session, uptime)
   if not outcome.rechecks.is_empty() or holds != session.versions.holds {
     publish(output, session, outcome, told)
@@ -105,7 +107,7 @@ fn look(edit scanner: Scanner, edit session: Session, uptime: Duration) -> Outco
   session.observe(scanner.scan(session.versions.files()), uptime)
 }
 
-fn publish_start(output: Path, session: Session, outcome: Outcome, told: Told) {
+fn publish_start(output: Path, session: Session, outcome: Outcome, told: Notices) {
   publish(output, session, outcome, told)
   ledger = session.ledger
   totals = report.totals(ledger.origins.size, ledger.findings.project.combination_count())
@@ -113,7 +115,7 @@ fn publish_start(output: Path, session: Session, outcome: Outcome, told: Told) {
 }
 
 // Standard output gets the news alone. What the watcher is doing goes to standard error.
-fn publish(output: Path, session: Session, outcome: Outcome, told: Told) {
+fn publish(output: Path, session: Session, outcome: Outcome, told: Notices) {
   // The news is told before it's recorded as told, so a crash may repeat it but can't lose it.
   claim before io.save(_, _, _) { io.write_stdout returned _ }
 
