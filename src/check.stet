@@ -1,7 +1,8 @@
 // The complete recheck, for a build or a release.
 import io
+import ./files { Edit, FileId }
 import ./folder
-import ./project { Edit, FileId, Project }
+import ./project { Project }
 import ./report
 import ./typos
 import ./versions { Hold }

@@ -1,9 +1,8 @@
 // Keeps a project's problems up to date, by judging only what each save affects.
+import ./files { Edit, FileId }
 import ./fit { Fault, Job, Problem }
 import ./impact
-import ./project {
-  Combination, Edit, FileId, Project, differ_only_by, includes, is_verdict, same_job,
-}
+import ./project { Combination, Project, differ_only_by, includes, is_verdict, same_job }
 
 pub type Findings {
   pub readonly project: Project,

@@ -1,7 +1,8 @@
 // Reads the project's files while other people may be saving them.
 import file_details
 import io
-import ./project { FileId }
+import ./files { FileId }
+import ./project
 
 pub type Reading = contents(List<u8>) | missing | unreadable(Text)
 

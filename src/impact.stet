@@ -1,7 +1,8 @@
 // Works out which combinations a save affects.
 import ./fallbacks
+import ./files { Edit }
 import ./language { Language }
-import ./project { Combination, Edit, Project, Spot, differ_only_by, same_choice, wording_in }
+import ./project { Combination, Project, Spot, differ_only_by, same_choice, wording_in }
 
 pub fn affected(before: Project, after: Project, change: Edit) -> Set<Combination> {
   proved require differ_only_by(before, after, change)

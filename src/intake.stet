@@ -1,5 +1,6 @@
 // The files that a watcher with no history has read, while it waits for all of them to be usable.
-import ./project { FileId, Project }
+import ./files { FileId }
+import ./project { Project }
 import ./typos
 import ./versions { Hold, Sighting, Versions }
 

@@ -2,9 +2,10 @@
 part backlog, proofs/ledger
 
 import bytes { Bytes }
+import ./files { Edit, FileId }
 import ./findings { Findings, lists_what_is_there }
 import ./fit { Fault, Problem, mentions }
-import ./project { Combination, Edit, FileId, Project }
+import ./project { Combination, Project }
 
 // Saves are numbered from 1. The first check stands in for all that came before, as number 0.
 pub data Save { number: Int, action: Action, time: Moment }

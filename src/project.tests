@@ -5,11 +5,6 @@ fn problems(languages: [(Str, Str)]) -> List<Text> {
   found.map((at, list) => "{at.language} {at.spot.slot.message}: {list[0].details}").sorted()
 }
 
-test "only the three kinds of file count" {
-  expect FileId.of("de-AT.messages") == FileId { kind: :language, name: "de-AT" }
-  expect FileId.of(each("de.messages~", ".#de.messages", ".font", "notes.txt")) is none
-}
-
 test "a message comes from the nearest language that has it" {
   expect problems([
     ("en.messages", "oil = Oil low; speed = Slowly"),

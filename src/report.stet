@@ -1,9 +1,10 @@
 // The text that people read.
 import printf
 import time
+import ./files { FileId }
 import ./intake { Intake }
 import ./ledger { Event, Outcome, ProblemId, Save }
-import ./project { Combination, FileId }
+import ./project { Combination }
 import ./session { Session }
 import ./versions { Hold }
 

@@ -1,6 +1,7 @@
 // Helpers that the tests of several modules share.
+import ./files { Edit, FileId }
 import ./font { FontStack, NamedFont }
-import ./project { Edit, FileId, Project }
+import ./project { Project }
 
 pub fn file_id(file_name: Str) -> FileId { FileId.of(file_name) else panic("a test's file name") }
 

@@ -5,8 +5,9 @@ import file_watch { TreeWatch }
 import io
 import system { FileTime }
 import tasks
+import ./files { FileId }
 import ./folder
-import ./project { FileId }
+import ./project
 import ./versions { Sighting }
 
 const sweep_interval = 1s

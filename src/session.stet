@@ -1,9 +1,10 @@
 // All that the watcher knows, and what it keeps from one run to the next. It uses no ports.
 import bytes { Bytes }
 import crc
+import ./files { Edit, FileId }
 import ./intake { Intake }
 import ./ledger { Backlog, Event, History, Ledger, Outcome, ProblemId, Save, version_after }
-import ./project { Edit, FileId, Project }
+import ./project { Project }
 import ./typos
 import ./versions { Sighting, Versions }
 

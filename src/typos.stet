@@ -1,5 +1,6 @@
 // Lines that are allowed, but do nothing, and so may let text pass in the wrong font.
-import ./project { FileId, Project }
+import ./files { FileId }
+import ./project { Project }
 
 // Returns a warning for each file and name. `files` are all that are there, even if they can't be
 // used.

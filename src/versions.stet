@@ -7,9 +7,10 @@
 //   leads to it waits in the ledger's backlog.
 // Nearly all of both kinds are `holds_that_matter`, which the user is told of, and which a first
 // check waits for.
+import ./files { Edit, FileId }
 import ./folder { Reading }
 import ./ledger { Action, Update }
-import ./project { Edit, FileId, Project }
+import ./project { Project }
 import ./source { SyntaxError }
 
 // `time` is when the file last changed, or else when it was found to be missing.
