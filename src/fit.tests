@@ -1,8 +1,8 @@
 import unicode
 import ./language { Language }
-import ./project
 import ./samples { file, stack_of }
 import ./text_model { ModelFont, Piece, Values }
+import ./wording { wording_in }
 
 fn sans() -> FontStack {
   stack_of(["line-height 10; space 3; - 4; A..z 10; 0..8 10; 1 4; 8 11"])
@@ -99,7 +99,7 @@ test "a lender makes every line taller, even if just one value or a soft hyphen 
 
 // Judges the message `m`.
 fn problems_in(defined: Language, face: FontStack, width: Int, height: Int) -> List<Problem> {
-  wording = project.wording_in([Frozen.of(defined)], "m")
+  wording = wording_in([Frozen.of(defined)], "m")
   box = TextBox { width: u32(width), height: u32(height), font: "sans" }
   judge(Job { wording, box, font: box.font, metrics: face.metrics(wording.letters()) })
 }
@@ -276,7 +276,7 @@ test "what passes fits when typed in, with any character between two blanks, or 
 // values.
 fn stops_in(text: Str, n: Str, m: [Text]) -> (List<(Int, Text)>, Set<Int>) {
   defined = language.parse(file("m = {text}; \{n} = {n}; \{m} = {m.join("|")}"))
-  :found(template) = project.wording_in([Frozen.of(defined)], "m") else panic("it's all defined")
+  :found(template) = wording_in([Frozen.of(defined)], "m") else panic("it's all defined")
   metrics = stack_of(["line-height 1"]).metrics(template.letters())
   values = template.blanks.map(blank => blank.contenders(metrics)[0])
   var stops = List<(Int, Text)>(), inside = Set<Int>(), glyphs = 0

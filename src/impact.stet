@@ -2,7 +2,8 @@
 import ./fallbacks
 import ./files { Edit }
 import ./language { Language }
-import ./project { Combination, Project, Spot, differ_only_by, same_choice, wording_in }
+import ./project { Combination, Project, Spot, differ_only_by, same_choice }
+import ./wording { wording_in }
 
 pub fn affected(before: Project, after: Project, change: Edit) -> Set<Combination> {
   proved require differ_only_by(before, after, change)

@@ -9,6 +9,7 @@ import ./font { Font, FontStack, Metrics, NamedFont }
 import ./language { Language }
 import ./layout { Layout, Slot, TextBox }
 import ./message { Message }
+import ./wording { find_blank, find_message, wording_in }
 
 // One box of one layout, with one of its messages.
 pub data Spot { layout: Text, slot: Slot }
@@ -146,39 +147,6 @@ pub fn Project.chain(self, language: Str) -> List<Text> { fallbacks.chain(@langu
 // The files of the languages in a chain.
 pub fn Project.lineage(self, chain: [Text]) -> List<Frozen<Language>> {
   chain.filter_map(name => @languages.get(name))
-}
-
-fn find_message(lineage: [Frozen<Language>], id: Str) -> Frozen<Message>? {
-  (try lineage.first_where(language => language.messages.has(id))).messages[id]
-}
-
-fn find_blank(lineage: [Frozen<Language>], id: Str) -> Frozen<Blank>? {
-  (try lineage.first_where(language => language.blanks.has(id))).blanks[id]
-}
-
-// A borrowed message still uses the borrower's own blanks, so en-US can have its speeds in mph.
-pub fn wording_in(lineage: [Frozen<Language>], id: Str) -> Wording {
-  claim is_wording_in(lineage, id, result)
-
-  message = find_message(lineage, id) else return :no_text
-  var blanks = List<Frozen<Blank>>(), undefined = List<Text>()
-  for at, name in message.blanks {
-    invariant every each: Text {
-      undefined.has(each) == (message.blanks[..at].has(each) and find_blank(lineage, each) is none)
-    }
-
-    invariant if undefined.is_empty() {
-      blanks.size == at and every i in 0..at { find_blank(lineage, message.blanks[i]) == blanks[i] }
-    }
-
-    if find_blank(lineage, name) is some(blank) { blanks.push(blank) } else { undefined.push(name) }
-  }
-
-  if undefined.is_empty() {
-    :found(Template { message, blanks })
-  } else {
-    :undefined_blanks(undefined)
-  }
 }
 
 // The nearest language in the chain that has a say decides, and otherwise the box does.

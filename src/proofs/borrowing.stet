@@ -59,19 +59,6 @@ spec fn Project.is_lineage(self, language: Str, lineage: [Frozen<Language>]) -> 
     }
 }
 
-spec fn is_wording_in(lineage: [Frozen<Language>], id: Str, wording: Wording) -> Bool {
-  message = find_message(lineage, id) else return wording is :no_text
-  match wording {
-    :no_text => false
-    :undefined_blanks(names) => names.size > 0 and every name: Text {
-      names.has(name) == (message.blanks.has(name) and find_blank(lineage, name) is none)
-    }
-    :found(template) => template.message == message
-      and template.blanks.size == message.blanks.size
-      and every at, name in message.blanks { find_blank(lineage, name) == template.blanks[at] }
-  }
-}
-
 proof fn finds_message(project: Project, language: Str, lineage: [Frozen<Language>], id: Str) {
   require project.is_lineage(language, lineage)
   claim match find_message(lineage, id) {
