@@ -65,16 +65,17 @@ fn blame(
 fn Backlog.release(edit self, findings: Findings, new_files: Set<FileId>) -> List<Event> {
   claim every each: Combination {
     @listed.get(each)
-      == if findings.project.leads_to(each, new_files) { (old @listed).get(each) } else { none }
+      == if leads_to(findings.project, each, new_files) { (old @listed).get(each) } else { none }
   }
 
   claim every event in result {
     (old self).gives(event, findings)
-      and not findings.project.leads_to(event.combination, new_files)
+      and not leads_to(findings.project, event.combination, new_files)
   }
 
   claim every id: ProblemId {
-    if (old self).flips(id, findings) and not findings.project.leads_to(id.combination, new_files) {
+    if (old self).flips(id, findings)
+        and not leads_to(findings.project, id.combination, new_files) {
       any event in result { event.id() == id }
     }
   }
@@ -83,7 +84,7 @@ fn Backlog.release(edit self, findings: Findings, new_files: Set<FileId>) -> Lis
   for combination, before in @listed {
     invariant every each: Combination {
       waiting.get(each)
-        == if findings.project.leads_to(each, new_files) and not _rest.has(each) {
+        == if leads_to(findings.project, each, new_files) and not _rest.has(each) {
           @listed.get(each)
         } else {
           none
@@ -91,7 +92,7 @@ fn Backlog.release(edit self, findings: Findings, new_files: Set<FileId>) -> Lis
     }
 
     invariant every event in events {
-      @gives(event, findings) and not findings.project.leads_to(event.combination, new_files)
+      @gives(event, findings) and not leads_to(findings.project, event.combination, new_files)
     }
 
     invariant every id: ProblemId {
@@ -102,7 +103,7 @@ fn Backlog.release(edit self, findings: Findings, new_files: Set<FileId>) -> Lis
       }
     }
 
-    if findings.project.leads_to(combination, new_files) {
+    if leads_to(findings.project, combination, new_files) {
       waiting[combination] = before
     } else {
       events.append(@events_of(combination, before, findings))

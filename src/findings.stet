@@ -42,7 +42,7 @@ pub fn Findings.apply(edit self, change: Edit) -> List<(Combination, List<Proble
   }
 
   spec whole = @project
-  before = @project.within_reach(change)
+  before = impact.within_reach(@project, change)
   var after = copy before
   after.apply(change)
   affected = impact.affected(before, after, change)

@@ -2,8 +2,18 @@
 import ./fallbacks
 import ./files { Edit }
 import ./language { Language }
+import ./layout { Layout }
 import ./project { Combination, Project, Spot, differ_only_by, same_choice }
 import ./wording { wording_in }
+
+// Leaves out the layouts that a change can't affect, so that saving one costs the same however many
+// there are.
+pub fn within_reach(project: Project, change: Edit) -> Project {
+  :layout(name, _) = change else return project
+  var layouts = Map<Text, Frozen<Layout>>()
+  if project.layouts.get(name) is some(layout) { layouts[name] = layout }
+  Project { languages: project.languages, fonts: project.fonts, layouts }
+}
 
 pub fn affected(before: Project, after: Project, change: Edit) -> Set<Combination> {
   proved require differ_only_by(before, after, change)

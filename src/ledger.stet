@@ -6,6 +6,7 @@ import ./files { Edit, FileId }
 import ./findings { Findings, lists_what_is_there }
 import ./fit { Fault, Problem, mentions }
 import ./project { Combination, Project }
+import ./waiting { leads_to }
 
 // Saves are numbered from 1. The first check stands in for all that came before, as number 0.
 pub data Save { number: Int, action: Action, time: Moment }
@@ -42,7 +43,7 @@ pub type Ledger {
 
   // The list differs from a complete recheck only for what leads to a new file.
   claim every each: Combination {
-    if @backlog.listed.has(each) { @findings.project.leads_to(each, @new_files) }
+    if @backlog.listed.has(each) { leads_to(@findings.project, each, @new_files) }
   }
 
 // The problems that have been told, which are the ones to list.
@@ -145,7 +146,7 @@ pub fn Ledger.record(edit self, updates: [Update], new_files: Set<FileId> = Set(
 
   // Whatever leads to a new file keeps its problems and their saves.
   claim every id: ProblemId {
-    if @findings.project.leads_to(id.combination, new_files) {
+    if leads_to(@findings.project, id.combination, new_files) {
       @origins.get(id) == (old @origins).get(id)
     }
   }

@@ -73,15 +73,6 @@ pub fn Project.apply(edit self, change: Edit) {
   }
 }
 
-// Leaves out the layouts that a change can't affect, so that saving one costs the same however many
-// there are.
-pub fn Project.within_reach(self, change: Edit) -> Project {
-  :layout(name, _) = change else return self
-  var layouts = Map<Text, Frozen<Layout>>()
-  set_file(edit layouts, name, @layouts.get(name))
-  Project { languages: @languages, fonts: @fonts, layouts }
-}
-
 fn set_file<T: Owned + Copy>(edit files: Map<Text, T>, name: Str, contents: T?) {
   if contents is some(parsed) { files[name] = parsed } else { files.swap_remove(name) }
 }
@@ -124,19 +115,6 @@ pub fn Project.combination_count(self) -> Int {
   @languages.size * @layouts.values().sum(layout => layout.slots.size)
 }
 
-// Says whether another file names this one as a fallback or a font.
-pub fn Project.refers_to(self, file: FileId) -> Bool {
-  match file.kind {
-    :language => @languages.any((_, language) => language.fallback == file.name)
-    :font => @layouts.any((_, layout) => layout.names_font(file.name))
-      or @fonts.any((_, font) => font.fallback == file.name)
-      or @languages.any((_, language) => {
-        language.replacements.any((font, other) => font == file.name or other == file.name)
-      })
-    :layout => false
-  }
-}
-
 pub fn Project.box(self, spot: Spot) -> read TextBox? {
   (try @layouts.get(spot.layout)).slots.get(spot.slot)
 }
@@ -149,13 +127,17 @@ pub fn Project.lineage(self, chain: [Text]) -> List<Frozen<Language>> {
   chain.filter_map(name => @languages.get(name))
 }
 
-// The nearest language in the chain that has a say decides, and otherwise the box does.
 pub fn Project.chosen_font(self, chain: [Text], spot: Spot, box: TextBox) -> Text {
+  @requested_font(chain, spot, box) else box.font
+}
+
+// The nearest language in the chain that has a say decides. Returns none if none has.
+pub fn Project.requested_font(self, chain: [Text], spot: Spot, box: TextBox) -> Text? {
   for language in chain {
     if @font_asked_for(language, spot, box) is some(font) { return font }
   }
 
-  box.font
+  none
 }
 
 // The box's `use` for a language wins over that language's `replace`.
@@ -193,23 +175,6 @@ pub fn Project.job(self, combination: Combination) -> Job? {
   wording = wording_in(@lineage(chain), combination.spot.slot.message)
   font = @chosen_font(chain, combination.spot, box)
   Job { box, metrics: @metrics(font, wording), font, wording }
-}
-
-// Says whether the search for a combination's text, font or letters ends at one of these files,
-// which the project lacks. What it finds sooner is certain, whatever they turn out to say.
-pub fn Project.leads_to(self, combination: Combination, new_files: Set<FileId>) -> Bool {
-  if new_files.is_empty() { return false }
-  job = @job(combination) else return false
-  chain = @chain(combination.language)
-  if job.wording is :found(_) {
-    font = if job.metrics is some(metrics) { metrics.absent } else { job.font }
-    if font is some(name) and new_files.has(FileId { kind: :font, name }) { return true }
-    if chain.any(language => @font_asked_for(language, combination.spot, job.box) is not none) {
-      return false
-    }
-  }
-
-  @lineage(chain).last()?.fallback is some(name) and new_files.has(FileId { kind: :language, name })
 }
 
 // A job depends on no layout but its own.

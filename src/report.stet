@@ -7,6 +7,7 @@ import ./ledger { Event, Outcome, ProblemId, Save }
 import ./project { Combination }
 import ./session { Session }
 import ./versions { Hold }
+import ./waiting
 
 // As in "de cluster/warning low_fuel: no font sans".
 pub fn problem_line(at: Combination, details: Str) -> Text {
@@ -54,7 +55,7 @@ pub fn Notices.of(session: Session) -> Notices {
   for file, hold in session.versions.holds_that_matter(project) {
     effect = if session.versions.accepted.has(file) {
       "using its last good version"
-    } else if project.refers_to(file) {
+    } else if waiting.refers_to(project, file) {
       "left out, and whatever leads to it is waiting"
     } else {
       "left out"

@@ -7,6 +7,7 @@ import ./ledger { Backlog, Event, History, Ledger, Outcome, ProblemId, Save, ver
 import ./project { Project }
 import ./typos
 import ./versions { Sighting, Versions }
+import ./waiting { leads_to }
 
 pub type Session { pub readonly versions: Versions, pub readonly ledger: Ledger, grace: Duration }
   // What's judged is always the last good version of each file.
@@ -124,7 +125,7 @@ pub fn Session.observe(edit self, sightings: [Sighting], uptime: Duration) -> Ou
 
   // A new file has no such version, so whatever leads to it keeps its problems and their saves.
   claim every id: ProblemId {
-    if @ledger.findings.project.leads_to(id.combination, @versions.new_files()) {
+    if leads_to(@ledger.findings.project, id.combination, @versions.new_files()) {
       @ledger.origins.get(id) == (old @ledger).origins.get(id)
     }
   }

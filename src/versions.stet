@@ -12,6 +12,7 @@ import ./folder { Reading }
 import ./ledger { Action, Update }
 import ./project { Project }
 import ./source { SyntaxError }
+import ./waiting
 
 // `time` is when the file last changed, or else when it was found to be missing.
 pub data Sighting { file: FileId, reading: Reading, time: Moment }
@@ -47,12 +48,12 @@ pub fn Versions.holds_that_matter(self, project: Project) -> Map<FileId, Hold> {
   claim every file: FileId {
     result.has(file)
       == (@holds.get(file) is some(hold)
-        and (hold is not :missing(_) or @accepted.has(file) or project.refers_to(file)))
+        and (hold is not :missing(_) or @accepted.has(file) or waiting.refers_to(project, file)))
   }
 
   var holds = copy @holds
   holds.retain((file, hold) => {
-    hold is not :missing(_) or @accepted.has(file) or project.refers_to(file)
+    hold is not :missing(_) or @accepted.has(file) or waiting.refers_to(project, file)
   })
 
   holds
