@@ -3,6 +3,7 @@ import io
 import ./files { Edit, FileId }
 import ./folder
 import ./project { Project }
+import ./recheck { check_all }
 import ./report
 import ./typos
 import ./versions { Hold }
@@ -37,7 +38,7 @@ pub fn run(top: Path) -> u8 {
   }
 
   var lines = List<Text>()
-  for combination, problems in loaded.check_all() {
+  for combination, problems in check_all(loaded) {
     for problem in problems {
       lines.push(report.problem_line(combination, problem.details))
     }

@@ -2,17 +2,18 @@
 import ./files { Edit, FileId }
 import ./fit { Fault, Job, Problem }
 import ./impact
-import ./project { Combination, Project, differ_only_by, includes, is_verdict, same_job }
+import ./project { Combination, Project, differ_only_by, includes }
+import ./recheck { check_all, has_fault, is_verdict, job_of, problems_of, same_job }
 
 pub type Findings {
   pub readonly project: Project,
   pub readonly problems: Map<Combination, List<Problem>>,
 }
   // The list is always what judging each combination from scratch would give.
-  claim every each: Combination { is_verdict(@problems.get(each), @project.job(each)) }
+  claim every each: Combination { is_verdict(@problems.get(each), job_of(@project, each)) }
 
 pub fn Findings.new(take project: Project) -> Findings {
-  Findings { problems: project.check_all(), project }
+  Findings { problems: check_all(project), project }
 }
 
 pub fn Findings.of(self, combination: Combination) -> List<Problem> {
@@ -22,7 +23,7 @@ pub fn Findings.of(self, combination: Combination) -> List<Problem> {
 // The list has each fault that's really there, and no other.
 pub proof fn lists_what_is_there(findings: Findings, each: Combination) {
   claim every fault: Fault {
-    fit.mentions(findings.of(each), fault) == findings.project.has_fault(each, fault)
+    fit.mentions(findings.of(each), fault) == has_fault(findings.project, each, fault)
   }
 }
 
@@ -48,7 +49,7 @@ pub fn Findings.apply(edit self, change: Edit) -> List<(Combination, List<Proble
   affected = impact.affected(before, after, change)
   @project.apply(change)
   prove every each: Combination {
-    affected.has(each) or is_verdict(@problems.get(each), @project.job(each))
+    affected.has(each) or is_verdict(@problems.get(each), job_of(@project, each))
   } by {
     if not affected.has(each) {
       if change is :layout(name, _) and name != each.spot.layout {
@@ -58,14 +59,14 @@ pub fn Findings.apply(edit self, change: Edit) -> List<(Combination, List<Proble
         same_job(after, @project, each)
       }
 
-      same_verdict(@problems.get(each), whole.job(each), @project.job(each))
+      same_verdict(@problems.get(each), job_of(whole, each), job_of(@project, each))
     }
   }
 
   var rechecked = List<(Combination, List<Problem>)>()
   for combination in affected {
     invariant every each: Combination {
-      _rest.has(each) or is_verdict(@problems.get(each), @project.job(each))
+      _rest.has(each) or is_verdict(@problems.get(each), job_of(@project, each))
     }
 
     invariant every entry in rechecked { entry.1 == ((old @problems).get(entry.0) else []) }
@@ -74,7 +75,7 @@ pub fn Findings.apply(edit self, change: Edit) -> List<(Combination, List<Proble
         or (not _rest.has(each) and any entry in rechecked { entry.0 == each })
     }
 
-    problems = @project.problems_of(combination)
+    problems = problems_of(@project, combination)
     earlier = if problems.is_empty() {
       @problems.swap_remove(combination)
     } else {

@@ -12,5 +12,5 @@ test "a save rechecks what it affects, and says what that had before" {
   rechecked = findings.apply(saving("en.messages", "oil = Oil; speed = Slow"))
   expect rechecked.map(((at, earlier)) => "{at.language} {earlier[0].fault}")
     == ["en overflow", "de overflow"]
-  expect findings.problems == findings.project.check_all() and findings.problems.size == 1
+  expect findings.problems == check_all(findings.project) and findings.problems.size == 1
 }

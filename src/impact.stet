@@ -3,7 +3,8 @@ import ./fallbacks
 import ./files { Edit }
 import ./language { Language }
 import ./layout { Layout }
-import ./project { Combination, Project, Spot, differ_only_by, same_choice }
+import ./project { Combination, Project, Spot, differ_only_by }
+import ./recheck { job_of, same_choice }
 import ./wording { wording_in }
 
 // Leaves out the layouts that a change can't affect, so that saving one costs the same however many
@@ -19,7 +20,9 @@ pub fn affected(before: Project, after: Project, change: Edit) -> Set<Combinatio
   proved require differ_only_by(before, after, change)
 
   // Whatever isn't listed would be judged on exactly the same facts as before.
-  claim every each: Combination { result.has(each) or before.job(each) == after.job(each) }
+  claim every each: Combination {
+    result.has(each) or job_of(before, each) == job_of(after, each)
+  }
 
   var found = Set<Combination>()
   spots = before.spots().union(after.spots())
@@ -29,7 +32,7 @@ pub fn affected(before: Project, after: Project, change: Edit) -> Set<Combinatio
       found.has(each)
         or _rest.has(each.language)
         or not spots.has(each.spot)
-        or before.job(each) == after.job(each)
+        or job_of(before, each) == job_of(after, each)
     }
 
     found.add_all(affected_in(before, after, change, language, spots))
@@ -48,7 +51,7 @@ fn affected_in(
   proved require differ_only_by(before, after, change)
   claim every each: Combination {
     if each.language == language and spots.has(each.spot) {
-      result.has(each) or before.job(each) == after.job(each)
+      result.has(each) or job_of(before, each) == job_of(after, each)
     }
   }
 
@@ -61,7 +64,7 @@ fn affected_in(
       and not later.chain.has(name) {
     prove identical(earlier.lineage, later.lineage)
     prove every each: Combination {
-      if each.language == language { before.job(each) == after.job(each) }
+      if each.language == language { job_of(before, each) == job_of(after, each) }
     } by {
       if after.box(each.spot) is some(box) {
         same_choice(before, after, later.chain, each.spot, box)
@@ -74,14 +77,15 @@ fn affected_in(
   for spot in spots {
     invariant every each: Combination {
       if each.language == language and spots.has(each.spot) and not _rest.has(each.spot) {
-        found.has(each) or before.job(each) == after.job(each)
+        found.has(each) or job_of(before, each) == job_of(after, each)
       }
     }
 
     if not is_kept or differs(before, after, change, earlier, later, spot) {
       found.add(Combination { language, spot })
     } else {
-      prove before.job(Combination { language, spot }) == after.job(Combination { language, spot })
+      prove job_of(before, Combination { language, spot })
+        == job_of(after, Combination { language, spot })
     }
   }
 

@@ -6,6 +6,7 @@ import ./files { Edit, FileId }
 import ./findings { Findings, lists_what_is_there }
 import ./fit { Fault, Problem, mentions }
 import ./project { Combination, Project }
+import ./recheck { font_of, job_of }
 import ./waiting { leads_to }
 
 // Saves are numbered from 1. The first check stands in for all that came before, as number 0.

@@ -1,15 +1,10 @@
 // The languages, fonts and layouts of one folder, and the combinations that they make.
-part proofs/borrowing, proofs/lettering
-
-import ./blank { Blank, Value }
 import ./fallbacks
 import ./files { Edit, FileId }
-import ./fit { Fault, Job, Problem, Template, Wording }
+import ./fit { Wording }
 import ./font { Font, FontStack, Metrics, NamedFont }
 import ./language { Language }
 import ./layout { Layout, Slot, TextBox }
-import ./message { Message }
-import ./wording { find_blank, find_message, wording_in }
 
 // One box of one layout, with one of its messages.
 pub data Spot { layout: Text, slot: Slot }
@@ -141,7 +136,7 @@ pub fn Project.requested_font(self, chain: [Text], spot: Spot, box: TextBox) -> 
 }
 
 // The box's `use` for a language wins over that language's `replace`.
-fn Project.font_asked_for(self, language: Str, spot: Spot, box: TextBox) -> read Text? {
+pub fn Project.font_asked_for(self, language: Str, spot: Spot, box: TextBox) -> read Text? {
   @layouts.get(spot.layout)?.uses.get(spot.slot.box)?.get(language)
     else @languages.get(language)?.replacements.get(box.font)
 }
@@ -164,87 +159,7 @@ pub fn Project.has(self, combination: Combination) -> Bool {
   @languages.has(combination.language) and @box(combination.spot) is not none
 }
 
-// Returns none if the project has no such combination.
-pub fn Project.job(self, combination: Combination) -> Job? {
-  claim never panics
-  claim terminates
-
-  if not @languages.has(combination.language) { return none }
-  box = try @box(combination.spot)
-  chain = @chain(combination.language)
-  wording = wording_in(@lineage(chain), combination.spot.slot.message)
-  font = @chosen_font(chain, combination.spot, box)
-  Job { box, metrics: @metrics(font, wording), font, wording }
-}
-
-// A job depends on no layout but its own.
-pub proof fn same_job(first: Project, second: Project, each: Combination) {
-  require identical(first.languages, second.languages), identical(first.fonts, second.fonts)
-  require identical(first.layouts.get(each.spot.layout), second.layouts.get(each.spot.layout))
-  claim first.job(each) == second.job(each)
-
-  box = first.box(each.spot) else return
-  same_choice(first, second, first.chain(each.language), each.spot, box)
-}
-
-// What's listed for a combination is what judging its job gives, and nothing if it has no job.
-pub spec fn is_verdict(listed: List<Problem>?, job: Job?) -> Bool {
-  facts = job else return listed is none
-  fit.judge(facts) returns _ and (listed else []) == fit.judge(facts)
-}
-
-pub spec fn Project.font_of(self, job: Job) -> FontStack? { @stack(job.font) }
-
-// The fault is really there, given the layout's box and the fonts' files.
-pub spec fn Project.has_fault(self, combination: Combination, fault: Fault) -> Bool {
-  @job(combination) is some(job)
-    and @box(combination.spot) is some(box)
-    and fit.is_at_fault(job.wording, box, @font_of(job), fault)
-}
-
-pub fn Project.problems_of(self, combination: Combination) -> List<Problem> {
-  claim every fault: Fault {
-    fit.mentions(result, fault) == @has_fault(combination, fault)
-  }
-
-  fit.judge(@job(combination) else return [])
-}
-
-// The harm to rule out: a driver sees nothing, or a warning that's clipped or has a hole in it.
-pub proof fn what_passes_can_be_read(project: Project, each: Combination, values: List<Value>) {
-  claim if project.job(each) is some(job) and project.problems_of(each) returns [] {
-    job.wording is :found(template)
-      and project.box(each.spot) is some(box)
-      and project.font_of(job) is some(font)
-      and if template.allows(values) {
-        template.is_legible(values, font) and template.fits(values, font, box)
-      }
-  }
-
-  if project.job(each) is some(job) and project.problems_of(each) returns [] {
-    fit.faultless(job.wording, job.box, project.font_of(job), values)
-  }
-}
-
-// The complete recheck. It leaves out the combinations that have no problems.
-pub fn Project.check_all(self) -> Map<Combination, List<Problem>> {
-  claim every each: Combination { is_verdict(result.get(each), @job(each)) }
-
-  var found = Map<Combination, List<Problem>>()
-  combinations = @combinations()
-  for combination in combinations {
-    invariant every each: Combination {
-      if _rest.has(each) { not found.has(each) } else { is_verdict(found.get(each), @job(each)) }
-    }
-
-    problems = @problems_of(combination)
-    if not problems.is_empty() { found[combination] = problems }
-  }
-
-  found
-}
-
-fn Project.combinations(self) -> Set<Combination> {
+pub fn Project.combinations(self) -> Set<Combination> {
   claim every each: Combination { result.has(each) or not @has(each) }
 
   var all = Set<Combination>()

@@ -7,6 +7,7 @@ import ./model {
   ModelProblem, Survey,
 }
 import ./project { Combination }
+import ./recheck { check_all }
 import ./samples { cluster, file, file_id, sans }
 import ./text_model { ModelFont }
 
@@ -181,7 +182,7 @@ test "the list, its origins and the news agree with a model, whatever befalls th
     named =
       session.ledger.origins.map((id, save) => (label(id.combination, id.fault), blame_of(save)))
     expect Map.of_pairs(named) == origins
-    expect session.ledger.findings.problems == session.ledger.findings.project.check_all()
+    expect session.ledger.findings.problems == check_all(session.ledger.findings.project)
     expect_fonts_named(session, survey)
   }
 }

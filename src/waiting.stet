@@ -2,6 +2,7 @@
 import ./files { FileId }
 import ./fit { Job }
 import ./project { Combination, Project }
+import ./recheck { job_of }
 
 // Says whether a search for this combination's font, letters or text gets as far as one of the new
 // files. Whatever is found sooner is certain, whatever those files turn out to say.
@@ -9,7 +10,7 @@ pub fn leads_to(project: Project, combination: Combination, new_files: Set<FileI
   if new_files.is_empty() { return false }  // This only saves the search.
 
   // If its language or its box is gone, no other file can bring it back.
-  job = project.job(combination) else return false
+  job = job_of(project, combination) else return false
   (font_sought(job) is some(font) and new_files.has(font))
     or (language_sought(project, combination, job) is some(language) and new_files.has(language))
 }

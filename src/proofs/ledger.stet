@@ -90,19 +90,19 @@ spec fn follows(
 // The check that found the problem can be made in full, and it now passes.
 spec fn is_cured(project: Project, id: ProblemId) -> Bool {
   opaque
-  job = project.job(id.combination) else return false
+  job = job_of(project, id.combination) else return false
   box = project.box(id.combination.spot) else return false
   match id.fault {
     :no_text => job.wording is not :no_text
     :undefined_blank(name) =>
       job.wording is :found(_) or (job.wording is :undefined_blanks(names) and not names.has(name))
-    :no_font => job.wording is :found(template) and not template.lacks_font(project.font_of(job))
+    :no_font => job.wording is :found(template) and not template.lacks_font(font_of(project, job))
     :missing_letter(letter) => job.wording is :found(template)
-      and project.font_of(job) is some(font)
+      and font_of(project, job) is some(font)
       and not template.lacks_font(font)
       and (font.has(letter) or not template.may_draw(letter))
     :overflow => job.wording is :found(template)
-      and project.font_of(job) is some(font)
+      and font_of(project, job) is some(font)
       and (every letter: Char { font.has(letter) or not template.may_draw(letter) })
       and template.always_fits(font, box)
   }
@@ -118,8 +118,8 @@ pub proof fn fixed_means_cured(findings: Findings, id: ProblemId) {
   (project, each) = (findings.project, id.combination)
   remaining = findings.of(each)
   lists_what_is_there(findings, each)
-  if project.job(each) is some(job) {
-    (wording, font) = (job.wording, project.font_of(job))
+  if job_of(project, each) is some(job) {
+    (wording, font) = (job.wording, font_of(project, job))
     prove every fault: Fault {
       mentions(remaining, fault) == fit.is_at_fault(wording, job.box, font, fault)
     }

@@ -1,33 +1,34 @@
 // Which font a message has to be set in, and which font each letter has to come from. As with
 // borrowed messages, comparing the watcher with the complete recheck couldn't show a mistake here.
-part of project
+part of recheck
 
 // The font that's asked for in this box by the language that's this many fallbacks away.
-spec fn Project.request_at(self, each: Combination, box: TextBox, hops: Int) -> Text? {
-  name = try fallbacks.name_at(@languages, each.language, hops)
-  file = try @languages.get(name)
-  layout = try @layouts.get(each.spot.layout)
+spec fn request_at(project: Project, each: Combination, box: TextBox, hops: Int) -> Text? {
+  name = try fallbacks.name_at(project.languages, each.language, hops)
+  file = try project.languages.get(name)
+  layout = try project.layouts.get(each.spot.layout)
   if layout.uses.get(each.spot.slot.box) is some(uses) and uses.has(name) { return uses[name] }
   file.replacements.get(box.font)
 }
 
-spec fn Project.is_chosen(self, each: Combination, box: TextBox, font: Text) -> Bool {
-  (font == box.font and every hops: Int { @request_at(each, box, hops) is none }) or any hops: Int {
-    @request_at(each, box, hops) == font
-      and every nearer in 0..hops { @request_at(each, box, nearer) is none }
-  }
+spec fn is_chosen(project: Project, each: Combination, box: TextBox, font: Text) -> Bool {
+  (font == box.font and every hops: Int { request_at(project, each, box, hops) is none })
+    or any hops: Int {
+      request_at(project, each, box, hops) == font
+        and every nearer in 0..hops { request_at(project, each, box, nearer) is none }
+    }
 }
 
 // Every combination is judged in the font that its nearest language asks for, or else in the box's.
 pub proof fn chooses_by_the_nearest(project: Project, each: Combination) {
-  claim if project.job(each) is some(job) {
-    project.box(each.spot) == job.box and project.is_chosen(each, job.box, job.font)
+  claim if job_of(project, each) is some(job) {
+    project.box(each.spot) == job.box and is_chosen(project, each, job.box, job.font)
   }
 
   box = project.box(each.spot) else return
   chain = project.chain(each.language)
   prove every hops, name in chain {
-    project.request_at(each, box, hops) == project.font_asked_for(name, each.spot, box)
+    request_at(project, each, box, hops) == project.font_asked_for(name, each.spot, box)
   }
 }
 
@@ -41,12 +42,12 @@ pub proof fn same_choice(before: Project, after: Project, chain: [Text], spot: S
   claim before.chosen_font(chain, spot, box) == after.chosen_font(chain, spot, box)
 }
 
-spec fn Project.font_at(self, font: Str, hops: Int) -> Frozen<Font>? {
-  @fonts.get(try fallbacks.name_at(@fonts, font, hops))
+spec fn font_at(project: Project, font: Str, hops: Int) -> Frozen<Font>? {
+  project.fonts.get(try fallbacks.name_at(project.fonts, font, hops))
 }
 
-spec fn Project.width_at(self, font: Str, hops: Int, letter: Char) -> u32? {
-  (try @font_at(font, hops)).widths.get(letter)
+spec fn width_at(project: Project, font: Str, hops: Int, letter: Char) -> u32? {
+  (try font_at(project, font, hops)).widths.get(letter)
 }
 
 // A letter has its width and its line height from the nearest font that has it. It's only said to
@@ -55,12 +56,12 @@ pub proof fn measures_in_the_nearest(project: Project, font: Text, letter: Char)
   claim (project.stack(font) is not none) == project.fonts.has(font)
   claim if project.stack(font) is some(stack) {
     identical(project.fonts.get(font), some(stack.fonts[0].font)) and match stack.source(letter) {
-      some(hops) => identical(project.font_at(font, hops), some(stack.fonts[hops].font))
+      some(hops) => identical(font_at(project, font, hops), some(stack.fonts[hops].font))
         and stack.has(letter)
-        and stack.width_of(letter) == project.width_at(font, hops, letter)
-        and every nearer in 0..hops { project.width_at(font, nearer, letter) is none }
+        and stack.width_of(letter) == width_at(project, font, hops, letter)
+        and every nearer in 0..hops { width_at(project, font, nearer, letter) is none }
       none => not stack.has(letter)
-        and every hops: Int { project.width_at(font, hops, letter) is none }
+        and every hops: Int { width_at(project, font, hops, letter) is none }
     }
   }
 }
@@ -90,17 +91,17 @@ pub proof fn finds_the_absent_font(project: Project, font: Text, name: Text, hop
 // text that never needed them. The two projects may differ in all else about their fonts.
 pub proof fn own_letters_need_no_fallback(first: Project, second: Project, each: Combination) {
   require identical(first.languages, second.languages), identical(first.layouts, second.layouts)
-  claim if first.job(each) is some(job)
+  claim if job_of(first, each) is some(job)
       and first.fonts.get(job.font) is some(own)
       and second.fonts.get(job.font) is some(same)
       and own.line_height == same.line_height
       and every letter in job.wording.letters() {
         own.widths.has(letter) and own.widths.get(letter) == same.widths.get(letter)
       } {
-    first.problems_of(each) == second.problems_of(each)
+    problems_of(first, each) == problems_of(second, each)
   }
 
-  job = first.job(each) else return
+  job = job_of(first, each) else return
   same_choice(first, second, first.chain(each.language), each.spot, job.box)
   if first.stack(job.font) is some(stack) and second.stack(job.font) is some(other) {
     font.own_letters(stack, other, job.wording.letters())

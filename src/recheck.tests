@@ -1,7 +1,7 @@
 import ./samples { cluster, project_of, sans }
 
 fn problems(languages: [(Str, Str)]) -> List<Text> {
-  found = project_of(languages + [("sans.font", sans), ("cluster.layout", cluster)]).check_all()
+  found = check_all(project_of(languages + [("sans.font", sans), ("cluster.layout", cluster)]))
   found.map((at, list) => "{at.language} {at.spot.slot.message}: {list[0].details}").sorted()
 }
 
@@ -30,16 +30,16 @@ test "fallbacks may be missing or go round in a circle" {
 
 test "a box whose font has no file has a problem for each message" {
   found =
-    project_of([("en.messages", "oil = a; speed = b"), ("cluster.layout", cluster)]).check_all()
+    check_all(project_of([("en.messages", "oil = a; speed = b"), ("cluster.layout", cluster)]))
   expect found.values().map(list => list[0].details) == ["no font sans", "no font sans"]
 }
 
 test "a `use` wins over the same language's `replace`, and does nothing for one with no file" {
-  found = project_of([
+  found = check_all(project_of([
     ("cluster.layout", "box top 50x10 sans; show oil; use narrow for de gone"),
     ("de.messages", "replace sans with wide; oil = Oel"),
     ("nl.messages", "fallback gone; oil = Olie"),
-  ]).check_all()
+  ]))
   expect found.map((at, list) => "{at.language}: {list[0].details}")
     == ["de: no font narrow", "nl: no font sans"]
 }
