@@ -1,10 +1,11 @@
 // Works out which combinations a save affects.
 import ./fallbacks
 import ./files { Edit }
+import ./font_choice { chosen_font, font_chain, metrics_for, same_choice, stack_for }
 import ./language { Language }
 import ./layout { Layout }
 import ./project { Combination, Project, Spot, differ_only_by }
-import ./recheck { job_of, same_choice }
+import ./recheck { job_of }
 import ./wording { wording_in }
 
 // Leaves out the layouts that a change can't affect, so that saving one costs the same however many
@@ -113,20 +114,21 @@ fn differs(
 
   id = spot.slot.message
   box = after.box(spot) else return before.box(spot) is not none
-  font = after.chosen_font(later.chain, spot, box)
+  font = chosen_font(after, later.chain, spot, box)
   match change {
     :language(_, _) => wording_in(earlier.lineage, id) != wording_in(later.lineage, id)
-      or before.chosen_font(earlier.chain, spot, box) != font
-    :layout(_, _) => before.box(spot) != box or before.chosen_font(earlier.chain, spot, box) != font
+      or chosen_font(before, earlier.chain, spot, box) != font
+    :layout(_, _) =>
+      before.box(spot) != box or chosen_font(before, earlier.chain, spot, box) != font
     :font(name, _) => {
-      chain = after.font_chain(font)
-      if not chain.has(name) and chain == before.font_chain(font) {
+      chain = font_chain(after, font)
+      if not chain.has(name) and chain == font_chain(before, font) {
         proof same_stack(before, after, change, font)
         return false
       }
 
       wording = wording_in(later.lineage, id)
-      before.metrics(font, wording) != after.metrics(font, wording)
+      metrics_for(before, font, wording) != metrics_for(after, font, wording)
     }
   }
 }
@@ -134,11 +136,11 @@ fn differs(
 // A font's save leaves alone each stack whose chain it's in neither before nor after.
 proof fn same_stack(before: Project, after: Project, change: Edit, font: Text) {
   require differ_only_by(before, after, change)
-  require before.font_chain(font) == after.font_chain(font)
-  require change is :font(name, _) and not after.font_chain(font).has(name)
-  claim identical(before.stack(font), after.stack(font))
+  require font_chain(before, font) == font_chain(after, font)
+  require change is :font(name, _) and not font_chain(after, font).has(name)
+  claim identical(stack_for(before, font), stack_for(after, font))
 
-  chain = after.font_chain(font)
+  chain = font_chain(after, font)
   prove if fallbacks.name_at(after.fonts, font, chain.size) is some(next) {
     before.fonts.has(next) == after.fonts.has(next)
   }

@@ -1,8 +1,7 @@
 // The languages, fonts and layouts of one folder, and the combinations that they make.
 import ./fallbacks
 import ./files { Edit, FileId }
-import ./fit { Wording }
-import ./font { Font, FontStack, Metrics, NamedFont }
+import ./font { Font }
 import ./language { Language }
 import ./layout { Layout, Slot, TextBox }
 
@@ -120,39 +119,6 @@ pub fn Project.chain(self, language: Str) -> List<Text> { fallbacks.chain(@langu
 // The files of the languages in a chain.
 pub fn Project.lineage(self, chain: [Text]) -> List<Frozen<Language>> {
   chain.filter_map(name => @languages.get(name))
-}
-
-pub fn Project.chosen_font(self, chain: [Text], spot: Spot, box: TextBox) -> Text {
-  @requested_font(chain, spot, box) else box.font
-}
-
-// The nearest language in the chain that has a say decides. Returns none if none has.
-pub fn Project.requested_font(self, chain: [Text], spot: Spot, box: TextBox) -> Text? {
-  for language in chain {
-    if @font_asked_for(language, spot, box) is some(font) { return font }
-  }
-
-  none
-}
-
-// The box's `use` for a language wins over that language's `replace`.
-pub fn Project.font_asked_for(self, language: Str, spot: Spot, box: TextBox) -> read Text? {
-  @layouts.get(spot.layout)?.uses.get(spot.slot.box)?.get(language)
-    else @languages.get(language)?.replacements.get(box.font)
-}
-
-// Returns a font and those that it borrows from, nearest first.
-pub fn Project.font_chain(self, font: Str) -> List<Text> { fallbacks.chain(@fonts, font) }
-
-// Returns none if the font has no file.
-pub fn Project.stack(self, font: Str) -> FontStack? {
-  fonts = @font_chain(font).map(name => NamedFont { name, font: @fonts[name] })
-  next = (try fonts.last()).font.fallback
-  FontStack { absent: if next is some(name) and not @fonts.has(name) { next } else { none }, fonts }
-}
-
-pub fn Project.metrics(self, font: Str, wording: Wording) -> Metrics? {
-  (try @stack(font)).metrics(wording.letters())
 }
 
 pub fn Project.has(self, combination: Combination) -> Bool {

@@ -5,6 +5,9 @@ import ./blank { Blank, Value }
 import ./fallbacks
 import ./fit { Fault, Job, Problem, Wording }
 import ./font { Font, FontStack }
+import ./font_choice {
+  chosen_font, font_asked_for, font_chain, metrics_for, same_choice, stack_for,
+}
 import ./language { Language }
 import ./layout { TextBox }
 import ./message { Message }
@@ -20,8 +23,8 @@ pub fn job_of(project: Project, combination: Combination) -> Job? {
   box = try project.box(combination.spot)
   chain = project.chain(combination.language)
   wording = wording_in(project.lineage(chain), combination.spot.slot.message)
-  font = project.chosen_font(chain, combination.spot, box)
-  Job { box, metrics: project.metrics(font, wording), font, wording }
+  font = chosen_font(project, chain, combination.spot, box)
+  Job { box, metrics: metrics_for(project, font, wording), font, wording }
 }
 
 // A job depends on no layout but its own.
@@ -40,7 +43,7 @@ pub spec fn is_verdict(listed: List<Problem>?, job: Job?) -> Bool {
   fit.judge(facts) returns _ and (listed else []) == fit.judge(facts)
 }
 
-pub spec fn font_of(project: Project, job: Job) -> FontStack? { project.stack(job.font) }
+pub spec fn font_of(project: Project, job: Job) -> FontStack? { stack_for(project, job.font) }
 
 // The fault is really there, given the layout's box and the fonts' files.
 pub spec fn has_fault(project: Project, combination: Combination, fault: Fault) -> Bool {

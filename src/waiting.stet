@@ -1,6 +1,7 @@
 // What has to wait for a new file, which the project lacks until it has a good version.
 import ./files { FileId }
 import ./fit { Job }
+import ./font_choice { requested_font }
 import ./project { Combination, Project }
 import ./recheck { job_of }
 
@@ -33,7 +34,7 @@ fn language_sought(project: Project, combination: Combination, job: Job) -> File
   // A farther language can't overrule the text, the values or the font that a nearer one gives. But
   // if none asks for a font, it could still replace the box's.
   is_settled = job.wording is :found(_)
-    and project.requested_font(chain, combination.spot, job.box) is not none
+    and requested_font(project, chain, combination.spot, job.box) is not none
   if is_settled { return none }
 
   FileId { kind: :language, name: try project.lineage(chain).last()?.fallback }

@@ -28,18 +28,8 @@ pub proof fn chooses_by_the_nearest(project: Project, each: Combination) {
   box = project.box(each.spot) else return
   chain = project.chain(each.language)
   prove every hops, name in chain {
-    request_at(project, each, box, hops) == project.font_asked_for(name, each.spot, box)
+    request_at(project, each, box, hops) == font_asked_for(project, name, each.spot, box)
   }
-}
-
-// The choice of a font depends on no language outside the chain.
-pub proof fn same_choice(before: Project, after: Project, chain: [Text], spot: Spot, box: TextBox) {
-  require identical(before.layouts.get(spot.layout), after.layouts.get(spot.layout))
-  require every name in chain {
-    identical(before.languages.get(name), after.languages.get(name))
-  }
-
-  claim before.chosen_font(chain, spot, box) == after.chosen_font(chain, spot, box)
 }
 
 spec fn font_at(project: Project, font: Str, hops: Int) -> Frozen<Font>? {
@@ -53,8 +43,8 @@ spec fn width_at(project: Project, font: Str, hops: Int, letter: Char) -> u32? {
 // A letter has its width and its line height from the nearest font that has it. It's only said to
 // be lacking if no number of fallbacks leads to it.
 pub proof fn measures_in_the_nearest(project: Project, font: Text, letter: Char) {
-  claim (project.stack(font) is not none) == project.fonts.has(font)
-  claim if project.stack(font) is some(stack) {
+  claim (stack_for(project, font) is not none) == project.fonts.has(font)
+  claim if stack_for(project, font) is some(stack) {
     identical(project.fonts.get(font), some(stack.fonts[0].font)) and match stack.source(letter) {
       some(hops) => identical(font_at(project, font, hops), some(stack.fonts[hops].font))
         and stack.has(letter)
@@ -68,17 +58,17 @@ pub proof fn measures_in_the_nearest(project: Project, font: Text, letter: Char)
 
 // A fallback is said to be absent just if the chain leads to it, and it has no file.
 pub proof fn finds_the_absent_font(project: Project, font: Text, name: Text, hops: Int) {
-  claim if project.stack(font) is some(stack) and stack.absent == name {
+  claim if stack_for(project, font) is some(stack) and stack.absent == name {
     fallbacks.name_at(project.fonts, font, stack.fonts.size) == name and not project.fonts.has(name)
   }
 
-  claim if project.stack(font) is some(stack)
+  claim if stack_for(project, font) is some(stack)
       and fallbacks.name_at(project.fonts, font, hops) == name
       and not project.fonts.has(name) {
     stack.absent == name
   }
 
-  chain = project.font_chain(font)
+  chain = font_chain(project, font)
   if hops > 0
       and fallbacks.name_at(project.fonts, font, hops - 1) is some(last)
       and chain.find(last) is some(at) {
@@ -103,7 +93,7 @@ pub proof fn own_letters_need_no_fallback(first: Project, second: Project, each:
 
   job = job_of(first, each) else return
   same_choice(first, second, first.chain(each.language), each.spot, job.box)
-  if first.stack(job.font) is some(stack) and second.stack(job.font) is some(other) {
+  if stack_for(first, job.font) is some(stack) and stack_for(second, job.font) is some(other) {
     font.own_letters(stack, other, job.wording.letters())
   }
 }
