@@ -34,24 +34,49 @@ pub type Class =
   | digit
   | other
 
-const wide_closers = "、。，．：；！？・」』）】》〉ー々〻〼〜゛゜゠ゝゞヽヾぁぃぅぇぉっゃゅょゎゕゖァィゥェォッャュョヮヵヶ｡､･ﾞﾟ"
+// What else matters about a character, for the rules that look past the two sides of a break.
+pub type Role =
+  | initial_quote
+  | final_quote
+  | word_gap  // a line break or a no-break space
+  | sign      // it's part of a word, whatever its class
+  | hebrew
+  | plain
 
-fn class_of(letter: Char) -> Class {
-  match letter {
-    'a'..='z' | 'A'..='Z' => return :letter
-    '-' | '\u{2010}' | '–' => return :hyphen
-    '\u{a0}' | '\u{2007}' | '\u{2011}' | '\u{202f}' => return :glue
-    '"' | '\'' | '\\' | '+' | '−' | '±' | '∓' | '⋯' | '❛'..='❠' | '№' | '|' => return :glue
-    '\u{2044}' | '❢' | '❣' => return :closing
-    '%' | '٪' | '％' | '‰' | '°' | '℃' | '℉' => return :percent
-    '¿' | '¡' | '⸘' => return :opening
-    '#' | '&' | '*' | '@' | '§' | '¶' | '·' | '•' | '†' | '‡' | '※' | '＃' | '＆' | '＊' | '＠' =>
-      return :other
-    'ㇰ'..='ㇿ' | 'ｧ'..='ｰ' => return :wide_closing
-    else => {}
-  }
+// The characters whose class or role isn't the one that their Unicode category would give. None is
+// in two rows.
+table Special      | letters: Str                        | class: Class  | role: Role {
+  line_break       | "\n"                                | :other        | :word_gap
+  no_break_spaces  | "\u{a0}\u{2007}\u{202f}"            | :glue         | :word_gap
+  hyphens          | "-\u{2010}–"                        | :hyphen       | :plain
+  no_break_hyphen  | "\u{2011}"                          | :glue         | :plain
+  neutral_quotes   | "\"'❛❜\u{275d}\u{275e}❟❠"           | :glue         | :plain
+  midline_ellipsis | "⋯"                                 | :glue         | :plain
+  ornamental_stops | "❢❣"                                | :closing      | :plain
+  inverted_stops   | "¿¡⸘"                               | :opening      | :plain
+  word_marks       | "#&*@§¶·•†‡※＃＆＊＠"               | :other        | :plain
+  clinging_signs   | "\\+−±∓№|"                          | :glue         | :sign
+  fraction_slash   | "\u{2044}"                          | :closing      | :sign
+  unit_signs       | "%٪％‰°℃℉"                          | :percent      | :sign
+  wide_stops       | "、。，．：；！？・〜゠｡､･"         | :wide_closing | :plain
+  wide_brackets    | "」』）】》〉"                      | :wide_closing | :plain
+  small_hiragana   | "ぁぃぅぇぉっゃゅょゎゕゖ"          | :wide_closing | :plain
+  small_katakana   | "ァィゥェォッャュョヮヵヶｧｨｩｪｫｬｭｮｯ" | :wide_closing | :plain
+  small_ainu_kana  | "ㇰㇱㇲㇳㇴㇵㇶㇷㇸㇹㇺㇻㇼㇽㇾㇿ"  | :wide_closing | :plain
+  masu_mark        | "〼"                                | :wide_closing | :plain
+  kana_marks       | "ー々〻゛゜ゝゞヽヾｰﾞﾟ"             | :wide_closing | :sign
+}
 
-  if wide_closers.chars.has(letter) { return :wide_closing }
+const specials =
+  Map.of_pairs(Special.all.flat_map(row => row.letters.chars.map(each => (each, row))))
+
+fn classify(letter: Char) -> (Class, Role) {
+  if letter is 'a'..='z' | 'A'..='Z' { return (:letter, :plain) }  // This only saves the lookups.
+  if specials.get(letter) is some(row) { return (row.class, row.role) }
+  (usual_class(letter), usual_role(letter))
+}
+
+fn usual_class(letter: Char) -> Class {
   match unicode.category(letter) {
     :open_punctuation => :opening
     :close_punctuation | :other_punctuation => :closing
@@ -65,24 +90,7 @@ fn class_of(letter: Char) -> Class {
   }
 }
 
-// What else matters about a character, for the rules that look past the two sides of a break.
-pub type Role =
-  | initial_quote
-  | final_quote
-  | word_gap  // a line break or a no-break space
-  | sign      // it's part of a word, whatever its class
-  | hebrew
-  | plain
-
-fn role_of(letter: Char) -> Role {
-  match letter {
-    'a'..='z' | 'A'..='Z' => return :plain
-    '\n' | '\u{a0}' | '\u{2007}' | '\u{202f}' => return :word_gap
-    '%' | '٪' | '％' | '‰' | '\\' => return :sign
-    '❛'..='❠' | '❢' | '❣' | '⋯' => return :plain  // These symbols are punctuation.
-    else => {}
-  }
-
+fn usual_role(letter: Char) -> Role {
   if unicode.script(letter) is :hebrew { return :hebrew }
   match unicode.category(letter) {
     :initial_punctuation => :initial_quote
@@ -108,7 +116,8 @@ pub fn Outline.of(text: Str) -> Outline {
     if Separator.of(letter) is some(next) {
       separator = separator.with_next(next)
     } else {
-      glyphs.push(Glyph { separator, class: class_of(letter), role: role_of(letter) })
+      (class, role) = classify(letter)
+      glyphs.push(Glyph { separator, class, role })
       separator = :nothing
     }
   }
