@@ -137,16 +137,43 @@ pub fn Outline.edges(self) -> Outline {
 // Says how a line may end before this glyph.
 pub fn ending_before(glyphs: [Glyph], at: Int) -> Ending? {
   (before, after) = (try glyphs.get(at - 1), glyphs[at])
-  ending = try rule(before.class, after.separator, after.leading_class())
+  ending = try ending_between(before, after)
   if opens(glyphs, at - 1) or closes(glyphs, at) { none } else { ending }
 }
 
-// The class that decides the break before the glyph. After a soft hyphen, a sign is like a letter,
-// unless it's a unit's, or a Japanese mark that belongs to the character before it.
-fn Glyph.leading_class(self) -> Class {
-  is_like_letter =
-    @separator is :soft_hyphen and @role is :sign and @class is not :percent | :wide_closing
-  if is_like_letter { :letter } else { @class }
+// Each kind of separator has its own rule, and no line ends with opening punctuation.
+fn ending_between(before: Glyph, after: Glyph) -> Ending? {
+  if before.class is :opening { return none }
+  match after.separator {
+    :space => if may_break_at_space(before.class, after.class) { :may_break } else { none }
+    :soft_hyphen => if may_follow_soft_hyphen(after) { :soft_hyphen } else { none }
+    :nothing => if may_break_unmarked(before.class, after.class) { :may_break } else { none }
+    :joiner => none
+  }
+}
+
+// No line begins with closing punctuation, and a unit's sign stays with its number, as in "20 %".
+fn may_break_at_space(before: Class, after: Class) -> Bool {
+  after is not :closing | :wide_closing and not (before is :digit and after is :percent)
+}
+
+// A sign may follow one as a letter may, unless it's a unit's, or a Japanese mark that belongs to
+// the character before it.
+fn may_follow_soft_hyphen(after: Glyph) -> Bool {
+  match after.class {
+    :opening | :ideograph | :letter | :digit | :other => true
+    :closing | :glue => after.role is :sign
+    :wide_closing | :percent | :hyphen => false
+  }
+}
+
+// With nothing to mark a break, there's only one after a hyphen that a letter follows, or in
+// Chinese or Japanese.
+fn may_break_unmarked(before: Class, after: Class) -> Bool {
+  holds_on = before is :glue or after is :closing | :wide_closing | :glue | :percent | :hyphen
+  is_after_hyphen = before is :hyphen and after is :letter
+  is_east_asian = before is :ideograph | :wide_closing or after is :ideograph
+  not holds_on and (is_after_hyphen or is_east_asian)
 }
 
 // A quote opens, as in "« Sport", unless it ends a word. So does the hyphen of "und -filter", and
@@ -174,19 +201,4 @@ fn closes(glyphs: [Glyph], at: Int) -> Bool {
   next.separator is :space
     or next.role is :word_gap
     or (next.class is :closing | :wide_closing | :glue and next.role is not :sign)
-}
-
-table rule(before: Class, separator: Separator, after: Class) -> Ending? {
-  _                           | _            | :closing or :wide_closing    => none
-  :opening                    | _            | _                            => none
-  :digit                      | _            | :percent                     => none
-  _                           | :space       | _                            => :may_break
-  _                           | :joiner      | _                            => none
-  _                           | _            | :glue or :hyphen or :percent => none
-  _                           | :soft_hyphen | _                            => :soft_hyphen
-  :glue                       | _            | _                            => none
-  :hyphen                     | _            | :letter                      => :may_break
-  :ideograph or :wide_closing | _            | _                            => :may_break
-  _                           | _            | :ideograph                   => :may_break
-  _                           | _            | _                            => none
 }
