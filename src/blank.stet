@@ -4,6 +4,7 @@ part proofs/blank
 import unicode
 import ./breaks { Outline }
 import ./font { FontStack, Metrics, chars_of }
+import ./invisible
 import ./numbers { DigitWidths, digits_of }
 import ./phrase { Phrase }
 import ./source { SourceLine }
@@ -74,7 +75,8 @@ spec fn Style.letter_for(self, digit: Int) -> Char {
 pub fn parse(line: SourceLine, text: Str) -> Blank {
   var choices = List<Choice>(), samples = List<Text>(), phrases = List<Phrase>()
   for part in text.replace(`\_`, "\u{a0}").split('|') {
-    value = Text(font.visible(part).trim())
+    typed = invisible.trim_spaces(part)
+    value = invisible.strip(typed)
     if value.is_empty() { fail line.error("one of the blank's values is empty") }
     if value.contains("\{") or value.contains("\\") {
       fail line.error(`a blank's value can't have another blank in it, or any escape but \_`)
@@ -92,8 +94,8 @@ pub fn parse(line: SourceLine, text: Str) -> Blank {
       }
     } else {
       // Its invisible characters aren't drawn, but one such as a joiner can still forbid a break.
-      samples.extend([value, phrase.trimmed(part)])
-      if Phrase.of(part) is some(split) {
+      samples.extend([value, typed])
+      if Phrase.of(typed) is some(split) {
         choices.push(:listed(Value { text: value, phrase: phrases.size }))
         phrases.push(split)
       } else {

@@ -244,13 +244,3 @@ pub fn Metrics.width(self, text: Str) -> Size {
 
   width
 }
-
-// Leaves out what's never drawn, such as direction marks and zero-width spaces.
-pub fn visible(text: Str) -> Text {
-  var kept = ""
-  for letter in text.chars {
-    if not unicode.is_default_ignorable(letter) { kept.push_char(letter) }
-  }
-
-  kept
-}

@@ -3,6 +3,7 @@
 import unicode
 import ./breaks { Ending, Outline, Separator }
 import ./font { chars_of }
+import ./invisible
 import ./seam { Cell, Seam }
 import ./source { SourceLine }
 
@@ -183,7 +184,7 @@ fn split_words(plain: Unescaped) -> List<Word> {
     }
 
     if start < end and breaks.ending_before(glyphs, index) is some(ending) {
-      gap = font.visible(plain.text[end..at])
+      gap = invisible.strip(plain.text[end..at])
       words.push(Word {
         parts: plain.parts(start, end, blanks),
         gap,
@@ -208,12 +209,12 @@ fn Unescaped.parts(self, start: Int, end: Int, blanks: Map<Int, Part>) -> List<P
   var parts = List<Part>(), from = start
   for at in start..end {
     blank = blanks.get(at) else continue
-    if from < at { parts.push(:letters(font.visible(@text[from..at]))) }
+    if from < at { parts.push(:letters(invisible.strip(@text[from..at]))) }
     parts.push(blank)
     from = at + stand_in.size
   }
 
-  if from < end { parts.push(:letters(font.visible(@text[from..end]))) }
+  if from < end { parts.push(:letters(invisible.strip(@text[from..end]))) }
   parts
 }
 

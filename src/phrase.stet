@@ -1,7 +1,6 @@
 // A blank's value that has ordinary spaces in it, which are the only places where it may be broken.
-import unicode
 import ./breaks { Ending, Outline, Separator, reach }
-import ./font
+import ./invisible
 
 // Letters that stay together, or a place where a line may end, with the spaces that are there.
 pub type Token = letters(Text) | stop(Text, Ending)
@@ -12,13 +11,12 @@ pub data Phrase { outline: Outline, words: List<Word> }
 // `gap` is the spaces after the word, and `end` is the number of glyphs before them.
 pub data Word { letters: Text, gap: Text, end: Int }
 
-// `written` still has its invisible characters. Returns none if it has no space between its words.
-pub fn Phrase.of(written: Str) -> Phrase? {
-  typed = trimmed(written)
+// `typed` is trimmed, but still has its invisible characters. Returns none if it's a single word.
+pub fn Phrase.of(typed: Str) -> Phrase? {
   if not typed.has(' ') { return none }
 
   var words = List<Word>(), word = Word { letters: "", gap: "", end: 0 }
-  for letter in font.visible(typed).chars {
+  for letter in invisible.strip(typed).chars {
     if letter == ' ' {
       word.gap.push(' ')
       continue
@@ -35,15 +33,6 @@ pub fn Phrase.of(written: Str) -> Phrase? {
   words.push(word)
   Phrase { outline: Outline.of(typed), words }
 }
-
-// Leaves out the spaces around a value, even inside an invisible character.
-pub fn trimmed(written: Str) -> Text {
-  (start, rest) = unicode.split_prefix_where(written, is_margin)
-  (middle, end) = unicode.split_suffix_where(rest, is_margin)
-  start.words().list().join("") + middle + end.words().list().join("")
-}
-
-fn is_margin(letter: Char) -> Bool { font.visible("{letter}").trim().is_empty() }
 
 // A space that's near an end of the value depends on the text beyond it. So `may_break_before` is
 // asked about those, with the position of the glyph after the space.

@@ -1,6 +1,14 @@
+import ./blank
+import ./source { SourceLine }
+
+// Reads a blank's only value.
+fn phrase_of(written: Str) -> Phrase? {
+  blank.parse(SourceLine { number: 1, text: written }, written).phrases.first()
+}
+
 // Shows a break as |. The text around the value allows a break near its ends if `is_free`.
 fn shown(written: Str, is_free: Bool = true) -> Text? {
-  tokens = (try Phrase.of(written)).tokens(_ => is_free)
+  tokens = (try phrase_of(written)).tokens(_ => is_free)
   tokens
     .map(token => match token {
       :letters(letters) => copy letters
@@ -28,5 +36,5 @@ test "the text around a value has a say only about a space that's one glyph from
 
 test "the spaces around a value aren't part of it, even inside a direction mark" {
   expect shown(" \u{200f} ab \u{200f} ") is none
-  expect Phrase.of("\u{200f} \t« a \u{2060}") == Phrase.of("« a\u{2060}")
+  expect phrase_of("\u{200f} \t« a \u{2060}") == phrase_of("« a\u{2060}")
 }
