@@ -141,7 +141,7 @@ test "a verdict agrees to the pixel with trying every value and every wrapping" 
   compare(pieces, n, m, model_font, stack_of([model_font.lines()]), lines)
 }
 
-test "so does the verdict on each run of three pieces" {
+test "the verdict on each run of three pieces agrees with the model" {
   set_time_limit(120s)
   model_font = ModelFont { height: 2 }
   face = stack_of([model_font.lines()])
@@ -153,7 +153,7 @@ test "so does the verdict on each run of three pieces" {
   }
 }
 
-test "so does the verdict on each piece between two blanks, whatever their values" {
+test "the verdict on each piece between two blanks agrees with the model, whatever their values" {
   set_time_limit(120s)
   model_font = ModelFont { height: 2 }
   face = stack_of([model_font.lines()])
@@ -233,7 +233,7 @@ fn with_tall_lender() -> FontStack {
   ])
 }
 
-test "so it does if a taller font lends some letters" (
+test "what passes fits with any values typed in, if a taller font lends some letters" (
   pieces: Pieces,
   n: ValueList,
   m: ValueList,
@@ -320,7 +320,7 @@ test "a space in a value allows a break just when it would if it were typed in" 
   compare_spaces(text, phrase_of(n), m.map(value => value.written()))
 }
 
-test "so it does with any character on each side of it, and beside the blank" {
+test "a value's space breaks as if typed in, with any character beside it and beside the blank" {
   set_time_limit(120s)
   text = each(`{n}`, `{n}{n}`, `aX{n}`, `{n}Xa`, `{m}{n}{m}`, `(X{n}X!`)
   for outer in if text.has('X') or text.has('m') { copy all_kinds } else { ['a'] } {
@@ -332,7 +332,7 @@ test "so it does with any character on each side of it, and beside the blank" {
   }
 }
 
-test "so it does with an invisible character between a quote and its neighbor" {
+test "a value's space breaks as if typed in, with an invisible character beside a quote" {
   unseen = each("\u{200b}", "\u{ad}", "\u{2060}", "\u{200f}")
   text = each(`{n}`, `a{n}a`, `({n}!`)
   for value in ["X« a »X", "aX« a »Xa", "(X« a »X!", "«X a X»"] {

@@ -90,7 +90,7 @@ test "a problem that only an earlier version of the program found doesn't go una
   expect ledger.blame() == []
 }
 
-test "nor does one that was waiting for a new file" {
+test "a waiting problem that only an earlier version found is announced when the wait ends" {
   earlier = opened()
   var moved = copy earlier.findings.project
   moved.apply(saving("en.messages", "fallback new; oil = Oil; speed = Slow"))

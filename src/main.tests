@@ -675,7 +675,8 @@ test "a file that vanishes or is cut short keeps its problems" with scenarios {
   })
 }
 
-test "so does a font that only lends letters, until it has stayed away" with scenarios {
+test "a font that only lends letters keeps its last good version until it has stayed away"
+    with scenarios {
   with_project(() => {
     save("sans.font", "line-height 10; A..z 10; fallback digits")
     save("digits.font", "line-height 10; 0..9 10")
@@ -761,7 +762,7 @@ test "a first check gives a bad font that vanishes its grace period" with scenar
   })
 }
 
-test "so it does a font that no box has, if a line names it" with scenarios {
+test "a first check gives a vanished font its grace period if any line names it" with scenarios {
   with_project(() => {
     (file_name, lines) = each(
       ("fr.messages", "fallback en; replace sans with other"),
@@ -958,7 +959,8 @@ test "the watcher warns of a name for as long as it has no file" with scenarios 
   })
 }
 
-test "so it does while the first check is waiting, and not again when that's made" with scenarios {
+test "the watcher warns while the first check waits, and not again when that's made"
+    with scenarios {
   with_project(() => {
     begin("sans.font", sans)
     save("cluster.layout", "{cluster}; use sans for it")

@@ -46,7 +46,7 @@ test "sixty blanks take no time, even if just one choice overflows" {
   expect picks_that_overflow(draft, 5, 179) == List.filled(60, Size(1))
 }
 
-test "nor do they if a later blank only fits because it has the same value twice" {
+test "sixty blanks take no time if a later one only fits because it has the same value twice" {
   twice = blank_of(60, ["aaa b", "a bbb"])
   stretches = List.filled_by(60, at => at).flat_map(at => [blank_of(at, uneven), end])
   draft = Draft { stretches: stretches + [twice, twice, end], counts: List.filled(61, 2) }
