@@ -170,7 +170,8 @@ test "the spaces before a message don't decide whether its quote opens" {
   compare([:space, :soft_hyphen, :quote, :space, :kana], :digit, :digit, model_font, face, 2)
 }
 
-const even_font = "line-height 1; space..U+5FF 1; U+3000..U+30FF 1; 燃 1"
+// Every letter is one pixel square.
+const pixel_font = "line-height 1; space..U+5FF 1; U+3000..U+30FF 1; 燃 1"
 
 // The narrowest box that the message passes in has to hold it with each choice of values typed in.
 fn compare_with_typed(text: Str, n: [Text], m: [Text], face: FontStack, height: Int) {
@@ -220,7 +221,7 @@ test "what passes also fits with any values typed in" (
     text,
     n.map(value => value.written()),
     m.map(value => value.written()),
-    stack_of([even_font]),
+    stack_of([pixel_font]),
     lines + 1,
   )
 }
@@ -261,7 +262,7 @@ test "a soft hyphen needs no lender in a value, where it allows no break, but do
 test "what passes fits when typed in, with any character between two blanks, or beside them" {
   set_time_limit(120s)
   text = each(`{n}X{m}`, `{n}{m}X`, `X{n}{m}`, `{n}X {m}`, `{n} X{m}`, `{n}{m} X`, `X {n}{m}`)
-  face = stack_of([even_font])
+  face = stack_of([pixel_font])
   for letter in all_kinds {
     for n in seen_kinds {
       for m in seen_kinds {
@@ -353,7 +354,7 @@ test "phrases that pass also fit when they're typed in" (
 ) {
   set_time_limit(120s)
   text = "{text_model.written(pieces)}\{n}"
-  compare_with_typed(text, n.map(phrase_of), m.map(phrase_of), stack_of([even_font]), lines + 1)
+  compare_with_typed(text, n.map(phrase_of), m.map(phrase_of), stack_of([pixel_font]), lines + 1)
 }
 
 // Puts a mark in place of the ^, which is in the text or in its blank's value.

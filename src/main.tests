@@ -8,16 +8,24 @@ import server/scenarios {
 import ./model { LanguageName, Model }
 import ./samples { cluster, file, sans }
 
-// In this project, German's oil warning overflows, and French borrows everything.
-fn with_project(scene: fn()) {
+// Runs the scene on a machine that has these files in the folder car.
+fn with_files(files: [(Str, Str)], scene: fn()) {
   scenarios.run(main, autostart: false, () => {
-    save("sans.font", sans)
-    save("cluster.layout", cluster)
-    save("en.messages", `oil = Oil; speed = {n}km; {n} = 0..250`)
-    save("de.messages", "fallback en; oil = Oelstand")
-    save("fr.messages", "fallback en")
+    for (file_name, lines) in files { save(file_name, lines) }
     scene()
   })
+}
+
+// In this project, German's oil warning overflows, and French borrows everything.
+fn with_project(scene: fn()) {
+  files: List<(Str, Str)> = [
+    ("sans.font", sans),
+    ("cluster.layout", cluster),
+    ("en.messages", `oil = Oil; speed = {n}km; {n} = 0..250`),
+    ("de.messages", "fallback en; oil = Oelstand"),
+    ("fr.messages", "fallback en"),
+  ]
+  with_files(files, scene)
 }
 
 fn save(file_name: Str, lines: Str) { write_file("car/{file_name}", file(lines)) }
@@ -51,19 +59,19 @@ test "check gives no verdict if a file can't be used, or there's nothing to chec
   })
 }
 
-const even_font = "line-height 10; U+0020..U+2FFF 10"
+// Every letter is 10 pixels wide, as in `sans`, but it has far more of them.
+const full_sans = "line-height 10; U+0020..U+2FFF 10; U+4E00..U+9FFF 10"
 
-// Checks a folder that has one language.
-fn checked_with(language: Str, messages: Str, layout: Str, font: Str = even_font) -> CommandResult {
+// Checks a folder that has these files.
+fn checked_folder(files: [(Str, Str)]) -> CommandResult {
   var result = CommandResult {}
-  scenarios.run(main, autostart: false, () => {
-    save("{language}.messages", messages)
-    save("cluster.layout", layout)
-    save("sans.font", font)
-    result = run_command("check car")
-  })
-
+  with_files(files, () => { result = run_command("check car") })
   result
+}
+
+// Checks a folder that has one language, one layout and the font sans.
+fn checked_language(name: Str, messages: Str, layout: Str, font: Str = full_sans) -> CommandResult {
+  checked_folder([("{name}.messages", messages), ("cluster.layout", layout), ("sans.font", font)])
 }
 
 fn expect_problems(checked: CommandResult, lines: [Str]) {
@@ -72,21 +80,21 @@ fn expect_problems(checked: CommandResult, lines: [Str]) {
 
 test "a quote after a sign closes" with scenarios {
   layout = "box exact 140x20 sans; show mode; box narrow 139x20 sans; show mode"
-  expect_problems(checked_with("de", "mode = Modus „Sport+“ aktiviert", layout), [
+  expect_problems(checked_language("de", "mode = Modus „Sport+“ aktiviert", layout), [
     `de cluster/narrow mode: overflow, 90x30 px in 139x20: "Modus" / "„Sport+“" / "aktiviert"`,
   ])
 }
 
 test "a quote after a quote opens, so it takes a forced break to end a line there" with scenarios {
   messages = `plain = „Modus ‚Sport‘“ aktiv; forced = „Modus ‚Sport‘“\naktiv`
-  expect_problems(checked_with("de", messages, "box top 80x30 sans; show plain forced"), [
+  expect_problems(checked_language("de", messages, "box top 80x30 sans; show plain forced"), [
     `de cluster/top plain: overflow, 140x20 px in 80x30: "„Modus" / "‚Sport‘“ aktiv"`,
   ])
 }
 
 test "a quote before a sign opens" with scenarios {
   layout = "box small 40x30 sans; show plus; box wide 80x30 sans; show spaced"
-  expect_problems(checked_with("sv", "plus = Läge ”+” på; spaced = Mode « Sport »", layout), [
+  expect_problems(checked_language("sv", "plus = Läge ”+” på; spaced = Mode « Sport »", layout), [
     `sv cluster/wide spaced: overflow, 90x20 px in 80x30: "Mode" / "« Sport »"`,
   ])
 }
@@ -94,14 +102,14 @@ test "a quote before a sign opens" with scenarios {
 test "a hyphen after a sign or a quote doesn't begin a word" with scenarios {
   messages = "plus = Eco+-Modus; quoted = „Eco“-Modus; filter = und -filter"
   layout = "box two 60x20 sans; show plus quoted; box three 60x30 sans; show filter"
-  expect_problems(checked_with("de", messages, layout), [
+  expect_problems(checked_language("de", messages, layout), [
     `de cluster/three filter: overflow, 70x20 px in 60x30: "und" / "-filter"`,
   ])
 }
 
 test "a Hebrew value holds on across a hyphen, as it does when it's typed" with scenarios {
   layout = "box small 40x20 sans; show blank typed; box wide 60x10 sans; show blank typed"
-  expect_problems(checked_with("he", `{a} = וב; blank = {a}-USB; typed = וב-USB`, layout), [
+  expect_problems(checked_language("he", `{a} = וב; blank = {a}-USB; typed = וב-USB`, layout), [
     `he cluster/small blank: overflow, 60x10 px in 40x20: "וב-USB"`,
     `he cluster/small typed: overflow, 60x10 px in 40x20: "וב-USB"`,
   ])
@@ -109,7 +117,7 @@ test "a Hebrew value holds on across a hyphen, as it does when it's typed" with 
 
 test "a percent sign may begin a line, unless it follows its number" with scenarios {
   messages = `{n} = 0..100; before = Pil %{n}; after = {n} %`
-  expect_problems(checked_with("tr", messages, "box small 40x20 sans; show before after"), [
+  expect_problems(checked_language("tr", messages, "box small 40x20 sans; show before after"), [
     `tr cluster/small after: overflow, 50x10 px in 40x20: "100 %"`,
   ])
 }
@@ -121,24 +129,27 @@ test "a degree sign may begin a line" with scenarios {
     "box exact 110x20 sans; show blank marked mille single typed",
     "box short 109x20 sans; show typed",
   ]
-  expect_problems(checked_with("en", "{typed}; {messages}", boxes.join("; ")), [
+  expect_problems(checked_language("en", "{typed}; {messages}", boxes.join("; ")), [
     `en cluster/short typed: overflow, 110x20 px in 109x20: "Temperature" / "°C"`,
   ])
 }
 
 test "a degree sign stays with its number, and with a word that it touches" with scenarios {
   messages = `{t} = 20..20; blank = {t} °C; joined = ab°C; soft = ab\-°C; typed = 20 °C`
-  expect_problems(checked_with("en", messages, "box b 30x20 sans; show blank joined soft typed"), [
-    `en cluster/b blank: overflow, 50x10 px in 30x20: "20 °C"`,
-    `en cluster/b joined: overflow, 40x10 px in 30x20: "ab°C"`,
-    `en cluster/b soft: overflow, 40x10 px in 30x20: "ab°C"`,
-    `en cluster/b typed: overflow, 50x10 px in 30x20: "20 °C"`,
-  ])
+  expect_problems(
+    checked_language("en", messages, "box b 30x20 sans; show blank joined soft typed"),
+    [
+      `en cluster/b blank: overflow, 50x10 px in 30x20: "20 °C"`,
+      `en cluster/b joined: overflow, 40x10 px in 30x20: "ab°C"`,
+      `en cluster/b soft: overflow, 40x10 px in 30x20: "ab°C"`,
+      `en cluster/b typed: overflow, 50x10 px in 30x20: "20 °C"`,
+    ],
+  )
 }
 
 test "a soft hyphen allows a break before a sign" with scenarios {
   layout = "box exact 40x20 sans; show euro plus; box short 39x20 sans; show euro"
-  expect_problems(checked_with("en", `euro = abc\-€de; plus = abc\-+de`, layout), [
+  expect_problems(checked_language("en", `euro = abc\-€de; plus = abc\-+de`, layout), [
     `en cluster/short euro: overflow, 40x20 px in 39x20: "abc-" / "€de"`,
   ])
 }
@@ -155,7 +166,7 @@ test "a joiner or a soft hyphen doesn't free a quote or a hyphen" with scenarios
     "box three 30x30 sans; show nested",
     "box two 50x20 sans; show hyphen soft",
   ]
-  expect_problems(checked_with("en", messages.join("; "), boxes.join("; ")), [
+  expect_problems(checked_language("en", messages.join("; "), boxes.join("; ")), [
     "en cluster/one quote: overflow, 80x10 px in 40x20: \"ab\u{a0}« c »\"",
     `en cluster/three nested: overflow, 70x20 px in 30x30: "a«« a »" / "b"`,
     "en cluster/two hyphen: overflow, 70x10 px in 50x20: \"aab\u{a0}-ab\"",
@@ -165,41 +176,40 @@ test "a joiner or a soft hyphen doesn't free a quote or a hyphen" with scenarios
 
 test "a message that shows nothing is refused" with scenarios {
   messages = "low_fuel = \u{200f}{`\_\n\/`}"
-  expect checked_with("ar", messages, "box warning 200x20 sans; show low_fuel") == CommandResult {
-    exit_code: 2,
-    stderr: "ar.messages: line 1: low_fuel is empty; leave it out to use the fallback's\n",
-  }
+  expect checked_language("ar", messages, "box warning 200x20 sans; show low_fuel")
+    == CommandResult {
+      exit_code: 2,
+      stderr: "ar.messages: line 1: low_fuel is empty; leave it out to use the fallback's\n",
+    }
 }
 
 test "a font's comment is refused if it reads as a width, and no other is" with scenarios {
   layout = "box small 25x10 sans; show slot"
   if each(true, false) {
-    expect checked_with("en", "slot = #1", layout, "line-height 10; !..~ 10; # 20")
+    expect checked_language("en", "slot = #1", layout, "line-height 10; !..~ 10; # 20")
       == CommandResult {
         exit_code: 2,
         stderr: "sans.font: line 3: `# 20` is a comment; write # as U+0023 for a width, or reword it\n",
       }
   } else {
     font = "# Sans 20; # 20 px; #; line-height 10; !..~ 10; U+0023 20"
-    expect_problems(checked_with("en", "# 20; slot = #1", layout, font), [
+    expect_problems(checked_language("en", "# 20; slot = #1", layout, font), [
       `en cluster/small slot: overflow, 30x10 px in 25x10: "#1"`,
     ])
   }
 }
 
-const wide_font = "{even_font}; U+4E00..U+9FFF 10"
-
 test "a line may break at a space in a value" with scenarios {
   messages = `{door} = Hood | Rear left door; open = {door} open`
   layout = "box low 90x10 sans; show open; box tall 90x20 sans; show open"
-  expect_problems(checked_with("en", messages, layout, wide_font), [
+  expect_problems(checked_language("en", messages, layout), [
     `en cluster/low open: overflow, 90x20 px in 90x10: "Rear left" / "door open"`,
   ])
 }
 
 test "text that touches a blank stays with the value's first or last word" with scenarios {
   layout = "box exact 50x20 sans; show m; box short 49x20 sans; show m"
-  expect_problems(checked_with("en", `{v} = ef   gh; m = ab({v})cd`, layout, wide_font), [
+  expect_problems(checked_language("en", `{v} = ef   gh; m = ab({v})cd`, layout), [
     `en cluster/short m: overflow, 50x20 px in 49x20: "ab(ef" / "gh)cd"`,
   ])
 }
@@ -208,7 +218,7 @@ test "punctuation holds on across a value's space" with scenarios {
   blanks = `{a} = Stop !; {b} = 100 %; {c} = « Eco »; {d} = Pil %20`
   messages = `bang = {a}; percent = {b}; quotes = {c}; turkish = {d}`
   layout = "box small 40x30 sans; show bang percent quotes turkish"
-  expect_problems(checked_with("fr", "{blanks}; {messages}", layout, wide_font), [
+  expect_problems(checked_language("fr", "{blanks}; {messages}", layout), [
     `fr cluster/small bang: overflow, 60x10 px in 40x30: "Stop !"`,
     `fr cluster/small percent: overflow, 50x10 px in 40x30: "100 %"`,
     `fr cluster/small quotes: overflow, 70x10 px in 40x30: "« Eco »"`,
@@ -220,7 +230,7 @@ test "nothing but an ordinary space breaks a value" with scenarios {
   unseen = "\{c} = abc\u{ad}de; \{d} = ab\u{2009}cd; \{e} = abc\u{200b}de"
   messages = `hyphen = {a}; kanji = {b}; soft = {c}; thin = {d}; zero = {e}`
   layout = "box small 40x30 sans; show hyphen kanji soft thin zero"
-  expect_problems(checked_with("en", "{blanks}; {unseen}; {messages}", layout, wide_font), [
+  expect_problems(checked_language("en", "{blanks}; {unseen}; {messages}", layout), [
     `en cluster/small hyphen: overflow, 50x20 px in 40x30: "ab-cd" / "ef"`,
     `en cluster/small kanji: overflow, 50x10 px in 40x30: "警告警告警"`,
     `en cluster/small soft: overflow, 50x10 px in 40x30: "abcde"`,
@@ -235,7 +245,7 @@ test "a value's escaped no-break space keeps two words together, and needs a wid
   checked = checked_folder([
     ("en.messages", `{v} = in 10\_km; m = {v}`),
     ("plain.font", sans),
-    ("sans.font", wide_font),
+    ("sans.font", full_sans),
     ("cluster.layout", boxes),
   ])
 
@@ -246,7 +256,7 @@ test "a value's escaped no-break space keeps two words together, and needs a wid
 }
 
 test "any other escape in a value is refused" with scenarios {
-  expect checked_with("en", `{v} = ab\ncd; m = {v}`, "box small 40x30 sans; show m", wide_font)
+  expect checked_language("en", `{v} = ab\ncd; m = {v}`, "box small 40x30 sans; show m")
     == CommandResult {
       exit_code: 2,
       stderr: "en.messages: line 1: a blank's value can't have another blank in it, or any escape but \\_\n",
@@ -264,17 +274,6 @@ test "a borrowed message breaks the borrower's value, wherever it shows it" with
   expect_problems(checked, [
     `de cluster/short m: overflow, 60x50 px in 71x40: "vorn" / "links:" / "88" / "vorn" / "links"`,
   ])
-}
-
-// Checks a folder that has these files.
-fn checked_folder(files: [(Str, Str)]) -> CommandResult {
-  var result = CommandResult {}
-  scenarios.run(main, autostart: false, () => {
-    for (file_name, lines) in files { save(file_name, lines) }
-    result = run_command("check car")
-  })
-
-  result
 }
 
 fn expect_twice(checked: CommandResult) {
@@ -422,7 +421,7 @@ test "problems name the chosen font, whose fallback is never replaced" with scen
   ])
 }
 
-const double = "line-height 10; space..~ 20"
+const wide = "line-height 10; space..~ 20"
 
 test "check warns of a mistyped name, and gives the same verdict" with scenarios {
   (german_lines, austrian_line, warning) = each(
@@ -436,7 +435,7 @@ test "check warns of a mistyped name, and gives the same verdict" with scenarios
   )
   checked = checked_folder([
     ("sans.font", sans),
-    ("wide.font", double),
+    ("wide.font", wide),
     ("de.messages", "{german_lines}; stop = Ha"),
     ("de-AT.messages", "{austrian_line}; stop = Halt"),
     ("a.layout", "box b 40x10 sans; show stop"),
@@ -447,7 +446,7 @@ test "check warns of a mistyped name, and gives the same verdict" with scenarios
 test "check warns of a `use` for a language with no file, once for each layout" with scenarios {
   checked = checked_folder([
     ("sans.font", sans),
-    ("wide.font", double),
+    ("wide.font", wide),
     ("en.messages", "stop = Stop"),
     ("fi.messages", "stop = Seis"),
     (
@@ -463,7 +462,7 @@ test "wherever a file's name is mistyped, check says so" with scenarios {
   files: List<(Str, Str)> = [
     ("sans.font", sans),
     ("wide.font", "line-height 10; fallback lender"),
-    ("lender.font", double),
+    ("lender.font", wide),
     ("en.messages", "stop = Stop"),
     ("fi.messages", "stop = Seis"),
     ("de.messages", "replace sans with wide; stop = Ha"),
@@ -486,7 +485,7 @@ test "check gives just the model's warnings, even if a file can't be used" (
   unusable: LanguageName?,
 ) with scenarios {
   set_time_limit(120s)
-  scenarios.run(main, autostart: false, () => {
+  with_files([], () => {
     write_file("car/notes.txt", "")
     for name, it in world.languages { save("{name}.messages", it.lines()) }
     for name, it in world.fonts { save("{name}.font", it.lines()) }
@@ -507,7 +506,7 @@ test "a range's widest number is found with its sign, padding and decimal mark" 
     "box short 32x10 sans; show clock cold tire",
   ]
   font = "{sans}; 1 4; 3 11; 8 12"
-  expect_problems(checked_with("de", "{blanks}; {messages}", boxes.join("; "), font), [
+  expect_problems(checked_language("de", "{blanks}; {messages}", boxes.join("; "), font), [
     `de cluster/short clock: overflow, 33x10 px in 32x10: ":38"`,
     `de cluster/short cold: overflow, 33x10 px in 32x10: "-38"`,
     `de cluster/short tire: overflow, 33x10 px in 32x10: "3,8"`,
@@ -518,7 +517,7 @@ test "any value's letters and a soft hyphen need widths, but a message that's no
     with scenarios {
   messages = `{n} = 7..10; gear = {n}; oil = oil\-can; unshown = Ö`
   font = "line-height 10; a..z 10; 0..8 10"
-  expect_problems(checked_with("en", messages, "box b 90x10 sans; show gear oil", font), [
+  expect_problems(checked_language("en", messages, "box b 90x10 sans; show gear oil", font), [
     "en cluster/b gear: missing letter 9 (U+0039) in sans",
     "en cluster/b oil: missing letter - (U+002D) in sans",
   ])
@@ -546,7 +545,7 @@ test "escaped braces are drawn, and two forced breaks leave an empty line" with 
     "box low 40x29 sans; show forced",
     "box short 39x10 sans; show braces",
   ]
-  expect_problems(checked_with("en", messages, boxes.join("; "), sans), [
+  expect_problems(checked_language("en", messages, boxes.join("; "), sans), [
     `en cluster/low forced: overflow, 40x30 px in 40x29: "Stop" / "" / "now"`,
     `en cluster/short braces: overflow, 40x10 px in 39x10: "{a}\"`,
   ])
@@ -555,7 +554,7 @@ test "escaped braces are drawn, and two forced breaks leave an empty line" with 
 test "Japanese may break beside any character, but not before its full stop" with scenarios {
   layout = "box low 40x10 sans; show abs fuel; box tall 30x20 sans; show abs fuel"
   font = "{sans}; U+3000..U+30FF 10; U+4E00..U+9FFF 10"
-  expect_problems(checked_with("ja", "abs = ABS警告; fuel = 燃料不足。", layout, font), [
+  expect_problems(checked_language("ja", "abs = ABS警告; fuel = 燃料不足。", layout, font), [
     `ja cluster/low abs: overflow, 40x20 px in 40x10: "ABS警" / "告"`,
     `ja cluster/low fuel: overflow, 30x20 px in 40x10: "燃料不" / "足。"`,
   ])
@@ -563,9 +562,7 @@ test "Japanese may break beside any character, but not before its full stop" wit
 
 test "check reads a file from Windows, and ignores hidden files, backups and subfolders"
     with scenarios {
-  scenarios.run(main, autostart: false, () => {
-    save("sans.font", sans)
-    save("a.layout", "box b 40x10 sans; show stop")
+  with_files([("sans.font", sans), ("a.layout", "box b 40x10 sans; show stop")], () => {
     write_file("car/en.messages", "\u{feff}# note\r\nstop = Stop\r\n\r\n[end]\r\n# done\r\n")
     for name in [".de.messages", "de.messages~"] { write_file("car/{name}", "half") }
     write_file("car/old/de.messages", "half")
@@ -582,7 +579,7 @@ test "check lists no other file's problems while one is cut short" with scenario
 }
 
 test "there's nothing to check if no box shows a message" with scenarios {
-  checked = checked_with("en", "stop = Stop", "box b 40x10 sans")
+  checked = checked_language("en", "stop = Stop", "box b 40x10 sans")
   expect checked.exit_code == 2 and checked.stdout == ""
   expect checked.stderr.starts_with("nothing to check")
 }
@@ -777,7 +774,7 @@ test "a first check gives a vanished font its grace period if any line names it"
     wait(58s)
     watcher.expect_waiting(["other.font: it's missing"])
 
-    save("other.font", even_font)
+    save("other.font", full_sans)
     expect watcher.news() == ["broken  {german_oil} [first check]"]
   })
 }
@@ -822,12 +819,14 @@ const wide_german = "replace sans with wide; stop = Ha"
 
 // Austrian German has German's wide font, and overflows in it by save 1.
 fn with_austrian_overflow(scene: fn(edit Running)) {
-  scenarios.run(main, autostart: false, () => {
-    save("sans.font", sans)
-    save("wide.font", double)
-    save("a.layout", "box b 40x10 sans; show stop")
-    save("de.messages", wide_german)
-    save("de-AT.messages", "fallback de; stop = Ha")
+  files: List<(Str, Str)> = [
+    ("sans.font", sans),
+    ("wide.font", wide),
+    ("a.layout", "box b 40x10 sans; show stop"),
+    ("de.messages", wide_german),
+    ("de-AT.messages", "fallback de; stop = Ha"),
+  ]
+  with_files(files, () => {
     var watcher = start_watcher()
     _ = watcher.news()
     save("de-AT.messages", "fallback de; stop = Halt")
@@ -852,8 +851,8 @@ test "an overflow keeps its save while it leads to a new file that's half writte
   with_austrian_overflow(watcher => {
     (new_file, lines, other_file, other_lines) = each(
       ("de-DE.messages", wide_german, "de-AT.messages", "fallback de-DE; stop = Halt"),
-      ("wide2.font", double, "a.layout", "box b 40x10 sans; show stop; use wide2 for de"),
-      ("lender.font", double, "wide.font", "line-height 10; fallback lender"),
+      ("wide2.font", wide, "a.layout", "box b 40x10 sans; show stop; use wide2 for de"),
+      ("lender.font", wide, "wide.font", "line-height 10; fallback lender"),
     )
     begin(new_file, lines)
     watcher.expect_overflow_kept()
@@ -921,7 +920,7 @@ test "a new file that goes is waited for until its grace period is over" with sc
 test "a message that needs nothing of a new font doesn't wait for it" with scenarios {
   with_austrian_overflow(watcher => {
     begin("icons.font", "line-height 10; ⚠ 10")
-    save("wide.font", "{double}; fallback icons")
+    save("wide.font", "{wide}; fallback icons")
     watcher.expect_overflow_kept()
     save("de-AT.messages", "fallback de; stop = Ha")
     expect watcher.news() == ["fixed   {austrian_stop} [save 3, de-AT.messages]"]
@@ -1079,13 +1078,14 @@ fn Running.stop(self) {
   _ = @process.wait_for_exit(1s)
 }
 
+const french_oil = `fr cluster/top oil: overflow, 60x10 px in 50x10: "Niveau" [save 1, fr.messages]`
+
 test "a restart keeps the origins and the last good versions, and catches up on saves"
     with scenarios {
   with_project(() => {
     var watcher = start_watcher()
     _ = watcher.news()
     save("fr.messages", "fallback en; oil = Niveau")
-    french_oil = `fr cluster/top oil: overflow, 60x10 px in 50x10: "Niveau" [save 1, fr.messages]`
     expect watcher.news() == ["broken  {french_oil}"]
     watcher.stop()
 
@@ -1204,7 +1204,6 @@ test "whatever fails, the news is told and the problem names its save" with scen
     })
 
     var last = start_watcher()
-    french_oil = `fr cluster/top oil: overflow, 60x10 px in 50x10: "Niveau" [save 1, fr.messages]`
     expect (without_times(printed) + last.news()).has("broken  {french_oil}")
     expect listed()[1..] == ["{german_oil} [first check]", french_oil]
   })
