@@ -8,15 +8,17 @@ fn sans() -> FontStack {
   stack_of(["line-height 10; space 3; - 4; A..z 10; 0..8 10; 1 4; 8 11"])
 }
 
-// Judges a text whose blanks allow these values.
-fn details(text: Str, width: u32, height: u32, values: Str = "0..8") -> List<Text> {
-  defined = language.parse("m = {text}\n\{n} = {values}\n[end]\n")
-  message = defined.messages["m"]
-  wording: Wording =
-    :found(Template { message, blanks: message.blanks.map(n => defined.blanks[n]) })
-  box = TextBox { width, height, font: "sans" }
-  judge(Job { wording, box, font: box.font, metrics: sans().metrics(wording.letters()) })
-    .map(each => each.details)
+// Judges the message `m`.
+fn problems_in(defined: Language, face: FontStack, width: Int, height: Int) -> List<Problem> {
+  wording = wording_in([Frozen.of(defined)], "m")
+  box = TextBox { width: u32(width), height: u32(height), font: "sans" }
+  judge(Job { wording, box, font: box.font, metrics: face.metrics(wording.letters()) })
+}
+
+// Judges a text in `sans`, with these values for its blank `n`, and gives each problem's details.
+fn details(text: Str, width: Int, height: Int, values: Str = "0..8") -> List<Text> {
+  defined = language.parse(file("m = {text}; \{n} = {values}"))
+  problems_in(defined, sans(), width, height).map(each => each.details)
 }
 
 test "one pixel decides, across and down" {
@@ -97,16 +99,9 @@ test "a lender makes every line taller, even if just one value or a soft hyphen 
     == [`overflow, 30x14 px in 30x13 (sans+f1): "abc"`]
 }
 
-// Judges the message `m`.
-fn problems_in(defined: Language, face: FontStack, width: Int, height: Int) -> List<Problem> {
-  wording = wording_in([Frozen.of(defined)], "m")
-  box = TextBox { width: u32(width), height: u32(height), font: "sans" }
-  judge(Job { wording, box, font: box.font, metrics: face.metrics(wording.letters()) })
-}
-
 // The message has to pass in the narrowest box that the model finds, and overflow in a narrower
 // one.
-fn compare(
+fn compare_with_model(
   pieces: [Piece],
   n: Values,
   m: Values,
@@ -138,7 +133,7 @@ test "a verdict agrees to the pixel with trying every value and every wrapping" 
   model_font: ModelFont,
   lines: LineCount,
 ) {
-  compare(pieces, n, m, model_font, stack_of([model_font.lines()]), lines)
+  compare_with_model(pieces, n, m, model_font, stack_of([model_font.lines()]), lines)
 }
 
 test "the verdict on each run of three pieces agrees with the model" {
@@ -148,7 +143,7 @@ test "the verdict on each run of three pieces agrees with the model" {
   (first, lines) = (each(Piece.all), each(1, 3))
   for second in Piece.all {
     for third in Piece.all {
-      compare([first, second, third], :words, :digit, model_font, face, lines)
+      compare_with_model([first, second, third], :words, :digit, model_font, face, lines)
     }
   }
 }
@@ -159,15 +154,24 @@ test "the verdict on each piece between two blanks agrees with the model, whatev
   face = stack_of([model_font.lines()])
   n = each(Values.all)
   for piece in Piece.all {
-    compare([:n, piece, :n], n, n, model_font, face, 3)
-    for m in Values.all { compare([:n, piece, :m], n, m, model_font, face, 3) }
+    compare_with_model([:n, piece, :n], n, n, model_font, face, 3)
+    for m in Values.all {
+      compare_with_model([:n, piece, :m], n, m, model_font, face, 3)
+    }
   }
 }
 
 test "the spaces before a message don't decide whether its quote opens" {
   model_font = ModelFont { height: 1 }
   face = stack_of([model_font.lines()])
-  compare([:space, :soft_hyphen, :quote, :space, :kana], :digit, :digit, model_font, face, 2)
+  compare_with_model(
+    [:space, :soft_hyphen, :quote, :space, :kana],
+    :digit,
+    :digit,
+    model_font,
+    face,
+    2,
+  )
 }
 
 // Every letter is one pixel square.
@@ -299,7 +303,7 @@ fn stops_in(text: Str, n: Str, m: [Text]) -> (List<(Int, Text)>, Set<Int>) {
 }
 
 // The value has to break just where it does at an ordinary space when it's typed into the message.
-fn compare_spaces(text: Str, n: Str, m: [Text]) {
+fn compare_spaces_with_typed(text: Str, n: Str, m: [Text]) {
   (stops, inside) = stops_in(text, n, m)
   (typed, _) = stops_in(text.replace(`{n}`, n), n, m)
   expect (text, n, m, stops.filter(stop => inside.has(stop.0)))
@@ -318,7 +322,7 @@ test "a space in a value allows a break just when it would if it were typed in" 
   m: ValueList,
 ) {
   text = "{text_model.written(before)}\{n}{text_model.written(after)}"
-  compare_spaces(text, phrase_of(n), m.map(value => value.written()))
+  compare_spaces_with_typed(text, phrase_of(n), m.map(value => value.written()))
 }
 
 test "a value's space breaks as if typed in, with any character beside it and beside the blank" {
@@ -327,7 +331,10 @@ test "a value's space breaks as if typed in, with any character beside it and be
   for outer in if text.has('X') or text.has('m') { copy all_kinds } else { ['a'] } {
     for left in seen_kinds {
       for right in seen_kinds {
-        compare_spaces(text.replace("X", "{outer}"), "{left} {right}", ["a", "{outer}燃{outer}"])
+        compare_spaces_with_typed(text.replace("X", "{outer}"), "{left} {right}", [
+          "a",
+          "{outer}燃{outer}",
+        ])
       }
     }
   }
@@ -337,7 +344,7 @@ test "a value's space breaks as if typed in, with an invisible character beside 
   unseen = each("\u{200b}", "\u{ad}", "\u{2060}", "\u{200f}")
   text = each(`{n}`, `a{n}a`, `({n}!`)
   for value in ["X« a »X", "aX« a »Xa", "(X« a »X!", "«X a X»"] {
-    compare_spaces(text, value.replace("X", unseen), ["a"])
+    compare_spaces_with_typed(text, value.replace("X", unseen), ["a"])
   }
 }
 

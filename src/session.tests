@@ -32,11 +32,12 @@ type Change =
 // What may happen to a file on its way to being saved.
 type Mishap = vanishes | is_cut_short(u16) | is_unreadable | watcher_restarts
 
-data Step { mishaps: List<Mishap> where it.size <= 2, change: Change }
+// A save, and what befalls its file first.
+data TestSave { mishaps: List<Mishap> where it.size <= 2, change: Change }
 
-// Saves that are read together.
-type Batch = List<Step> where 1 <= it.size <= 3
-type Batches = List<Batch> where it.size <= 12
+// Saves that one scan reads together.
+type SaveGroup = List<TestSave> where 1 <= it.size <= 3
+type SaveGroups = List<SaveGroup> where it.size <= 12
 
 fn set<K: Key + Copy, V: Owned + Copy>(edit files: Map<K, V>, name: K, contents: V?) {
   from name
@@ -66,8 +67,8 @@ fn label(at: Combination, fault: Fault) -> ModelProblem {
   ModelProblem { place, fault: "{fault}" }
 }
 
-// Every run starts with these, so that most steps have text to break or to fix.
-fn opening() -> List<Batch> {
+// Every run starts with these, so that most saves have text to break or to fix.
+fn opening() -> List<SaveGroup> {
   top = ModelBox { width: 9, height: 8, font: :sans, shows_speed: true }
   side = ModelBox { width: 6, height: 12, font: :bold, shows_speed: true }
   plain = ModelFont {
@@ -92,13 +93,13 @@ fn opening() -> List<Batch> {
     :language(:de, ModelLanguage { fallback: :en, oil: [:han, :kana, :wide_stop, :new_line, :a] }),
     :language(:at, ModelLanguage { fallback: :de, n: :words }),
   ]
-  changes.map(change => [Step { mishaps: [], change }])
+  changes.map(change => [TestSave { mishaps: [], change }])
 }
 
-// None of a step's mishaps may be news.
-fn suffer(edit session: Session, step: Step, uptime: Duration) {
-  (name, lines) = step.change.file()
-  for mishap in step.mishaps {
+// None of a save's mishaps may be news.
+fn suffer(edit session: Session, save: TestSave, uptime: Duration) {
+  (name, lines) = save.change.file()
+  for mishap in save.mishaps {
     whole = file(lines else "").trim_end().bytes
     reading: Reading = match mishap {
       :vanishes => :missing
@@ -122,21 +123,21 @@ type Blame = (Action, Int)
 fn blame_of(save: Save) -> Blame { (save.action, save.time.seconds()) }
 
 test "the list, its origins and the news agree with a model, whatever befalls the saves" (
-  batches: Batches,
+  groups: SaveGroups,
 ) {
   set_time_limit(120s)
   var session = started([])
   var world = Model {}, origins = Map<ModelProblem, Blame>(), second = 0
-  for hour, batch in opening() + batches {
-    for step in batch { suffer(edit session, step, 1h * hour) }
+  for hour, group in opening() + groups {
+    for save in group { suffer(edit session, save, 1h * hour) }
 
     // The model takes the saves one at a time, and blames the last that tipped each problem.
     var survey = world.survey()
     var sightings = List<Sighting>()
     var tipped_by = Map<ModelProblem, Blame>()
     before = survey.problems()
-    for step in batch {
-      (name, lines) = step.change.file()
+    for save in group {
+      (name, lines) = save.change.file()
       if sightings.any(seen => seen.file == file_id(name)) { continue }  // A scan reads it once.
 
       second += 1
@@ -145,7 +146,7 @@ test "the list, its origins and the news agree with a model, whatever befalls th
       sightings.insert(0, seen)
 
       earlier = survey.problems()
-      step.change.make(edit world)
+      save.change.make(edit world)
       survey = world.survey()
       action: Action = if lines is none { :deleted(name) } else { :saved(name) }
       later = survey.problems()
@@ -233,7 +234,7 @@ test "whatever leads to a new file keeps its problems until that's whole, and no
   set_time_limit(120s)
   var unfinished = Map.of(drawn, change => (change.file().0, change))
   var session = started([]), world = Model {}
-  for change in opening().map(batch => batch[0].change) {
+  for change in opening().map(group => group[0].change) {
     if unfinished.has(change.file().0) { continue }
     change.make(edit world)
     _ = carry_out(edit session, change, 0)
@@ -251,7 +252,7 @@ test "whatever leads to a new file keeps its problems until that's whole, and no
     }
 
     if step.watcher_restarts {
-      suffer(edit session, Step { mishaps: [:watcher_restarts], change: step.change }, 0s)
+      suffer(edit session, TestSave { mishaps: [:watcher_restarts], change: step.change }, 0s)
     }
 
     before = saves_named(session)
