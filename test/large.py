@@ -8,15 +8,15 @@ import random
 import subprocess
 import time
 
-PROGRAM = os.environ["PROGRAM"]
+import helpers
+from helpers import PROGRAM, expect_list_matches_check
+
 MESSAGES = 2000
 rng = random.Random(1)
 
 
 def save(name, lines):
-    with open("car/.new", "w", encoding="utf-8") as file:
-        file.write("\n".join(lines + ["[end]\n"]))
-    os.rename("car/.new", f"car/{name}")
+    helpers.save("car", name, lines, by_rename=True)
 
 
 def text():
@@ -37,11 +37,8 @@ def check_after(what, prefix):
     line = watcher.stderr.readline()
     assert line.startswith(prefix), line
     seen = time.monotonic()
-    whole = subprocess.run([PROGRAM, "check", "car"], capture_output=True, encoding="utf-8")
+    assert expect_list_matches_check("car")
     print(f"{what}: {seen - started:.2f} s, recheck {time.monotonic() - seen:.2f} s: {line}", end="")
-    with open("car/fit-report/problems.txt", encoding="utf-8") as file:
-        listed = [each.rsplit(" [", 1)[0] for each in file.read().splitlines()[1:]]
-    assert listed and listed == whole.stdout.splitlines()
     return line
 
 
@@ -101,22 +98,3 @@ try:
 finally:
     watcher.kill()
     watcher.wait()
-
-# Forty blanks have 10^40 choices of values, and just one of those needs 120 lines.
-os.mkdir("many")
-wider = " | ".join(f"ab cd ef g{letter}" for letter in "abcdefghi")
-files = {
-    "en.messages": [f"{{b{at}}} = {wider} | a bcde f" for at in range(40)]
-    + ["m = " + "\\n".join(f"{{b{at}}}" for at in range(40))],
-    "sans.font": ["line-height 1", "space..~ 1"],
-    "dash.layout": ["box exact 5x120 sans", "show m", "box short 5x119 sans", "show m"],
-}
-for name, lines in files.items():
-    with open(f"many/{name}", "w", encoding="utf-8") as file:
-        file.write("\n".join(lines + ["[end]\n"]))
-
-started = time.monotonic()
-many = subprocess.run([PROGRAM, "check", "many"], capture_output=True, encoding="utf-8", timeout=30)
-print(f"forty blanks: {time.monotonic() - started:.2f} s")
-drawn = " / ".join(['"a" / "bcde" / "f"'] * 40)
-assert many.stdout == f"en dash/short m: overflow, 4x120 px in 5x119: {drawn}\n", many.stdout

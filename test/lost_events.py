@@ -9,17 +9,7 @@ import subprocess
 import sys
 import time
 
-PROGRAM = os.environ["PROGRAM"]
-
-
-def save(name, *lines):
-    with open(f"car/{name}", "w", encoding="utf-8") as file:
-        file.write("\n".join([*lines, "[end]\n"]))
-
-
-def read_lines(path):
-    with open(path, encoding="utf-8") as file:
-        return file.read().splitlines()
+from helpers import PROGRAM, expect_list_matches_check, read_lines, save
 
 
 def wait_for(path, text):
@@ -41,12 +31,12 @@ if queue_size > 2_000_000:
     sys.exit(0)
 
 os.mkdir("car")
-save("sans.font", "line-height 10", "space..~ 10")
-save("cluster.layout", "box top 50x10 sans", "show oil")
-save("de.messages", "oil = Oelstand")
-save("en.messages", "oil = Oil low")
-save("notes-0.txt")
-save("notes-1.txt")
+save("car", "sans.font", ["line-height 10", "space..~ 10"])
+save("car", "cluster.layout", ["box top 50x10 sans", "show oil"])
+save("car", "de.messages", ["oil = Oelstand"])
+save("car", "en.messages", ["oil = Oil low"])
+save("car", "notes-0.txt", [])
+save("car", "notes-1.txt", [])
 
 with open("out", "wb") as out, open("err", "wb") as err:
     watcher = subprocess.Popen([PROGRAM, "watch", "car"], stdout=out, stderr=err)
@@ -59,8 +49,8 @@ try:
     for count in range(queue_size + 100):
         os.utime(f"car/notes-{count % 2}.txt")
 
-    save("en.messages", "oil = Oil")
-    save("fr.messages", "oil = Niveau")
+    save("car", "en.messages", ["oil = Oil"])
+    save("car", "fr.messages", ["oil = Niveau"])
     os.rename("car/de.messages", "de.messages")
     watcher.send_signal(signal.SIGCONT)
 
@@ -70,13 +60,11 @@ try:
 
     os.rename("de.messages", "car/de.messages")
     wait_for("err", "de.messages: it can be used again")
-    save("sans.font", "line-height 10", "space..~ 8")
+    save("car", "sans.font", ["line-height 10", "space..~ 8"])
     wait_for("err", "save 3,")
     assert news()[2:] == [("fixed", "fr", "sans.font")]
 
-    whole = subprocess.run([PROGRAM, "check", "car"], capture_output=True, encoding="utf-8")
-    listed = [line.rsplit(" [", 1)[0] for line in read_lines("car/fit-report/problems.txt")[1:]]
-    assert len(listed) == 1 and listed == whole.stdout.splitlines()
+    assert len(expect_list_matches_check("car")) == 1
 finally:
     watcher.kill()
     watcher.wait()

@@ -10,7 +10,7 @@ import signal
 import subprocess
 import tempfile
 
-PROGRAM = os.environ["PROGRAM"]
+from helpers import PROGRAM, expect_list_matches_check, save_all
 
 
 def project(languages, messages, layouts, shown):
@@ -24,12 +24,6 @@ def project(languages, messages, layouts, shown):
         names = " ".join(f"m{(number * shown + at) % messages}" for at in range(shown))
         files[f"s{number}.layout"] = ["box b 100x20 sans", f"show {names}"]
     return files
-
-
-def save(folder, files):
-    for name, lines in files.items():
-        with open(f"{folder}/{name}", "w", encoding="utf-8") as file:
-            file.write("\n".join(lines + ["[end]\n"]))
 
 
 def seconds_used():
@@ -62,29 +56,26 @@ def read_until(watcher, prefix):
 
 def expect_quick(what, seconds, folder):
     started = seconds_used()
-    whole = subprocess.run([PROGRAM, "check", folder], capture_output=True, text=True)
+    expect_list_matches_check(folder)
     checking = seconds_used() - started
     print(f"{what}: {seconds:.2f} s, check {checking:.2f} s", flush=True)
     assert seconds < 8 * checking + 0.5
-    with open(f"{folder}/fit-report/problems.txt", encoding="utf-8") as file:
-        listed = [each.rsplit(" [", 1)[0] for each in file.read().splitlines()[1:]]
-    assert listed == whole.stdout.splitlines()
 
 
-def compare(what, files, extension):
+def time_saves(what, files, extension):
     folder = tempfile.mkdtemp(dir=".")
-    save(folder, files)
+    save_all(folder, files)
     saves = {name: [tighter(line) for line in files[name]] for name in files if name.endswith(extension)}
     with watching(folder) as watcher:
         # The watcher is paused, so that the sweeps it makes meanwhile don't count.
         watcher.send_signal(signal.SIGSTOP)
         started = seconds_so_far(watcher)
-        save(folder, saves)
+        save_all(folder, saves)
         watcher.send_signal(signal.SIGCONT)
         read_until(watcher, f"save {len(saves)},")
         expect_quick(f"{what}, during a run", seconds_so_far(watcher) - started, folder)
 
-    save(folder, {name: lines + ["# a note"] for name, lines in saves.items()})
+    save_all(folder, {name: lines + ["# a note"] for name, lines in saves.items()})
     with watching(folder) as watcher:
         expect_quick(f"{what}, before a run", seconds_so_far(watcher), folder)
 
@@ -93,8 +84,8 @@ def tighter(line):
     return line.replace("100x20", "99x20").replace("Check", "Top up").replace("~ 10", "~ 11")
 
 
-compare("1,000 layouts", project(languages=30, messages=2000, layouts=1000, shown=6), ".layout")
-compare("20,000 layouts", project(languages=1, messages=100, layouts=20000, shown=1), ".layout")
-compare("30 languages", project(languages=30, messages=2000, layouts=1000, shown=6), ".messages")
-compare("300 languages", project(languages=300, messages=100, layouts=500, shown=1), ".messages")
-compare("30 fonts", project(languages=30, messages=2000, layouts=1000, shown=6), ".font")
+time_saves("1,000 layouts", project(languages=30, messages=2000, layouts=1000, shown=6), ".layout")
+time_saves("20,000 layouts", project(languages=1, messages=100, layouts=20000, shown=1), ".layout")
+time_saves("30 languages", project(languages=30, messages=2000, layouts=1000, shown=6), ".messages")
+time_saves("300 languages", project(languages=300, messages=100, layouts=500, shown=1), ".messages")
+time_saves("30 fonts", project(languages=30, messages=2000, layouts=1000, shown=6), ".font")
