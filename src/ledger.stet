@@ -59,17 +59,21 @@ pub data History {
 }
 
 // Checks everything. Any difference from the history's problems is news.
-pub fn Ledger.open(take project: Project, history: History, now: Moment) -> (Ledger, List<Event>) {
+pub fn Ledger.open(
+  take project: Project,
+  take history: History,
+  now: Moment,
+) -> (Ledger, List<Event>) {
   // A restart keeps each problem's origin.
   claim every id: ProblemId {
-    if history.origins.has(id) and result.0.origins.has(id) {
-      result.0.origins.get(id) == history.origins.get(id)
+    if (old history).origins.has(id) and result.0.origins.has(id) {
+      result.0.origins.get(id) == (old history).origins.get(id)
     }
   }
 
   findings = Findings.new(project)
   first_check = Save { number: 0, action: :first_check, time: now }
-  var backlog = copy history.backlog
+  var backlog = take history.backlog
   backlog.blame_the_rest(findings, first_check)
   _ = backlog.release(findings, history.new_files)  // The origins give that news too, below.
 
