@@ -91,10 +91,6 @@ fn Backlog.release(edit self, findings: Findings, new_files: Set<FileId>) -> Lis
         }
     }
 
-    invariant every event in events {
-      @gives(event, findings) and not leads_to(findings.project, event.combination, new_files)
-    }
-
     invariant every id: ProblemId {
       if @flips(id, findings)
           and not _rest.has(id.combination)

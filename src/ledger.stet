@@ -32,8 +32,8 @@ pub type Ledger {
   pub readonly findings: Findings,
   pub readonly origins: Map<ProblemId, Save>,
   pub readonly save_count: Int,
-  // The findings leave out the new files, so they may be wrong for whatever leads to
-  // one. The news of those combinations stays in the backlog, until they no longer do.
+  // The findings leave out the new files, so they may be wrong for whatever leads to one. The
+  // news of those combinations stays in the backlog, until they no longer do.
   pub readonly new_files: Set<FileId>,
   pub readonly backlog: Backlog,
 }
@@ -125,9 +125,8 @@ pub fn Ledger.open(
 }
 
 // Applies saves that arrived together, oldest first. Only their net effect is news, so a checkout
-// that adds a box and then its translations raises no alarm in between. The news of whatever
-// leads to one of the `new_files` is put off, and comes with the first batch after which it
-// doesn't.
+// that adds a box and then its translations raises no alarm in between. The news of whatever leads
+// to one of the `new_files` stays in the backlog, until it no longer does.
 pub fn Ledger.record(edit self, updates: [Update], new_files: Set<FileId> = Set()) -> Outcome {
   claim new_files.has_all(@new_files)
   claim if updates.is_empty() and new_files.has_all(old @new_files) {
@@ -167,6 +166,7 @@ pub fn Ledger.record(edit self, updates: [Update], new_files: Set<FileId> = Set(
 
   var rechecks = List<(Save, Int)>()
   for at, update in updates {
+    // The saves so far have been applied.
     invariant every file: FileId {
       identical(
         @findings.project.version(file),
@@ -175,6 +175,8 @@ pub fn Ledger.record(edit self, updates: [Update], new_files: Set<FileId> = Set(
     }
 
     invariant @save_count == old @save_count + at
+
+    // None of them has changed the user's list yet.
     invariant every each: Combination {
       @backlog.listed_for(@findings, each) == (old @backlog).listed_for(old @findings, each)
     }
